@@ -1,0 +1,70 @@
+// The caller's picture, with its sizes checked once so that the passes can rely on them.
+
+// A point's coordinates are i32s, which sets the limit.
+pub type Side = Int where 0 <= it <= 0x7fff_ffff
+
+// A view of 8-bit gray pixels, row by row from the top left. It borrows them.
+pub type Picture {
+  pub readonly pixels: [u8],
+  pub readonly width: Side,
+  pub readonly height: Side,
+  pub readonly stride: Side,
+}
+
+pub type PictureError =
+  | invalid_width(Int)
+  | invalid_height(Int)
+  | invalid_stride(Int)
+  | too_few_pixels
+  | too_many_pixels
+
+pub PictureError is Shown {
+  fn text(self) -> LogLine {
+    match self {
+      :invalid_width(width) => "a picture can't be {width} pixels wide"
+      :invalid_height(height) => "a picture can't be {height} pixels high"
+      :invalid_stride(stride) => "this picture's rows can't start {stride} bytes apart"
+      :too_few_pixels => "there are too few pixels for the picture's size"
+      :too_many_pixels => "there are too many pixels for the picture's size"
+    }
+  }
+}
+
+// Views exactly `width * height` pixels as a picture. Any other count is refused, since a wrong
+// width would shear the picture and give nonsense for outlines.
+pub fn Picture.new(pixels: [u8], width: Int, height: Int) -> Picture fails PictureError {
+  claim succeeds
+    == (0 <= width < 1 << 31 and 0 <= height < 1 << 31 and pixels.size == width * height)
+
+  picture = Picture.with_stride(pixels, width, height, width)
+  if pixels.size > picture.width * picture.height { fail :too_many_pixels }
+  picture
+}
+
+// Views rows that start `stride` bytes apart, as in a padded camera frame or a part of a larger
+// picture. The bytes between and after the rows are ignored.
+pub fn Picture.with_stride(pixels: [u8], width: Int, height: Int, stride: Int) -> Picture
+    fails PictureError {
+  claim succeeds
+    == (0 <= width <= stride < 1 << 31
+      and 0 <= height < 1 << 31
+      and (height == 0 or (height - 1) * stride + width <= pixels.size))
+
+  columns = Side.of(width) else fail :invalid_width(width)
+  rows = Side.of(height) else fail :invalid_height(height)
+  step = Side.of(stride) else fail :invalid_stride(stride)
+  if step < columns { fail :invalid_stride(stride) }
+  if rows > 0 and pixels.size < (rows - 1) * step + columns { fail :too_few_pixels }
+  Picture { pixels, width: columns, height: rows, stride: step }
+}
+
+// Whether the picture has no pixels.
+pub fn Picture.is_empty(self) -> Bool { @width == 0 or @height == 0 }
+
+// Returns row `y`, or the nearest row if that's above or below the picture.
+pub fn Picture.nearest_row(self, y: Int) -> [u8] {
+  require @height > 0
+
+  start = y.clamp(0, @height - 1) * @stride
+  @pixels[start..start + @width]
+}
