@@ -30,3 +30,22 @@ pub fn smooth(picture: Grid) -> Grid {
     (sum + 8) / 16
   })
 }
+
+// Returns how much the brightness rises to the right, and downward.
+fn sobel(smoothed: Grid, x: Int, y: Int) -> (Int, Int) {
+  var dx = 0, dy = 0
+  for (offset, weight) in [(-1, 1), (0, 2), (1, 1)] {
+    dx += weight * (smoothed.at(x + 1, y + offset) - smoothed.at(x - 1, y + offset))
+    dy += weight * (smoothed.at(x + offset, y + 1) - smoothed.at(x + offset, y - 1))
+  }
+
+  (dx, dy)
+}
+
+pub fn measure(smoothed: Grid) -> Grid {
+  Grid(smoothed.width, smoothed.height, (x, y) => {
+    (dx, dy) = sobel(smoothed, x, y)
+    (long, short) = (max(dx.abs(), dy.abs()), min(dx.abs(), dy.abs()))
+    max(long, long - long / 8 + short / 2)
+  })
+}

@@ -1,0 +1,78 @@
+// The second pass measures how sharply the smoothed brightness changes, and which way, with the
+// Sobel operator.
+
+import ./smoothing { Level }
+
+// How sharply brightness changes. A clean step of one gray level has a strength of 40.
+pub type Strength = u16 where it <= max_strength
+
+// The highest strength that any levels could give. Smoothed ones stay under half of it.
+pub const max_strength = 22_440
+
+// The ways in which brightness can change. They're numbers, so that they fit in vector lanes.
+pub const horizontal: u16 = 0
+pub const vertical: u16 = 1
+pub const falling_diagonal: u16 = 2  // From the top left to the bottom right.
+pub const rising_diagonal: u16 = 3
+
+// Rows are padded to whole blocks of this many pixels, which the crest pass takes at once.
+pub const block_size = 64
+
+// One row's gradient. `strengths` begins with a copy of its first pixel, and has one after its
+// last.
+pub data GradientRow { strengths: List<Strength>, directions: List<u16> }
+
+// The size of the change along one axis.
+type Slope = u16 where it <= 4 * 16 * 255
+
+pub fn GradientRow.new(width: Size) -> GradientRow {
+  padded = width.round_up(block_size)
+  GradientRow {
+    strengths: List.filled(padded + 2, Strength(0)),
+    directions: List.filled(padded, horizontal),
+  }
+}
+
+// Measures `row`. The three smoothed rows each have an extra pixel at both ends.
+pub fn GradientRow.measure(edit self, above: [Level], row: [Level], below: [Level]) {
+  width = row.size - 2
+  sobel(above, row, below, edit @strengths[1..width + 1], edit @directions[..width])
+  @strengths[0] = @strengths[1]
+  @strengths[width + 1] = @strengths[width]
+}
+
+simd fn sobel(
+  above: [Level],
+  row: [Level],
+  below: [Level],
+  edit strengths: [Strength],
+  edit directions: [u16],
+) {
+  require above.size == row.size, below.size == row.size
+  require strengths.size + 2 == row.size, directions.size == strengths.size
+
+  for x in 0..strengths.size {
+    falling = i16(below[x + 2]) - i16(above[x])
+    rising = i16(above[x + 2]) - i16(below[x])
+    dx = falling + rising + 2 * (i16(row[x + 2]) - i16(row[x]))
+    dy = falling - rising + 2 * (i16(below[x + 1]) - i16(above[x + 1]))
+    (across, down) = (Slope(dx.abs()), Slope(dy.abs()))
+
+    strengths[x] = length(across, down)
+    diagonal = if (dx ^ dy) < 0 { rising_diagonal } else { falling_diagonal }
+    directions[x] = if 2 * down <= across {
+      horizontal
+    } else if 2 * across <= down {
+      vertical
+    } else {
+      diagonal
+    }
+  }
+}
+
+// Approximates a vector's length without leaving 16 bits. The plain sum of the two slopes would
+// favor diagonals by 41%, and grow spurs at corners.
+inline fn length(across: Slope, down: Slope) -> Strength {
+  (long, short) = (max(across, down), min(across, down))
+  max(long, long - (long >> 3) + (short >> 1))
+}
