@@ -1,5 +1,8 @@
 // The caller's picture, with its sizes checked once so that the passes can rely on them.
 
+// A pixel's column and row, counted from 0 at the top left.
+pub data Point { x: i32, y: i32 }
+
 // A point's coordinates are i32s, which sets the limit.
 pub type Side = Int where 0 <= it <= 0x7fff_ffff
 

@@ -49,3 +49,19 @@ pub fn measure(smoothed: Grid) -> Grid {
     max(long, long - long / 8 + short / 2)
   })
 }
+
+// Returns the strength of each crest, and 0 for other pixels.
+pub fn keep_crests(smoothed: Grid, strengths: Grid) -> Grid {
+  Grid(smoothed.width, smoothed.height, (x, y) => {
+    (dx, dy) = sobel(smoothed, x, y)
+    (i, j) = step_across_edge(dx, dy)
+    here = strengths.at(x, y)
+    if here > strengths.at(x - i, y - j) and here >= strengths.at(x + i, y + j) { here } else { 0 }
+  })
+}
+
+fn step_across_edge(dx: Int, dy: Int) -> (Int, Int) {
+  if 2 * dy.abs() <= dx.abs() { return (1, 0) }
+  if 2 * dx.abs() <= dy.abs() { return (0, 1) }
+  ((dx * dy).sign(), 1)
+}
