@@ -65,3 +65,46 @@ fn step_across_edge(dx: Int, dy: Int) -> (Int, Int) {
   if 2 * dx.abs() <= dy.abs() { return (0, 1) }
   ((dx * dy).sign(), 1)
 }
+
+// Returns the weak threshold and the strong one.
+pub fn choose_thresholds(picture: Grid, strengths: Grid) -> (Int, Int) {
+  var samples = List<Int>()
+  for y in 0..picture.height by 2 {
+    for x in 0..picture.width by 2 { samples.push(strengths.at(x, y).round_down(16)) }
+  }
+
+  samples.sort()
+  background = if samples.is_empty() { 0 } else { samples[samples.size / 4] }
+  strong = max(otsu_split(samples), background + max(64, noise_margin(picture)))
+  ((background + strong) / 2, strong)
+}
+
+fn noise_margin(picture: Grid) -> Int {
+  var margins = List<Int>()
+  for y in 0..picture.height - 1 by 2 {
+    var twists = List<Int>()
+    for x in 0..picture.width - 1 {
+      upper = picture.at(x + 1, y) - picture.at(x, y)
+      lower = picture.at(x + 1, y + 1) - picture.at(x, y + 1)
+      twists.push((upper - lower).abs())
+    }
+
+    for run in twists.chunks(64) { margins.push(56 * run.sum() / run.size) }
+  }
+
+  if margins.is_empty() { 0 } else { margins.sorted()[(margins.size - 1) / 2] }
+}
+
+fn otsu_split(sorted: [Int]) -> Int {
+  total = sorted.sum()
+  var low_sum = 0, best_score = i128(0), split = 0
+  for cut in 1..sorted.size {
+    low_sum += sorted[cut - 1]
+    if sorted[cut - 1] == sorted[cut] { continue }
+    (low, high) = (low_sum / cut, (total - low_sum) / (sorted.size - cut))
+    score = i128(cut) * (sorted.size - cut) * (high - low) * (high - low)
+    if score > best_score { (best_score, split) = (score, (low + high) / 2) }
+  }
+
+  split
+}

@@ -1,0 +1,52 @@
+import ./crests
+import ../tests/plain
+import ../tests/scenes { Scene }
+
+fn thresholds_of(scene: Scene) -> Thresholds {
+  var survey = Survey(scene.picture())
+  _ = crests.find(scene.picture(), 1, (y, row) => survey.add_row(y, row))
+  survey.thresholds()
+}
+
+fn step(contrast: Int) -> Scene {
+  Scene(40, 8, (x, _) => if x < 20 { 0 } else { contrast })
+}
+
+test "the thresholds follow the picture's contrast" {
+  faint = thresholds_of(step(20))
+  bold = thresholds_of(step(200))
+  expect bold.strong / 10 == faint.strong and bold.weak / 10 == faint.weak
+}
+
+test "noise raises the strong threshold to about six deviations of the slope" {
+  sigma = each(3, 12)
+  chosen = thresholds_of(Scene(64, 64, (_, _) => 128).with_noise(sigma, 1))
+  expect 90 * sigma < chosen.strong < 115 * sigma
+}
+
+test "a patch of dithering isn't taken for noise" {
+  patched = Scene(30, 30, (x, y) => if y < 10 { (x + y) % 2 * 255 } else { 128 })
+  expect noise_margin(patched.picture()) == 0
+}
+
+test "the roughest picture doesn't overflow a run's total" {
+  expect noise_margin(Scene(200, 4, (x, y) => (x + y) % 2 * 255).picture()) == 56 * 510
+}
+
+test lower_quartile {
+  [0, 0] => 0
+  [2, 5] => 0
+  [2, 6] => 16
+}
+
+test otsu_split {
+  [0, 9, 0]                => 0
+  [5, 0, 0, 0, 5]          => 32
+  [4, 4, 0, 0, 0, 0, 1, 1] => 56
+}
+
+test "the thresholds match the plain version" (seed: u32) {
+  scene = scenes.any_scene(seed)
+  (weak, strong) = plain.choose_thresholds(scene.grid(), plain.measure(plain.smooth(scene.grid())))
+  expect thresholds_of(scene) == Thresholds { weak, strong }
+}
