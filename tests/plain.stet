@@ -16,6 +16,35 @@ pub fn Grid.at(self, x: Int, y: Int) -> Int {
   @values[y.clamp(0, @height - 1) * @width + x.clamp(0, @width - 1)]
 }
 
+// Whether a pixel is inside the grid, and isn't 0.
+pub fn Grid.has(self, x: Int, y: Int) -> Bool {
+  0 <= x < @width and 0 <= y < @height and @at(x, y) != 0
+}
+
+pub fn Grid.set(edit self, x: Int, y: Int, value: Int) { @values[y * @width + x] = value }
+
+// Lists the pixels that aren't 0, in reading order.
+pub fn Grid.pixels(self) -> List<(Int, Int)> {
+  var found = List<(Int, Int)>()
+  for i, value in @values {
+    if value != 0 { found.push((i % @width, i / @width)) }
+  }
+
+  found
+}
+
+// Lists a pixel's neighbors that aren't 0, in reading order.
+pub fn Grid.neighbors(self, x: Int, y: Int) -> List<(Int, Int)> {
+  var found = List<(Int, Int)>()
+  for j in y - 1..=y + 1 {
+    for i in x - 1..=x + 1 {
+      if (i, j) != (x, y) and @has(i, j) { found.push((i, j)) }
+    }
+  }
+
+  found
+}
+
 // Returns the blurred picture, in sixteenths of a gray level.
 pub fn smooth(picture: Grid) -> Grid {
   weights = [1, 4, 6, 4, 1]
@@ -107,4 +136,43 @@ fn otsu_split(sorted: [Int]) -> Int {
   }
 
   split
+}
+
+pub fn thin(crests: Grid) -> Grid {
+  weakest_first = crests.pixels().sorted_by(((x, y)) => (crests.at(x, y), y, x))
+  var edges = copy crests, has_changed = true
+  while has_changed {
+    has_changed = false
+    for (x, y) in weakest_first {
+      if edges.has(x, y) and is_redundant(edges, x, y) {
+        edges.set(x, y, 0)
+        has_changed = true
+      }
+    }
+  }
+
+  edges
+}
+
+// A pixel is redundant if it's an elbow with an open side, and its neighbors connect without it.
+fn is_redundant(edges: Grid, x: Int, y: Int) -> Bool {
+  (left, right) = (edges.has(x - 1, y), edges.has(x + 1, y))
+  (up, down) = (edges.has(x, y - 1), edges.has(x, y + 1))
+  is_elbow = (left or right) and (up or down)
+  if not is_elbow or (left and right and up and down) { return false }
+
+  ring = Grid(3, 3, (i, j) => Int((i, j) != (1, 1) and edges.has(x + i - 1, y + j - 1)))
+  connected_to(ring, ring.pixels()[..1]) == ring
+}
+
+// Returns the grid with only the pixels that connect to one of `seeds`.
+pub fn connected_to(grid: Grid, seeds: [(Int, Int)]) -> Grid {
+  var reached = Grid(grid.width, grid.height, (_, _) => 0), pending = copy seeds
+  while pending.pop() is some((x, y)) {
+    if reached.has(x, y) { continue }
+    reached.set(x, y, grid.at(x, y))
+    pending.append(grid.neighbors(x, y))
+  }
+
+  reached
 }

@@ -1,0 +1,47 @@
+// The shapes that a pixel's eight neighbors can make.
+
+// The way from a pixel to one of its neighbors, numbered in reading order:
+//
+//     0 1 2
+//     3 . 5
+//     6 7 8
+pub type Direction = Int where 0 <= it <= 8
+
+// A set of neighbors, with a bit for each direction.
+pub type Neighbors = Int where 0 <= it < 512
+
+pub const north_west = 1 << 0
+pub const north = 1 << 1
+pub const north_east = 1 << 2
+pub const west = 1 << 3
+pub const east = 1 << 5
+pub const south_west = 1 << 6
+pub const south = 1 << 7
+pub const south_east = 1 << 8
+
+// Going clockwise: a side, the diagonal after it, and the next side.
+const quarters = [
+  (north, north_east, east),
+  (east, south_east, south),
+  (south, south_west, west),
+  (west, north_west, north),
+]
+
+// Whether a pixel has neighbors on two adjoining sides. Those touch each other too, so the outline
+// is more than one pixel wide there.
+pub fn is_elbow(around: Neighbors) -> Bool {
+  ((around & (north | south)) != 0) & ((around & (west | east)) != 0)
+}
+
+// Whether a pixel is an elbow that can go without splitting its outline, or opening or making a
+// hole.
+pub fn is_redundant(around: Neighbors) -> Bool { redundant[around] }
+
+const redundant = List.filled_by(512, around => is_elbow(around) and crossing_number(around) == 1)
+
+// Counts how often a walk around the pixel passes from the background to the outline (Hilditch).
+fn crossing_number(around: Neighbors) -> Int {
+  quarters.count(
+    ((side, diagonal, next)) => (around & side) == 0 and (around & (diagonal | next)) != 0
+  )
+}

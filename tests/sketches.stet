@@ -1,0 +1,39 @@
+// Crests made by hand or at random, to give the later stages shapes that pictures seldom do.
+
+import random
+import ../src/bitmap { Bitmap }
+import ../src/crests { Crest }
+import ../src/pictures { Point }
+import ./plain { Grid }
+
+// Reads rows in which a digit is a crest's strength, and a dot is no crest.
+pub fn parse(rows: [Str]) -> Grid {
+  Grid(rows[0].size, rows.size, (x, y) => if rows[y][x] == '.' { 0 } else { Int(rows[y][x] - '0') })
+}
+
+// A tangle of any density, with strengths from 1 to 9.
+pub fn any_sketch(seed: Int) -> Grid {
+  var rng = random.new(seed)
+  (width, height, density) = (1 + rng.below(20), 1 + rng.below(14), rng.float())
+  Grid(width, height, (_, _) => if rng.chance(density) { 1 + rng.below(9) } else { 0 })
+}
+
+pub fn crests_of(sketch: Grid) -> List<Crest> {
+  sketch.pixels().map(((x, y)) => Crest {
+    point: Point { x: i32(x), y: i32(y) },
+    strength: u16(sketch.at(x, y)),
+  })
+}
+
+pub fn bitmap_of(sketch: Grid) -> Bitmap {
+  var edges = Bitmap(sketch.width, sketch.height)
+  for crest in crests_of(sketch) { edges.add(crest.point) }
+  edges
+}
+
+// Returns the sketch with only the crests that are in `edges`.
+pub fn keep_only(sketch: Grid, edges: Bitmap) -> Grid {
+  Grid(sketch.width, sketch.height, (x, y) => {
+    if edges.has(Point { x: i32(x), y: i32(y) }) { sketch.at(x, y) } else { 0 }
+  })
+}
