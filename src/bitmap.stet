@@ -11,6 +11,11 @@ pub fn Bitmap.new(width: Side, height: Side) -> Bitmap {
   Bitmap { bytes: List.filled(row_size * (height + 2), u8(0)), row_size }
 }
 
+// Returns an empty set for a picture of the same size.
+pub fn Bitmap.blank_copy(self) -> Bitmap {
+  Bitmap { bytes: List.filled(@bytes.size, u8(0)), row_size: @row_size }
+}
+
 pub inline fn Bitmap.has(self, point: Point) -> Bool {
   (@bytes.load_le16(@offset(point)) & bit(point)) != 0
 }

@@ -1,5 +1,7 @@
 // The shapes that a pixel's eight neighbors can make.
 
+import ./pictures { Point }
+
 // The way from a pixel to one of its neighbors, numbered in reading order:
 //
 //     0 1 2
@@ -26,6 +28,22 @@ const quarters = [
   (south, south_west, west),
   (west, north_west, north),
 ]
+
+const column_steps: [i32; 9] = [-1, 0, 1, -1, 0, 1, -1, 0, 1]
+const row_steps: [i32; 9] = [-1, -1, -1, 0, 0, 0, 1, 1, 1]
+
+pub inline fn step(from: Point, direction: Direction) -> Point {
+  Point { x: from.x + column_steps[direction], y: from.y + row_steps[direction] }
+}
+
+// Visits the directions in a set, in reading order.
+pub inline fn each_direction(set: Neighbors, visit: fn(Direction)) {
+  var rest = u32(set)
+  while rest != 0 {
+    visit(rest.trailing_zeros())
+    rest &= rest - 1
+  }
+}
 
 // Whether a pixel has neighbors on two adjoining sides. Those touch each other too, so the outline
 // is more than one pixel wide there.

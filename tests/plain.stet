@@ -176,3 +176,7 @@ pub fn connected_to(grid: Grid, seeds: [(Int, Int)]) -> Grid {
 
   reached
 }
+
+pub fn keep_connected(edges: Grid, strong: Int) -> Grid {
+  connected_to(edges, edges.pixels().filter(((x, y)) => edges.at(x, y) >= strong))
+}
