@@ -36,6 +36,8 @@ pub inline fn step(from: Point, direction: Direction) -> Point {
   Point { x: from.x + column_steps[direction], y: from.y + row_steps[direction] }
 }
 
+pub fn opposite(direction: Direction) -> Direction { 8 - direction }
+
 // Visits the directions in a set, in reading order.
 pub inline fn each_direction(set: Neighbors, visit: fn(Direction)) {
   var rest = u32(set)
@@ -62,4 +64,19 @@ fn crossing_number(around: Neighbors) -> Int {
   quarters.count(
     ((side, diagonal, next)) => (around & side) == 0 and (around & (diagonal | next)) != 0
   )
+}
+
+// Returns the neighbors that a pixel is linked to. A diagonal one is left out if the outline gets
+// there by way of a side, since linking all three would make a tiny false loop.
+pub fn links(around: Neighbors) -> Neighbors { linked[around] }
+
+const linked = List.filled_by(512, around => u16(without_shortcuts(around)))
+
+fn without_shortcuts(around: Neighbors) -> Neighbors {
+  var kept = around
+  for (side, diagonal, next) in quarters {
+    if (around & (side | next)) != 0 { kept &= ~diagonal }
+  }
+
+  kept
 }

@@ -1,6 +1,9 @@
 // The plain integer version, which the package has to match exactly. It works on whole grids of
 // Ints, one pixel at a time, and shares no code with the package.
 
+// A column and a row.
+pub type Pixel = (Int, Int)
+
 pub data Grid { width: Int, height: Int, values: List<Int> }
 
 pub fn Grid.new(width: Int, height: Int, value_at: fn(Int, Int) -> Int) -> Grid {
@@ -24,8 +27,8 @@ pub fn Grid.has(self, x: Int, y: Int) -> Bool {
 pub fn Grid.set(edit self, x: Int, y: Int, value: Int) { @values[y * @width + x] = value }
 
 // Lists the pixels that aren't 0, in reading order.
-pub fn Grid.pixels(self) -> List<(Int, Int)> {
-  var found = List<(Int, Int)>()
+pub fn Grid.pixels(self) -> List<Pixel> {
+  var found = List<Pixel>()
   for i, value in @values {
     if value != 0 { found.push((i % @width, i / @width)) }
   }
@@ -34,8 +37,8 @@ pub fn Grid.pixels(self) -> List<(Int, Int)> {
 }
 
 // Lists a pixel's neighbors that aren't 0, in reading order.
-pub fn Grid.neighbors(self, x: Int, y: Int) -> List<(Int, Int)> {
-  var found = List<(Int, Int)>()
+pub fn Grid.neighbors(self, x: Int, y: Int) -> List<Pixel> {
+  var found = List<Pixel>()
   for j in y - 1..=y + 1 {
     for i in x - 1..=x + 1 {
       if (i, j) != (x, y) and @has(i, j) { found.push((i, j)) }
@@ -166,7 +169,7 @@ fn is_redundant(edges: Grid, x: Int, y: Int) -> Bool {
 }
 
 // Returns the grid with only the pixels that connect to one of `seeds`.
-pub fn connected_to(grid: Grid, seeds: [(Int, Int)]) -> Grid {
+pub fn connected_to(grid: Grid, seeds: [Pixel]) -> Grid {
   var reached = Grid(grid.width, grid.height, (_, _) => 0), pending = copy seeds
   while pending.pop() is some((x, y)) {
     if reached.has(x, y) { continue }
@@ -179,4 +182,64 @@ pub fn connected_to(grid: Grid, seeds: [(Int, Int)]) -> Grid {
 
 pub fn keep_connected(edges: Grid, strong: Int) -> Grid {
   connected_to(edges, edges.pixels().filter(((x, y)) => edges.at(x, y) >= strong))
+}
+
+pub data Chain {
+  points: List<Pixel>,
+  is_closed: Bool,
+  starts_at_junction: Bool,
+  ends_at_junction: Bool,
+}
+
+// A pixel is linked to each neighbor, apart from a diagonal one that a third pixel leads to.
+pub fn links(edges: Grid, pixel: Pixel) -> List<Pixel> {
+  (x, y) = pixel
+  edges.neighbors(x, y)
+    .filter(((i, j)) => i == x or j == y or not (edges.has(i, y) or edges.has(x, j)))
+}
+
+pub fn junctions(edges: Grid) -> List<Pixel> {
+  edges.pixels().filter(pixel => links(edges, pixel).size >= 3)
+}
+
+pub fn chains(edges: Grid) -> List<Chain> {
+  var found = List<Chain>(), walked = Set<(Pixel, Pixel)>()
+  for start in edges.pixels() {
+    choices = links(edges, start)
+    if choices.size == 0 { found.push(mark(edges, [start])) }
+    if choices.size == 2 { continue }
+    for next in choices {
+      if not walked.has((start, next)) { found.push(walk(edges, start, next, edit walked)) }
+    }
+  }
+
+  // From the top of a loop, the way to go clockwise is to the right, and as high as possible.
+  for start in edges.pixels() {
+    next = links(edges, start).max_by(((x, y)) => (x, -y)) else continue
+    if not walked.has((start, next)) { found.push(walk(edges, start, next, edit walked)) }
+  }
+
+  found
+}
+
+fn walk(edges: Grid, start: Pixel, second: Pixel, edit walked: Set<(Pixel, Pixel)>) -> Chain {
+  var points: List<Pixel> = [start], from = start, to = second
+  loop {
+    points.push(to)
+    walked.add((from, to))
+    walked.add((to, from))
+    onward = links(edges, to).filter(pixel => pixel != from)
+    if to == start or onward.size != 1 { return mark(edges, points) }
+    (from, to) = (to, onward[0])
+  }
+}
+
+fn mark(edges: Grid, points: [Pixel]) -> Chain {
+  (first, last) = (points[0], points[points.size - 1])
+  Chain {
+    points,
+    is_closed: points.size > 1 and first == last,
+    starts_at_junction: links(edges, first).size >= 3,
+    ends_at_junction: links(edges, last).size >= 3,
+  }
 }

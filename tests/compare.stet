@@ -1,0 +1,16 @@
+// Puts the package's results in the plain version's terms.
+
+import ../src/linking { Chain }
+import ../src/pictures { Point }
+import ./plain { Pixel }
+
+pub fn pixels(points: [Point]) -> List<Pixel> { points.map(point => (Int(point.x), Int(point.y))) }
+
+pub fn plain_chain(chain: Chain) -> plain.Chain {
+  plain.Chain {
+    points: pixels(chain.points),
+    is_closed: chain.is_closed,
+    starts_at_junction: chain.starts_at_junction,
+    ends_at_junction: chain.ends_at_junction,
+  }
+}
