@@ -1,10 +1,48 @@
 // Finds the edges in a grayscale picture, and returns them as connected, one-pixel-wide chains.
+//
+//     found = outlines.find(outlines.Picture(pixels, width, height))
+//     for chain in found.chains { draw(chain.points) }
 
 pub module
 
+import ./src/bitmap { Bitmap }
+import ./src/crests
+import ./src/hysteresis
+import ./src/linking
 import ./src/pictures
+import ./src/thinning
+import ./src/thresholds { Survey }
 
-pub type Side = pictures.Side
-
+pub type Chain = linking.Chain
 pub type Picture = pictures.Picture
 pub type PictureError = pictures.PictureError
+pub type Point = pictures.Point
+pub type Side = pictures.Side
+pub type Thresholds = thresholds.Thresholds
+
+// All that was found in a picture.
+pub data Outlines {
+  chains: List<Chain>,
+  // The pixels where three or more chain ends meet, in reading order.
+  junctions: List<Point>,
+  // The thresholds that were chosen for this picture.
+  thresholds: Thresholds,
+}
+
+// Finds a picture's outlines, choosing the thresholds from its own statistics.
+pub fn find(picture: Picture) -> Outlines {
+  var survey = Survey(picture)
+  var found = crests.find(picture, survey.floor(), (y, strengths) => survey.add_row(y, strengths))
+  chosen = survey.thresholds()
+
+  found.retain(crest => crest.strength >= chosen.weak)
+  var edges = Bitmap(picture.width, picture.height)
+  for crest in found { edges.add(crest.point) }
+
+  // Thinning comes first, or it could remove the only strong pixel of an outline that was kept.
+  thinning.thin(edit edges, found)
+  hysteresis.drop_unconnected(edit edges, found, chosen.strong)
+
+  (chains, junctions) = linking.link(edges, found)
+  Outlines { chains, junctions, thresholds: chosen }
+}

@@ -4,6 +4,22 @@
 // A column and a row.
 pub type Pixel = (Int, Int)
 
+pub data Outlines { chains: List<Chain>, junctions: List<Pixel>, weak: Int, strong: Int }
+
+pub fn find(picture: Grid) -> Outlines {
+  smoothed = smooth(picture)
+  strengths = measure(smoothed)
+  (weak, strong) = choose_thresholds(picture, strengths)
+
+  var crests = keep_crests(smoothed, strengths)
+  for edit strength in crests.values {
+    if strength < weak { strength = 0 }
+  }
+
+  edges = keep_connected(thin(crests), strong)
+  Outlines { chains: chains(edges), junctions: junctions(edges), weak, strong }
+}
+
 pub data Grid { width: Int, height: Int, values: List<Int> }
 
 pub fn Grid.new(width: Int, height: Int, value_at: fn(Int, Int) -> Int) -> Grid {

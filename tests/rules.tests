@@ -1,0 +1,110 @@
+// The rules in NOTES.md, tried on generated pictures through the package's public names.
+
+import outlines { Outlines, Picture }
+import ./compare
+import ./plain { Grid, Pixel }
+import ./scenes { Scene }
+
+// Returns a grid with a 1 at each point of a chain.
+fn drawn(scene: Scene, found: Outlines) -> Grid {
+  var edges = Grid(scene.width, scene.height, (_, _) => 0)
+  for chain in found.chains {
+    for point in chain.points {
+      expect 0 <= point.x < scene.width and 0 <= point.y < scene.height
+      edges.set(point.x, point.y, 1)
+    }
+  }
+
+  edges
+}
+
+test "a weak pixel is kept only when it connects to a strong one" (seed: u32) {
+  scene = scenes.any_scene(seed)
+  found = outlines.find(scene.picture())
+  edges = drawn(scene, found)
+  strengths = plain.measure(plain.smooth(scene.grid()))
+  expect edges.pixels().all(((x, y)) => strengths.at(x, y) >= found.thresholds.weak)
+
+  strong = edges.pixels().filter(((x, y)) => strengths.at(x, y) >= found.thresholds.strong)
+  expect plain.connected_to(edges, strong) == edges
+}
+
+test "a flat picture has no edges" (width: u8, height: u8, shade: u8) {
+  scene = Scene(width, height, (_, _) => shade)
+  found = outlines.find(scene.picture())
+  expect found.chains.is_empty() and found.junctions.is_empty()
+}
+
+test "brightening every pixel equally changes nothing" (seed: u32, lift: u8) {
+  scene = scenes.any_scene(seed)
+  dark = Scene(scene.width, scene.height, (x, y) => scene.at(x, y) * (255 - lift) / 255)
+  bright = Scene(scene.width, scene.height, (x, y) => dark.at(x, y) + lift)
+  expect outlines.find(bright.picture()) == outlines.find(dark.picture())
+}
+
+test "the chains match the plain version" (seed: u32) {
+  scene = scenes.any_scene(seed)
+  expect compare.plain_outlines(outlines.find(scene.picture())) == plain.find(scene.grid())
+}
+
+test "empty and tiny pictures match the plain version" {
+  scene = scenes.tiles(each(0..7), each(0..7), 2, 2, 5)
+  expect compare.plain_outlines(outlines.find(scene.picture())) == plain.find(scene.grid())
+}
+
+test "an outline is one pixel wide, apart from its junctions" (seed: u32) {
+  scene = scenes.any_scene(seed)
+  found = outlines.find(scene.picture())
+  edges = drawn(scene, found)
+  elbows = edges.pixels().filter(((x, y)) => {
+    (edges.has(x - 1, y) or edges.has(x + 1, y)) and (edges.has(x, y - 1) or edges.has(x, y + 1))
+  })
+
+  expect Set.of(compare.pixels(found.junctions)).has_all(Set.of(elbows))
+}
+
+test "each step of a chain is to a touching pixel, and none is lost or repeated" (seed: u32) {
+  scene = scenes.any_scene(seed)
+  found = outlines.find(scene.picture())
+  var steps = List<(Pixel, Pixel)>()
+  for chain in found.chains {
+    points = compare.pixels(chain.points)
+    for i in 1..points.size {
+      steps.extend([(points[i - 1], points[i]), (points[i], points[i - 1])])
+    }
+  }
+
+  edges = drawn(scene, found)
+  links = edges.pixels().flat_map(from => plain.links(edges, from).map(to => (from, to)))
+  expect steps.sorted() == links.sorted()
+}
+
+test "chains meet only at marked junctions, and loops are marked closed" (seed: u32) {
+  scene = scenes.any_scene(seed)
+  found = outlines.find(scene.picture())
+  var visits = Map<outlines.Point, Int>()
+  for chain in found.chains {
+    (first, last) = (chain.points[0], chain.points[chain.points.size - 1])
+    expect chain.is_closed == (chain.points.size > 1 and first == last)
+    expect chain.starts_at_junction == found.junctions.has(first)
+    expect chain.ends_at_junction == found.junctions.has(last)
+
+    is_lone_loop = chain.is_closed and not chain.starts_at_junction
+    for point in chain.points[Int(is_lone_loop)..] { visits.increment(point) }
+  }
+
+  expect visits.all((point, count) => count == 1 or found.junctions.has(point))
+  expect found.junctions.all(point => visits.get(point) is some(3 | 4))
+}
+
+test "the bytes between rows are ignored" (seed: u32, padding: u8) {
+  scene = scenes.any_scene(seed)
+  padded = Scene(scene.width + padding, scene.height, (x, y) => if x < scene.width {
+    scene.at(x, y)
+  } else {
+    x * y % 256
+  })
+
+  view = Picture.with_stride(padded.pixels, scene.width, scene.height, padded.width)
+  expect outlines.find(view) == outlines.find(scene.picture())
+}
