@@ -6,7 +6,8 @@ import ./gradient { GradientRow, Strength, block_size }
 import ./pictures { Picture, Point }
 import ./smoothing { Level, Smoother }
 
-// A pixel whose gradient is stronger than its neighbors' on both sides of the edge.
+// A pixel that's stronger than its two neighbors in one of its gradient's directions. The textbook
+// rule tries only the nearest direction, but that leaves a gap at every clean, upright T.
 pub data Crest { point: Point, strength: Strength }
 
 // Returns the crests whose strength is at least `floor`, in reading order. It also shows each
@@ -28,6 +29,7 @@ pub fn find(picture: Picture, floor: u16, observe: fn(Int, [Strength])) -> List<
     if 0 <= lead - 1 < height {
       (above, row, below) = slots_around(lead - 1, height)
       gradients[row].measure(levels[above], levels[row], levels[below])
+      narrow_border(edit gradients[row].directions[..width], lead - 1, height)
       observe(lead - 1, gradients[row].strengths[1..width + 1])
     }
 
@@ -51,6 +53,16 @@ pub fn find(picture: Picture, floor: u16, observe: fn(Int, [Strength])) -> List<
 // Returns where rows y - 1, y and y + 1 are kept. A border row stands in for the one beyond it.
 fn slots_around(y: Int, height: Int) -> (Int, Int, Int) {
   (max(y - 1, 0) % 3, y % 3, min(y + 1, height - 1) % 3)
+}
+
+// Leaves a slanted pixel on the picture's border with only its diagonal. The repeated pixels beyond
+// it skew the strengths there, so trying its axis too would fork an edge as it leaves the picture.
+fn narrow_border(edit directions: [u16], y: Int, height: Int) {
+  step = if y == 0 or y == height - 1 { 1 } else { max(directions.size - 1, 1) }
+  for x in 0..directions.size by step {
+    diagonal = directions[x] & (gradient.falling_diagonal | gradient.rising_diagonal)
+    if diagonal != 0 { directions[x] = diagonal }
+  }
 }
 
 simd fn add_row(
@@ -94,16 +106,18 @@ inline fn crest_mask(
   require above.size == row.size, below.size == row.size
 
   masks.bitmask_x64(k => {
-    before = choose(directions[k], row[k], above[k + 1], above[k], above[k + 2])
-    after = choose(directions[k], row[k + 2], below[k + 1], below[k + 2], below[k])
-
-    // A clean step has two equal pixels at its crest, and only the first of them is kept.
-    (row[k + 1] > before) & (row[k + 1] >= max(after, floor))
+    set = directions[k]
+    horizontal = crest_height(set & gradient.horizontal, row[k], row[k + 2])
+    vertical = crest_height(set & gradient.vertical, above[k + 1], below[k + 1])
+    falling = crest_height(set & gradient.falling_diagonal, above[k], below[k + 2])
+    rising = crest_height(set & gradient.rising_diagonal, above[k + 2], below[k])
+    row[k + 1] >= max(floor, min(min(horizontal, vertical), min(falling, rising)))
   })
 }
 
-inline fn choose(direction: u16, horizontal: u16, vertical: u16, falling: u16, rising: u16) -> u16 {
-  straight = if direction == gradient.horizontal { horizontal } else { vertical }
-  not_rising = if direction == gradient.falling_diagonal { falling } else { straight }
-  if direction == gradient.rising_diagonal { rising } else { not_rising }
+// Returns the least strength that makes a crest between two neighbors, which is out of reach if
+// `direction` is 0. A clean step has two equal pixels at its top, and only the first is a crest.
+inline fn crest_height(direction: u16, before: Strength, after: Strength) -> u16 {
+  height = max(u16(before) + 1, after)
+  if direction == 0 { u16.max_value() } else { height }
 }

@@ -9,11 +9,12 @@ pub type Strength = u16 where it <= max_strength
 // The highest strength that any levels could give. Smoothed ones stay under half of it.
 pub const max_strength = 22_440
 
-// The ways in which brightness can change. They're numbers, so that they fit in vector lanes.
-pub const horizontal: u16 = 0
-pub const vertical: u16 = 1
-pub const falling_diagonal: u16 = 2  // From the top left to the bottom right.
-pub const rising_diagonal: u16 = 3
+// The directions in which brightness can change, as bits of a set that fits in a vector lane.
+// A gradient has the nearer axis, or both at a tie, and also a diagonal if it's close to one.
+pub const horizontal: u16 = 1
+pub const vertical: u16 = 2
+pub const falling_diagonal: u16 = 4  // From the top left to the bottom right.
+pub const rising_diagonal: u16 = 8
 
 // Rows are padded to whole blocks of this many pixels, which the crest pass takes at once.
 pub const block_size = 64
@@ -60,13 +61,9 @@ simd fn sobel(
 
     strengths[x] = length(across, down)
     diagonal = if (dx ^ dy) < 0 { rising_diagonal } else { falling_diagonal }
-    directions[x] = if 2 * down <= across {
-      horizontal
-    } else if 2 * across <= down {
-      vertical
-    } else {
-      diagonal
-    }
+    directions[x] = (if across >= down { horizontal } else { 0 })
+      | (if down >= across { vertical } else { 0 })
+      | (if 2 * min(across, down) > max(across, down) { diagonal } else { 0 })
   }
 }
 

@@ -7,15 +7,15 @@ fn measure_plane(dx: Int, dy: Int) -> (Int, u16) {
   (gradient.strengths[0], gradient.directions[0])
 }
 
-test measure_plane {
-  0, 0     => (0, horizontal)
-  -10, 0   => (80, horizontal)
-  0, 10    => (80, vertical)
-  10, 5    => (90, horizontal)
-  10, 6    => (94, falling_diagonal)
-  -10, -10 => (110, falling_diagonal)
-  10, -10  => (110, rising_diagonal)
-  -5, 10   => (90, vertical)
+test "a plane has the strength and directions of its slope" {
+  expect measure_plane(0, 0) == (0, horizontal | vertical)
+  expect measure_plane(-10, 0) == (80, horizontal)
+  expect measure_plane(0, 10) == (80, vertical)
+  expect measure_plane(10, 5) == (90, horizontal)
+  expect measure_plane(10, 6) == (94, horizontal | falling_diagonal)
+  expect measure_plane(-10, -10) == (110, horizontal | vertical | falling_diagonal)
+  expect measure_plane(10, -10) == (110, horizontal | vertical | rising_diagonal)
+  expect measure_plane(-5, 10) == (90, vertical)
 }
 
 expect length(4 * 16 * 255, 4 * 16 * 255) == max_strength

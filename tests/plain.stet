@@ -101,17 +101,27 @@ pub fn measure(smoothed: Grid) -> Grid {
 // Returns the strength of each crest, and 0 for other pixels.
 pub fn keep_crests(smoothed: Grid, strengths: Grid) -> Grid {
   Grid(smoothed.width, smoothed.height, (x, y) => {
-    (dx, dy) = sobel(smoothed, x, y)
-    (i, j) = step_across_edge(dx, dy)
     here = strengths.at(x, y)
-    if here > strengths.at(x - i, y - j) and here >= strengths.at(x + i, y + j) { here } else { 0 }
+    for (i, j) in steps_across_edge(smoothed, x, y) {
+      if here > strengths.at(x - i, y - j) and here >= strengths.at(x + i, y + j) { return here }
+    }
+
+    0
   })
 }
 
-fn step_across_edge(dx: Int, dy: Int) -> (Int, Int) {
-  if 2 * dy.abs() <= dx.abs() { return (1, 0) }
-  if 2 * dx.abs() <= dy.abs() { return (0, 1) }
-  ((dx * dy).sign(), 1)
+fn steps_across_edge(smoothed: Grid, x: Int, y: Int) -> List<(Int, Int)> {
+  (dx, dy) = sobel(smoothed, x, y)
+  var steps = List<(Int, Int)>()
+  if 2 * dx.abs() > dy.abs() and 2 * dy.abs() > dx.abs() {
+    steps.push(((dx * dy).sign(), 1))
+    is_inside = 0 < x < smoothed.width - 1 and 0 < y < smoothed.height - 1
+    if not is_inside { return steps }
+  }
+
+  if dx.abs() >= dy.abs() { steps.push((1, 0)) }
+  if dy.abs() >= dx.abs() { steps.push((0, 1)) }
+  steps
 }
 
 // Returns the weak threshold and the strong one.
