@@ -24,11 +24,18 @@ const run_size = 64
 const bin_size = 16
 const bin_count = gradient.max_strength / bin_size + 1
 
+// Neighboring pixels mostly fall in the same bin, so each bin has several tallies that they take in
+// turn. With just one, every count would wait for the one before it.
+const tally_count = 4
+
 // What's known of a picture. `margin` is how far a strong crest has to stand above the background.
-pub type Survey { margin: Int, counts: List<Int> }
+pub type Survey { margin: Int, bins: List<[Int; tally_count]> }
 
 pub fn Survey.new(picture: Picture) -> Survey {
-  Survey { margin: max(min_margin, noise_margin(picture)), counts: List.filled(bin_count, 0) }
+  Survey {
+    margin: max(min_margin, noise_margin(picture)),
+    bins: List.filled(bin_count, [0; tally_count]),
+  }
 }
 
 // The weak threshold will be at least this, so a weaker crest needn't be stored.
@@ -37,12 +44,18 @@ pub fn Survey.floor(self) -> u16 { u16(@margin / 2) }
 // Counts a row's strengths. They're so smooth that every other row and column is enough.
 pub fn Survey.add_row(edit self, y: Int, strengths: [Strength]) {
   if y % 2 != 0 { return }
-  edit counts = @counts[..bin_count]
-  for x in 0..strengths.size by 2 { counts[strengths[x] / bin_size] += 1 }
+  edit bins = @bins[..bin_count]
+  whole = strengths.size.round_down(2 * tally_count)
+  for x in 0..whole by 2 * tally_count {
+    for turn in 0..tally_count { bins[strengths[x + 2 * turn] / bin_size][turn] += 1 }
+  }
+
+  for x in whole..strengths.size by 2 { bins[strengths[x] / bin_size][0] += 1 }
 }
 
 pub fn Survey.thresholds(self) -> Thresholds {
-  choose(lower_quartile(@counts), @margin, otsu_split(@counts))
+  counts = @bins.map(tallies => tallies.sum())
+  choose(lower_quartile(counts), @margin, otsu_split(counts))
 }
 
 fn choose(background: Size, margin: Size, split: Size) -> Thresholds {
