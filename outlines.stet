@@ -6,6 +6,7 @@
 pub module
 
 import ./src/bitmap { Bitmap }
+import ./src/bridging
 import ./src/crests
 import ./src/hysteresis
 import ./src/linking
@@ -30,7 +31,10 @@ pub data Outlines {
 }
 
 // Finds a picture's outlines, choosing the thresholds from its own statistics.
-pub fn find(picture: Picture) -> Outlines {
+//
+// Every point is a crest, so an edge may stop just short of a bolder one that it runs into. With
+// `bridge_gaps`, a free end is extended by one pixel wherever that joins it to an outline.
+pub fn find(picture: Picture, bridge_gaps: Bool = false) -> Outlines {
   var survey = Survey(picture)
   var found = crests.find(picture, survey.floor(), (y, strengths) => survey.add_row(y, strengths))
   chosen = survey.thresholds()
@@ -42,6 +46,7 @@ pub fn find(picture: Picture) -> Outlines {
   // Thinning comes first, or it could remove the only strong pixel of an outline that was kept.
   thinning.thin(edit edges, found)
   hysteresis.drop_unconnected(edit edges, found, chosen.strong)
+  if bridge_gaps { bridging.bridge_gaps(edit edges, edit found, picture) }
 
   (chains, junctions) = linking.link(edges, found)
   Outlines { chains, junctions, thresholds: chosen }

@@ -55,12 +55,32 @@ test "three regions meet at a junction, whichever way up they are" {
 }
 
 // This is the open question in NOTES.md. The bold edge's flank swamps the faint one's crest.
-test "a faint edge may stop short of a bolder one, and the gap isn't bridged" {
+test "a faint edge may stop short of a bolder one, unless gaps are bridged" {
   regions = Scene(24, 24, (x, y) => if y < 12 { 120 } else if x < 12 { 20 } else { 220 })
   found = find(regions.picture())
   expect found.junctions.is_empty() and found.chains.size == 2
   expect found.chains[0].points.has(Point { x: 11, y: 13 })
   expect found.chains[1].points.last() == Point { x: 13, y: 12 }
+  expect find(regions.picture(), bridge_gaps: true).junctions == [Point { x: 11, y: 13 }]
+}
+
+test "with bridges, three regions meet at a junction whichever is the brightest" {
+  shades = each(
+    [20, 120, 220],
+    [20, 220, 120],
+    [120, 20, 220],
+    [120, 220, 20],
+    [220, 20, 120],
+    [220, 120, 20],
+  )
+  (is_flipped, is_turned) = (each(false, true), each(false, true))
+  regions = Scene(24, 24, (x, y) => {
+    (across, down) = if is_turned { (y, x) } else { (x, y) }
+    if (down < 12) != is_flipped { shades[0] } else { shades[1 + across / 12] }
+  })
+
+  found = find(regions.picture(), bridge_gaps: true)
+  expect found.junctions.size == 1 and found.chains.size == 3
 }
 
 test "an edge is followed as it fades, but one that's as faint all along is dropped" {

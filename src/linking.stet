@@ -3,7 +3,7 @@
 
 import ./bitmap { Bitmap }
 import ./crests { Crest }
-import ./neighbors { Direction, Neighbors }
+import ./neighbors { Direction, Neighbors, is_junction }
 import ./pictures { Point }
 
 // A stretch of outline, in which each point touches the next by a side or a corner. It has at least
@@ -58,7 +58,7 @@ fn Tracer.has_walked(self, node: Point, direction: Direction) -> Bool {
   next = neighbors.step(node, direction)
 
   // A link between two nodes has no pixel to mark, but it was walked from the earlier of them.
-  not @unwalked.has(next) or (is_node(@links(next)) and (next.y, next.x) < (node.y, node.x))
+  not @unwalked.has(next) or (is_node(@links(next)) and next.is_before(node))
 }
 
 // Follows the outline until it reaches a node, or comes back to `start`.
@@ -85,7 +85,6 @@ fn Tracer.walk(edit self, start: Point, first_step: Direction) -> Chain {
 }
 
 fn is_node(links: Neighbors) -> Bool { links.count_ones() != 2 }
-fn is_junction(links: Neighbors) -> Bool { links.count_ones() >= 3 }
 
 // Returns the link that goes clockwise from a loop's first pixel in reading order. That pixel's
 // links can only lead east or down.

@@ -3,6 +3,9 @@
 // A pixel's column and row, counted from 0 at the top left.
 pub data Point { x: i32, y: i32 }
 
+// Whether this point comes first in reading order.
+pub fn Point.is_before(self, other: Point) -> Bool { (@y, @x) < (other.y, other.x) }
+
 // A point's coordinates are i32s, which sets the limit.
 pub type Side = Int where 0 <= it <= 0x7fff_ffff
 
@@ -63,6 +66,9 @@ pub fn Picture.with_stride(pixels: [u8], width: Int, height: Int, stride: Int) -
 
 // Whether the picture has no pixels.
 pub fn Picture.is_empty(self) -> Bool { @width == 0 or @height == 0 }
+
+// Whether a point is inside the picture.
+pub fn Picture.has(self, point: Point) -> Bool { 0 <= point.x < @width and 0 <= point.y < @height }
 
 // Returns row `y`, or the nearest row if that's above or below the picture.
 pub fn Picture.nearest_row(self, y: Int) -> [u8] {

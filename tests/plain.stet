@@ -6,7 +6,7 @@ pub type Pixel = (Int, Int)
 
 pub data Outlines { chains: List<Chain>, junctions: List<Pixel>, weak: Int, strong: Int }
 
-pub fn find(picture: Grid) -> Outlines {
+pub fn find(picture: Grid, bridge_gaps: Bool = false) -> Outlines {
   smoothed = smooth(picture)
   strengths = measure(smoothed)
   (weak, strong) = choose_thresholds(picture, strengths)
@@ -16,7 +16,8 @@ pub fn find(picture: Grid) -> Outlines {
     if strength < weak { strength = 0 }
   }
 
-  edges = keep_connected(thin(crests), strong)
+  kept = keep_connected(thin(crests), strong)
+  edges = if bridge_gaps { bridge(kept) } else { kept }
   Outlines { chains: chains(edges), junctions: junctions(edges), weak, strong }
 }
 
@@ -183,12 +184,14 @@ pub fn thin(crests: Grid) -> Grid {
   edges
 }
 
+fn is_elbow(edges: Grid, x: Int, y: Int) -> Bool {
+  (edges.has(x - 1, y) or edges.has(x + 1, y)) and (edges.has(x, y - 1) or edges.has(x, y + 1))
+}
+
 // A pixel is redundant if it's an elbow with an open side, and its neighbors connect without it.
 fn is_redundant(edges: Grid, x: Int, y: Int) -> Bool {
-  (left, right) = (edges.has(x - 1, y), edges.has(x + 1, y))
-  (up, down) = (edges.has(x, y - 1), edges.has(x, y + 1))
-  is_elbow = (left or right) and (up or down)
-  if not is_elbow or (left and right and up and down) { return false }
+  side_count = edges.neighbors(x, y).count(((i, j)) => i == x or j == y)
+  if not is_elbow(edges, x, y) or side_count == 4 { return false }
 
   ring = Grid(3, 3, (i, j) => Int((i, j) != (1, 1) and edges.has(x + i - 1, y + j - 1)))
   connected_to(ring, ring.pixels()[..1]) == ring
@@ -208,6 +211,27 @@ pub fn connected_to(grid: Grid, seeds: [Pixel]) -> Grid {
 
 pub fn keep_connected(edges: Grid, strong: Int) -> Grid {
   connected_to(edges, edges.pixels().filter(((x, y)) => edges.at(x, y) >= strong))
+}
+
+// Gives each free end the first pixel ahead of it that cleanly joins it to an outline, as a 1.
+pub fn bridge(kept: Grid) -> Grid {
+  var edges = copy kept
+  for (x, y) in kept.pixels() {
+    [(behind_x, behind_y)] = edges.neighbors(x, y) else continue
+    (i, j) = (2 * x - behind_x, 2 * y - behind_y)
+    for (u, v) in [(i, j), (i, j - 1), (i - 1, j), (i + 1, j), (i, j + 1)] {
+      is_inside = 0 <= u < edges.width and 0 <= v < edges.height
+      touched = edges.neighbors(u, v)
+      if not is_inside or not touched.has((x, y)) or touched.size == 1 { continue }
+
+      edges.set(u, v, 1)
+      is_thick = touched.any(((a, b)) => is_elbow(edges, a, b) and links(edges, (a, b)).size < 3)
+      if not is_thick and not is_elbow(edges, u, v) { break }
+      edges.set(u, v, 0)
+    }
+  }
+
+  edges
 }
 
 pub data Chain {

@@ -35,16 +35,17 @@ test "a flat picture has no edges" (width: u8, height: u8, shade: u8) {
   expect found.chains.is_empty() and found.junctions.is_empty()
 }
 
-test "brightening every pixel equally changes nothing" (seed: u32, lift: u8) {
+test "brightening every pixel equally changes nothing" (seed: u32, lift: u8, bridge_gaps: Bool) {
   scene = scenes.any_scene(seed)
   dark = Scene(scene.width, scene.height, (x, y) => scene.at(x, y) * (255 - lift) / 255)
   bright = Scene(scene.width, scene.height, (x, y) => dark.at(x, y) + lift)
-  expect outlines.find(bright.picture()) == outlines.find(dark.picture())
+  expect outlines.find(bright.picture(), bridge_gaps) == outlines.find(dark.picture(), bridge_gaps)
 }
 
-test "the chains match the plain version" (seed: u32) {
+test "the chains match the plain version" (seed: u32, bridge_gaps: Bool) {
   scene = scenes.any_scene(seed)
-  expect compare.plain_outlines(outlines.find(scene.picture())) == plain.find(scene.grid())
+  expect compare.plain_outlines(outlines.find(scene.picture(), bridge_gaps))
+    == plain.find(scene.grid(), bridge_gaps)
 }
 
 test "empty and tiny pictures match the plain version" {
@@ -52,9 +53,9 @@ test "empty and tiny pictures match the plain version" {
   expect compare.plain_outlines(outlines.find(scene.picture())) == plain.find(scene.grid())
 }
 
-test "an outline is one pixel wide, apart from its junctions" (seed: u32) {
+test "an outline is one pixel wide, apart from its junctions" (seed: u32, bridge_gaps: Bool) {
   scene = scenes.any_scene(seed)
-  found = outlines.find(scene.picture())
+  found = outlines.find(scene.picture(), bridge_gaps)
   edges = drawn(scene, found)
   elbows = edges.pixels().filter(((x, y)) => {
     (edges.has(x - 1, y) or edges.has(x + 1, y)) and (edges.has(x, y - 1) or edges.has(x, y + 1))
@@ -63,9 +64,12 @@ test "an outline is one pixel wide, apart from its junctions" (seed: u32) {
   expect Set.of(compare.pixels(found.junctions)).has_all(Set.of(elbows))
 }
 
-test "each step of a chain is to a touching pixel, and none is lost or repeated" (seed: u32) {
+test "each step of a chain is to a touching pixel, and none is lost or repeated" (
+  seed: u32,
+  bridge_gaps: Bool,
+) {
   scene = scenes.any_scene(seed)
-  found = outlines.find(scene.picture())
+  found = outlines.find(scene.picture(), bridge_gaps)
   var steps = List<(Pixel, Pixel)>()
   for chain in found.chains {
     points = compare.pixels(chain.points)
@@ -79,9 +83,12 @@ test "each step of a chain is to a touching pixel, and none is lost or repeated"
   expect steps.sorted() == links.sorted()
 }
 
-test "chains meet only at marked junctions, and loops are marked closed" (seed: u32) {
+test "chains meet only at marked junctions, and loops are marked closed" (
+  seed: u32,
+  bridge_gaps: Bool,
+) {
   scene = scenes.any_scene(seed)
-  found = outlines.find(scene.picture())
+  found = outlines.find(scene.picture(), bridge_gaps)
   var visits = Map<outlines.Point, Int>()
   for chain in found.chains {
     (first, last) = (chain.points[0], chain.points[chain.points.size - 1])
