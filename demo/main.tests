@@ -1,0 +1,19 @@
+test "the sample has three loops, and three chains between two junctions" {
+  pixels = List.filled_by(160 * 100, i => sample(i % 160, i / 160))
+  drawing = svg.draw(outlines.find(Picture(pixels, 160, 100), bridge_gaps: true), 160, 100)
+  expect drawing.count("seagreen") == 3
+  expect drawing.count("royalblue") == 3
+  expect drawing.count("crimson") == 2
+}
+
+test "a PGM file may have comments, and pixels that look like blanks" {
+  picture = pgm.parse("P5\n# A comment\n2 2\n255\n \nab")
+  expect picture.width == 2 and picture.height == 2 and picture.pixels == " \nab".bytes
+}
+
+test "other files are refused" {
+  expect pgm.parse(
+    each("", "P6 1 1 255 abc", "P5 1 1 65535 ab", "P5 1 1 255", "P5 1 #")
+  ) fails pgm.NotPgm {}
+  expect pgm.parse("P5 2 2 255 abc") fails :too_few_pixels
+}

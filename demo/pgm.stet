@@ -1,0 +1,34 @@
+// Reads a binary PGM file (P5) with one byte for each pixel.
+
+import outlines { Picture }
+
+pub type NotPgm {}
+
+pub NotPgm is Shown {
+  fn text(self) -> LogLine { "this isn't a binary PGM file with 8-bit pixels" }
+}
+
+const digits = ascii_set("0123456789")
+const blanks = ascii_set(" \t\r\n")
+
+// Returns the file's first picture, which borrows its pixels from `file`.
+pub fn parse(file: [u8]) -> Picture {
+  if not file.starts_with("P5") { fail NotPgm {} }
+  var at: Size = 2
+  width = read_number(file, edit at)
+  height = read_number(file, edit at)
+  white = read_number(file, edit at)
+  if white is not 1..=255 or at == file.size or not blanks.has(file[at]) { fail NotPgm {} }
+  Picture.with_stride(file[at + 1..], width, height, width)
+}
+
+// Reads the header's next number, after any blanks and comments.
+fn read_number(file: [u8], edit at: Size) -> Int {
+  var start = file.skip(at, blanks)
+  while file.get(start) == '#' {
+    start = file.skip(start + file[start..].find_or_end('\n'), blanks)
+  }
+
+  at = file.skip(start, digits)
+  file[start..at].to_int() else fail NotPgm {}
+}
