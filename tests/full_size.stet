@@ -1,0 +1,36 @@
+// Compares the package with the plain version on large pictures. The other tests run vector code
+// one lane at a time, so it takes this built program to try the processor's real instructions.
+
+import outlines
+import ./compare
+import ./plain
+import ./scenes { Scene }
+
+fn main() {
+  for seed in 0..2000 { check("scene {seed}", scenes.any_scene(seed)) }
+  check("12 megapixels", scenes.discs(4001, 3000, 60, 1).with_noise(4, 1))
+  check("dense tiles", scenes.tiles(700, 500, 4, 3, 1))
+  check("a wide strip", scenes.tiles(100_003, 3, 7, 2, 1))
+  check("a tall strip", scenes.tiles(1, 100_003, 7, 2, 1))
+
+  // One short strong stretch holds a very long weak edge.
+  fading = Scene(20, 70_000, (x, y) => {
+    if x < 6 { 0 } else if x < 14 { 120 } else { 146 + 2 * max(y - 69_960, 0) }
+  })
+
+  check("a long weak edge", fading)
+  found = outlines.find(fading.picture())
+  if found.thresholds.strong <= 26 * 40 { panic("the long edge should be weak") }
+  if found.chains.map(chain => chain.points.size) != [70_000, 70_000] {
+    panic("the long weak edge was cut")
+  }
+}
+
+fn check(name: Str, scene: Scene) {
+  for bridge_gaps in [false, true] {
+    found = outlines.find(scene.picture(), bridge_gaps)
+    if compare.plain_outlines(found) != plain.find(scene.grid(), bridge_gaps) {
+      panic("{name} differs from the plain version, with bridge_gaps = {bridge_gaps}")
+    }
+  }
+}
