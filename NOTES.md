@@ -1,9 +1,9 @@
 # Notes
 
 ## Open questions
-- Should small gaps be bridged? Where a faint edge runs into a bolder one, its crest can stop a
-  pixel or two short. SPEC.md keeps "only the crest", so no pixel is invented, and such a chain
-  has a free end there instead of a junction.
+- Should gaps be bridged by default? Where a faint edge runs into a bolder one, its crest often
+  stops a pixel short, which leaves a free end instead of a junction. SPEC.md keeps "only the
+  crest", so a pixel is added there only if the caller passes `bridge_gaps: true`.
 
 ## Rules that must always hold
 1. A weak edge pixel is kept only when it connects to a strong one.
@@ -13,3 +13,18 @@
 5. An outline is one pixel wide, and making it so never breaks it or opens a loop.
 6. I can walk a chain from pixel to touching pixel, and no stretch of outline is lost or given twice.
 7. Chains meet only at marked junctions, and a chain that comes back to its start is marked closed.
+
+## Other rules that a user would notice
+- The picture's border isn't an edge, so a shape that it cuts gives an open chain.
+- A clean step between two pixels is marked on the left or upper one.
+- The blur is fixed. It rounds corners, and can merge or lose details under three pixels across. An
+  edge that's spread over many pixels may be marked off its middle, or more than once.
+- A step of one gray level is never strong, since rounding makes those out of smooth shading.
+- The thresholds are for the whole picture, so bold edges can hide a much fainter shape.
+- Noise is judged from neighboring pixels, so noise that's been blurred or compressed counts for less.
+- A crossing may give several junctions close together, even a 2 by 2 block of them.
+- A lone pixel is an open chain of one point. A picture with no pixels has no chains.
+- Chains with an end or a junction come first, in the reading order of their first points. Loops
+  with no junction follow, and each runs clockwise from the leftmost pixel of its top row.
+- A loop through one junction is a closed chain. A loop through several is several open chains.
+- A bridge only joins outlines that were already kept, so it never saves a weak one.

@@ -1,4 +1,67 @@
 # outlines
 
 A Stet package that finds the edges in a grayscale picture, and returns them as connected,
-one-pixel-wide chains. It chooses its own thresholds.
+one-pixel-wide chains. It chooses its own thresholds, and uses only integers.
+
+Add it to a program with `stet add PATH_TO_THIS_FOLDER local/outlines`.
+
+```stet
+import local/outlines
+
+fn main() {
+  // A bright square on a dark ground, 32 by 32, row by row.
+  pixels = List.filled_by(32 * 32, i => {
+    if 8 <= i % 32 < 24 and 8 <= i / 32 < 24 { u8(200) } else { u8(40) }
+  })
+
+  found = outlines.find(outlines.Picture(pixels, 32, 32))
+  for chain in found.chains {
+    start = chain.points[0]
+    Console.print("{chain.points.size} points from {start.x},{start.y}, closed: {chain.is_closed}")
+  }
+}
+```
+
+| Name | What it is |
+|-|-|
+| `Picture(pixels, width, height)` | Borrows one byte for each pixel. Fails with a `PictureError` if the sizes don't fit. |
+| `Picture.with_stride(pixels, width, height, stride)` | The same, for padded rows or a part of a larger picture. |
+| `find(picture)` | Returns the `chains`, the `junctions` where they meet, and the `thresholds` that it chose. |
+| `find(picture, bridge_gaps: true)` | Also fills one-pixel gaps. **Use this if junctions matter to you,** since a faint edge often stops just short of a bolder one. |
+| `Chain` | Its `points` in order, and the marks `is_closed`, `starts_at_junction` and `ends_at_junction`. A closed chain has its first point again as its last. |
+
+## Demo
+It draws closed chains in green, open ones in blue and junctions in red.
+
+    stet build demo/main.stet -o tmp/demo
+    tmp/demo > tmp/sample.svg             # its own sample
+    tmp/demo photo.pgm > tmp/photo.svg    # your binary, 8-bit PGM file
+
+## How it works
+It's a Canny detector, with a file in src/ for each stage.
+
+1. Three SIMD passes go down the picture together: a 5 by 5 blur, a Sobel gradient, and one that
+   keeps the gradient's crests.
+2. The strong threshold is Otsu's split of the gradient's strengths, raised if need be to clear the
+   picture's background and noise. The weak one is halfway down to the background.
+3. The crests are thinned, weak ones that reach no strong one are dropped, and the rest are linked.
+
+On one core of a recent Xeon, 12 megapixels take about 20 ms with few edges, and 90 ms when covered
+in 6-pixel tiles. The plain version takes 1.8 s for the first. To time it on your machine:
+
+    stet build bench/main.stet -o tmp/bench && tmp/bench
+
+## What's proved, and what's tested
+**Proved:**
+- A picture is accepted exactly when its sizes are from 0 to 2^31 - 1 and fit its pixels.
+- Given the measured background and noise margin, the weak threshold is above the background and
+  below the strong one, and the strong one clears the background by that margin. Measuring them is
+  only tested.
+
+**Only tested:** all the rules in NOTES.md, on generated pictures. Among them, a weak pixel is kept
+only when it connects to a strong one, a flat picture has no edges, and brightening changes nothing.
+Each stage is compared with the plain integer version in tests/plain.stet, and so is the optimized
+build, on up to 12 megapixels. Discs, squares and other known shapes are compared with their true
+outlines.
+
+**Checked at run time:** the indexes and sums that the compiler couldn't prove safe.
