@@ -1,9 +1,7 @@
 # Notes
 
 ## Open questions
-- Should gaps be bridged by default? Where a faint edge runs into a bolder one, its crest often
-  stops a pixel short, which leaves a free end instead of a junction. SPEC.md keeps "only the
-  crest", so a pixel is added there only if the caller passes `bridge_gaps: true`.
+None.
 
 ## Rules that must always hold
 1. A weak edge pixel is kept only when it connects to a strong one.
@@ -27,4 +25,6 @@
 - Chains with an end or a junction come first, in the reading order of their first points. Loops
   with no junction follow, and each runs clockwise from the leftmost pixel of its top row.
 - A loop through one junction is a closed chain. A loop through several is several open chains.
+- Where a faint edge runs into a bolder one, its crest often stops a pixel short, which leaves a free
+  end instead of a junction. That gap is bridged only if the caller asks.
 - A bridge only joins outlines that were already kept, so it never saves a weak one.

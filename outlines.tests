@@ -54,7 +54,7 @@ test "three regions meet at a junction, whichever way up they are" {
   expect found.chains.all(chain => chain.starts_at_junction != chain.ends_at_junction)
 }
 
-// This is the open question in NOTES.md. The bold edge's flank swamps the faint one's crest.
+// The bold edge's flank swamps the faint one's crest.
 test "a faint edge may stop short of a bolder one, unless gaps are bridged" {
   regions = Scene(24, 24, (x, y) => if y < 12 { 120 } else if x < 12 { 20 } else { 220 })
   found = find(regions.picture())
