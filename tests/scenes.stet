@@ -27,6 +27,24 @@ pub fn Scene.with_noise(self, sigma: Int, seed: Int) -> Scene {
   )
 }
 
+// Adds whole-number noise that's drawn evenly from `-limit` to `limit`.
+pub fn Scene.with_even_noise(self, limit: Int, seed: Int) -> Scene {
+  var rng = random.new(seed)
+  Scene(@width, @height, (x, y) => @at(x, y) + rng.below(2 * limit + 1) - limit)
+}
+
+// Adds `contrast` to the pixels within `radius` of a center.
+pub fn Scene.with_disc(self, cx: Int, cy: Int, radius: Int, contrast: Int) -> Scene {
+  Scene(@width, @height, (x, y) => {
+    @at(x, y) + (if (x - cx).pow(2) + (y - cy).pow(2) <= radius * radius { contrast } else { 0 })
+  })
+}
+
+// An empty table that's lit brightest in the middle. A larger `spread` makes the light more even.
+pub fn lit_table(width: Int, height: Int, spread: Int) -> Scene {
+  Scene(width, height, (x, y) => 220 - ((x - width / 2).pow(2) + (y - height / 2).pow(2)) / spread)
+}
+
 // Discs of random shades that overlap, with radii of up to `max_radius`.
 pub fn discs(width: Int, height: Int, max_radius: Int, seed: Int) -> Scene {
   var rng = random.new(seed), scene = Scene(width, height, (_, _) => 128)
