@@ -11,6 +11,9 @@ None.
 5. An outline is one pixel wide, and making it so never breaks it or opens a loop.
 6. I can walk a chain from pixel to touching pixel, and no stretch of outline is lost or given twice.
 7. Chains meet only at marked junctions, and a chain that comes back to its start is marked closed.
+8. Gentle shading is never an edge, whatever its shape and the picture's size, and whether or not
+   gaps are bridged. It's gentle if no two pixels that share a side differ by more than one level.
+9. A clean step of 8 gray levels or more, alone on an even ground, is found.
 
 ## Other rules that a user would notice
 - The picture's border isn't an edge, so a shape that it cuts gives an open chain.

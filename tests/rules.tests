@@ -35,6 +35,32 @@ test "a flat picture has no edges" (width: u8, height: u8, shade: u8) {
   expect found.chains.is_empty() and found.junctions.is_empty()
 }
 
+test "gentle shading is never an edge" (width: u8, height: u8, seed: u32, bridge_gaps: Bool) {
+  shading = scenes.any_shading(1 + width / 2, 1 + height / 2, seed)
+  found = outlines.find(shading.picture(), bridge_gaps)
+  expect found.chains.is_empty() and found.junctions.is_empty()
+
+  // Nor is it weak, or it would grow as hairs on any outline that it touched.
+  expect plain.measure(plain.smooth(shading.grid())).values
+    .all(strength => strength < found.thresholds.weak)
+}
+
+test "a clean step of 8 levels or more is found, on the pixels before it" (shade: u8, rise: u8) {
+  (dark, size) = (min(Int(shade), 247), each(3, 4, 7, 20))
+  bright = min(dark + 8 + each(0, Int(rise)), 255)
+  (before, after) = each((dark, bright), (bright, dark))
+  is_turned = each(false, true)
+  last = rise % (size - 2) + 1
+  step = Scene(size, size, (x, y) => if (if is_turned { y } else { x }) <= last {
+    before
+  } else {
+    after
+  })
+
+  expect outlines.find(step.picture()).chains.map(chain => compare.pixels(chain.points))
+    == [List.filled_by(size, i => if is_turned { (i, last) } else { (last, i) })]
+}
+
 test "brightening every pixel equally changes nothing" (seed: u32, lift: u8, bridge_gaps: Bool) {
   scene = scenes.any_scene(seed)
   dark = Scene(scene.width, scene.height, (x, y) => scene.at(x, y) * (255 - lift) / 255)

@@ -45,6 +45,45 @@ pub fn lit_table(width: Int, height: Int, spread: Int) -> Scene {
   Scene(width, height, (x, y) => 220 - ((x - width / 2).pow(2) + (y - height / 2).pow(2)) / spread)
 }
 
+// Darkens a scene as little as will leave only gentle shading, in which no two pixels that share a
+// side differ by more than one gray level. Any gentle picture can come of this.
+pub fn Scene.made_gentle(self) -> Scene {
+  var grid = @grid()
+  for y in 0..@height {
+    for x in 0..@width {
+      grid.set(x, y, min(grid.at(x, y), min(grid.at(x - 1, y), grid.at(x, y - 1)) + 1))
+    }
+  }
+
+  for y in reverse 0..@height {
+    for x in reverse 0..@width {
+      grid.set(x, y, min(grid.at(x, y), min(grid.at(x + 1, y), grid.at(x, y + 1)) + 1))
+    }
+  }
+
+  Scene(@width, @height, (x, y) => grid.at(x, y))
+}
+
+// Gentle shading of any shape: bowls, ripples, or level patches with the steepest slopes between
+// them. It stays between 64 and 191, which leaves room for a part and for noise.
+pub fn any_shading(width: Int, height: Int, seed: Int) -> Scene {
+  var rng = random.new(seed)
+  light = match rng.below(4) {
+    0 => lit_table(width, height, 10 + rng.below(200))
+    1 => discs(width, height, 4 + rng.below(30), seed)
+    2 => tiles(width, height, 1 + rng.below(40), 2 + rng.below(8), seed)
+    else => Scene(width, height, (_, _) => 128).with_noise(1 + rng.below(50), seed)
+  }
+
+  is_inverted = rng.chance(0.5)
+  gentle = Scene(width, height, (x, y) => light.at(x, y) / 2).made_gentle()
+  Scene(width, height, (x, y) => if is_inverted {
+    191 - gentle.at(x, y)
+  } else {
+    64 + gentle.at(x, y)
+  })
+}
+
 // Discs of random shades that overlap, with radii of up to `max_radius`.
 pub fn discs(width: Int, height: Int, max_radius: Int, seed: Int) -> Scene {
   var rng = random.new(seed), scene = Scene(width, height, (_, _) => 128)
@@ -81,11 +120,16 @@ pub fn any_scene(seed: Int) -> Scene {
   }
 
   height = 1 + rng.below(28)
-  match rng.below(5) {
+  match rng.below(7) {
     0 => discs(width, height, 9, seed)
     1 => discs(width, height, 12, seed).with_noise(1 + rng.below(12), seed)
     2 => tiles(width, height, 1 + rng.below(8), 2, seed)
     3 => tiles(width, height, 1 + rng.below(8), 3 + rng.below(6), seed)
-    else => tiles(width, height, 1 + rng.below(4), 256, seed)
+    4 => tiles(width, height, 1 + rng.below(4), 256, seed)
+    5 => Scene(width, height, (_, _) => 128)
+      .with_disc(rng.below(width), rng.below(height), rng.below(12), rng.below(21) - 10)
+    else => any_shading(width, height, seed)
+      .with_disc(rng.below(width), rng.below(height), rng.below(12), rng.below(41) - 20)
+      .with_even_noise(rng.below(3), seed)
   }
 }

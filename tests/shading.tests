@@ -2,6 +2,7 @@
 // side differ by more than one gray level.
 
 import outlines { Chain, Point }
+import ./compare
 import ./scenes { Scene }
 
 fn expect_nothing(scene: Scene) {
@@ -49,4 +50,45 @@ test "a clean step of 8 levels is found" {
   step = Scene(20, 9, (x, _) => if x < 10 { 100 } else { 108 })
   expect outlines.find(step.picture(), bridge_gaps: each(false, true)).chains
     == [Chain { points: List.filled_by(9, y => Point { x: 9, y: i32(y) }) }]
+}
+
+// Noise can by rare chance look like an edge, so the tests that add it have fixed seeds.
+test "slight noise doesn't turn gentle shading of any shape into edges" {
+  seed = each(0..30)
+  expect_nothing(scenes.any_shading(90, 70, seed).with_even_noise(each(1, 2), seed))
+}
+
+test "a part is all that's found on gentle shading of any shape" {
+  seed = each(0..36)
+  (radius, contrast) = (6 + seed % 7, (24 + seed / 2) * (if seed % 2 == 0 { 1 } else { -1 }))
+  part = scenes.any_shading(140, 100, seed).with_disc(50, 40, radius, contrast)
+  expect_disc(part.with_even_noise(seed % 3, seed), 50, 40, radius)
+}
+
+// Just outside a part, the fading flank of its edge adds to the shading's slope.
+test "a part is all that's found on the steepest gentle shading, however bold it is" {
+  slope = Scene(120, 120, (x, y) => (x + y + 10).clamp(90, 170))
+  radius = each(9, 12)
+  expect_disc(slope.with_disc(60, 60, radius, each(-1, 1) * 2 * each(9..=24)), 60, 60, radius)
+}
+
+test "a step of 8 levels is found at any angle, though its soft border has steps of one" {
+  angle = F64(5 * each(0..72)).to_radians()
+  step = Scene(24, 24, (x, y) => {
+    distance = (F64(x) - 11.4) * angle.cos() + (F64(y) - 11.7) * angle.sin()
+    100 + (4.0 + 8.0 * distance).round().to_int_clamped(0, 8)
+  })
+
+  expect outlines.find(step.picture()).chains.size == 1
+}
+
+// A slanted step is taken for noise in a tiny picture, and one that cuts a corner is weakened by
+// the border. Neither would survive thresholds that were raised for every picture.
+test "a clean step of 8 levels is found in a tiny picture, and across a corner" {
+  tiny = Scene(6, 6, (x, y) => if x + y < 5 { 100 } else { 108 })
+  corner = Scene(20, 20, (x, y) => if x + y < 1 { 100 } else { 108 })
+  expect outlines.find(tiny.picture()).chains.map(chain => compare.pixels(chain.points))
+    == [[(4, 0), (3, 1), (3, 2), (2, 3), (1, 3), (0, 4)]]
+  expect outlines.find(corner.picture()).chains.map(chain => compare.pixels(chain.points))
+    == [[(1, 0), (0, 1)]]
 }
