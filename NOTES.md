@@ -1,7 +1,10 @@
 # Notes
 
 ## Open questions
-None.
+- Is it enough that a part on gentle shading is cleanly outlined from about 24 gray levels? A
+  fainter one, where the shading is close to a level per pixel, can get a gap or a one-pixel hair,
+  since the slope bends its gradient. Mending that would probably take subtracting the shading,
+  which is more than the one simple rule that was asked for.
 
 ## Rules that must always hold
 1. A weak edge pixel is kept only when it connects to a strong one.
@@ -20,9 +23,9 @@ None.
 - A clean step between two pixels is marked on the left or upper one.
 - The blur is fixed. It rounds corners, and can merge or lose details under three pixels across. An
   edge that's spread over many pixels may be marked off its middle, or more than once.
-- A step of one gray level is never strong, since rounding makes those out of smooth shading.
 - The thresholds are for the whole picture, so bold edges can hide a much fainter shape.
 - Noise is judged from neighboring pixels, so noise that's been blurred or compressed counts for less.
+  It can't be judged at all in a picture that's one pixel wide or high.
 - A crossing may give several junctions close together, even a 2 by 2 block of them.
 - A lone pixel is an open chain of one point. A picture with no pixels has no chains.
 - Chains with an end or a junction come first, in the reading order of their first points. Loops

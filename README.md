@@ -30,6 +30,21 @@ fn main() {
 | `find(picture, bridge_gaps: true)` | Also fills one-pixel gaps. **Use this if junctions matter to you,** since a faint edge often stops just short of a bolder one. |
 | `Chain` | Its `points` in order, and the marks `is_closed`, `starts_at_junction` and `ends_at_junction`. A closed chain has its first point again as its last. |
 
+## Uneven light and faint edges
+Shading is *gentle* if no two pixels that share a side differ by more than one gray level. It's never
+an edge, because of one rule: **if a picture has any shading, both thresholds are raised above the
+steepest that gentle shading can be, with a margin for its noise.** It counts as having shading if
+two such pixels anywhere differ by exactly one level, as they do in nearly any camera frame.
+
+- **The limit is one level per pixel,** across and down at once. Steeper shading may give chains.
+- **A clean step on level ground needs 8 gray levels** if the picture has shading anywhere, and just
+  2 if it has none. A slope that runs against a step takes up to 4 or 5 levels off it.
+- A soft edge has to climb by a little over 2 levels per pixel somewhere. Noise asks for more
+  contrast: a step needs about 12 levels in noise whose deviation is 3.
+- Slight noise, such as 2 levels either way, adds no chains. The margin is five deviations, so
+  Gaussian noise can still leave a few specks in millions of pixels of the steepest shading.
+- Where shading is near its limit, a part of under about 24 levels may get a gap or a short hair.
+
 ## Demo
 It draws closed chains in green, open ones in blue and junctions in red.
 
@@ -43,7 +58,8 @@ It's a Canny detector, with a file in src/ for each stage.
 1. Three SIMD passes go down the picture together: a 5 by 5 blur, a Sobel gradient, and one that
    keeps the gradient's crests.
 2. The strong threshold is Otsu's split of the gradient's strengths, raised if need be to clear the
-   picture's background and noise. The weak one is halfway down to the background.
+   picture's background and noise. The weak one is halfway down to the background. Both are then
+   raised to clear gentle shading, as above.
 3. The crests are thinned, weak ones that reach no strong one are dropped, and the rest are linked.
 
 On one core of a recent Xeon, 12 megapixels take about 20 ms with few edges, and 90 ms when covered
@@ -57,11 +73,14 @@ in 6-pixel tiles. The plain version takes 1.8 s for the first. To time it on you
 - Given the measured background and noise margin, the weak threshold is above the background and
   below the strong one, and the strong one clears the background by that margin. Measuring them is
   only tested.
+- If shading was detected, the weak threshold is above a strength of 176, and the strong one clears
+  that by the noise margin. Detecting shading, and that gentle shading is never stronger than 176,
+  are only tested.
 
 **Only tested:** all the rules in NOTES.md, on generated pictures. Among them, a weak pixel is kept
-only when it connects to a strong one, a flat picture has no edges, and brightening changes nothing.
-Each stage is compared with the plain integer version in tests/plain.stet, and so is the optimized
-build, on up to 12 megapixels. Discs, squares and other known shapes are compared with their true
-outlines.
+only when it connects to a strong one, a flat picture or gentle shading has no edges, and
+brightening changes nothing. Each stage is compared with the plain integer version in
+tests/plain.stet, and so is the optimized build, on up to 12 megapixels. Discs, squares and other
+known shapes are compared with their true outlines.
 
 **Checked at run time:** the indexes and sums that the compiler couldn't prove safe.

@@ -9,6 +9,10 @@ pub type Strength = u16 where it <= max_strength
 // The highest strength that any levels could give. Smoothed ones stay under half of it.
 pub const max_strength = 22_440
 
+// The highest strength in gentle shading, where no two pixels that share a side differ by more than
+// one gray level. It takes a slope of one level both across and down.
+pub const max_gentle_strength = 176
+
 // The directions in which brightness can change, as bits of a set that fits in a vector lane.
 // A gradient has the nearer axis, or both at a tie, and also a diagonal if it's close to one.
 pub const horizontal: u16 = 1

@@ -1,8 +1,9 @@
 // Chooses the thresholds from three statistics: how noisy the picture is, how strong the gradient
 // of its background is, and where its strengths split into a calm group and a sharp one.
-// All three come from differences between pixels, so overall brightness can't affect them.
+// If the picture has shading, they're raised to clear the steepest that's gentle.
+// All of this comes from differences between pixels, so overall brightness can't affect them.
 
-import ./gradient { Strength }
+import ./gradient { Strength, max_gentle_strength }
 import ./pictures { Picture }
 
 // A crest is strong if its strength is at least `strong`, and otherwise weak if it's at least
@@ -12,6 +13,10 @@ pub data Thresholds { weak: Int, strong: Int }
 // Rounding to whole gray levels turns smooth shading into steps of one level. A strong crest has
 // to stand out by more than those do.
 const min_margin = 64
+
+// The least margin above gentle shading. With much less, the flank of a part's edge adds enough to
+// the shading to make stray crests. With much more, a slanted step of 8 levels isn't strong.
+const min_shading_margin = 112
 
 // White noise of deviation s has a mean roughness of 1.6 s, and gives each slope a deviation of
 // 17.4 s. So this puts the margin at a little over five deviations.
@@ -29,17 +34,18 @@ const bin_count = gradient.max_strength / bin_size + 1
 const tally_count = 4
 
 // What's known of a picture. `margin` is how far a strong crest has to stand above the background.
-pub type Survey { margin: Int, bins: List<[Int; tally_count]> }
+pub type Survey { margin: Int, is_shaded: Bool, bins: List<[Int; tally_count]> }
 
 pub fn Survey.new(picture: Picture) -> Survey {
   Survey {
     margin: max(min_margin, noise_margin(picture)),
+    is_shaded: has_shading(picture),
     bins: List.filled(bin_count, [0; tally_count]),
   }
 }
 
 // The weak threshold will be at least this, so a weaker crest needn't be stored.
-pub fn Survey.floor(self) -> u16 { u16(@margin / 2) }
+pub fn Survey.floor(self) -> u16 { u16(least_thresholds(@margin, @is_shaded).weak) }
 
 // Counts a row's strengths. They're so smooth that every other row and column is enough.
 pub fn Survey.add_row(edit self, y: Int, strengths: [Strength]) {
@@ -55,20 +61,56 @@ pub fn Survey.add_row(edit self, y: Int, strengths: [Strength]) {
 
 pub fn Survey.thresholds(self) -> Thresholds {
   counts = @bins.map(tallies => tallies.sum())
-  choose(lower_quartile(counts), @margin, otsu_split(counts))
+  choose(lower_quartile(counts), @margin, otsu_split(counts), @is_shaded)
 }
 
-fn choose(background: Size, margin: Size, split: Size) -> Thresholds {
+fn choose(background: Size, margin: Size, split: Size, is_shaded: Bool) -> Thresholds {
   require margin >= min_margin
 
   // Neither the background nor its noise counts as strong, and the background isn't even weak.
   claim background < result.weak < result.strong and result.strong >= background + margin
 
-  // No crest that's needed was left out by `Survey.floor`.
-  claim result.weak >= margin / 2
+  // The same goes for gentle shading, however calm the rest of the picture is.
+  claim if is_shaded {
+    result.weak > max_gentle_strength and result.strong >= max_gentle_strength + margin
+  }
 
+  // No crest that's needed was left out by `Survey.floor`.
+  claim result.weak >= least_thresholds(margin, is_shaded).weak
+
+  least = least_thresholds(margin, is_shaded)
   strong = max(split, background + margin)
-  Thresholds { weak: (background + strong) / 2, strong }
+  Thresholds { weak: max((background + strong) / 2, least.weak), strong: max(strong, least.strong) }
+}
+
+// Uneven light is level in some places and steep in others, so the background that's measured
+// doesn't say how steep it gets. The thresholds have to clear the steepest that it could be.
+fn least_thresholds(margin: Size, is_shaded: Bool) -> Thresholds {
+  if not is_shaded { return Thresholds { weak: margin / 2, strong: margin } }
+  above = max(min_shading_margin, margin)
+  Thresholds { weak: max_gentle_strength + above / 2, strong: max_gentle_strength + above }
+}
+
+// Whether any two pixels that share a side differ by exactly one gray level. That's so in all
+// gentle shading that isn't flat, and never in a clean step of 2 or more on an even ground.
+simd fn has_shading(picture: Picture) -> Bool {
+  if picture.is_empty() { return false }
+  for y in 0..picture.height {
+    row = picture.nearest_row(y)
+    if has_step_of_one(row[..row.size - 1], row[1..]) { return true }
+    if has_step_of_one(row, picture.nearest_row(y + 1)) { return true }
+  }
+
+  false
+}
+
+inline fn has_step_of_one(from: [u8], to: [u8]) -> Bool {
+  require from.size == to.size
+
+  // The loop doesn't stop early, so that it can use vectors.
+  var found: u8 = 0
+  for x in 0..from.size { found |= u8(max(from[x], to[x]) - min(from[x], to[x]) == 1) }
+  found != 0
 }
 
 // Takes the median of the runs, so that edges and patches of texture don't pass for noise.

@@ -18,10 +18,17 @@ test "the thresholds follow the picture's contrast" {
   expect bold.strong / 10 == faint.strong and bold.weak / 10 == faint.weak
 }
 
-test "noise raises the strong threshold to about six deviations of the slope" {
+test "noise raises the strong threshold to about five deviations above gentle shading" {
   sigma = each(3, 12)
   chosen = thresholds_of(Scene(64, 64, (_, _) => 128).with_noise(sigma, 1))
-  expect 90 * sigma < chosen.strong < 115 * sigma
+  expect 80 * sigma < chosen.strong - max_gentle_strength < 100 * sigma
+}
+
+test "one pixel that's a level off counts as shading, wherever it is" {
+  (width, height) = each((1, 3), (3, 1), (70, 3))
+  (odd, offset) = (each(0..width * height), each(-2, -1, 1, 2))
+  speck = Scene(width, height, (x, y) => if y * width + x == odd { 128 + offset } else { 128 })
+  expect has_shading(speck.picture()) == (offset.abs() == 1)
 }
 
 test "a patch of dithering isn't taken for noise" {

@@ -134,8 +134,26 @@ pub fn choose_thresholds(picture: Grid, strengths: Grid) -> (Int, Int) {
 
   samples.sort()
   background = if samples.is_empty() { 0 } else { samples[samples.size / 4] }
-  strong = max(otsu_split(samples), background + max(64, noise_margin(picture)))
-  ((background + strong) / 2, strong)
+  noise = noise_margin(picture)
+  strong = max(otsu_split(samples), background + max(64, noise))
+  weak = (background + strong) / 2
+  if not has_shading(picture) { return (weak, strong) }
+
+  // The steepest gentle shading rises by one level with each column and with each row.
+  steepest = measure(smooth(Grid(9, 9, (x, y) => x + y))).at(4, 4)
+  (max(weak, steepest + max(112, noise) / 2), max(strong, steepest + max(112, noise)))
+}
+
+fn has_shading(picture: Grid) -> Bool {
+  for y in 0..picture.height {
+    for x in 0..picture.width {
+      for next in [picture.at(x + 1, y), picture.at(x, y + 1)] {
+        if (next - picture.at(x, y)).abs() == 1 { return true }
+      }
+    }
+  }
+
+  false
 }
 
 fn noise_margin(picture: Grid) -> Int {

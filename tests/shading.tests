@@ -92,3 +92,11 @@ test "a clean step of 8 levels is found in a tiny picture, and across a corner" 
   expect outlines.find(corner.picture()).chains.map(chain => compare.pixels(chain.points))
     == [[(1, 0), (0, 1)]]
 }
+
+test "the faintest upright step that's found is 2 levels, or 8 if there's shading anywhere" {
+  (contrast, is_shaded) = (each(1..=9), each(false, true))
+  step =
+    Scene(20, 9, (x, _) => if x < 10 { 100 } else { 100 + contrast + Int(is_shaded and x > 16) })
+  expect outlines.find(step.picture()).chains.size
+    == Int(contrast >= (if is_shaded { 8 } else { 2 }))
+}
