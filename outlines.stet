@@ -5,6 +5,7 @@
 
 pub module
 
+import ./src/bands
 import ./src/bitmap { Bitmap }
 import ./src/bridging
 import ./src/crests
@@ -41,13 +42,13 @@ pub fn find(picture: Picture, bridge_gaps: Bool = false) -> Outlines {
 
   found.retain(crest => crest.strength >= chosen.weak)
   var edges = Bitmap(picture.width, picture.height)
-  for crest in found { edges.add(crest.point) }
+  for crest in found { edges.add(edges.place(crest.point)) }
 
   // Thinning comes first, or it could remove the only strong pixel of an outline that was kept.
   thinning.thin(edit edges, found)
   hysteresis.drop_unconnected(edit edges, found, chosen.strong)
   if bridge_gaps { bridging.bridge_gaps(edit edges, edit found, picture) }
 
-  (chains, junctions) = linking.link(edges, found)
+  (chains, junctions) = linking.link(edges, bands.of_picture(picture.width, picture.height))
   Outlines { chains, junctions, thresholds: chosen }
 }

@@ -11,8 +11,8 @@ import ./pictures { Picture, Point }
 pub fn bridge_gaps(edit edges: Bitmap, edit found: List<Crest>, picture: Picture) {
   var bridges = List<Point>()
   for crest in found {
-    around = edges.around(crest.point)
-    if around.count_ones() != 1 or not edges.has(crest.point) { continue }
+    around = edges.around(edges.place(crest.point))
+    if around.count_ones() != 1 or not edges.has(edges.place(crest.point)) { continue }
 
     for direction in ahead[neighbors.opposite(around.trailing_zeros())] {
       gap = neighbors.step(crest.point, direction)
@@ -41,19 +41,19 @@ const ahead: [[Direction; 3]; 9] = [
 
 // Adds `gap` if it touches more than the free end, and leaves the outline one pixel wide.
 fn try_bridge(edit edges: Bitmap, gap: Point) -> Bool {
-  touched = edges.around(gap)
+  touched = edges.around(edges.place(gap))
   if touched.count_ones() < 2 or neighbors.is_elbow(touched) { return false }
 
-  edges.add(gap)
+  edges.add(edges.place(gap))
   var is_thin = true
   neighbors.each_direction(touched, direction => {
-    around = edges.around(neighbors.step(gap, direction))
+    around = edges.around(edges.place(neighbors.step(gap, direction)))
     if neighbors.is_elbow(around) and not neighbors.is_junction(neighbors.links(around)) {
       is_thin = false
     }
   })
 
-  if not is_thin { edges.remove(gap) }
+  if not is_thin { edges.remove(edges.place(gap)) }
   is_thin
 }
 

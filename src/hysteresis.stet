@@ -10,22 +10,25 @@ import ./pictures { Point }
 pub fn drop_unconnected(edit edges: Bitmap, found: [Crest], strong: Int) {
   var waiting = edges.blank_copy()
   for crest in found {
-    if crest.strength < strong and edges.has(crest.point) {
-      edges.remove(crest.point)
-      waiting.add(crest.point)
+    if crest.strength < strong and edges.has(edges.place(crest.point)) {
+      edges.remove(edges.place(crest.point))
+      waiting.add(waiting.place(crest.point))
     }
   }
 
   var pending = List<Point>()
   for crest in found {
-    if not waiting.has(crest.point) or edges.around(crest.point) == 0 { continue }
-    waiting.remove(crest.point)
+    if not waiting.has(waiting.place(crest.point)) or edges.around(edges.place(crest.point)) == 0 {
+      continue
+    }
+
+    waiting.remove(waiting.place(crest.point))
     pending.push(crest.point)
     while pending.pop() is some(point) {
-      edges.add(point)
-      neighbors.each_direction(waiting.around(point), direction => {
+      edges.add(edges.place(point))
+      neighbors.each_direction(waiting.around(waiting.place(point)), direction => {
         next = neighbors.step(point, direction)
-        waiting.remove(next)
+        waiting.remove(waiting.place(next))
         pending.push(next)
       })
     }

@@ -1,8 +1,11 @@
 // Links the edge pixels into chains. A pixel with two links is in the middle of a chain. Any other
 // is a node, where chains stop: a free end, or with three or more links a junction.
+//
+// Each band traces the chains that start in it, and follows them wherever they go.
 
-import ./bitmap { Bitmap }
-import ./crests { Crest }
+import parallel
+import ./bands { Band }
+import ./bitmap { Bitmap, Place, Window }
 import ./neighbors { Direction, Neighbors, is_junction }
 import ./pictures { Point }
 
@@ -16,71 +19,168 @@ pub data Chain {
   ends_at_junction: Bool = false,
 }
 
-// Returns the chains and junctions of `edges`, which holds some of the points of `found`.
-pub fn link(edges: Bitmap, found: [Crest]) -> (List<Chain>, List<Point>) {
+// Returns the chains and junctions of `edges`.
+pub fn link(edges: Bitmap, bands: [Band]) -> (List<Chain>, List<Point>) {
+  turns = turns_for(edges)
+  var parts = parallel.map(bands, band => trace(edges, turns, band))
+
   var chains = List<Chain>(), junctions = List<Point>()
-  var tracer = Tracer { edges, unwalked: edges, trail: [] }
-  for crest in found {
-    start = crest.point
-    if not tracer.unwalked.has(start) { continue }
-    links = tracer.links(start)
-    if not is_node(links) { continue }
-
-    if links == 0 { chains.push(Chain { points: [start] }) }
-    if is_junction(links) { junctions.push(start) }
-    neighbors.each_direction(links, direction => {
-      if not tracer.has_walked(start, direction) { chains.push(tracer.walk(start, direction)) }
-    })
+  chains.reserve_exact(parts.sum(part => part.from_nodes.size + part.loops.size))
+  junctions.reserve_exact(parts.sum(part => part.junctions.size))
+  for edit part in parts {
+    chains.append(part.from_nodes.take())
+    junctions.extend(part.junctions)
   }
 
-  // All that's left is loops with no node on them.
-  for crest in found {
-    if not tracer.unwalked.has(crest.point) { continue }
-    links = tracer.links(crest.point)
-    if not is_node(links) { chains.push(tracer.walk(crest.point, clockwise(links))) }
-  }
-
+  for edit part in parts { chains.append(part.loops.take()) }
   (chains, junctions)
+}
+
+// What starts in one band.
+type Traced { from_nodes: List<Chain> = [], loops: List<Chain> = [], junctions: List<Point> = [] }
+
+simd fn trace(edges: Bitmap, turns: Turns, band: Band) -> Traced {
+  var tracer = Tracer {
+    edges,
+    turns,
+    first: edges.row_start(band.top),
+    end: edges.row_start(band.bottom),
+    walked: Bitmap.for_band(edges.width, band),
+  }
+
+  edges.search(
+    band,
+    edit tracer,
+    (_, start) => edges.map_block(start, (_, window) => nodes(window)),
+    (edit self_, node) => self_.trace_node(node),
+  )
+
+  // A loop with no node starts at its first pixel in reading order, which must be a top.
+  edges.search(
+    band,
+    edit tracer,
+    (self_, start) => {
+      walked = self_.walked.block(start)
+      edges.map_block(start, (k, window) => tops(window) & ~walked[k])
+    },
+    (edit self_, top) => {
+      if not self_.walked.has(top) { self_.trace_loop(top) }
+    },
+  )
+
+  take tracer.traced
+}
+
+// Returns the pixels that don't have exactly two links. A side and the diagonal after it are never
+// both linked, so each quarter of the way around has one link at most.
+inline fn nodes(window: Window) -> u64 {
+  a = window.north | (window.north_east & ~window.east)
+  b = window.east | (window.south_east & ~window.south)
+  c = window.south | (window.south_west & ~window.west)
+  d = window.west | (window.north_west & ~window.north)
+  has_two = ((a ^ b) & (c ^ d)) | (~(a ^ b) & ~(c ^ d) & (a ^ c))
+  window.here & ~has_two
+}
+
+// Returns the pixels that come before all of their neighbors in reading order.
+inline fn tops(window: Window) -> u64 {
+  window.here & ~(window.north_west | window.north | window.north_east | window.west)
+}
+
+// A point as one number, `y * 2^32 + x`, so that one addition moves it.
+type Packed = Int
+
+inline fn packed(point: Point) -> Packed { Int(point.y) * (1 << 32) + point.x }
+
+inline fn unpacked(point: Packed) -> Point {
+  Point { x: i32.wrap(point), y: i32.wrap(point >> 32) }
+}
+
+// For each set of neighbors that has two links, the sum of the steps along them. One of them undoes
+// the step that arrived, so adding the sum to that step gives the next.
+type Turns { places: List<Int>, points: List<Packed> }
+
+// What `Turns.places` has for a node. No two steps add up to it.
+const no_turn = 3
+
+const turn_points = List.filled_by(512, around => {
+  var sum = Point { x: 0, y: 0 }
+  neighbors.each_direction(neighbors.links(around), way => { sum = neighbors.step(sum, way) })
+  if is_node(neighbors.links(around)) { Point { x: no_turn, y: 0 } } else { sum }
+})
+
+fn turns_for(edges: Bitmap) -> Turns {
+  Turns { places: turn_points.map(turn => edges.place(turn)), points: turn_points.map(packed) }
 }
 
 type Tracer {
   edges: read Bitmap,
-  // The nodes, and the other pixels that no chain has passed through yet.
-  unwalked: Bitmap,
+  turns: read Turns,
+  // The band's first place, and the one after its last.
+  first: Place,
+  end: Place,
+  // The band's pixels that needn't be started from.
+  walked: Bitmap,
   // A chain is gathered here, so that its own list is allocated once and at the right size.
-  trail: List<Point>,
+  trail: List<Packed> = [],
+  traced: Traced = Traced {},
 }
 
-inline fn Tracer.links(self, point: Point) -> Neighbors { neighbors.links(@edges.around(point)) }
+inline fn Tracer.links(self, place: Place) -> Neighbors { neighbors.links(@edges.around(place)) }
 
-// Whether a chain already has this link of a node.
-fn Tracer.has_walked(self, node: Point, direction: Direction) -> Bool {
-  next = neighbors.step(node, direction)
+inline fn Tracer.is_in_band(self, place: Place) -> Bool { @first <= place < @end }
 
-  // A link between two nodes has no pixel to mark, but it was walked from the earlier of them.
-  not @unwalked.has(next) or (is_node(@links(next)) and next.is_before(node))
+// Adds the chains that start at a node. A chain starts from whichever of its ends is first.
+simd fn Tracer.trace_node(edit self, node: Place) {
+  (links, point) = (@links(node), @edges.point(node))
+  if links == 0 { @traced.from_nodes.push(Chain { points: [point] }) }
+  if is_junction(links) { @traced.junctions.push(point) }
+  @walked.add(node)
+
+  neighbors.each_direction(links, direction => {
+    second = @edges.step(node, direction)
+    if @is_in_band(second) and @walked.has(second) { return }
+
+    (before_last, last) = @walk(node, point, direction, 0)
+    if (last, before_last) < (node, second) { return }
+    @traced.from_nodes.push(Chain {
+      points: @trail.map(unpacked),
+      is_closed: last == node,
+      starts_at_junction: is_junction(links),
+      ends_at_junction: is_junction(@links(last)),
+    })
+  })
 }
 
-// Follows the outline until it reaches a node, or comes back to `start`.
-fn Tracer.walk(edit self, start: Point, first_step: Direction) -> Chain {
-  var point = start, direction = first_step
-  @trail.clear()
-  @trail.push(start)
-  loop {
-    point = neighbors.step(point, direction)
-    @trail.push(point)
-    links = @links(point)
-    if is_node(links) { break }
-    @unwalked.remove(point)
-    if point == start { break }
-    direction = (links ^ (1 << neighbors.opposite(direction))).trailing_zeros()
+// Adds the loop that starts at a top, unless it's on a chain that starts somewhere earlier.
+simd fn Tracer.trace_loop(edit self, top: Place) {
+  (_, last) = @walk(top, @edges.point(top), clockwise(@links(top)), top + 1)
+  if last == top {
+    @traced.loops.push(Chain { points: @trail.map(unpacked), is_closed: true })
   }
+}
 
-  Chain {
-    points: @trail,
-    is_closed: point == start,
-    starts_at_junction: is_junction(@links(start)),
-    ends_at_junction: is_junction(@links(point)),
+// Follows the outline into `trail`, until it reaches a node or a place before `limit`. Returns the
+// last two places.
+inline fn Tracer.walk(
+  edit self,
+  start: Place,
+  from: Point,
+  direction: Direction,
+  limit: Place,
+) -> (Place, Place) {
+  (place_turns, point_turns) = (@turns.places[..512], @turns.points[..512])
+  var place = start, step = @edges.step(0, direction)
+  var point = packed(from), point_step = packed(neighbors.step(Point { x: 0, y: 0 }, direction))
+  @trail.clear()
+  @trail.push(point)
+  loop {
+    (place, point) = (place + step, point + point_step)
+    @trail.push(point)
+    around = @edges.around(place)
+    if place_turns[around] == no_turn or place < limit { return (place - step, place) }
+    if @is_in_band(place) { @walked.add(place) }
+    (step, point_step) = (step + place_turns[around], point_step + point_turns[around])
   }
 }
 

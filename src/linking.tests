@@ -5,7 +5,7 @@ import ../tests/sketches
 // Writes each chain as its points' x and y digits. A * marks a junction at that end.
 fn described(rows: [Str]) -> Text {
   sketch = sketches.parse(rows)
-  (chains, _) = link(sketches.bitmap_of(sketch), sketches.crests_of(sketch))
+  (chains, _) = link(sketches.bitmap_of(sketch), bands.of_size(each(1, 9), sketch.height))
   lines = chains.map(chain => {
     var line = chain.points.map(point => "{point.x}{point.y}").join(" ")
     if chain.starts_at_junction { line.insert(0, "*") }
@@ -46,7 +46,7 @@ test "a cross has no loops between its arms" {
 
 test "linking matches the plain version" (seed: u32) {
   sketch = sketches.any_sketch(seed)
-  (chains, junctions) = link(sketches.bitmap_of(sketch), sketches.crests_of(sketch))
+  (chains, junctions) = link(sketches.bitmap_of(sketch), sketches.any_bands(sketch.height, seed))
   expect chains.map(compare.plain_chain) == plain.chains(sketch)
   expect compare.pixels(junctions) == plain.junctions(sketch)
 }

@@ -1,6 +1,7 @@
 // Crests made by hand or at random, to give the later stages shapes that pictures seldom do.
 
 import random
+import ../src/bands { Band }
 import ../src/bitmap { Bitmap }
 import ../src/crests { Crest }
 import ../src/pictures { Point }
@@ -18,6 +19,12 @@ pub fn any_sketch(seed: Int) -> Grid {
   Grid(width, height, (_, _) => if rng.chance(density) { 1 + rng.below(9) } else { 0 })
 }
 
+// Bands of any size, from single rows to the whole picture.
+pub fn any_bands(height: Int, seed: Int) -> List<Band> {
+  var rng = random.new(seed + 1)
+  bands.of_size(1 + rng.below(1 + rng.below(2 * height + 1)), height)
+}
+
 pub fn crests_of(sketch: Grid) -> List<Crest> {
   sketch.pixels().map(((x, y)) => Crest {
     point: Point { x: i32(x), y: i32(y) },
@@ -27,13 +34,13 @@ pub fn crests_of(sketch: Grid) -> List<Crest> {
 
 pub fn bitmap_of(sketch: Grid) -> Bitmap {
   var edges = Bitmap(sketch.width, sketch.height)
-  for crest in crests_of(sketch) { edges.add(crest.point) }
+  for crest in crests_of(sketch) { edges.add(edges.place(crest.point)) }
   edges
 }
 
 // Returns the sketch with only the crests that are in `edges`.
 pub fn keep_only(sketch: Grid, edges: Bitmap) -> Grid {
   Grid(sketch.width, sketch.height, (x, y) => {
-    if edges.has(Point { x: i32(x), y: i32(y) }) { sketch.at(x, y) } else { 0 }
+    if edges.has(edges.place(Point { x: i32(x), y: i32(y) })) { sketch.at(x, y) } else { 0 }
   })
 }

@@ -1,0 +1,32 @@
+// A picture is divided into bands of rows, so that several cores can work on it at once. The
+// outlines are the same however it's divided.
+
+// The rows from `top` up to, but not including, `bottom`.
+pub data Band { top: Int, bottom: Int }
+
+// Returns the band with `count` more rows on each side, as far as the picture goes.
+pub fn Band.widened(self, count: Int, height: Int) -> Band {
+  Band { top: max(@top - count, 0), bottom: min(@bottom + count, height) }
+}
+
+// Divides a picture's rows into bands of `size`, of which the last may be short.
+pub fn of_size(size: Int, height: Int) -> List<Band> {
+  require size > 0, height >= 0
+
+  List.filled_by(height.ceil_div(size), i => Band {
+    top: i * size,
+    bottom: min(i * size + size, height),
+  })
+}
+
+// A band with fewer pixels than this takes less time than handing it to another core.
+const min_pixels = 16_384
+
+// Each band repeats some work at its seams, but more bands share the work out more evenly.
+const usual_size = 96
+
+// Divides a picture into bands of a size that suits it. Their number is usually a multiple of 4.
+pub fn of_picture(width: Int, height: Int) -> List<Band> {
+  count = max(height.ceil_div(usual_size).round_up(4), 4)
+  of_size(max(height.ceil_div(count), min_pixels.ceil_div(max(width, 1))), height)
+}
