@@ -36,6 +36,7 @@ pub data Outlines {
 // Every point is a crest, so an edge may stop just short of a bolder one that it runs into. With
 // `bridge_gaps`, a free end is extended by one pixel wherever that joins it to an outline.
 pub fn find(picture: Picture, bridge_gaps: Bool = false) -> Outlines {
+  parts = bands.of_picture(picture.width, picture.height)
   var survey = Survey(picture)
   var found = crests.find(picture, survey.floor(), (y, strengths) => survey.add_row(y, strengths))
   chosen = survey.thresholds()
@@ -47,8 +48,8 @@ pub fn find(picture: Picture, bridge_gaps: Bool = false) -> Outlines {
   // Thinning comes first, or it could remove the only strong pixel of an outline that was kept.
   thinning.thin(edit edges, found)
   hysteresis.drop_unconnected(edit edges, found, chosen.strong)
-  if bridge_gaps { bridging.bridge_gaps(edit edges, edit found, picture) }
+  if bridge_gaps { bridging.bridge_gaps(edit edges, picture, parts) }
 
-  (chains, junctions) = linking.link(edges, bands.of_picture(picture.width, picture.height))
+  (chains, junctions) = linking.link(edges, parts)
   Outlines { chains, junctions, thresholds: chosen }
 }

@@ -42,6 +42,18 @@ pub fn Bitmap.blank_copy(self) -> Bitmap {
   Bitmap { ..self, bytes: List.filled(@bytes.size, u8(0)) }
 }
 
+// Returns a set that has only a band of this one's rows.
+pub fn Bitmap.copy_of(self, band: Band) -> Bitmap {
+  var part = Bitmap.for_band(@width, band)
+  part.rows(band).copy_from(@rows(band))
+  part
+}
+
+// Returns the bytes of a band's rows.
+pub inline fn Bitmap.rows(self, band: Band) -> edit [u8] {
+  @bytes[@origin + band.top * @row_size..@origin + band.bottom * @row_size]
+}
+
 pub inline fn Bitmap.stride(self) -> Int { 8 * @row_size }
 pub inline fn Bitmap.row_start(self, y: Int) -> Place { y * @stride() }
 pub inline fn Bitmap.place(self, point: Point) -> Place { @row_start(point.y) + point.x }
@@ -148,7 +160,7 @@ pub inline fn Bitmap.block(self, start: Place) -> [u64; block_words] {
 const batch_words = 64
 
 // Visits, in reading order, the pixels of a band whose bits `choose` sets. That's given the first
-// place of each block that has any pixels. `state` is for both of them to use.
+// place of each block. `state` is for both of them to use.
 pub inline fn Bitmap.search<State>(
   self,
   band: Band,
@@ -168,6 +180,17 @@ pub inline fn Bitmap.search<State>(
     filled = masks.bitmask_x64(k => words[k] != 0) & (u64.max_value() >> (64 - word_count))
     each_bit(filled, k => each_bit(words[k], lane => visit(edit state, start + 64 * k + lane)))
   }
+}
+
+// Lists the pixels that `search` would visit.
+pub inline fn Bitmap.places(
+  self,
+  band: Band,
+  choose: fn(Place) -> [u64; block_words],
+) -> List<Place> {
+  var found = List<Place>()
+  @search(band, edit found, (_, start) => choose(start), (edit list, place) => list.push(place))
+  found
 }
 
 // Visits the positions of a word's set bits, from the lowest.

@@ -1,29 +1,92 @@
 // Where a faint edge runs into a bolder one, the bold one's flank can hide the last pixel of its
 // crest. Bridging fills such gaps, for callers who ask for it.
+//
+// The free ends are tried in reading order, and one bridge can change what a later end does. So a
+// band guesses the bridges just above it, and is done again if that guess turns out to be wrong.
 
-import ./bitmap { Bitmap }
-import ./crests { Crest }
+import parallel
+import ./bands { Band }
+import ./bitmap { Bitmap, Place, Window }
 import ./neighbors { Direction }
-import ./pictures { Picture, Point }
+import ./pictures { Picture }
 
-// Extends each free end by one pixel, if that joins it to an outline. Adds those pixels to `edges`,
-// and with a strength of 0 to `found`, which stays in reading order.
-pub fn bridge_gaps(edit edges: Bitmap, edit found: List<Crest>, picture: Picture) {
-  var bridges = List<Point>()
-  for crest in found {
-    around = edges.around(edges.place(crest.point))
-    if around.count_ones() != 1 or not edges.has(edges.place(crest.point)) { continue }
+// An end's bridge depends on the pixels this far from it.
+const reach = 3
 
+// How many rows above a band have ends whose bridges are within reach of the band's own ends.
+const seam_rows = reach + 1
+
+// A guess starts this many rows above its band, which nearly always makes it right.
+const lead_rows = 2 * seam_rows
+
+data Bridge { end: Place, gap: Place }
+
+// `ends` has the band's pixels that are free ends or could become so. `bridges` starts above it.
+type Guess { ends: List<Place>, bridges: List<Bridge> }
+
+// Extends each free end by one pixel, if that joins it to an outline.
+pub fn bridge_gaps(edit edges: Bitmap, picture: Picture, bands: [Band]) {
+  guesses = parallel.map(bands, band => guess_band(edges, picture, band))
+
+  var built = List<Bridge>()
+  for i, guess in guesses {
+    (seam, top) = (edges.row_start(bands[i].top - seam_rows), edges.row_start(bands[i].top))
+    own = from_ends_after(guess.bridges, top)
+    assumed = from_ends_after(guess.bridges[..guess.bridges.size - own.size], seam)
+    if assumed == from_ends_after(built, seam) {
+      for bridge in own { edges.add(bridge.gap) }
+      built.extend(own)
+    } else {
+      built.append(bridge_ends(edit edges, picture, guess.ends))
+    }
+  }
+}
+
+// Returns the bridges whose ends are at or after `first`.
+fn from_ends_after(bridges: [Bridge], first: Place) -> [Bridge] {
+  bridges[bridges.partition_point(bridge => bridge.end < first)..]
+}
+
+simd fn guess_band(edges: Bitmap, picture: Picture, band: Band) -> Guess {
+  searched = Band { top: max(band.top - lead_rows, 0), bottom: band.bottom }
+  var ends = edges.places(searched, start => edges.map_block(start, (_, window) => loose(window)))
+  if ends.is_empty() { return Guess { ends, bridges: [] } }
+
+  var nearby = edges.copy_of(searched.widened(reach, picture.height))
+  bridges = bridge_ends(edit nearby, picture, ends)
+  ends.retain(end => end >= edges.row_start(band.top))
+  Guess { ends, bridges }
+}
+
+// Returns the pixels that have fewer than two neighbors.
+inline fn loose(window: Window) -> u64 {
+  (above, two_above) = one_and_two(window.north_west, window.north, window.north_east)
+  (below, two_below) = one_and_two(window.south_west, window.south, window.south_east)
+  (_, two_apart) = one_and_two(above, below, window.west | window.east)
+  window.here & ~(two_above | two_below | two_apart | (window.west & window.east))
+}
+
+// Returns the bits that are set in at least one of three words, and in at least two.
+inline fn one_and_two(a: u64, b: u64, c: u64) -> (u64, u64) { (a | b | c, (a & b) | (c & (a | b))) }
+
+// Bridges those of `ends` that are free when their turn comes.
+simd fn bridge_ends(edit edges: Bitmap, picture: Picture, ends: [Place]) -> List<Bridge> {
+  var bridges = List<Bridge>()
+  for end in ends {
+    around = edges.around(end)
+    if around.count_ones() != 1 { continue }
+
+    point = edges.point(end)
     for direction in ahead[neighbors.opposite(around.trailing_zeros())] {
-      gap = neighbors.step(crest.point, direction)
-      if picture.has(gap) and try_bridge(edit edges, gap) {
-        bridges.push(gap)
+      gap = edges.step(end, direction)
+      if picture.has(neighbors.step(point, direction)) and try_bridge(edit edges, gap) {
+        bridges.push(Bridge { end, gap })
         break
       }
     }
   }
 
-  found = merged(found, bridges.sorted_by(point => (point.y, point.x)))
+  bridges
 }
 
 // For each heading, the way straight on, and then the two that are next to it. 4 isn't a heading.
@@ -40,33 +103,19 @@ const ahead: [[Direction; 3]; 9] = [
 ]
 
 // Adds `gap` if it touches more than the free end, and leaves the outline one pixel wide.
-fn try_bridge(edit edges: Bitmap, gap: Point) -> Bool {
-  touched = edges.around(edges.place(gap))
+inline fn try_bridge(edit edges: Bitmap, gap: Place) -> Bool {
+  touched = edges.around(gap)
   if touched.count_ones() < 2 or neighbors.is_elbow(touched) { return false }
 
-  edges.add(edges.place(gap))
+  edges.add(gap)
   var is_thin = true
   neighbors.each_direction(touched, direction => {
-    around = edges.around(edges.place(neighbors.step(gap, direction)))
+    around = edges.around(edges.step(gap, direction))
     if neighbors.is_elbow(around) and not neighbors.is_junction(neighbors.links(around)) {
       is_thin = false
     }
   })
 
-  if not is_thin { edges.remove(edges.place(gap)) }
+  if not is_thin { edges.remove(gap) }
   is_thin
-}
-
-fn merged(found: [Crest], bridges: [Point]) -> List<Crest> {
-  var all = List<Crest>(), start = 0
-  all.reserve(found.size + bridges.size)
-  for point in bridges {
-    end = found.partition_point(crest => crest.point.is_before(point))
-    all.extend(found[start..end])
-    all.push(Crest { point, strength: 0 })
-    start = end
-  }
-
-  all.extend(found[start..])
-  all
 }

@@ -1,17 +1,15 @@
-import ../tests/compare
 import ../tests/plain { Grid }
 import ../tests/sketches { parse }
 
 // Returns the sketch with a 1 for each bridge.
 fn bridged(sketch: Grid) -> Grid {
   pixels = List.filled(sketch.values.size, u8(0))
-  var edges = sketches.bitmap_of(sketch), found = sketches.crests_of(sketch)
-  bridge_gaps(edit edges, edit found, Picture(pixels, sketch.width, sketch.height))
+  picture = Picture(pixels, sketch.width, sketch.height)
+  var edges = sketches.bitmap_of(sketch)
+  bridge_gaps(edit edges, picture, bands.of_size(each(1, 3, 100), sketch.height))
 
   filled = Grid(sketch.width, sketch.height, (x, y) => max(sketch.at(x, y), 1))
-  joined = sketches.keep_only(filled, edges)
-  expect compare.pixels(found.map(crest => crest.point)) == joined.pixels()
-  joined
+  sketches.keep_only(filled, edges)
 }
 
 test "a stem is joined to the bar that it points at" {
@@ -29,4 +27,11 @@ test "a bridge turns aside if going straight on would make an elbow" {
 test "bridging matches the plain version" (seed: u32) {
   sketch = plain.thin(sketches.any_sketch(seed))
   expect bridged(sketch) == plain.bridge(sketch)
+}
+
+// Each lone pixel becomes a free end only once the one above it has been bridged to.
+test "a run of bridges is followed through bands that couldn't guess it" {
+  dotted = Grid(1, 41, (_, y) => if y % 2 == 1 or y == 0 { 9 } else { 0 })
+  expect bridged(dotted).pixels().size == 40
+  expect bridged(dotted) == plain.bridge(dotted)
 }
