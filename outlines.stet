@@ -47,7 +47,14 @@ pub fn find(picture: Picture, bridge_gaps: Bool = false) -> Outlines {
 
   // Thinning comes first, or it could remove the only strong pixel of an outline that was kept.
   thinning.thin(edit edges, found)
-  hysteresis.drop_unconnected(edit edges, found, chosen.strong)
+  faint = found.filter(crest => crest.strength < chosen.strong)
+  weak = parts.map(band => {
+    faint
+      .filter(crest => band.top <= crest.point.y < band.bottom)
+      .map(crest => edges.place(crest.point))
+  })
+
+  hysteresis.drop_unconnected(edit edges, parts, weak)
   if bridge_gaps { bridging.bridge_gaps(edit edges, picture, parts) }
 
   (chains, junctions) = linking.link(edges, parts)

@@ -1,36 +1,53 @@
 // Keeps a weak pixel only when it connects to a strong one.
 
-import ./bitmap { Bitmap }
-import ./crests { Crest }
+import parallel
+import ./bands { Band }
+import ./bitmap { Bitmap, Place }
 import ./neighbors
-import ./pictures { Point }
 
-// Removes the weak pixels that don't connect to a strong one from `edges`, which holds some of the
-// points of `found`. It takes all the weak pixels out, and puts back those that it can reach.
-pub fn drop_unconnected(edit edges: Bitmap, found: [Crest], strong: Int) {
+// Removes the weak pixels that don't connect to a strong one from `edges`. `weak` lists each band's
+// weak pixels, and may also have some that aren't in `edges`.
+pub fn drop_unconnected(edit edges: Bitmap, bands: [Band], weak: [List<Place>]) {
+  if weak.all(places => places.is_empty()) { return }
+
+  // Most connect within their own band. The rest are then tried in the whole picture.
+  doubtful =
+    parallel.filled_by(bands.size, i => unconnected_within(edges, bands[i], weak[i])).flatten()
+  if not doubtful.is_empty() { _ = take_unconnected(edit edges, doubtful) }
+}
+
+fn unconnected_within(edges: Bitmap, band: Band, weak: [Place]) -> List<Place> {
+  if weak.is_empty() { return [] }
+  var part = edges.copy_of(band)
+  unconnected = take_unconnected(edit part, weak)
+  weak.filter(place => unconnected.has(place))
+}
+
+// Takes all the weak pixels out of `edges`, puts back those that it can reach, and returns the
+// rest.
+simd fn take_unconnected(edit edges: Bitmap, weak: [Place]) -> Bitmap {
   var waiting = edges.blank_copy()
-  for crest in found {
-    if crest.strength < strong and edges.has(edges.place(crest.point)) {
-      edges.remove(edges.place(crest.point))
-      waiting.add(waiting.place(crest.point))
+  for place in weak {
+    if edges.has(place) {
+      edges.remove(place)
+      waiting.add(place)
     }
   }
 
-  var pending = List<Point>()
-  for crest in found {
-    if not waiting.has(waiting.place(crest.point)) or edges.around(edges.place(crest.point)) == 0 {
-      continue
-    }
-
-    waiting.remove(waiting.place(crest.point))
-    pending.push(crest.point)
-    while pending.pop() is some(point) {
-      edges.add(edges.place(point))
-      neighbors.each_direction(waiting.around(waiting.place(point)), direction => {
-        next = neighbors.step(point, direction)
-        waiting.remove(waiting.place(next))
+  var pending = List<Place>()
+  for start in weak {
+    if not waiting.has(start) or edges.around(start) == 0 { continue }
+    waiting.remove(start)
+    pending.push(start)
+    while pending.pop() is some(place) {
+      edges.add(place)
+      neighbors.each_direction(waiting.around(place), direction => {
+        next = waiting.step(place, direction)
+        waiting.remove(next)
         pending.push(next)
       })
     }
   }
+
+  waiting
 }

@@ -4,7 +4,14 @@ import ../tests/sketches { parse }
 // Only a 9 is strong.
 fn kept(sketch: Grid) -> Grid {
   var edges = sketches.bitmap_of(sketch)
-  drop_unconnected(edit edges, sketches.crests_of(sketch), 9)
+  parts = bands.of_size(each(1, 3, 100), sketch.height)
+  weak = parts.map(band => {
+    sketch.pixels()
+      .filter(((x, y)) => band.top <= y < band.bottom and sketch.at(x, y) < 9)
+      .map(((x, y)) => edges.row_start(y) + x)
+  })
+
+  drop_unconnected(edit edges, parts, weak)
   sketches.keep_only(sketch, edges)
 }
 
