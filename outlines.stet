@@ -12,8 +12,9 @@ import ./src/crests
 import ./src/hysteresis
 import ./src/linking
 import ./src/pictures
+import ./src/survey { Survey }
 import ./src/thinning
-import ./src/thresholds { Survey }
+import ./src/thresholds
 
 pub type Chain = linking.Chain
 pub type Picture = pictures.Picture
@@ -36,12 +37,15 @@ pub data Outlines {
 // Every point is a crest, so an edge may stop just short of a bolder one that it runs into. With
 // `bridge_gaps`, a free end is extended by one pixel wherever that joins it to an outline.
 pub fn find(picture: Picture, bridge_gaps: Bool = false) -> Outlines {
-  parts = bands.of_picture(picture.width, picture.height)
-  var survey = Survey(picture)
-  var found = crests.find(picture, survey.floor(), (y, strengths) => survey.add_row(y, strengths))
-  chosen = survey.thresholds()
+  band_size = bands.size_for(picture.width, picture.height)
+  parts = bands.of_size(band_size, picture.height)
+  survey = Survey(picture, band_size)
+  chosen = survey.thresholds
+  if not survey.may_have_edges() {
+    return Outlines { chains: [], junctions: [], thresholds: chosen }
+  }
 
-  found.retain(crest => crest.strength >= chosen.weak)
+  found = crests.find(picture, u16(chosen.weak), (_, _) => {})
   var edges = Bitmap(picture.width, picture.height)
   for crest in found { edges.add(edges.place(crest.point)) }
 

@@ -19,14 +19,16 @@ pub fn of_size(size: Int, height: Int) -> List<Band> {
   })
 }
 
-// A band with fewer pixels than this takes less time than handing it to another core.
-const min_pixels = 16_384
+// A band with fewer pixels than this takes less time than handing it to another core. Rows of up to
+// `min_width` pixels all take about the same time.
+const min_pixels = 12_288
+const min_width = 128
 
-// Each band repeats some work at its seams, but more bands share the work out more evenly.
-const usual_size = 96
+// Each band repeats some work at its seams, but a taller one's tiles wouldn't fit in the cache.
+const max_size = 96
 
-// Divides a picture into bands of a size that suits it. Their number is usually a multiple of 4.
-pub fn of_picture(width: Int, height: Int) -> List<Band> {
-  count = max(height.ceil_div(usual_size).round_up(4), 4)
-  of_size(max(height.ceil_div(count), min_pixels.ceil_div(max(width, 1))), height)
+// Returns the size of band that suits a picture. It usually makes their number a multiple of 4.
+pub fn size_for(width: Int, height: Int) -> Int {
+  count = max(height.ceil_div(max_size).round_up(4), 4)
+  max(height.ceil_div(count), min_pixels.ceil_div(max(width, min_width)))
 }

@@ -4,7 +4,8 @@
 import masks
 import ./gradient { GradientRow, Strength, block_size }
 import ./pictures { Picture, Point }
-import ./smoothing { Level, Smoother }
+import ./smoothing { Smoother }
+import ./tiles { Level }
 
 // A pixel that's stronger than its two neighbors in one of its gradient's directions. The textbook
 // rule tries only the nearest direction, but that leaves a gap at every clean, upright T.

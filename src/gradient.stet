@@ -1,7 +1,7 @@
 // The second pass measures how sharply the smoothed brightness changes, and which way, with the
 // Sobel operator.
 
-import ./smoothing { Level }
+import ./tiles { Level, lanes, pitch }
 
 // How sharply brightness changes. A clean step of one gray level has a strength of 40.
 pub type Strength = u16 where it <= max_strength
@@ -28,7 +28,7 @@ pub const block_size = 64
 pub data GradientRow { strengths: List<Strength>, directions: List<u16> }
 
 // The size of the change along one axis.
-type Slope = u16 where it <= 4 * 16 * 255
+pub type Slope = u16 where it <= 4 * 16 * 255
 
 pub fn GradientRow.new(width: Size) -> GradientRow {
   padded = width.round_up(block_size)
@@ -63,7 +63,7 @@ simd fn sobel(
     dy = falling - rising + 2 * (i16(below[x + 1]) - i16(above[x + 1]))
     (across, down) = (Slope(dx.abs()), Slope(dy.abs()))
 
-    strengths[x] = length(across, down)
+    strengths[x] = length(max(across, down), min(across, down))
     diagonal = if (dx ^ dy) < 0 { rising_diagonal } else { falling_diagonal }
     directions[x] = (if across >= down { horizontal } else { 0 })
       | (if down >= across { vertical } else { 0 })
@@ -73,7 +73,50 @@ simd fn sobel(
 
 // Approximates a vector's length without leaving 16 bits. The plain sum of the two slopes would
 // favor diagonals by 41%, and grow spurs at corners.
-inline fn length(across: Slope, down: Slope) -> Strength {
-  (long, short) = (max(across, down), min(across, down))
+pub inline fn length(long: Slope, short: Slope) -> Strength {
   max(long, long - (long >> 3) + (short >> 1))
+}
+
+type Change = i16 where -16 * 255 <= it <= 16 * 255
+type TwoChanges = i16 where -2 * 16 * 255 <= it <= 2 * 16 * 255
+type SignedSlope = i16 where -4 * 16 * 255 <= it <= 4 * 16 * 255
+
+// How much the brightness rises to the right, and downward, for one vector of pixels.
+pub data Slopes { dx: [SignedSlope; lanes], dy: [SignedSlope; lanes] }
+
+pub inline fn Slopes.across(self, k: Int) -> Slope { @dx[k].abs() }
+pub inline fn Slopes.down(self, k: Int) -> Slope { @dy[k].abs() }
+pub inline fn Slopes.long(self, k: Int) -> Slope { max(@across(k), @down(k)) }
+pub inline fn Slopes.short(self, k: Int) -> Slope { min(@across(k), @down(k)) }
+
+// Goes down a tile, one vector wide, and keeps what it needs of the last two rows in registers.
+pub type Sobel {
+  change: [Change; lanes] = [0; lanes],
+  two_changes: [TwoChanges; lanes] = [0; lanes],
+  sum: [Slope; lanes] = [0; lanes],
+  earlier_sum: [Slope; lanes] = [0; lanes],
+}
+
+// Takes in the first two rows. They start a pixel above and to the left of the first slope.
+pub inline fn Sobel.new(levels: [Level]) -> Sobel {
+  var sobel = Sobel {}
+  _ = sobel.next(levels)
+  _ = sobel.next(levels[pitch..])
+  sobel
+}
+
+// Takes in a row, and returns the slopes of the one above it.
+pub inline fn Sobel.next(edit self, levels: [Level]) -> Slopes {
+  row = levels[..lanes + 2]
+  var slopes = Slopes { dx: [0; lanes], dy: [0; lanes] }
+  for k in 0..lanes {
+    change = i16(row[k + 2]) - i16(row[k])
+    two_changes = change + @change[k]
+    sum = row[k] + row[k + 2] + row[k + 1] + row[k + 1]
+    slopes.dx[k] = two_changes + @two_changes[k]
+    slopes.dy[k] = i16(sum) - i16(@earlier_sum[k])
+    (@change[k], @two_changes[k], @earlier_sum[k], @sum[k]) = (change, two_changes, @sum[k], sum)
+  }
+
+  slopes
 }

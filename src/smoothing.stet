@@ -1,9 +1,7 @@
 // The first pass blurs with the 5 by 5 binomial kernel, [1 4 6 4 1] down and then across.
 
 import ./pictures { Picture }
-
-// A brightness in sixteenths of a gray level. That's as fine as lets every pass use 16-bit lanes.
-pub type Level = u16 where it <= 16 * 255
+import ./tiles { Level }
 
 // Smooths a picture one row at a time.
 pub type Smoother { columns: List<Level> }

@@ -1,12 +1,8 @@
-import ./crests
+import ./survey { Survey }
 import ../tests/plain
 import ../tests/scenes { Scene }
 
-fn thresholds_of(scene: Scene) -> Thresholds {
-  var survey = Survey(scene.picture())
-  _ = crests.find(scene.picture(), 1, (y, row) => survey.add_row(y, row))
-  survey.thresholds()
-}
+fn thresholds_of(scene: Scene) -> Thresholds { Survey(scene.picture(), each(16, 96)).thresholds }
 
 fn step(contrast: Int) -> Scene {
   Scene(40, 8, (x, _) => if x < 20 { 0 } else { contrast })
@@ -22,22 +18,6 @@ test "noise raises the strong threshold to about five deviations above gentle sh
   sigma = each(3, 12)
   chosen = thresholds_of(Scene(64, 64, (_, _) => 128).with_noise(sigma, 1))
   expect 80 * sigma < chosen.strong - max_gentle_strength < 100 * sigma
-}
-
-test "one pixel that's a level off counts as shading, wherever it is" {
-  (width, height) = each((1, 3), (3, 1), (70, 3))
-  (odd, offset) = (each(0..width * height), each(-2, -1, 1, 2))
-  speck = Scene(width, height, (x, y) => if y * width + x == odd { 128 + offset } else { 128 })
-  expect has_shading(speck.picture()) == (offset.abs() == 1)
-}
-
-test "a patch of dithering isn't taken for noise" {
-  patched = Scene(30, 30, (x, y) => if y < 10 { (x + y) % 2 * 255 } else { 128 })
-  expect noise_margin(patched.picture()) == 0
-}
-
-test "the roughest picture doesn't overflow a run's total" {
-  expect noise_margin(Scene(200, 4, (x, y) => (x + y) % 2 * 255).picture()) == 56 * 510
 }
 
 test lower_quartile {

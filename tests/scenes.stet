@@ -110,13 +110,15 @@ pub fn tiles(width: Int, height: Int, side: Int, shade_count: Int, seed: Int) ->
   Scene(width, height, (x, y) => 255 * shades.at(x / side, y / side) / (shade_count - 1))
 }
 
-// A scene of any kind. Its width is often tiny, or close to a whole number of vectors.
+// A scene of any kind. Its width is often tiny, or close to a whole number of vectors or cells.
 pub fn any_scene(seed: Int) -> Scene {
   var rng = random.new(seed)
   width = if rng.chance(0.5) {
     1 + rng.below(80)
-  } else {
+  } else if rng.chance(0.5) {
     max(1, 32 * rng.below(4) + rng.below(5) - 2)
+  } else {
+    60 * (1 + rng.below(4)) + rng.below(14) - 4
   }
 
   height = 1 + rng.below(28)

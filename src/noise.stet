@@ -1,0 +1,132 @@
+// Measures a picture's noise, and looks for shading, from the differences between its pixels.
+
+import arrays
+import masks
+import ./bands { Band }
+import ./pictures { Picture }
+
+// White noise of deviation s has a mean roughness of 1.6 s, and gives each slope a deviation of
+// 17.4 s. So this puts the margin at a little over five deviations.
+const margin_per_roughness = 56
+
+// Noise is measured in runs of up to this many pixels.
+const run_size = 64
+
+// Returns the margin that each run asks for, on the band's even rows.
+pub simd fn margins(picture: Picture, band: Band) -> List<u16> {
+  (top, bottom) = (band.top.round_up(2), min(band.bottom, picture.height - 1))
+  size = picture.width - 1
+  if size <= 0 or top >= bottom { return [] }
+
+  (whole, rest) = (size / run_size, size % run_size)
+  per_row = size.ceil_div(run_size)
+  var found = List.filled(per_row * (bottom - top).ceil_div(2), u16(0))
+  for y in top..bottom by 2 {
+    (upper, lower) = (picture.nearest_row(y), picture.nearest_row(y + 1))
+    edit row = found.chunk((y - top) / 2, per_row)
+    for i in 0..whole {
+      row[i] = u16(margin_per_roughness * roughness(upper, lower, i * run_size, 0) / run_size)
+    }
+
+    // A short last run is measured as the end of a whole one, if the row has room for that.
+    if rest == 0 { continue }
+    total = if whole > 0 {
+      roughness(upper, lower, size - run_size, u16(run_size - rest))
+    } else {
+      short_roughness(upper, lower)
+    }
+
+    row[whole] = u16(margin_per_roughness * total / rest)
+  }
+
+  found
+}
+
+const even_columns: [u16; run_size / 2] = arrays.filled_by(k => u16(2 * k))
+
+// Sums the twists of a run's 2 by 2 squares, apart from the first `skipped`.
+inline fn roughness(upper: [u8], lower: [u8], start: Int, skipped: u16) -> Int {
+  (a, b) = (upper[start..][..run_size + 1], lower[start..][..run_size + 1])
+
+  // Each lane takes two pixels at once, and splits them.
+  var pairs = [u16(0); run_size / 2]
+  for k in 0..run_size / 2 {
+    (a01, b01) = (a.load_le16(2 * k), b.load_le16(2 * k))
+    (a2, b2) = (a.load_le16(2 * k + 1) >> 8, b.load_le16(2 * k + 1) >> 8)
+    even = twist(a01 & 255, a01 >> 8, b01 & 255, b01 >> 8)
+    odd = twist(a01 >> 8, a2, b01 >> 8, b2)
+    pairs[k] = (if even_columns[k] >= skipped { even } else { 0 })
+      + (if even_columns[k] + 1 >= skipped { odd } else { 0 })
+  }
+
+  // Each square adds at most 510, so the total never wraps.
+  var total: u16 = 0
+  for k in 0..run_size / 2 { total = total +% pairs[k] }
+  total
+}
+
+inline fn short_roughness(upper: [u8], lower: [u8]) -> Int {
+  var total = 0
+  for x in 1..upper.size {
+    total += twist(upper[x - 1], upper[x], lower[x - 1], lower[x])
+  }
+
+  total
+}
+
+// Returns |a - b - c + d| for a 2 by 2 square. Even slopes and upright or level edges give 0.
+inline fn twist(a: u16, b: u16, c: u16, d: u16) -> u16 {
+  ((i16(a) - i16(c)) - (i16(b) - i16(d))).abs()
+}
+
+// Returns the median of the runs' margins, so that edges and patches of texture don't pass for
+// noise. It finds that a bit at a time, from the highest, since vectors count faster than they
+// sort.
+pub simd fn median(parts: [[u16]]) -> Int {
+  count = parts.sum(part => part.size)
+  if count == 0 { return 0 }
+
+  var found: u16 = 0
+  for bit in reverse 0..16 {
+    trial = found | (u16(1) << bit)
+    var below = 0
+    for part in parts { below += count_below(part, trial) }
+    if below <= (count - 1) / 2 { found = trial }
+  }
+
+  found
+}
+
+inline fn count_below(values: [u16], limit: u16) -> Int {
+  whole = values.size.round_down(64)
+  var count = values[whole..].count(value => value < limit)
+  for at in 0..whole by 64 {
+    block = values[at..][..64]
+    count += masks.bitmask_x64(k => block[k] < limit).count_ones()
+  }
+
+  count
+}
+
+// Whether any pixel of the band differs by exactly one gray level from the one to its right or the
+// one below. That's so in all gentle shading that isn't flat, and never in a clean step of 2 or
+// more on an even ground.
+pub simd fn has_shading(picture: Picture, band: Band) -> Bool {
+  if picture.is_empty() { return false }
+  for y in band.top..band.bottom {
+    row = picture.nearest_row(y)
+    if has_step_of_one(row[..row.size - 1], row[1..]) { return true }
+    if has_step_of_one(row, picture.nearest_row(y + 1)) { return true }
+  }
+
+  false
+}
+
+inline fn has_step_of_one(from: [u8], to: [u8]) -> Bool {
+  require from.size == to.size
+
+  // The loop doesn't stop early, so that it can use vectors.
+  var found: u8 = 0
+  for x in 0..from.size { found |= u8(max(from[x], to[x]) - min(from[x], to[x]) == 1) }
+  found != 0
+}

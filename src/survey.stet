@@ -1,0 +1,208 @@
+// The first trip through the picture gathers all that the thresholds depend on. It also notes where
+// the gradient could be strong, so that the second trip, for the crests, can skip the rest.
+
+import arrays
+import masks
+import parallel
+import ./bands { Band }
+import ./gradient { Slope, Sobel }
+import ./noise
+import ./pictures { Picture }
+import ./thresholds { Thresholds, bin_count, bin_size }
+import ./tiles { Level, Tile, lanes, pitch, tile_width }
+
+// The picture is judged in cells of this size.
+pub const cell_width = tile_width / 2
+pub const cell_height = 16
+
+pub type Survey {
+  pub readonly thresholds: Thresholds,
+  // For each cell, in reading order, a strength that none of its pixels exceeds.
+  ceilings: List<u16>,
+  cells_per_row: Int,
+}
+
+pub fn Survey.new(picture: Picture, band_size: Int) -> Survey {
+  rows = bands.of_size(band_size.round_up(cell_height), picture.height)
+  parts = parallel.map(rows, band => survey_band(picture, band))
+
+  var counts = List.filled(parts.map(part => part.counts.size).max() else 0, 0)
+  var ceilings = List<u16>()
+  for part in parts {
+    for bin, count in part.counts { counts[bin] += count }
+    ceilings.extend(part.ceilings)
+  }
+
+  margin = noise.median(parts.map(part => part.margins[..]))
+  Survey {
+    thresholds: thresholds.of(counts, margin, parts.any(part => part.is_shaded)),
+    ceilings,
+    cells_per_row: picture.width.ceil_div(cell_width),
+  }
+}
+
+// Whether any pixel could be strong.
+pub fn Survey.may_have_edges(self) -> Bool { (@ceilings.max() else 0) >= @thresholds.strong }
+
+// Narrows `rows` to those that could have a weak or strong pixel in one column of cells.
+pub fn Survey.lively_rows(self, column: Int, rows: Band) -> Band? {
+  if column >= @cells_per_row { return none }
+  var first: Int? = none, last = 0
+  for row in rows.top / cell_height..rows.bottom.ceil_div(cell_height) {
+    if @ceilings[row * @cells_per_row + column] < @thresholds.weak { continue }
+    (first, last) = (first else row, row)
+  }
+
+  Band {
+    top: max(rows.top, (try first) * cell_height),
+    bottom: min(rows.bottom, (last + 1) * cell_height),
+  }
+}
+
+type BandSurvey { counts: List<Int>, ceilings: List<u16>, margins: List<u16>, is_shaded: Bool }
+
+fn survey_band(picture: Picture, band: Band) -> BandSurvey {
+  row_count = (band.bottom - band.top).round_up(2)
+  cells_per_row = picture.width.ceil_div(cell_width)
+  var ceilings = List.filled(cells_per_row * row_count.ceil_div(cell_height), u16(0))
+  var tile = Tile(row_count + 2), histogram = Histogram()
+
+  for column in 0..cells_per_row {
+    left = column * cell_width
+    if column % 2 == 0 {
+      tile.smooth(picture, left, Band { top: band.top - 1, bottom: band.top + row_count + 1 })
+    }
+
+    survey_column(
+      tile.levels()[column % 2 * cell_width + 1..],
+      u16(min(cell_width, picture.width - left)),
+      row_count,
+      edit histogram,
+      edit ceilings[column..],
+      cells_per_row,
+      picture.pixels.last_items(
+        max(picture.pixels.size - (band.top * picture.stride + left + 184), 0)
+      ),
+      picture.stride,
+    )
+  }
+
+  BandSurvey {
+    counts: histogram.counts(),
+    ceilings,
+    margins: noise.margins(picture, band),
+    is_shaded: noise.has_shading(picture, band),
+  }
+}
+
+// Strengths are so smooth that counting every other row and column is enough. A cell's rows are two
+// vectors wide, and the second starts on an odd column, so their samples are in different lanes.
+const second_start = lanes - 1
+const sampled_columns: [u16; lanes] = arrays.filled_by(k => u16(k + k % 2 * second_start))
+const lane_numbers: [u16; lanes] = arrays.filled_by(k => u16(k))
+
+// Counts the strengths in a column of cells, and writes each one's ceiling. `levels` starts a pixel
+// above and to the left of it.
+simd fn survey_column(
+  levels: [Level],
+  width: u16,
+  row_count: Int,
+  edit histogram: Histogram,
+  edit ceilings: [u16],
+  cells_per_row: Int,
+  upcoming: [u8],
+  stride: pictures.Side,
+) {
+  var first = Sobel(levels), second = Sobel(levels[second_start..])
+  var samples = [Bin(0); cell_samples]
+  var ahead = 0
+  for top in 0..row_count by cell_height {
+    var first_peaks = [Slope(0); lanes], second_peaks = [Slope(0); lanes]
+    pair_count = min(cell_height, row_count - top) / 2
+    for pair in 0..pair_count {
+      rows = levels[(top + 2 * pair + 2) * pitch..][..pitch + 2 * lanes + 1]
+      (a, b) = (first.next(rows), second.next(rows[second_start..]))
+      (c, d) = (first.next(rows[pitch..]), second.next(rows[pitch + second_start..]))
+      for k in 0..lanes {
+        (first_long, second_long) = (a.long(k), b.long(k))
+        first_peaks[k] = max(first_peaks[k], max(first_long, c.long(k)))
+        second_peaks[k] = max(second_peaks[k], max(second_long, d.long(k)))
+
+        is_first = (lane_numbers[k] & 1) == 0
+        long = if is_first { first_long } else { second_long }
+        short = if is_first { a.short(k) } else { b.short(k) }
+        bin = gradient.length(long, short) / bin_size
+        samples[pair * lanes + k] = if sampled_columns[k] < width { bin } else { no_bin }
+      }
+
+      upcoming.prefetch(ahead)
+      upcoming.prefetch(ahead + stride)
+      ahead += 2 * stride
+    }
+
+    var peak = Slope(0)
+    for k in 0..lanes {
+      peak = max(
+        peak,
+        max(
+          if lane_numbers[k] < width { first_peaks[k] } else { 0 },
+          if lane_numbers[k] + second_start < width { second_peaks[k] } else { 0 },
+        ),
+      )
+    }
+
+    ceiling = gradient.length(peak, peak)
+    ceilings[top / cell_height * cells_per_row] = ceiling
+    samples[pair_count * lanes..].fill(no_bin)
+    histogram.add(samples, pair_count * Int(width).ceil_div(2), ceiling / bin_size)
+  }
+}
+
+// A lane that has no sample gets `no_bin`.
+type Bin = u16 where it <= no_bin
+
+const no_bin = bin_count
+const cell_samples = lanes * cell_height / 2
+
+// Neighboring samples mostly fall in the same bin, so each bin has several tallies that they take
+// in turn. With just one, every count would wait for the one before it.
+const tally_count = 2
+
+// A cell whose samples are all under this bin is counted a bin at a time, with vectors.
+const calm_bins = 48
+
+type Histogram { tallies: List<[Int; tally_count]>, highest: Bin }
+
+fn Histogram.new() -> Histogram {
+  Histogram { tallies: List.filled(no_bin + 1, [0; tally_count]), highest: 0 }
+}
+
+// Counts a cell's `count` samples, none of which is above the bin `highest`.
+inline fn Histogram.add(edit self, samples: [Bin; cell_samples], count: Int, highest: Bin) {
+  @highest = max(@highest, highest)
+  edit tallies = @tallies[..no_bin + 1]
+  if highest >= calm_bins {
+    for at in 0..cell_samples by 8 {
+      for k in 0..8 { tallies[samples[at + k]][k % tally_count] += 1 }
+    }
+
+    return
+  }
+
+  var bytes = [u8(0); cell_samples]
+  for k in 0..cell_samples { bytes[k] = u8(min(samples[k], 255)) }
+
+  var counted = 0
+  for bin in 0..calm_bins {
+    var found = 0
+    for at in 0..cell_samples by 64 {
+      found += masks.bitmask_x64(k => bytes[at + k] == u8(bin)).count_ones()
+    }
+
+    tallies[bin][0] += found
+    counted += found
+    if counted == count { return }
+  }
+}
+
+fn Histogram.counts(self) -> List<Int> { @tallies[..=@highest].map(tallies => tallies.sum()) }

@@ -1,0 +1,145 @@
+// The passes work on one tile of a band at a time, so that their rows stay in the fastest cache,
+// and nothing as large as the picture is stored. The first pass, which is here, blurs a tile with
+// the 5 by 5 binomial kernel, [1 4 6 4 1] down and then across.
+
+import ./bands { Band }
+import ./pictures { Picture }
+
+// A brightness in sixteenths of a gray level. That's as fine as lets every pass use 16-bit lanes.
+pub type Level = u16 where it <= 16 * 255
+
+// The number of 16-bit lanes in the widest vector.
+pub const lanes = 32
+
+// A tile reads four vectors of pixels from each row. The three passes use up 4 at each side.
+pub const pitch = 4 * lanes
+pub const tile_width = pitch - 8
+
+// The blur down starts this many rows before its first result.
+const lead_rows = 4
+
+// Room for the levels of any of a band's tiles. They're computed in place.
+pub type Tile { buffer: List<Level> }
+
+pub fn Tile.new(row_count: Int) -> Tile {
+  Tile { buffer: List.filled((lead_rows + row_count) * pitch + lanes, Level(0)) }
+}
+
+// The levels, in rows that are `pitch` apart. Each row starts two pixels left of the tile, and its
+// last four lanes mean nothing. Nor do those that are more than a pixel outside the picture.
+pub inline fn Tile.levels(self) -> [Level] { @buffer[lead_rows * pitch..] }
+
+// Smooths `rows` of the tile whose first column is `left`. The levels just outside the picture are
+// copies of those on its border.
+pub fn Tile.smooth(edit self, picture: Picture, left: Int, rows: Band) {
+  require 0 <= left < picture.width, rows.top < picture.height, rows.bottom > 0
+
+  edit buffer = @buffer[..(lead_rows + rows.bottom - rows.top) * pitch + lanes]
+  blur_down(picture, left - 4, rows.top - 2, edit buffer)
+
+  edit levels = buffer[lead_rows * pitch..]
+  repeat_sides(edit levels, pitch, 4 - left, 4 - left + picture.width, 2)
+  blur_across(edit levels)
+  repeat_sides(edit levels, pitch, 2 - left, 2 - left + picture.width, 1)
+  repeat_ends(edit levels, pitch, rows, picture.height)
+}
+
+// Copies the picture's first and last columns `count` times outward, if they're in these rows.
+// The picture covers the lanes from `start` up to `end`.
+pub inline fn repeat_sides<T: Plain>(
+  edit values: [T],
+  row_size: Int,
+  start: Int,
+  end: Int,
+  count: Int,
+) {
+  if start >= count {
+    for at in start..values.size - lanes by row_size {
+      for k in 1..=count { values[at - k] = values[at] }
+    }
+  }
+
+  if end < row_size {
+    for at in end..values.size - lanes by row_size {
+      for k in 0..min(count, row_size - end) { values[at + k] = values[at - 1] }
+    }
+  }
+}
+
+// Fills those of `rows` that are above or below the picture with copies of its nearest row.
+pub inline fn repeat_ends<T: Plain>(edit values: [T], row_size: Int, rows: Band, height: Int) {
+  for i in 0..-rows.top {
+    values.copy_items(-rows.top * row_size, i * row_size, row_size)
+  }
+
+  for i in height - rows.top..rows.bottom - rows.top {
+    values.copy_items((i - 1) * row_size, i * row_size, row_size)
+  }
+}
+
+// Fills `out` with the blur down of the pixels from column `left` and row `top` on. Beyond the
+// picture's sides it takes whatever bytes are there, which the caller then replaces.
+fn blur_down(picture: Picture, left: Int, top: Int, edit out: [Level]) {
+  (last, stride) = (picture.height - 1, picture.stride)
+  first_read = top.clamp(0, last)
+  last_read = (top + out.size / pitch - 1).clamp(0, last)
+  (start, end) = (first_read * stride + left, last_read * stride + left + pitch)
+  if start >= 0 and end <= picture.pixels.size {
+    return cascade(picture.pixels[start..end], stride, top - first_read, edit out)
+  }
+
+  // At the picture's first and last corners there are no bytes to take.
+  var padded = List.filled((last_read - first_read + 1) * pitch, u8(0))
+  (from, to) = (max(left, 0), min(left + pitch, picture.width))
+  for y in first_read..=last_read {
+    edit row = padded.chunk(y - first_read, pitch)
+    row[from - left..to - left].copy_from(picture.nearest_row(y)[from..to])
+  }
+
+  cascade(padded, pitch, top - first_read, edit out)
+}
+
+type SumOf1 = u16 where it <= 255
+type SumOf2 = u16 where it <= 2 * 255
+type SumOf4 = u16 where it <= 4 * 255
+type SumOf8 = u16 where it <= 8 * 255
+
+// Adding each row to the one before it, four times over, gives the kernel. It starts from row `top`
+// of `pixels`, whose first and last rows stand in for those beyond them.
+simd fn cascade(pixels: [u8], stride: pictures.Side, top: Int, edit out: [Level]) {
+  require pixels.size >= pitch, top <= 0
+
+  var ones = [SumOf1(0); pitch], twos = [SumOf2(0); pitch]
+  var fours = [SumOf4(0); pitch], eights = [SumOf8(0); pitch]
+  var at = top * stride
+  for i in 0..out.size / pitch {
+    row = pixels[at.clamp(0, pixels.size - pitch)..][..pitch]
+    edit sums = out[i * pitch..][..pitch]
+    for k in 0..pitch {
+      one = u16(row[k])
+      two = one + ones[k]
+      four = two + twos[k]
+      eight = four + fours[k]
+      sums[k] = eight + eights[k]
+      (ones[k], twos[k], fours[k], eights[k]) = (one, two, four, eight)
+    }
+
+    at += stride
+  }
+}
+
+// Each level takes the place of the first of the five sums that it's made from.
+simd fn blur_across(edit values: [Level]) {
+  for i in 0..values.size / pitch {
+    edit row = values[i * pitch..][..pitch + 4]
+    for at in 0..pitch by lanes {
+      var blurred = [Level(0); lanes]
+      for k in 0..lanes {
+        x = at + k
+        blurred[k] = (row[x] + row[x + 4] + 4 * (row[x + 1] + row[x + 3]) + 6 * row[x + 2] + 8) >> 4
+      }
+
+      for k in 0..lanes { row[at + k] = blurred[k] }
+    }
+  }
+}
