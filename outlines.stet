@@ -6,14 +6,11 @@
 pub module
 
 import ./src/bands
-import ./src/bitmap { Bitmap }
 import ./src/bridging
-import ./src/crests
-import ./src/hysteresis
+import ./src/edges
 import ./src/linking
 import ./src/pictures
 import ./src/survey { Survey }
-import ./src/thinning
 import ./src/thresholds
 
 pub type Chain = linking.Chain
@@ -37,30 +34,21 @@ pub data Outlines {
 // Every point is a crest, so an edge may stop just short of a bolder one that it runs into. With
 // `bridge_gaps`, a free end is extended by one pixel wherever that joins it to an outline.
 pub fn find(picture: Picture, bridge_gaps: Bool = false) -> Outlines {
-  band_size = bands.size_for(picture.width, picture.height)
-  parts = bands.of_size(band_size, picture.height)
+  find_in_bands(picture, bridge_gaps, bands.size_for(picture.width, picture.height))
+}
+
+// The result is the same for any size of band.
+fn find_in_bands(picture: Picture, bridge_gaps: Bool, band_size: Int) -> Outlines {
   survey = Survey(picture, band_size)
   chosen = survey.thresholds
   if not survey.may_have_edges() {
     return Outlines { chains: [], junctions: [], thresholds: chosen }
   }
 
-  found = crests.find(picture, u16(chosen.weak), (_, _) => {})
-  var edges = Bitmap(picture.width, picture.height)
-  for crest in found { edges.add(edges.place(crest.point)) }
+  rows = bands.of_size(band_size, picture.height)
+  var found = edges.find(picture, survey, band_size)
+  if bridge_gaps { bridging.bridge_gaps(edit found, picture, rows) }
 
-  // Thinning comes first, or it could remove the only strong pixel of an outline that was kept.
-  thinning.thin(edit edges, found)
-  faint = found.filter(crest => crest.strength < chosen.strong)
-  weak = parts.map(band => {
-    faint
-      .filter(crest => band.top <= crest.point.y < band.bottom)
-      .map(crest => edges.place(crest.point))
-  })
-
-  hysteresis.drop_unconnected(edit edges, parts, weak)
-  if bridge_gaps { bridging.bridge_gaps(edit edges, picture, parts) }
-
-  (chains, junctions) = linking.link(edges, parts)
+  (chains, junctions) = linking.link(found, rows)
   Outlines { chains, junctions, thresholds: chosen }
 }

@@ -1,6 +1,15 @@
-// Pictures whose true outlines are known. These catch a mistake that the plain version shares.
-
+import ./tests/compare
+import ./tests/plain
 import ./tests/scenes { Scene }
+
+test "the chains match the plain version however the picture is divided" (seed: u32, size: u8) {
+  (scene, bridge_gaps) = (scenes.any_scene(seed), seed % 2 == 0)
+  expect compare.plain_outlines(find_in_bands(scene.picture(), bridge_gaps, 1 + size % 20))
+    == plain.find(scene.grid(), bridge_gaps)
+}
+
+// The rest are pictures whose true outlines are known. They catch a mistake that the plain version
+// shares.
 
 // Draws a bright shape with a soft border, given each pixel's distance outside it.
 fn shape(side: Int, distance: fn(F64, F64) -> F64) -> Scene {

@@ -25,7 +25,7 @@ const min_pixels = 12_288
 const min_width = 128
 
 // Each band repeats some work at its seams, but a taller one's tiles wouldn't fit in the cache.
-const max_size = 96
+pub const max_size = 96
 
 // Returns the size of band that suits a picture. It usually makes their number a multiple of 4.
 pub fn size_for(width: Int, height: Int) -> Int {

@@ -81,6 +81,31 @@ pub inline fn Bitmap.remove(edit self, place: Place) {
   @bytes.store_le16(at, @bytes.load_le16(at) & ~bit(place))
 }
 
+// Adds a word's pixels to each row of a band, from column `left` on. They have to fit in the 8
+// bytes that start with that column's.
+pub inline fn Bitmap.add_column(edit self, left: Int, band: Band, pixels_in: fn(Int) -> u64) {
+  (row_size, shift) = (@row_size, left & 7)
+  edit bytes = @bytes[..]
+  var at = @origin + band.top * row_size + left / 8
+  for y in band.top..band.bottom {
+    bytes.store_le64(at, bytes.load_le64(at) | (pixels_in(y) << shift))
+    at += row_size
+  }
+}
+
+// Removes the pixels that connect to those in `pending`, and visits both kinds. That empties the
+// list.
+pub inline fn Bitmap.remove_connected(edit self, edit pending: List<Place>, visit: fn(Place)) {
+  while pending.pop() is some(place) {
+    visit(place)
+    neighbors.each_direction(@around(place), direction => {
+      next = @step(place, direction)
+      @remove(next)
+      pending.push(next)
+    })
+  }
+}
+
 // Returns those of a pixel's neighbors that are in the set.
 pub inline fn Bitmap.around(self, place: Place) -> Neighbors {
   at = @offset(place)

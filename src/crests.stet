@@ -1,124 +1,143 @@
-// The third pass keeps the crest of each change. The three passes go down the picture together,
-// so their rows stay in the cache, and nothing as large as the picture is stored.
+// The third pass keeps the crest of each change. A crest is a pixel that's stronger than its two
+// neighbors in one of its gradient's directions. The textbook rule tries only the nearest
+// direction, but that leaves a gap at every clean, upright T.
+//
+// Every comparison is made once and kept as a bit, and the rule is then applied to the bits.
 
 import masks
-import ./gradient { GradientRow, Strength, block_size }
-import ./pictures { Picture, Point }
-import ./smoothing { Smoother }
-import ./tiles { Level }
+import ./bands { Band }
+import ./bitmap { block_words }
+import ./gradient { Sobel }
+import ./pictures { Picture }
+import ./strips { Plane, Strip, first_own_bit, strip_pitch }
+import ./thresholds { Thresholds }
+import ./tiles { Level, lanes, pitch }
 
-// A pixel that's stronger than its two neighbors in one of its gradient's directions. The textbook
-// rule tries only the nearest direction, but that leaves a gap at every clean, upright T.
-pub data Crest { point: Point, strength: Strength }
-
-// Returns the crests whose strength is at least `floor`, in reading order. It also shows each
-// row's number and strengths to `observe`.
-pub fn find(picture: Picture, floor: u16, observe: fn(Int, [Strength])) -> List<Crest> {
-  var found = List<Crest>()
-  if picture.is_empty() { return found }
-
-  // Each pass keeps its last three rows, with row y at y % 3.
-  (width, height) = (picture.width, picture.height)
-  var smoother = Smoother(width)
-  var levels = List.filled(3, List.filled(width + 2, Level(0)))
-  var gradients = List.filled(3, GradientRow(width))
-
-  // A pass needs the row below, so it runs one row behind the pass that feeds it.
-  for lead in 0..height + 2 {
-    if lead < height { smoother.smooth_row(picture, lead, edit levels[lead % 3]) }
-
-    if 0 <= lead - 1 < height {
-      (above, row, below) = slots_around(lead - 1, height)
-      gradients[row].measure(levels[above], levels[row], levels[below])
-      narrow_border(edit gradients[row].directions[..width], lead - 1, height)
-      observe(lead - 1, gradients[row].strengths[1..width + 1])
-    }
-
-    if 0 <= lead - 2 {
-      (above, row, below) = slots_around(lead - 2, height)
-      add_row(
-        gradients[above],
-        gradients[row],
-        gradients[below],
-        width,
-        i32(lead - 2),
-        floor,
-        edit found,
-      )
-    }
-  }
-
-  found
+// Room for the comparisons of one strip.
+pub type Finder {
+  // A gradient has the nearer axis, or both at a tie, and also a diagonal if it's close to one.
+  horizontal: Plane = Plane {},
+  vertical: Plane = Plane {},
+  slanted: Plane = Plane {},
+  // Whether its diagonal would be from the bottom left to the top right.
+  rising: Plane = Plane {},
+  // Whether the strength grows along each line of the 2 by 2 square whose top left is this pixel.
+  grows_right: Plane = Plane {},
+  grows_down: Plane = Plane {},
+  grows_down_right: Plane = Plane {},
+  grows_down_left: Plane = Plane {},
+  at_least_weak: Plane = Plane {},
 }
 
-// Returns where rows y - 1, y and y + 1 are kept. A border row stands in for the one beyond it.
-fn slots_around(y: Int, height: Int) -> (Int, Int, Int) {
-  (max(y - 1, 0) % 3, y % 3, min(y + 1, height - 1) % 3)
+pub fn Finder.new() -> Finder { Finder {} }
+
+// Fills in a strip's strengths and crests. `levels` starts a pixel above and to the left of it.
+pub simd fn Finder.fill(
+  edit self,
+  edit strip: Strip,
+  levels: [Level],
+  picture: Picture,
+  chosen: Thresholds,
+) {
+  @measure(edit strip, levels)
+
+  // The picture's columns are the bits from `start` up to `end`, and may go far beyond the word.
+  start = first_own_bit - strip.left
+  end = start + picture.width
+  rows = Band { top: strip.top, bottom: strip.top + strip.row_count }
+  edit strengths = strip.strengths[..strip.row_count * strip_pitch + lanes]
+  tiles.repeat_sides(edit strengths, strip_pitch, start, end, 1)
+  tiles.repeat_ends(edit strengths, strip_pitch, rows, picture.height)
+
+  @compare(edit strip, u16(chosen.weak), u16(chosen.strong))
+  for y in [0, picture.height - 1] {
+    if rows.top <= y < rows.bottom { @narrow_row(y - rows.top) }
+  }
+
+  inside = bits_from(start) & ~bits_from(end)
+  @combine(edit strip, inside, inside & ~(bits_from(start + 1) & ~bits_from(end - 1)))
+}
+
+inline fn bits_from(first: Int) -> u64 {
+  if first < 64 { u64.max_value() <<% max(first, 0) } else { 0 }
+}
+
+inline fn Finder.measure(edit self, edit strip: Strip, levels: [Level]) {
+  var sobels = [Sobel(levels), Sobel(levels[lanes..])]
+  for i in 0..strip.row_count {
+    row = levels[(i + 2) * pitch..][..strip_pitch + 2]
+    edit strengths = strip.strengths[i * strip_pitch..][..strip_pitch]
+    for half in 0..2 {
+      slopes = sobels[half].next(row[half * lanes..])
+      var across = [u16(0); lanes], down = [u16(0); lanes]
+      var long = [gradient.Slope(0); lanes], short = [gradient.Slope(0); lanes]
+      for k in 0..lanes {
+        (across[k], down[k]) = (slopes.across(k), slopes.down(k))
+        (long[k], short[k]) = (slopes.long(k), slopes.short(k))
+      }
+
+      for k in 0..lanes {
+        strengths[half * lanes + k] = gradient.length(long[k], short[k])
+      }
+
+      @horizontal.set_half(i, half, masks.bitmask_x32(k => across[k] >= down[k]))
+      @vertical.set_half(i, half, masks.bitmask_x32(k => down[k] >= across[k]))
+      @slanted.set_half(i, half, masks.bitmask_x32(k => short[k] + short[k] > long[k]))
+      @rising.set_half(i, half, masks.bitmask_x32(k => (slopes.dx[k] ^ slopes.dy[k]) < 0))
+    }
+  }
+}
+
+inline fn Finder.compare(edit self, edit strip: Strip, weak: u16, strong: u16) {
+  for i in 0..strip.row_count - 1 {
+    rows = strip.strengths[i * strip_pitch..][..2 * strip_pitch + 1]
+    for half in 0..2 {
+      var here = [u16(0); lanes], right = [u16(0); lanes]
+      var below = [u16(0); lanes], below_right = [u16(0); lanes]
+      for k in 0..lanes {
+        at = half * lanes + k
+        (here[k], right[k]) = (rows[at], rows[at + 1])
+        (below[k], below_right[k]) = (rows[at + strip_pitch], rows[at + strip_pitch + 1])
+      }
+
+      @grows_right.set_half(i, half, masks.bitmask_x32(k => right[k] > here[k]))
+      @grows_down.set_half(i, half, masks.bitmask_x32(k => below[k] > here[k]))
+      @grows_down_right.set_half(i, half, masks.bitmask_x32(k => below_right[k] > here[k]))
+      @grows_down_left.set_half(i, half, masks.bitmask_x32(k => below[k] > right[k]))
+      @at_least_weak.set_half(i, half, masks.bitmask_x32(k => here[k] >= weak))
+      strip.strong.set_half(i, half, masks.bitmask_x32(k => here[k] >= strong))
+    }
+  }
 }
 
 // Leaves a slanted pixel on the picture's border with only its diagonal. The repeated pixels beyond
 // it skew the strengths there, so trying its axis too would fork an edge as it leaves the picture.
-fn narrow_border(edit directions: [u16], y: Int, height: Int) {
-  step = if y == 0 or y == height - 1 { 1 } else { max(directions.size - 1, 1) }
-  for x in 0..directions.size by step {
-    diagonal = directions[x] & (gradient.falling_diagonal | gradient.rising_diagonal)
-    if diagonal != 0 { directions[x] = diagonal }
-  }
+inline fn Finder.narrow_row(edit self, i: Int) {
+  @horizontal.set_row(i, @horizontal.row(i) & ~@slanted.row(i))
+  @vertical.set_row(i, @vertical.row(i) & ~@slanted.row(i))
 }
 
-simd fn add_row(
-  above: GradientRow,
-  row: GradientRow,
-  below: GradientRow,
-  width: pictures.Side,
-  y: i32,
-  floor: u16,
-  edit found: List<Crest>,
-) {
-  for start in 0..width by block_size {
-    end = start + block_size
-    strengths = row.strengths[start..end + 2]
-    var mask = crest_mask(
-      above.strengths[start..end + 2],
-      strengths,
-      below.strengths[start..end + 2],
-      row.directions[start..end],
-      floor,
-    )
-    if end > width { mask &= u64.max_value() >> (end - width) }
+// The strength grows on the way to a crest, and not on the way from it. So where a clean step has
+// two equal pixels at its top, only the first is a crest. `sides` are narrowed as in `narrow_row`.
+inline fn Finder.combine(edit self, edit strip: Strip, inside: u64, sides: u64) {
+  for first in 1..strip.row_count - 1 by block_words {
+    var crests = [u64(0); block_words]
+    for k in 0..block_words {
+      i = first + k
+      across = (@grows_right.row(i) <<% 1) & ~@grows_right.row(i)
+      down = @grows_down.row(i - 1) & ~@grows_down.row(i)
+      falling = (@grows_down_right.row(i - 1) <<% 1) & ~@grows_down_right.row(i)
+      rising = @grows_down_left.row(i - 1) & ~(@grows_down_left.row(i) <<% 1)
 
-    while mask != 0 {
-      lane = masks.first_set_bit(mask)
-      found.push(Crest { point: Point { x: i32(start + lane), y }, strength: strengths[lane + 1] })
-      mask = masks.clear_first_set_bit(mask)
+      on_axis = (@horizontal.row(i) & across) | (@vertical.row(i) & down)
+      on_diagonal = (@rising.row(i) & rising) | (~@rising.row(i) & falling)
+      slanted = @slanted.row(i)
+      crests[k] =
+        ((on_axis & ~(slanted & sides)) | (on_diagonal & slanted)) & @at_least_weak.row(i) & inside
     }
+
+    for k in 0..block_words { strip.crests.set_row(first + k, crests[k]) }
   }
-}
 
-// Returns a bit for each crest in a block. The strengths have an extra pixel at both ends.
-inline fn crest_mask(
-  above: [Strength],
-  row: [Strength],
-  below: [Strength],
-  directions: [u16],
-  floor: u16,
-) -> u64 {
-  require directions.size == block_size, row.size == block_size + 2
-  require above.size == row.size, below.size == row.size
-
-  masks.bitmask_x64(k => {
-    set = directions[k]
-    horizontal = crest_height(set & gradient.horizontal, row[k], row[k + 2])
-    vertical = crest_height(set & gradient.vertical, above[k + 1], below[k + 1])
-    falling = crest_height(set & gradient.falling_diagonal, above[k], below[k + 2])
-    rising = crest_height(set & gradient.rising_diagonal, above[k + 2], below[k])
-    row[k + 1] >= max(floor, min(min(horizontal, vertical), min(falling, rising)))
-  })
-}
-
-// Returns the least strength that makes a crest between two neighbors, which is out of reach if
-// `direction` is 0. A clean step has two equal pixels at its top, and only the first is a crest.
-inline fn crest_height(direction: u16, before: Strength, after: Strength) -> u16 {
-  height = max(u16(before) + 1, after)
-  if direction == 0 { u16.max_value() } else { height }
+  strip.crests.set_row(strip.row_count - 1, 0)
 }

@@ -13,63 +13,8 @@ pub const max_strength = 22_440
 // one gray level. It takes a slope of one level both across and down.
 pub const max_gentle_strength = 176
 
-// The directions in which brightness can change, as bits of a set that fits in a vector lane.
-// A gradient has the nearer axis, or both at a tie, and also a diagonal if it's close to one.
-pub const horizontal: u16 = 1
-pub const vertical: u16 = 2
-pub const falling_diagonal: u16 = 4  // From the top left to the bottom right.
-pub const rising_diagonal: u16 = 8
-
-// Rows are padded to whole blocks of this many pixels, which the crest pass takes at once.
-pub const block_size = 64
-
-// One row's gradient. `strengths` begins with a copy of its first pixel, and has one after its
-// last.
-pub data GradientRow { strengths: List<Strength>, directions: List<u16> }
-
 // The size of the change along one axis.
 pub type Slope = u16 where it <= 4 * 16 * 255
-
-pub fn GradientRow.new(width: Size) -> GradientRow {
-  padded = width.round_up(block_size)
-  GradientRow {
-    strengths: List.filled(padded + 2, Strength(0)),
-    directions: List.filled(padded, horizontal),
-  }
-}
-
-// Measures `row`. The three smoothed rows each have an extra pixel at both ends.
-pub fn GradientRow.measure(edit self, above: [Level], row: [Level], below: [Level]) {
-  width = row.size - 2
-  sobel(above, row, below, edit @strengths[1..width + 1], edit @directions[..width])
-  @strengths[0] = @strengths[1]
-  @strengths[width + 1] = @strengths[width]
-}
-
-simd fn sobel(
-  above: [Level],
-  row: [Level],
-  below: [Level],
-  edit strengths: [Strength],
-  edit directions: [u16],
-) {
-  require above.size == row.size, below.size == row.size
-  require strengths.size + 2 == row.size, directions.size == strengths.size
-
-  for x in 0..strengths.size {
-    falling = i16(below[x + 2]) - i16(above[x])
-    rising = i16(above[x + 2]) - i16(below[x])
-    dx = falling + rising + 2 * (i16(row[x + 2]) - i16(row[x]))
-    dy = falling - rising + 2 * (i16(below[x + 1]) - i16(above[x + 1]))
-    (across, down) = (Slope(dx.abs()), Slope(dy.abs()))
-
-    strengths[x] = length(max(across, down), min(across, down))
-    diagonal = if (dx ^ dy) < 0 { rising_diagonal } else { falling_diagonal }
-    directions[x] = (if across >= down { horizontal } else { 0 })
-      | (if down >= across { vertical } else { 0 })
-      | (if 2 * min(across, down) > max(across, down) { diagonal } else { 0 })
-  }
-}
 
 // Approximates a vector's length without leaving 16 bits. The plain sum of the two slopes would
 // favor diagonals by 41%, and grow spurs at corners.

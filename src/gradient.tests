@@ -1,21 +1,21 @@
 // Measures a plane that rises by `dx` with each column and by `dy` with each row.
-fn measure_plane(dx: Int, dy: Int) -> (Int, u16) {
-  rows = List.filled_by(3, y => List.filled_by(42, x => Level(2000 + dx * x + dy * y)))
-  var gradient = GradientRow(40)
-  gradient.measure(rows[0], rows[1], rows[2])
-  expect gradient.strengths[..42].all(strength => strength == gradient.strengths[0])
-  (gradient.strengths[0], gradient.directions[0])
+fn measure_plane(dx: Int, dy: Int) -> Int {
+  levels = List.filled_by(3 * pitch, i => Level(2000 + dx * (i % pitch) + dy * (i / pitch)))
+  var sobel = Sobel(levels)
+  slopes = sobel.next(levels[2 * pitch..])
+  expect slopes == Slopes { dx: [i16(8 * dx); lanes], dy: [i16(8 * dy); lanes] }
+  length(slopes.long(0), slopes.short(0))
 }
 
-test "a plane has the strength and directions of its slope" {
-  expect measure_plane(0, 0) == (0, horizontal | vertical)
-  expect measure_plane(-10, 0) == (80, horizontal)
-  expect measure_plane(0, 10) == (80, vertical)
-  expect measure_plane(10, 5) == (90, horizontal)
-  expect measure_plane(10, 6) == (94, horizontal | falling_diagonal)
-  expect measure_plane(-10, -10) == (110, horizontal | vertical | falling_diagonal)
-  expect measure_plane(10, -10) == (110, horizontal | vertical | rising_diagonal)
-  expect measure_plane(-5, 10) == (90, vertical)
+test "a plane has the strength of its slope" {
+  expect measure_plane(0, 0) == 0
+  expect measure_plane(-10, 0) == 80
+  expect measure_plane(0, 10) == 80
+  expect measure_plane(10, 5) == 90
+  expect measure_plane(10, 6) == 94
+  expect measure_plane(-10, -10) == 110
+  expect measure_plane(10, -10) == 110
+  expect measure_plane(-5, 10) == 90
 }
 
 expect length(4 * 16 * 255, 4 * 16 * 255) == max_strength

@@ -3,7 +3,6 @@
 import parallel
 import ./bands { Band }
 import ./bitmap { Bitmap, Place }
-import ./neighbors
 
 // Removes the weak pixels that don't connect to a strong one from `edges`. `weak` lists each band's
 // weak pixels, and may also have some that aren't in `edges`.
@@ -39,14 +38,7 @@ simd fn take_unconnected(edit edges: Bitmap, weak: [Place]) -> Bitmap {
     if not waiting.has(start) or edges.around(start) == 0 { continue }
     waiting.remove(start)
     pending.push(start)
-    while pending.pop() is some(place) {
-      edges.add(place)
-      neighbors.each_direction(waiting.around(place), direction => {
-        next = waiting.step(place, direction)
-        waiting.remove(next)
-        pending.push(next)
-      })
-    }
+    waiting.remove_connected(edit pending, place => edges.add(place))
   }
 
   waiting

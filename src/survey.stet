@@ -9,10 +9,9 @@ import ./gradient { Slope, Sobel }
 import ./noise
 import ./pictures { Picture }
 import ./thresholds { Thresholds, bin_count, bin_size }
-import ./tiles { Level, Tile, lanes, pitch, tile_width }
+import ./tiles { Level, Tile, cell_width, lanes, pitch }
 
-// The picture is judged in cells of this size.
-pub const cell_width = tile_width / 2
+// The picture is judged in cells, which are half a tile wide and this many rows high.
 pub const cell_height = 16
 
 pub type Survey {
@@ -74,7 +73,7 @@ fn survey_band(picture: Picture, band: Band) -> BandSurvey {
     }
 
     survey_column(
-      tile.levels()[column % 2 * cell_width + 1..],
+      tile.levels()[column % 2 * cell_width + tiles.level_margin - 1..],
       u16(min(cell_width, picture.width - left)),
       row_count,
       edit histogram,

@@ -11,9 +11,17 @@ pub type Level = u16 where it <= 16 * 255
 // The number of 16-bit lanes in the widest vector.
 pub const lanes = 32
 
-// A tile reads four vectors of pixels from each row. The three passes use up 4 at each side.
+// A tile reads four vectors of pixels from each row. The three passes use up 4 at each side, and
+// thinning needs to see 2 more.
 pub const pitch = 4 * lanes
-pub const tile_width = pitch - 8
+const overlap = 6
+pub const tile_width = pitch - 2 * overlap
+
+// After the blur, the work is done on half a tile at a time.
+pub const cell_width = tile_width / 2
+
+// How far left of the tile its levels start.
+pub const level_margin = overlap - 2
 
 // The blur down starts this many rows before its first result.
 const lead_rows = 4
@@ -25,8 +33,8 @@ pub fn Tile.new(row_count: Int) -> Tile {
   Tile { buffer: List.filled((lead_rows + row_count) * pitch + lanes, Level(0)) }
 }
 
-// The levels, in rows that are `pitch` apart. Each row starts two pixels left of the tile, and its
-// last four lanes mean nothing. Nor do those that are more than a pixel outside the picture.
+// The levels, in rows that are `pitch` apart. The last four lanes of a row mean nothing.
+// Nor do those that are more than a pixel outside the picture.
 pub inline fn Tile.levels(self) -> [Level] { @buffer[lead_rows * pitch..] }
 
 // Smooths `rows` of the tile whose first column is `left`. The levels just outside the picture are
@@ -35,12 +43,12 @@ pub fn Tile.smooth(edit self, picture: Picture, left: Int, rows: Band) {
   require 0 <= left < picture.width, rows.top < picture.height, rows.bottom > 0
 
   edit buffer = @buffer[..(lead_rows + rows.bottom - rows.top) * pitch + lanes]
-  blur_down(picture, left - 4, rows.top - 2, edit buffer)
+  blur_down(picture, left - overlap, rows.top - 2, edit buffer)
 
   edit levels = buffer[lead_rows * pitch..]
-  repeat_sides(edit levels, pitch, 4 - left, 4 - left + picture.width, 2)
+  repeat_sides(edit levels, pitch, overlap - left, overlap - left + picture.width, 2)
   blur_across(edit levels)
-  repeat_sides(edit levels, pitch, 2 - left, 2 - left + picture.width, 1)
+  repeat_sides(edit levels, pitch, level_margin - left, level_margin - left + picture.width, 1)
   repeat_ends(edit levels, pitch, rows, picture.height)
 }
 

@@ -6,7 +6,8 @@ fn smoothed_row(scene: Scene, y: Int, margin: Int = 0) -> List<Int> {
   var tile = Tile(2 * margin + 1), row = List<Int>()
   for left in 0..scene.width by tile_width {
     tile.smooth(scene.picture(), left, Band { top: y - margin, bottom: y + margin + 1 })
-    levels = tile.levels().chunk(margin, pitch)[1..min(tile_width, scene.width - left) + 3]
+    levels = tile.levels()
+      .chunk(margin, pitch)[level_margin - 1..][..min(tile_width, scene.width - left) + 2]
 
     // Two tiles overlap, and have to agree there.
     expect levels.map(level => Int(level)).starts_with(row.split_off(left))

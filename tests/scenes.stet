@@ -118,7 +118,7 @@ pub fn any_scene(seed: Int) -> Scene {
   } else if rng.chance(0.5) {
     max(1, 32 * rng.below(4) + rng.below(5) - 2)
   } else {
-    60 * (1 + rng.below(4)) + rng.below(14) - 4
+    58 * (1 + rng.below(4)) + rng.below(14) - 5
   }
 
   height = 1 + rng.below(28)

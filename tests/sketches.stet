@@ -3,7 +3,6 @@
 import random
 import ../src/bands { Band }
 import ../src/bitmap { Bitmap }
-import ../src/crests { Crest }
 import ../src/pictures { Point }
 import ./plain { Grid }
 
@@ -25,16 +24,9 @@ pub fn any_bands(height: Int, seed: Int) -> List<Band> {
   bands.of_size(1 + rng.below(1 + rng.below(2 * height + 1)), height)
 }
 
-pub fn crests_of(sketch: Grid) -> List<Crest> {
-  sketch.pixels().map(((x, y)) => Crest {
-    point: Point { x: i32(x), y: i32(y) },
-    strength: u16(sketch.at(x, y)),
-  })
-}
-
 pub fn bitmap_of(sketch: Grid) -> Bitmap {
   var edges = Bitmap(sketch.width, sketch.height)
-  for crest in crests_of(sketch) { edges.add(edges.place(crest.point)) }
+  for (x, y) in sketch.pixels() { edges.add(edges.row_start(y) + x) }
   edges
 }
 

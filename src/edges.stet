@@ -1,0 +1,77 @@
+// The second trip through the picture finds the edge pixels, now that the thresholds are known.
+
+import parallel
+import ./bands { Band }
+import ./bitmap { Bitmap, Place }
+import ./crests { Finder }
+import ./hysteresis
+import ./pictures { Picture }
+import ./strips { Strip }
+import ./survey { Survey }
+import ./thinning { Elbow }
+import ./tiles { Tile, cell_width, pitch, tile_width }
+
+// Returns the crests that are left after thinning, and are strong or connect to a strong one.
+pub fn find(picture: Picture, survey: Survey, band_size: Int) -> Bitmap {
+  rows = bands.of_size(band_size, picture.height)
+  var edges = Bitmap(picture.width, picture.height)
+  bounds = List.filled_by(rows.size + 1, i => min(i * band_size, picture.height) * edges.row_size)
+  var parts = parallel.map_parts(
+    edit edges.rows(Band { top: 0, bottom: picture.height }),
+    bounds,
+    (i, edit bytes) => find_in_band(picture, survey, rows[i], edit bytes),
+  )
+
+  // Thinning comes first, or it could remove the only strong pixel of an outline that was kept.
+  var elbows = List<Elbow>(), weak = List<List<Place>>()
+  for edit part in parts {
+    elbows.extend(part.elbows)
+    weak.push(part.weak.take())
+  }
+
+  thinning.thin(edit edges, elbows)
+  hysteresis.drop_unconnected(edit edges, rows, weak)
+  edges
+}
+
+// The pixels of a band that may yet be removed.
+type Undecided { elbows: List<Elbow> = [], weak: List<Place> = [] }
+
+// Writes a band's crests to `out`, which is its rows of a bitmap.
+fn find_in_band(picture: Picture, survey: Survey, band: Band, edit out: [u8]) -> Undecided {
+  var undecided = Undecided {}, edges = Bitmap.for_band(picture.width, band)
+  var tile = Tile(band.bottom - band.top + 2 * (strips.margin + 2))
+  var finder = Finder(), strip = Strip {}
+
+  for left in 0..picture.width by tile_width {
+    lively = [0, 1].map(half => survey.lively_rows(left / cell_width + half, band))
+    first = (lively[0] else lively[1]) else continue
+    last = lively[1] else first
+    both = Band { top: min(first.top, last.top), bottom: max(first.bottom, last.bottom) }.widened(
+      strips.margin, picture.height,
+    )
+    smoothed = Band { top: both.top - 2, bottom: both.bottom + 2 }
+    tile.smooth(picture, left, smoothed)
+
+    for half in 0..2 {
+      strip.move_to(left + half * cell_width, lively[half] else continue, picture.height)
+      levels = tile.levels()[(strip.top - 1 - smoothed.top) * pitch + half * cell_width..]
+      finder.fill(edit strip, levels, picture, survey.thresholds)
+      add_strip(strip, edit edges, edit undecided)
+    }
+  }
+
+  undecided.elbows = thinning.thin_band(edit edges, band, undecided.elbows.take())
+  out.copy_from(edges.rows(band))
+  undecided
+}
+
+simd fn add_strip(strip: Strip, edit edges: Bitmap, edit undecided: Undecided) {
+  thinning.list_elbows(strip, edges, edit undecided.elbows)
+  strip.each_own(
+    i => strip.crests.row(i) & ~strip.strong.row(i),
+    (i, bit) => { undecided.weak.push(edges.place(strip.point(i, bit))) },
+  )
+
+  strip.add_to(edit edges)
+}
