@@ -8,7 +8,7 @@ import ./hysteresis
 import ./pictures { Picture }
 import ./strips { Strip }
 import ./survey { Survey }
-import ./thinning { Elbow }
+import ./thinning { Elbow, Thinner }
 import ./tiles { Tile, cell_width, pitch, tile_width }
 
 // Returns the crests that are left after thinning, and are strong or connect to a strong one.
@@ -41,7 +41,7 @@ type Undecided { elbows: List<Elbow> = [], weak: List<Place> = [] }
 fn find_in_band(picture: Picture, survey: Survey, band: Band, edit out: [u8]) -> Undecided {
   var undecided = Undecided {}, edges = Bitmap.for_band(picture.width, band)
   var tile = Tile(band.bottom - band.top + 2 * (strips.margin + 2))
-  var finder = Finder(), strip = Strip {}
+  var finder = Finder(), thinner = Thinner(), strip = Strip {}
 
   for left in 0..picture.width by tile_width {
     lively = [0, 1].map(half => survey.lively_rows(left / cell_width + half, band))
@@ -57,6 +57,7 @@ fn find_in_band(picture: Picture, survey: Survey, band: Band, edit out: [u8]) ->
       strip.move_to(left + half * cell_width, lively[half] else continue, picture.height)
       levels = tile.levels()[(strip.top - 1 - smoothed.top) * pitch + half * cell_width..]
       finder.fill(edit strip, levels, picture, survey.thresholds)
+      thinner.thin_strip(edit strip)
       add_strip(strip, edit edges, edit undecided)
     }
   }

@@ -28,6 +28,15 @@ pub inline fn Plane.set_half(edit self, i: Row, half: Int, bits: u32) {
   @bytes.store_le32(8 * i + 4 * half, bits)
 }
 
+// Sets the rows from `top` up to `bottom`, and any others in the last block, to what `f` returns.
+pub inline fn Plane.set_rows(edit self, top: Row, bottom: Int, f: fn(Row) -> u64) {
+  for first in top..bottom by block_words {
+    var block = [u64(0); block_words]
+    for k in 0..block_words { block[k] = f(first + k) }
+    for k in 0..block_words { @set_row(first + k, block[k]) }
+  }
+}
+
 pub type Strip {
   // The first column of its own pixels, and their rows.
   pub left: Int = 0,

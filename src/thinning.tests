@@ -20,10 +20,12 @@ fn strip_of(sketch: Grid, indent: Int, left: Int, band: Band) -> Strip {
 fn thinned(sketch: Grid) -> Grid {
   (indent, band_size) = each((0, 96), (tiles.cell_width - sketch.width / 2, 5))
   var kept = Bitmap(indent + sketch.width, sketch.height), waiting = List<Elbow>()
+  var thinner = Thinner()
   for band in bands.of_size(band_size, sketch.height) {
     var edges = Bitmap.for_band(kept.width, band), elbows = List<Elbow>()
     for left in 0..kept.width by tiles.cell_width {
-      strip = strip_of(sketch, indent, left, band)
+      var strip = strip_of(sketch, indent, left, band)
+      thinner.thin_strip(edit strip)
       list_elbows(strip, edges, edit elbows)
       strip.add_to(edit edges)
     }
@@ -94,4 +96,18 @@ test "thinning matches the plain version for every set of neighbors" {
 test "thinning matches the plain version" (seed: u32) {
   sketch = sketches.any_sketch(seed)
   expect thinned(sketch) == plain.thin(sketch)
+}
+
+test "staircases are thinned as in the plain version, with many ties or few" (seed: u32) {
+  sketch = sketches.any_staircases(seed)
+  expect thinned(sketch) == plain.thin(sketch)
+}
+
+test "a lone staircase needs nothing but its strip" {
+  sketch = parse(["91..", ".91.", "..99"])
+  var strip = strip_of(sketch, 0, 0, Band { top: 0, bottom: 3 }), elbows = List<Elbow>()
+  var thinner = Thinner()
+  thinner.thin_strip(edit strip)
+  list_elbows(strip, Bitmap(4, 3), edit elbows)
+  expect elbows.is_empty()
 }

@@ -18,6 +18,22 @@ pub fn any_sketch(seed: Int) -> Grid {
   Grid(width, height, (_, _) => if rng.chance(density) { 1 + rng.below(9) } else { 0 })
 }
 
+// A few wandering lines that step only to a side, as a slanted crest does.
+pub fn any_staircases(seed: Int) -> Grid {
+  var rng = random.new(seed), sketch = Grid(24, 20, (_, _) => 0)
+  levels = 1 + rng.below(9)
+  for _ in 0..=rng.below(4) {
+    var x = rng.below(24), y = rng.below(20), heading = [2 * rng.below(2) - 1, 2 * rng.below(2) - 1]
+    for step in 0..40 {
+      if 0 <= x < 24 and 0 <= y < 20 { sketch.set(x, y, 1 + rng.below(levels)) }
+      if rng.chance(0.1) { heading[rng.below(2)] *= -1 }
+      if (step % 2 == 0) != rng.chance(0.15) { x += heading[0] } else { y += heading[1] }
+    }
+  }
+
+  sketch
+}
+
 // Bands of any size, from single rows to the whole picture.
 pub fn any_bands(height: Int, seed: Int) -> List<Band> {
   var rng = random.new(seed + 1)
