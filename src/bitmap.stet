@@ -13,7 +13,7 @@ pub type Place = Int
 pub type Bitmap {
   pub bytes: List<u8>,
   pub readonly width: Side,
-  // The number of bytes in a row, which is a whole number of words.
+  // The number of bytes in a row. It's a power of two, so that a place's column is its low bits.
   pub readonly row_size: Int where 8 <= it <= 1 << 28,
   // Where the picture's first row would be in `bytes`.
   pub readonly origin: Int where -(1 << 60) <= it <= 1 << 29,
@@ -30,7 +30,7 @@ pub fn Bitmap.new(width: Side, height: Side) -> Bitmap {
 
 // Returns an empty set for one band. A place means the same pixel in all of a picture's sets.
 pub fn Bitmap.for_band(width: Side, band: Band) -> Bitmap {
-  row_size = 8 * (width / 64 + 1)
+  row_size = max(8, 1 << (width / 8).bit_width())
 
   // A block may run past the last row, and reads a word beyond each of its ends.
   size = 8 + row_size * (band.bottom - band.top + 2) + block_bytes + 8
@@ -59,7 +59,7 @@ pub inline fn Bitmap.row_start(self, y: Int) -> Place { y * @stride() }
 pub inline fn Bitmap.place(self, point: Point) -> Place { @row_start(point.y) + point.x }
 
 pub inline fn Bitmap.point(self, place: Place) -> Point {
-  Point { x: i32(place % @stride()), y: i32(place / @stride()) }
+  Point { x: i32.wrap(place & (@stride() - 1)), y: i32.wrap(place >> (@stride() - 1).bit_width()) }
 }
 
 // Returns the place of a pixel's neighbor.

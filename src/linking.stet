@@ -8,6 +8,7 @@ import ./bands { Band }
 import ./bitmap { Bitmap, Place, Window }
 import ./neighbors { Direction, Neighbors, is_junction }
 import ./pictures { Point }
+import ./walking { Trail, Turns }
 
 // A stretch of outline, in which each point touches the next by a side or a corner. It has at least
 // one point, and only its first and last can be junctions.
@@ -21,7 +22,7 @@ pub data Chain {
 
 // Returns the chains and junctions of `edges`.
 pub fn link(edges: Bitmap, bands: [Band]) -> (List<Chain>, List<Point>) {
-  turns = turns_for(edges)
+  turns = Turns(edges)
   var parts = parallel.map(bands, band => trace(edges, turns, band))
 
   var chains = List<Chain>(), junctions = List<Point>()
@@ -87,42 +88,15 @@ inline fn tops(window: Window) -> u64 {
   window.here & ~(window.north_west | window.north | window.north_east | window.west)
 }
 
-// A point as one number, `y * 2^32 + x`, so that one addition moves it.
-type Packed = Int
-
-inline fn packed(point: Point) -> Packed { Int(point.y) * (1 << 32) + point.x }
-
-inline fn unpacked(point: Packed) -> Point {
-  Point { x: i32.wrap(point), y: i32.wrap(point >> 32) }
-}
-
-// For each set of neighbors that has two links, the sum of the steps along them. One of them undoes
-// the step that arrived, so adding the sum to that step gives the next.
-type Turns { places: List<Int>, points: List<Packed> }
-
-// What `Turns.places` has for a node. No two steps add up to it.
-const no_turn = 3
-
-const turn_points = List.filled_by(512, around => {
-  var sum = Point { x: 0, y: 0 }
-  neighbors.each_direction(neighbors.links(around), way => { sum = neighbors.step(sum, way) })
-  if is_node(neighbors.links(around)) { Point { x: no_turn, y: 0 } } else { sum }
-})
-
-fn turns_for(edges: Bitmap) -> Turns {
-  Turns { places: turn_points.map(turn => edges.place(turn)), points: turn_points.map(packed) }
-}
-
 type Tracer {
   edges: read Bitmap,
   turns: read Turns,
   // The band's first place, and the one after its last.
   first: Place,
   end: Place,
-  // The band's pixels that needn't be started from.
+  // The band's pixels that needn't be started from. This only saves time.
   walked: Bitmap,
-  // A chain is gathered here, so that its own list is allocated once and at the right size.
-  trail: List<Packed> = [],
+  trail: Trail = Trail(),
   traced: Traced = Traced {},
 }
 
@@ -131,7 +105,7 @@ inline fn Tracer.links(self, place: Place) -> Neighbors { neighbors.links(@edges
 inline fn Tracer.is_in_band(self, place: Place) -> Bool { @first <= place < @end }
 
 // Adds the chains that start at a node. A chain starts from whichever of its ends is first.
-simd fn Tracer.trace_node(edit self, node: Place) {
+inline fn Tracer.trace_node(edit self, node: Place) {
   (links, point) = (@links(node), @edges.point(node))
   if links == 0 { @traced.from_nodes.push(Chain { points: [point] }) }
   if is_junction(links) { @traced.junctions.push(point) }
@@ -141,10 +115,13 @@ simd fn Tracer.trace_node(edit self, node: Place) {
     second = @edges.step(node, direction)
     if @is_in_band(second) and @walked.has(second) { return }
 
-    (before_last, last) = @walk(node, point, direction, 0)
+    @trail.walk_to_node(@edges, @turns, node, second)
+    @finish_trail()
+    (last, before_last) = (@trail.from_end(1), @trail.from_end(2))
     if (last, before_last) < (node, second) { return }
+    if @is_in_band(before_last) { @walked.add(before_last) }
     @traced.from_nodes.push(Chain {
-      points: @trail.map(unpacked),
+      points: @trail.open_points(),
       is_closed: last == node,
       starts_at_junction: is_junction(links),
       ends_at_junction: is_junction(@links(last)),
@@ -153,38 +130,25 @@ simd fn Tracer.trace_node(edit self, node: Place) {
 }
 
 // Adds the loop that starts at a top, unless it's on a chain that starts somewhere earlier.
-simd fn Tracer.trace_loop(edit self, top: Place) {
-  (_, last) = @walk(top, @edges.point(top), clockwise(@links(top)), top + 1)
-  if last == top {
-    @traced.loops.push(Chain { points: @trail.map(unpacked), is_closed: true })
+inline fn Tracer.trace_loop(edit self, top: Place) {
+  links = @links(top)
+  forward = clockwise(links)
+  (ahead, behind) =
+    (@edges.step(top, forward), @edges.step(top, (links ^ (1 << forward)).trailing_zeros()))
+  is_loop = @trail.walk_around(@edges, @turns, top, ahead, behind)
+  @finish_trail()
+  if is_loop {
+    @traced.loops.push(Chain { points: @trail.loop_points(), is_closed: true })
   }
 }
 
-// Follows the outline into `trail`, until it reaches a node or a place before `limit`. Returns the
-// last two places.
-inline fn Tracer.walk(
-  edit self,
-  start: Place,
-  from: Point,
-  direction: Direction,
-  limit: Place,
-) -> (Place, Place) {
-  (place_turns, point_turns) = (@turns.places[..512], @turns.points[..512])
-  var place = start, step = @edges.step(0, direction)
-  var point = packed(from), point_step = packed(neighbors.step(Point { x: 0, y: 0 }, direction))
-  @trail.clear()
-  @trail.push(point)
-  loop {
-    (place, point) = (place + step, point + point_step)
-    @trail.push(point)
-    around = @edges.around(place)
-    if place_turns[around] == no_turn or place < limit { return (place - step, place) }
-    if @is_in_band(place) { @walked.add(place) }
-    (step, point_step) = (step + place_turns[around], point_step + point_turns[around])
-  }
+inline fn Tracer.finish_trail(edit self) {
+  (first, end) = (@first, @end)
+  edit walked = @walked
+  @trail.finish(@edges, top => {
+    if first <= top < end { walked.add(top) }
+  })
 }
-
-fn is_node(links: Neighbors) -> Bool { links.count_ones() != 2 }
 
 // Returns the link that goes clockwise from a loop's first pixel in reading order. That pixel's
 // links can only lead east or down.

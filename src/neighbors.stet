@@ -70,6 +70,9 @@ fn crossing_number(around: Neighbors) -> Int {
 // there by way of a side, since linking all three would make a tiny false loop.
 pub fn links(around: Neighbors) -> Neighbors { linked[around] }
 
+// Whether a pixel is one where chains stop: a lone pixel, a free end or a junction.
+pub fn is_node(linked_to: Neighbors) -> Bool { linked_to.count_ones() != 2 }
+
 pub fn is_junction(linked_to: Neighbors) -> Bool { linked_to.count_ones() >= 3 }
 
 const linked = List.filled_by(512, around => u16(without_shortcuts(around)))
