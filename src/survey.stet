@@ -79,10 +79,6 @@ fn survey_band(picture: Picture, band: Band) -> BandSurvey {
       edit histogram,
       edit ceilings[column..],
       cells_per_row,
-      picture.pixels.last_items(
-        max(picture.pixels.size - (band.top * picture.stride + left + 184), 0)
-      ),
-      picture.stride,
     )
   }
 
@@ -109,12 +105,9 @@ simd fn survey_column(
   edit histogram: Histogram,
   edit ceilings: [u16],
   cells_per_row: Int,
-  upcoming: [u8],
-  stride: pictures.Side,
 ) {
   var first = Sobel(levels), second = Sobel(levels[second_start..])
   var samples = [Bin(0); cell_samples]
-  var ahead = 0
   for top in 0..row_count by cell_height {
     var first_peaks = [Slope(0); lanes], second_peaks = [Slope(0); lanes]
     pair_count = min(cell_height, row_count - top) / 2
@@ -133,10 +126,6 @@ simd fn survey_column(
         bin = gradient.length(long, short) / bin_size
         samples[pair * lanes + k] = if sampled_columns[k] < width { bin } else { no_bin }
       }
-
-      upcoming.prefetch(ahead)
-      upcoming.prefetch(ahead + stride)
-      ahead += 2 * stride
     }
 
     var peak = Slope(0)
@@ -165,7 +154,7 @@ const cell_samples = lanes * cell_height / 2
 
 // Neighboring samples mostly fall in the same bin, so each bin has several tallies that they take
 // in turn. With just one, every count would wait for the one before it.
-const tally_count = 2
+const tally_count = 4
 
 // A cell whose samples are all under this bin is counted a bin at a time, with vectors.
 const calm_bins = 48

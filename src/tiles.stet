@@ -47,7 +47,12 @@ pub fn Tile.smooth(edit self, picture: Picture, left: Int, rows: Band) {
 
   edit levels = buffer[lead_rows * pitch..]
   repeat_sides(edit levels, pitch, overlap - left, overlap - left + picture.width, 2)
-  blur_across(edit levels)
+  next_start = max(rows.top, 0) * picture.stride + left - overlap + pitch
+  blur_across(
+    edit levels,
+    picture.pixels.last_items(max(picture.pixels.size - next_start, 0)),
+    picture.stride,
+  )
   repeat_sides(edit levels, pitch, level_margin - left, level_margin - left + picture.width, 1)
   repeat_ends(edit levels, pitch, rows, picture.height)
 }
@@ -137,8 +142,10 @@ simd fn cascade(pixels: [u8], stride: pictures.Side, top: Int, edit out: [Level]
 }
 
 // Each level takes the place of the first of the five sums that it's made from.
-simd fn blur_across(edit values: [Level]) {
+simd fn blur_across(edit values: [Level], upcoming: [u8], stride: pictures.Side) {
   for i in 0..values.size / pitch {
+    upcoming.prefetch(i * stride + 52)
+    upcoming.prefetch(i * stride + 116)
     edit row = values[i * pitch..][..pitch + 4]
     for at in 0..pitch by lanes {
       var blurred = [Level(0); lanes]
