@@ -46,7 +46,7 @@ pub simd fn Finder.fill(
   end = start + picture.width
   rows = Band { top: strip.top, bottom: strip.top + strip.row_count }
   edit strengths = strip.strengths[..strip.row_count * strip_pitch + lanes]
-  tiles.repeat_sides(edit strengths, strip_pitch, start, end, 1)
+  tiles.repeat_sides(edit strengths, strip_pitch, start, end)
   tiles.repeat_ends(edit strengths, strip_pitch, rows, picture.height)
 
   @compare(edit strip, u16(chosen.weak), u16(chosen.strong))

@@ -43,39 +43,22 @@ pub fn Tile.smooth(edit self, picture: Picture, left: Int, rows: Band) {
   require 0 <= left < picture.width, rows.top < picture.height, rows.bottom > 0
 
   edit buffer = @buffer[..(lead_rows + rows.bottom - rows.top) * pitch + lanes]
-  blur_down(picture, left - overlap, rows.top - 2, edit buffer)
+  blur_pixels(picture, left - overlap, rows.top - 2, edit buffer)
 
   edit levels = buffer[lead_rows * pitch..]
-  repeat_sides(edit levels, pitch, overlap - left, overlap - left + picture.width, 2)
-  next_start = max(rows.top, 0) * picture.stride + left - overlap + pitch
-  blur_across(
-    edit levels,
-    picture.pixels.last_items(max(picture.pixels.size - next_start, 0)),
-    picture.stride,
-  )
-  repeat_sides(edit levels, pitch, level_margin - left, level_margin - left + picture.width, 1)
+  repeat_sides(edit levels, pitch, level_margin - left, level_margin - left + picture.width)
   repeat_ends(edit levels, pitch, rows, picture.height)
 }
 
-// Copies the picture's first and last columns `count` times outward, if they're in these rows.
-// The picture covers the lanes from `start` up to `end`.
-pub inline fn repeat_sides<T: Plain>(
-  edit values: [T],
-  row_size: Int,
-  start: Int,
-  end: Int,
-  count: Int,
-) {
-  if start >= count {
-    for at in start..values.size - lanes by row_size {
-      for k in 1..=count { values[at - k] = values[at] }
-    }
+// Copies the picture's first and last columns one lane outward, if they're in these rows. The
+// picture covers the lanes from `start` up to `end`.
+pub inline fn repeat_sides<T: Plain>(edit values: [T], row_size: Int, start: Int, end: Int) {
+  if start > 0 {
+    for at in start..values.size - lanes by row_size { values[at - 1] = values[at] }
   }
 
   if end < row_size {
-    for at in end..values.size - lanes by row_size {
-      for k in 0..min(count, row_size - end) { values[at + k] = values[at - 1] }
-    }
+    for at in end..values.size - lanes by row_size { values[at] = values[at - 1] }
   }
 }
 
@@ -90,15 +73,16 @@ pub inline fn repeat_ends<T: Plain>(edit values: [T], row_size: Int, rows: Band,
   }
 }
 
-// Fills `out` with the blur down of the pixels from column `left` and row `top` on. Beyond the
-// picture's sides it takes whatever bytes are there, which the caller then replaces.
-fn blur_down(picture: Picture, left: Int, top: Int, edit out: [Level]) {
+// Fills `out` with the blur of the pixels from column `left` and row `top` on. Beyond the picture's
+// sides it takes whatever bytes are there, and what comes of them is replaced or ignored.
+fn blur_pixels(picture: Picture, left: Int, top: Int, edit out: [Level]) {
   (last, stride) = (picture.height - 1, picture.stride)
   first_read = top.clamp(0, last)
   last_read = (top + out.size / pitch - 1).clamp(0, last)
   (start, end) = (first_read * stride + left, last_read * stride + left + pitch)
+  inside = Lanes { start: -left, end: picture.width - left }
   if start >= 0 and end <= picture.pixels.size {
-    return cascade(picture.pixels[start..end], stride, top - first_read, edit out)
+    return blur(picture.pixels[start..end], stride, i8(top - first_read), inside, edit out)
   }
 
   // At the picture's first and last corners there are no bytes to take.
@@ -109,7 +93,7 @@ fn blur_down(picture: Picture, left: Int, top: Int, edit out: [Level]) {
     row[from - left..to - left].copy_from(picture.nearest_row(y)[from..to])
   }
 
-  cascade(padded, pitch, top - first_read, edit out)
+  blur(padded, pitch, i8(top - first_read), inside, edit out)
 }
 
 type SumOf1 = u16 where it <= 255
@@ -117,16 +101,31 @@ type SumOf2 = u16 where it <= 2 * 255
 type SumOf4 = u16 where it <= 4 * 255
 type SumOf8 = u16 where it <= 8 * 255
 
-// Adding each row to the one before it, four times over, gives the kernel. It starts from row `top`
-// of `pixels`, whose first and last rows stand in for those beyond them.
-simd fn cascade(pixels: [u8], stride: pictures.Side, top: Int, edit out: [Level]) {
-  require pixels.size >= pitch, top <= 0
+// The lanes that the picture covers. They may go far beyond the tile's.
+data Lanes { start: Int, end: Int }
+
+// The blur across follows this many rows behind, by when the sums that it reads have been stored.
+const lag = lead_rows
+
+// Blurs from row `top` of `pixels`, whose first and last rows stand in for those beyond them. The
+// two directions share a loop, since one mostly waits for memory and the other for arithmetic.
+simd fn blur(pixels: [u8], stride: pictures.Side, top: i8, inside: Lanes, edit out: [Level]) {
+  require pixels.size >= pitch
 
   var ones = [SumOf1(0); pitch], twos = [SumOf2(0); pitch]
   var fours = [SumOf4(0); pitch], eights = [SumOf8(0); pitch]
   var at = top * stride
-  for i in 0..out.size / pitch {
-    row = pixels[at.clamp(0, pixels.size - pitch)..][..pitch]
+  (row_count, is_at_side) = (out.size / pitch, inside.start > 0 or inside.end < pitch)
+  for i in 0..row_count {
+    start = at.clamp(0, pixels.size - pitch)
+    row = pixels[start..][..pitch]
+    at += stride
+
+    // These are the next tile's pixels.
+    pixels.prefetch(start + pitch + 52)
+    pixels.prefetch(start + pitch + 116)
+
+    // Adding each row to the one before it, four times over, gives the kernel.
     edit sums = out[i * pitch..][..pitch]
     for k in 0..pitch {
       one = u16(row[k])
@@ -137,24 +136,32 @@ simd fn cascade(pixels: [u8], stride: pictures.Side, top: Int, edit out: [Level]
       (ones[k], twos[k], fours[k], eights[k]) = (one, two, four, eight)
     }
 
-    at += stride
+    if is_at_side { repeat_sums(edit sums, inside) }
+    if i >= lead_rows + lag { blur_across(edit out[(i - lag) * pitch..][..pitch + 4]) }
+  }
+
+  for i in max(row_count - lag, lead_rows)..row_count {
+    blur_across(edit out[i * pitch..][..pitch + 4])
+  }
+}
+
+// Repeats the picture's first and last columns as far outward as the blur across reaches.
+inline fn repeat_sums(edit sums: [Level], inside: Lanes) {
+  for k in 1..=2 {
+    if inside.start >= k { sums[inside.start - k] = sums[inside.start] }
+    if inside.end + k <= pitch { sums[inside.end - 1 + k] = sums[inside.end - 1] }
   }
 }
 
 // Each level takes the place of the first of the five sums that it's made from.
-simd fn blur_across(edit values: [Level], upcoming: [u8], stride: pictures.Side) {
-  for i in 0..values.size / pitch {
-    upcoming.prefetch(i * stride + 52)
-    upcoming.prefetch(i * stride + 116)
-    edit row = values[i * pitch..][..pitch + 4]
-    for at in 0..pitch by lanes {
-      var blurred = [Level(0); lanes]
-      for k in 0..lanes {
-        x = at + k
-        blurred[k] = (row[x] + row[x + 4] + 4 * (row[x + 1] + row[x + 3]) + 6 * row[x + 2] + 8) >> 4
-      }
-
-      for k in 0..lanes { row[at + k] = blurred[k] }
+inline fn blur_across(edit row: [Level]) {
+  for at in 0..pitch by lanes {
+    var blurred = [Level(0); lanes]
+    for k in 0..lanes {
+      x = at + k
+      blurred[k] = (row[x] + row[x + 4] + 4 * (row[x + 1] + row[x + 3]) + 6 * row[x + 2] + 8) >> 4
     }
+
+    for k in 0..lanes { row[at + k] = blurred[k] }
   }
 }
