@@ -115,13 +115,12 @@ inline fn Tracer.trace_node(edit self, node: Place) {
     second = @edges.step(node, direction)
     if @is_in_band(second) and @walked.has(second) { return }
 
-    @trail.walk_to_node(@edges, @turns, node, second)
-    @finish_trail()
-    (last, before_last) = (@trail.from_end(1), @trail.from_end(2))
+    (before_last, last) = @trail.walk_to_node(@edges, @turns, node, second)
+    @mark_tops()
     if (last, before_last) < (node, second) { return }
     if @is_in_band(before_last) { @walked.add(before_last) }
     @traced.from_nodes.push(Chain {
-      points: @trail.open_points(),
+      points: @trail.copy_points(),
       is_closed: last == node,
       starts_at_junction: is_junction(links),
       ends_at_junction: is_junction(@links(last)),
@@ -136,18 +135,16 @@ inline fn Tracer.trace_loop(edit self, top: Place) {
   (ahead, behind) =
     (@edges.step(top, forward), @edges.step(top, (links ^ (1 << forward)).trailing_zeros()))
   is_loop = @trail.walk_around(@edges, @turns, top, ahead, behind)
-  @finish_trail()
+  @mark_tops()
   if is_loop {
-    @traced.loops.push(Chain { points: @trail.loop_points(), is_closed: true })
+    @traced.loops.push(Chain { points: @trail.copy_points(), is_closed: true })
   }
 }
 
-inline fn Tracer.finish_trail(edit self) {
-  (first, end) = (@first, @end)
-  edit walked = @walked
-  @trail.finish(@edges, top => {
-    if first <= top < end { walked.add(top) }
-  })
+inline fn Tracer.mark_tops(edit self) {
+  for top in @trail.tops() {
+    if @is_in_band(top) { @walked.add(top) }
+  }
 }
 
 // Returns the link that goes clockwise from a loop's first pixel in reading order. That pixel's

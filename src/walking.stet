@@ -1,9 +1,8 @@
 // Follows an outline from pixel to pixel. Most of the time for a busy picture is spent here.
 
 import hint
-import masks
 import ./bitmap { Bitmap, Place }
-import ./neighbors
+import ./neighbors { Neighbors }
 import ./pictures { Point }
 
 // For each set of neighbors that has two links, the sum of the steps along them. One of them undoes
@@ -27,11 +26,8 @@ pub simd fn Turns.new(edges: Bitmap) -> Turns {
   Turns { sums }
 }
 
-// A walk keeps each place with this added, which makes it the number of the bit that its window
-// starts at. That takes an addition off the path from one step to the next.
-const bias = 7
-
-// A whole picture's bitmap, as three lists in which a pixel's rows have the same index.
+// A whole picture's bitmap, as three lists in which a pixel's rows have the same index. They start
+// a byte early, so that the 32 bits at a pixel's index include the one to its left.
 type Rows { above: [u8], beside: [u8], below: [u8] }
 
 inline fn rows_of(edges: Bitmap) -> Rows {
@@ -43,164 +39,132 @@ inline fn rows_of(edges: Bitmap) -> Rows {
   }
 }
 
-inline fn Rows.around(self, bit: Int) -> neighbors.Neighbors {
-  (at, shift) = (bit >> 3, bit & 7)
-  Int((@above.load_le32(at) >> shift) & 0b111)
-    + 8 * Int((@beside.load_le32(at) >> shift) & 0b101)
-    + 64 * Int((@below.load_le32(at) >> shift) & 0b111)
+// This is `Bitmap.around`, arranged so that as little as possible has to wait for the loads.
+inline fn Rows.around(self, place: Place) -> Neighbors {
+  (at, shift) = (place >> 3, place & 7)
+  Int((@above.load_le32(at) >> (shift + 7)) & 0b000_000_111)
+    | Int((@beside.load_le32(at) >> (shift + 4)) & 0b000_101_000)
+    | Int((@below.load_le32(at) >> (shift + 1)) & 0b111_000_000)
 }
 
-// The points are worked out for this many places at once.
-const batch_size = 32
+// A top comes before all of its neighbors in reading order.
+inline fn is_top(around: Neighbors) -> Bool { (around & 0b000_001_111) == 0 }
 
-// The stretch of outline that was walked last, which is `places` from `start` up to `end`.
+// The stretch of outline that was walked last. A chain is copied from here, so that its own list is
+// allocated once and at the right size.
 pub type Trail {
-  places: List<Int> = List.filled(512, 0),
-  start: Int = 0,
-  end: Int = 0,
-  // The same stretch, from index 0. A chain is copied from here, so it's allocated once.
-  points: List<Point> = [],
+  points: List<Point> = List.filled(256, Point { x: 0, y: 0 }),
+  // The tops that it passed through are the first `top_count` of these.
+  top_places: List<Place> = List.filled(256, 0),
+  top_count: Int = 0,
+  // How many points it has at the start of `points`, and how many more at the end.
+  front: Int = 0,
+  back: Int = 0,
 }
 
 pub fn Trail.new() -> Trail { Trail {} }
 
-// Returns a place from the end of the trail, where 1 is the last.
-pub inline fn Trail.from_end(self, count: Int) -> Place { @places[@end - count] - bias }
+pub inline fn Trail.tops(self) -> [Place] { @top_places[..@top_count] }
 
-// Walks from `node` by way of `second`, as far as the next node.
-pub inline fn Trail.walk_to_node(
+// Returns the trail's points in order.
+pub inline fn Trail.copy_points(self) -> List<Point> {
+  var points = List<Point>()
+  points.reserve_exact(@front + @back)
+  points.extend(@points[..@front])
+  if @back > 0 { points.extend(@points.last_items(@back)) }
+  points
+}
+
+// Walks from `node` by way of `second`, as far as the next node. Returns the last two places.
+pub simd fn Trail.walk_to_node(
   edit self,
   edges: Bitmap,
   turns: Turns,
-  node: Place,
-  second: Place,
-) {
-  loop {
-    size = follow(edges, turns, node + bias, second + bias, edit @places[..@room()])
-    if size > 0 {
-      (@start, @end) = (0, size)
-      return
-    }
-
-    @grow()
-  }
-}
-
-// Walks both ways from `top`, and returns whether they meet. They stop early at a node, or at a
-// place before `top`. Each step has to wait for the one before, so two walks take little more time
-// than one.
-pub inline fn Trail.walk_around(
-  edit self,
-  edges: Bitmap,
-  turns: Turns,
-  top: Place,
-  ahead: Place,
-  behind: Place,
-) -> Bool {
-  loop {
-    middle = @room() / 2
-    @places[middle] = top + bias
-    (outcome, count) = follow_both(
-      edges,
-      turns,
-      top + bias,
-      ahead + bias,
-      behind + bias,
-      edit @places[..middle],
-      edit @places[middle + 1..2 * middle + 1],
-    )
-
-    if outcome is not :out_of_room {
-      (@start, @end) = (middle - count + Int(outcome is :met), middle + 1 + count)
-      return outcome is not :stopped
-    }
-
-    @grow()
-  }
-}
-
-// A batch may read past the end of the trail.
-inline fn Trail.room(self) -> Int { @places.size - batch_size - 2 }
-
-fn Trail.grow(edit self) { @places = List.filled(4 * @places.size, 0) }
-
-// Returns how many places it wrote, or 0 if they don't fit.
-simd fn follow(edges: Bitmap, turns: Turns, first: Size, second: Size, edit out: [Int]) -> Int {
+  node: Size,
+  second: Size,
+) -> (Place, Place) {
   hint.no_inline()
   rows = rows_of(edges)
-  var before = first, here: Int = second
-  out[0] = first
-  for i in 1..out.size {
-    out[i] = here
-    turn = turns.sums[rows.around(here)]
-    if turn == no_turn { return i + 1 }
-    (before, here) = (here, here + (here - before) + turn)
-  }
+  loop {
+    edit points = @points[..]
+    edit tops = @top_places[..points.size]
+    var before: Int = node, here: Int = second, top_count = 0
+    points[0] = edges.point(node)
+    for i in 1..points.size {
+      invariant 0 <= top_count < i
 
-  0
+      around = rows.around(here)
+      points[i] = edges.point(here)
+      if turns.sums[around] == no_turn {
+        (@front, @back, @top_count) = (i + 1, 0, top_count)
+        return (before, here)
+      }
+
+      tops[top_count] = here
+      top_count += Int(is_top(around))
+      (before, here) = (here, (2 * here - before) + turns.sums[around])
+    }
+
+    @grow()
+  }
 }
 
-// Two walks that have `met` ended on the same pixel, and two that have `touched` on linked ones.
-type Outcome = met | touched | stopped | out_of_room
-
-// Fills `ahead_out` from its start and `behind_out` from its end, and returns how far it got.
-simd fn follow_both(
+// Walks both ways from `top`, and returns whether they meet, which leaves the loop in the trail.
+// They stop early at a node, or at a place before `top`. Each step has to wait for the one before,
+// so two walks take little more time than one.
+pub simd fn Trail.walk_around(
+  edit self,
   edges: Bitmap,
   turns: Turns,
   top: Size,
   first_ahead: Size,
   first_behind: Size,
-  edit behind_out: [Int],
-  edit ahead_out: [Int],
-) -> (Outcome, Int) {
-  require behind_out.size == ahead_out.size
-
+) -> Bool {
   hint.no_inline()
-
   rows = rows_of(edges)
-  var ahead: Int = first_ahead, behind: Int = first_behind, before_ahead = top, before_behind = top
-  for i in 0..ahead_out.size {
-    (ahead_out[i], behind_out[behind_out.size - 1 - i]) = (ahead, behind)
-    if ahead < top or behind < top { return (:stopped, i + 1) }
-    (ahead_turn, behind_turn) = (turns.sums[rows.around(ahead)], turns.sums[rows.around(behind)])
-    if ahead_turn == no_turn or behind_turn == no_turn { return (:stopped, i + 1) }
-    if ahead == behind { return (:met, i + 1) }
+  loop {
+    edit points = @points[..]
+    edit tops = @top_places[..points.size]
+    var ahead: Int = first_ahead, before_ahead: Int = top
+    var behind: Int = first_behind, before_behind: Int = top
+    var top_count = 0
+    last = points.size - 1
+    (points[0], points[last]) = (edges.point(top), edges.point(top))
+    for i in 1..points.size / 2 {
+      invariant 0 <= top_count <= 2 * i
 
-    (before_ahead, ahead) = (ahead, ahead + (ahead - before_ahead) + ahead_turn)
-    if ahead == behind { return (:touched, i + 1) }
-    (before_behind, behind) = (behind, behind + (behind - before_behind) + behind_turn)
+      if ahead < top or behind < top { return @stop(top_count) }
+      (around_ahead, around_behind) = (rows.around(ahead), rows.around(behind))
+      (turn_ahead, turn_behind) = (turns.sums[around_ahead], turns.sums[around_behind])
+      if turn_ahead == no_turn or turn_behind == no_turn { return @stop(top_count) }
+
+      (points[i], points[last - i]) = (edges.point(ahead), edges.point(behind))
+      tops[top_count] = ahead
+      top_count += Int(is_top(around_ahead))
+      tops[top_count] = behind
+      top_count += Int(is_top(around_behind))
+
+      // They may end on the same pixel, or on two that are linked.
+      (before_ahead, ahead) = (ahead, (2 * ahead - before_ahead) + turn_ahead)
+      if before_ahead == behind or ahead == behind {
+        (@front, @back, @top_count) = (i + 1, i + Int(ahead == behind), top_count)
+        return true
+      }
+
+      (before_behind, behind) = (behind, (2 * behind - before_behind) + turn_behind)
+    }
+
+    @grow()
   }
-
-  (:out_of_room, 0)
 }
 
-// Works out the trail's points, and visits its tops, which come before the places on both sides.
-pub inline fn Trail.finish(edit self, edges: Bitmap, visit_top: fn(Place)) {
-  size = @end - @start
-  if @points.size < size + batch_size {
-    @points.grow_to(2 * size + batch_size, Point { x: 0, y: 0 })
-  }
-
-  for first in 0..size by batch_size {
-    places = @places[@start + first..][..batch_size + 2]
-    edit points = @points[first..][..batch_size]
-    for k in 0..batch_size { points[k] = edges.point(places[k] -% bias) }
-
-    tops = masks.bitmask_x32(k => places[k + 1] < min(places[k], places[k + 2]))
-    inside = (u64(1) << (size - 2 - first).clamp(0, batch_size)) - 1
-    bitmap.each_bit(tops & inside, k => visit_top(places[k + 1] - bias))
-  }
+inline fn Trail.stop(edit self, top_count: Int) -> Bool {
+  (@front, @back, @top_count) = (0, 0, top_count)
+  false
 }
 
-// Returns the points of a finished walk to a node.
-pub inline fn Trail.open_points(self) -> List<Point> { copy @points[..@end] }
-
-// Returns the points of a finished walk around, from its top and back to it.
-pub inline fn Trail.loop_points(self) -> List<Point> {
-  (top, size) = (@room() / 2 - @start, @end - @start)
-  var points = List<Point>()
-  points.reserve_exact(size + 1)
-  points.extend(@points[top..size])
-  points.extend(@points[..top + 1])
-  points
+// A walk that runs out of room starts again, but the next long one will fit.
+fn Trail.grow(edit self) {
+  @points = List.filled(4 * @points.size, Point { x: 0, y: 0 })
+  @top_places = List.filled(@points.size, 0)
 }
