@@ -16,21 +16,15 @@ pub fn find(picture: Picture, survey: Survey, band_size: Int) -> Bitmap {
   rows = bands.of_size(band_size, picture.height)
   var edges = Bitmap(picture.width, picture.height)
   bounds = List.filled_by(rows.size + 1, i => min(i * band_size, picture.height) * edges.row_size)
-  var parts = parallel.map_parts(
+  parts = parallel.map_parts(
     edit edges.rows(Band { top: 0, bottom: picture.height }),
     bounds,
     (i, edit bytes) => find_in_band(picture, survey, rows[i], edit bytes),
   )
 
   // Thinning comes first, or it could remove the only strong pixel of an outline that was kept.
-  var elbows = List<Elbow>(), weak = List<List<Place>>()
-  for edit part in parts {
-    elbows.extend(part.elbows)
-    weak.push(part.weak.take())
-  }
-
-  thinning.thin(edit edges, elbows)
-  hysteresis.drop_unconnected(edit edges, rows, weak)
+  thinning.thin(edit edges, parts.flat_map(part => part.elbows))
+  hysteresis.drop_unconnected(edit edges, parts.flat_map(part => part.weak))
   edges
 }
 
@@ -62,9 +56,11 @@ fn find_in_band(picture: Picture, survey: Survey, band: Band, edit out: [u8]) ->
     }
   }
 
-  undecided.elbows = thinning.thin_band(edit edges, band, undecided.elbows.take())
+  elbows = thinning.thin_band(edit edges, band, take undecided.elbows)
+  weak =
+    hysteresis.drop_in_band(edit edges, band, take undecided.weak, elbows.map(elbow => elbow.place))
   out.copy_from(edges.rows(band))
-  undecided
+  Undecided { elbows, weak }
 }
 
 simd fn add_strip(strip: Strip, edit edges: Bitmap, edit undecided: Undecided) {

@@ -1,45 +1,76 @@
-// Keeps a weak pixel only when it connects to a strong one.
+// Keeps a weak pixel only when it connects to a strong one. It takes all the weak pixels out, and
+// puts back those that it can reach. Most are decided within their band.
 
-import parallel
 import ./bands { Band }
 import ./bitmap { Bitmap, Place }
+import ./neighbors
 
-// Removes the weak pixels that don't connect to a strong one from `edges`. `weak` lists each band's
-// weak pixels, and may also have some that aren't in `edges`.
-pub fn drop_unconnected(edit edges: Bitmap, bands: [Band], weak: [List<Place>]) {
-  if weak.all(places => places.is_empty()) { return }
+// Removes the weak pixels that don't connect to a strong one from `edges`. `weak` lists them all,
+// and may also have some that aren't in `edges`.
+pub fn drop_unconnected(edit edges: Bitmap, weak: [Place]) {
+  present = weak.filter(place => edges.has(place))
+  for place in present { edges.remove(place) }
 
-  // Most connect within their own band. The rest are then tried in the whole picture.
-  doubtful =
-    parallel.filled_by(bands.size, i => unconnected_within(edges, bands[i], weak[i])).flatten()
-  if not doubtful.is_empty() { _ = take_unconnected(edit edges, doubtful) }
+  var held = List<Place>(), kept = List<Place>()
+  for place in present {
+    around = edges.around(place)
+    if around != 0 { held.push(place) }
+    neighbors.each_direction(around, direction => kept.push(edges.step(place, direction)))
+  }
+
+  // With the pixels that hold them taken out instead, the weak ones touch only each other. That
+  // saves making a second bitmap as large as the picture.
+  for place in present { edges.add(place) }
+  for place in kept + held { edges.remove(place) }
+  edges.remove_connected(edit held, place => kept.push(place))
+  for place in present { edges.remove(place) }
+  for place in kept { edges.add(place) }
 }
 
-fn unconnected_within(edges: Bitmap, band: Band, weak: [Place]) -> List<Place> {
-  if weak.is_empty() { return [] }
-  var part = edges.copy_of(band)
-  unconnected = take_unconnected(edit part, weak)
-  weak.filter(place => unconnected.has(place))
-}
+// Does the same to a band's own `edges`, and returns the weak pixels that it had to leave in doubt.
+// Those reach a seam, or one of the `elbows` that thinning may yet remove. Thinning never splits an
+// outline, so one that has any other strong pixel is sure to be kept.
+pub simd fn drop_in_band(
+  edit edges: Bitmap,
+  band: Band,
+  take weak: List<Place>,
+  elbows: [Place],
+) -> List<Place> {
+  if weak.is_empty() { return weak }
 
-// Takes all the weak pixels out of `edges`, puts back those that it can reach, and returns the
-// rest.
-simd fn take_unconnected(edit edges: Bitmap, weak: [Place]) -> Bitmap {
   var waiting = edges.blank_copy()
-  for place in weak {
+  set_aside(edit edges, edit waiting, weak)
+  set_aside(edit edges, edit waiting, elbows)
+  put_back(edit edges, edit waiting, weak, (kept, place) => kept.around(place) != 0)
+  weak.retain(place => waiting.has(place))
+
+  (inner_start, inner_end) = (edges.row_start(band.top + 1), edges.row_start(band.bottom - 1))
+  put_back(edit edges, edit waiting, weak, (_, place) => not (inner_start <= place < inner_end))
+  put_back(edit edges, edit waiting, elbows, (_, _) => true)
+  weak.filter(place => edges.has(place))
+}
+
+inline fn set_aside(edit edges: Bitmap, edit waiting: Bitmap, places: [Place]) {
+  for place in places {
     if edges.has(place) {
       edges.remove(place)
       waiting.add(place)
     }
   }
+}
 
+// Puts back each of `starts` that `is_held`, with the waiting pixels that connect to it.
+inline fn put_back(
+  edit edges: Bitmap,
+  edit waiting: Bitmap,
+  starts: [Place],
+  is_held: fn(Bitmap, Place) -> Bool,
+) {
   var pending = List<Place>()
-  for start in weak {
-    if not waiting.has(start) or edges.around(start) == 0 { continue }
+  for start in starts {
+    if not waiting.has(start) or not is_held(edges, start) { continue }
     waiting.remove(start)
     pending.push(start)
     waiting.remove_connected(edit pending, place => edges.add(place))
   }
-
-  waiting
 }
