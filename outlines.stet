@@ -41,7 +41,7 @@ pub fn find(picture: Picture, bridge_gaps: Bool = false) -> Outlines {
 fn find_in_bands(picture: Picture, bridge_gaps: Bool, band_size: Int) -> Outlines {
   survey = Survey(picture, band_size)
   chosen = survey.thresholds
-  if not survey.may_have_edges() {
+  if not survey.may_have_edges(picture) {
     return Outlines { chains: [], junctions: [], thresholds: chosen }
   }
 

@@ -40,8 +40,45 @@ pub fn Survey.new(picture: Picture, band_size: Int) -> Survey {
   }
 }
 
-// Whether any pixel could be strong.
-pub fn Survey.may_have_edges(self) -> Bool { (@ceilings.max() else 0) >= @thresholds.strong }
+// Whether any pixel could be strong. Noise lifts a few ceilings that high though no pixel is, so
+// those cells are measured exactly. That saves an empty picture its second trip.
+pub simd fn Survey.may_have_edges(self, picture: Picture) -> Bool {
+  (highest, strong) = (Int(@ceilings.max() else 0), @thresholds.strong)
+  if highest < strong { return false }
+  if highest >= 2 * strong { return true }
+
+  var doubtful = List<Int>()
+  for cell, ceiling in @ceilings {
+    if ceiling >= strong { doubtful.push(cell) }
+  }
+
+  found = parallel.find_where(doubtful, cell => {
+    peak_of_cell(picture, cell % @cells_per_row * cell_width, cell / @cells_per_row * cell_height)
+      >= strong
+  })
+
+  found is not none
+}
+
+// Returns the highest strength in the cell with this first column and row.
+simd fn peak_of_cell(picture: Picture, left: Int, top: Int) -> Int {
+  (width, height) = (min(cell_width, picture.width - left), min(cell_height, picture.height - top))
+  var tile = Tile(height + 2), peak: u16 = 0
+  tile.smooth(picture, left, Band { top: top - 1, bottom: top + height + 1 })
+  for start in 0..width by lanes {
+    levels = tile.levels()[tiles.level_margin - 1 + start..]
+    var sobel = Sobel(levels)
+    for y in 0..height {
+      slopes = sobel.next(levels[(y + 2) * pitch..])
+      for k in 0..lanes {
+        strength = gradient.length(slopes.long(k), slopes.short(k))
+        peak = max(peak, if lane_numbers[k] < u16(width - start) { strength } else { 0 })
+      }
+    }
+  }
+
+  peak
+}
 
 // Narrows `rows` to those that could have a weak or strong pixel in one column of cells.
 pub fn Survey.lively_rows(self, column: Int, rows: Band) -> Band? {
