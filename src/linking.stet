@@ -21,9 +21,12 @@ pub data Chain {
 }
 
 // Returns the chains and junctions of `edges`.
-pub fn link(edges: Bitmap, bands: [Band]) -> (List<Chain>, List<Point>) {
+pub fn link(take edges: Bitmap, bands: [Band]) -> (List<Chain>, List<Point>) {
   turns = Turns(edges)
   var parts = parallel.map(bands, band => trace(edges, turns, band))
+
+  // The most memory is in use while the parts are joined, so the bitmap is freed first.
+  _ = take edges
 
   var chains = List<Chain>(), junctions = List<Point>()
   chains.reserve_exact(parts.sum(part => part.from_nodes.size + part.loops.size))

@@ -178,8 +178,13 @@ simd fn survey_column(
 
     ceiling = gradient.length(peak, peak)
     ceilings[top / cell_height * cells_per_row] = ceiling
-    samples[pair_count * lanes..].fill(no_bin)
-    histogram.add(samples, pair_count * Int(width).ceil_div(2), ceiling / bin_size)
+    histogram.highest = max(histogram.highest, ceiling / bin_size)
+    if ceiling / bin_size < calm_bins {
+      samples[pair_count * lanes..].fill(no_bin)
+      histogram.add_calm(samples, pair_count * Int(width).ceil_div(2))
+    } else {
+      histogram.add_each(samples[..pair_count * lanes])
+    }
   }
 }
 
@@ -196,24 +201,27 @@ const tally_count = 4
 // A cell whose samples are all under this bin is counted a bin at a time, with vectors.
 const calm_bins = 48
 
+// No sample is above the bin `highest`.
 type Histogram { tallies: List<[Int; tally_count]>, highest: Bin }
 
 fn Histogram.new() -> Histogram {
   Histogram { tallies: List.filled(no_bin + 1, [0; tally_count]), highest: 0 }
 }
 
-// Counts a cell's `count` samples, none of which is above the bin `highest`.
-inline fn Histogram.add(edit self, samples: [Bin; cell_samples], count: Int, highest: Bin) {
-  @highest = max(@highest, highest)
+// Counts rows of samples one by one, skipping the lanes that are beyond every cell.
+inline fn Histogram.add_each(edit self, samples: [Bin]) {
   edit tallies = @tallies[..no_bin + 1]
-  if highest >= calm_bins {
-    for at in 0..cell_samples by 8 {
-      for k in 0..8 { tallies[samples[at + k]][k % tally_count] += 1 }
+  for i in 0..samples.size / lanes {
+    row = samples[i * lanes..][..lanes]
+    for k in 0..lanes {
+      if k + k % 2 * second_start < cell_width { tallies[row[k]][k % tally_count] += 1 }
     }
-
-    return
   }
+}
 
+// Counts a cell's `count` samples, which are all under `calm_bins`.
+inline fn Histogram.add_calm(edit self, samples: [Bin; cell_samples], count: Int) {
+  edit tallies = @tallies[..calm_bins]
   var bytes = [u8(0); cell_samples]
   for k in 0..cell_samples { bytes[k] = u8(min(samples[k], 255)) }
 
