@@ -3,6 +3,9 @@
 // A pixel's column and row, counted from 0 at the top left.
 pub data Point { x: i32, y: i32 }
 
+// Whether this point comes first in reading order.
+pub fn Point.is_before(self, other: Point) -> Bool { (@y, @x) < (other.y, other.x) }
+
 // A point's coordinates are i32s, which sets the limit.
 pub type Side = Int where 0 <= it <= 0x7fff_ffff
 

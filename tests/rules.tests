@@ -141,3 +141,8 @@ test "the bytes between rows are ignored" (seed: u32, padding: u8) {
   view = Picture.with_stride(padded.pixels, scene.width, scene.height, padded.width)
   expect outlines.find(view) == outlines.find(scene.picture())
 }
+
+test "callers can compare points in reading order" {
+  (first, second) = (outlines.Point { x: 9, y: 1 }, outlines.Point { x: 0, y: 2 })
+  expect first.is_before(second) and not second.is_before(first) and not first.is_before(first)
+}
