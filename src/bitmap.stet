@@ -59,7 +59,7 @@ pub inline fn Bitmap.row_start(self, y: Int) -> Place { y * @stride() }
 pub inline fn Bitmap.place(self, point: Point) -> Place { @row_start(point.y) + point.x }
 
 pub inline fn Bitmap.point(self, place: Place) -> Point {
-  Point { x: i32.wrap(place & (@stride() - 1)), y: i32.wrap(place >> (@stride() - 1).bit_width()) }
+  Point { x: i32(place & (@stride() - 1)), y: i32(place >> (@stride() - 1).bit_width()) }
 }
 
 // Returns the place of a pixel's neighbor.

@@ -39,12 +39,7 @@ fn find_in_band(picture: Picture, survey: Survey, band: Band, edit out: [u8]) ->
 
   for left in 0..picture.width by tile_width {
     lively = [0, 1].map(half => survey.lively_rows(left / cell_width + half, band))
-    first = (lively[0] else lively[1]) else continue
-    last = lively[1] else first
-    both = Band { top: min(first.top, last.top), bottom: max(first.bottom, last.bottom) }.widened(
-      strips.margin, picture.height,
-    )
-    smoothed = Band { top: both.top - 2, bottom: both.bottom + 2 }
+    smoothed = rows_to_smooth(lively[0], lively[1], picture.height) else continue
     tile.smooth(picture, left, smoothed)
 
     for half in 0..2 {
@@ -61,6 +56,16 @@ fn find_in_band(picture: Picture, survey: Survey, band: Band, edit out: [u8]) ->
     hysteresis.drop_in_band(edit edges, band, take undecided.weak, elbows.map(elbow => elbow.place))
   out.copy_from(edges.rows(band))
   Undecided { elbows, weak }
+}
+
+// Returns the levels that a tile's two strips need. The crests and the gradient each look a row
+// beyond the strips' margins.
+fn rows_to_smooth(first: Band?, second: Band?, height: Int) -> Band? {
+  a = try (first else second)
+  b = second else a
+  both = Band { top: min(a.top, b.top), bottom: max(a.bottom, b.bottom) }
+  rows = both.widened(strips.margin, height)
+  Band { top: rows.top - 2, bottom: rows.bottom + 2 }
 }
 
 simd fn add_strip(strip: Strip, edit edges: Bitmap, edit undecided: Undecided) {

@@ -56,19 +56,19 @@ simd fn trace(edges: Bitmap, turns: Turns, band: Band) -> Traced {
     band,
     edit tracer,
     (_, start) => edges.map_block(start, (_, window) => nodes(window)),
-    (edit self_, node) => self_.trace_node(node),
+    (edit state, node) => state.trace_node(node),
   )
 
   // A loop with no node starts at its first pixel in reading order, which must be a top.
   edges.search(
     band,
     edit tracer,
-    (self_, start) => {
-      walked = self_.walked.block(start)
+    (state, start) => {
+      walked = state.walked.block(start)
       edges.map_block(start, (k, window) => tops(window) & ~walked[k])
     },
-    (edit self_, top) => {
-      if not self_.walked.has(top) { self_.trace_loop(top) }
+    (edit state, top) => {
+      if not state.walked.has(top) { state.trace_loop(top) }
     },
   )
 
@@ -135,8 +135,8 @@ inline fn Tracer.trace_node(edit self, node: Place) {
 inline fn Tracer.trace_loop(edit self, top: Place) {
   links = @links(top)
   forward = clockwise(links)
-  (ahead, behind) =
-    (@edges.step(top, forward), @edges.step(top, (links ^ (1 << forward)).trailing_zeros()))
+  backward = (links ^ (1 << forward)).trailing_zeros()
+  (ahead, behind) = (@edges.step(top, forward), @edges.step(top, backward))
   is_loop = @trail.walk_around(@edges, @turns, top, ahead, behind)
   @mark_tops()
   if is_loop {

@@ -50,3 +50,14 @@ test "linking matches the plain version" (seed: u32) {
   expect chains.map(compare.plain_chain) == plain.chains(sketch)
   expect compare.pixels(junctions) == plain.junctions(sketch)
 }
+
+test "a chain may be any length, however much room a walk starts with" {
+  (width, is_open) = (each(120..136) * each(1, 2, 4), each(false, true))
+  outline = plain.Grid(width, 3, (x, y) => {
+    is_end = x == 0 or x == width - 1
+    Int(is_end == (y == 1) and not (is_open and x == 0))
+  })
+
+  (chains, _) = link(sketches.bitmap_of(outline), bands.of_size(2, 3))
+  expect chains.map(compare.plain_chain) == plain.chains(outline)
+}

@@ -17,6 +17,7 @@ pub const max_rows = bands.max_size + 2 * (margin + 1)
 pub const plane_rows = max_rows + block_words
 
 pub type Row = Int where 0 <= it < plane_rows
+type BlockStart = Int where 0 <= it < max_rows
 
 // A bit for each pixel of a strip. It's kept as bytes so that half a row can be stored at once.
 pub data Plane { bytes: [u8; 8 * plane_rows] = [0; 8 * plane_rows] }
@@ -77,13 +78,13 @@ pub inline fn Strip.each_own(self, choose: fn(Row) -> u64, visit: fn(Row, Int)) 
   for first in Row(@own.top - @top)..end by 64 {
     var filled: u64 = 0
     for block in first..min(first + 64, end) by block_words {
-      require_block(block)
+      start = BlockStart(block)
       var bits: u8 = 0
       for k in 0..block_words {
-        bits |= if (choose(block + k) & own_bits) != 0 { u8(1) << k } else { 0 }
+        bits |= if (choose(start + k) & own_bits) != 0 { u8(1) << k } else { 0 }
       }
 
-      filled |= u64(bits) <<% (block - first)
+      filled |= u64(bits) << (block - first)
     }
 
     if end - first < 64 { filled &= (1 << (end - first)) - 1 }
@@ -92,5 +93,3 @@ pub inline fn Strip.each_own(self, choose: fn(Row) -> u64, visit: fn(Row, Int)) 
     })
   }
 }
-
-inline fn require_block(first: Row) { require first + block_words < plane_rows }

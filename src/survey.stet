@@ -22,7 +22,8 @@ pub type Survey {
 }
 
 pub fn Survey.new(picture: Picture, band_size: Int) -> Survey {
-  rows = bands.of_size(band_size.round_up(cell_height), picture.height)
+  height = if picture.is_empty() { 0 } else { picture.height }
+  rows = bands.of_size(band_size.round_up(cell_height), height)
   parts = parallel.map(rows, band => survey_band(picture, band))
 
   var counts = List.filled(parts.map(part => part.counts.size).max() else 0, 0)

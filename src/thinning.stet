@@ -103,7 +103,8 @@ inline fn Thinner.find_order(edit self, strip: Strip) {
   }
 }
 
-// Returns the elbows of a row that can go now.
+// Returns the elbows of a row that can go now. The row after the strip's last may hold an earlier
+// strip's bits, which can only make an elbow wait.
 inline fn Thinner.ready(self, i: Row) -> u64 {
   (above, here, below) = (@elbows.row(i - 1), @elbows.row(i), @elbows.row(i + 1))
   waiting = ((here & @before_right.row(i)) <<% 1)

@@ -33,8 +33,8 @@ pub fn Tile.new(row_count: Int) -> Tile {
   Tile { buffer: List.filled((lead_rows + row_count) * pitch + lanes, Level(0)) }
 }
 
-// The levels, in rows that are `pitch` apart. The last four lanes of a row mean nothing.
-// Nor do those that are more than a pixel outside the picture.
+// The levels, in rows that are `pitch` apart. The last four lanes of a row mean nothing, and nor do
+// those that are more than a pixel outside the picture.
 pub inline fn Tile.levels(self) -> [Level] { @buffer[lead_rows * pitch..] }
 
 // Smooths `rows` of the tile whose first column is `left`. The levels just outside the picture are
@@ -121,9 +121,9 @@ simd fn blur(pixels: [u8], stride: pictures.Side, top: i8, inside: Lanes, edit o
     row = pixels[start..][..pitch]
     at += stride
 
-    // These are the next tile's pixels.
-    pixels.prefetch(start + pitch + 52)
-    pixels.prefetch(start + pitch + 116)
+    // These are the two cache lines of this row that the next tile will add.
+    pixels.prefetch(start + tile_width + pitch - 64)
+    pixels.prefetch(start + tile_width + pitch)
 
     // Adding each row to the one before it, four times over, gives the kernel.
     edit sums = out[i * pitch..][..pitch]

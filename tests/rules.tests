@@ -79,6 +79,11 @@ test "empty and tiny pictures match the plain version" {
   expect compare.plain_outlines(outlines.find(scene.picture())) == plain.find(scene.grid())
 }
 
+test "a picture with no pixels takes no time, however long its other side is" {
+  (width, height) = each((0, 0x7fff_ffff), (0x7fff_ffff, 0))
+  expect outlines.find(Picture([], width, height)) == outlines.find(Picture([], 0, 0))
+}
+
 test "an outline is one pixel wide, apart from its junctions" (seed: u32, bridge_gaps: Bool) {
   scene = scenes.any_scene(seed)
   found = outlines.find(scene.picture(), bridge_gaps)
