@@ -1,7 +1,9 @@
 // Compares the package with the plain version on large pictures. The other tests run vector code
-// one lane at a time, so it takes this built program to try the processor's real instructions.
+// one lane at a time and on one core, so it takes this built program to try the processor's real
+// instructions, and threads.
 
 import outlines
+import parallel
 import ./compare
 import ./frames { Subject }
 import ./plain
@@ -9,6 +11,11 @@ import ./scenes { Scene }
 
 fn main() {
   for seed in 0..2000 { check("scene {seed}", scenes.any_scene(seed)) }
+  for seed in 0..100 { check("large scene {seed}", scenes.any_large_scene(seed)) }
+
+  // A caller may have a parallel loop of its own.
+  parallel.each_index(40, i => check("large scene {100 + i}", scenes.any_large_scene(100 + i)))
+
   check("12 megapixels", scenes.discs(4001, 3000, 60, 1).with_noise(4, 1))
   for subject in Subject.all { check(subject.name, frames.frame(subject, 1280, 960, 1)) }
   check("uneven light", scenes.any_shading(1500, 1000, 1).with_disc(700, 500, 90, 30))

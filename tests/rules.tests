@@ -2,6 +2,7 @@
 
 import outlines { Outlines, Picture }
 import ./compare
+import ./frames
 import ./plain { Grid, Pixel }
 import ./scenes { Scene }
 
@@ -70,6 +71,13 @@ test "brightening every pixel equally changes nothing" (seed: u32, lift: u8, bri
 
 test "the chains match the plain version" (seed: u32, bridge_gaps: Bool) {
   scene = scenes.any_scene(seed)
+  expect compare.plain_outlines(outlines.find(scene.picture(), bridge_gaps))
+    == plain.find(scene.grid(), bridge_gaps)
+}
+
+test "camera frames match the plain version" {
+  scene = frames.frame(each(frames.Subject.all), 150, 100, 1)
+  bridge_gaps = each(false, true)
   expect compare.plain_outlines(outlines.find(scene.picture(), bridge_gaps))
     == plain.find(scene.grid(), bridge_gaps)
 }

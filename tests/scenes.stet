@@ -122,6 +122,20 @@ pub fn any_scene(seed: Int) -> Scene {
   }
 
   height = 1 + rng.below(28)
+  any_of_size(width, height, seed, edit rng)
+}
+
+// A scene of any kind that has several bands, and several tiles in each.
+pub fn any_large_scene(seed: Int) -> Scene {
+  var rng = random.new(seed)
+  (width, height) = (100 + rng.below(430), 100 + rng.below(200))
+  if rng.chance(0.7) { return any_of_size(width, height, seed, edit rng) }
+
+  // Long outlines, with calm cells between them.
+  discs(width, height, 40 + rng.below(200), seed).with_noise(rng.below(8), seed)
+}
+
+fn any_of_size(width: Int, height: Int, seed: Int, edit rng: random.Rng) -> Scene {
   match rng.below(7) {
     0 => discs(width, height, 9, seed)
     1 => discs(width, height, 12, seed).with_noise(1 + rng.below(12), seed)
