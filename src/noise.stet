@@ -1,9 +1,9 @@
 // Measures a picture's noise, and looks for shading, from the differences between its pixels.
 
-import arrays
 import masks
 import ./bands { Band }
 import ./pictures { Picture }
+import ./tiles { lane_numbers }
 
 // White noise of deviation s has a mean roughness of 1.6 s, and gives each slope a deviation of
 // 17.4 s. So this puts the margin at a little over five deviations.
@@ -42,8 +42,6 @@ pub simd fn margins(picture: Picture, band: Band) -> List<u16> {
   found
 }
 
-const even_columns: [u16; run_size / 2] = arrays.filled_by(k => u16(2 * k))
-
 // Sums the twists of a run's 2 by 2 squares, apart from the first `skipped`.
 inline fn roughness(upper: [u8], lower: [u8], start: Int, skipped: u16) -> Int {
   (a, b) = (upper[start..][..run_size + 1], lower[start..][..run_size + 1])
@@ -55,8 +53,8 @@ inline fn roughness(upper: [u8], lower: [u8], start: Int, skipped: u16) -> Int {
     (a2, b2) = (a.load_le16(2 * k + 1) >> 8, b.load_le16(2 * k + 1) >> 8)
     even = twist(a01 & 255, a01 >> 8, b01 & 255, b01 >> 8)
     odd = twist(a01 >> 8, a2, b01 >> 8, b2)
-    pairs[k] = (if even_columns[k] >= skipped { even } else { 0 })
-      + (if even_columns[k] + 1 >= skipped { odd } else { 0 })
+    pairs[k] = (if 2 * lane_numbers[k] >= skipped { even } else { 0 })
+      + (if 2 * lane_numbers[k] + 1 >= skipped { odd } else { 0 })
   }
 
   // Each square adds at most 510, so the total never wraps.

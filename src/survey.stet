@@ -1,7 +1,6 @@
 // The first trip through the picture gathers all that the thresholds depend on. It also notes where
 // the gradient could be strong, so that the second trip, for the crests, can skip the rest.
 
-import arrays
 import masks
 import parallel
 import ./bands { Band }
@@ -9,7 +8,7 @@ import ./gradient { Slope, Sobel }
 import ./noise
 import ./pictures { Picture }
 import ./thresholds { Thresholds, bin_count, bin_size }
-import ./tiles { Level, Tile, cell_width, lanes, pitch }
+import ./tiles { Level, Tile, cell_width, lane_numbers, lanes, pitch }
 
 // The picture is judged in cells, which are half a tile wide and this many rows high.
 pub const cell_height = 16
@@ -131,8 +130,8 @@ fn survey_band(picture: Picture, band: Band) -> BandSurvey {
 // Strengths are so smooth that counting every other row and column is enough. A cell's rows are two
 // vectors wide, and the second starts on an odd column, so their samples are in different lanes.
 const second_start = lanes - 1
-const sampled_columns: [u16; lanes] = arrays.filled_by(k => u16(k + k % 2 * second_start))
-const lane_numbers: [u16; lanes] = arrays.filled_by(k => u16(k))
+
+inline fn sampled_column(lane: u16) -> u16 { lane + lane % 2 * second_start }
 
 // Counts the strengths in a column of cells, and writes each one's ceiling. `levels` starts a pixel
 // above and to the left of it.
@@ -162,7 +161,11 @@ simd fn survey_column(
         long = if is_first { first_long } else { second_long }
         short = if is_first { a.short(k) } else { b.short(k) }
         bin = gradient.length(long, short) / bin_size
-        samples[pair * lanes + k] = if sampled_columns[k] < width { bin } else { no_bin }
+        samples[pair * lanes + k] = if sampled_column(lane_numbers[k]) < width {
+          bin
+        } else {
+          no_bin
+        }
       }
     }
 
@@ -215,7 +218,7 @@ inline fn Histogram.add_each(edit self, samples: [Bin]) {
   for i in 0..samples.size / lanes {
     row = samples[i * lanes..][..lanes]
     for k in 0..lanes {
-      if k + k % 2 * second_start < cell_width { tallies[row[k]][k % tally_count] += 1 }
+      if sampled_column(u16(k)) < cell_width { tallies[row[k]][k % tally_count] += 1 }
     }
   }
 }

@@ -11,6 +11,15 @@ pub type Level = u16 where it <= 16 * 255
 // The number of 16-bit lanes in the widest vector.
 pub const lanes = 32
 
+// Each lane's own number, for loops that treat the lanes differently.
+pub const lane_numbers = numbered_lanes()
+
+fn numbered_lanes() -> [u16; lanes] {
+  var numbers = [u16(0); lanes]
+  for k in 0..lanes { numbers[k] = u16(k) }
+  numbers
+}
+
 // A tile reads four vectors of pixels from each row. The three passes use up 4 at each side, and
 // thinning needs to see 2 more.
 pub const pitch = 4 * lanes

@@ -1,6 +1,5 @@
 // Follows an outline from pixel to pixel. Most of the time for a busy picture is spent here.
 
-import hint
 import ./bitmap { Bitmap, Place }
 import ./neighbors { Neighbors }
 import ./pictures { Point }
@@ -83,7 +82,6 @@ pub simd fn Trail.walk_to_node(
   node: Size,
   second: Size,
 ) -> (Place, Place) {
-  hint.no_inline()
   rows = rows_of(edges)
   loop {
     edit points = @points[..]
@@ -120,7 +118,6 @@ pub simd fn Trail.walk_around(
   first_ahead: Size,
   first_behind: Size,
 ) -> Bool {
-  hint.no_inline()
   rows = rows_of(edges)
   loop {
     edit points = @points[..]
