@@ -10,7 +10,7 @@
 1. A weak edge pixel is kept only when it connects to a strong one.
 2. A flat picture has no edges.
 3. Brightening every pixel equally, without clipping, changes nothing.
-4. The chains match a plain integer version exactly.
+4. The chains match a plain integer version exactly, on any processor and any number of cores.
 5. An outline is one pixel wide, and making it so never breaks it or opens a loop.
 6. I can walk a chain from pixel to touching pixel, and no stretch of outline is lost or given twice.
 7. Chains meet only at marked junctions, and a chain that comes back to its start is marked closed.

@@ -53,19 +53,38 @@ It draws closed chains in green, open ones in blue and junctions in red.
     tmp/demo photo.pgm > tmp/photo.svg    # your binary, 8-bit PGM file
 
 ## How it works
-It's a Canny detector, with a file in src/ for each stage.
+It's a Canny detector, with a file in src/ for each stage. The picture is divided into bands of rows,
+which all the cores share, and each band into tiles that fit the fastest cache. The outlines are the
+same on any number of cores. `STET_CORES=1` keeps a program to one.
 
-1. Three SIMD passes go down the picture together: a 5 by 5 blur, a Sobel gradient, and one that
-   keeps the gradient's crests.
-2. The strong threshold is Otsu's split of the gradient's strengths, raised if need be to clear the
-   picture's background and noise. The weak one is halfway down to the background. Both are then
-   raised to clear gentle shading, as above.
-3. The crests are thinned, weak ones that reach no strong one are dropped, and the rest are linked.
+1. **The survey** blurs each tile (5 by 5) and takes its Sobel gradient, with SIMD. It counts the
+   strengths, measures the noise, and notes which small cells could hold an edge.
+2. **The thresholds.** The strong one is Otsu's split of the strengths, raised if need be to clear
+   the picture's background and noise. The weak one is halfway down to the background. Both are then
+   raised to clear gentle shading, as above. If no pixel is strong, that's the end.
+3. **The crests.** Only the cells that could hold an edge go through all three SIMD passes: the blur,
+   the gradient, and one that keeps the gradient's crests, as a bit for each pixel.
+4. The crests are thinned, weak ones that reach no strong one are dropped, and the rest are linked.
 
-On one core of a recent Xeon, 12 megapixels take about 20 ms with few edges, and 90 ms when covered
-in 6-pixel tiles. The plain version takes 1.8 s for the first. To time it on your machine:
+## Speed and memory
+These are milliseconds for a camera frame with uneven light and noise, on a recent Xeon with
+AVX-512, including the time to free the result. Bridging adds up to a tenth on print.
 
-    stet build bench/main.stet -o tmp/bench && tmp/bench
+| Frame | 640 by 480, 4 cores | 4000 by 3000, 4 cores | 4000 by 3000, 1 core |
+|-|-|-|-|
+| An empty table | 0.1 | 1.3 | 4 |
+| A few large parts | 0.2 | 2 | 6 |
+| Thousands of small parts | 0.5 | 6 | 17 |
+| Dense print | 0.5 | 9 | 25 |
+
+With only AVX2 it takes about half as long again. A picture that's just a few pixels wide or high
+is much slower for its size, since most of each tile is wasted.
+
+Besides its result, a call needs one or two bits for each pixel, and at least 8 bytes for each row.
+Each core also needs about 100 KB, and a few bits for each pixel of the band that it's working on.
+
+    stet build bench/camera.stet -o tmp/camera && tmp/camera    # the frames above
+    stet build bench/main.stet -o tmp/bench && tmp/bench        # from flat to all edges
 
 ## What's proved, and what's tested
 **Proved:**
@@ -80,7 +99,8 @@ in 6-pixel tiles. The plain version takes 1.8 s for the first. To time it on you
 **Only tested:** all the rules in NOTES.md, on generated pictures. Among them, a weak pixel is kept
 only when it connects to a strong one, a flat picture or gentle shading has no edges, and
 brightening changes nothing. Each stage is compared with the plain integer version in
-tests/plain.stet, and so is the optimized build, on up to 12 megapixels. Discs, squares and other
-known shapes are compared with their true outlines.
+tests/plain.stet, with bands of several sizes, and so is the optimized build, on several cores and
+up to 12 megapixels. That covers the shortcuts too, such as skipping calm cells. Discs, squares and
+other known shapes are compared with their true outlines.
 
 **Checked at run time:** the indexes and sums that the compiler couldn't prove safe.

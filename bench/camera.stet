@@ -8,7 +8,7 @@ import ../tests/scenes
 const sizes = [(640, 480), (1280, 960), (1920, 1080), (4000, 3000)]
 
 fn main() {
-  rounds = Env.args().first()?.to_int() else 40
+  rounds = Env.args().first()?.to_int() else 100
   var run = List<(Subject, scenes.Scene)>()
   for (width, height) in sizes {
     for subject in Subject.all { run.push((subject, frames.frame(subject, width, height, 1))) }
