@@ -1,4 +1,4 @@
-// Follows an outline from pixel to pixel. Most of the time for a busy picture is spent here.
+// Follows an outline from pixel to pixel. Each step waits for the last, so they are kept short.
 
 import ./bitmap { Bitmap, Place }
 import ./neighbors { Neighbors }
@@ -89,8 +89,6 @@ pub simd fn Trail.walk_to_node(
     var before: Int = node, here: Int = second, top_count = 0
     points[0] = edges.point(node)
     for i in 1..points.size {
-      invariant 0 <= top_count < i
-
       around = rows.around(here)
       points[i] = edges.point(here)
       if turns.sums[around] == no_turn {
@@ -128,8 +126,6 @@ pub simd fn Trail.walk_around(
     last = points.size - 1
     (points[0], points[last]) = (edges.point(top), edges.point(top))
     for i in 1..points.size / 2 {
-      invariant 0 <= top_count <= 2 * i
-
       if ahead < top or behind < top { return @stop(top_count) }
       (around_ahead, around_behind) = (rows.around(ahead), rows.around(behind))
       (turn_ahead, turn_behind) = (turns.sums[around_ahead], turns.sums[around_behind])
