@@ -8,6 +8,7 @@ import ./compare
 import ./frames { Subject }
 import ./plain
 import ./scenes { Scene }
+import ./views
 
 fn main() {
   for seed in 0..2000 { check("scene {seed}", scenes.any_scene(seed)) }
@@ -37,10 +38,15 @@ fn main() {
 }
 
 fn check(name: Str, scene: Scene) {
+  view = views.any_view(scene, scene.pixels.sum(pixel => Int(pixel)))
   for bridge_gaps in [false, true] {
     found = outlines.find(scene.picture(), bridge_gaps)
     if compare.plain_outlines(found) != plain.find(scene.grid(), bridge_gaps) {
       panic("{name} differs from the plain version, with bridge_gaps = {bridge_gaps}")
+    }
+
+    if outlines.find(view.picture(), bridge_gaps) != found {
+      panic("{name} differs when its rows are padded, with bridge_gaps = {bridge_gaps}")
     }
   }
 }

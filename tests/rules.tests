@@ -5,6 +5,7 @@ import ./compare
 import ./frames
 import ./plain { Grid, Pixel }
 import ./scenes { Scene }
+import ./views
 
 // Returns a grid with a 1 at each point of a chain.
 fn drawn(scene: Scene, found: Outlines) -> Grid {
@@ -153,6 +154,12 @@ test "the bytes between rows are ignored" (seed: u32, padding: u8) {
 
   view = Picture.with_stride(padded.pixels, scene.width, scene.height, padded.width)
   expect outlines.find(view) == outlines.find(scene.picture())
+}
+
+test "a part of a larger picture has the outlines of a copy of it" (seed: u32, bridge_gaps: Bool) {
+  scene = if seed % 8 == 0 { scenes.any_large_scene(seed) } else { scenes.any_scene(seed) }
+  view = views.any_view(scene, seed)
+  expect outlines.find(view.picture(), bridge_gaps) == outlines.find(scene.picture(), bridge_gaps)
 }
 
 test "callers can compare points in reading order" {
