@@ -31,9 +31,32 @@ test "a weak pixel is kept only when it connects to a strong one" (seed: u32) {
   expect plain.connected_to(edges, strong) == edges
 }
 
-test "a flat picture has no edges" (width: u8, height: u8, shade: u8) {
+// With the test above, this says that every crest reaches a strong one without crossing a bridge.
+test "bridging only adds single pixels between outlines that were kept without it" (seed: u32) {
+  scene = scenes.any_scene(seed)
+  kept = drawn(scene, outlines.find(scene.picture()))
+  bridged = drawn(scene, outlines.find(scene.picture(), bridge_gaps: true))
+  expect kept.pixels().all(((x, y)) => bridged.has(x, y))
+  for (x, y) in bridged.pixels().filter(((i, j)) => not kept.has(i, j)) {
+    expect kept.neighbors(x, y).any(((i, j)) => kept.neighbors(i, j).size <= 1)
+    expect bridged.neighbors(x, y).size >= 2
+  }
+}
+
+test "a bridge doesn't save a weak edge that stops a pixel short of a strong one" {
+  (contrast, is_strong) = each((78, false), (98, true))
+  regions = Scene(24, 24, (x, y) => if x < 12 { 0 } else if y < 12 { 240 } else { 240 - contrast })
+  expect outlines.find(regions.picture()).junctions.is_empty()
+
+  found = outlines.find(regions.picture(), bridge_gaps: true)
+  expect 40 * contrast >= found.thresholds.weak
+  expect (40 * contrast >= found.thresholds.strong) == is_strong
+  expect (found.chains.size, found.junctions.size) == if is_strong { (3, 1) } else { (1, 0) }
+}
+
+test "a flat picture has no edges" (width: u8, height: u8, shade: u8, bridge_gaps: Bool) {
   scene = Scene(width, height, (_, _) => shade)
-  found = outlines.find(scene.picture())
+  found = outlines.find(scene.picture(), bridge_gaps)
   expect found.chains.is_empty() and found.junctions.is_empty()
 }
 
