@@ -1,0 +1,22 @@
+// Prints the outlines of pictures that have many bands, so that a script can compare runs on
+// different numbers of cores.
+
+import outlines
+import parallel
+import ./frames { Subject }
+import ./scenes { Scene }
+
+fn main() {
+  for seed in 0..40 { Console.print(described(scenes.any_large_scene(seed))) }
+  for subject in Subject.all { Console.print(described(frames.frame(subject, 1280, 960, 1))) }
+  Console.print(described(scenes.tiles(1, 100_003, 7, 2, 1)))
+
+  // A caller may have a parallel loop of its own.
+  for line in parallel.filled_by(20, i => described(scenes.any_large_scene(100 + i))) {
+    Console.print(line)
+  }
+}
+
+fn described(scene: Scene) -> Text {
+  "{outlines.find(scene.picture())} {outlines.find(scene.picture(), bridge_gaps: true)}"
+}
