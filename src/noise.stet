@@ -110,6 +110,8 @@ inline fn count_below(values: [u16], limit: u16) -> Int {
 // one below. That's so in all gentle shading that isn't flat, and never in a clean step of 2 or
 // more on an even ground.
 pub simd fn has_shading(picture: Picture, band: Band) -> Bool {
+  claim result == any y in band.top..band.bottom { picture.is_shaded_row(y) }
+
   if picture.is_empty() { return false }
   for y in band.top..band.bottom {
     row = picture.nearest_row(y)
@@ -122,6 +124,7 @@ pub simd fn has_shading(picture: Picture, band: Band) -> Bool {
 
 inline fn has_step_of_one(from: [u8], to: [u8]) -> Bool {
   require from.size == to.size
+  claim result == any x in 0..from.size { (Int(from[x]) - to[x]).abs() == 1 }
 
   // The loop doesn't stop early, so that it can use vectors.
   var found: u8 = 0

@@ -16,6 +16,9 @@ pub type Picture {
   pub readonly height: Side,
   pub readonly stride: Side,
 }
+  // The rows don't overlap, and are all inside `pixels`.
+  claim @width <= @stride
+  claim @height == 0 or (@height - 1) * @stride + @width <= @pixels.size
 
 pub type PictureError =
   | invalid_width(Int)
@@ -73,7 +76,30 @@ pub fn Picture.has(self, point: Point) -> Bool { 0 <= point.x < @width and 0 <= 
 // Returns row `y`, or the nearest row if that's above or below the picture.
 pub fn Picture.nearest_row(self, y: Int) -> [u8] {
   require @height > 0
+  claim never panics
+  claim result.size == @width
+  claim every x in 0..@width { result[x] == @at(x, y) }
 
   start = y.clamp(0, @height - 1) * @stride
   @pixels[start..start + @width]
 }
+
+// The brightness of a pixel, or of the nearest one if that's outside the picture.
+pub spec fn Picture.at(self, x: Int, y: Int) -> Int {
+  claim 0 <= result <= 255
+
+  if @width == 0 or @height == 0 { return 0 }
+  @pixels.get(nearest(y, @height) * @stride + nearest(x, @width)) else 0
+}
+
+// Whether a pixel differs by exactly one gray level from the one to its right or the one below.
+pub spec fn Picture.is_shaded_at(self, x: Int, y: Int) -> Bool {
+  (@at(x, y) - @at(x + 1, y)).abs() == 1 or (@at(x, y) - @at(x, y + 1)).abs() == 1
+}
+
+pub spec fn Picture.is_shaded_row(self, y: Int) -> Bool {
+  any x in 0..@width { @is_shaded_at(x, y) }
+}
+
+// The nearest of `size` rows or columns.
+pub spec fn nearest(position: Int, size: Int) -> Int { max(0, min(position, size - 1)) }

@@ -8,7 +8,10 @@ import ./scenes { Scene }
 
 fn main() {
   for seed in 0..40 { Console.print(described(scenes.any_large_scene(seed))) }
-  for subject in Subject.all { Console.print(described(frames.frame(subject, 1280, 960, 1))) }
+  for subject in Subject.all {
+    Console.print(described(frames.frame(subject, 1280, 960, 1)))
+  }
+
   Console.print(described(scenes.tiles(1, 100_003, 7, 2, 1)))
 
   // A caller may have a parallel loop of its own.
