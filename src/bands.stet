@@ -12,6 +12,16 @@ pub fn Band.widened(self, count: Int, height: Int) -> Band {
 // Divides a picture's rows into bands of `size`, of which the last may be short.
 pub fn of_size(size: Int, height: Int) -> List<Band> {
   require size > 0, height >= 0
+  claim result.size == height.ceil_div(size)
+  claim every i, band in result {
+    band.top == i * size and band.bottom == min(band.top + size, height)
+  }
+
+  // No band is empty, and no row is left out.
+  claim every band in result { 0 <= band.top < band.bottom <= height }
+  claim every y in 0..height {
+    y / size < result.size and result[y / size].top <= y < result[y / size].bottom
+  }
 
   List.filled_by(height.ceil_div(size), i => Band {
     top: i * size,

@@ -5,6 +5,7 @@ import masks
 import parallel
 import ./bands { Band }
 import ./gradient { Slope, Sobel }
+import ./model
 import ./noise
 import ./pictures { Picture }
 import ./thresholds { Thresholds, bin_count, bin_size }
@@ -21,6 +22,11 @@ pub type Survey {
 }
 
 pub fn Survey.new(picture: Picture, band_size: Int) -> Survey {
+  claim 0 < result.thresholds.weak < result.thresholds.strong
+
+  // Shading is noticed wherever it is, and then the steepest that's gentle isn't even weak.
+  claim if model.is_shaded(picture) { result.thresholds.weak > 176 }
+
   height = if picture.is_empty() { 0 } else { picture.height }
   rows = bands.of_size(band_size.round_up(cell_height), height)
   parts = parallel.map(rows, band => survey_band(picture, band))
@@ -30,6 +36,10 @@ pub fn Survey.new(picture: Picture, band_size: Int) -> Survey {
   for part in parts {
     for bin, count in part.counts { counts[bin] += count }
     ceilings.extend(part.ceilings)
+  }
+
+  prove every y in 0..height {
+    if picture.is_shaded_row(y) { parts[y / band_size.round_up(cell_height)].is_shaded }
   }
 
   margin = noise.median(parts.map(part => part.margins[..]))
@@ -98,6 +108,8 @@ pub fn Survey.lively_rows(self, column: Int, rows: Band) -> Band? {
 type BandSurvey { counts: List<Int>, ceilings: List<u16>, margins: List<u16>, is_shaded: Bool }
 
 fn survey_band(picture: Picture, band: Band) -> BandSurvey {
+  claim result.is_shaded == any y in band.top..band.bottom { picture.is_shaded_row(y) }
+
   row_count = (band.bottom - band.top).round_up(2)
   cells_per_row = picture.width.ceil_div(cell_width)
   var ceilings = List.filled(cells_per_row * row_count.ceil_div(cell_height), u16(0))

@@ -24,6 +24,9 @@ pub const bin_count = gradient.max_strength / bin_size + 1
 // `counts` has the number of strengths in each bin, and `noise_margin` is how far a strong crest
 // has to stand above the background to clear the noise.
 pub fn of(counts: [Int], noise_margin: Int, is_shaded: Bool) -> Thresholds {
+  claim 0 < result.weak < result.strong
+  claim if is_shaded { result.weak > max_gentle_strength }
+
   choose(lower_quartile(counts), max(min_margin, noise_margin), otsu_split(counts), is_shaded)
 }
 
