@@ -70,18 +70,62 @@ pub simd fn Survey.may_have_edges(self, picture: Picture) -> Bool {
   found is not none
 }
 
+// Whether no pixel is stronger than `limit` in the cell with this first column and row.
+spec fn cell_is_within(picture: Picture, left: Int, top: Int, limit: Int) -> Bool {
+  opaque
+
+  every y in top..min(top + cell_height, picture.height) {
+    row_is_within(picture, left, min(left + cell_width, picture.width), y, limit)
+  }
+}
+
+spec fn row_is_within(picture: Picture, left: Int, right: Int, y: Int, limit: Int) -> Bool {
+  every x in left..right { model.strength(picture, x, y) <= limit }
+}
+
 // Returns the highest strength in the cell with this first column and row.
 simd fn peak_of_cell(picture: Picture, left: Int, top: Int) -> Int {
+  claim cell_is_within(picture, left, top, result)
+
   (width, height) = (min(cell_width, picture.width - left), min(cell_height, picture.height - top))
   var tile = Tile(height + 2), peak: u16 = 0
   tile.smooth(picture, left, Band { top: top - 1, bottom: top + height + 1 })
+  spec whole = tiles.patch_of(picture, left, top - 1, top + height + 1)
   for start in 0..width by lanes {
+    invariant every j in top..top + height {
+      row_is_within(picture, left, left + min(start, width), j, peak)
+    }
+
     levels = tile.levels()[tiles.level_margin - 1 + start..]
+    spec patch = whole.skip(tiles.level_margin - 1 + start, 0)
+    proof tiles.slice_has_rest(whole, tile.levels(), tiles.level_margin - 1 + start, 0, levels)
     var sobel = Sobel(levels)
     for y in 0..height {
-      slopes = sobel.next(levels[(y + 2) * pitch..])
+      invariant sobel.is_above(patch.skip(0, y + 2))
+      invariant every j in top..top + height {
+        row_is_within(
+          picture,
+          left,
+          left + min(if j < top + y { start + lanes } else { start }, width),
+          j,
+          peak,
+        )
+      }
+
+      row = levels[(y + 2) * pitch..]
+      proof tiles.slice_has_rest(patch, levels, 0, y + 2, row)
+      slopes = sobel.next(row)
+      prove slopes.are_above(patch.skip(0, y + 2))
+      spec before = peak
       for k in 0..lanes {
+        invariant peak >= before
+          and row_is_within(picture, left, left + min(start + k, width), top + y, peak)
+
         strength = gradient.length(slopes.long(k), slopes.short(k))
+        prove if start + k < width {
+          strength == model.strength(picture, left + start + k, top + y)
+        }
+
         peak = max(peak, if lane_numbers[k] < u16(width - start) { strength } else { 0 })
       }
     }

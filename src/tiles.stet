@@ -68,6 +68,20 @@ pub spec fn Patch.is_in(self, levels: [Level]) -> Bool {
   }
 }
 
+// A slice that starts further into a patch's levels has the rest of the patch.
+pub proof fn slice_has_rest(
+  patch: Patch,
+  levels: [Level],
+  columns: Int,
+  rows: Int,
+  slice: [Level],
+) {
+  require patch.is_in(levels), patch.right - patch.left <= pitch, columns >= 0, rows >= 0
+  require rows * pitch + columns + slice.size <= levels.size
+  require every at, level in slice { level == levels[rows * pitch + columns + at] }
+  claim patch.skip(columns, rows).is_in(slice)
+}
+
 // What `Tile.smooth` fills in.
 pub spec fn patch_of(picture: Picture, left: Int, top: Int, bottom: Int) -> Patch {
   Patch { picture, left: left - level_margin, top, right: left + tile_width + level_margin, bottom }
