@@ -102,6 +102,15 @@ pub proof fn steps_limit_strength(picture: Picture, limit: Int, x: Int, y: Int) 
   }
 }
 
+// The most that two pixels which share a side can differ by, in a picture of this kind.
+pub spec fn step_limit(picture: Picture) -> Int {
+  opaque
+
+  claim result >= 0 and steps_are_within(picture, result)
+
+  if is_flat(picture) { 0 } else if is_gentle(picture) { 1 } else { 255 }
+}
+
 spec fn level_step(picture: Picture, x: Int, y: Int) -> Int {
   here = level(picture, x, y)
   max((here - level(picture, x + 1, y)).abs(), (here - level(picture, x, y + 1)).abs())

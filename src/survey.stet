@@ -1,15 +1,17 @@
 // The first trip through the picture gathers all that the thresholds depend on. It also notes where
 // the gradient could be strong, so that the second trip, for the crests, can skip the rest.
 
+part proofs/survey
+
 import masks
 import parallel
 import ./bands { Band }
-import ./gradient { Slope, Sobel }
+import ./gradient { Slope, Slopes, Sobel }
 import ./model
 import ./noise
 import ./pictures { Picture }
 import ./thresholds { Thresholds, bin_count, bin_size }
-import ./tiles { Level, Tile, cell_width, lane_numbers, lanes, pitch }
+import ./tiles { Level, Patch, Tile, cell_width, lane_numbers, lanes, pitch }
 
 // The picture is judged in cells, which are half a tile wide and this many rows high.
 pub const cell_height = 16
@@ -21,7 +23,36 @@ pub type Survey {
   cells_per_row: Int,
 }
 
+// Whether the survey has a true ceiling for each of the picture's cells.
+pub spec fn Survey.is_of(self, picture: Picture) -> Bool {
+  @cells_per_row == cells_across(picture)
+    and @ceilings.size == @cells_per_row * picture.height.ceil_div(cell_height)
+    and are_ceilings(@ceilings, picture, 0)
+}
+
+spec fn cells_across(picture: Picture) -> Int { picture.width.ceil_div(cell_width) }
+
+// Whether these are the ceilings of the cells from number `first` on.
+spec fn are_ceilings(ceilings: [u16], picture: Picture, first: Int) -> Bool {
+  every i, ceiling in ceilings { is_ceiling_of(picture, first + i, ceiling) }
+}
+
+spec fn is_ceiling_of(picture: Picture, cell: Int, ceiling: Int) -> Bool {
+  opaque
+
+  across = cells_across(picture)
+  across > 0
+    and is_ceiling(picture, cell % across * cell_width, cell / across * cell_height, ceiling)
+}
+
+// No pixel of the cell is stronger than its ceiling. Yet that's 0 in a flat picture, and at most
+// 176 in gentle shading.
+spec fn is_ceiling(picture: Picture, left: Int, top: Int, ceiling: Int) -> Bool {
+  cell_is_within(picture, left, top, ceiling) and ceiling <= 176 * model.step_limit(picture)
+}
+
 pub fn Survey.new(picture: Picture, band_size: Int) -> Survey {
+  claim result.is_of(picture)
   claim 0 < result.thresholds.weak < result.thresholds.strong
 
   // Shading is noticed wherever it is, and then the steepest that's gentle isn't even weak.
@@ -33,7 +64,14 @@ pub fn Survey.new(picture: Picture, band_size: Int) -> Survey {
 
   var counts = List.filled(parts.map(part => part.counts.size).max() else 0, 0)
   var ceilings = List<u16>()
-  for part in parts {
+  for i, part in parts {
+    invariant ceilings.size
+      == cells_across(picture)
+        * (if i < rows.size { rows[i].top } else { height }).ceil_div(cell_height)
+    invariant are_ceilings(ceilings, picture, 0)
+
+    prove has_whole_cells(picture, rows[i])
+    prove rows[i].bottom == if i + 1 < rows.size { rows[i + 1].top } else { height }
     for bin, count in part.counts { counts[bin] += count }
     ceilings.extend(part.ceilings)
   }
@@ -152,7 +190,13 @@ pub fn Survey.lively_rows(self, column: Int, rows: Band) -> Band? {
 type BandSurvey { counts: List<Int>, ceilings: List<u16>, margins: List<u16>, is_shaded: Bool }
 
 fn survey_band(picture: Picture, band: Band) -> BandSurvey {
+  proved require band.top <= band.bottom
   claim result.is_shaded == any y in band.top..band.bottom { picture.is_shaded_row(y) }
+  claim if has_whole_cells(picture, band) {
+    first = cells_across(picture) * band.top.ceil_div(cell_height)
+    first + result.ceilings.size == cells_across(picture) * band.bottom.ceil_div(cell_height)
+      and are_ceilings(result.ceilings, picture, first)
+  }
 
   row_count = (band.bottom - band.top).round_up(2)
   cells_per_row = picture.width.ceil_div(cell_width)
@@ -160,19 +204,44 @@ fn survey_band(picture: Picture, band: Band) -> BandSurvey {
   var tile = Tile(row_count + 2), histogram = Histogram()
 
   for column in 0..cells_per_row {
+    spec whole =
+      tiles.patch_of(picture, column / 2 * tiles.tile_width, band.top - 1, band.top + row_count + 1)
+
+    invariant if column % 2 == 1 { tile.has(whole) }
+    invariant if has_whole_cells(picture, band) {
+      are_columns_done(ceilings, picture, band.top, column)
+    }
+
     left = column * cell_width
     if column % 2 == 0 {
       tile.smooth(picture, left, Band { top: band.top - 1, bottom: band.top + row_count + 1 })
     }
 
+    start = column % 2 * cell_width + tiles.level_margin - 1
+    levels = tile.levels()[start..]
+    spec before = ceilings
+    proof tiles.slice_has_rest(whole, tile.levels(), start, 0, levels)
     survey_column(
-      tile.levels()[column % 2 * cell_width + tiles.level_margin - 1..],
+      levels,
       u16(min(cell_width, picture.width - left)),
       row_count,
       edit histogram,
       edit ceilings[column..],
       cells_per_row,
+      proof_only(whole.skip(start, 0)),
     )
+
+    prove if has_whole_cells(picture, band) {
+      are_columns_done(ceilings, picture, band.top, column + 1)
+    } by {
+      column_is_done(before, ceilings, whole.skip(start, 0), band, column)
+    }
+  }
+
+  prove if has_whole_cells(picture, band) {
+    are_ceilings(ceilings, picture, cells_per_row * band.top.ceil_div(cell_height))
+  } by {
+    band_is_done(ceilings, picture, band.top)
   }
 
   BandSurvey {
@@ -198,17 +267,53 @@ simd fn survey_column(
   edit histogram: Histogram,
   edit ceilings: [u16],
   cells_per_row: Int,
+  patch: ProofOnly<Patch>,
 ) {
+  proved require patch.is_in(levels) and is_column(patch, width) and cells_per_row > 0
+  proved require row_count >= 0 and row_count % 2 == 0 and patch.bottom == patch.top + row_count + 2
+  claim are_written(old ceilings, ceilings, cells_per_row, patch, row_count)
+
+  proof tiles.slice_has_rest(
+    patch,
+    levels,
+    second_start,
+    0,
+    levels[min(second_start, levels.size)..],
+  )
   var first = Sobel(levels), second = Sobel(levels[second_start..])
   var samples = [Bin(0); cell_samples]
   for top in 0..row_count by cell_height {
+    invariant are_ready(first, second, patch, min(top, row_count))
+    invariant top % cell_height == 0
+      and are_written(old ceilings, ceilings, cells_per_row, patch, top)
+
     var first_peaks = [Slope(0); lanes], second_peaks = [Slope(0); lanes]
     pair_count = min(cell_height, row_count - top) / 2
     for pair in 0..pair_count {
+      spec done = top + 2 * pair
+
+      invariant are_ready(first, second, patch, done)
+      invariant every k in 0..lanes {
+        are_peaks(first_peaks[k], second_peaks[k], patch, k, top, done)
+      }
+
       rows = levels[(top + 2 * pair + 2) * pitch..][..pitch + 2 * lanes + 1]
+      proof rows_are_in(patch, levels, done + 2, rows)
       (a, b) = (first.next(rows), second.next(rows[second_start..]))
       (c, d) = (first.next(rows[pitch..]), second.next(rows[pitch + second_start..]))
+      prove a.are_above(patch.skip(0, done + 2)) and b.are_above(patch.skip(second_start, done + 2))
+      prove c.are_above(patch.skip(0, done + 3)) and d.are_above(patch.skip(second_start, done + 3))
       for k in 0..lanes {
+        invariant every j in 0..k {
+          are_peaks(first_peaks[j], second_peaks[j], patch, j, top, done + 2)
+        }
+
+        invariant every j in k..lanes {
+          are_peaks(first_peaks[j], second_peaks[j], patch, j, top, done)
+        }
+
+        proof peak_grows(first_peaks[k], a, c, patch, 0, k, top, done)
+        proof peak_grows(second_peaks[k], b, d, patch, second_start, k, top, done)
         (first_long, second_long) = (a.long(k), b.long(k))
         first_peaks[k] = max(first_peaks[k], max(first_long, c.long(k)))
         second_peaks[k] = max(second_peaks[k], max(second_long, d.long(k)))
@@ -225,8 +330,17 @@ simd fn survey_column(
       }
     }
 
+    spec bottom = top + 2 * pair_count
     var peak = Slope(0)
     for k in 0..lanes {
+      invariant peak <= 128 * model.step_limit(patch.picture)
+      invariant every x in 0..width {
+        if x < k or second_start <= x < second_start + k {
+          slopes_are_within(patch, x, top, bottom, peak)
+        }
+      }
+
+      prove lane_numbers[k] == k
       peak = max(
         peak,
         max(
@@ -237,7 +351,10 @@ simd fn survey_column(
     }
 
     ceiling = gradient.length(peak, peak)
+    proof peak_gives_ceiling(patch, width, top, peak)
+    spec before = ceilings
     ceilings[top / cell_height * cells_per_row] = ceiling
+    proof one_more_is_written(old ceilings, before, ceilings, cells_per_row, patch, top)
     histogram.highest = max(histogram.highest, ceiling / bin_size)
     if ceiling / bin_size < calm_bins {
       samples[pair_count * lanes..].fill(no_bin)

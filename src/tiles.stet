@@ -77,9 +77,13 @@ pub proof fn slice_has_rest(
   slice: [Level],
 ) {
   require patch.is_in(levels), patch.right - patch.left <= pitch, columns >= 0, rows >= 0
-  require rows * pitch + columns + slice.size <= levels.size
+  require slice.is_empty() or rows * pitch + columns + slice.size <= levels.size
   require every at, level in slice { level == levels[rows * pitch + columns + at] }
   claim patch.skip(columns, rows).is_in(slice)
+}
+
+pub spec fn Tile.has(self, patch: Patch) -> Bool {
+  @buffer.size >= lead_rows * pitch and patch.is_in(@levels())
 }
 
 // What `Tile.smooth` fills in.
@@ -91,7 +95,7 @@ pub spec fn patch_of(picture: Picture, left: Int, top: Int, bottom: Int) -> Patc
 // copies of those on its border.
 pub fn Tile.smooth(edit self, picture: Picture, left: Int, rows: Band) {
   require 0 <= left < picture.width, rows.top < picture.height, rows.bottom > 0
-  claim patch_of(picture, left, rows.top, rows.bottom).is_in(@levels())
+  claim @has(patch_of(picture, left, rows.top, rows.bottom))
 
   edit buffer = @buffer[..(lead_rows + rows.bottom - rows.top) * pitch + lanes]
   blur_pixels(picture, left - overlap, rows.top - 2, edit buffer)
