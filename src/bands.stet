@@ -39,6 +39,10 @@ pub const max_size = 96
 
 // Returns the size of band that suits a picture. It usually makes their number a multiple of 4.
 pub fn size_for(width: Int, height: Int) -> Int {
+  // A strip only has room for `max_size` rows.
+  claim 0 < result <= max_size
+  claim never panics
+
   count = max(height.ceil_div(max_size).round_up(4), 4)
   max(height.ceil_div(count), min_pixels.ceil_div(max(width, min_width)))
 }

@@ -14,6 +14,9 @@ const run_size = 64
 
 // Returns the margin that each run asks for, on the band's even rows.
 pub simd fn margins(picture: Picture, band: Band) -> List<u16> {
+  require 0 <= band.top <= picture.height
+  claim never panics
+
   (top, bottom) = (band.top.round_up(2), min(band.bottom, picture.height - 1))
   size = picture.width - 1
   if size <= 0 or top >= bottom { return [] }
@@ -44,11 +47,16 @@ pub simd fn margins(picture: Picture, band: Band) -> List<u16> {
 
 // Sums the twists of a run's 2 by 2 squares, apart from the first `skipped`.
 inline fn roughness(upper: [u8], lower: [u8], start: Int, skipped: u16) -> Int {
+  claim 0 <= result <= 510 * max(run_size - skipped, 0)
+
   (a, b) = (upper[start..][..run_size + 1], lower[start..][..run_size + 1])
 
   // Each lane takes two pixels at once, and splits them.
   var pairs = [u16(0); run_size / 2]
   for k in 0..run_size / 2 {
+    invariant every j in 0..k { pairs[j] <= 510 * max(0, min(2 * j + 2 - skipped, 2)) }
+
+    prove lane_numbers[k] == k
     (a01, b01) = (a.load_le16(2 * k), b.load_le16(2 * k))
     (a2, b2) = (a.load_le16(2 * k + 1) >> 8, b.load_le16(2 * k + 1) >> 8)
     even = twist(a01 & 255, a01 >> 8, b01 & 255, b01 >> 8)
@@ -59,13 +67,22 @@ inline fn roughness(upper: [u8], lower: [u8], start: Int, skipped: u16) -> Int {
 
   // Each square adds at most 510, so the total never wraps.
   var total: u16 = 0
-  for k in 0..run_size / 2 { total = total +% pairs[k] }
+  for k in 0..run_size / 2 {
+    invariant total <= 510 * max(2 * k - skipped, 0)
+
+    total = total +% pairs[k]
+  }
+
   total
 }
 
 inline fn short_roughness(upper: [u8], lower: [u8]) -> Int {
+  claim 0 <= result <= 510 * max(upper.size - 1, 0)
+
   var total = 0
   for x in 1..upper.size {
+    invariant 0 <= total <= 510 * (x - 1)
+
     total += twist(upper[x - 1], upper[x], lower[x - 1], lower[x])
   }
 
@@ -74,6 +91,8 @@ inline fn short_roughness(upper: [u8], lower: [u8]) -> Int {
 
 // Returns |a - b - c + d| for a 2 by 2 square. Even slopes and upright or level edges give 0.
 inline fn twist(a: u16, b: u16, c: u16, d: u16) -> u16 {
+  claim result == (Int(a) - b - c + d).abs()
+
   ((i16(a) - i16(c)) - (i16(b) - i16(d))).abs()
 }
 
@@ -110,6 +129,7 @@ inline fn count_below(values: [u16], limit: u16) -> Int {
 // one below. That's so in all gentle shading that isn't flat, and never in a clean step of 2 or
 // more on an even ground.
 pub simd fn has_shading(picture: Picture, band: Band) -> Bool {
+  claim never panics
   claim result == any y in band.top..band.bottom { picture.is_shaded_row(y) }
 
   if picture.is_empty() { return false }

@@ -123,6 +123,9 @@ spec fn row_is_within(picture: Picture, left: Int, right: Int, y: Int, limit: In
 
 // Returns the highest strength in the cell with this first column and row.
 simd fn peak_of_cell(picture: Picture, left: Int, top: Int) -> Int {
+  require 0 <= left < picture.width, 0 <= top < picture.height
+  claim never panics
+  claim terminates
   claim cell_is_within(picture, left, top, result)
 
   (width, height) = (min(cell_width, picture.width - left), min(cell_height, picture.height - top))

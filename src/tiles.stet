@@ -42,8 +42,14 @@ const lead_rows = 4
 pub type Tile { buffer: List<Level> }
 
 pub fn Tile.new(row_count: Int) -> Tile {
+  require 0 <= row_count <= 1 << 32
+  claim result.row_count() == row_count
+
   Tile { buffer: List.filled((lead_rows + row_count) * pitch + lanes, Level(0)) }
 }
+
+// The number of rows that it has room for.
+pub fn Tile.row_count(self) -> Int { (@buffer.size - lanes) / pitch - lead_rows }
 
 // The levels, in rows that are `pitch` apart. The last four lanes of a row mean nothing, and nor do
 // those that are more than a pixel outside the picture.
@@ -94,7 +100,13 @@ pub spec fn patch_of(picture: Picture, left: Int, top: Int, bottom: Int) -> Patc
 // Smooths `rows` of the tile whose first column is `left`. The levels just outside the picture are
 // copies of those on its border.
 pub fn Tile.smooth(edit self, picture: Picture, left: Int, rows: Band) {
-  require 0 <= left < picture.width, rows.top < picture.height, rows.bottom > 0
+  require 0 <= left < picture.width, picture.height > 0
+  require -overlap <= rows.top < picture.height
+  require max(rows.top, 0) < rows.bottom <= picture.height + overlap
+  require rows.bottom <= rows.top + @row_count()
+  claim never panics
+  claim terminates
+  claim @row_count() == (old self).row_count()
   claim @has(patch_of(picture, left, rows.top, rows.bottom))
 
   edit buffer = @buffer[..(lead_rows + rows.bottom - rows.top) * pitch + lanes]
@@ -173,6 +185,7 @@ pub inline fn repeat_ends<T: Plain>(edit values: [T], row_size: Int, rows: Band,
 // sides it takes whatever bytes are there, and what comes of them is replaced or ignored.
 fn blur_pixels(picture: Picture, left: Int, top: Int, edit out: [Level]) {
   proved require -overlap <= left < picture.width - overlap and top < picture.height
+  proved require out.size / pitch <= (1 << 31) + 32
   claim are_blurred(out, Source { picture, left, top }, out.size / pitch)
 
   spec source = Source { picture, left, top }
@@ -245,7 +258,7 @@ simd fn blur(
 ) {
   require pixels.size >= pitch
   proved require inside.start == -source.left and inside.end == source.picture.width - source.left
-  proved require inside.start <= overlap < inside.end
+  proved require inside.start <= overlap < inside.end and out.size / pitch <= (1 << 31) + 32
   proved require every i in 0..out.size / pitch {
     is_row_at(pixels, row_start(top + i, stride, pixels.size), source, i)
   }
