@@ -9,6 +9,7 @@ import ./src/bands
 import ./src/bridging
 import ./src/edges
 import ./src/linking
+import ./src/model
 import ./src/pictures
 import ./src/survey { Survey }
 import ./src/thresholds
@@ -34,11 +35,26 @@ pub data Outlines {
 // Every point is a crest, so an edge may stop just short of a bolder one that it runs into. With
 // `bridge_gaps`, a free end is extended by one pixel wherever that joins it to an outline.
 pub fn find(picture: Picture, bridge_gaps: Bool = false) -> Outlines {
+  // A flat picture has no edges, and gentle shading is never an edge.
+  claim if model.is_flat(picture) or model.is_gentle(picture) {
+    result.chains.is_empty() and result.junctions.is_empty()
+  }
+
+  // Nor is the steepest gentle shading even weak in a picture that has other things too.
+  claim if model.is_shaded(picture) { result.thresholds.weak > 176 }
+  claim 0 < result.thresholds.weak < result.thresholds.strong
+
+  proof model.gentle_is_flat_or_shaded(picture)
   find_in_bands(picture, bridge_gaps, bands.size_for(picture.width, picture.height))
 }
 
 // The result is the same for any size of band.
 fn find_in_bands(picture: Picture, bridge_gaps: Bool, band_size: Int) -> Outlines {
+  claim if model.is_gentle(picture) { result.chains.is_empty() and result.junctions.is_empty() }
+  claim if model.is_shaded(picture) { result.thresholds.weak > 176 }
+  claim 0 < result.thresholds.weak < result.thresholds.strong
+
+  proof model.gentle_is_flat_or_shaded(picture)
   survey = Survey(picture, band_size)
   chosen = survey.thresholds
   if not survey.may_have_edges(picture) {

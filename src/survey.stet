@@ -91,21 +91,50 @@ pub fn Survey.new(picture: Picture, band_size: Int) -> Survey {
 // Whether any pixel could be strong. Noise lifts a few ceilings that high though no pixel is, so
 // those cells are measured exactly. That saves an empty picture its second trip.
 pub simd fn Survey.may_have_edges(self, picture: Picture) -> Bool {
+  proved require @is_of(picture)
+
+  // Stopping never loses a strong pixel.
+  claim result or every y in 0..picture.height {
+    every x in 0..picture.width { model.strength(picture, x, y) < @thresholds.strong }
+  }
+
+  // A flat picture always stops, and so does gentle shading.
+  claim if 176 * model.step_limit(picture) < @thresholds.strong { not result }
+
+  proof cells_cover_picture(self, picture)
   (highest, strong) = (Int(@ceilings.max() else 0), @thresholds.strong)
   if highest < strong { return false }
   if highest >= 2 * strong { return true }
 
   var doubtful = List<Int>()
   for cell, ceiling in @ceilings {
+    invariant every earlier in 0..cell { @ceilings[earlier] < strong or doubtful.has(earlier) }
+    invariant every earlier in doubtful { 0 <= earlier < cell }
+
     if ceiling >= strong { doubtful.push(cell) }
   }
 
-  found = parallel.find_where(doubtful, cell => {
-    peak_of_cell(picture, cell % @cells_per_row * cell_width, cell / @cells_per_row * cell_height)
-      >= strong
-  })
+  found = parallel.find_where(doubtful, cell => @has_strong_pixel(picture, cell))
+  prove if found is none {
+    every cell in doubtful { has_nothing_strong(self, picture, cell) }
+  }
+
+  prove if found is none {
+    every cell in 0..@ceilings.size { has_nothing_strong(self, picture, cell) }
+  }
 
   found is not none
+}
+
+fn Survey.has_strong_pixel(self, picture: Picture, cell: Int) -> Bool {
+  require @cells_per_row == picture.width.ceil_div(cell_width)
+  require 0 <= cell < @cells_per_row * picture.height.ceil_div(cell_height)
+  claim never panics
+  claim terminates
+  claim result or has_nothing_strong(self, picture, cell)
+
+  peak_of_cell(picture, cell % @cells_per_row * cell_width, cell / @cells_per_row * cell_height)
+    >= @thresholds.strong
 }
 
 // Whether no pixel is stronger than `limit` in the cell with this first column and row.
@@ -177,9 +206,25 @@ simd fn peak_of_cell(picture: Picture, left: Int, top: Int) -> Int {
 
 // Narrows `rows` to those that could have a weak or strong pixel in one column of cells.
 pub fn Survey.lively_rows(self, column: Int, rows: Band) -> Band? {
+  claim if result is some(kept) and 0 <= rows.top < rows.bottom {
+    rows.top <= kept.top < kept.bottom <= rows.bottom
+  }
+
+  // Each row that's left out is in a cell whose ceiling isn't even weak.
+  claim if 0 <= column < @cells_per_row and rows.top >= 0 {
+    every y in rows.top..rows.bottom {
+      @is_calm(column, y / cell_height) or (result is some(kept) and kept.top <= y < kept.bottom)
+    }
+  }
+
   if column >= @cells_per_row { return none }
   var first: Int? = none, last = 0
   for row in rows.top / cell_height..rows.bottom.ceil_div(cell_height) {
+    invariant if first is some(start) { rows.top / cell_height <= start <= last < row }
+    invariant every earlier in rows.top / cell_height..row {
+      @is_calm(column, earlier) or (first is some(start) and start <= earlier <= last)
+    }
+
     if @ceilings[row * @cells_per_row + column] < @thresholds.weak { continue }
     (first, last) = (first else row, row)
   }
@@ -188,6 +233,32 @@ pub fn Survey.lively_rows(self, column: Int, rows: Band) -> Band? {
     top: max(rows.top, (try first) * cell_height),
     bottom: min(rows.bottom, (last + 1) * cell_height),
   }
+}
+
+pub spec fn Survey.is_calm(self, column: Int, row: Int) -> Bool {
+  opaque
+
+  @ceilings.get(row * @cells_per_row + column) is some(ceiling) and ceiling < @thresholds.weak
+}
+
+// The second trip never skips a pixel that's weak or strong.
+pub proof fn lively_rows_miss_nothing(
+  survey: Survey,
+  picture: Picture,
+  rows: Band,
+  x: Size,
+  y: Size,
+) {
+  require survey.is_of(picture),
+    x < picture.width,
+    0 <= rows.top <= y < rows.bottom <= picture.height
+  require model.strength(picture, x, y) >= survey.thresholds.weak
+  claim if survey.lively_rows(x / cell_width, rows) returns lively {
+    lively is some(kept) and kept.top <= y < kept.bottom
+  }
+
+  pixel_has_cell(survey, picture, x, y)
+  prove not survey.is_calm(x / cell_width, y / cell_height)
 }
 
 type BandSurvey { counts: List<Int>, ceilings: List<u16>, margins: List<u16>, is_shaded: Bool }

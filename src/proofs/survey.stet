@@ -207,3 +207,56 @@ proof fn band_is_done(ceilings: [u16], picture: Picture, top: Int) {
     row_and_column(top / cell_height + at / across, at % across, across)
   }
 }
+
+proof fn pixel_has_cell(survey: Survey, picture: Picture, x: Int, y: Int) {
+  spec across = survey.cells_per_row
+  spec cell = y / cell_height * across + x / cell_width
+
+  require survey.is_of(picture), 0 <= x < picture.width, 0 <= y < picture.height
+
+  claim across > 0 and cell % across == x / cell_width and cell / across == y / cell_height
+  claim 0 <= cell < survey.ceilings.size and model.strength(picture, x, y) <= survey.ceilings[cell]
+
+  row_and_column(y / cell_height, x / cell_width, across)
+  prove cell < survey.ceilings.size
+  prove is_ceiling_of(picture, cell, survey.ceilings[cell])
+}
+
+spec fn has_nothing_strong(survey: Survey, picture: Picture, cell: Int) -> Bool {
+  opaque
+
+  across = survey.cells_per_row
+  across > 0
+    and cell_is_within(
+      picture,
+      cell % across * cell_width,
+      cell / across * cell_height,
+      survey.thresholds.strong - 1,
+    )
+}
+
+proof fn cells_cover_picture(survey: Survey, picture: Picture) {
+  require survey.is_of(picture)
+  claim every cell, ceiling in survey.ceilings {
+    ceiling >= survey.thresholds.strong or has_nothing_strong(survey, picture, cell)
+  }
+
+  claim if every cell in 0..survey.ceilings.size { has_nothing_strong(survey, picture, cell) } {
+    every y in 0..picture.height {
+      every x in 0..picture.width { model.strength(picture, x, y) < survey.thresholds.strong }
+    }
+  }
+
+  if every cell in 0..survey.ceilings.size { has_nothing_strong(survey, picture, cell) } {
+    prove every y in 0..picture.height {
+      every x in 0..picture.width { model.strength(picture, x, y) < survey.thresholds.strong }
+    } by {
+      pixel_has_cell(survey, picture, x, y)
+      prove has_nothing_strong(
+        survey,
+        picture,
+        y / cell_height * survey.cells_per_row + x / cell_width,
+      )
+    }
+  }
+}
