@@ -16,7 +16,7 @@ pub type Bitmap {
   // The number of bytes in a row. It's a power of two, so that a place's column is its low bits.
   pub readonly row_size: Int where 8 <= it <= 1 << 28,
   // Where the picture's first row would be in `bytes`.
-  pub readonly origin: Int where -(1 << 60) <= it <= 1 << 29,
+  pub readonly origin: Int where -(1 << 59) <= it <= 1 << 29,
 }
 
 // Vector code takes this many words, of 64 pixels each, at once.
@@ -39,6 +39,8 @@ pub fn Bitmap.for_band(width: Side, band: Band) -> Bitmap {
 
 // Returns an empty set for the same rows.
 pub fn Bitmap.blank_copy(self) -> Bitmap {
+  claim result.row_size == @row_size and every place: Place { not result.holds(place) }
+
   Bitmap { ..self, bytes: List.filled(@bytes.size, u8(0)) }
 }
 
@@ -64,21 +66,106 @@ pub inline fn Bitmap.point(self, place: Place) -> Point {
 
 // Returns the place of a pixel's neighbor.
 pub inline fn Bitmap.step(self, from: Place, direction: Direction) -> Place {
+  claim result == neighbor(@stride(), from, direction) by { cases direction }
+
   from + @place(neighbors.step(Point { x: 0, y: 0 }, direction))
 }
 
+// Whether a pixel is in the set. Unlike `has`, it takes any place at all.
+pub spec fn Bitmap.holds(self, place: Int) -> Bool {
+  opaque
+
+  claim if result { Int.min_value() <= place <= Int.max_value() }
+
+  at = @origin + (place >> 3)
+  0 <= at < @bytes.size and ((@bytes[at] >> (place & 7)) & 1) == 1
+}
+
+// Whether two pixels share a side or a corner, in rows that are `stride` apart.
+pub spec fn touch(stride: Int, a: Int, b: Int) -> Bool {
+  opaque
+
+  (a - b).abs() == 1 or stride - 1 <= (a - b).abs() <= stride + 1
+}
+
+pub proof fn touch_is_mutual(stride: Int, a: Int, b: Int) {
+  about touch(stride, a, b)
+  claim touch(stride, a, b) == touch(stride, b, a)
+}
+
+pub spec fn neighbor(stride: Int, place: Int, way: Int) -> Int {
+  opaque
+
+  place + (if way < 3 { -stride } else if way < 6 { 0 } else { stride }) + way % 3 - 1
+}
+
+// The eight directions lead to the pixels that touch this one, and to no others.
+proof fn ways_reach_all(stride: Int, place: Int) {
+  require stride >= 64
+  claim every way in 0..9 {
+    way == 4 or touch(stride, place, neighbor(stride, place, way))
+  }
+
+  claim every other: Place {
+    if touch(stride, place, other) {
+      any way in 0..9 { way != 4 and other == neighbor(stride, place, way) }
+    }
+  }
+}
+
+// Whether no pixel of the set touches this one.
+pub spec fn Bitmap.is_clear_around(self, place: Int) -> Bool {
+  every other: Place { not (@holds(other) and touch(@stride(), place, other)) }
+}
+
 pub inline fn Bitmap.has(self, place: Place) -> Bool {
+  claim result == @holds(place)
+
   (@bytes.load_le16(@offset(place)) & bit(place)) != 0
 }
 
 pub inline fn Bitmap.add(edit self, place: Place) {
+  claim every other: Place { @holds(other) == (other == place or (old self).holds(other)) }
+
   at = @offset(place)
   @bytes.store_le16(at, @bytes.load_le16(at) | bit(place))
 }
 
 pub inline fn Bitmap.remove(edit self, place: Place) {
+  claim every other: Place {
+    @holds(other) == (other != place and (old self).holds(other))
+  }
+
   at = @offset(place)
   @bytes.store_le16(at, @bytes.load_le16(at) & ~bit(place))
+}
+
+pub inline fn Bitmap.add_all(edit self, places: [Place]) {
+  claim every other: Place {
+    @holds(other) == (places.has(other) or (old self).holds(other))
+  }
+
+  for i, place in places {
+    invariant every other: Place {
+      @holds(other) == (places[..i].has(other) or (old self).holds(other))
+    }
+
+    @add(place)
+  }
+}
+
+pub inline fn Bitmap.remove_all(edit self, places: [Place]) {
+  claim every other: Place {
+    @holds(other) == (not places.has(other) and (old self).holds(other))
+  }
+
+  for i, place in places {
+    invariant every other: Place {
+      @holds(other) == (not places[..i].has(other) and (old self).holds(other))
+    }
+
+    @remove(place)
+  }
 }
 
 // Adds a word's pixels to each row of a band, from column `left` on. They have to fit in the 8
@@ -93,21 +180,73 @@ pub inline fn Bitmap.add_column(edit self, left: Int, band: Band, pixels_in: fn(
   }
 }
 
-// Removes the pixels that connect to those in `pending`, and visits both kinds. That empties the
-// list.
-pub inline fn Bitmap.remove_connected(edit self, edit pending: List<Place>, visit: fn(Place)) {
-  while pending.pop() is some(place) {
-    visit(place)
-    neighbors.each_direction(@around(place), direction => {
-      next = @step(place, direction)
-      @remove(next)
-      pending.push(next)
-    })
+// Whether some pixels were moved from the set to the end of the list, and nothing else changed.
+pub spec fn are_moved(before: Bitmap, after: Bitmap, listed: [Place], found: [Place]) -> Bool {
+  listed.is_prefix_of(found) and every place: Place {
+    (before.holds(place) or not after.holds(place))
+      and found.has(place)
+        == (listed.has(place) or (before.holds(place) and not after.holds(place)))
+  }
+}
+
+// Whether each of `found`, from number `first` on, touches an earlier one.
+pub spec fn spreads(stride: Int, found: [Place], first: Int) -> Bool {
+  every i, place in found {
+    i < first or any j in 0..i { touch(stride, found[j], place) }
+  }
+}
+
+// Removes the pixels that connect to those in `found`, and adds them to it.
+pub inline fn Bitmap.remove_connected(edit self, edit found: List<Place>) {
+  claim are_moved(old self, self, old found, found)
+  claim spreads(@stride(), found, old found.size)
+  claim every place in found { @is_clear_around(place) }
+
+  var done = 0
+  while done < found.size {
+    invariant are_moved(old self, self, old found, found)
+    invariant spreads(@stride(), found, old found.size)
+    invariant 0 <= done <= found.size and every i in 0..done { @is_clear_around(found[i]) }
+
+    @remove_neighbors(found[done], edit found)
+    done += 1
+  }
+}
+
+// Removes the pixels that touch this one, and adds them to `found`.
+pub inline fn Bitmap.remove_neighbors(edit self, place: Place, edit found: List<Place>) {
+  claim are_moved(old self, self, old found, found)
+  claim every i in old found.size..found.size { touch(@stride(), place, found[i]) }
+  claim @is_clear_around(place)
+
+  proof ways_reach_all(@stride(), place)
+  var rest: Neighbors = @around(place)
+  while rest != 0 {
+    invariant are_moved(old self, self, old found, found)
+    invariant every i in old found.size..found.size { touch(@stride(), place, found[i]) }
+    invariant every way in 0..9 {
+      other = neighbor(@stride(), place, way)
+      if neighbors.includes(rest, way) {
+        way != 4 and (old self).holds(other)
+      } else {
+        way == 4 or not @holds(other)
+      }
+    }
+
+    next = @step(place, neighbors.take_first(edit rest))
+    @remove(next)
+    found.push(next)
   }
 }
 
 // Returns those of a pixel's neighbors that are in the set.
 pub inline fn Bitmap.around(self, place: Place) -> Neighbors {
+  claim every way in 0..9 {
+    neighbors.includes(result, way) == (way != 4 and @holds(neighbor(@stride(), place, way)))
+  }
+
+  claim (result == 0) == @is_clear_around(place) by { ways_reach_all(@stride(), place) }
+
   at = @offset(place)
   shift = (place - 1) & 7
   above = (Int(@bytes.load_le16(at - @row_size)) >> shift) & 0b111

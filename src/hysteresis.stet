@@ -3,28 +3,24 @@
 
 import ./bands { Band }
 import ./bitmap { Bitmap, Place }
-import ./neighbors
 
 // Removes the weak pixels that don't connect to a strong one from `edges`. `weak` lists them all,
 // and may also have some that aren't in `edges`.
 pub fn drop_unconnected(edit edges: Bitmap, weak: [Place]) {
   present = weak.filter(place => edges.has(place))
-  for place in present { edges.remove(place) }
+  edges.remove_all(present)
 
-  var held = List<Place>(), kept = List<Place>()
-  for place in present {
-    around = edges.around(place)
-    if around != 0 { held.push(place) }
-    neighbors.each_direction(around, direction => kept.push(edges.step(place, direction)))
-  }
+  var kept = present.filter(place => edges.around(place) != 0), holders = List<Place>()
 
   // With the pixels that hold them taken out instead, the weak ones touch only each other. That
   // saves making a second bitmap as large as the picture.
-  for place in present { edges.add(place) }
-  for place in kept + held { edges.remove(place) }
-  edges.remove_connected(edit held, place => kept.push(place))
-  for place in present { edges.remove(place) }
-  for place in kept { edges.add(place) }
+  for place in kept { edges.remove_neighbors(place, edit holders) }
+  edges.add_all(present)
+  edges.remove_all(kept)
+  edges.remove_connected(edit kept)
+  edges.remove_all(present)
+  edges.add_all(kept)
+  edges.add_all(holders)
 }
 
 // Does the same to a band's own `edges`, and returns the weak pixels that it had to leave in doubt.
@@ -66,11 +62,13 @@ inline fn put_back(
   starts: [Place],
   is_held: fn(Bitmap, Place) -> Bool,
 ) {
-  var pending = List<Place>()
+  var found = List<Place>()
   for start in starts {
     if not waiting.has(start) or not is_held(edges, start) { continue }
     waiting.remove(start)
-    pending.push(start)
-    waiting.remove_connected(edit pending, place => edges.add(place))
+    found.push(start)
+    waiting.remove_connected(edit found)
+    edges.add_all(found)
+    found.clear()
   }
 }

@@ -38,13 +38,24 @@ pub inline fn step(from: Point, direction: Direction) -> Point {
 
 pub fn opposite(direction: Direction) -> Direction { 8 - direction }
 
+pub spec fn includes(set: Neighbors, way: Int) -> Bool { 0 <= way < 9 and ((set >> way) & 1) == 1 }
+
+// Removes the first direction in reading order from a set that has some, and returns it.
+pub inline fn take_first(edit set: Neighbors) -> Direction {
+  claim includes(old set, result)
+  claim every way in 0..9 {
+    includes(set, way) == (includes(old set, way) and way != result)
+  }
+
+  first = Direction(u32(set).trailing_zeros())
+  set &= set - 1
+  first
+}
+
 // Visits the directions in a set, in reading order.
 pub inline fn each_direction(set: Neighbors, visit: fn(Direction)) {
-  var rest = u32(set)
-  while rest != 0 {
-    visit(rest.trailing_zeros())
-    rest &= rest - 1
-  }
+  var rest: Neighbors = set
+  while rest != 0 { visit(take_first(edit rest)) }
 }
 
 // Whether a pixel has neighbors on two adjoining sides. Those touch each other too, so the outline

@@ -147,7 +147,7 @@ pub simd fn thin_band(edit edges: Bitmap, band: Band, take elbows: List<Elbow>) 
     }
   }
 
-  inner.remove_connected(edit pending, _ => {})
+  inner.remove_connected(edit pending)
   waiting = elbows.filter(elbow => not inner.has(elbow.place))
   elbows.retain(elbow => inner.has(elbow.place))
   thin(edit edges, elbows)
