@@ -124,6 +124,13 @@ pub inline fn Bitmap.has(self, place: Place) -> Bool {
   (@bytes.load_le16(@offset(place)) & bit(place)) != 0
 }
 
+// Returns those of `places` that are in the set.
+pub inline fn Bitmap.members_of(self, places: [Place]) -> List<Place> {
+  claim every place: Place { result.has(place) == (places.has(place) and @holds(place)) }
+
+  places.filter(place => @has(place))
+}
+
 pub inline fn Bitmap.add(edit self, place: Place) {
   claim every other: Place { @holds(other) == (other == place or (old self).holds(other)) }
 
