@@ -52,8 +52,7 @@ fn find_in_band(picture: Picture, survey: Survey, band: Band, edit out: [u8]) ->
   }
 
   elbows = thinning.thin_band(edit edges, band, take undecided.elbows)
-  weak =
-    hysteresis.drop_in_band(edit edges, band, take undecided.weak, elbows.map(elbow => elbow.place))
+  weak = hysteresis.drop_in_band(edit edges, band, undecided.weak, elbows.map(elbow => elbow.place))
   out.copy_from(edges.rows(band))
   Undecided { elbows, weak }
 }

@@ -1,6 +1,8 @@
 // Keeps a weak pixel only when it connects to a strong one. It takes all the weak pixels out, and
 // puts back those that it can reach. Most are decided within their band.
 
+part proofs/hysteresis
+
 import ./bands { Band }
 import ./bitmap { Bitmap, Place, touch }
 
@@ -85,25 +87,93 @@ pub fn drop_unconnected(edit edges: Bitmap, weak: [Place]) {
 pub simd fn drop_in_band(
   edit edges: Bitmap,
   band: Band,
-  take weak: List<Place>,
+  weak: [Place],
   elbows: [Place],
 ) -> List<Place> {
-  if weak.is_empty() { return weak }
+  claim lost_only_islands(old edges, edges, weak)
+  claim every place in result { weak.has(place) }
 
-  var waiting = edges.blank_copy()
+  // Nothing is dropped from the band's first or last row, where it could touch another band.
+  claim every place: Place {
+    if (old edges).holds(place) and not edges.holds(place) {
+      (band.top + 1) * edges.stride() <= place < (band.bottom - 1) * edges.stride()
+    }
+  }
+
+  // A weak pixel that reaches nothing but weak pixels and elbows is dropped or left in doubt.
+  claim every island: List<Place> {
+    if is_unsure_island(old edges, island, weak, elbows) {
+      every place in island {
+        if weak.has(place) and edges.holds(place) { result.has(place) }
+      }
+    }
+  }
+
+  if weak.is_empty() { return [] }
+
+  var waiting = edges.blank_copy(), scratch = List<Place>()
   set_aside(edit edges, edit waiting, weak)
   set_aside(edit edges, edit waiting, elbows)
-  put_back(edit edges, edit waiting, weak, (kept, place) => kept.around(place) != 0)
-  weak.retain(place => waiting.has(place))
+  spec sure = edges
+  spec unsure = waiting
+  for i, place in weak {
+    invariant are_put_back(sure, unsure, edges, waiting)
+    invariant every done in weak[..i] { not waiting.holds(done) or sure.is_clear_around(done) }
+    invariant every island: List<Place> {
+      if is_unsure_island(old edges, island, weak, elbows) {
+        every other in island { not edges.holds(other) }
+      }
+    }
 
+    if waiting.has(place) and edges.around(place) != 0 {
+      prove every island: List<Place> {
+        if is_unsure_island(old edges, island, weak, elbows) {
+          is_island(waiting, island) and not island.has(place)
+        }
+      }
+
+      put_back(edit edges, edit waiting, place, edit scratch)
+    }
+  }
+
+  doubtful = waiting.members_of(weak)
+  spec left = waiting
   (inner_start, inner_end) = (edges.row_start(band.top + 1), edges.row_start(band.bottom - 1))
-  put_back(edit edges, edit waiting, weak, (_, place) => not (inner_start <= place < inner_end))
-  put_back(edit edges, edit waiting, elbows, (_, _) => true)
-  weak.filter(place => edges.has(place))
+  starts = doubtful.filter(place => not (inner_start <= place < inner_end)) + elbows
+  for i, place in starts {
+    invariant are_put_back(sure, unsure, edges, waiting)
+    invariant every other: Place {
+      if waiting.holds(other) { left.holds(other) and not starts[..i].has(other) }
+    }
+
+    if waiting.has(place) { put_back(edit edges, edit waiting, place, edit scratch) }
+  }
+
+  prove every place: Place {
+    if waiting.holds(place) {
+      weak.has(place) and inner_start <= place < inner_end and sure.is_clear_around(place)
+    }
+  }
+
+  prove every place: Place {
+    if waiting.holds(place) { edges.is_clear_around(place) }
+  }
+
+  edges.members_of(doubtful)
+}
+
+spec fn is_unsure_island(edges: Bitmap, island: [Place], weak: [Place], elbows: [Place]) -> Bool {
+  opaque
+
+  is_island(edges, island) and every place in island { weak.has(place) or elbows.has(place) }
 }
 
 inline fn set_aside(edit edges: Bitmap, edit waiting: Bitmap, places: [Place]) {
-  for place in places {
+  claim are_set_aside(old edges, old waiting, edges, waiting, places)
+
+  for i, place in places {
+    invariant are_set_aside(old edges, old waiting, edges, waiting, places[..i])
+
     if edges.has(place) {
       edges.remove(place)
       waiting.add(place)
@@ -111,45 +181,32 @@ inline fn set_aside(edit edges: Bitmap, edit waiting: Bitmap, places: [Place]) {
   }
 }
 
-// Puts back each of `starts` that `is_held`, with the waiting pixels that connect to it.
+// Puts back a waiting pixel, with the others that connect to it.
 inline fn put_back(
   edit edges: Bitmap,
   edit waiting: Bitmap,
-  starts: [Place],
-  is_held: fn(Bitmap, Place) -> Bool,
+  start: Place,
+  edit scratch: List<Place>,
 ) {
-  var found = List<Place>()
-  for start in starts {
-    if not waiting.has(start) or not is_held(edges, start) { continue }
-    waiting.remove(start)
-    found.push(start)
-    waiting.remove_connected(edit found)
-    edges.add_all(found)
-    found.clear()
-  }
-}
-
-// A flood that starts on an island stays on it.
-proof fn flood_stays_on(edges: Bitmap, island: [Place], found: [Place], first: Int) {
-  require is_island(edges, island), bitmap.spreads(edges.stride(), found, first)
-  require every i, place in found {
-    if i < first { island.has(place) } else { edges.holds(place) or island.has(place) }
+  proved require waiting.holds(start)
+  claim are_put_back(old edges, old waiting, edges, waiting) and not waiting.holds(start)
+  claim every island: List<Place> {
+    if is_island(old waiting, island) and not island.has(start) {
+      every place in island { edges.holds(place) == (old edges).holds(place) }
+    }
   }
 
-  claim every place in found { island.has(place) }
-
-  prove every n in 0..found.size + 1 {
-    every i in 0..n { island.has(found[i]) }
+  waiting.remove(start)
+  scratch.clear()
+  scratch.push(start)
+  waiting.remove_connected(edit scratch)
+  prove every island: List<Place> {
+    if is_island(old waiting, island) and not island.has(start) {
+      every place in scratch { not island.has(place) }
+    }
+  } by {
+    flood_stays_off(old waiting, island, scratch, 1)
   }
-}
 
-// One that starts elsewhere never reaches it.
-proof fn flood_stays_off(edges: Bitmap, island: [Place], found: [Place], first: Int) {
-  require is_island(edges, island), bitmap.spreads(edges.stride(), found, first)
-  require every i, place in found { edges.holds(place) and (i >= first or not island.has(place)) }
-  claim every place in found { not island.has(place) }
-
-  prove every n in 0..found.size + 1 {
-    every i in 0..n { not island.has(found[i]) }
-  }
+  edges.add_all(scratch)
 }
