@@ -246,6 +246,28 @@ pub inline fn Bitmap.remove_neighbors(edit self, place: Place, edit found: List<
   }
 }
 
+// What `around` returns, for any place at all.
+pub spec fn Bitmap.neighborhood(self, place: Int) -> Neighbors {
+  opaque
+
+  claim every way in 0..9 {
+    neighbors.includes(result, way) == (way != 4 and @holds(neighbor(@stride(), place, way)))
+  }
+
+  @bit_for(place, 0)
+    | @bit_for(place, 1)
+    | @bit_for(place, 2)
+    | @bit_for(place, 3)
+    | @bit_for(place, 5)
+    | @bit_for(place, 6)
+    | @bit_for(place, 7)
+    | @bit_for(place, 8)
+}
+
+spec fn Bitmap.bit_for(self, place: Int, way: Direction) -> Neighbors {
+  if @holds(neighbor(@stride(), place, way)) { 1 << way } else { 0 }
+}
+
 // Returns those of a pixel's neighbors that are in the set.
 pub inline fn Bitmap.around(self, place: Place) -> Neighbors {
   claim every way in 0..9 {
@@ -253,6 +275,9 @@ pub inline fn Bitmap.around(self, place: Place) -> Neighbors {
   }
 
   claim (result == 0) == @is_clear_around(place) by { ways_reach_all(@stride(), place) }
+  claim result == @neighborhood(place) by {
+    neighbors.same_ways_are_equal(result, @neighborhood(place))
+  }
 
   at = @offset(place)
   shift = (place - 1) & 7

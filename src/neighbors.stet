@@ -40,6 +40,10 @@ pub fn opposite(direction: Direction) -> Direction { 8 - direction }
 
 pub spec fn includes(set: Neighbors, way: Int) -> Bool { 0 <= way < 9 and ((set >> way) & 1) == 1 }
 
+pub proof fn same_ways_are_equal(a: Neighbors, b: Neighbors) {
+  claim if every way in 0..9 { includes(a, way) == includes(b, way) } { a == b }
+}
+
 // Removes the first direction in reading order from a set that has some, and returns it.
 pub inline fn take_first(edit set: Neighbors) -> Direction {
   claim includes(old set, result)
@@ -61,12 +65,40 @@ pub inline fn each_direction(set: Neighbors, visit: fn(Direction)) {
 // Whether a pixel has neighbors on two adjoining sides. Those touch each other too, so the outline
 // is more than one pixel wide there.
 pub fn is_elbow(around: Neighbors) -> Bool {
+  claim result
+    == ((includes(around, 1) or includes(around, 7))
+      and (includes(around, 3) or includes(around, 5)))
+
   ((around & (north | south)) != 0) & ((around & (west | east)) != 0)
 }
 
 // Whether a pixel is an elbow that can go without splitting its outline, or opening or making a
 // hole.
-pub fn is_redundant(around: Neighbors) -> Bool { redundant[around] }
+pub fn is_redundant(around: Neighbors) -> Bool {
+  // Its neighbors hold together without it, and the background already reaches one of its sides.
+  claim result == (is_elbow(around) and is_one_piece(around) and (around & sides) != sides)
+
+  // An elbow that has to stay is a junction.
+  claim if is_elbow(around) and not result { is_junction(links(around)) }
+
+  redundant[around]
+}
+
+const sides = north | west | east | south
+
+// Whether the first of a set of neighbors reaches the rest, without the pixel in their middle. The
+// longest way round takes five steps.
+spec fn is_one_piece(around: Neighbors) -> Bool {
+  set = around & 0b111_101_111
+  first = set & ~(set - 1)
+  grown(grown(grown(grown(grown(first, set), set), set), set), set) == set
+}
+
+// Those of `set` that are in `piece` or touch it.
+spec fn grown(piece: Neighbors, set: Neighbors) -> Neighbors {
+  wider = piece | ((piece & 0b011_011_011) << 1) | ((piece & 0b110_110_110) >> 1)
+  (wider | (wider << 3) | (wider >> 3)) & set
+}
 
 const redundant = List.filled_by(512, around => is_elbow(around) and crossing_number(around) == 1)
 
@@ -79,7 +111,19 @@ fn crossing_number(around: Neighbors) -> Int {
 
 // Returns the neighbors that a pixel is linked to. A diagonal one is left out if the outline gets
 // there by way of a side, since linking all three would make a tiny false loop.
-pub fn links(around: Neighbors) -> Neighbors { linked[around] }
+pub fn links(around: Neighbors) -> Neighbors {
+  claim result == links_of(around)
+
+  linked[around]
+}
+
+pub spec fn links_of(around: Neighbors) -> Neighbors {
+  shortcuts = (if (around & (north | west)) != 0 { north_west } else { 0 })
+    | (if (around & (north | east)) != 0 { north_east } else { 0 })
+    | (if (around & (south | west)) != 0 { south_west } else { 0 })
+    | (if (around & (south | east)) != 0 { south_east } else { 0 })
+  around & ~shortcuts
+}
 
 // Whether a pixel is one where chains stop: a lone pixel, a free end or a junction.
 pub fn is_node(linked_to: Neighbors) -> Bool { linked_to.count_ones() != 2 }

@@ -156,20 +156,64 @@ pub simd fn thin_band(edit edges: Bitmap, band: Band, take elbows: List<Elbow>) 
 
 // Removes the redundant ones of `elbows` from `edges`.
 pub simd fn thin(edit edges: Bitmap, take elbows: List<Elbow>) {
-  elbows.retain(elbow => neighbors.is_elbow(edges.around(elbow.place)))
+  // A pixel only goes if it's redundant at that moment, so no outline is broken or opened.
+  claim before Bitmap.remove(from, place) { neighbors.is_redundant(from.neighborhood(place)) }
+  claim every place: Place { (old edges).holds(place) or not edges.holds(place) }
+
+  // Any that's still an elbow afterward is a junction.
+  claim every elbow in old elbows {
+    is_gone(edges, elbow.place) or is_junction(edges, elbow.place)
+  }
+
+  elbows.retain(elbow => is_elbow(edges, elbow.place))
+  prove every elbow in old elbows { elbows.has(elbow) or is_gone(edges, elbow.place) }
   elbows.sort_by_int(elbow => elbow.place)
   elbows.sort_by_int(elbow => elbow.strength)
 
   // One that goes can make another redundant that was needed, so they're tried until none goes.
   loop {
-    size_before = elbows.size
-    elbows.retain(elbow => {
-      around = edges.around(elbow.place)
-      if not neighbors.is_redundant(around) { return neighbors.is_elbow(around) }
-      edges.remove(elbow.place)
-      false
-    })
+    invariant every place: Place { (old edges).holds(place) or not edges.holds(place) }
+    invariant every elbow in old elbows { elbows.has(elbow) or is_gone(edges, elbow.place) }
 
-    if elbows.size == size_before { return }
+    var needed = List<Elbow>()
+    spec before = edges
+    for i, elbow in elbows {
+      invariant every place: Place { before.holds(place) or not edges.holds(place) }
+      invariant every tried in elbows[..i] { needed.has(tried) or is_gone(edges, tried.place) }
+      invariant needed.size <= i
+      invariant needed.size < i or every tried in needed { is_junction(edges, tried.place) }
+
+      if neighbors.is_redundant(edges.around(elbow.place)) {
+        edges.remove(elbow.place)
+      } else if is_elbow(edges, elbow.place) {
+        needed.push(elbow)
+      }
+    }
+
+    if needed.size == elbows.size { return }
+    elbows = needed
   }
+}
+
+inline fn is_elbow(edges: Bitmap, place: Place) -> Bool {
+  claim result == neighbors.is_elbow(edges.neighborhood(place))
+  claim result or is_gone(edges, place)
+
+  around = edges.around(place)
+  prove neighbors.includes(around, 1) == edges.holds(place - edges.stride())
+  prove neighbors.includes(around, 3) == edges.holds(place - 1)
+  prove neighbors.includes(around, 5) == edges.holds(place + 1)
+  prove neighbors.includes(around, 7) == edges.holds(place + edges.stride())
+  neighbors.is_elbow(around)
+}
+
+// Whether a pixel has been removed, or is no longer an elbow.
+spec fn is_gone(edges: Bitmap, place: Int) -> Bool {
+  has_beside = edges.holds(place - 1) or edges.holds(place + 1)
+  has_above_or_below = edges.holds(place - edges.stride()) or edges.holds(place + edges.stride())
+  not (edges.holds(place) and has_beside and has_above_or_below)
+}
+
+spec fn is_junction(edges: Bitmap, place: Int) -> Bool {
+  neighbors.is_junction(neighbors.links(edges.neighborhood(place)))
 }
