@@ -81,6 +81,10 @@ pub spec fn Bitmap.holds(self, place: Int) -> Bool {
   0 <= at < @bytes.size and ((@bytes[at] >> (place & 7)) & 1) == 1
 }
 
+pub spec fn Bitmap.has_all_of(self, other: Bitmap) -> Bool {
+  every place: Place { @holds(place) or not other.holds(place) }
+}
+
 // Whether two pixels share a side or a corner, in rows that are `stride` apart.
 pub spec fn touch(stride: Int, a: Int, b: Int) -> Bool {
   opaque
@@ -304,6 +308,18 @@ pub data Window {
   south_west: u64,
   south: u64,
   south_east: u64,
+}
+
+// The neighbors of the pixel in bit `k`.
+pub spec fn Window.around(self, k: Int) -> Neighbors {
+  (if has_bit(@north_west, k) { neighbors.north_west } else { 0 })
+    | (if has_bit(@north, k) { neighbors.north } else { 0 })
+    | (if has_bit(@north_east, k) { neighbors.north_east } else { 0 })
+    | (if has_bit(@west, k) { neighbors.west } else { 0 })
+    | (if has_bit(@east, k) { neighbors.east } else { 0 })
+    | (if has_bit(@south_west, k) { neighbors.south_west } else { 0 })
+    | (if has_bit(@south, k) { neighbors.south } else { 0 })
+    | (if has_bit(@south_east, k) { neighbors.south_east } else { 0 })
 }
 
 // Returns what `f` makes of each word's window, for the block that starts at a word's first place.

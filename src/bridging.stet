@@ -7,7 +7,7 @@
 import parallel
 import ./bands { Band }
 import ./bitmap { Bitmap, Place, Window }
-import ./neighbors { Direction }
+import ./neighbors { Direction, Neighbors }
 import ./pictures { Picture }
 
 // An end's bridge depends on the pixels this far from it.
@@ -26,15 +26,20 @@ type Guess { ends: List<Place>, bridges: List<Bridge> }
 
 // Extends each free end by one pixel, if that joins it to an outline.
 pub fn bridge_gaps(edit edges: Bitmap, picture: Picture, bands: [Band]) {
+  // Whatever the guesses were, no pixel of an outline is lost.
+  claim edges.has_all_of(old edges)
+
   guesses = parallel.map(bands, band => guess_band(edges, picture, band))
 
   var built = List<Bridge>()
   for i, guess in guesses {
+    invariant edges.has_all_of(old edges)
+
     (seam, top) = (edges.row_start(bands[i].top - seam_rows), edges.row_start(bands[i].top))
     own = from_ends_after(guess.bridges, top)
     assumed = from_ends_after(guess.bridges[..guess.bridges.size - own.size], seam)
     if assumed == from_ends_after(built, seam) {
-      for bridge in own { edges.add(bridge.gap) }
+      edges.add_all(own.map(bridge => bridge.gap))
       built.extend(own)
     } else {
       built.append(bridge_ends(edit edges, picture, guess.ends))
@@ -60,6 +65,10 @@ simd fn guess_band(edges: Bitmap, picture: Picture, band: Band) -> Guess {
 
 // Returns the pixels that have fewer than two neighbors.
 inline fn loose(window: Window) -> u64 {
+  claim every k in 0..64 {
+    has_bit(result, k) == (has_bit(window.here, k) and window.around(k).count_ones() < 2)
+  }
+
   (above, two_above) = one_and_two(window.north_west, window.north, window.north_east)
   (below, two_below) = one_and_two(window.south_west, window.south, window.south_east)
   (_, two_apart) = one_and_two(above, below, window.west | window.east)
@@ -71,14 +80,22 @@ inline fn one_and_two(a: u64, b: u64, c: u64) -> (u64, u64) { (a | b | c, (a & b
 
 // Bridges those of `ends` that are free when their turn comes.
 simd fn bridge_ends(edit edges: Bitmap, picture: Picture, ends: [Place]) -> List<Bridge> {
+  claim edges.has_all_of(old edges)
+
   var bridges = List<Bridge>()
   for end in ends {
+    invariant edges.has_all_of(old edges)
+
     around = edges.around(end)
     if around.count_ones() != 1 { continue }
 
     point = edges.point(end)
-    for direction in ahead[neighbors.opposite(around.trailing_zeros())] {
+    spec before = edges
+    for direction in ways_ahead(around) {
+      invariant edges.has_all_of(before)
+
       gap = edges.step(end, direction)
+      prove not before.holds(gap)
       if picture.has(neighbors.step(point, direction)) and try_bridge(edit edges, gap) {
         bridges.push(Bridge { end, gap })
         break
@@ -87,6 +104,14 @@ simd fn bridge_ends(edit edges: Bitmap, picture: Picture, ends: [Place]) -> List
   }
 
   bridges
+}
+
+// Returns the ways to go on from a free end that has this one neighbor.
+inline fn ways_ahead(around: Neighbors) -> [Direction; 3] {
+  proved require around.count_ones() == 1 and not neighbors.includes(around, 4)
+  claim every way in result { way != 4 and not neighbors.includes(around, way) }
+
+  ahead[neighbors.opposite(around.trailing_zeros())]
 }
 
 // For each heading, the way straight on, and then the two that are next to it. 4 isn't a heading.
@@ -104,6 +129,18 @@ const ahead: [[Direction; 3]; 9] = [
 
 // Adds `gap` if it touches more than the free end, and leaves the outline one pixel wide.
 inline fn try_bridge(edit edges: Bitmap, gap: Place) -> Bool {
+  spec touching = (old edges).neighborhood(gap)
+
+  claim every place: Place {
+    place == gap or edges.holds(place) == (old edges).holds(place)
+  }
+
+  claim if result {
+    edges.holds(gap) and touching.count_ones() >= 2 and not neighbors.is_elbow(touching)
+  }
+
+  claim result or (old edges).holds(gap) or not edges.holds(gap)
+
   touched = edges.around(gap)
   if touched.count_ones() < 2 or neighbors.is_elbow(touched) { return false }
 

@@ -78,16 +78,33 @@ simd fn trace(edges: Bitmap, turns: Turns, band: Band) -> Traced {
 // Returns the pixels that don't have exactly two links. A side and the diagonal after it are never
 // both linked, so each quarter of the way around has one link at most.
 inline fn nodes(window: Window) -> u64 {
+  claim every k in 0..64 {
+    has_bit(result, k)
+      == (has_bit(window.here, k) and neighbors.links_of(window.around(k)).count_ones() != 2)
+  }
+
   a = window.north | (window.north_east & ~window.east)
   b = window.east | (window.south_east & ~window.south)
   c = window.south | (window.south_west & ~window.west)
   d = window.west | (window.north_west & ~window.north)
   has_two = ((a ^ b) & (c ^ d)) | (~(a ^ b) & ~(c ^ d) & (a ^ c))
+  prove every k in 0..64 {
+    has_bit(has_two, k) == (neighbors.links_of(window.around(k)).count_ones() == 2)
+  } by {
+    count = Int(has_bit(a, k)) + Int(has_bit(b, k)) + Int(has_bit(c, k)) + Int(has_bit(d, k))
+    prove has_bit(has_two, k) == (count == 2) by bits
+    prove count == neighbors.links_of(window.around(k)).count_ones() by bits
+  }
+
   window.here & ~has_two
 }
 
 // Returns the pixels that come before all of their neighbors in reading order.
 inline fn tops(window: Window) -> u64 {
+  claim every k in 0..64 {
+    has_bit(result, k) == (has_bit(window.here, k) and (window.around(k) & 0b000_001_111) == 0)
+  }
+
   window.here & ~(window.north_west | window.north | window.north_east | window.west)
 }
 

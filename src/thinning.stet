@@ -158,7 +158,7 @@ pub simd fn thin_band(edit edges: Bitmap, band: Band, take elbows: List<Elbow>) 
 pub simd fn thin(edit edges: Bitmap, take elbows: List<Elbow>) {
   // A pixel only goes if it's redundant at that moment, so no outline is broken or opened.
   claim before Bitmap.remove(from, place) { neighbors.is_redundant(from.neighborhood(place)) }
-  claim every place: Place { (old edges).holds(place) or not edges.holds(place) }
+  claim (old edges).has_all_of(edges)
 
   // Any that's still an elbow afterward is a junction.
   claim every elbow in old elbows {
@@ -172,13 +172,13 @@ pub simd fn thin(edit edges: Bitmap, take elbows: List<Elbow>) {
 
   // One that goes can make another redundant that was needed, so they're tried until none goes.
   loop {
-    invariant every place: Place { (old edges).holds(place) or not edges.holds(place) }
+    invariant (old edges).has_all_of(edges)
     invariant every elbow in old elbows { elbows.has(elbow) or is_gone(edges, elbow.place) }
 
     var needed = List<Elbow>()
     spec before = edges
     for i, elbow in elbows {
-      invariant every place: Place { before.holds(place) or not edges.holds(place) }
+      invariant before.has_all_of(edges)
       invariant every tried in elbows[..i] { needed.has(tried) or is_gone(edges, tried.place) }
       invariant needed.size <= i
       invariant needed.size < i or every tried in needed { is_junction(edges, tried.place) }

@@ -46,6 +46,17 @@ inline fn Rows.around(self, place: Place) -> Neighbors {
     | Int((@below.load_le32(at) >> (shift + 1)) & 0b111_000_000)
 }
 
+pub proof fn a_walk_sees_the_true_neighbors(edges: Bitmap, place: Place) {
+  claim if rows_of(edges) returns rows {
+    if rows.around(place) returns around {
+      every way in 0..9 {
+        neighbors.includes(around, way)
+          == (way != 4 and edges.holds(bitmap.neighbor(edges.stride(), place, way)))
+      }
+    }
+  }
+}
+
 // A top comes before all of its neighbors in reading order.
 inline fn is_top(around: Neighbors) -> Bool { (around & 0b000_001_111) == 0 }
 
