@@ -1,16 +1,8 @@
 import ../tests/plain { Grid }
 import ../tests/sketches { parse }
+import ../tests/stages
 
-// Returns the sketch with a 1 for each bridge.
-fn bridged(sketch: Grid) -> Grid {
-  pixels = List.filled(sketch.values.size, u8(0))
-  picture = Picture(pixels, sketch.width, sketch.height)
-  var edges = sketches.bitmap_of(sketch)
-  bridge_gaps(edit edges, picture, bands.of_size(each(1, 3, 100), sketch.height))
-
-  filled = Grid(sketch.width, sketch.height, (x, y) => max(sketch.at(x, y), 1))
-  sketches.keep_only(filled, edges)
-}
+fn bridged(sketch: Grid) -> Grid { stages.bridged(sketch, each(1, 3, 100)) }
 
 test "a stem is joined to the bar that it points at" {
   expect bridged(parse(["999", "...", ".9.", ".9."])) == parse(["999", ".1.", ".9.", ".9."])

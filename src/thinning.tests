@@ -1,43 +1,12 @@
 import ../tests/plain { Grid }
 import ../tests/sketches { parse }
+import ../tests/stages { strip_of }
 import ./tiles
 
-// Returns a strip of a sketch, as if the sketch began `indent` pixels into the picture.
-fn strip_of(sketch: Grid, indent: Int, left: Int, band: Band) -> Strip {
-  var strip = Strip {}
-  strip.move_to(left, band, sketch.height)
-  for (x, y) in sketch.pixels() {
-    (i, bit) = (y - strip.top, indent + x - left + strips.first_own_bit)
-    if not (0 < i < strip.row_count - 1 and 0 < bit < 63) { continue }
-    strip.strengths[i * strip_pitch + bit] = u16(sketch.at(x, y))
-    strip.crests.set_row(i, strip.crests.row(i) | (1 << bit))
-  }
-
-  strip
-}
-
-// Takes a sketch through every stage of thinning, with and without seams across and down it.
+// Thins a sketch with and without seams across and down it.
 fn thinned(sketch: Grid) -> Grid {
   (indent, band_size) = each((0, 96), (tiles.cell_width - sketch.width / 2, 5))
-  var kept = Bitmap(indent + sketch.width, sketch.height), waiting = List<Elbow>()
-  var thinner = Thinner()
-  for band in bands.of_size(band_size, sketch.height) {
-    var edges = Bitmap.for_band(kept.width, band), elbows = List<Elbow>()
-    for left in 0..kept.width by tiles.cell_width {
-      var strip = strip_of(sketch, indent, left, band)
-      thinner.thin_strip(edit strip)
-      list_elbows(strip, edges, edit elbows)
-      strip.add_to(edit edges)
-    }
-
-    waiting.append(thin_band(edit edges, band, elbows))
-    kept.rows(band).copy_from(edges.rows(band))
-  }
-
-  thin(edit kept, waiting)
-  Grid(sketch.width, sketch.height, (x, y) => {
-    if kept.has(kept.row_start(y) + indent + x) { sketch.at(x, y) } else { 0 }
-  })
+  stages.thinned(sketch, indent, band_size)
 }
 
 fn count_pieces(sketch: Grid) -> Int {

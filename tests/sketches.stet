@@ -34,6 +34,23 @@ pub fn any_staircases(seed: Int) -> Grid {
   sketch
 }
 
+// Dotted lines that wander down a narrow sketch. Each bridge frees the next dot, so a band can't
+// guess the bridges above it.
+pub fn any_dotted_lines(seed: Int) -> Grid {
+  var rng = random.new(seed), sketch = Grid(7, 40, (_, _) => 0)
+  for _ in 0..=rng.below(2) {
+    var x = rng.below(7), y = rng.below(12)
+    sketch.set(x, y, 9)
+    for row in y + 1..40 by 2 {
+      sketch.set(x, row, 9)
+      if rng.chance(0.3) { x = (x + rng.below(3) - 1).clamp(0, 6) }
+    }
+  }
+
+  for _ in 0..rng.below(30) { sketch.set(rng.below(7), 20 + rng.below(20), 9) }
+  plain.thin(sketch)
+}
+
 // Bands of any size, from single rows to the whole picture.
 pub fn any_bands(height: Int, seed: Int) -> List<Band> {
   var rng = random.new(seed + 1)
