@@ -17,6 +17,21 @@ fn main() {
   // A caller may have a parallel loop of its own.
   parallel.each_index(40, i => check("large scene {100 + i}", scenes.any_large_scene(100 + i)))
 
+  // Every way in which the last tile, cell, word or band can be cut short, with edges right up to
+  // it.
+  parallel.each_index(530, i => {
+    for other in [1, 2, 3, 17] {
+      check("{i + 1} by {other}", scenes.tiles(i + 1, other, 3, 3, i))
+      check("{other} by {i + 1}", scenes.tiles(other, i + 1, 3, 3, i))
+    }
+  })
+
+  // The strongest gradients, and the most noise, that a picture can have.
+  for side in 1..=6 {
+    check("checks of {side}", Scene(130, 100, (x, y) => (x / side + y / side) % 2 * 255))
+    check("slanted bars of {side}", Scene(130, 100, (x, y) => (x + y) / side % 2 * 255))
+  }
+
   check("12 megapixels", scenes.discs(4001, 3000, 60, 1).with_noise(4, 1))
   for subject in Subject.all { check(subject.name, frames.frame(subject, 1280, 960, 1)) }
   check("uneven light", scenes.any_shading(1500, 1000, 1).with_disc(700, 500, 90, 30))
