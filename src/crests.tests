@@ -2,17 +2,22 @@ import ./tiles { Tile, cell_width, tile_width }
 import ../tests/plain { Grid }
 import ../tests/scenes { Scene }
 
+fn fill_strip(edit finder: Finder, edit strip: Strip, scene: Scene, weak: Int) {
+  var tile = Tile(strips.max_rows + 2)
+  rows = Band { top: strip.top - 1, bottom: strip.top + strip.row_count + 1 }
+  tile.smooth(scene.picture(), strip.left.round_down(tile_width), rows)
+  levels = tile.levels()[strip.left % tile_width..]
+  finder.fill(edit strip, levels, scene.picture(), Thresholds { weak, strong: weak + 1 })
+}
+
 // Returns every pixel's strength, and that of each crest that's at least `weak`.
 fn measured(scene: Scene, weak: Int) -> (Grid, Grid) {
   var strengths = Grid(scene.width, scene.height, (_, _) => 0), crests = copy strengths
-  var finder = Finder(), strip = Strip {}, tile = Tile(strips.max_rows + 2)
+  var finder = Finder(), strip = Strip {}
   for band in bands.of_size(each(5, 96), scene.height) {
     for left in 0..scene.width by cell_width {
       strip.move_to(left, band, scene.height)
-      rows = Band { top: strip.top - 1, bottom: strip.top + strip.row_count + 1 }
-      tile.smooth(scene.picture(), left.round_down(tile_width), rows)
-      levels = tile.levels()[left % tile_width..]
-      finder.fill(edit strip, levels, scene.picture(), Thresholds { weak, strong: weak + 1 })
+      fill_strip(edit finder, edit strip, scene, weak)
 
       for y in band.top..band.bottom {
         for x in left..min(left + cell_width, scene.width) {
@@ -79,4 +84,28 @@ test "strengths and crests match the plain version" (seed: u32) {
   smoothed = plain.smooth(scene.grid())
   expected = plain.measure(smoothed)
   expect measured(scene, 1) == (expected, plain.keep_crests(smoothed, expected))
+}
+
+// Thinning reads all of these bits. The strips share their planes, which aren't cleared between
+// them.
+test "a strip has the crests two pixels around its own, and none from an earlier strip" (
+  seed: u32,
+) {
+  scene = scenes.any_scene(seed)
+  smoothed = plain.smooth(scene.grid())
+  expected = plain.keep_crests(smoothed, plain.measure(smoothed))
+  var finder = Finder(), strip = Strip {}
+  for band in bands.of_size(7, scene.height) {
+    for left in 0..scene.width by cell_width {
+      strip.move_to(left, band, scene.height)
+      fill_strip(edit finder, edit strip, scene, 1)
+      expect strip.crests.row(0) == 0 and strip.crests.row(strip.row_count - 1) == 0
+      for y in max(band.top - 2, 0)..min(band.bottom + 2, scene.height) {
+        for x in left - 2..left + cell_width + 2 {
+          bit = (strip.crests.row(y - strip.top) >> (first_own_bit + x - left)) & 1
+          expect (bit == 1) == expected.has(x, y)
+        }
+      }
+    }
+  }
 }
