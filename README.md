@@ -87,20 +87,43 @@ Each core also needs about 100 KB, and a few bits for each pixel of the band tha
     stet build bench/main.stet -o tmp/bench && tmp/bench        # from flat to all edges
 
 ## What's proved, and what's tested
-**Proved:**
-- A picture is accepted exactly when its sizes are from 0 to 2^31 - 1 and fit its pixels.
-- Given the measured background and noise margin, the weak threshold is above the background and
-  below the strong one, and the strong one clears the background by that margin. Measuring them is
-  only tested.
-- If shading was detected, the weak threshold is above a strength of 176, and the strong one clears
-  that by the noise margin. Detecting shading, and that gentle shading is never stronger than 176,
-  are only tested.
+The rules are numbered as in NOTES.md. A pixel's *strength* in a claim is the formula in
+src/model.stet. The proofs are about the tuned code, and cover the calls that return.
 
-**Only tested:** all the rules in NOTES.md, on generated pictures. Among them, a weak pixel is kept
-only when it connects to a strong one, a flat picture or gentle shading has no edges, and
-brightening changes nothing. Each stage is compared with the plain integer version in
-tests/plain.stet, with bands of several sizes, and so is the optimized build, on several cores and
-up to 12 megapixels. That covers the shortcuts too, such as skipping calm cells. Discs, squares and
-other known shapes are compared with their true outlines.
+**Proved of `find`, for every picture:**
+- A flat picture has no edges (rule 2), and nor has a picture that's all gentle shading (rule 8), at
+  any size or stride, with or without bridging.
+- The weak threshold is above 0 and below the strong one. If there's shading anywhere, it's above
+  176, the highest strength that gentle shading can have.
 
-**Checked at run time:** the indexes and sums that the compiler couldn't prove safe.
+**Proved of one stage at a time.** That the stages after the survey are given the right pixels, and
+so keep these rules together, is only tested.
+
+| Stage | What's proved | Where that stops |
+|-|-|-|
+| Pictures | One is accepted exactly when its sizes are from 0 to 2^31 - 1 and fit its pixels. | |
+| Blur and gradient | They equal the formulas, whatever bytes lie between the rows. By those, brightening changes no gradient (part of rule 3). | The crest pass's use of them is only tested. |
+| Thresholds | Shading is detected exactly. The weak threshold is above the measured background, and the strong one clears that, and any gentle shading, by the noise margin. | Measuring the background, the noise and Otsu's split is only tested. |
+| Skipping | No pixel is stronger than its cell's ceiling. The survey only ends a call if no pixel is strong, and the rows that it says to skip have none that's even weak. | |
+| Thinning (rule 5) | The pass that goes pixel by pixel only removes an elbow that has an open side, and whose neighbors hold together without it. Any elbow that it's given and that remains one is a junction. | Thinning within a strip, and choosing which elbows wait for the next band, are only tested. So is that this local test keeps whole outlines and loops. |
+| Hysteresis (rule 1) | Of the weak pixels that it's given, it drops exactly those that connect to no other kind. A band only drops whole groups of them that reach neither its first nor its last row, and only settles those that reach a pixel which is neither weak nor waiting to be thinned. | Listing the weak pixels, and joining the bands, are only tested. |
+| Bridging | It never removes a pixel. A gap is only accepted if it touches two pixels or more, and isn't an elbow. | A band's guess about the bridges above it is only tested. |
+| Linking (rules 6 and 7) | A walk reads a pixel's true neighbors. The tests for nodes, tops and free ends, 64 pixels at a time, are right for the neighbors that they're given. | The chains themselves are only tested. |
+
+**Only tested:** rules 1, 3, 4, 5, 6, 7 and 9 as a whole, and rule 8 in a picture that also has a
+part or noise. Each stage is compared with the plain integer version in tests/plain.stet, of which
+nothing is proved. Discs, squares and other known shapes are compared with their true outlines. The
+scripts try the optimized build:
+
+| Script | What it compares |
+|-|-|
+| test/full-size.sh | Pictures of up to 12 megapixels with the plain version, packed and with padded rows, with and without AVX-512. |
+| test/seams.sh | The shortcuts at the seams of strips and bands with the plain version, in 120,000 cases. |
+| test/any-cores.sh | 1, 2, 3 and 7 cores with all of them. It can't use more than the machine has. |
+
+**Checked at run time:** the indexes and sums that the compiler couldn't prove safe. One that failed
+would stop the caller's program. The blur, the noise measure and the search for shading, which are
+all the code that reads your pixels, are proved never to panic on any accepted picture, given rows
+and columns that are checked on every call. That the rest of `find` ends without a panic is only
+tested. That includes every width and every height up to 530, and in slow/longest_sides.stet, which
+is run by hand, 2^31 - 1 columns and 2^28 rows.
