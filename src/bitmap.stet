@@ -2,7 +2,7 @@
 
 import masks
 import ./bands { Band }
-import ./neighbors { Direction, Neighbors }
+import ./neighbors { Direction, Neighbors, ThreeBits }
 import ./pictures { Point, Side }
 
 // A pixel's position as one number, `y * stride + x`, so that places are in reading order.
@@ -285,10 +285,22 @@ pub inline fn Bitmap.around(self, place: Place) -> Neighbors {
 
   at = @offset(place)
   shift = (place - 1) & 7
-  above = (Int(@bytes.load_le16(at - @row_size)) >> shift) & 0b111
-  beside = (Int(@bytes.load_le16(at)) >> shift) & 0b101
-  below = (Int(@bytes.load_le16(at + @row_size)) >> shift) & 0b111
-  above | (beside << 3) | (below << 6)
+  above = @three_at(at - @row_size, shift)
+  beside = @three_at(at, shift)
+  below = @three_at(at + @row_size, shift)
+  prove 8 * (at - @origin) + shift == place - 1
+  neighbors.of_rows(above, beside, below)
+}
+
+// Returns three pixels of a row, from bit `shift` of the byte at `at`.
+inline fn Bitmap.three_at(self, at: Int, shift: ThreeBits) -> ThreeBits {
+  spec first = 8 * (at - @origin) + shift
+
+  claim neighbors.includes(result, 0) == @holds(first)
+  claim neighbors.includes(result, 1) == @holds(first + 1)
+  claim neighbors.includes(result, 2) == @holds(first + 2)
+
+  (Int(@bytes.load_le16(at)) >> shift) & 0b111
 }
 
 // Returns where the 16 bits start that hold a pixel and its left and right neighbors. Every access

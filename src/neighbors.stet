@@ -40,6 +40,18 @@ pub fn opposite(direction: Direction) -> Direction { 8 - direction }
 
 pub spec fn includes(set: Neighbors, way: Int) -> Bool { 0 <= way < 9 and ((set >> way) & 1) == 1 }
 
+pub type ThreeBits = Int where 0 <= it < 8
+
+// Returns the neighbors of the middle pixel in three rows of three.
+pub inline fn of_rows(above: ThreeBits, beside: ThreeBits, below: ThreeBits) -> Neighbors {
+  claim every way in 0..9 {
+    row = if way < 3 { above } else if way < 6 { beside } else { below }
+    includes(result, way) == (way != 4 and includes(row, way % 3))
+  }
+
+  above | ((beside & 0b101) << 3) | (below << 6)
+}
+
 pub proof fn same_ways_are_equal(a: Neighbors, b: Neighbors) {
   claim if every way in 0..9 { includes(a, way) == includes(b, way) } { a == b }
 }
