@@ -44,7 +44,6 @@ pub fn find(picture: Picture, bridge_gaps: Bool = false) -> Outlines {
   claim if model.is_shaded(picture) { result.thresholds.weak > 176 }
   claim 0 < result.thresholds.weak < result.thresholds.strong
 
-  proof model.gentle_is_flat_or_shaded(picture)
   find_in_bands(picture, bridge_gaps, bands.size_for(picture.width, picture.height))
 }
 

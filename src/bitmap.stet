@@ -66,7 +66,7 @@ pub inline fn Bitmap.point(self, place: Place) -> Point {
 
 // Returns the place of a pixel's neighbor.
 pub inline fn Bitmap.step(self, from: Place, direction: Direction) -> Place {
-  claim result == neighbor(@stride(), from, direction) by { cases direction }
+  claim result == neighbor(@stride(), from, direction)
 
   from + @place(neighbors.step(Point { x: 0, y: 0 }, direction))
 }
@@ -156,13 +156,7 @@ pub inline fn Bitmap.add_all(edit self, places: [Place]) {
     @holds(other) == (places.has(other) or (old self).holds(other))
   }
 
-  for i, place in places {
-    invariant every other: Place {
-      @holds(other) == (places[..i].has(other) or (old self).holds(other))
-    }
-
-    @add(place)
-  }
+  for place in places { @add(place) }
 }
 
 pub inline fn Bitmap.remove_all(edit self, places: [Place]) {
@@ -170,13 +164,7 @@ pub inline fn Bitmap.remove_all(edit self, places: [Place]) {
     @holds(other) == (not places.has(other) and (old self).holds(other))
   }
 
-  for i, place in places {
-    invariant every other: Place {
-      @holds(other) == (not places[..i].has(other) and (old self).holds(other))
-    }
-
-    @remove(place)
-  }
+  for place in places { @remove(place) }
 }
 
 // Adds a word's pixels to each row of a band, from column `left` on. They have to fit in the 8
@@ -215,8 +203,7 @@ pub inline fn Bitmap.remove_connected(edit self, edit found: List<Place>) {
 
   var done = 0
   while done < found.size {
-    invariant are_moved(old self, self, old found, found)
-    invariant spreads(@stride(), found, old found.size)
+    // Nothing that's left touches a pixel that has had its turn.
     invariant 0 <= done <= found.size and every i in 0..done { @is_clear_around(found[i]) }
 
     @remove_neighbors(found[done], edit found)
@@ -233,8 +220,6 @@ pub inline fn Bitmap.remove_neighbors(edit self, place: Place, edit found: List<
   proof ways_reach_all(@stride(), place)
   var rest: Neighbors = @around(place)
   while rest != 0 {
-    invariant are_moved(old self, self, old found, found)
-    invariant every i in old found.size..found.size { touch(@stride(), place, found[i]) }
     invariant every way in 0..9 {
       other = neighbor(@stride(), place, way)
       if neighbors.includes(rest, way) {
@@ -288,7 +273,6 @@ pub inline fn Bitmap.around(self, place: Place) -> Neighbors {
   above = @three_at(at - @row_size, shift)
   beside = @three_at(at, shift)
   below = @three_at(at + @row_size, shift)
-  prove 8 * (at - @origin) + shift == place - 1
   neighbors.of_rows(above, beside, below)
 }
 

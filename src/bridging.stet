@@ -33,8 +33,6 @@ pub fn bridge_gaps(edit edges: Bitmap, picture: Picture, bands: [Band]) {
 
   var built = List<Bridge>()
   for i, guess in guesses {
-    invariant edges.has_all_of(old edges)
-
     (seam, top) = (edges.row_start(bands[i].top - seam_rows), edges.row_start(bands[i].top))
     own = from_ends_after(guess.bridges, top)
     assumed = from_ends_after(guess.bridges[..guess.bridges.size - own.size], seam)
@@ -84,18 +82,12 @@ simd fn bridge_ends(edit edges: Bitmap, picture: Picture, ends: [Place]) -> List
 
   var bridges = List<Bridge>()
   for end in ends {
-    invariant edges.has_all_of(old edges)
-
     around = edges.around(end)
     if around.count_ones() != 1 { continue }
 
     point = edges.point(end)
-    spec before = edges
     for direction in ways_ahead(around) {
-      invariant edges.has_all_of(before)
-
       gap = edges.step(end, direction)
-      prove not before.holds(gap)
       if picture.has(neighbors.step(point, direction)) and try_bridge(edit edges, gap) {
         bridges.push(Bridge { end, gap })
         break

@@ -112,9 +112,6 @@ pub inline fn Sobel.next(edit self, levels: [Level]) -> Slopes {
   row = levels[..lanes + 2]
   var slopes = Slopes { dx: [0; lanes], dy: [0; lanes] }
   for k in 0..lanes {
-    invariant every j in 0..k { is_step(old self, self, levels, slopes, j) }
-    invariant every j in k..lanes { @lane(j) == (old self).lane(j) }
-
     change = i16(row[k + 2]) - i16(row[k])
     two_changes = change + @change[k]
     sum = row[k] + row[k + 2] + row[k + 1] + row[k + 1]
@@ -124,12 +121,6 @@ pub inline fn Sobel.next(edit self, levels: [Level]) -> Slopes {
   }
 
   slopes
-}
-
-spec fn Sobel.lane(self, k: Int) -> (Int, Int, Int, Int) {
-  require 0 <= k < lanes
-
-  (@change[k], @two_changes[k], @sum[k], @earlier_sum[k])
 }
 
 // What taking in `row` does to lane `k`.

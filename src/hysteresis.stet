@@ -60,9 +60,7 @@ pub fn drop_unconnected(edit edges: Bitmap, weak: [Place]) {
     edges.remove_neighbors(place, edit holders)
   }
 
-  spec distant = edges
   spec held = kept
-  prove every place in present { distant.is_clear_around(place) }
   edges.add_all(present)
   edges.remove_all(kept)
   spec flooded = edges
@@ -155,10 +153,6 @@ pub simd fn drop_in_band(
     }
   }
 
-  prove every place: Place {
-    if waiting.holds(place) { edges.is_clear_around(place) }
-  }
-
   edges.members_of(doubtful)
 }
 
@@ -171,9 +165,7 @@ spec fn is_unsure_island(edges: Bitmap, island: [Place], weak: [Place], elbows: 
 inline fn set_aside(edit edges: Bitmap, edit waiting: Bitmap, places: [Place]) {
   claim are_set_aside(old edges, old waiting, edges, waiting, places)
 
-  for i, place in places {
-    invariant are_set_aside(old edges, old waiting, edges, waiting, places[..i])
-
+  for place in places {
     if edges.has(place) {
       edges.remove(place)
       waiting.add(place)

@@ -180,8 +180,6 @@ pub proof fn brightening_keeps_gradient(dark: Picture, bright: Picture, lift: In
   }
 
   brightening_lifts_pixel(dark, bright, lift, x, y)
-  brightening_lifts_pixel(dark, bright, lift, x + 1, y)
-  brightening_lifts_pixel(dark, bright, lift, x, y + 1)
 }
 
 proof fn brightening_lifts_blur(dark: Picture, bright: Picture, lift: Int, x: Int, y: Int) {

@@ -68,10 +68,8 @@ pub fn Survey.new(picture: Picture, band_size: Int) -> Survey {
     invariant ceilings.size
       == cells_across(picture)
         * (if i < rows.size { rows[i].top } else { height }).ceil_div(cell_height)
-    invariant are_ceilings(ceilings, picture, 0)
 
     prove has_whole_cells(picture, rows[i])
-    prove rows[i].bottom == if i + 1 < rows.size { rows[i + 1].top } else { height }
     for bin, count in part.counts { counts[bin] += count }
     ceilings.extend(part.ceilings)
   }
@@ -109,19 +107,11 @@ pub simd fn Survey.may_have_edges(self, picture: Picture) -> Bool {
   var doubtful = List<Int>()
   for cell, ceiling in @ceilings {
     invariant every earlier in 0..cell { @ceilings[earlier] < strong or doubtful.has(earlier) }
-    invariant every earlier in doubtful { 0 <= earlier < cell }
 
     if ceiling >= strong { doubtful.push(cell) }
   }
 
   found = parallel.find_where(doubtful, cell => @has_strong_pixel(picture, cell))
-  prove if found is none {
-    every cell in doubtful { has_nothing_strong(self, picture, cell) }
-  }
-
-  prove if found is none {
-    every cell in 0..@ceilings.size { has_nothing_strong(self, picture, cell) }
-  }
 
   found is not none
 }
@@ -162,10 +152,6 @@ simd fn peak_of_cell(picture: Picture, left: Int, top: Int) -> Int {
   tile.smooth(picture, left, Band { top: top - 1, bottom: top + height + 1 })
   spec whole = tiles.patch_of(picture, left, top - 1, top + height + 1)
   for start in 0..width by lanes {
-    invariant every j in top..top + height {
-      row_is_within(picture, left, left + min(start, width), j, peak)
-    }
-
     levels = tile.levels()[tiles.level_margin - 1 + start..]
     spec patch = whole.skip(tiles.level_margin - 1 + start, 0)
     proof tiles.slice_has_rest(whole, tile.levels(), tiles.level_margin - 1 + start, 0, levels)
@@ -185,7 +171,6 @@ simd fn peak_of_cell(picture: Picture, left: Int, top: Int) -> Int {
       row = levels[(y + 2) * pitch..]
       proof tiles.slice_has_rest(patch, levels, 0, y + 2, row)
       slopes = sobel.next(row)
-      prove slopes.are_above(patch.skip(0, y + 2))
       spec before = peak
       for k in 0..lanes {
         invariant peak >= before
@@ -258,7 +243,6 @@ pub proof fn lively_rows_miss_nothing(
   }
 
   pixel_has_cell(survey, picture, x, y)
-  prove not survey.is_calm(x / cell_width, y / cell_height)
 }
 
 type BandSurvey { counts: List<Int>, ceilings: List<u16>, margins: List<u16>, is_shaded: Bool }
@@ -294,7 +278,6 @@ fn survey_band(picture: Picture, band: Band) -> BandSurvey {
     start = column % 2 * cell_width + tiles.level_margin - 1
     levels = tile.levels()[start..]
     spec before = ceilings
-    proof tiles.slice_has_rest(whole, tile.levels(), start, 0, levels)
     survey_column(
       levels,
       u16(min(cell_width, picture.width - left)),
@@ -357,7 +340,6 @@ simd fn survey_column(
   var first = Sobel(levels), second = Sobel(levels[second_start..])
   var samples = [Bin(0); cell_samples]
   for top in 0..row_count by cell_height {
-    invariant are_ready(first, second, patch, min(top, row_count))
     invariant top % cell_height == 0
       and are_written(old ceilings, ceilings, cells_per_row, patch, top)
 
@@ -375,15 +357,10 @@ simd fn survey_column(
       proof rows_are_in(patch, levels, done + 2, rows)
       (a, b) = (first.next(rows), second.next(rows[second_start..]))
       (c, d) = (first.next(rows[pitch..]), second.next(rows[pitch + second_start..]))
-      prove a.are_above(patch.skip(0, done + 2)) and b.are_above(patch.skip(second_start, done + 2))
       prove c.are_above(patch.skip(0, done + 3)) and d.are_above(patch.skip(second_start, done + 3))
       for k in 0..lanes {
         invariant every j in 0..k {
           are_peaks(first_peaks[j], second_peaks[j], patch, j, top, done + 2)
-        }
-
-        invariant every j in k..lanes {
-          are_peaks(first_peaks[j], second_peaks[j], patch, j, top, done)
         }
 
         proof peak_grows(first_peaks[k], a, c, patch, 0, k, top, done)

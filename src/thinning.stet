@@ -200,10 +200,6 @@ inline fn is_elbow(edges: Bitmap, place: Place) -> Bool {
   claim result or is_gone(edges, place)
 
   around = edges.around(place)
-  prove neighbors.includes(around, 1) == edges.holds(place - edges.stride())
-  prove neighbors.includes(around, 3) == edges.holds(place - 1)
-  prove neighbors.includes(around, 5) == edges.holds(place + 1)
-  prove neighbors.includes(around, 7) == edges.holds(place + edges.stride())
   neighbors.is_elbow(around)
 }
 

@@ -195,17 +195,6 @@ fn blur_pixels(picture: Picture, left: Int, top: Int, edit out: [Level]) {
   (start, end) = (first_read * stride + left, last_read * stride + left + pitch)
   inside = Lanes { start: -left, end: picture.width - left }
   if start >= 0 and end <= picture.pixels.size {
-    prove every i in 0..out.size / pitch {
-      is_row_at(
-        picture.pixels[start..end],
-        row_start(top - first_read + i, stride, end - start),
-        source,
-        i,
-      )
-    } by {
-      row_in_place(source, first_read, last_read, i)
-    }
-
     return blur(
       picture.pixels[start..end],
       stride,
@@ -224,12 +213,6 @@ fn blur_pixels(picture: Picture, left: Int, top: Int, edit out: [Level]) {
 
     edit row = padded.chunk(y - first_read, pitch)
     row[from - left..to - left].copy_from(picture.nearest_row(y)[from..to])
-  }
-
-  prove every i in 0..out.size / pitch {
-    is_row_at(padded, row_start(top - first_read + i, pitch, padded.size), source, i)
-  } by {
-    row_in_copy(padded, source, first_read, last_read, i)
   }
 
   blur(padded, pitch, i8(top - first_read), inside, edit out, proof_only(source))
@@ -275,6 +258,7 @@ simd fn blur(
       are_running_sums(ones[k], twos[k], fours[k], eights[k], source, k, i)
     }
 
+    // The last few rows still hold sums, and those before them are finished.
     invariant are_blurred(out, source, i - lag)
     invariant are_summed(out, source, i - lag, i)
 
@@ -293,10 +277,6 @@ simd fn blur(
     }
 
     for k in 0..pitch {
-      invariant every j in k..pitch {
-        are_running_sums(ones[j], twos[j], fours[j], eights[j], source, j, i)
-      }
-
       invariant every j in 0..k {
         are_running_sums(ones[j], twos[j], fours[j], eights[j], source, j, i + 1)
       }
@@ -320,8 +300,6 @@ simd fn blur(
       sums_repeat(source.picture, source.left + k, source.top + i - 2)
     }
 
-    prove are_blurred(out, source, i - lag)
-    prove are_summed(out, source, i - lag, i + 1)
     if i >= lead_rows + lag { blur_row(edit out, i - lag, source) }
   }
 
@@ -376,8 +354,6 @@ inline fn blur_across(edit row: [Level]) {
 
     var blurred = [Level(0); lanes]
     for k in 0..lanes {
-      invariant every j in 0..k { blurred[j] == kernel(old row, at + j) }
-
       x = at + k
       blurred[k] = (row[x] + row[x + 4] + 4 * (row[x + 1] + row[x + 3]) + 6 * row[x + 2] + 8) >> 4
     }

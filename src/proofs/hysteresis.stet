@@ -34,10 +34,6 @@ proof fn flood_stays_on(edges: Bitmap, island: [Place], found: [Place], first: I
   }
 
   claim every place in found { island.has(place) }
-
-  prove every n in 0..found.size + 1 {
-    every i in 0..n { island.has(found[i]) }
-  }
 }
 
 // One that starts elsewhere never reaches it.
@@ -45,8 +41,4 @@ proof fn flood_stays_off(edges: Bitmap, island: [Place], found: [Place], first: 
   require is_island(edges, island), bitmap.spreads(edges.stride(), found, first)
   require every i, place in found { edges.holds(place) and (i >= first or not island.has(place)) }
   claim every place in found { not island.has(place) }
-
-  prove every n in 0..found.size + 1 {
-    every i in 0..n { not island.has(found[i]) }
-  }
 }

@@ -30,11 +30,6 @@ proof fn rows_are_in(patch: Patch, levels: [Level], row: Int, rows: [Level]) {
   claim patch.skip(second_start, row).is_in(rows[second_start..])
   claim patch.skip(0, row + 1).is_in(rows[pitch..])
   claim patch.skip(second_start, row + 1).is_in(rows[pitch + second_start..])
-
-  tiles.slice_has_rest(patch, levels, 0, row, rows)
-  tiles.slice_has_rest(patch, levels, second_start, row, rows[second_start..])
-  tiles.slice_has_rest(patch, levels, 0, row + 1, rows[pitch..])
-  tiles.slice_has_rest(patch, levels, second_start, row + 1, rows[pitch + second_start..])
 }
 
 spec fn slope_at(patch: Patch, column: Int, row: Int) -> Int {
@@ -77,8 +72,6 @@ proof fn peak_grows(
 
   (x, y) = (patch.left + 1 + start + k, patch.top + 1 + row)
   if start + k < cell_width and x < patch.picture.width {
-    prove upper.long(k) == slope_at(patch, start + k, row)
-    prove lower.long(k) == slope_at(patch, start + k, row + 1)
     model.steps_limit_strength(patch.picture, model.step_limit(patch.picture), x, y)
     model.steps_limit_strength(patch.picture, model.step_limit(patch.picture), x, y + 1)
   }
@@ -100,15 +93,6 @@ proof fn peak_gives_ceiling(patch: Patch, width: Int, top: Int, peak: Slope) {
   }
 
   claim is_ceiling_in(patch, top, gradient.length(peak, peak))
-
-  (left, first) = (patch.left + 1, patch.top + 1 + top)
-  prove every y in first..min(first + cell_height, patch.bottom - 1) {
-    every x in left..left + width {
-      model.strength(patch.picture, x, y) <= gradient.length(peak, peak)
-    }
-  } by {
-    prove slope_at(patch, x - left, y - patch.top - 1) <= peak
-  }
 }
 
 // Whether the cells above row `end` have been given their ceilings, `step` apart, and nothing else
@@ -141,13 +125,6 @@ proof fn one_more_is_written(
   require every at, ceiling in after { at == place or ceiling == before[at] }
 
   claim are_written(start, after, step, patch, top + cell_height)
-
-  row_and_column(top / cell_height, 0, step)
-}
-
-proof fn row_and_column(row: Int, column: Int, across: Int) {
-  require row >= 0, 0 <= column < across
-  claim (row * across + column) / across == row and (row * across + column) % across == column
 }
 
 // Whether a band has the ceilings of its columns before `end`.
@@ -180,18 +157,7 @@ proof fn column_is_done(before: [u16], after: [u16], patch: Patch, band: Band, c
 
   claim are_columns_done(after, patch.picture, band.top, column + 1)
 
-  prove every at, ceiling in after {
-    is_done(patch.picture, band.top, column + 1, at, ceiling)
-  } by {
-    if at % across == column {
-      row_and_column(at / across, 0, across)
-      prove at / across < row_count.ceil_div(cell_height)
-      prove is_ceiling_in(patch, at / across * cell_height, after[column..][at - column])
-    } else if at >= column {
-      if (at - column) % across == 0 { row_and_column((at - column) / across, column, across) }
-      prove after[column..][at - column] == before[at]
-    }
-  }
+  prove every at, ceiling in after { is_done(patch.picture, band.top, column + 1, at, ceiling) }
 }
 
 proof fn band_is_done(ceilings: [u16], picture: Picture, top: Int) {
@@ -201,11 +167,6 @@ proof fn band_is_done(ceilings: [u16], picture: Picture, top: Int) {
   require top >= 0, top % cell_height == 0, are_columns_done(ceilings, picture, top, across)
 
   claim are_ceilings(ceilings, picture, first)
-
-  prove every at, ceiling in ceilings { is_ceiling_of(picture, first + at, ceiling) } by {
-    prove is_done(picture, top, across, at, ceiling)
-    row_and_column(top / cell_height + at / across, at % across, across)
-  }
 }
 
 proof fn pixel_has_cell(survey: Survey, picture: Picture, x: Int, y: Int) {
@@ -217,9 +178,7 @@ proof fn pixel_has_cell(survey: Survey, picture: Picture, x: Int, y: Int) {
   claim across > 0 and cell % across == x / cell_width and cell / across == y / cell_height
   claim 0 <= cell < survey.ceilings.size and model.strength(picture, x, y) <= survey.ceilings[cell]
 
-  row_and_column(y / cell_height, x / cell_width, across)
   prove cell < survey.ceilings.size
-  prove is_ceiling_of(picture, cell, survey.ceilings[cell])
 }
 
 spec fn has_nothing_strong(survey: Survey, picture: Picture, cell: Int) -> Bool {
@@ -252,11 +211,6 @@ proof fn cells_cover_picture(survey: Survey, picture: Picture) {
       every x in 0..picture.width { model.strength(picture, x, y) < survey.thresholds.strong }
     } by {
       pixel_has_cell(survey, picture, x, y)
-      prove has_nothing_strong(
-        survey,
-        picture,
-        y / cell_height * survey.cells_per_row + x / cell_width,
-      )
     }
   }
 }

@@ -43,30 +43,6 @@ spec fn is_row_at(pixels: [u8], start: Int, source: Source, i: Int) -> Bool {
   }
 }
 
-// Whether the picture's rows from `first` to `last` have the one that row `i` needs.
-spec fn Source.reads_from(self, first: Int, last: Int, i: Int) -> Bool {
-  0 <= first <= last < @picture.height
-    and pictures.nearest(@top + i, @picture.height) == max(first, min(@top + i, last))
-}
-
-proof fn row_in_place(source: Source, first: Int, last: Int, i: Int) {
-  spec stride = source.picture.stride
-  spec start = first * stride + source.left
-  spec end = last * stride + source.left + pitch
-
-  require source.reads_from(first, last, i), 0 <= start <= end <= source.picture.pixels.size
-
-  claim is_row_at(
-    source.picture.pixels[start..end],
-    row_start(source.top - first + i, stride, end - start),
-    source,
-    i,
-  )
-
-  y = pictures.nearest(source.top + i, source.picture.height)
-  prove row_start(source.top - first + i, stride, end - start) == (y - first) * stride
-}
-
 // Whether `padded` starts with the tile's pixels from the picture's rows `first` up to `end`.
 spec fn are_copied(padded: [u8], source: Source, first: Int, end: Int) -> Bool {
   every at, pixel in padded {
@@ -74,12 +50,6 @@ spec fn are_copied(padded: [u8], source: Source, first: Int, end: Int) -> Bool {
       pixel == source.picture.at(source.left + at % pitch, first + at / pitch)
     }
   }
-}
-
-proof fn row_in_copy(padded: [u8], source: Source, first: Int, last: Int, i: Int) {
-  require source.reads_from(first, last, i), padded.size == (last - first + 1) * pitch
-  require are_copied(padded, source, first, last + 1)
-  claim is_row_at(padded, row_start(source.top - first + i, pitch, padded.size), source, i)
 }
 
 // What lane `k` has added up before row `i`.
@@ -130,8 +100,6 @@ proof fn kernel_of_sums(out: [Level], source: Source, i: Int, k: Int) {
   require i >= lead_rows, (i + 1) * pitch <= out.size, are_summed(out, source, i, i + 1)
   require 0 <= k < pitch - 4, source.covers(k + 2, 0)
   claim kernel(out, i * pitch + k) == source.level(k, i)
-
-  prove every j in k..k + 5 { out[i * pitch + j] == source.sum(j, i) }
 }
 
 proof fn sums_repeat(picture: Picture, x: Int, y: Int) {
