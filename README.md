@@ -94,7 +94,7 @@ src/model.stet. The proofs are about the tuned code, and cover the calls that re
 - A flat picture has no edges (rule 2), and nor has a picture that's all gentle shading (rule 8), at
   any size or stride, with or without bridging.
 - The weak threshold is above 0 and below the strong one. If there's shading anywhere, it's above
-  176, the highest strength that gentle shading can have.
+  176, the highest strength in any picture that's all gentle shading.
 
 **Proved of one stage at a time.** That the stages after the survey are given the right pixels, and
 so keep these rules together, is only tested.
@@ -103,8 +103,8 @@ so keep these rules together, is only tested.
 |-|-|-|
 | Pictures | One is accepted exactly when its sizes are from 0 to 2^31 - 1 and fit its pixels. | |
 | Blur and gradient | They equal the formulas, whatever bytes lie between the rows. By those, brightening changes no gradient (part of rule 3). | The crest pass's use of them is only tested. |
-| Thresholds | Shading is detected exactly. The weak threshold is above the measured background, and the strong one clears that, and any gentle shading, by the noise margin. | Measuring the background, the noise and Otsu's split is only tested. |
-| Skipping | No pixel is stronger than its cell's ceiling. The survey only ends a call if no pixel is strong, and the rows that it says to skip have none that's even weak. | |
+| Thresholds | Shading is detected exactly. Given the measured background and noise margin, the weak threshold is above the background, and the strong one clears that, and any gentle shading, by the margin. | Measuring the background, the noise and Otsu's split is only tested. |
+| Skipping | No pixel is stronger than its cell's ceiling. The survey only ends a call if no pixel is strong, and the rows that it says to skip have none that's even weak. | That the second trip visits all the other rows is only tested. |
 | Thinning (rule 5) | The pass that goes pixel by pixel only removes an elbow that has an open side, and whose neighbors hold together without it. Any elbow that it's given and that remains one is a junction. | Thinning within a strip, and choosing which elbows wait for the next band, are only tested. So is that this local test keeps whole outlines and loops. |
 | Hysteresis (rule 1) | Of the weak pixels that it's given, it drops exactly those that connect to no other kind. A band only drops whole groups of them that reach neither its first nor its last row, and only settles those that reach a pixel which is neither weak nor waiting to be thinned. | Listing the weak pixels, and joining the bands, are only tested. |
 | Bridging | It never removes a pixel. A gap is only accepted if it touches two pixels or more, and isn't an elbow. | A band's guess about the bridges above it is only tested. |
@@ -122,8 +122,8 @@ scripts try the optimized build:
 | test/any-cores.sh | 1, 2, 3 and 7 cores with all of them. It can't use more than the machine has. |
 
 **Checked at run time:** the indexes and sums that the compiler couldn't prove safe. One that failed
-would stop the caller's program. The blur, the noise measure and the search for shading, which are
-all the code that reads your pixels, are proved never to panic on any accepted picture, given rows
-and columns that are checked on every call. That the rest of `find` ends without a panic is only
-tested. That includes every width and every height up to 530, and in slow/longest_sides.stet, which
-is run by hand, 2^31 - 1 columns and 2^28 rows.
+would stop the caller's program. Only three functions read your pixels: the blur, the one that
+measures a band's noise, and the search for shading. They're proved never to panic on any accepted
+picture, given rows and columns that are checked on every call. That the rest of `find` ends without
+a panic is only tested. That includes every width and every height up to 530, and in
+slow/longest_sides.stet, which is run by hand, 2^31 - 1 columns and 2^28 rows.
