@@ -121,6 +121,8 @@ scripts try the optimized build:
 | test/seams.sh | The shortcuts at the seams of strips and bands with the plain version, in 120,000 cases. |
 | test/any-cores.sh | 1, 2, 3 and 7 cores with all of them. It can't use more than the machine has. |
 
+test/importer.sh checks that the example above runs, and passes `stet prove`, in a program of its own.
+
 **Checked at run time:** the indexes and sums that the compiler couldn't prove safe. One that failed
 would stop the caller's program. Only three functions read your pixels: the blur, the one that
 measures a band's noise, and the search for shading. They're proved never to panic on any accepted

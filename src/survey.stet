@@ -89,17 +89,20 @@ pub fn Survey.new(picture: Picture, band_size: Int) -> Survey {
 // Whether any pixel could be strong. Noise lifts a few ceilings that high though no pixel is, so
 // those cells are measured exactly. That saves an empty picture its second trip.
 pub simd fn Survey.may_have_edges(self, picture: Picture) -> Bool {
-  proved require @is_of(picture)
-
   // Stopping never loses a strong pixel.
-  claim result or every y in 0..picture.height {
-    every x in 0..picture.width { model.strength(picture, x, y) < @thresholds.strong }
+  claim if @is_of(picture) and not result {
+    every y in 0..picture.height {
+      every x in 0..picture.width { model.strength(picture, x, y) < @thresholds.strong }
+    }
   }
 
   // A flat picture always stops, and so does gentle shading.
-  claim if 176 * model.step_limit(picture) < @thresholds.strong { not result }
+  claim if @is_of(picture) and 176 * model.step_limit(picture) < @thresholds.strong { not result }
 
-  proof cells_cover_picture(self, picture)
+  proof {
+    if @is_of(picture) { cells_cover_picture(self, picture) }
+  }
+
   (highest, strong) = (Int(@ceilings.max() else 0), @thresholds.strong)
   if highest < strong { return false }
   if highest >= 2 * strong { return true }
@@ -248,7 +251,7 @@ pub proof fn lively_rows_miss_nothing(
 type BandSurvey { counts: List<Int>, ceilings: List<u16>, margins: List<u16>, is_shaded: Bool }
 
 fn survey_band(picture: Picture, band: Band) -> BandSurvey {
-  proved require band.top <= band.bottom
+  require band.top <= band.bottom
   claim result.is_shaded == any y in band.top..band.bottom { picture.is_shaded_row(y) }
   claim if has_whole_cells(picture, band) {
     first = cells_across(picture) * band.top.ceil_div(cell_height)
