@@ -110,6 +110,17 @@ pub fn tiles(width: Int, height: Int, side: Int, shade_count: Int, seed: Int) ->
   Scene(width, height, (x, y) => 255 * shades.at(x / side, y / side) / (shade_count - 1))
 }
 
+// Bars or checks that are `side` pixels across, in two shades that are `contrast` apart.
+pub fn pattern(width: Int, height: Int, degrees: Int, side: F64, is_checked: Bool, contrast: Int) -> Scene {
+  angle = F64(degrees).to_radians()
+  (cos, sin) = (angle.cos() / side, angle.sin() / side)
+  Scene(width, height, (x, y) => {
+    along = (F64(x) * cos + F64(y) * sin + 1000.3).to_int() else panic("it's a small number")
+    across = (F64(y) * cos - F64(x) * sin + 1000.3).to_int() else panic("it's a small number")
+    (255 - contrast) / 2 + (along + Int(is_checked) * across) % 2 * contrast
+  })
+}
+
 // A scene of any kind. Its width is often tiny, or close to a whole number of vectors or cells.
 pub fn any_scene(seed: Int) -> Scene {
   var rng = random.new(seed)

@@ -1,11 +1,26 @@
 // Pictures in which slanted edges take up so much of the room that they could pass for noise.
 
 import outlines
+import ./compare
 import ./scenes { Scene }
+
+// Expects an outline near each change in `clean`, away from the border. The blur rounds corners, so
+// it may be two pixels off.
+fn expect_outlined(clean: Scene, scene: Scene) {
+  points = outlines.find(scene.picture()).chains.flat_map(chain => compare.pixels(chain.points))
+  near =
+    Set.of(points.flat_map(((x, y)) => List.filled_by(25, i => (x + i % 5 - 2, y + i / 5 - 2))))
+  for y in 4..clean.height - 4 {
+    for x in 4..clean.width - 4 {
+      is_even = clean.at(x + 1, y) == clean.at(x, y) and clean.at(x, y + 1) == clean.at(x, y)
+      expect is_even or near.has((x, y))
+    }
+  }
+}
 
 test "a black and white checkerboard is outlined when it stands on a corner" {
   board = Scene(64, 64, (x, y) => ((x + y) / 7 + (x - y + 64) / 7) % 2 * 255)
-  expect outlines.find(board.picture()).chains.size > 0
+  expect_outlined(board, board)
 }
 
 test "black and white bars are found on a diagonal" {
@@ -16,4 +31,50 @@ test "black and white bars are found on a diagonal" {
 test "a bold step is found across a tiny picture" {
   step = Scene(5, 5, (x, y) => if 6 * x + 5 * y < 20 { 220 } else { 20 })
   expect outlines.find(step.picture()).chains.size == 1
+}
+
+test "every straight step is one chain in a small picture" {
+  (width, height, contrast) = (each(3..=6), each(3..=6), each(8, 255))
+  (across, down) = each((1, 0), (0, 1), (1, 1), (1, -1), (2, 1), (1, -2), (6, 5), (5, -6))
+  (first, last) = (min(down, 0) * (height - 1), across * (width - 1) + max(down, 0) * (height - 1))
+  for cut in first..last {
+    step = Scene(width, height, (x, y) => if across * x + down * y <= cut { 0 } else { contrast })
+    expect outlines.find(step.picture()).chains.size == 1
+  }
+}
+
+test "clean bars and checks are outlined at any angle" (
+  degrees: u8,
+  size: u8,
+  rise: u8,
+  is_checked: Bool,
+) {
+  side = 4.0 + F64(size) / 64.0
+  pattern = scenes.pattern(40, 40, degrees, side, is_checked, max(Int(rise), 8))
+  expect_outlined(pattern, pattern)
+}
+
+// Noise can by rare chance hide an edge, so the seeds are fixed.
+test "so are bold ones with a camera's noise" {
+  (degrees, side) = (15 * each(0..6), each(4.0, 5.0, 6.0))
+  pattern = scenes.pattern(40, 40, degrees, side, each(false, true), 160)
+  expect_outlined(pattern, pattern.with_noise(2, degrees))
+}
+
+// Whatever tells edges from noise mustn't go by its being Gaussian, or by its steps of one level.
+test "noise of any kind is still noise" {
+  seed = each(0..4)
+  gray = Scene(130, 70, (_, _) => 128)
+  (slight, even) = (gray.with_noise(1, seed), gray.with_even_noise(1, seed))
+  two_levels = scenes.tiles(130, 70, 1, 2, seed)
+  noisy = match each(0..6) {
+    0 => Scene(130, 70, (x, y) => 128 + 4 * (slight.at(x, y) - 128))
+    1 => Scene(130, 70, (x, y) => 128 + 8 * (even.at(x, y) - 128))
+    2 => two_levels
+    3 => Scene(130, 70, (x, y) => if y < 50 { two_levels.at(x, y) } else { 128 })
+    4 => Scene(130, 70, (_, _) => 3).with_noise(8, seed)
+    else => Scene(130, 70, (x, y) => 20 + x + y).with_noise(3, seed)
+  }
+
+  expect outlines.find(noisy.picture()).chains.is_empty()
 }
