@@ -25,7 +25,11 @@
   edge that's spread over many pixels may be marked off its middle, or more than once.
 - The thresholds are for the whole picture, so bold edges can hide a much fainter shape.
 - Noise is judged from neighboring pixels, so noise that's been blurred or compressed counts for less.
-  It can't be judged at all in a picture that's one pixel wide or high.
+  It can't be judged at all in a picture that's one pixel wide or high, and only roughly in one
+  that's under about 8 by 8.
+- Noise is told from slanted edges by its specks, which are pixels that are brighter or darker than
+  all four at their sides. A picture that's been enlarged by repeating its rows or columns has none,
+  so its noise isn't allowed for.
 - A crossing may give several junctions close together, even a 2 by 2 block of them.
 - A lone pixel is an open chain of one point. A picture with no pixels has no chains.
 - Chains with an end or a junction come first, in the reading order of their first points. Loops

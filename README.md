@@ -112,8 +112,8 @@ so keep these rules together, is only tested.
 
 **Only tested:** rules 1, 3, 4, 5, 6, 7 and 9 as a whole, and rule 8 in a picture that also has a
 part or noise. Each stage is compared with the plain integer version in tests/plain.stet, of which
-nothing is proved. Discs, squares and other known shapes are compared with their true outlines. The
-scripts try the optimized build:
+nothing is proved. Discs, squares, bars and checks at any angle, and other known shapes are compared
+with their true outlines. The scripts try the optimized build:
 
 | Script | What it compares |
 |-|-|
@@ -124,8 +124,8 @@ scripts try the optimized build:
 test/importer.sh checks that the example above runs, and passes `stet prove`, in a program of its own.
 
 **Checked at run time:** the indexes and sums that the compiler couldn't prove safe. One that failed
-would stop the caller's program. Only three functions read your pixels: the blur, the one that
-measures a band's noise, and the search for shading. They're proved never to panic on any accepted
+would stop the caller's program. Only four functions read your pixels: the blur, the two that
+measure a band's noise, and the search for shading. They're proved never to panic on any accepted
 picture, given rows and columns that are checked on every call. That the rest of `find` ends without
 a panic is only tested. That includes every width and every height up to 530, and in
 slow/longest_sides.stet, which is run by hand, 2^31 - 1 columns and 2^28 rows.

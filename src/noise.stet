@@ -9,6 +9,11 @@ import ./tiles { lane_numbers }
 // 17.4 s. So this puts the margin at a little over five deviations.
 const margin_per_roughness = 56
 
+// Slanted edges are rough too, and a picture may be full of them. But they make no specks, so only
+// this much roughness counts as noise for each level of speckle. White noise has 6, and noise of
+// two levels has 12, or 24 if it covers just half of the picture.
+const max_roughness_per_speckle = 24
+
 // Noise is measured in runs of up to this many pixels.
 const run_size = 64
 
@@ -96,10 +101,56 @@ inline fn twist(a: u16, b: u16, c: u16, d: u16) -> u16 {
   ((i16(a) - i16(c)) - (i16(b) - i16(d))).abs()
 }
 
-// Returns the median of the runs' margins, so that edges and patches of texture don't pass for
-// noise. It finds that a bit at a time, from the highest, since vectors count faster than they
-// sort.
-pub simd fn median(parts: [[u16]]) -> Int {
+// A speck is a pixel that's brighter or darker than all four that share a side with it. Returns the
+// sum of how far they stand out, on the band's odd rows.
+pub simd fn speckle(picture: Picture, band: Band) -> Int {
+  require 0 <= band.top <= picture.height, band.bottom <= band.top + bands.max_size
+  claim never panics
+
+  if picture.width < 3 { return 0 }
+  var total = 0
+  for y in band.top.round_down(2) + 1..min(band.bottom, picture.height - 1) by 2 {
+    invariant 0 <= total <= (y - band.top) << 39
+
+    (above, below) = (picture.nearest_row(y - 1), picture.nearest_row(y + 1))
+    total += row_speckle(above, picture.nearest_row(y), below)
+  }
+
+  total
+}
+
+inline fn row_speckle(above: [u8], row: [u8], below: [u8]) -> Int {
+  require above.size == row.size, below.size == row.size, row.size < 1 << 31
+  claim 0 <= result <= 255 * row.size
+
+  var total = 0
+  for x in 1..row.size - 1 {
+    invariant 0 <= total <= 255 * x
+
+    darkest = min(min(row[x - 1], row[x + 1]), min(above[x], below[x]))
+    brightest = max(max(row[x - 1], row[x + 1]), max(above[x], below[x]))
+
+    // At most one of these is above 0.
+    total += row[x].saturating_sub(brightest) | darkest.saturating_sub(row[x])
+  }
+
+  total
+}
+
+// Returns the margin for a whole picture, given its bands' margins and the sum of their speckle. It
+// takes the median run, so that a few edges or a patch of texture don't pass for noise.
+pub fn margin(picture: Picture, parts: [[u16]], total_speckle: Int) -> Int {
+  usual = median(parts)
+
+  // Such a picture has no room for a speck, however noisy it is.
+  if picture.width < 3 or picture.height < 3 { return usual }
+
+  pixel_count = (picture.width - 2) * ((picture.height - 1) / 2)
+  min(usual, margin_per_roughness * max_roughness_per_speckle * total_speckle / pixel_count)
+}
+
+// Finds the median a bit at a time, from the highest, since vectors count faster than they sort.
+simd fn median(parts: [[u16]]) -> Int {
   count = parts.sum(part => part.size)
   if count == 0 { return 0 }
 

@@ -1,3 +1,4 @@
+import ../tests/plain
 import ../tests/scenes { Scene }
 
 fn noise_margin(scene: Scene) -> Int {
@@ -20,6 +21,12 @@ test "a patch of dithering isn't taken for noise" {
 
 test "the roughest picture doesn't overflow a run's total" {
   expect noise_margin(Scene(200, 4, (x, y) => (x + y) % 2 * 255)) == 56 * 510
+}
+
+test "the speckle is that of the plain version, however the picture is divided" (seed: u32) {
+  scene = scenes.any_scene(seed)
+  expect bands.of_size(each(1, 3, 96), scene.height).sum(band => speckle(scene.picture(), band))
+    == plain.speck_heights(scene.grid()).sum()
 }
 
 test "the median is the lower of the middle two" (first: List<u16>, second: List<u16>) {

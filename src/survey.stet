@@ -78,7 +78,8 @@ pub fn Survey.new(picture: Picture, band_size: Int) -> Survey {
     if picture.is_shaded_row(y) { parts[y / band_size.round_up(cell_height)].is_shaded }
   }
 
-  margin = noise.median(parts.map(part => part.margins[..]))
+  speckle = parts.sum(part => part.speckle)
+  margin = noise.margin(picture, parts.map(part => part.margins[..]), speckle)
   Survey {
     thresholds: thresholds.of(counts, margin, parts.any(part => part.is_shaded)),
     ceilings,
@@ -248,7 +249,13 @@ pub proof fn lively_rows_miss_nothing(
   pixel_has_cell(survey, picture, x, y)
 }
 
-type BandSurvey { counts: List<Int>, ceilings: List<u16>, margins: List<u16>, is_shaded: Bool }
+type BandSurvey {
+  counts: List<Int>,
+  ceilings: List<u16>,
+  margins: List<u16>,
+  speckle: Int,
+  is_shaded: Bool,
+}
 
 fn survey_band(picture: Picture, band: Band) -> BandSurvey {
   require band.top <= band.bottom
@@ -308,6 +315,7 @@ fn survey_band(picture: Picture, band: Band) -> BandSurvey {
     counts: histogram.counts(),
     ceilings,
     margins: noise.margins(picture, band),
+    speckle: noise.speckle(picture, band),
     is_shaded: noise.has_shading(picture, band),
   }
 }

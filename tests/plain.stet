@@ -169,7 +169,23 @@ fn noise_margin(picture: Grid) -> Int {
     for run in twists.chunks(64) { margins.push(56 * run.sum() / run.size) }
   }
 
-  if margins.is_empty() { 0 } else { margins.sorted()[(margins.size - 1) / 2] }
+  usual = if margins.is_empty() { 0 } else { margins.sorted()[(margins.size - 1) / 2] }
+  specks = speck_heights(picture)
+  if specks.is_empty() { usual } else { min(usual, 56 * 24 * specks.sum() / specks.size) }
+}
+
+// Lists how far each inner pixel of the odd rows is above or below all that share a side with it.
+pub fn speck_heights(picture: Grid) -> List<Int> {
+  var heights = List<Int>()
+  for y in 1..picture.height - 1 by 2 {
+    for x in 1..picture.width - 1 {
+      sides =
+        [(x - 1, y), (x + 1, y), (x, y - 1), (x, y + 1)].map(((i, j)) => picture.at(i, j)).sorted()
+      heights.push((picture.at(x, y) - picture.at(x, y).clamp(sides[0], sides[3])).abs())
+    }
+  }
+
+  heights
 }
 
 fn otsu_split(sorted: [Int]) -> Int {

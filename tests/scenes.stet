@@ -111,7 +111,14 @@ pub fn tiles(width: Int, height: Int, side: Int, shade_count: Int, seed: Int) ->
 }
 
 // Bars or checks that are `side` pixels across, in two shades that are `contrast` apart.
-pub fn pattern(width: Int, height: Int, degrees: Int, side: F64, is_checked: Bool, contrast: Int) -> Scene {
+pub fn pattern(
+  width: Int,
+  height: Int,
+  degrees: Int,
+  side: F64,
+  is_checked: Bool,
+  contrast: Int,
+) -> Scene {
   angle = F64(degrees).to_radians()
   (cos, sin) = (angle.cos() / side, angle.sin() / side)
   Scene(width, height, (x, y) => {

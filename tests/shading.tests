@@ -82,8 +82,8 @@ test "a step of 8 levels is found at any angle, though its soft border has steps
   expect outlines.find(step.picture()).chains.size == 1
 }
 
-// A slanted step is taken for noise in a tiny picture, and one that cuts a corner is weakened by
-// the border. Neither would survive thresholds that were raised for every picture.
+// The border weakens such steps, so they might not survive thresholds that were raised for every
+// picture.
 test "a clean step of 8 levels is found in a tiny picture, and across a corner" {
   tiny = Scene(6, 6, (x, y) => if x + y < 5 { 100 } else { 108 })
   corner = Scene(20, 20, (x, y) => if x + y < 1 { 100 } else { 108 })
