@@ -96,14 +96,16 @@ src/model.stet. The proofs are about the tuned code, and cover the calls that re
 - The weak threshold is above 0 and below the strong one. If there's shading anywhere, it's above
   176, the highest strength in any picture that's all gentle shading.
 
+None of that says that any edge is found. That's only tested.
+
 **Proved of one stage at a time.** That the stages after the survey are given the right pixels, and
 so keep these rules together, is only tested.
 
 | Stage | What's proved | Where that stops |
 |-|-|-|
-| Pictures | One is accepted exactly when its sizes are from 0 to 2^31 - 1 and fit its pixels. | |
+| Pictures | One is accepted exactly when its sizes are from 0 to 2^31 - 1 and fit its pixels, and it has the pixels and sizes that you gave. | |
 | Blur and gradient | They equal the formulas, whatever bytes lie between the rows. By those, brightening changes no gradient (part of rule 3). | The crest pass's use of them is only tested. |
-| Thresholds | Shading is detected exactly. Given the measured background and noise margin, the weak threshold is above the background, and the strong one clears that, and any gentle shading, by the margin. | Measuring the background, the noise and Otsu's split is only tested. |
+| Thresholds | The search for shading is exact. Given the measured background and noise margin, the weak threshold is above the background, and the strong one clears that, and any gentle shading, by the margin. | Measuring the background, the noise and Otsu's split is only tested. So is that the thresholds are never too high, even in a picture with no shading. |
 | Skipping | No pixel is stronger than its cell's ceiling. The survey only ends a call if no pixel is strong, and the rows that it says to skip have none that's even weak. | That the second trip visits all the other rows is only tested. |
 | Thinning (rule 5) | The pass that goes pixel by pixel only removes an elbow that has an open side, and whose neighbors hold together without it. Any elbow that it's given and that remains one is a junction. | Thinning within a strip, and choosing which elbows wait for the next band, are only tested. So is that this local test keeps whole outlines and loops. |
 | Hysteresis (rule 1) | Of the weak pixels that it's given, it drops exactly those that connect to no other kind. A band only drops whole groups of them that reach neither its first nor its last row, and only settles those that reach a pixel which is neither weak nor waiting to be thinned. | Listing the weak pixels, and joining the bands, are only tested. |

@@ -44,6 +44,7 @@ pub PictureError is Shown {
 pub fn Picture.new(pixels: [u8], width: Int, height: Int) -> Picture fails PictureError {
   claim succeeds
     == (0 <= width < 1 << 31 and 0 <= height < 1 << 31 and pixels.size == width * height)
+  claim if succeeds { result.is_view_of(pixels, width, height, width) }
 
   picture = Picture.with_stride(pixels, width, height, width)
   if pixels.size > picture.width * picture.height { fail :too_many_pixels }
@@ -58,6 +59,7 @@ pub fn Picture.with_stride(pixels: [u8], width: Int, height: Int, stride: Int) -
     == (0 <= width <= stride < 1 << 31
       and 0 <= height < 1 << 31
       and (height == 0 or (height - 1) * stride + width <= pixels.size))
+  claim if succeeds { result.is_view_of(pixels, width, height, stride) }
 
   columns = Side.of(width) else fail :invalid_width(width)
   rows = Side.of(height) else fail :invalid_height(height)
@@ -65,6 +67,10 @@ pub fn Picture.with_stride(pixels: [u8], width: Int, height: Int, stride: Int) -
   if step < columns { fail :invalid_stride(stride) }
   if rows > 0 and pixels.size < (rows - 1) * step + columns { fail :too_few_pixels }
   Picture { pixels, width: columns, height: rows, stride: step }
+}
+
+spec fn Picture.is_view_of(self, pixels: [u8], width: Int, height: Int, stride: Int) -> Bool {
+  @pixels == pixels and @width == width and @height == height and @stride == stride
 }
 
 // Whether the picture has no pixels.

@@ -26,6 +26,7 @@ pub const bin_count = gradient.max_strength / bin_size + 1
 pub fn of(counts: [Int], noise_margin: Int, is_shaded: Bool) -> Thresholds {
   claim 0 < result.weak < result.strong
   claim if is_shaded { result.weak > max_gentle_strength }
+  claim result.strong >= noise_margin + (if is_shaded { max_gentle_strength } else { 0 })
 
   choose(lower_quartile(counts), max(min_margin, noise_margin), otsu_split(counts), is_shaded)
 }
