@@ -20,7 +20,8 @@
 
 ## Other rules that a user would notice
 - The picture's border isn't an edge, so a shape that it cuts gives an open chain.
-- A clean step between two pixels is marked on the left or upper one.
+- A clean step between two pixels is marked on the left or upper one, unless that's in the picture's
+  first column or row. Then it's marked on the other.
 - The blur is fixed. It rounds corners, and can merge or lose details under three pixels across. An
   edge that's spread over many pixels may be marked off its middle, or more than once.
 - The thresholds are for the whole picture, so bold edges can hide a much fainter shape.

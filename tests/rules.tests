@@ -86,6 +86,15 @@ test "a clean step of 8 levels or more is found, on the pixels before it" (shade
     == [List.filled_by(size, i => if is_turned { (i, last) } else { (last, i) })]
 }
 
+// The blur repeats the border, which halves the gradient there.
+test "a step just inside the left or upper border is marked on the pixels after it" {
+  (size, is_turned, (before, after)) = (each(3, 20), each(false, true), each((0, 8), (255, 0)))
+  step =
+    Scene(size, size, (x, y) => if (if is_turned { y } else { x }) == 0 { before } else { after })
+  expect outlines.find(step.picture()).chains.map(chain => compare.pixels(chain.points))
+    == [List.filled_by(size, i => if is_turned { (i, 1) } else { (1, i) })]
+}
+
 test "brightening every pixel equally changes nothing" (seed: u32, lift: u8, bridge_gaps: Bool) {
   scene = scenes.any_scene(seed)
   dark = Scene(scene.width, scene.height, (x, y) => scene.at(x, y) * (255 - lift) / 255)
