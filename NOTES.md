@@ -5,6 +5,16 @@
   fainter one, where the shading is close to a level per pixel, can get a gap or a one-pixel hair,
   since the slope bends its gradient. Mending that would probably take subtracting the shading,
   which is more than the one simple rule that was asked for.
+- Will more than half of a picture ever be flat, as when a backlight is overexposed? Its noise is
+  judged by the usual stretch of row, so it then counts as having none. With a deviation of 4 in the
+  rest, and no bold edge, a 320 by 240 picture gave about 100 false chains. Leaving flat stretches
+  out would mend that, but a patch of texture on a clean ground would then pass for noise.
+- Should a very soft edge be one chain? A disc whose rim is an even ramp 8 pixels wide is one loop,
+  but at 12 pixels it's about 100 chains, since the gradient has no one crest. Mending that would
+  take a wider blur, which the caller or the package would have to choose.
+- Does rule 9 have to hold in a picture that's under three pixels wide or high? A step there can be
+  missed, since the border leaves it no crest, or it passes for noise. Mending that would take rules
+  of their own for such pictures.
 
 ## Rules that must always hold
 1. A weak edge pixel is kept only when it connects to a strong one.
@@ -16,7 +26,8 @@
 7. Chains meet only at marked junctions, and a chain that comes back to its start is marked closed.
 8. Gentle shading is never an edge, whatever its shape and the picture's size, and whether or not
    gaps are bridged. It's gentle if no two pixels that share a side differ by more than one level.
-9. A clean step of 8 gray levels or more, alone on an even ground, is found.
+9. A clean step of 8 gray levels or more, alone on an even ground, is found, in a picture of at
+   least 3 by 3.
 
 ## Other rules that a user would notice
 - The picture's border isn't an edge, so a shape that it cuts gives an open chain.
@@ -24,7 +35,8 @@
   first column or row. Then it's marked on the other.
 - The blur is fixed. It rounds corners, and can merge or lose details under three pixels across. An
   edge that's spread over many pixels may be marked off its middle, or more than once.
-- The thresholds are for the whole picture, so bold edges can hide a much fainter shape.
+- The thresholds are for the whole picture, so bold edges can hide a shape that has under about
+  a third of their contrast.
 - Noise is judged from neighboring pixels, so noise that's been blurred or compressed counts for less.
   It can't be judged at all in a picture that's one pixel wide or high, and only roughly in one
   that's under about 8 by 8.

@@ -52,6 +52,8 @@ It draws closed chains in green, open ones in blue and junctions in red.
     tmp/demo > tmp/sample.svg             # its own sample
     tmp/demo photo.pgm > tmp/photo.svg    # your binary, 8-bit PGM file
 
+It doesn't stretch a file's gray levels, so a mask of just 0 and 1 counts as gentle shading.
+
 ## How it works
 It's a Canny detector, with a file in src/ for each stage. The picture is divided into bands of rows,
 which all the cores share, and each band into tiles that fit the fastest cache. The outlines are the
@@ -81,7 +83,9 @@ With only AVX2 it takes about half as long again. A picture that's just a few pi
 is much slower for its size, since most of each tile is wasted.
 
 Besides its result, a call needs one or two bits for each pixel, and at least 8 bytes for each row.
-Each core also needs about 100 KB, and a few bits for each pixel of the band that it's working on.
+Each core also needs about 100 KB, a few bits for each pixel of the band that it's working on, and
+up to about 64 bytes for each point of the longest chain that it follows. Weak pixels that a band
+can't settle by itself are listed too, so a picture that's full of faint edges needs more.
 
     stet build bench/camera.stet -o tmp/camera && tmp/camera    # the frames above
     stet build bench/main.stet -o tmp/bench && tmp/bench        # from flat to all edges
