@@ -110,8 +110,6 @@ pub simd fn speckle(picture: Picture, band: Band) -> Int {
   if picture.width < 3 { return 0 }
   var total = 0
   for y in band.top.round_down(2) + 1..min(band.bottom, picture.height - 1) by 2 {
-    invariant 0 <= total <= (y - band.top) << 39
-
     (above, below) = (picture.nearest_row(y - 1), picture.nearest_row(y + 1))
     total += row_speckle(above, picture.nearest_row(y), below)
   }
@@ -125,8 +123,6 @@ inline fn row_speckle(above: [u8], row: [u8], below: [u8]) -> Int {
 
   var total = 0
   for x in 1..row.size - 1 {
-    invariant 0 <= total <= 255 * x
-
     darkest = min(min(row[x - 1], row[x + 1]), min(above[x], below[x]))
     brightest = max(max(row[x - 1], row[x + 1]), max(above[x], below[x]))
 

@@ -368,6 +368,9 @@ simd fn survey_column(
       proof rows_are_in(patch, levels, done + 2, rows)
       (a, b) = (first.next(rows), second.next(rows[second_start..]))
       (c, d) = (first.next(rows[pitch..]), second.next(rows[pitch + second_start..]))
+
+      // These are the slopes of the pair's second row, which counts for the peaks but isn't
+      // sampled.
       prove c.are_above(patch.skip(0, done + 3)) and d.are_above(patch.skip(second_start, done + 3))
       for k in 0..lanes {
         invariant every j in 0..k {

@@ -332,7 +332,11 @@ inline fn blur_row(edit out: [Level], i: Int, source: ProofOnly<Source>) {
   claim every at in (i + 1) * pitch..out.size { out[at] == (old out)[at] }
 
   blur_across(edit out[i * pitch..][..pitch + 4])
+
+  // Each lane now has the kernel of five sums.
   prove every at in i * pitch..(i + 1) * pitch { out[at] == kernel(old out, at) }
+
+  // That's the model's level, wherever all five are from this row.
   prove every at in i * pitch..(i + 1) * pitch - 4 {
     if source.covers(at % pitch + 2, 0) { out[at] == source.level(at % pitch, i) }
   } by {
