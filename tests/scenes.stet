@@ -27,6 +27,17 @@ pub fn Scene.with_noise(self, sigma: Int, seed: Int) -> Scene {
   )
 }
 
+// What a camera makes of some light. The noise is added before the level is rounded and clipped, so
+// light that's far outside the range of a byte comes out perfectly flat.
+pub fn photo(width: Int, height: Int, sigma: Int, seed: Int, light: fn(Int, Int) -> F64) -> Scene {
+  var rng = random.new(seed)
+  Scene(
+    width,
+    height,
+    (x, y) => (light(x, y) + rng.normal() * F64(sigma)).round().to_int_clamped(0, 255),
+  )
+}
+
 // Adds whole-number noise that's drawn evenly from `-limit` to `limit`.
 pub fn Scene.with_even_noise(self, limit: Int, seed: Int) -> Scene {
   var rng = random.new(seed)
