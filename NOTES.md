@@ -5,10 +5,10 @@
   fainter one, where the shading is close to a level per pixel, can get a gap or a one-pixel hair,
   since the slope bends its gradient. Mending that would probably take subtracting the shading,
   which is more than the one simple rule that was asked for.
-- Will more than half of a picture ever be flat, as when a backlight is overexposed? Its noise is
-  judged by the usual stretch of row, so it then counts as having none. With a deviation of 4 in the
-  rest, and no bold edge, a 320 by 240 picture gave about 100 false chains. Leaving flat stretches
-  out would mend that, but a patch of texture on a clean ground would then pass for noise.
+- Does rule 10 have to hold where the noise is only a sliver, under 3 pixels across or about 300
+  pixels in all? It doesn't there. Allowing for so little would take clean hairlines for noise.
+- Does rule 11 cover a part that's all bold, pixel-sized texture and fills over half of the picture?
+  That's taken for strong noise, by the rule that every picture has, and may get no outline.
 - Should a very soft edge be one chain? A disc whose rim is an even ramp 8 pixels wide is one loop,
   but at 12 pixels it's about 100 chains, since the gradient has no one crest. Mending that would
   take a wider blur, which the caller or the package would have to choose.
@@ -28,6 +28,11 @@
    gaps are bridged. It's gentle if no two pixels that share a side differ by more than one level.
 9. A clean step of 8 gray levels or more, alone on an even ground, is found, in a picture of at
    least 3 by 3.
+10. Burning out or blacking out most of a frame doesn't turn the camera noise in the rest into
+    outlines. A perfectly flat area, of any gray level, says nothing about the noise of the rest.
+    That's for a deviation of up to 8, even where nine tenths of the picture is flat.
+11. A bold part on a flat ground is never taken for noise. Allowing for a flat area hides no more
+    than noise of a deviation of about 10 would, however bold any texture is.
 
 ## Other rules that a user would notice
 - The picture's border isn't an edge, so a shape that it cuts gives an open chain.

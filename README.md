@@ -45,6 +45,25 @@ two such pixels anywhere differ by exactly one level, as they do in nearly any c
   Gaussian noise can still leave a few specks in millions of pixels of the steepest shading.
 - Where shading is near its limit, a part of under about 24 levels may get a gap or a short hair.
 
+## Burnt-out and blacked-out frames
+A perfectly flat area, of any gray level, says nothing about the noise of the rest. So there's one
+more rule: **if a picture has a flat area and the rest is grainy, the thresholds also clear the noise
+that its specks show, up to a deviation of about 10.** A *speck* is a pixel that's brighter or darker
+than all four at its sides, and only those that stand out by up to 24 levels count. This allows for
+camera noise of a deviation up to 8, even where nine tenths of the frame is flat.
+
+- **There's a flat area** if at least one in 64 of the picture's 4 by 4 blocks is all one level. With
+  fewer, the rule does nothing, even if much of the noise is clipped.
+- **The rest is grainy** if bright and dark specks often lie side by side, or lone pixels are often
+  one level off an even ground. Clean shapes, dots and hairlines seldom do either.
+- **Fine texture on a flat ground may pass for noise,** and so may a dense tangle of soft hairlines.
+  It can then hide a step of up to about 27 levels, anywhere in the picture. The rule never hides
+  more, but texture that fills over half of a picture counts as noise in full, flat ground or not.
+- The noise has to cover about 300 pixels, in a strip at least 3 across. Less may be outlined.
+- The noise is taken to be alike wherever the picture isn't flat. The margin is about a sixth more
+  than in a frame with no flat area, and a stray chain is as rare: about one frame in a hundred at
+  640 by 480 and a deviation of 8.
+
 ## Demo
 It draws closed chains in green, open ones in blue and junctions in red.
 
@@ -60,7 +79,8 @@ which all the cores share, and each band into tiles that fit the fastest cache. 
 same on any number of cores. `STET_CORES=1` keeps a program to one.
 
 1. **The survey** blurs each tile (5 by 5) and takes its Sobel gradient, with SIMD. It counts the
-   strengths, measures the noise, and notes which small cells could hold an edge.
+   strengths, measures the noise, and notes which small cells could hold an edge. If it finds a flat
+   area, the bands that have specks are read again, to measure those.
 2. **The thresholds.** The strong one is Otsu's split of the strengths, raised if need be to clear
    the picture's background and noise. The weak one is halfway down to the background. Both are then
    raised to clear gentle shading, as above. If no pixel is strong, that's the end.
@@ -80,7 +100,8 @@ AVX-512, including the time to free the result. Bridging adds up to a tenth on p
 | Dense print | 0.5 | 9 | 25 |
 
 With only AVX2 it takes about half as long again. A picture that's just a few pixels wide or high
-is much slower for its size, since most of each tile is wasted.
+is much slower for its size, since most of each tile is wasted. One that has both a flat area and
+specks takes up to about a quarter longer than it otherwise would.
 
 Besides its result, a call needs one or two bits for each pixel, and at least 8 bytes for each row.
 Each core also needs about 100 KB, a few bits for each pixel of the band that it's working on, and
@@ -110,13 +131,14 @@ so keep these rules together, is only tested.
 | Pictures | One is accepted exactly when its sizes are from 0 to 2^31 - 1 and fit its pixels, and it has the pixels and sizes that you gave. | |
 | Blur and gradient | They equal the formulas, whatever bytes lie between the rows. By those, brightening changes no gradient (part of rule 3). | The crest pass's use of them is only tested. |
 | Thresholds | The search for shading is exact. Given the measured background and noise margin, the weak threshold is above the background, and the strong one clears that, and any gentle shading, by the margin. | Measuring the background, the noise and Otsu's split is only tested. So is that the thresholds are never too high, even in a picture with no shading. |
+| Flat areas (rule 11) | Their rule never asks for a margin above 896, which is that of a deviation of 10, and asks for none if no flat block was counted. | Counting the blocks and the specks is only tested. So is that it ever asks for enough, and that it leaves clean pictures alone. |
 | Skipping | No pixel is stronger than its cell's ceiling. The survey only ends a call if no pixel is strong, and the rows that it says to skip have none that's even weak. | That the second trip visits all the other rows is only tested. |
 | Thinning (rule 5) | The pass that goes pixel by pixel only removes an elbow that has an open side, and whose neighbors hold together without it. Any elbow that it's given and that remains one is a junction. | Thinning within a strip, and choosing which elbows wait for the next band, are only tested. So is that this local test keeps whole outlines and loops. |
 | Hysteresis (rule 1) | Of the weak pixels that it's given, it drops exactly those that connect to no other kind. A band only drops whole groups of them that reach neither its first nor its last row, and only settles those that reach a pixel which is neither weak nor waiting to be thinned. | Listing the weak pixels, and joining the bands, are only tested. |
 | Bridging | It never removes a pixel. A gap is only accepted if it touches two pixels or more, and isn't an elbow. | A band's guess about the bridges above it is only tested. |
 | Linking (rules 6 and 7) | A walk reads a pixel's true neighbors. The tests for nodes, tops and free ends, 64 pixels at a time, are right for the neighbors that they're given. | The chains themselves are only tested. |
 
-**Only tested:** rules 1, 3, 4, 5, 6, 7 and 9 as a whole, and rule 8 in a picture that also has a
+**Only tested:** rules 1, 3 to 7 and 9 to 11 as a whole, and rule 8 in a picture that also has a
 part or noise. Each stage is compared with the plain integer version in tests/plain.stet, of which
 nothing is proved. Discs, squares, bars and checks at any angle, and other known shapes are compared
 with their true outlines. The scripts try the optimized build:
@@ -130,8 +152,8 @@ with their true outlines. The scripts try the optimized build:
 test/importer.sh checks that the example above runs, and passes `stet prove`, in a program of its own.
 
 **Checked at run time:** the indexes and sums that the compiler couldn't prove safe. One that failed
-would stop the caller's program. Only four functions read your pixels: the blur, the two that
-measure a band's noise, and the search for shading. They're proved never to panic on any accepted
-picture, given rows and columns that are checked on every call. That the rest of `find` ends without
-a panic is only tested. That includes every width and every height up to 530, and in
-slow/longest_sides.stet, which is run by hand, 2^31 - 1 columns and 2^28 rows.
+would stop the caller's program. Only six functions read your pixels: the blur, the three that
+measure a band's noise, and the searches for shading and flat blocks. They're proved never to panic
+on any accepted picture, given rows and columns that are checked on every call. That the rest of
+`find` ends without a panic is only tested. That includes every width and every height up to 530, and
+in slow/longest_sides.stet, which is run by hand, 2^31 - 1 columns and 2^28 rows.

@@ -122,15 +122,23 @@ inline fn row_speckle(above: [u8], row: [u8], below: [u8]) -> Int {
   claim 0 <= result <= 255 * row.size
 
   var total = 0
-  for x in 1..row.size - 1 {
-    darkest = min(min(row[x - 1], row[x + 1]), min(above[x], below[x]))
-    brightest = max(max(row[x - 1], row[x + 1]), max(above[x], below[x]))
-
-    // At most one of these is above 0.
-    total += row[x].saturating_sub(brightest) | darkest.saturating_sub(row[x])
-  }
-
+  for x in 1..row.size - 1 { total += speck_height(above, row, below, x) }
   total
+}
+
+// Returns how far a pixel stands out, or 0 if it isn't a speck.
+pub inline fn speck_height(above: [u8], row: [u8], below: [u8], x: Int) -> u8 {
+  (darkest, brightest) = side_range(above, row, below, x)
+
+  // At most one of these is above 0.
+  row[x].saturating_sub(brightest) | darkest.saturating_sub(row[x])
+}
+
+// Returns the darkest and the brightest of the four pixels that share a side with one.
+pub inline fn side_range(above: [u8], row: [u8], below: [u8], x: Int) -> (u8, u8) {
+  darkest = min(min(row[x - 1], row[x + 1]), min(above[x], below[x]))
+  brightest = max(max(row[x - 1], row[x + 1]), max(above[x], below[x]))
+  (darkest, brightest)
 }
 
 // Returns the margin for a whole picture, given its bands' margins and the sum of their speckle. It

@@ -7,6 +7,7 @@ import masks
 import parallel
 import ./bands { Band }
 import ./gradient { Slope, Slopes, Sobel }
+import ./grain
 import ./model
 import ./noise
 import ./pictures { Picture }
@@ -79,7 +80,12 @@ pub fn Survey.new(picture: Picture, band_size: Int) -> Survey {
   }
 
   speckle = parts.sum(part => part.speckle)
-  margin = noise.margin(picture, parts.map(part => part.margins[..]), speckle)
+  speckled = parts.filter_map(part => if part.speckle > 0 { part.band } else { none })
+  margin = max(
+    noise.margin(picture, parts.map(part => part.margins[..]), speckle),
+    grain.margin(picture, speckled, parts.sum(part => part.flat_blocks)),
+  )
+
   Survey {
     thresholds: thresholds.of(counts, margin, parts.any(part => part.is_shaded)),
     ceilings,
@@ -250,10 +256,12 @@ pub proof fn lively_rows_miss_nothing(
 }
 
 type BandSurvey {
+  band: Band,
   counts: List<Int>,
   ceilings: List<u16>,
   margins: List<u16>,
   speckle: Int,
+  flat_blocks: Int,
   is_shaded: Bool,
 }
 
@@ -312,10 +320,12 @@ fn survey_band(picture: Picture, band: Band) -> BandSurvey {
   }
 
   BandSurvey {
+    band,
     counts: histogram.counts(),
     ceilings,
     margins: noise.margins(picture, band),
     speckle: noise.speckle(picture, band),
+    flat_blocks: grain.flat_blocks(picture, band),
     is_shaded: noise.has_shading(picture, band),
   }
 }

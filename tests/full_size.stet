@@ -35,6 +35,9 @@ fn main() {
   check("12 megapixels", scenes.discs(4001, 3000, 60, 1).with_noise(4, 1))
   for subject in Subject.all { check(subject.name, frames.frame(subject, 1280, 960, 1)) }
   check("uneven light", scenes.any_shading(1500, 1000, 1).with_disc(700, 500, 90, 30))
+  spotlight =
+    scenes.photo(2001, 1500, 6, 1, (x, y) => 100.0 - 0.2 * F64(x - 900).hypot(F64(y - 700)))
+  check("a spotlight", spotlight.with_disc(900, 700, 90, 30))
   check("slanted checks", scenes.pattern(700, 500, 40, 5.0, true, 160).with_noise(2, 1))
   check("dense tiles", scenes.tiles(700, 500, 4, 3, 1))
   check("a wide strip", scenes.tiles(100_003, 3, 7, 2, 1))

@@ -134,7 +134,7 @@ pub fn choose_thresholds(picture: Grid, strengths: Grid) -> (Int, Int) {
 
   samples.sort()
   background = if samples.is_empty() { 0 } else { samples[samples.size / 4] }
-  noise = noise_margin(picture)
+  noise = max(noise_margin(picture), grain_margin(picture))
   strong = max(otsu_split(samples), background + max(64, noise))
   weak = (background + strong) / 2
   if not has_shading(picture) { return (weak, strong) }
@@ -178,14 +178,50 @@ fn noise_margin(picture: Grid) -> Int {
 pub fn speck_heights(picture: Grid) -> List<Int> {
   var heights = List<Int>()
   for y in 1..picture.height - 1 by 2 {
-    for x in 1..picture.width - 1 {
-      sides =
-        [(x - 1, y), (x + 1, y), (x, y - 1), (x, y + 1)].map(((i, j)) => picture.at(i, j)).sorted()
-      heights.push((picture.at(x, y) - picture.at(x, y).clamp(sides[0], sides[3])).abs())
-    }
+    for x in 1..picture.width - 1 { heights.push(speck_height(picture, x, y)) }
   }
 
   heights
+}
+
+fn speck_height(picture: Grid, x: Int, y: Int) -> Int {
+  sides = sorted_sides(picture, x, y)
+  (picture.at(x, y) - picture.at(x, y).clamp(sides[0], sides[3])).abs()
+}
+
+fn sorted_sides(picture: Grid, x: Int, y: Int) -> List<Int> {
+  [(x - 1, y), (x + 1, y), (x, y - 1), (x, y + 1)].map(((i, j)) => picture.at(i, j)).sorted()
+}
+
+// If a picture has a flat area and the rest is grainy, its noise is also judged by the mean height
+// of its faint specks, up to what a deviation of 10 would ask for.
+pub fn grain_margin(picture: Grid) -> Int {
+  blocks = Grid(picture.width / 4, picture.height / 4, (x, y) => {
+    Int(
+      Grid(4, 4, (i, j) => picture.at(4 * x + i, 4 * y + j)).values
+        .all(level => level == picture.at(4 * x, 4 * y))
+    )
+  })
+
+  (flat, uneven) = (blocks.values.count(it => it == 1), blocks.values.count(it => it == 0))
+  if flat == 0 or 63 * flat < uneven { return 0 }
+
+  var heights = List<Int>(), signs = 0
+  for y in 1..picture.height - 1 by 2 {
+    for x in 1..picture.width - 2 {
+      (here, next) = (speck_height(picture, x, y), speck_height(picture, x + 1, y))
+      if here is not 1..=24 { continue }
+      heights.push(here)
+
+      // It's beside another faint speck, and the levels around the two overlap. Or it's alone.
+      (own, other) = (sorted_sides(picture, x, y), sorted_sides(picture, x + 1, y))
+      is_pair = next is 1..=24 and max(own[0], other[0]) <= min(own[3], other[3])
+      if is_pair or (here == 1 and own[0] == own[3]) { signs += 1 }
+    }
+  }
+
+  if signs < 4 or signs < uneven / 24 { return 0 }
+  min(160 * heights.sum() / heights.size - 80, 56 * 16)
 }
 
 fn otsu_split(sorted: [Int]) -> Int {

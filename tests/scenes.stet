@@ -139,6 +139,18 @@ pub fn pattern(
   })
 }
 
+// A slope of light that's cut off by a flat area, at black, white or gray, with a disc somewhere.
+pub fn any_partly_flat(width: Int, height: Int, seed: Int) -> Scene {
+  var rng = random.new(seed + 1)
+  (cx, cy, slope) = (rng.below(width), rng.below(height), rng.float())
+  (peak, sigma) = (F64(rng.below(60) - 10), 1 + rng.below(14))
+  spot = photo(width, height, sigma, seed, (x, y) => peak - slope * F64(x - cx).hypot(F64(y - cy)))
+
+  (ground, sign) = (rng.below(256), 2 * rng.below(2) - 1)
+  Scene(width, height, (x, y) => ground + sign * spot.at(x, y))
+    .with_disc(rng.below(width), rng.below(height), rng.below(12), rng.below(81) - 40)
+}
+
 // A scene of any kind. Its width is often tiny, or close to a whole number of vectors or cells.
 pub fn any_scene(seed: Int) -> Scene {
   var rng = random.new(seed)
@@ -165,7 +177,7 @@ pub fn any_large_scene(seed: Int) -> Scene {
 }
 
 fn any_of_size(width: Int, height: Int, seed: Int, edit rng: random.Rng) -> Scene {
-  match rng.below(7) {
+  match rng.below(8) {
     0 => discs(width, height, 9, seed)
     1 => discs(width, height, 12, seed).with_noise(1 + rng.below(12), seed)
     2 => tiles(width, height, 1 + rng.below(8), 2, seed)
@@ -173,6 +185,7 @@ fn any_of_size(width: Int, height: Int, seed: Int, edit rng: random.Rng) -> Scen
     4 => tiles(width, height, 1 + rng.below(4), 256, seed)
     5 => Scene(width, height, (_, _) => 128)
       .with_disc(rng.below(width), rng.below(height), rng.below(12), rng.below(21) - 10)
+    6 => any_partly_flat(width, height, seed)
     else => any_shading(width, height, seed)
       .with_disc(rng.below(width), rng.below(height), rng.below(12), rng.below(41) - 20)
       .with_even_noise(rng.below(3), seed)
