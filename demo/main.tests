@@ -17,3 +17,21 @@ test "other files are refused" {
   ) fails pgm.NotPgm {}
   expect pgm.parse("P5 2 2 255 abc") fails :too_few_pixels
 }
+
+// Returns a file of 32 by 32 pixels, with a square of `level` on black.
+fn square_file(header: Str, level: u8) -> List<u8> {
+  concat([
+    header,
+    List.filled_by(32 * 32, i => if 8 <= i % 32 < 24 and 8 <= i / 32 < 24 { level } else { 0 }),
+  ])
+}
+
+fn drawing_of(file: [u8]) -> Text {
+  picture = pgm.parse(file)
+  svg.draw(outlines.find(picture, bridge_gaps: true), picture.width, picture.height)
+}
+
+test "a comment may end in a lone carriage return" {
+  drawing = drawing_of(square_file("P5\r# scan\r32 32\r255\r", 255))
+  expect drawing.count("<path") == 1 and drawing.count("seagreen") == 1
+}
