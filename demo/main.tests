@@ -35,3 +35,11 @@ test "a comment may end in a lone carriage return" {
   drawing = drawing_of(square_file("P5\r# scan\r32 32\r255\r", 255))
   expect drawing.count("<path") == 1 and drawing.count("seagreen") == 1
 }
+
+test "a comment ends at any line end, before any number of the header" {
+  (end, comment) = (each("\n", "\r", "\r\n"), each("#", " # 7 7", "#a\r#b", "#a\n#b"))
+  gap = comment + end
+  header = each("P5{gap}2 2 255", "P5 2{gap}2 255", "P5 2 2{gap}255")
+  picture = pgm.parse("{header} \n\r#9")
+  expect picture.width == 2 and picture.height == 2 and picture.pixels == "\n\r#9".bytes
+}
