@@ -10,6 +10,7 @@ pub NotPgm is Shown {
 
 const digits = ascii_set("0123456789")
 const blanks = ascii_set(" \t\r\n")
+const line_ends = ascii_set("\r\n")
 
 // Returns the file's first picture, which borrows its pixels from `file`.
 pub fn parse(file: [u8]) -> Picture {
@@ -26,7 +27,8 @@ pub fn parse(file: [u8]) -> Picture {
 fn read_number(file: [u8], edit at: Size) -> Int {
   var start = file.skip(at, blanks)
   while file.get(start) == '#' {
-    start = file.skip(start + file[start..].find_or_end('\n'), blanks)
+    comment_size = file[start..].find_in(line_ends) else fail NotPgm {}
+    start = file.skip(start + comment_size, blanks)
   }
 
   at = file.skip(start, digits)
