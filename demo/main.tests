@@ -43,3 +43,8 @@ test "a comment ends at any line end, before any number of the header" {
   picture = pgm.parse("{header} \n\r#9")
   expect picture.width == 2 and picture.height == 2 and picture.pixels == "\n\r#9".bytes
 }
+
+test "a mask of 0 and 1 is outlined as it is in 0 and 255" {
+  expect drawing_of(square_file("P5\n32 32\n1\n", 1))
+    == drawing_of(square_file("P5\r# scan\r32 32\r255\r", 255))
+}
