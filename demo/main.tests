@@ -48,3 +48,12 @@ test "a mask of 0 and 1 is outlined as it is in 0 and 255" {
   expect drawing_of(square_file("P5\n32 32\n1\n", 1))
     == drawing_of(square_file("P5\r# scan\r32 32\r255\r", 255))
 }
+
+test "a mask's bytes above 0 are white, and any other file's are kept" (
+  bytes: List<u8>,
+  white: u8,
+) {
+  level = each(1, 2, max(white, 1))
+  picture = pgm.parse(concat(["P5 {bytes.size} 1 {level}\n", bytes]))
+  expect picture.pixels == bytes.map(byte => if level == 1 and byte > 0 { 255 } else { byte })
+}
