@@ -71,7 +71,8 @@ It draws closed chains in green, open ones in blue and junctions in red.
     tmp/demo > tmp/sample.svg             # its own sample
     tmp/demo photo.pgm > tmp/photo.svg    # your binary, 8-bit PGM file
 
-It doesn't stretch a file's gray levels, so a mask of just 0 and 1 counts as gentle shading.
+A file whose white level is 1 is a black and white mask, in which any byte above 0 is white. Other
+files' gray levels aren't stretched.
 
 ## How it works
 It's a Canny detector, with a file in src/ for each stage. The picture is divided into bands of rows,

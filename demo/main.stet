@@ -9,7 +9,7 @@ import ./svg
 fn main() -> u8 {
   match Env.args() {
     [] => show(Picture(List.filled_by(160 * 100, i => sample(i % 160, i / 160)), 160, 100))
-    [file] => show(pgm.parse(io.read("{file}")))
+    [file] => show(pgm.parse(io.read("{file}")).picture())
     else => return io.report(2, "usage: demo [PICTURE.pgm] > OUTLINES.svg")
   }
 

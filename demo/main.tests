@@ -7,15 +7,15 @@ test "the sample has three loops, and three chains between two junctions" {
 }
 
 test "a PGM file may have comments, and pixels that look like blanks" {
-  picture = pgm.parse("P5\n# A comment\n2 2\n255\n \nab")
+  picture = pgm.parse("P5\n# A comment\n2 2\n255\n \nab".bytes)
   expect picture.width == 2 and picture.height == 2 and picture.pixels == " \nab".bytes
 }
 
 test "other files are refused" {
   expect pgm.parse(
-    each("", "P6 1 1 255 abc", "P5 1 1 65535 ab", "P5 1 1 255", "P5 1 #")
+    each("", "P6 1 1 255 abc", "P5 1 1 65535 ab", "P5 1 1 255", "P5 1 #").bytes
   ) fails pgm.NotPgm {}
-  expect pgm.parse("P5 2 2 255 abc") fails :too_few_pixels
+  expect pgm.parse("P5 2 2 255 abc".bytes).picture() fails :too_few_pixels
 }
 
 // Returns a file of 32 by 32 pixels, with a square of `level` on black.
@@ -27,8 +27,8 @@ fn square_file(header: Str, level: u8) -> List<u8> {
 }
 
 fn drawing_of(file: [u8]) -> Text {
-  picture = pgm.parse(file)
-  svg.draw(outlines.find(picture, bridge_gaps: true), picture.width, picture.height)
+  image = pgm.parse(file)
+  svg.draw(outlines.find(image.picture(), bridge_gaps: true), image.width, image.height)
 }
 
 test "a comment may end in a lone carriage return" {
@@ -40,7 +40,7 @@ test "a comment ends at any line end, before any number of the header" {
   (end, comment) = (each("\n", "\r", "\r\n"), each("#", " # 7 7", "#a\r#b", "#a\n#b"))
   gap = comment + end
   header = each("P5{gap}2 2 255", "P5 2{gap}2 255", "P5 2 2{gap}255")
-  picture = pgm.parse("{header} \n\r#9")
+  picture = pgm.parse("{header} \n\r#9".bytes)
   expect picture.width == 2 and picture.height == 2 and picture.pixels == "\n\r#9".bytes
 }
 

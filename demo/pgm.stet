@@ -12,15 +12,28 @@ const digits = ascii_set("0123456789")
 const blanks = ascii_set(" \t\r\n")
 const line_ends = ascii_set("\r\n")
 
-// Returns the file's first picture, which borrows its pixels from `file`.
-pub fn parse(file: [u8]) -> Picture {
+// A file's first picture. Anything that follows it in the file is left at the end of `pixels`.
+pub data Image { pixels: List<u8>, width: Int, height: Int }
+
+pub fn Image.picture(self) -> Picture { Picture.with_stride(@pixels, @width, @height, @width) }
+
+pub fn parse(take file: List<u8>) -> Image {
   if not file.starts_with("P5") { fail NotPgm {} }
   var at: Size = 2
   width = read_number(file, edit at)
   height = read_number(file, edit at)
   white = read_number(file, edit at)
   if white is not 1..=255 or at == file.size or not blanks.has(file[at]) { fail NotPgm {} }
-  Picture.with_stride(file[at + 1..], width, height, width)
+  file.remove_range(0, at + 1)
+
+  // This is a black and white mask, whose one-level steps would pass for gentle shading.
+  if white == 1 {
+    for edit pixel in file {
+      pixel = if pixel > 0 { 255 } else { 0 }
+    }
+  }
+
+  Image { pixels: file, width, height }
 }
 
 // Reads the header's next number, after any blanks and comments.
