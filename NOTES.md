@@ -1,20 +1,10 @@
 # Notes
 
 ## Open questions
-- Is it enough that a part on gentle shading is cleanly outlined from about 24 gray levels? A
-  fainter one, where the shading is close to a level per pixel, can get a gap or a one-pixel hair,
-  since the slope bends its gradient. Mending that would probably take subtracting the shading,
-  which is more than the one simple rule that was asked for.
 - Does rule 10 have to hold where the noise is only a sliver, under 3 pixels across or about 300
   pixels in all? It doesn't there. Allowing for so little would take clean hairlines for noise.
 - Does rule 11 cover a part that's all bold, pixel-sized texture and fills over half of the picture?
   That's taken for strong noise, by the rule that every picture has, and may get no outline.
-- Should a very soft edge be one chain? A disc whose rim is an even ramp 8 pixels wide is one loop,
-  but at 12 pixels it's about 100 chains, since the gradient has no one crest. Mending that would
-  take a wider blur, which the caller or the package would have to choose.
-- Does rule 9 have to hold in a picture that's under three pixels wide or high? A step there can be
-  missed, since the border leaves it no crest, or it passes for noise. Mending that would take rules
-  of their own for such pictures.
 
 ## Rules that must always hold
 1. A weak edge pixel is kept only when it connects to a strong one.
@@ -38,6 +28,7 @@
 - The picture's border isn't an edge, so a shape that it cuts gives an open chain.
 - A clean step between two pixels is marked on the left or upper one, unless that's in the picture's
   first column or row. Then it's marked on the other.
+- A step in a picture that's under three pixels wide or high may be missed.
 - The blur is fixed. It rounds corners, and can merge or lose details under three pixels across. An
   edge that's spread over many pixels may be marked off its middle, or more than once.
 - The thresholds are for the whole picture, so bold edges can hide a shape that has under about

@@ -41,6 +41,8 @@ two such pixels anywhere differ by exactly one level, as they do in nearly any c
   2 if it has none. A slope that runs against a step takes up to 4 or 5 levels off it.
 - A soft edge has to climb by a little over 2 levels per pixel somewhere. Noise asks for more
   contrast: a step needs about 12 levels in noise whose deviation is 3.
+- A very soft edge may give several chains. A disc whose rim is an even ramp 8 pixels wide is one
+  loop, but at 12 pixels it's about 100 chains.
 - Slight noise, such as 2 levels either way, adds no chains. The margin is five deviations, so
   Gaussian noise can still leave a few specks in millions of pixels of the steepest shading.
 - Where shading is near its limit, a part of under about 24 levels may get a gap or a short hair.
@@ -72,7 +74,7 @@ It draws closed chains in green, open ones in blue and junctions in red.
     tmp/demo photo.pgm > tmp/photo.svg    # your binary, 8-bit PGM file
 
 A file whose white level is 1 is a black and white mask, in which any byte above 0 is white. Other
-files' gray levels aren't stretched.
+files' gray levels aren't stretched. A comment that directly follows the white level is refused.
 
 ## How it works
 It's a Canny detector, with a file in src/ for each stage. The picture is divided into bands of rows,
