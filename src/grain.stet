@@ -47,14 +47,12 @@ inline fn row_flat_blocks(a: [u8], b: [u8], c: [u8], d: [u8]) -> Int {
 
   var count: u32 = 0
   for i in 0..a.size / 4 {
-    invariant count <= i
-
     first = a.load_le32(4 * i)
     changes = (first ^ first.rotate_left(8))
       | (first ^ b.load_le32(4 * i))
       | (first ^ c.load_le32(4 * i))
       | (first ^ d.load_le32(4 * i))
-    count = count +% u32(changes == 0)
+    count += u32(changes == 0)
   }
 
   count
@@ -109,7 +107,7 @@ inline fn row_specks(above: [u8], row: [u8], below: [u8]) -> Specks {
     // Noise puts a bright speck beside a dark one, with other levels around them. In a drawing of
     // two levels, each would stand out by the whole gap between them.
     gap = max(row[x], row[x + 1]) - min(row[x], row[x + 1])
-    is_pair = min(here, next) > 0 and here +% next <= gap
+    is_pair = min(here, next) > 0 and here + next <= gap
 
     // Where it's nearly all clipped, it leaves lone pixels that are a level off an even ground.
     (darkest, brightest) = noise.side_range(above, row, below, x)
