@@ -1,10 +1,7 @@
 # Notes
 
 ## Open questions
-- Does rule 10 have to hold where the noise is only a sliver, under 3 pixels across or about 300
-  pixels in all? It doesn't there. Allowing for so little would take clean hairlines for noise.
-- Does rule 11 cover a part that's all bold, pixel-sized texture and fills over half of the picture?
-  That's taken for strong noise, by the rule that every picture has, and may get no outline.
+None.
 
 ## Rules that must always hold
 1. A weak edge pixel is kept only when it connects to a strong one.
@@ -20,9 +17,26 @@
    least 3 by 3.
 10. Burning out or blacking out most of a frame doesn't turn the camera noise in the rest into
     outlines. A perfectly flat area, of any gray level, says nothing about the noise of the rest.
-    That's for a deviation of up to 8, even where nine tenths of the picture is flat.
+    That's for a deviation of up to 8, even where nine tenths of the picture is flat. Noise that's
+    only a sliver, under 3 pixels across or about 300 pixels in all, may be outlined.
 11. A bold part on a flat ground is never taken for noise. Allowing for a flat area hides no more
-    than noise of a deviation of about 10 would, however bold any texture is.
+    than noise of a deviation of about 10 would, however bold any texture is. But bold texture that
+    fills over half of a picture may count as noise.
+12. Measuring never changes the outlines, and costs nothing unless I ask for it.
+13. A place is never more than one pixel from its point, across or down, and never beyond the
+    centers of the picture's outermost pixels. A point that only bridges a gap is marked, and its
+    place is its pixel's center.
+14. A pixel has the same measures wherever it appears, so chains that meet still meet, and closed
+    ones stay closed.
+15. Brightening every pixel equally, without clipping, changes no measure. The measures match a
+    plain integer version exactly, on any number of cores.
+16. On a clean, straight edge of 50 levels or more, alone on an even ground, each place is within a
+    twentieth of a pixel of the true line, and each direction within 2 degrees. A clean step between
+    two columns or rows is exactly halfway. The outermost four rows and columns are excused.
+17. Every point gets measures, and its direction is 0 both ways only if its strength is.
+18. A chain's length, area and center are those of the lines through its places, to within one unit,
+    or one part in 100,000 of a length, wherever it lies. An area is never negative, and a center is
+    within the box around the places.
 
 ## Other rules that a user would notice
 - The picture's border isn't an edge, so a shape that it cuts gives an open chain.

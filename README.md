@@ -60,8 +60,11 @@ camera noise of a deviation up to 8, even where nine tenths of the frame is flat
   one level off an even ground. Clean shapes, dots and hairlines seldom do either.
 - **Fine texture on a flat ground may pass for noise,** and so may a dense tangle of soft hairlines.
   It can then hide a step of up to about 27 levels, anywhere in the picture. The rule never hides
-  more, but texture that fills over half of a picture counts as noise in full, flat ground or not.
-- The noise has to cover about 300 pixels, in a strip at least 3 across. Less may be outlined.
+  more.
+- **Bold texture that fills over half of a picture may count as noise** in full, flat ground or not,
+  and then get no outline.
+- **Noise that's only a sliver may be outlined.** It has to cover about 300 pixels, in a strip at
+  least 3 across.
 - The noise is taken to be alike wherever the picture isn't flat. The margin is about a sixth more
   than in a frame with no flat area, and a stray chain is as rare: about one frame in a hundred at
   640 by 480 and a deviation of 8.
