@@ -8,18 +8,27 @@ pub module
 import ./src/bands
 import ./src/bridging
 import ./src/edges
+import ./src/gauge
 import ./src/linking
+import ./src/measures
 import ./src/model
 import ./src/pictures
 import ./src/survey { Survey }
 import ./src/thresholds
 
 pub type Chain = linking.Chain
+pub type ChainMeasures = measures.ChainMeasures
+pub type Direction = gauge.Direction
 pub type Picture = pictures.Picture
 pub type PictureError = pictures.PictureError
+pub type Place = gauge.Place
 pub type Point = pictures.Point
+pub type PointMeasures = gauge.PointMeasures
 pub type Side = pictures.Side
 pub type Thresholds = thresholds.Thresholds
+
+// Places and lengths have this many units to a pixel, and areas as many to a square pixel.
+pub const units_per_pixel = gauge.units_per_pixel
 
 // All that was found in a picture.
 pub data Outlines {
@@ -45,6 +54,19 @@ pub fn find(picture: Picture, bridge_gaps: Bool = false) -> Outlines {
   claim 0 < result.thresholds.weak < result.thresholds.strong
 
   find_in_bands(picture, bridge_gaps, bands.size_for(picture.width, picture.height))
+}
+
+// A picture's outlines, with their measures.
+pub data Measured {
+  outlines: Outlines,
+  // One for each of the chains, in the same order.
+  measures: List<ChainMeasures>,
+}
+
+// Finds the same outlines as `find`, and measures them to a fraction of a pixel.
+pub fn measure(picture: Picture, bridge_gaps: Bool = false) -> Measured {
+  found = find(picture, bridge_gaps)
+  Measured { measures: measures.of(picture, found.chains), outlines: found }
 }
 
 // The result is the same for any size of band.

@@ -1,7 +1,8 @@
 // Puts the package's results in the plain version's terms.
 
-import outlines { Chain, Outlines, Point }
+import outlines { Chain, ChainMeasures, Outlines, Point }
 import ./plain { Pixel }
+import ./plain_measures
 
 pub fn pixels(points: [Point]) -> List<Pixel> { points.map(point => (Int(point.x), Int(point.y))) }
 
@@ -20,5 +21,15 @@ pub fn plain_outlines(found: Outlines) -> plain.Outlines {
     junctions: pixels(found.junctions),
     weak: found.thresholds.weak,
     strong: found.thresholds.strong,
+  }
+}
+
+pub fn plain_chain_measures(chain: ChainMeasures) -> plain_measures.Chain {
+  plain_measures.Chain {
+    points: chain.points.map(point => plain_measures.Point {
+      place: (point.place.x, point.place.y),
+      strength: point.strength,
+      direction: (Int(point.direction.across), Int(point.direction.down)),
+    }),
   }
 }

@@ -81,7 +81,7 @@ pub fn smooth(picture: Grid) -> Grid {
 }
 
 // Returns how much the brightness rises to the right, and downward.
-fn sobel(smoothed: Grid, x: Int, y: Int) -> (Int, Int) {
+pub fn sobel(smoothed: Grid, x: Int, y: Int) -> (Int, Int) {
   var dx = 0, dy = 0
   for (offset, weight) in [(-1, 1), (0, 2), (1, 1)] {
     dx += weight * (smoothed.at(x + 1, y + offset) - smoothed.at(x - 1, y + offset))

@@ -38,6 +38,42 @@ pub fn photo(width: Int, height: Int, sigma: Int, seed: Int, light: fn(Int, Int)
   )
 }
 
+// Returns the share of a pixel that a shape covers, by 16 by 16 samples. `outside` gives a spot's
+// distance outside the shape, or anything between that and 0.
+pub fn coverage(x: Int, y: Int, outside: fn(F64, F64) -> F64) -> F64 {
+  center = outside(F64(x), F64(y))
+  if center.abs() > 0.75 {
+    return if center < 0.0 { 1.0 } else { 0.0 }
+  }
+
+  var count = 0
+  for j in 0..16 {
+    for i in 0..16 {
+      count += Int(outside(F64(x) + (F64(i) - 7.5) / 16.0, F64(y) + (F64(j) - 7.5) / 16.0) < 0.0)
+    }
+  }
+
+  F64(count) / 256.0
+}
+
+// Draws a shape in a square picture, with each pixel's level set by how much of it is covered.
+pub fn drawn(
+  side: Int,
+  ground: Int,
+  shade: Int,
+  outside: fn(F64, F64) -> F64,
+  sigma: Int = 0,
+  seed: Int = 0,
+) -> Scene {
+  photo(
+    side,
+    side,
+    sigma,
+    seed,
+    (x, y) => F64(ground) + F64(shade - ground) * coverage(x, y, outside),
+  )
+}
+
 // Adds whole-number noise that's drawn evenly from `-limit` to `limit`.
 pub fn Scene.with_even_noise(self, limit: Int, seed: Int) -> Scene {
   var rng = random.new(seed)

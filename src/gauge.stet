@@ -1,0 +1,118 @@
+// Measures the edge at one pixel: how strong it is, which way it faces, and where it really passes.
+//
+// The gradient is sampled along whichever axis is closer to it, and a parabola through the three
+// highest samples shows where the edge crosses that axis. The place is the nearest spot on that
+// edge.
+
+import ./bands { Band }
+import ./gradient { Slope }
+import ./pictures { Picture, Point }
+import ./tiles { Tile, level_margin, pitch }
+
+// Places and lengths have this many units to a pixel, and areas as many to a square pixel.
+pub const units_per_pixel = 256
+
+// A spot in a picture. The center of the pixel (x, y) is the place (256 x, 256 y).
+pub data Place { x: Int, y: Int }
+
+// A step from an edge's dark side to its bright one. Its size has no meaning.
+pub data Direction { across: i32, down: i32 }
+
+pub data PointMeasures {
+  // Where the edge passes the point. That's at most a pixel away, across and down.
+  place: Place,
+  // On the same scale as the thresholds.
+  strength: i32,
+  // It's 0 both ways only if the strength is.
+  direction: Direction,
+}
+
+// The samples go two pixels from the point, and each needs the levels one pixel further.
+const reach = 3
+
+// It holds the blurred levels around the point that it's measuring.
+pub type Gauge { picture: Picture, tile: Tile, left: Int = 0, top: Int = 0 }
+
+pub fn Gauge.new(picture: Picture) -> Gauge { Gauge { picture, tile: Tile(2 * reach + 1) } }
+
+pub fn Gauge.measure(edit self, point: Point) -> PointMeasures {
+  require @picture.has(point)
+
+  (@left, @top) = (point.x, Int(point.y) - reach)
+  @tile.smooth(@picture, @left, Band { top: @top, bottom: @top + @tile.row_count() })
+
+  direction = @gradient(point.x, point.y)
+  (right, down) = @way_to_edge(point, direction)
+  place = Place {
+    x: moved(point.x, right, @picture.width),
+    y: moved(point.y, down, @picture.height),
+  }
+
+  PointMeasures { place, strength: strength_of(direction), direction }
+}
+
+// Returns the Sobel gradient of a pixel, or of the nearest one if that's outside the picture.
+fn Gauge.gradient(self, x: Int, y: Int) -> Direction {
+  column = x.clamp(0, @picture.width - 1) - (@left - level_margin)
+  row = y.clamp(0, @picture.height - 1) - @top
+  levels = @tile.levels()[(row - 1) * pitch + column - 1..][..2 * pitch + 3]
+  falling = i32(levels[2 * pitch + 2]) - levels[0]
+  rising = i32(levels[2]) - levels[2 * pitch]
+  Direction {
+    across: falling + rising + 2 * (i32(levels[pitch + 2]) - levels[pitch]),
+    down: falling - rising + 2 * (i32(levels[2 * pitch + 1]) - levels[1]),
+  }
+}
+
+fn strength_of(direction: Direction) -> i32 {
+  (across, down) = (Slope(direction.across.abs()), Slope(direction.down.abs()))
+  gradient.length(max(across, down), min(across, down))
+}
+
+// Returns how many units the edge is from a point's center, to the right and downward.
+fn Gauge.way_to_edge(self, point: Point, direction: Direction) -> (Int, Int) {
+  (across, down) = (Int(direction.across), Int(direction.down))
+  if across == 0 and down == 0 { return (0, 0) }
+
+  // Only the part of a gradient that's in the point's own direction counts, so the far side of a
+  // thin line isn't taken for more of this side.
+  (i, j) = if across.abs() >= down.abs() { (1, 0) } else { (0, 1) }
+  var samples = [0; 5]
+  for k in 0..5 {
+    other = @gradient(point.x + (k - 2) * i, point.y + (k - 2) * j)
+    samples[k] = across * other.across + down * other.down
+  }
+
+  along = peak(samples) * (across * i + down * j)
+  square = across * across + down * down
+  (rounded(along * across, square), rounded(along * down, square))
+}
+
+// Returns how many units the peak is from the middle sample. On a slanted edge a neighbor may be
+// higher, and if the samples are still rising beyond that, the neighbor has to do.
+fn peak(samples: [Int; 5]) -> Int {
+  top = if max(samples[1], samples[3]) <= samples[2] {
+    2
+  } else if samples[3] >= samples[1] {
+    3
+  } else {
+    1
+  }
+
+  (rise, fall) = (samples[top] - samples[top - 1], samples[top] - samples[top + 1])
+  whole = (top - 2) * units_per_pixel
+  if rise < 0 or fall < 0 or rise + fall == 0 { return whole }
+  whole + rounded(units_per_pixel / 2 * (rise - fall), rise + fall)
+}
+
+// Divides to the nearest whole number. A tie goes away from 0, so that left and right are alike.
+fn rounded(dividend: Int, divisor: Int) -> Int {
+  dividend.sign() * ((dividend.abs() + divisor / 2) / divisor)
+}
+
+// Moves from a pixel's center by `shift` units, but no further than the center of its neighbor, or
+// of the outermost of `size` pixels.
+fn moved(pixel: Int, shift: Int, size: Int) -> Int {
+  (first, last) = (max(pixel - 1, 0), min(pixel + 1, size - 1))
+  (pixel * units_per_pixel + shift).clamp(first * units_per_pixel, last * units_per_pixel)
+}

@@ -1,0 +1,64 @@
+// The rules for measures in NOTES.md, tried on generated pictures.
+
+import outlines { Point, PointMeasures }
+import ./compare
+import ./plain
+import ./plain_measures
+import ./scenes { Scene }
+import ./views
+
+test "measuring never changes the outlines" (seed: u32, bridge_gaps: Bool) {
+  scene = scenes.any_scene(seed)
+  measured = outlines.measure(scene.picture(), bridge_gaps)
+  expect measured.outlines == outlines.find(scene.picture(), bridge_gaps)
+  expect measured.measures.map(chain => chain.points.size)
+    == measured.outlines.chains.map(chain => chain.points.size)
+}
+
+test "a pixel has the same measures everywhere, and a place that's near it in the picture" (
+  seed: u32,
+  bridge_gaps: Bool,
+) {
+  scene = scenes.any_scene(seed)
+  measured = outlines.measure(scene.picture(), bridge_gaps)
+  var seen = Map<Point, PointMeasures>()
+  for i, chain in measured.outlines.chains {
+    for k, point in chain.points {
+      own = measured.measures[i].points[k]
+      expect seen.get_or_insert(point, own) == own
+      expect (own.place.x - 256 * point.x).abs() <= 256
+        and (own.place.y - 256 * point.y).abs() <= 256
+      expect 0 <= own.place.x <= 256 * (scene.width - 1)
+      expect 0 <= own.place.y <= 256 * (scene.height - 1)
+      expect (own.direction.across == 0 and own.direction.down == 0) == (own.strength == 0)
+    }
+  }
+}
+
+test "brightening every pixel equally changes no measure" (seed: u32, lift: u8, bridge_gaps: Bool) {
+  scene = scenes.any_scene(seed)
+  dark = Scene(scene.width, scene.height, (x, y) => scene.at(x, y) * (255 - lift) / 255)
+  bright = Scene(scene.width, scene.height, (x, y) => dark.at(x, y) + lift)
+  expect outlines.measure(bright.picture(), bridge_gaps)
+    == outlines.measure(dark.picture(), bridge_gaps)
+}
+
+fn check_against_plain(scene: Scene, bridge_gaps: Bool) {
+  expect outlines.measure(scene.picture(), bridge_gaps).measures.map(compare.plain_chain_measures)
+    == plain_measures.of(scene.grid(), plain.find(scene.grid(), bridge_gaps).chains)
+}
+
+test "the measures match the plain version" (seed: u32, bridge_gaps: Bool) {
+  check_against_plain(scenes.any_scene(seed), bridge_gaps)
+}
+
+test "the measures of empty and tiny pictures match the plain version" {
+  check_against_plain(scenes.tiles(each(0..7), each(0..7), 2, 2, 5), each(false, true))
+}
+
+test "a part of a larger picture has the measures of a copy of it" (seed: u32, bridge_gaps: Bool) {
+  scene = scenes.any_scene(seed)
+  view = views.any_view(scene, seed)
+  expect outlines.measure(view.picture(), bridge_gaps)
+    == outlines.measure(scene.picture(), bridge_gaps)
+}

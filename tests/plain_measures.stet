@@ -1,0 +1,57 @@
+// The plain integer version of the measures. Like plain.stet, it shares no code with the package.
+
+import ./plain { Grid, Pixel }
+
+pub data Point { place: (Int, Int), strength: Int, direction: (Int, Int) }
+pub data Chain { points: List<Point> }
+
+pub fn of(picture: Grid, chains: [plain.Chain]) -> List<Chain> {
+  smoothed = plain.smooth(picture)
+  strengths = plain.measure(smoothed)
+  chains.map(chain => Chain {
+    points: chain.points.map(((x, y)) => Point {
+      place: place(smoothed, (x, y)),
+      strength: strengths.at(x, y),
+      direction: plain.sobel(smoothed, x, y),
+    }),
+  })
+}
+
+fn place(smoothed: Grid, pixel: Pixel) -> (Int, Int) {
+  (x, y) = pixel
+  (dx, dy) = plain.sobel(smoothed, x, y)
+  if (dx, dy) == (0, 0) { return (256 * x, 256 * y) }
+
+  is_across = dx.abs() >= dy.abs()
+  samples = [-2, -1, 0, 1, 2].map(k => {
+    (u, v) = if is_across { (x + k, y) } else { (x, y + k) }
+    (other_dx, other_dy) =
+      plain.sobel(smoothed, u.clamp(0, smoothed.width - 1), v.clamp(0, smoothed.height - 1))
+    dx * other_dx + dy * other_dy
+  })
+
+  // The highest of the middle three. At a tie it's the pixel's own, or else the later one.
+  var top = 2
+  for k in [3, 1] {
+    if samples[k] > samples[top] { top = k }
+  }
+
+  (before, here, after) = (samples[top - 1], samples[top], samples[top + 1])
+  var crossing = 256 * (top - 2)
+  if here >= max(before, after) and here > min(before, after) {
+    crossing += nearest(256 * (after - before), 2 * (2 * here - before - after))
+  }
+
+  // The edge is square to the gradient, and crosses the axis there.
+  rise = crossing * (if is_across { dx } else { dy })
+  right = nearest(rise * dx, dx * dx + dy * dy).clamp(-256, 256)
+  down = nearest(rise * dy, dx * dx + dy * dy).clamp(-256, 256)
+  (
+    (256 * x + right).clamp(0, 256 * (smoothed.width - 1)),
+    (256 * y + down).clamp(0, 256 * (smoothed.height - 1)),
+  )
+}
+
+fn nearest(dividend: Int, divisor: Int) -> Int {
+  dividend.mul_div(1, divisor, :half_up) else panic("no divisor is 0")
+}
