@@ -53,7 +53,7 @@ pub fn find(picture: Picture, bridge_gaps: Bool = false) -> Outlines {
   claim if model.is_shaded(picture) { result.thresholds.weak > 176 }
   claim 0 < result.thresholds.weak < result.thresholds.strong
 
-  find_in_bands(picture, bridge_gaps, bands.size_for(picture.width, picture.height))
+  find_in_bands(picture, bridge_gaps, bands.size_for(picture.width, picture.height), _ => {})
 }
 
 // A picture's outlines, with their measures.
@@ -65,12 +65,19 @@ pub data Measured {
 
 // Finds the same outlines as `find`, and measures them to a fraction of a pixel.
 pub fn measure(picture: Picture, bridge_gaps: Bool = false) -> Measured {
-  found = find(picture, bridge_gaps)
-  Measured { measures: measures.of(picture, found.chains), outlines: found }
+  var bridges = Set<Point>()
+  band_size = bands.size_for(picture.width, picture.height)
+  found = find_in_bands(picture, bridge_gaps, band_size, point => { bridges.add(point) })
+  Measured { measures: measures.of(picture, found.chains, bridges), outlines: found }
 }
 
 // The result is the same for any size of band.
-fn find_in_bands(picture: Picture, bridge_gaps: Bool, band_size: Int) -> Outlines {
+fn find_in_bands(
+  picture: Picture,
+  bridge_gaps: Bool,
+  band_size: Int,
+  on_bridge: fn(Point),
+) -> Outlines {
   claim if model.is_gentle(picture) { result.chains.is_empty() and result.junctions.is_empty() }
   claim if model.is_shaded(picture) { result.thresholds.weak > 176 }
   claim 0 < result.thresholds.weak < result.thresholds.strong
@@ -84,7 +91,7 @@ fn find_in_bands(picture: Picture, bridge_gaps: Bool, band_size: Int) -> Outline
 
   rows = bands.of_size(band_size, picture.height)
   var found = edges.find(picture, survey, band_size)
-  if bridge_gaps { bridging.bridge_gaps(edit found, picture, rows) }
+  if bridge_gaps { bridging.bridge_gaps(edit found, picture, rows, on_bridge) }
 
   (chains, junctions) = linking.link(found, rows)
   Outlines { chains, junctions, thresholds: chosen }

@@ -4,7 +4,7 @@ import ./tests/scenes { Scene }
 
 test "the chains match the plain version however the picture is divided" (seed: u32, size: u8) {
   (scene, bridge_gaps) = (scenes.any_scene(seed), seed % 2 == 0)
-  expect compare.plain_outlines(find_in_bands(scene.picture(), bridge_gaps, 1 + size % 20))
+  expect compare.plain_outlines(find_in_bands(scene.picture(), bridge_gaps, 1 + size % 20, _ => {}))
     == plain.find(scene.grid(), bridge_gaps)
 }
 

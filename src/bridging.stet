@@ -8,7 +8,7 @@ import parallel
 import ./bands { Band }
 import ./bitmap { Bitmap, Place, Window }
 import ./neighbors { Direction, Neighbors }
-import ./pictures { Picture }
+import ./pictures { Picture, Point }
 
 // An end's bridge depends on the pixels this far from it.
 const reach = 3
@@ -24,8 +24,9 @@ data Bridge { end: Place, gap: Place }
 // `ends` has the band's pixels that are free ends or could become so. `bridges` starts above it.
 type Guess { ends: List<Place>, bridges: List<Bridge> }
 
-// Extends each free end by one pixel, if that joins it to an outline.
-pub fn bridge_gaps(edit edges: Bitmap, picture: Picture, bands: [Band]) {
+// Extends each free end by one pixel, if that joins it to an outline, and tells `on_bridge` of each
+// pixel that it adds.
+pub fn bridge_gaps(edit edges: Bitmap, picture: Picture, bands: [Band], on_bridge: fn(Point)) {
   // Whatever the guesses were, no pixel of an outline is lost.
   claim edges.has_all_of(old edges)
 
@@ -43,6 +44,8 @@ pub fn bridge_gaps(edit edges: Bitmap, picture: Picture, bands: [Band]) {
       built.append(bridge_ends(edit edges, picture, guess.ends))
     }
   }
+
+  for bridge in built { on_bridge(edges.point(bridge.gap)) }
 }
 
 // Returns the bridges whose ends are at or after `first`.

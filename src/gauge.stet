@@ -25,6 +25,8 @@ pub data PointMeasures {
   strength: i32,
   // It's 0 both ways only if the strength is.
   direction: Direction,
+  // Whether the point only bridges a gap. No edge was found there, so its place is its own center.
+  is_bridge: Bool,
 }
 
 // The samples go two pixels from the point, and each needs the levels one pixel further.
@@ -35,20 +37,20 @@ pub type Gauge { picture: Picture, tile: Tile, left: Int = 0, top: Int = 0 }
 
 pub fn Gauge.new(picture: Picture) -> Gauge { Gauge { picture, tile: Tile(2 * reach + 1) } }
 
-pub fn Gauge.measure(edit self, point: Point) -> PointMeasures {
+pub fn Gauge.measure(edit self, point: Point, is_bridge: Bool) -> PointMeasures {
   require @picture.has(point)
 
   (@left, @top) = (point.x, Int(point.y) - reach)
   @tile.smooth(@picture, @left, Band { top: @top, bottom: @top + @tile.row_count() })
 
   direction = @gradient(point.x, point.y)
-  (right, down) = @way_to_edge(point, direction)
+  (right, down) = if is_bridge { (0, 0) } else { @way_to_edge(point, direction) }
   place = Place {
     x: moved(point.x, right, @picture.width),
     y: moved(point.y, down, @picture.height),
   }
 
-  PointMeasures { place, strength: strength_of(direction), direction }
+  PointMeasures { place, strength: strength_of(direction), direction, is_bridge }
 }
 
 // Returns the Sobel gradient of a pixel, or of the nearest one if that's outside the picture.

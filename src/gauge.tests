@@ -22,7 +22,7 @@ test "any pixel at all is measured as in the plain version" (seed: u32, width: u
   })
 
   var gauge = Gauge(scene.picture())
-  found = ChainMeasures { points: points.map(point => gauge.measure(point)) }
-  expect [compare.plain_chain_measures(found)]
-    == plain_measures.of(scene.grid(), [compare.plain_chain(Chain { points })])
+  found = ChainMeasures { points: points.map(point => gauge.measure(point, false)) }
+  chains = [compare.plain_chain(Chain { points })]
+  expect [compare.plain_chain_measures(found)] == plain_measures.of(scene.grid(), chains, chains)
 }

@@ -30,6 +30,7 @@ pub fn plain_chain_measures(chain: ChainMeasures) -> plain_measures.Chain {
       place: (point.place.x, point.place.y),
       strength: point.strength,
       direction: (Int(point.direction.across), Int(point.direction.down)),
+      is_bridge: point.is_bridge,
     }),
   }
 }

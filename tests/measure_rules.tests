@@ -44,8 +44,9 @@ test "brightening every pixel equally changes no measure" (seed: u32, lift: u8, 
 }
 
 fn check_against_plain(scene: Scene, bridge_gaps: Bool) {
+  grid = scene.grid()
   expect outlines.measure(scene.picture(), bridge_gaps).measures.map(compare.plain_chain_measures)
-    == plain_measures.of(scene.grid(), plain.find(scene.grid(), bridge_gaps).chains)
+    == plain_measures.of(grid, plain.find(grid, bridge_gaps).chains, plain.find(grid).chains)
 }
 
 test "the measures match the plain version" (seed: u32, bridge_gaps: Bool) {

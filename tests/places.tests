@@ -90,6 +90,25 @@ test "so is any straight edge of 50 levels or more, wherever it passes" (seed: u
   }
 }
 
+test "a bridge is marked and stays at its center, and a junction is the same in all its chains" {
+  regions = Scene(48, 48, (x, y) => if y < 24 { 20 } else if x < 24 { 140 } else { 240 })
+  bridged = outlines.measure(regions.picture(), bridge_gaps: true)
+  junction = Point { x: 23, y: 24 }
+  expect bridged.outlines.chains.size == 3 and bridged.outlines.junctions == [junction]
+
+  ends = inner_points(bridged, 48).filter(((point, _)) => point == junction)
+  expect ends == [ends[0], ends[0], ends[0]]
+  expect bridged.measures.sum(chain => chain.points.count(point => point.is_bridge)) == 1
+  expect inner_points(bridged, 48)
+      .filter(((_, own)) => own.is_bridge)
+      .map(((point, own)) => (point, own.place))
+    == [(Point { x: 23, y: 25 }, Place { x: 5888, y: 6400 })]
+
+  unbridged = outlines.measure(regions.picture()).measures
+  expect unbridged.size == 2
+    and unbridged.all(chain => chain.points.all(point => not point.is_bridge))
+}
+
 test "a picture that's one pixel high is measured" {
   measured = outlines.measure(Picture([40, 40, 200, 200], 4, 1))
   expect measured.outlines.chains.map(chain => chain.points) == [[Point { x: 1, y: 0 }]]

@@ -2,17 +2,20 @@
 
 import ./plain { Grid, Pixel }
 
-pub data Point { place: (Int, Int), strength: Int, direction: (Int, Int) }
+pub data Point { place: (Int, Int), strength: Int, direction: (Int, Int), is_bridge: Bool }
 pub data Chain { points: List<Point> }
 
-pub fn of(picture: Grid, chains: [plain.Chain]) -> List<Chain> {
+// A point only bridges a gap if it's in none of the chains that are found without bridging.
+pub fn of(picture: Grid, chains: [plain.Chain], unbridged: [plain.Chain]) -> List<Chain> {
+  crests = Set.of(unbridged.flat_map(chain => chain.points))
   smoothed = plain.smooth(picture)
   strengths = plain.measure(smoothed)
   chains.map(chain => Chain {
     points: chain.points.map(((x, y)) => Point {
-      place: place(smoothed, (x, y)),
+      place: if crests.has((x, y)) { place(smoothed, (x, y)) } else { (256 * x, 256 * y) },
       strength: strengths.at(x, y),
       direction: plain.sobel(smoothed, x, y),
+      is_bridge: not crests.has((x, y)),
     }),
   })
 }

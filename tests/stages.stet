@@ -52,8 +52,14 @@ pub fn bridged(sketch: Grid, band_size: Int) -> Grid {
   pixels = List.filled(sketch.values.size, u8(0))
   picture = Picture(pixels, sketch.width, sketch.height)
   var edges = sketches.bitmap_of(sketch)
-  bridging.bridge_gaps(edit edges, picture, bands.of_size(band_size, sketch.height))
+  var reported = copy sketch
+  rows = bands.of_size(band_size, sketch.height)
+  bridging.bridge_gaps(edit edges, picture, rows, point => reported.set(point.x, point.y, 1))
 
   filled = Grid(sketch.width, sketch.height, (x, y) => max(sketch.at(x, y), 1))
-  sketches.keep_only(filled, edges)
+  if sketches.keep_only(filled, edges) != reported {
+    panic("other bridges were reported than built")
+  }
+
+  reported
 }
