@@ -1,8 +1,7 @@
 import ../tests/compare
-import ./linking { Chain }
+import ../tests/plain
 import ../tests/plain_measures
 import ../tests/scenes
-import ./measures { ChainMeasures }
 
 test peak {
   [0, 5, 10, 5, 0]   => 0
@@ -17,12 +16,13 @@ test peak {
 // Chains seldom pass through a pixel that's flat, or far from any crest.
 test "any pixel at all is measured as in the plain version" (seed: u32, width: u8, height: u8) {
   scene = scenes.tiles(1 + width % 12, 1 + height % 12, 1 + seed % 8, 2 + seed % 5, seed)
-  points = List.filled_by(scene.pixels.size, i => {
-    Point { x: i32(i % scene.width), y: i32(i / scene.width) }
-  })
-
+  smoothed = plain.smooth(scene.grid())
+  strengths = plain.measure(smoothed)
   var gauge = Gauge(scene.picture())
-  found = ChainMeasures { points: points.map(point => gauge.measure(point, false)) }
-  chains = [compare.plain_chain(Chain { points })]
-  expect [compare.plain_chain_measures(found)] == plain_measures.of(scene.grid(), chains, chains)
+  for y in 0..scene.height {
+    for x in 0..scene.width {
+      expect compare.plain_point_measures(gauge.measure(Point { x: i32(x), y: i32(y) }, false))
+        == plain_measures.point(smoothed, strengths, (x, y), false)
+    }
+  }
 }

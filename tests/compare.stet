@@ -1,6 +1,6 @@
 // Puts the package's results in the plain version's terms.
 
-import outlines { Chain, ChainMeasures, Outlines, Point }
+import outlines { Chain, ChainMeasures, Outlines, Point, PointMeasures }
 import ./plain { Pixel }
 import ./plain_measures
 
@@ -24,13 +24,15 @@ pub fn plain_outlines(found: Outlines) -> plain.Outlines {
   }
 }
 
-pub fn plain_chain_measures(chain: ChainMeasures) -> plain_measures.Chain {
-  plain_measures.Chain {
-    points: chain.points.map(point => plain_measures.Point {
-      place: (point.place.x, point.place.y),
-      strength: point.strength,
-      direction: (Int(point.direction.across), Int(point.direction.down)),
-      is_bridge: point.is_bridge,
-    }),
+pub fn plain_point_measures(point: PointMeasures) -> plain_measures.Point {
+  plain_measures.Point {
+    place: (point.place.x, point.place.y),
+    strength: point.strength,
+    direction: (Int(point.direction.across), Int(point.direction.down)),
+    is_bridge: point.is_bridge,
   }
+}
+
+pub fn plain_chain_measures(chain: ChainMeasures) -> plain_measures.Chain {
+  plain_measures.Chain { points: chain.points.map(plain_point_measures), length: chain.length }
 }

@@ -113,6 +113,7 @@ test "a picture that's one pixel high is measured" {
   measured = outlines.measure(Picture([40, 40, 200, 200], 4, 1))
   expect measured.outlines.chains.map(chain => chain.points) == [[Point { x: 1, y: 0 }]]
   expect measured.measures[0].points.map(point => point.place) == [Place { x: 384, y: 0 }]
+  expect measured.measures[0].length == 0
 }
 
 test "a flat picture, and one with no pixels, have no measures" {

@@ -3,21 +3,38 @@
 import ./plain { Grid, Pixel }
 
 pub data Point { place: (Int, Int), strength: Int, direction: (Int, Int), is_bridge: Bool }
-pub data Chain { points: List<Point> }
+pub data Chain { points: List<Point>, length: Int }
 
 // A point only bridges a gap if it's in none of the chains that are found without bridging.
 pub fn of(picture: Grid, chains: [plain.Chain], unbridged: [plain.Chain]) -> List<Chain> {
   crests = Set.of(unbridged.flat_map(chain => chain.points))
   smoothed = plain.smooth(picture)
   strengths = plain.measure(smoothed)
-  chains.map(chain => Chain {
-    points: chain.points.map(((x, y)) => Point {
-      place: if crests.has((x, y)) { place(smoothed, (x, y)) } else { (256 * x, 256 * y) },
-      strength: strengths.at(x, y),
-      direction: plain.sobel(smoothed, x, y),
-      is_bridge: not crests.has((x, y)),
-    }),
+  chains.map(chain => {
+    points = chain.points.map(pixel => point(smoothed, strengths, pixel, not crests.has(pixel)))
+    Chain { points, length: length(points.map(own => own.place)) }
   })
+}
+
+pub fn point(smoothed: Grid, strengths: Grid, pixel: Pixel, is_bridge: Bool) -> Point {
+  (x, y) = pixel
+  Point {
+    place: if is_bridge { (256 * x, 256 * y) } else { place(smoothed, pixel) },
+    strength: strengths.at(x, y),
+    direction: plain.sobel(smoothed, x, y),
+    is_bridge,
+  }
+}
+
+// Lists the lines from each spot to the next.
+fn lines(spots: [(Int, Int)]) -> List<((Int, Int), (Int, Int))> {
+  List.filled_by(spots.size - 1, i => (spots[i], spots[i + 1]))
+}
+
+fn length(places: [(Int, Int)]) -> Int {
+  scale = 1 << 20
+  squares = lines(places).map((((x, y), (u, v))) => (u - x) * (u - x) + (v - y) * (v - y))
+  nearest(squares.sum(square => (square * scale * scale).isqrt()), scale)
 }
 
 fn place(smoothed: Grid, pixel: Pixel) -> (Int, Int) {
