@@ -19,6 +19,7 @@ import ./src/thresholds
 pub type Chain = linking.Chain
 pub type ChainMeasures = measures.ChainMeasures
 pub type Direction = gauge.Direction
+pub type Inside = measures.Inside
 pub type Picture = pictures.Picture
 pub type PictureError = pictures.PictureError
 pub type Place = gauge.Place

@@ -1,7 +1,7 @@
 // Measures whole chains, from the measures of their points.
 
 import parallel
-import ./gauge { Gauge, PointMeasures }
+import ./gauge { Gauge, Place, PointMeasures, units_per_pixel }
 import ./linking { Chain }
 import ./pictures { Picture, Point }
 
@@ -10,6 +10,19 @@ pub data ChainMeasures {
   points: List<PointMeasures>,
   // Along straight lines from place to place, in 256ths of a pixel.
   length: Int,
+  // It's none unless the chain is closed.
+  inside: Inside?,
+}
+
+// What a closed chain encloses.
+pub data Inside {
+  // Of the polygon through the places, in 256ths of a square pixel. It's never negative.
+  area: Int,
+  // The polygon's center of mass. If it's too tangled or thin to have one within the box around the
+  // places, this is the middle of that box.
+  center: Place,
+  // Whether it's brighter just inside the chain than just outside, on average. If not, it's darker.
+  is_brighter: Bool,
 }
 
 // Returns the measures of each chain. `bridges` has the points that only bridge a gap.
@@ -20,7 +33,8 @@ pub fn of(picture: Picture, chains: [Chain], bridges: Set<Point>) -> List<ChainM
 fn of_chain(picture: Picture, chain: Chain, bridges: Set<Point>) -> ChainMeasures {
   var meter = Gauge(picture)
   points = chain.points.map(point => meter.measure(point, bridges.has(point)))
-  ChainMeasures { length: length_of(points), points }
+  inside: Inside? = if chain.is_closed { inside_of(chain.points, points) } else { none }
+  ChainMeasures { length: length_of(points), inside, points }
 }
 
 // Each line's length is rounded down to this many bits below a unit. It's either 0 or at least one
@@ -36,4 +50,55 @@ fn length_of(points: [PointMeasures]) -> Int {
   }
 
   Int((sum + (1 << (fraction_bits - 1))) >> fraction_bits)
+}
+
+// The polygon is a fan of triangles from the picture's corner, each counted for or against by the
+// way that it turns. Far from that corner they're huge and nearly cancel, so the sums are exact.
+fn inside_of(pixels: [Point], points: [PointMeasures]) -> Inside {
+  var twice_area = i128(0), moment_x = i128(0), moment_y = i128(0)
+  for i in 1..points.size {
+    (from, to) = (points[i - 1].place, points[i].place)
+    triangle = i128(from.x * (to.y - from.y) - from.y * (to.x - from.x))
+    twice_area += triangle
+    moment_x += triangle * (from.x + to.x)
+    moment_y += triangle * (from.y + to.y)
+  }
+
+  Inside {
+    area: Int((twice_area.abs() + units_per_pixel) / (2 * units_per_pixel)),
+    center: center_of(points, moment_x, moment_y, 3 * twice_area),
+    is_brighter: is_brighter_inside(pixels, points),
+  }
+}
+
+fn center_of(points: [PointMeasures], moment_x: i128, moment_y: i128, mass: i128) -> Place {
+  var low = points[0].place, high = points[0].place
+  for point in points {
+    low = Place { x: min(low.x, point.place.x), y: min(low.y, point.place.y) }
+    high = Place { x: max(high.x, point.place.x), y: max(high.y, point.place.y) }
+  }
+
+  middle = Place { x: (low.x + high.x + 1) / 2, y: (low.y + high.y + 1) / 2 }
+  x = moment_x.div_round(mass, :half_up) else return middle
+  y = moment_y.div_round(mass, :half_up) else return middle
+  if low.x <= x <= high.x and low.y <= y <= high.y {
+    Place { x: Int(x), y: Int(y) }
+  } else {
+    middle
+  }
+}
+
+// Adds up how much the brightness rises inward, all the way around. This goes by the pixels, whose
+// loop never crosses itself, since the places of a very thin one can turn it inside out.
+fn is_brighter_inside(pixels: [Point], points: [PointMeasures]) -> Bool {
+  var clockwise_area = i128(0), rise_to_the_right = 0
+  for i in 1..pixels.size {
+    (across, down) = (Int(pixels[i].x) - pixels[i - 1].x, Int(pixels[i].y) - pixels[i - 1].y)
+    clockwise_area += (Int(pixels[i - 1].x) + pixels[i].x) * down
+    for direction in [points[i - 1].direction, points[i].direction] {
+      rise_to_the_right += across * direction.down - down * direction.across
+    }
+  }
+
+  clockwise_area.sign() * rise_to_the_right > 0
 }

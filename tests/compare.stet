@@ -34,5 +34,13 @@ pub fn plain_point_measures(point: PointMeasures) -> plain_measures.Point {
 }
 
 pub fn plain_chain_measures(chain: ChainMeasures) -> plain_measures.Chain {
-  plain_measures.Chain { points: chain.points.map(plain_point_measures), length: chain.length }
+  plain_measures.Chain {
+    points: chain.points.map(plain_point_measures),
+    length: chain.length,
+    inside: chain.inside.map(inside => plain_measures.Inside {
+      area: inside.area,
+      center: (inside.center.x, inside.center.y),
+      is_brighter: inside.is_brighter,
+    }),
+  }
 }

@@ -13,6 +13,8 @@ test "measuring never changes the outlines" (seed: u32, bridge_gaps: Bool) {
   expect measured.outlines == outlines.find(scene.picture(), bridge_gaps)
   expect measured.measures.map(chain => chain.points.size)
     == measured.outlines.chains.map(chain => chain.points.size)
+  expect measured.measures.map(chain => chain.inside is not none)
+    == measured.outlines.chains.map(chain => chain.is_closed)
 }
 
 test "a pixel has the same measures everywhere, and a place that's near it in the picture" (

@@ -3,7 +3,8 @@
 import ./plain { Grid, Pixel }
 
 pub data Point { place: (Int, Int), strength: Int, direction: (Int, Int), is_bridge: Bool }
-pub data Chain { points: List<Point>, length: Int }
+pub data Chain { points: List<Point>, length: Int, inside: Inside? }
+pub data Inside { area: Int, center: (Int, Int), is_brighter: Bool }
 
 // A point only bridges a gap if it's in none of the chains that are found without bridging.
 pub fn of(picture: Grid, chains: [plain.Chain], unbridged: [plain.Chain]) -> List<Chain> {
@@ -12,7 +13,11 @@ pub fn of(picture: Grid, chains: [plain.Chain], unbridged: [plain.Chain]) -> Lis
   strengths = plain.measure(smoothed)
   chains.map(chain => {
     points = chain.points.map(pixel => point(smoothed, strengths, pixel, not crests.has(pixel)))
-    Chain { points, length: length(points.map(own => own.place)) }
+    Chain {
+      points,
+      length: length(points.map(own => own.place)),
+      inside: if chain.is_closed { inside(chain.points, points) } else { none },
+    }
   })
 }
 
@@ -35,6 +40,40 @@ fn length(places: [(Int, Int)]) -> Int {
   scale = 1 << 20
   squares = lines(places).map((((x, y), (u, v))) => (u - x) * (u - x) + (v - y) * (v - y))
   nearest(squares.sum(square => (square * scale * scale).isqrt()), scale)
+}
+
+// It's positive if the spots run clockwise.
+fn twice_area(spots: [(Int, Int)]) -> Int { lines(spots).sum((((x, y), (u, v))) => x * v - u * y) }
+
+fn inside(pixels: [Pixel], points: [Point]) -> Inside {
+  // Going clockwise, the inside is on the right.
+  inward = twice_area(pixels).sign()
+  var rise = 0
+  for i, ((x, y), (u, v)) in lines(pixels) {
+    for (dx, dy) in [points[i].direction, points[i + 1].direction] {
+      rise += dx * inward * (y - v) + dy * inward * (u - x)
+    }
+  }
+
+  places = points.map(own => own.place)
+  Inside {
+    area: nearest(twice_area(places).abs(), 512),
+    center: center(places),
+    is_brighter: rise > 0,
+  }
+}
+
+fn center(places: [(Int, Int)]) -> (Int, Int) {
+  (xs, ys) = (places.map(spot => spot.0).sorted(), places.map(spot => spot.1).sorted())
+  (left, right, top, bottom) = (xs[0], xs[xs.size - 1], ys[0], ys[ys.size - 1])
+  mass = 3 * twice_area(places)
+  if mass != 0 {
+    across = nearest(lines(places).sum((((x, y), (u, v))) => (x + u) * (x * v - u * y)), mass)
+    down = nearest(lines(places).sum((((x, y), (u, v))) => (y + v) * (x * v - u * y)), mass)
+    if left <= across <= right and top <= down <= bottom { return (across, down) }
+  }
+
+  (nearest(left + right, 2), nearest(top + bottom, 2))
 }
 
 fn place(smoothed: Grid, pixel: Pixel) -> (Int, Int) {
