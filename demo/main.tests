@@ -1,3 +1,5 @@
+import server/scenarios { CommandResult, run_command, write_file }
+
 test "the sample has three loops, and three chains between two junctions" {
   pixels = List.filled_by(160 * 100, i => sample(i % 160, i / 160))
   drawing = svg.draw(outlines.find(Picture(pixels, 160, 100), bridge_gaps: true), 160, 100)
@@ -56,4 +58,50 @@ test "a mask's bytes above 0 are white, and any other file's are kept" (
   level = each(1, 2, max(white, 1))
   picture = pgm.parse(concat(["P5 {bytes.size} 1 {level}\n", bytes]))
   expect picture.pixels == bytes.map(byte => if level == 1 and byte > 0 { 255 } else { byte })
+}
+
+// Runs the demo on a machine whose file square.pgm has a white square on black.
+fn with_square(scene: fn()) {
+  scenarios.run(main, autostart: false, () => {
+    write_file("square.pgm", square_file("P5 32 32 255\n", 255))
+    scene()
+  })
+}
+
+const usual_report = "1 chains (1 closed), 0 junctions\nthresholds: weak 1946, strong 3893\n"
+
+test "with --measure, a square is drawn through its places, and measured" with scenarios {
+  with_square(() => {
+    run = run_command("--measure square.pgm")
+    expect run.exit_code == 0 and run.stdout.count("<path") == 1
+    expect run.stderr
+      == usual_report
+        + "chain 1: closed, length 59.91, area 250.53, center (15.50, 15.50), brighter inside\n"
+    for i in 11..=20 {
+      for spot in ["{i}.00,7.50", "{i}.00,23.50", "7.50,{i}.00", "23.50,{i}.00"] {
+        expect run.stdout.contains(" {spot} ")
+      }
+    }
+  })
+}
+
+test "without --measure, it's drawn through its points, and not measured" with scenarios {
+  with_square(() => {
+    run = run_command("square.pgm")
+    expect run.exit_code == 0 and run.stderr == usual_report
+    expect run.stdout.contains("d='M10,7 L10,7 11,7 12,7 ")
+  })
+}
+
+test "--measure works on the sample too, but not after a file's name" with scenarios {
+  with_square(() => {
+    run = run_command("--measure")
+    expect run.stderr.count("\nchain ") == 6 and run.stderr.count("darker inside") == 2
+    expect run.stderr.contains("\nchain 2: open, length 55.92\n")
+
+    // A junction's dot is where its chains meet.
+    expect run.stdout.contains("<circle cx='89.65' cy='57.12'")
+    expect run.stdout.count("d='M89.65,57.12 ") == 3
+    expect run_command("square.pgm --measure").exit_code == 2
+  })
 }
