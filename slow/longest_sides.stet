@@ -1,5 +1,5 @@
-// Outlines the widest picture that's accepted, and a very tall one, where a coordinate or a place
-// is closest to overflowing. It needs about 3 GB, so the gate leaves it out:
+// Outlines and measures the widest picture that's accepted, and a very tall one, where a coordinate
+// or a place is closest to overflowing. It needs about 3 GB, so the gate leaves it out:
 //
 //     stet build slow/longest_sides.stet -o tmp/longest-sides && tmp/longest-sides
 
@@ -27,4 +27,14 @@ fn check(length: Int, is_wide: Bool) {
 
   found = outlines.find(Picture(pixels, width, height), bridge_gaps: true)
   if found.chains != [Chain { points }] { panic("{width} by {height} gave {found.chains}") }
+
+  // The step is halfway to the next pixel.
+  [chain] = outlines.measure(Picture(pixels, width, height)).measures else panic("it has one chain")
+  middle = 256 * (length - 3) + 128
+  if chain.length != 256
+      or chain.points.any(
+        point => (if is_wide { point.place.x } else { point.place.y }) != middle
+      ) {
+    panic("{width} by {height} measured {chain}")
+  }
 }

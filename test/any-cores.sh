@@ -1,6 +1,6 @@
 #!/bin/sh
-# Checks that fewer cores give the same outlines as all of them, which full-size.sh compares with the
-# plain version. STET_CORES can't raise the number above what the machine has.
+# Checks that fewer cores give the same outlines and measures as all of them, which full-size.sh
+# compares with the plain version. STET_CORES can't raise the number above what the machine has.
 set -e
 
 stet build tests/any_cores.stet -o tmp/any-cores

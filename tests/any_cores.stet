@@ -1,5 +1,5 @@
-// Prints the outlines of pictures that have many bands, so that a script can compare runs on
-// different numbers of cores.
+// Prints the outlines and measures of pictures that have many bands, so that a script can compare
+// runs on different numbers of cores.
 
 import outlines
 import parallel
@@ -21,5 +21,6 @@ fn main() {
 }
 
 fn described(scene: Scene) -> Text {
-  "{outlines.find(scene.picture())} {outlines.find(scene.picture(), bridge_gaps: true)}"
+  measured = outlines.measure(scene.picture(), bridge_gaps: true)
+  "{outlines.find(scene.picture())} {outlines.find(scene.picture(), bridge_gaps: true)} {measured}"
 }

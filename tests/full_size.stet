@@ -7,6 +7,7 @@ import parallel
 import ./compare
 import ./frames { Subject }
 import ./plain
+import ./plain_measures
 import ./scenes { Scene }
 import ./views
 
@@ -58,14 +59,26 @@ fn main() {
 
 fn check(name: Str, scene: Scene) {
   view = views.any_view(scene, scene.pixels.sum(pixel => Int(pixel)))
+  unbridged = plain.find(scene.grid())
   for bridge_gaps in [false, true] {
+    expected = if bridge_gaps { plain.find(scene.grid(), bridge_gaps) } else { copy unbridged }
     found = outlines.find(scene.picture(), bridge_gaps)
-    if compare.plain_outlines(found) != plain.find(scene.grid(), bridge_gaps) {
+    if compare.plain_outlines(found) != expected {
       panic("{name} differs from the plain version, with bridge_gaps = {bridge_gaps}")
     }
 
     if outlines.find(view.picture(), bridge_gaps) != found {
       panic("{name} differs when its rows are padded, with bridge_gaps = {bridge_gaps}")
+    }
+
+    measured = outlines.measure(scene.picture(), bridge_gaps)
+    if measured.outlines != found or outlines.measure(view.picture(), bridge_gaps) != measured {
+      panic("{name} changes when it's measured, with bridge_gaps = {bridge_gaps}")
+    }
+
+    if measured.measures.map(compare.plain_chain_measures)
+        != plain_measures.of(scene.grid(), expected.chains, unbridged.chains) {
+      panic("{name} has other measures than the plain version's, with bridge_gaps = {bridge_gaps}")
     }
   }
 }
