@@ -7,7 +7,7 @@
 import ./bands { Band }
 import ./gradient { Slope }
 import ./pictures { Picture, Point }
-import ./tiles { Tile, level_margin, pitch }
+import ./tiles { Tile, level_margin, pitch, tile_width }
 
 // Places and lengths have this many units to a pixel, and areas as many to a square pixel.
 pub const units_per_pixel = 256
@@ -32,17 +32,34 @@ pub data PointMeasures {
 // The samples go two pixels from the point, and each needs the levels one pixel further.
 const reach = 3
 
-// It holds the blurred levels around the point that it's measuring.
-pub type Gauge { picture: Picture, tile: Tile, left: Int = 0, top: Int = 0 }
+// A taller tile has to move less often along a chain, but each move blurs more that's never read.
+const tile_rows = 25
 
-pub fn Gauge.new(picture: Picture) -> Gauge { Gauge { picture, tile: Tile(2 * reach + 1) } }
+// It keeps a tile of blurred levels, and only moves that when a point is too close to its border.
+pub type Gauge { picture: Picture, tile: Tile, left: Int, rows: Band }
+
+pub fn Gauge.new(picture: Picture) -> Gauge {
+  Gauge { picture, tile: Tile(tile_rows), left: 0, rows: Band { top: 0, bottom: 0 } }
+}
+
+fn Gauge.covers(self, point: Point) -> Bool {
+  @left <= point.x < @left + tile_width and @rows.top + reach <= point.y < @rows.bottom - reach
+}
+
+fn Gauge.center_on(edit self, point: Point) {
+  @left = max(point.x - tile_width / 2, 0)
+  @rows = Band {
+    top: max(Int(point.y) - tile_rows / 2, -reach),
+    bottom: min(Int(point.y) + tile_rows / 2 + 1, @picture.height + reach),
+  }
+
+  @tile.smooth(@picture, @left, @rows)
+}
 
 pub fn Gauge.measure(edit self, point: Point, is_bridge: Bool) -> PointMeasures {
   require @picture.has(point)
 
-  (@left, @top) = (point.x, Int(point.y) - reach)
-  @tile.smooth(@picture, @left, Band { top: @top, bottom: @top + @tile.row_count() })
-
+  if not @covers(point) { @center_on(point) }
   direction = @gradient(point.x, point.y)
   (right, down) = if is_bridge { (0, 0) } else { @way_to_edge(point, direction) }
   place = Place {
@@ -56,7 +73,7 @@ pub fn Gauge.measure(edit self, point: Point, is_bridge: Bool) -> PointMeasures 
 // Returns the Sobel gradient of a pixel, or of the nearest one if that's outside the picture.
 fn Gauge.gradient(self, x: Int, y: Int) -> Direction {
   column = x.clamp(0, @picture.width - 1) - (@left - level_margin)
-  row = y.clamp(0, @picture.height - 1) - @top
+  row = y.clamp(0, @picture.height - 1) - @rows.top
   levels = @tile.levels()[(row - 1) * pitch + column - 1..][..2 * pitch + 3]
   falling = i32(levels[2 * pitch + 2]) - levels[0]
   rising = i32(levels[2]) - levels[2 * pitch]

@@ -1,3 +1,4 @@
+import random
 import ../tests/compare
 import ../tests/plain
 import ../tests/plain_measures
@@ -24,5 +25,15 @@ test "any pixel at all is measured as in the plain version" (seed: u32, width: u
       expect compare.plain_point_measures(gauge.measure(Point { x: i32(x), y: i32(y) }, false))
         == plain_measures.point(smoothed, strengths, (x, y), false)
     }
+  }
+}
+
+test "a pixel's measures don't depend on where the tile was before" (seed: u32) {
+  scene = scenes.tiles(150, 40, 3, 256, seed)
+  var gauge = Gauge(scene.picture()), rng = random.new(seed)
+  for _ in 0..200 {
+    point = Point { x: i32(rng.below(150)), y: i32(rng.below(40)) }
+    var fresh = Gauge(scene.picture())
+    expect gauge.measure(point, false) == fresh.measure(point, false)
   }
 }
