@@ -66,6 +66,9 @@ pub data Measured {
 
 // Finds the same outlines as `find`, and measures them to a fraction of a pixel.
 pub fn measure(picture: Picture, bridge_gaps: Bool = false) -> Measured {
+  claim result.measures.size == result.outlines.chains.size
+  claim every i, chain in result.outlines.chains { result.measures[i].suit(picture, chain) }
+
   var bridges = Set<Point>()
   band_size = bands.size_for(picture.width, picture.height)
   found = find_in_bands(picture, bridge_gaps, band_size, point => { bridges.add(point) })

@@ -6,7 +6,8 @@
 
 import ./bands { Band }
 import ./gradient { Slope }
-import ./pictures { Picture, Point }
+import ./model
+import ./pictures { Picture, Point, nearest }
 import ./tiles { Tile, level_margin, pitch, tile_width }
 
 // Places and lengths have this many units to a pixel, and areas as many to a square pixel.
@@ -29,6 +30,25 @@ pub data PointMeasures {
   is_bridge: Bool,
 }
 
+// Whether these measures keep the rules for a point of this picture.
+pub spec fn PointMeasures.suit(self, picture: Picture, point: Point) -> Bool {
+  is_near(@place.x, point.x, picture.width)
+    and is_near(@place.y, point.y, picture.height)
+    and (not @is_bridge or (@place.x == 256 * point.x and @place.y == 256 * point.y))
+    and @strength == model.strength(picture, point.x, point.y)
+    and @direction.is_gradient_at(picture, point.x, point.y)
+    and (@direction.across == 0 and @direction.down == 0) == (@strength == 0)
+}
+
+// Whether a place is within a pixel of this one's center, and between the outermost of `size`.
+spec fn is_near(place: Int, pixel: Int, size: Int) -> Bool {
+  (place - 256 * pixel).abs() <= 256 and 0 <= place <= 256 * (size - 1)
+}
+
+spec fn Direction.is_gradient_at(self, picture: Picture, x: Int, y: Int) -> Bool {
+  @across == model.rise_across(picture, x, y) and @down == model.rise_down(picture, x, y)
+}
+
 // The samples go two pixels from the point, and each needs the levels one pixel further.
 const reach = 3
 
@@ -36,7 +56,10 @@ const reach = 3
 const tile_rows = 25
 
 // It keeps a tile of blurred levels, and only moves that when a point is too close to its border.
-pub type Gauge { picture: Picture, tile: Tile, left: Int, rows: Band }
+pub type Gauge { pub readonly picture: Picture, tile: Tile, left: Int, rows: Band }
+  // The tile is never stale.
+  claim @left >= 0 and @tile.row_count() == tile_rows
+  claim @tile.has(tiles.patch_of(@picture, @left, @rows.top, @rows.bottom))
 
 pub fn Gauge.new(picture: Picture) -> Gauge {
   Gauge { picture, tile: Tile(tile_rows), left: 0, rows: Band { top: 0, bottom: 0 } }
@@ -47,6 +70,9 @@ fn Gauge.covers(self, point: Point) -> Bool {
 }
 
 fn Gauge.center_on(edit self, point: Point) {
+  require @picture.has(point)
+  claim @covers(point)
+
   @left = max(point.x - tile_width / 2, 0)
   @rows = Band {
     top: max(Int(point.y) - tile_rows / 2, -reach),
@@ -58,6 +84,7 @@ fn Gauge.center_on(edit self, point: Point) {
 
 pub fn Gauge.measure(edit self, point: Point, is_bridge: Bool) -> PointMeasures {
   require @picture.has(point)
+  claim result.suit(@picture, point) and result.is_bridge == is_bridge
 
   if not @covers(point) { @center_on(point) }
   direction = @gradient(point.x, point.y)
@@ -72,6 +99,13 @@ pub fn Gauge.measure(edit self, point: Point, is_bridge: Bool) -> PointMeasures 
 
 // Returns the Sobel gradient of a pixel, or of the nearest one if that's outside the picture.
 fn Gauge.gradient(self, x: Int, y: Int) -> Direction {
+  spec i = nearest(x, @picture.width)
+  spec j = nearest(y, @picture.height)
+
+  claim if @left - 2 <= i < @left + tile_width + 2 and @rows.top < j < @rows.bottom - 1 {
+    result.is_gradient_at(@picture, i, j)
+  }
+
   column = x.clamp(0, @picture.width - 1) - (@left - level_margin)
   row = y.clamp(0, @picture.height - 1) - @rows.top
   levels = @tile.levels()[(row - 1) * pitch + column - 1..][..2 * pitch + 3]

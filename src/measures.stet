@@ -25,12 +25,36 @@ pub data Inside {
   is_brighter: Bool,
 }
 
+// Whether these measures keep the rules for a chain of this picture.
+pub spec fn ChainMeasures.suit(self, picture: Picture, chain: Chain) -> Bool {
+  @points.size == chain.points.size
+    and (every k, point in chain.points { @points[k].suit(picture, point) })
+    and (@inside is not none) == chain.is_closed
+    and (if @inside is some(inside) {
+      inside.area >= 0 and is_in_box(inside.center, @points)
+    } else {
+      true
+    })
+}
+
+// Whether a spot is within the box around these points' places.
+spec fn is_in_box(spot: Place, points: [PointMeasures]) -> Bool {
+  (any point in points { point.place.x <= spot.x })
+    and (any point in points { point.place.x >= spot.x })
+    and (any point in points { point.place.y <= spot.y })
+    and (any point in points { point.place.y >= spot.y })
+}
+
 // Returns the measures of each chain. `bridges` has the points that only bridge a gap.
 pub fn of(picture: Picture, chains: [Chain], bridges: Set<Point>) -> List<ChainMeasures> {
+  claim result.size == chains.size and every i, chain in chains { result[i].suit(picture, chain) }
+
   parallel.map(chains, chain => of_chain(picture, chain, bridges))
 }
 
 fn of_chain(picture: Picture, chain: Chain, bridges: Set<Point>) -> ChainMeasures {
+  claim result.suit(picture, chain)
+
   var meter = Gauge(picture)
   points = chain.points.map(point => meter.measure(point, bridges.has(point)))
   inside: Inside? = if chain.is_closed { inside_of(chain.points, points) } else { none }
@@ -55,6 +79,8 @@ fn length_of(points: [PointMeasures]) -> Int {
 // The polygon is a fan of triangles from the picture's corner, each counted for or against by the
 // way that it turns. Far from that corner they're huge and nearly cancel, so the sums are exact.
 fn inside_of(pixels: [Point], points: [PointMeasures]) -> Inside {
+  claim result.area >= 0 and is_in_box(result.center, points)
+
   var twice_area = i128(0), moment_x = i128(0), moment_y = i128(0)
   for i in 1..points.size {
     (from, to) = (points[i - 1].place, points[i].place)
@@ -72,13 +98,19 @@ fn inside_of(pixels: [Point], points: [PointMeasures]) -> Inside {
 }
 
 fn center_of(points: [PointMeasures], moment_x: i128, moment_y: i128, mass: i128) -> Place {
+  claim is_in_box(result, points)
+
   var low = points[0].place, high = points[0].place
   for point in points {
     low = Place { x: min(low.x, point.place.x), y: min(low.y, point.place.y) }
     high = Place { x: max(high.x, point.place.x), y: max(high.y, point.place.y) }
   }
 
-  middle = Place { x: (low.x + high.x + 1) / 2, y: (low.y + high.y + 1) / 2 }
+  middle = Place {
+    x: low.x + (high.x - low.x).ceil_div(2),
+    y: low.y + (high.y - low.y).ceil_div(2),
+  }
+
   x = moment_x.div_round(mass, :half_up) else return middle
   y = moment_y.div_round(mass, :half_up) else return middle
   if low.x <= x <= high.x and low.y <= y <= high.y {
