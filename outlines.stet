@@ -68,6 +68,7 @@ pub data Measured {
 pub fn measure(picture: Picture, bridge_gaps: Bool = false) -> Measured {
   claim result.measures.size == result.outlines.chains.size
   claim every i, chain in result.outlines.chains { result.measures[i].suit(picture, chain) }
+  claim measures.agree_on_pixels(result.outlines.chains, result.measures)
 
   var bridges = Set<Point>()
   band_size = bands.size_for(picture.width, picture.height)

@@ -4,6 +4,7 @@
 // highest samples shows where the edge crosses that axis. The place is the nearest spot on that
 // edge.
 
+import arrays
 import ./bands { Band }
 import ./gradient { Slope }
 import ./model
@@ -34,7 +35,8 @@ pub data PointMeasures {
 pub spec fn PointMeasures.suit(self, picture: Picture, point: Point) -> Bool {
   is_near(@place.x, point.x, picture.width)
     and is_near(@place.y, point.y, picture.height)
-    and (not @is_bridge or (@place.x == 256 * point.x and @place.y == 256 * point.y))
+    and (not @is_bridge or (@place.x, @place.y) == (256 * point.x, 256 * point.y))
+    and (@is_bridge or (@place.x, @place.y) == model.place(picture, point.x, point.y))
     and @strength == model.strength(picture, point.x, point.y)
     and @direction.is_gradient_at(picture, point.x, point.y)
     and (@direction.across == 0 and @direction.down == 0) == (@strength == 0)
@@ -88,12 +90,7 @@ pub fn Gauge.measure(edit self, point: Point, is_bridge: Bool) -> PointMeasures 
 
   if not @covers(point) { @center_on(point) }
   direction = @gradient(point.x, point.y)
-  (right, down) = if is_bridge { (0, 0) } else { @way_to_edge(point, direction) }
-  place = Place {
-    x: moved(point.x, right, @picture.width),
-    y: moved(point.y, down, @picture.height),
-  }
-
+  place = if is_bridge { point_center(point) } else { @place(point, direction) }
   PointMeasures { place, strength: strength_of(direction), direction, is_bridge }
 }
 
@@ -122,23 +119,50 @@ fn strength_of(direction: Direction) -> i32 {
   gradient.length(max(across, down), min(across, down))
 }
 
-// Returns how many units the edge is from a point's center, to the right and downward.
-fn Gauge.way_to_edge(self, point: Point, direction: Direction) -> (Int, Int) {
-  (across, down) = (Int(direction.across), Int(direction.down))
-  if across == 0 and down == 0 { return (0, 0) }
+// Whether it's ready to look around a point whose gradient is `direction`.
+spec fn Gauge.is_at(self, point: Point, direction: Direction) -> Bool {
+  @picture.has(point) and @covers(point) and direction.is_gradient_at(@picture, point.x, point.y)
+}
 
-  // Only the part of a gradient that's in the point's own direction counts, so the far side of a
-  // thin line isn't taken for more of this side.
-  (i, j) = if across.abs() >= down.abs() { (1, 0) } else { (0, 1) }
-  var samples = [0; 5]
-  for k in 0..5 {
-    other = @gradient(point.x + (k - 2) * i, point.y + (k - 2) * j)
-    samples[k] = across * other.across + down * other.down
+// Returns the spot on the edge that's nearest to a point.
+fn Gauge.place(self, point: Point, direction: Direction) -> Place {
+  claim if @is_at(point, direction) {
+    (result.x, result.y) == model.place(@picture, point.x, point.y)
   }
 
-  along = peak(samples) * (across * i + down * j)
+  (across, down) = (Int(direction.across), Int(direction.down))
+  if across == 0 and down == 0 { return point_center(point) }
+
+  along = @crossing(point, direction) * (if across.abs() >= down.abs() { across } else { down })
   square = across * across + down * down
-  (rounded(along * across, square), rounded(along * down, square))
+  Place {
+    x: moved(point.x, rounded(along * across, square), @picture.width),
+    y: moved(point.y, rounded(along * down, square), @picture.height),
+  }
+}
+
+fn point_center(point: Point) -> Place {
+  Place { x: point.x * units_per_pixel, y: point.y * units_per_pixel }
+}
+
+// Returns how many units from a point the edge crosses the axis that's closer to its gradient.
+fn Gauge.crossing(self, point: Point, direction: Direction) -> Int {
+  claim if @is_at(point, direction) { result == model.crossing(@picture, point.x, point.y) }
+
+  peak(arrays.map([-2, -1, 0, 1, 2], k => @sample(point, direction, k)))
+}
+
+// Samples the gradient `k` pixels along that axis. Only its part in the point's own direction
+// counts, so the far side of a thin line isn't taken for more of this side.
+inline fn Gauge.sample(self, point: Point, direction: Direction, k: Int) -> Int {
+  claim if @is_at(point, direction) and -2 <= k <= 2 {
+    result == model.sample(@picture, point.x, point.y, k)
+  }
+
+  (x, y) = (Int(point.x), Int(point.y))
+  is_across = direction.across.abs() >= direction.down.abs()
+  other = @gradient(if is_across { x + k } else { x }, if is_across { y } else { y + k })
+  direction.across * other.across + direction.down * other.down
 }
 
 // Returns how many units the peak is from the middle sample. On a slanted edge a neighbor may be

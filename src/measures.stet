@@ -37,6 +37,19 @@ pub spec fn ChainMeasures.suit(self, picture: Picture, chain: Chain) -> Bool {
     })
 }
 
+// Whether a pixel has the same measures wherever it appears.
+pub spec fn agree_on_pixels(chains: [Chain], measures: [ChainMeasures]) -> Bool {
+  every i, chain in chains {
+    every j, other in chains {
+      every k, point in chain.points {
+        every m, again in other.points {
+          point != again or measures.get(i)?.points.get(k) == measures.get(j)?.points.get(m)
+        }
+      }
+    }
+  }
+}
+
 // Whether a spot is within the box around these points' places.
 spec fn is_in_box(spot: Place, points: [PointMeasures]) -> Bool {
   (any point in points { point.place.x <= spot.x })
@@ -48,12 +61,14 @@ spec fn is_in_box(spot: Place, points: [PointMeasures]) -> Bool {
 // Returns the measures of each chain. `bridges` has the points that only bridge a gap.
 pub fn of(picture: Picture, chains: [Chain], bridges: Set<Point>) -> List<ChainMeasures> {
   claim result.size == chains.size and every i, chain in chains { result[i].suit(picture, chain) }
+  claim agree_on_pixels(chains, result)
 
   parallel.map(chains, chain => of_chain(picture, chain, bridges))
 }
 
 fn of_chain(picture: Picture, chain: Chain, bridges: Set<Point>) -> ChainMeasures {
   claim result.suit(picture, chain)
+  claim every k, point in chain.points { result.points[k].is_bridge == bridges.has(point) }
 
   var meter = Gauge(picture)
   points = chain.points.map(point => meter.measure(point, bridges.has(point)))

@@ -1,4 +1,4 @@
-// What the blur and the gradient should give for each pixel, as formulas for the claims to use.
+// What the blur, the gradient and the place should be for each pixel, as formulas for the claims.
 // Nothing here is built. The lemmas say what follows from the formulas alone.
 
 import ./pictures { Picture, nearest }
@@ -60,6 +60,61 @@ pub spec fn strength(picture: Picture, x: Int, y: Int) -> Int {
   long = slope(picture, x, y)
   short = min(rise_across(picture, x, y).abs(), rise_down(picture, x, y).abs())
   max(long, long - long / 8 + short / 2)
+}
+
+// The gradient that's `k` pixels along the axis that's closer to this pixel's, times this pixel's.
+pub spec fn sample(picture: Picture, x: Int, y: Int, k: Int) -> Int {
+  opaque
+
+  (across, down) = (rise_across(picture, x, y), rise_down(picture, x, y))
+  i = nearest(if across.abs() >= down.abs() { x + k } else { x }, picture.width)
+  j = nearest(if across.abs() >= down.abs() { y } else { y + k }, picture.height)
+  across * rise_across(picture, i, j) + down * rise_down(picture, i, j)
+}
+
+// Where the edge crosses that axis, in 256ths of a pixel from this pixel's center.
+pub spec fn crossing(picture: Picture, x: Int, y: Int) -> Int {
+  opaque
+
+  (before, after) = (sample(picture, x, y, -1), sample(picture, x, y, 1))
+  top = if sample(picture, x, y, 0) >= max(before, after) {
+    0
+  } else if after >= before {
+    1
+  } else {
+    -1
+  }
+
+  rise = sample(picture, x, y, top) - sample(picture, x, y, top - 1)
+  fall = sample(picture, x, y, top) - sample(picture, x, y, top + 1)
+  256 * top + (if min(rise, fall) >= 0 { quotient(128 * (rise - fall), rise + fall) } else { 0 })
+}
+
+// The spot on the edge that's nearest to a pixel, as far as that's within reach.
+pub spec fn place(picture: Picture, x: Int, y: Int) -> (Int, Int) {
+  opaque
+
+  claim if 0 <= x < picture.width and 0 <= y < picture.height {
+    (result.0 - 256 * x).abs() <= 256
+      and 0 <= result.0 <= 256 * (picture.width - 1)
+      and (result.1 - 256 * y).abs() <= 256
+      and 0 <= result.1 <= 256 * (picture.height - 1)
+  }
+
+  (across, down) = (rise_across(picture, x, y), rise_down(picture, x, y))
+  along = crossing(picture, x, y) * (if across.abs() >= down.abs() { across } else { down })
+  right = quotient(along * across, across * across + down * down)
+  below = quotient(along * down, across * across + down * down)
+  (within_reach(x, right, picture.width), within_reach(y, below, picture.height))
+}
+
+spec fn within_reach(pixel: Int, shift: Int, size: Int) -> Int {
+  max(0, min(256 * pixel + max(-256, min(shift, 256)), 256 * (size - 1)))
+}
+
+// It's rounded to the nearest whole number, and is 0 if there's nothing to divide by.
+spec fn quotient(dividend: Int, divisor: Int) -> Int {
+  if divisor <= 0 { 0 } else { dividend.sign() * ((dividend.abs() + divisor / 2) / divisor) }
 }
 
 // Whether no two pixels that share a side differ by more than `limit` gray levels.
@@ -180,6 +235,30 @@ pub proof fn brightening_keeps_gradient(dark: Picture, bright: Picture, lift: In
   }
 
   brightening_lifts_pixel(dark, bright, lift, x, y)
+}
+
+// Nor does it move any pixel's place.
+pub proof fn brightening_keeps_place(dark: Picture, bright: Picture, lift: Int, x: Int, y: Int) {
+  require not dark.is_empty(), is_brightened(dark, bright, lift)
+  claim place(bright, x, y) == place(dark, x, y)
+
+  brightening_keeps_gradient(dark, bright, lift, x, y)
+  prove every k in -2..3 { sample(bright, x, y, k) == sample(dark, x, y, k) } by {
+    brightening_keeps_gradient(
+      dark,
+      bright,
+      lift,
+      nearest(x + k, dark.width),
+      nearest(y, dark.height),
+    )
+    brightening_keeps_gradient(
+      dark,
+      bright,
+      lift,
+      nearest(x, dark.width),
+      nearest(y + k, dark.height),
+    )
+  }
 }
 
 proof fn brightening_lifts_blur(dark: Picture, bright: Picture, lift: Int, x: Int, y: Int) {
