@@ -33,6 +33,7 @@ None.
 16. On a clean, straight edge of 50 levels or more, alone on an even ground, each place is within a
     twentieth of a pixel of the true line, and each direction within 2 degrees. A clean step between
     two columns or rows is exactly halfway. The outermost four rows and columns are excused.
+    A clean edge is a sharp one, whose pixels' levels go by how much of each is covered.
 17. Every point gets measures, and its direction is 0 both ways only if its strength is.
 18. A chain's length, area and center are those of the lines through its places, to within one unit,
     or one part in 100,000 of a length, wherever it lies. An area is never negative, and a center is

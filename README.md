@@ -1,7 +1,8 @@
 # outlines
 
 A Stet package that finds the edges in a grayscale picture, and returns them as connected,
-one-pixel-wide chains. It chooses its own thresholds, and uses only integers.
+one-pixel-wide chains. It chooses its own thresholds, and works in whole numbers. If you ask, it also
+measures the outlines to a fraction of a pixel.
 
 Add it to a program with `stet add PATH_TO_THIS_FOLDER local/outlines`.
 
@@ -29,6 +30,53 @@ fn main() {
 | `find(picture)` | Returns the `chains`, the `junctions` where they meet, and the `thresholds` that it chose. |
 | `find(picture, bridge_gaps: true)` | Also fills one-pixel gaps. **Use this if junctions matter to you,** since a faint edge often stops just short of a bolder one. |
 | `Chain` | Its `points` in order, and the marks `is_closed`, `starts_at_junction` and `ends_at_junction`. A closed chain has its first point again as its last. |
+| `measure(picture)` | Returns the same `outlines` as `find`, and `measures` for each chain. It takes `bridge_gaps` too. |
+
+## Measures
+```
+measured = outlines.measure(picture, bridge_gaps: true)
+for chain in measured.measures {
+  if chain.inside is some(inside) and not inside.is_brighter {
+    Console.print("a dark part of {inside.area / outlines.units_per_pixel} square pixels")
+  }
+}
+```
+
+`measures[i].points[k]` is for `outlines.chains[i].points[k]`. Places and lengths are in 256ths of a
+pixel, and areas in 256ths of a square pixel. The center of pixel (x, y) is the place (256 x, 256 y).
+
+| Of | Name | What it is |
+|-|-|-|
+| A point | `place` | Where the edge passes it. That's within a pixel across and down, and never beyond the centers of the outermost pixels. |
+| | `strength` | On the same scale as the thresholds. A clean step has 40 for each gray level. |
+| | `direction` | A step `across` and a step `down`, from the dark side to the bright one. |
+| | `is_bridge` | It only bridges a gap, so leave it out of a fit. Its place is its pixel's center. |
+| A chain | `length` | Along straight lines from place to place. |
+| | `inside` | None unless it's closed. Then it has the `area` and `center` of the polygon through the places, and `is_brighter`, which is false if it's darker inside than just outside. |
+
+**A loop that's tangled, thin or mixed is settled by its net sum.** Parts of the polygon that run
+opposite ways count against each other, and so do stretches that are brighter and darker inside, by
+how steep they are. If that leaves no center within the box around the places, the center is the
+middle of that box. If it leaves neither side brighter, the inside counts as darker.
+
+### How accurate they are
+On a clean, straight edge of 50 levels or more, at any angle, a place is within 0.05 of a pixel and a
+direction within 2 degrees. A clean step between two columns or rows is exactly halfway. Rounding
+costs a chain at most one unit, or one part in 100,000 of its length. Other figures, in pixels:
+
+- **In noise,** places are off by a root mean square of about 0.8 times the deviation over the
+  contrast, so 0.03 for a deviation of 5 on a step of 120. The worst are off by 4 or 5 times that.
+- **On tight curves,** the blur pulls places inward: by up to 0.11 at a radius of 12, 0.23 at 5 and
+  0.35 at 3. So a disc or a hole measures about 6 square pixels too small, whatever its size, and its
+  rim is short by 0.6%, 4% and 10% at those radii.
+- **At corners,** the outline is cut. Within 3 pixels of a right angle, places are up to 0.8 off the
+  sides, and it costs about 1 of length and 1.5 of area. Don't rely on places that near a junction.
+- **Beside another edge** of the same contrast, nothing changes if it's 5 or more away. The sides of a
+  thinner bar are each pushed outward: by up to 0.08 if it's 4 wide, 0.25 at 3, 0.65 at 2, and about 1
+  at 1. Two steps the same way are pulled together, and may merge if they're 3 or less apart.
+- **On a soft edge,** places are within 0.07 for a ramp up to 4 wide, and 0.35 at 6. On a wider one
+  they can be off by more than a pixel.
+- **In the outermost four rows and columns,** the border skews both places and directions.
 
 ## Uneven light and faint edges
 Shading is *gentle* if no two pixels that share a side differ by more than one gray level. It's never
@@ -75,6 +123,10 @@ It draws closed chains in green, open ones in blue and junctions in red.
     stet build demo/main.stet -o tmp/demo
     tmp/demo > tmp/sample.svg             # its own sample
     tmp/demo photo.pgm > tmp/photo.svg    # your binary, 8-bit PGM file
+    tmp/demo --measure photo.pgm > tmp/photo.svg
+
+With `--measure` it draws the chains through their places, and ends its report with a line for each,
+in pixels: `chain 1: closed, length 59.91, area 250.53, center (15.50, 15.50), brighter inside`.
 
 A file whose white level is 1 is a black and white mask, in which any byte above 0 is white. Other
 files' gray levels aren't stretched. A comment that directly follows the white level is refused.
@@ -93,6 +145,8 @@ same on any number of cores. `STET_CORES=1` keeps a program to one.
 3. **The crests.** Only the cells that could hold an edge go through all three SIMD passes: the blur,
    the gradient, and one that keeps the gradient's crests, as a bit for each pixel.
 4. The crests are thinned, weak ones that reach no strong one are dropped, and the rest are linked.
+5. **The measures,** if they're asked for. The cores share the chains, and blur the pixels along each
+   again. A parabola through three of the gradients across a point gives its place.
 
 ## Speed and memory
 These are milliseconds for a camera frame with uneven light and noise, on a recent Xeon with
@@ -114,8 +168,13 @@ Each core also needs about 100 KB, a few bits for each pixel of the band that it
 up to about 64 bytes for each point of the longest chain that it follows. Weak pixels that a band
 can't settle by itself are listed too, so a picture that's full of faint edges needs more.
 
+Measuring adds about 100 ns of one core's time for each point, so on 4 cores the large frames of
+small parts and print take about 20 and 40 ms. Its result has 32 more bytes for each point and about
+64 for each chain, and it keeps a set of the bridges while it works. `find` pays for none of that.
+
     stet build bench/camera.stet -o tmp/camera && tmp/camera    # the frames above
     stet build bench/main.stet -o tmp/bench && tmp/bench        # from flat to all edges
+    stet build bench/measuring.stet -o tmp/measuring && tmp/measuring    # with and without measures
 
 ## What's proved, and what's tested
 The rules are numbered as in NOTES.md. A pixel's *strength* in a claim is the formula in
@@ -128,6 +187,20 @@ src/model.stet. The proofs are about the tuned code, and cover the calls that re
   176, the highest strength in any picture that's all gentle shading.
 
 None of that says that any edge is found. That's only tested.
+
+**Proved of `measure`, for every picture:**
+- Every point of every chain has measures, and a chain has an `inside` exactly if it's closed.
+- A place is within a pixel of its point, and never beyond the outermost centers. A point that's
+  marked as a bridge is at its center (rule 13). That the right ones are marked is only tested.
+- A pixel has the same measures wherever it appears (rule 14).
+- Strengths, directions and the other points' places equal the formulas in src/model.stet, by which
+  brightening changes none of them (part of rule 15). A direction is 0 both ways only if the strength
+  is (rule 17).
+- An area is never negative, and a center is within the box around the places (part of rule 18).
+
+That the outlines are those of `find` (rule 12) is only tested, though the same code finds them. So
+are how accurate the measures are (rule 16), and the lengths, areas, centers and brighter sides
+themselves. All are compared with the plain version in tests/plain_measures.stet, and with known shapes.
 
 **Proved of one stage at a time.** That the stages after the survey are given the right pixels, and
 so keep these rules together, is only tested.
@@ -151,7 +224,7 @@ with their true outlines. The scripts try the optimized build:
 
 | Script | What it compares |
 |-|-|
-| test/full-size.sh | Pictures of up to 12 megapixels with the plain version, packed and with padded rows, with and without AVX-512. |
+| test/full-size.sh | The outlines and measures of up to 12 megapixels with the plain version, packed and with padded rows, with and without AVX-512. |
 | test/seams.sh | The shortcuts at the seams of strips and bands with the plain version, in 120,000 cases. |
 | test/any-cores.sh | 1, 2, 3 and 7 cores with all of them. It can't use more than the machine has. |
 
@@ -161,5 +234,5 @@ test/importer.sh checks that the example above runs, and passes `stet prove`, in
 would stop the caller's program. Only six functions read your pixels: the blur, the three that
 measure a band's noise, and the searches for shading and flat blocks. They're proved never to panic
 on any accepted picture, given rows and columns that are checked on every call. That the rest of
-`find` ends without a panic is only tested. That includes every width and every height up to 530, and
+`find` and `measure` ends without a panic is only tested. That includes every width and every height up to 530, and
 in slow/longest_sides.stet, which is run by hand, 2^31 - 1 columns and 2^28 rows.
