@@ -340,6 +340,7 @@ inline fn blur_row(edit out: [Level], i: Int, source: ProofOnly<Source>) {
   prove every at in i * pitch..(i + 1) * pitch - 4 {
     if source.covers(at % pitch + 2, 0) { out[at] == source.level(at % pitch, i) }
   } by {
+    // The sums are the blur down, so their kernel is the blur both ways.
     kernel_of_sums(old out, source, i, at - i * pitch)
   }
 }
