@@ -4,7 +4,6 @@
 // highest samples shows where the edge crosses that axis. The place is the nearest spot on that
 // edge.
 
-import arrays
 import ./bands { Band }
 import ./gradient { Slope }
 import ./model
@@ -149,7 +148,9 @@ fn point_center(point: Point) -> Place {
 fn Gauge.crossing(self, point: Point, direction: Direction) -> Int {
   claim if @is_at(point, direction) { result == model.crossing(@picture, point.x, point.y) }
 
-  peak(arrays.map([-2, -1, 0, 1, 2], k => @sample(point, direction, k)))
+  var samples = [0; 5]
+  for k in 0..5 { samples[k] = @sample(point, direction, k - 2) }
+  peak(samples)
 }
 
 // Samples the gradient `k` pixels along that axis. Only its part in the point's own direction
