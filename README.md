@@ -1,8 +1,8 @@
 # outlines
 
 A Stet package that finds the edges in a grayscale picture, and returns them as connected,
-one-pixel-wide chains. It chooses its own thresholds, and works in whole numbers. If you ask, it also
-measures the outlines to a fraction of a pixel.
+one-pixel-wide chains. It chooses its own thresholds, and works in whole numbers. If you ask, it
+also measures the outlines to a fraction of a pixel.
 
 Add it to a program with `stet add PATH_TO_THIS_FOLDER local/outlines`.
 
