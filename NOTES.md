@@ -1,7 +1,11 @@
 # Notes
 
 ## Open questions
-None.
+- Should a number under 8 outrank rule 8? I took it that it shouldn't. So in a picture with any
+  shading it acts as 8 does, and a slanted edge of 7 levels or less may be missed, since its partly
+  covered pixels count as shading.
+- Should a small number outrank rule 10? I took it that it shouldn't. So camera noise still raises
+  the thresholds above what the number asks for, as far as a deviation of 10 would.
 
 ## Rules that must always hold
 1. A weak edge pixel is kept only when it connects to a strong one.
@@ -14,7 +18,7 @@ None.
 8. Gentle shading is never an edge, whatever its shape and the picture's size, and whether or not
    gaps are bridged. It's gentle if no two pixels that share a side differ by more than one level.
 9. A clean step of 8 gray levels or more, alone on an even ground, is found, in a picture of at
-   least 3 by 3.
+   least 3 by 3. That's if I give no number for the faintest step. With one, see rule 19.
 10. Burning out or blacking out most of a frame doesn't turn the camera noise in the rest into
     outlines. A perfectly flat area, of any gray level, says nothing about the noise of the rest.
     That's for a deviation of up to 8, even where nine tenths of the picture is flat. Noise that's
@@ -38,6 +42,16 @@ None.
 18. A chain's length, area and center are those of the lines through its places, to within one unit,
     or one part in 100,000 of a length, wherever it lies. An area is never negative, and a center is
     within the box around the places.
+19. If I give the faintest step that I want, the thresholds go by that number, and not by how bold
+    the picture's other edges are. In a clean picture, a sharp, straight edge of that many levels or
+    more is outlined, at any angle, if it's at least 8 pixels from any other. Such an edge of two
+    thirds of the number, or less, is left out. Rules 8 and 10 come first, whatever the number.
+20. With a number, an outline that fades is followed some way further, but not where it's down to a
+    quarter of the number.
+21. For the same picture, a larger number never gives lower thresholds. The result gives the ones
+    that were really used.
+22. Rules 4, 12 and 15 hold with a number too. If I give none, the option changes no answer and costs
+    no time.
 
 ## Other rules that a user would notice
 - The picture's border isn't an edge, so a shape that it cuts gives an open chain.
@@ -47,7 +61,7 @@ None.
 - The blur is fixed. It rounds corners, and can merge or lose details under three pixels across. An
   edge that's spread over many pixels may be marked off its middle, or more than once.
 - The thresholds are for the whole picture, so bold edges can hide a shape that has under about
-  a third of their contrast.
+  a third of their contrast, unless the caller gives the faintest step that's wanted.
 - Noise is judged from neighboring pixels, so noise that's been blurred or compressed counts for less.
   It can't be judged at all in a picture that's one pixel wide or high, and only roughly in one
   that's under about 8 by 8.
