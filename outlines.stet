@@ -18,6 +18,7 @@ import ./src/thresholds
 
 pub type Chain = linking.Chain
 pub type ChainMeasures = measures.ChainMeasures
+pub type Contrast = thresholds.Contrast
 pub type Direction = gauge.Direction
 pub type Inside = measures.Inside
 pub type Picture = pictures.Picture
@@ -44,7 +45,10 @@ pub data Outlines {
 //
 // Every point is a crest, so an edge may stop just short of a bolder one that it runs into. With
 // `bridge_gaps`, a free end is extended by one pixel wherever that joins it to an outline.
-pub fn find(picture: Picture, bridge_gaps: Bool = false) -> Outlines {
+//
+// With `faintest`, the thresholds go by that instead. A sharp step of that many gray levels is
+// outlined, and one of two thirds as many isn't. They're still raised to clear shading and noise.
+pub fn find(picture: Picture, bridge_gaps: Bool = false, faintest: Contrast? = none) -> Outlines {
   // A flat picture has no edges, and gentle shading is never an edge.
   claim if model.is_flat(picture) or model.is_gentle(picture) {
     result.chains.is_empty() and result.junctions.is_empty()
@@ -54,7 +58,8 @@ pub fn find(picture: Picture, bridge_gaps: Bool = false) -> Outlines {
   claim if model.is_shaded(picture) { result.thresholds.weak > 176 }
   claim 0 < result.thresholds.weak < result.thresholds.strong
 
-  find_in_bands(picture, bridge_gaps, bands.size_for(picture.width, picture.height), _ => {})
+  band_size = bands.size_for(picture.width, picture.height)
+  find_in_bands(picture, bridge_gaps, faintest, band_size, _ => {})
 }
 
 // A picture's outlines, with their measures.
@@ -65,14 +70,18 @@ pub data Measured {
 }
 
 // Finds the same outlines as `find`, and measures them to a fraction of a pixel.
-pub fn measure(picture: Picture, bridge_gaps: Bool = false) -> Measured {
+pub fn measure(
+  picture: Picture,
+  bridge_gaps: Bool = false,
+  faintest: Contrast? = none,
+) -> Measured {
   claim result.measures.size == result.outlines.chains.size
   claim every i, chain in result.outlines.chains { result.measures[i].suit(picture, chain) }
   claim measures.agree_on_pixels(result.outlines.chains, result.measures)
 
   var bridges = Set<Point>()
   band_size = bands.size_for(picture.width, picture.height)
-  found = find_in_bands(picture, bridge_gaps, band_size, point => { bridges.add(point) })
+  found = find_in_bands(picture, bridge_gaps, faintest, band_size, point => { bridges.add(point) })
   Measured { measures: measures.of(picture, found.chains, bridges), outlines: found }
 }
 
@@ -80,6 +89,7 @@ pub fn measure(picture: Picture, bridge_gaps: Bool = false) -> Measured {
 fn find_in_bands(
   picture: Picture,
   bridge_gaps: Bool,
+  faintest: Contrast?,
   band_size: Int,
   on_bridge: fn(Point),
 ) -> Outlines {
@@ -88,7 +98,7 @@ fn find_in_bands(
   claim 0 < result.thresholds.weak < result.thresholds.strong
 
   proof model.gentle_is_flat_or_shaded(picture)
-  survey = Survey(picture, band_size)
+  survey = Survey(picture, band_size, faintest)
   chosen = survey.thresholds
   if not survey.may_have_edges(picture) {
     return Outlines { chains: [], junctions: [], thresholds: chosen }

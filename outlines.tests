@@ -4,8 +4,9 @@ import ./tests/scenes { Scene }
 
 test "the chains match the plain version however the picture is divided" (seed: u32, size: u8) {
   (scene, bridge_gaps) = (scenes.any_scene(seed), seed % 2 == 0)
-  expect compare.plain_outlines(find_in_bands(scene.picture(), bridge_gaps, 1 + size % 20, _ => {}))
-    == plain.find(scene.grid(), bridge_gaps)
+  faintest = each(none, some(scenes.any_contrast(seed)))
+  found = find_in_bands(scene.picture(), bridge_gaps, faintest, 1 + size % 20, _ => {})
+  expect compare.plain_outlines(found) == plain.find(scene.grid(), bridge_gaps, faintest)
 }
 
 // The rest are pictures whose true outlines are known. They catch a mistake that the plain version

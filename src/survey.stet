@@ -11,7 +11,7 @@ import ./grain
 import ./model
 import ./noise
 import ./pictures { Picture }
-import ./thresholds { Thresholds, bin_count, bin_size }
+import ./thresholds { Contrast, Thresholds, bin_count, bin_size }
 import ./tiles { Level, Patch, Tile, cell_width, lane_numbers, lanes, pitch }
 
 // The picture is judged in cells, which are half a tile wide and this many rows high.
@@ -52,7 +52,7 @@ spec fn is_ceiling(picture: Picture, left: Int, top: Int, ceiling: Int) -> Bool 
   cell_is_within(picture, left, top, ceiling) and ceiling <= 176 * model.step_limit(picture)
 }
 
-pub fn Survey.new(picture: Picture, band_size: Int) -> Survey {
+pub fn Survey.new(picture: Picture, band_size: Int, faintest: Contrast? = none) -> Survey {
   claim result.is_of(picture)
   claim 0 < result.thresholds.weak < result.thresholds.strong
 
@@ -86,8 +86,13 @@ pub fn Survey.new(picture: Picture, band_size: Int) -> Survey {
     grain.margin(picture, speckled, parts.sum(part => part.flat_blocks)),
   )
 
+  is_shaded = parts.any(part => part.is_shaded)
   Survey {
-    thresholds: thresholds.of(counts, margin, parts.any(part => part.is_shaded)),
+    thresholds: if faintest is some(step) {
+      thresholds.for_faintest(step, margin, is_shaded)
+    } else {
+      thresholds.of(counts, margin, is_shaded)
+    },
     ceilings,
     cells_per_row: picture.width.ceil_div(cell_width),
   }

@@ -2,12 +2,17 @@
 // of its background is, and where its strengths split into a calm group and a sharp one.
 // If the picture has shading, they're raised to clear the steepest that's gentle.
 // All of this comes from differences between pixels, so overall brightness can't affect them.
+//
+// A caller may give the faintest step that's wanted, which replaces the background and the split.
 
 import ./gradient { max_gentle_strength }
 
 // A crest is strong if its strength is at least `strong`, and otherwise weak if it's at least
 // `weak`. A clean step of one gray level has a strength of 40.
 pub data Thresholds { weak: Int, strong: Int }
+
+// The height of a step, in gray levels.
+pub type Contrast = Int where 1 <= it <= 255
 
 // Rounding to whole gray levels turns smooth shading into steps of one level. A strong crest has
 // to stand out by more than those do.
@@ -48,6 +53,22 @@ fn choose(background: Size, margin: Size, split: Size, is_shaded: Bool) -> Thres
   least = least_thresholds(margin, is_shaded)
   strong = max(split, background + margin)
   Thresholds { weak: max((background + strong) / 2, least.weak), strong: max(strong, least.strong) }
+}
+
+// A sharp step has a strength of 37 to 43 for each gray level, depending on its angle. So a step of
+// the height that's wanted is always strong, and one of two thirds of that never is.
+const strong_per_level = 32
+
+// An outline is followed until it has faded to about two fifths of that height.
+const weak_per_level = 16
+
+// Returns the thresholds for the faintest step that's wanted, unless shading or noise needs higher.
+pub fn for_faintest(faintest: Contrast, noise_margin: Int, is_shaded: Bool) -> Thresholds {
+  least = least_thresholds(max(min_margin, noise_margin), is_shaded)
+  Thresholds {
+    weak: max(weak_per_level * faintest, least.weak),
+    strong: max(strong_per_level * faintest, least.strong),
+  }
 }
 
 // Uneven light is level in some places and steep in others, so the background that's measured

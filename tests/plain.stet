@@ -6,10 +6,14 @@ pub type Pixel = (Int, Int)
 
 pub data Outlines { chains: List<Chain>, junctions: List<Pixel>, weak: Int, strong: Int }
 
-pub fn find(picture: Grid, bridge_gaps: Bool = false) -> Outlines {
+pub fn find(picture: Grid, bridge_gaps: Bool = false, faintest: Int? = none) -> Outlines {
   smoothed = smooth(picture)
   strengths = measure(smoothed)
-  (weak, strong) = choose_thresholds(picture, strengths)
+  (weak, strong) = if faintest is some(levels) {
+    thresholds_for(picture, levels)
+  } else {
+    choose_thresholds(picture, strengths)
+  }
 
   var crests = keep_crests(smoothed, strengths)
   for edit strength in crests.values {
@@ -136,7 +140,19 @@ pub fn choose_thresholds(picture: Grid, strengths: Grid) -> (Int, Int) {
   background = if samples.is_empty() { 0 } else { samples[samples.size / 4] }
   noise = max(noise_margin(picture), grain_margin(picture))
   strong = max(otsu_split(samples), background + max(64, noise))
-  weak = (background + strong) / 2
+  above_shading(picture, (background + strong) / 2, strong, noise)
+}
+
+// A crest is strong from four fifths of the faintest step that's wanted, and weak from half of
+// that.
+fn thresholds_for(picture: Grid, faintest: Int) -> (Int, Int) {
+  step = measure(smooth(Grid(9, 9, (x, _) => if x < 5 { 0 } else { faintest }))).at(4, 4)
+  noise = max(noise_margin(picture), grain_margin(picture))
+  strong = max(step * 4 / 5, max(64, noise))
+  above_shading(picture, strong / 2, strong, noise)
+}
+
+fn above_shading(picture: Grid, weak: Int, strong: Int, noise: Int) -> (Int, Int) {
   if not has_shading(picture) { return (weak, strong) }
 
   // The steepest gentle shading rises by one level with each column and with each row.

@@ -2,6 +2,7 @@
 
 import random
 import ../src/pictures { Picture }
+import ../src/thresholds { Contrast }
 import ./plain { Grid }
 
 // A picture that owns its pixels.
@@ -72,6 +73,14 @@ pub fn drawn(
     seed,
     (x, y) => F64(ground) + F64(shade - ground) * coverage(x, y, outside),
   )
+}
+
+// Two discs on a ground of 30, whose contrasts are 200 and 40.
+pub fn bold_and_faint_discs() -> Scene {
+  photo(200, 100, 0, 0, (x, y) => {
+    (cx, contrast) = if x < 100 { (50.0, 200.0) } else { (150.0, 40.0) }
+    30.0 + contrast * coverage(x, y, (u, v) => (u - cx).hypot(v - 50.0) - 30.0)
+  })
 }
 
 // Adds whole-number noise that's drawn evenly from `-limit` to `limit`.
@@ -185,6 +194,13 @@ pub fn any_partly_flat(width: Int, height: Int, seed: Int) -> Scene {
   (ground, sign) = (rng.below(256), 2 * rng.below(2) - 1)
   Scene(width, height, (x, y) => ground + sign * spot.at(x, y))
     .with_disc(rng.below(width), rng.below(height), rng.below(12), rng.below(81) - 40)
+}
+
+// A faintest step to ask for. It's often small enough for shading or noise to overrule it.
+pub fn any_contrast(seed: Int) -> Contrast {
+  var rng = random.new(seed + 2)
+  limit = [10, 40, 255][rng.below(3)]
+  1 + rng.below(limit)
 }
 
 // A scene of any kind. Its width is often tiny, or close to a whole number of vectors or cells.

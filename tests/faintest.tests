@@ -1,0 +1,105 @@
+// Pictures in which the caller says how faint an edge is wanted. Noise can by rare chance look like
+// an edge, so the tests that add it have fixed seeds.
+
+import outlines { Chain, Contrast, Point }
+import random
+import ./scenes { Scene }
+
+fn chains_in(scene: Scene, faintest: Contrast?) -> List<Chain> {
+  outlines.find(scene.picture(), faintest: faintest).chains
+}
+
+fn disc_share(x: Int, y: Int, cx: Int, cy: Int, radius: Int) -> F64 {
+  scenes.coverage(x, y, (u, v) => (u - F64(cx)).hypot(v - F64(cy)) - F64(radius))
+}
+
+// Whether a chain is closed, and all within a pixel and a half of a disc's rim.
+fn is_around(chain: Chain, cx: Int, cy: Int, radius: Int) -> Bool {
+  chain.is_closed
+    and chain.points.all(
+      point => (F64(point.x - cx).hypot(F64(point.y - cy)) - F64(radius)).abs() < 1.5
+    )
+}
+
+test "a faint disc beside a bold one is found only if it's asked for" {
+  scene = scenes.bold_and_faint_discs()
+  for faintest in [none, some(Contrast(60))] {
+    chains = chains_in(scene, faintest)
+    expect chains.size == 1 and is_around(chains[0], 50, 50, 30)
+  }
+
+  chains = chains_in(scene, 40)
+  expect chains.size == 2 and is_around(chains[0], 50, 50, 30) and is_around(chains[1], 150, 50, 30)
+}
+
+test "the faint disc is measured, and the bold one's measures don't change" {
+  scene = scenes.bold_and_faint_discs()
+  [bold, faint] = outlines.measure(scene.picture(), faintest: 40).measures else panic("it has two")
+  inside = faint.inside else panic("it's closed")
+  expect inside.is_brighter
+  expect F64(inside.center.x - 256 * 150).hypot(F64(inside.center.y - 256 * 50)) <= 0.05 * 256.0
+  expect outlines.measure(scene.picture()).measures == [bold]
+}
+
+test "a step of 30 is found with 30 and left out with 45, at every angle" {
+  angle = F64(each(0..360)).to_radians()
+  step =
+    scenes.drawn(48, 40, 70, (x, y) => 0.3 - (x - 24.0) * angle.cos() - (y - 24.0) * angle.sin())
+  expect chains_in(step, 30).size == 1 and chains_in(step, 45).is_empty()
+}
+
+test "the last of six discs under fading light is found if it's asked for" {
+  scene = scenes.photo(480, 80, 2, 1, (x, y) => {
+    (40.0 + 200.0 * disc_share(x, y, x / 80 * 80 + 40, 40, 25)) * (1.0 - F64(x) / 560.0)
+  })
+
+  (faintest, count) = each((none, 5), (some(Contrast(25)), 6))
+  chains = chains_in(scene, faintest)
+  expect chains.size == count
+  for i in 0..count {
+    expect chains.any(chain => is_around(chain, 80 * i + 40, 40, 25))
+  }
+}
+
+// A frame of 320 by 240 whose noise has a deviation of 8, and is then blurred as a color camera's
+// is.
+fn with_blurred_noise(light: fn(Int, Int) -> F64) -> Scene {
+  var rng = random.new(1)
+  noise = List.filled_by(322 * 242, _ => 8.0 * rng.normal())
+  weights = [0.25, 0.5, 0.25]
+  scenes.photo(320, 240, 0, 0, (x, y) => {
+    var level = light(x, y)
+    for j in 0..3 {
+      for i in 0..3 {
+        level += weights[i] * weights[j] * noise[(y + j) * 322 + x + i]
+      }
+    }
+
+    level
+  })
+}
+
+test "blurred noise has hundreds of chains, and none with 50" {
+  empty = with_blurred_noise((_, _) => 128.0)
+  expect chains_in(empty, none).size >= 200 and chains_in(empty, 50).is_empty()
+}
+
+test "a disc of 60 is all that's found in blurred noise, with 50" {
+  chains =
+    chains_in(with_blurred_noise((x, y) => 128.0 + 60.0 * disc_share(x, y, 160, 120, 50)), 50)
+  expect chains.size == 1 and is_around(chains[0], 160, 120, 50)
+}
+
+test "a fading step is followed past the number, but not down to a quarter of it" {
+  fading = Scene(64, 100, (x, y) => if x < 32 { 50 } else { 150 - y })
+  [chain] = chains_in(fading, 60) else panic("it has one chain")
+  expect chain
+    == Chain { points: List.filled_by(chain.points.size, y => Point { x: 31, y: i32(y) }) }
+  expect 60 <= chain.points.size - 1 <= 84
+}
+
+test "with 255, a step from black to white is found, and one of 160 isn't" {
+  expect chains_in(Scene(32, 32, (x, _) => if x < 16 { 0 } else { 255 }), 255)
+    == [Chain { points: List.filled_by(32, y => Point { x: 15, y: i32(y) }) }]
+  expect chains_in(Scene(32, 32, (x, _) => if x < 16 { 40 } else { 200 }), 255).is_empty()
+}
