@@ -64,12 +64,31 @@ pub fn margin(picture: Picture, rows: [Band], flat_count: Int) -> Int {
   claim result <= 896
   claim if flat_count == 0 { result == 0 }
 
-  block_count = (picture.width / 4) * (picture.height / 4)
-  if flat_count == 0 or flat_count * blocks_per_flat_block < block_count { return 0 }
+  if has_flat_area(picture, flat_count) { speck_margin(picture, rows, flat_count) } else { 0 }
+}
+
+// Returns the margin for just the noise that a camera could have made. Bold, clean marks are rough
+// too, so `rough_margin` only counts as far as the faint specks bear it out.
+pub fn camera_margin(picture: Picture, rows: [Band], flat_count: Int, rough_margin: Int) -> Int {
+  claim result <= 896
+
+  by_specks = speck_margin(picture, rows, flat_count)
+  if has_flat_area(picture, flat_count) { by_specks } else { min(by_specks, rough_margin) }
+}
+
+fn block_count(picture: Picture) -> Int { (picture.width / 4) * (picture.height / 4) }
+
+fn has_flat_area(picture: Picture, flat_count: Int) -> Bool {
+  flat_count > 0 and flat_count * blocks_per_flat_block >= block_count(picture)
+}
+
+// Returns the margin that the faint specks ask for, or 0 unless what isn't flat is grainy.
+fn speck_margin(picture: Picture, rows: [Band], flat_count: Int) -> Int {
+  claim result <= 896
 
   parts = parallel.map(rows, band => faint_specks(picture, band))
   signs = parts.sum(part => part.signs)
-  if signs < max(min_signs, (block_count - flat_count) / blocks_per_sign) { return 0 }
+  if signs < max(min_signs, (block_count(picture) - flat_count) / blocks_per_sign) { return 0 }
 
   (count, total_height) = (parts.sum(part => part.count), parts.sum(part => part.total_height))
   min(max_margin, margin_per_height * total_height / count - margin_per_height / 2)

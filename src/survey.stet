@@ -81,21 +81,19 @@ pub fn Survey.new(picture: Picture, band_size: Int, faintest: Contrast? = none) 
 
   speckle = parts.sum(part => part.speckle)
   speckled = parts.filter_map(part => if part.speckle > 0 { part.band } else { none })
-  margin = max(
-    noise.margin(picture, parts.map(part => part.margins[..]), speckle),
-    grain.margin(picture, speckled, parts.sum(part => part.flat_blocks)),
-  )
-
+  rough_margin = noise.margin(picture, parts.map(part => part.margins[..]), speckle)
+  flat_count = parts.sum(part => part.flat_blocks)
   is_shaded = parts.any(part => part.is_shaded)
-  Survey {
-    thresholds: if faintest is some(step) {
-      thresholds.for_faintest(step, margin, is_shaded)
-    } else {
-      thresholds.of(counts, margin, is_shaded)
-    },
-    ceilings,
-    cells_per_row: picture.width.ceil_div(cell_width),
+
+  chosen = if faintest is some(step) {
+    margin = grain.camera_margin(picture, speckled, flat_count, rough_margin)
+    thresholds.for_faintest(step, margin, is_shaded)
+  } else {
+    margin = max(rough_margin, grain.margin(picture, speckled, flat_count))
+    thresholds.of(counts, margin, is_shaded)
   }
+
+  Survey { thresholds: chosen, ceilings, cells_per_row: picture.width.ceil_div(cell_width) }
 }
 
 // Whether any pixel could be strong. Noise lifts a few ceilings that high though no pixel is, so

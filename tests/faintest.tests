@@ -103,3 +103,37 @@ test "with 255, a step from black to white is found, and one of 160 isn't" {
     == [Chain { points: List.filled_by(32, y => Point { x: 15, y: i32(y) }) }]
   expect chains_in(Scene(32, 32, (x, _) => if x < 16 { 40 } else { 200 }), 255).is_empty()
 }
+
+// The rest try pictures of each kind.
+
+type Marks = bars | checks | dots | hairlines | soft_hairlines
+
+// The level of bold, clean marks, at a spot that's been turned to their angle.
+fn Marks.level(self, along: F64, across: F64) -> Int {
+  off_line = (along % 12.0 - 6.0).abs()
+  cover = match self {
+    :bars => F64(Int(along % 16.0 < 8.0))
+    :checks => F64(Int((along % 4.0 < 2.0) != (across % 4.0 < 2.0)))
+    :dots => F64(Int(along % 6.0 < 1.0 and across % 6.0 < 1.0))
+    :hairlines => F64(Int(off_line < 0.4))
+    :soft_hairlines => max(1.0 - off_line, 0.0)
+  }
+
+  (255.0 * cover).round().to_int_clamped(0, 255)
+}
+
+// With no number, these raise the split, the background or what's taken for noise.
+test "bold, clean marks don't hide a faint step, though they fill most of the picture" {
+  (marks, angle, contrast) = (each(Marks.all), F64(each(0, 20, 43, 45)).to_radians(), each(8, 40))
+  scene = Scene(200, 40, (x, y) => {
+    if x >= 180 {
+      return if x < 188 { 100 } else { 100 + contrast }
+    }
+
+    along = F64(x) * angle.cos() + F64(y) * angle.sin()
+    marks.level(along, 300.0 + F64(y) * angle.cos() - F64(x) * angle.sin())
+  })
+
+  step = Chain { points: List.filled_by(40, y => Point { x: 187, y: i32(y) }) }
+  expect chains_in(scene, contrast).has(step)
+}

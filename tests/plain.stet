@@ -147,7 +147,9 @@ pub fn choose_thresholds(picture: Grid, strengths: Grid) -> (Int, Int) {
 // that.
 fn thresholds_for(picture: Grid, faintest: Int) -> (Int, Int) {
   step = measure(smooth(Grid(9, 9, (x, _) => if x < 5 { 0 } else { faintest }))).at(4, 4)
-  noise = max(noise_margin(picture), grain_margin(picture))
+
+  // Only noise that the faint specks show may overrule the number.
+  noise = max(min(noise_margin(picture), speck_margin(picture)), grain_margin(picture))
   strong = max(step * 4 / 5, max(64, noise))
   above_shading(picture, strong / 2, strong, noise)
 }
@@ -212,6 +214,12 @@ fn sorted_sides(picture: Grid, x: Int, y: Int) -> List<Int> {
 // If a picture has a flat area and the rest is grainy, its noise is also judged by the mean height
 // of its faint specks, up to what a deviation of 10 would ask for.
 pub fn grain_margin(picture: Grid) -> Int {
+  (flat, uneven) = count_blocks(picture)
+  if flat == 0 or 63 * flat < uneven { 0 } else { speck_margin(picture) }
+}
+
+// Returns how many 4 by 4 blocks are all one level, and how many aren't.
+fn count_blocks(picture: Grid) -> (Int, Int) {
   blocks = Grid(picture.width / 4, picture.height / 4, (x, y) => {
     Int(
       Grid(4, 4, (i, j) => picture.at(4 * x + i, 4 * y + j)).values
@@ -219,9 +227,11 @@ pub fn grain_margin(picture: Grid) -> Int {
     )
   })
 
-  (flat, uneven) = (blocks.values.count(it => it == 1), blocks.values.count(it => it == 0))
-  if flat == 0 or 63 * flat < uneven { return 0 }
+  (blocks.values.count(it => it == 1), blocks.values.count(it => it == 0))
+}
 
+fn speck_margin(picture: Grid) -> Int {
+  (_, uneven) = count_blocks(picture)
   var heights = List<Int>(), signs = 0
   for y in 1..picture.height - 1 by 2 {
     for x in 1..picture.width - 2 {
