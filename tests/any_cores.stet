@@ -22,5 +22,7 @@ fn main() {
 
 fn described(scene: Scene) -> Text {
   measured = outlines.measure(scene.picture(), bridge_gaps: true)
-  "{outlines.find(scene.picture())} {outlines.find(scene.picture(), bridge_gaps: true)} {measured}"
+  faint = [outlines.Contrast(1), 30].map(step => outlines.measure(scene.picture(), true, step))
+  bridged = outlines.find(scene.picture(), bridge_gaps: true)
+  "{outlines.find(scene.picture())} {bridged} {measured} {faint}"
 }

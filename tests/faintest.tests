@@ -104,8 +104,6 @@ test "with 255, a step from black to white is found, and one of 160 isn't" {
   expect chains_in(Scene(32, 32, (x, _) => if x < 16 { 40 } else { 200 }), 255).is_empty()
 }
 
-// The rest try pictures of each kind.
-
 type Marks = bars | checks | dots | hairlines | soft_hairlines
 
 // The level of bold, clean marks, at a spot that's been turned to their angle.

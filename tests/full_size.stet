@@ -2,7 +2,7 @@
 // one lane at a time and on one core, so it takes this built program to try the processor's real
 // instructions, and threads.
 
-import outlines
+import outlines { Contrast }
 import parallel
 import ./compare
 import ./frames { Subject }
@@ -12,6 +12,8 @@ import ./scenes { Scene }
 import ./views
 
 fn main() {
+  if Env.args() is [option] and option == "--faintest" { return check_with_numbers() }
+
   for seed in 0..2000 { check("scene {seed}", scenes.any_scene(seed)) }
   for seed in 0..100 { check("large scene {seed}", scenes.any_large_scene(seed)) }
 
@@ -57,22 +59,38 @@ fn main() {
   }
 }
 
-fn check(name: Str, scene: Scene) {
+fn check_with_numbers() {
+  parallel.each_index(2100, seed => {
+    scene = if seed < 100 { scenes.any_large_scene(seed) } else { scenes.any_scene(seed) }
+    check("scene {seed}", scene, scenes.any_contrast(seed))
+  })
+
+  check("12 megapixels", scenes.discs(4001, 3000, 60, 1).with_noise(4, 1), 10)
+  check("dense print", frames.frame(:dense_print, 1280, 960, 1), 40)
+}
+
+fn check(name: Str, scene: Scene, faintest: Contrast? = none) {
   view = views.any_view(scene, scene.pixels.sum(pixel => Int(pixel)))
-  unbridged = plain.find(scene.grid())
+  unbridged = plain.find(scene.grid(), false, faintest)
   for bridge_gaps in [false, true] {
-    expected = if bridge_gaps { plain.find(scene.grid(), bridge_gaps) } else { copy unbridged }
-    found = outlines.find(scene.picture(), bridge_gaps)
+    expected = if bridge_gaps {
+      plain.find(scene.grid(), bridge_gaps, faintest)
+    } else {
+      copy unbridged
+    }
+
+    found = outlines.find(scene.picture(), bridge_gaps, faintest)
     if compare.plain_outlines(found) != expected {
       panic("{name} differs from the plain version, with bridge_gaps = {bridge_gaps}")
     }
 
-    if outlines.find(view.picture(), bridge_gaps) != found {
+    if outlines.find(view.picture(), bridge_gaps, faintest) != found {
       panic("{name} differs when its rows are padded, with bridge_gaps = {bridge_gaps}")
     }
 
-    measured = outlines.measure(scene.picture(), bridge_gaps)
-    if measured.outlines != found or outlines.measure(view.picture(), bridge_gaps) != measured {
+    measured = outlines.measure(scene.picture(), bridge_gaps, faintest)
+    if measured.outlines != found
+        or outlines.measure(view.picture(), bridge_gaps, faintest) != measured {
       panic("{name} changes when it's measured, with bridge_gaps = {bridge_gaps}")
     }
 

@@ -1,0 +1,117 @@
+// The rules in NOTES.md for a caller's faintest step, tried on generated pictures.
+
+import outlines { Contrast, Thresholds }
+import random
+import ./compare
+import ./plain
+import ./plain_measures
+import ./scenes { Scene }
+
+// Draws a straight edge at any angle, and 8 pixels on, another that climbs the rest of the way to
+// white. Counts the points that are found within 2 pixels of the first.
+fn points_along_edge(contrast: Int, faintest: Contrast, seed: Int) -> Int {
+  var rng = random.new(seed)
+  (angle, shift) = ((360.0 * rng.float()).to_radians(), rng.float())
+  (cos, sin) = (angle.cos(), angle.sin())
+  scene = scenes.photo(32, 32, 0, 0, (x, y) => {
+    first = scenes.coverage(x, y, (u, v) => shift - (u - 15.0) * cos - (v - 15.0) * sin)
+    second = scenes.coverage(x, y, (u, v) => shift + 8.0 - (u - 15.0) * cos - (v - 15.0) * sin)
+    F64(contrast) * first + F64(255 - contrast) * second
+  })
+
+  outlines.find(scene.picture(), faintest: faintest).chains
+    .sum(chain => chain.points.count(point => {
+      (F64(point.x - 15) * cos + F64(point.y - 15) * sin - shift).abs() < 2.0
+    }))
+}
+
+// Any line through the middle of the picture crosses at least 30 rows or columns. A slanted edge
+// counts as shading, so it needs 8 levels whatever the number.
+test "an edge of the number or more is outlined, 8 pixels from another" (
+  faintest: Contrast,
+  seed: u32,
+) {
+  contrast = max(8, each(Int(faintest), faintest + seed % (256 - faintest)))
+  expect points_along_edge(contrast, faintest, seed) >= 30
+}
+
+test "an edge of two thirds of the number is left out" (faintest: Contrast, seed: u32) {
+  expect points_along_edge(2 * faintest / 3, faintest, seed) == 0
+}
+
+test "a number under 8 is obeyed, unless there's shading anywhere" {
+  (faintest, contrast, is_shaded) = (Contrast(each(1..=8)), each(1..=9), each(false, true))
+  step =
+    Scene(20, 9, (x, _) => if x < 10 { 100 } else { 100 + contrast + Int(is_shaded and x > 16) })
+  count = outlines.find(step.picture(), faintest: faintest).chains.size
+  if is_shaded or contrast == 1 {
+    expect count == Int(contrast >= 8)
+  } else if contrast >= faintest or 3 * contrast <= 2 * faintest {
+    expect count == Int(contrast >= faintest)
+  }
+}
+
+test "gentle shading is never an edge, however small the number" (seed: u32, bridge_gaps: Bool) {
+  shading = scenes.any_shading(1 + seed % 101, 1 + seed % 67, seed)
+  expect outlines.find(shading.picture(), bridge_gaps, Contrast(each(1, 5))).chains.is_empty()
+}
+
+test "a part is all that's found on the steepest gentle shading, with 1" {
+  slope = Scene(120, 120, (x, y) => (x + y + 10).clamp(90, 170))
+  part = slope.with_disc(60, 60, each(9, 12), each(-1, 1) * 6 * each(3..=8))
+  expect outlines.find(part.picture(), faintest: 1).chains.map(chain => chain.is_closed) == [true]
+}
+
+test "camera noise has no outlines with 1, whether or not most of the frame is flat" {
+  (sigma, (peak, slope)) = (each(1, 4, 8), each((128.0, 0.0), (60.0, -0.7), (195.0, 0.7)))
+  frame =
+    scenes.photo(320, 240, sigma, 1, (x, y) => peak + slope * F64(x - 160).hypot(F64(y - 120)))
+  found = outlines.find(frame.picture(), faintest: 1)
+  expect found.chains.is_empty() and found.thresholds.strong > 176 + 80 * sigma
+}
+
+test "a larger number never gives lower thresholds" (seed: u32, other: Contrast) {
+  (scene, faintest) = (scenes.any_scene(seed), scenes.any_contrast(seed))
+  lower = outlines.find(scene.picture(), faintest: min(faintest, other)).thresholds
+  higher = outlines.find(scene.picture(), faintest: max(faintest, other)).thresholds
+  expect lower.weak <= higher.weak and lower.strong <= higher.strong
+}
+
+test "the heaviest noise doesn't overrule 39" {
+  noisy = Scene(64, 64, (_, _) => 128).with_noise(each(10, 20, 60), 1)
+  expect outlines.find(noisy.picture(), faintest: 39).thresholds
+    == Thresholds { weak: 624, strong: 1248 }
+}
+
+test "with a number, the outlines and measures match the plain version" (
+  seed: u32,
+  bridge_gaps: Bool,
+) {
+  (scene, faintest) = (scenes.any_scene(seed), scenes.any_contrast(seed))
+  grid = scene.grid()
+  (expected, unbridged) =
+    (plain.find(grid, bridge_gaps, faintest), plain.find(grid, false, faintest))
+  measured = outlines.measure(scene.picture(), bridge_gaps, faintest)
+  expect measured.outlines == outlines.find(scene.picture(), bridge_gaps, faintest)
+  expect compare.plain_outlines(measured.outlines) == expected
+  expect measured.measures.map(compare.plain_chain_measures)
+    == plain_measures.of(grid, expected.chains, unbridged.chains)
+}
+
+test "so do those of empty and tiny pictures" {
+  (scene, faintest) = (scenes.tiles(each(0..7), each(0..7), 2, 2, 5), Contrast(each(1, 255)))
+  expect compare.plain_outlines(outlines.find(scene.picture(), false, faintest))
+    == plain.find(scene.grid(), false, faintest)
+}
+
+test "with a number, brightening every pixel equally changes nothing" (seed: u32, lift: u8) {
+  (scene, faintest) = (scenes.any_scene(seed), scenes.any_contrast(seed))
+  dark = Scene(scene.width, scene.height, (x, y) => scene.at(x, y) * (255 - lift) / 255)
+  bright = Scene(scene.width, scene.height, (x, y) => dark.at(x, y) + lift)
+  expect outlines.measure(bright.picture(), true, faintest)
+    == outlines.measure(dark.picture(), true, faintest)
+}
+
+test "the numbers from 1 to 255 are accepted" {
+  expect [-1, 0, 1, 255, 256].filter(number => Contrast.of(number) is not none) == [1, 255]
+}
