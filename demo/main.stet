@@ -1,34 +1,58 @@
 // Prints a picture's outlines as SVG. It reads a binary PGM file, or with none draws its own
 // sample. With `--measure` it draws the chains through their places, and reports their measures.
+// With `--faintest N` it looks for steps of N gray levels or more.
 
 import io
-import outlines { ChainMeasures, Outlines, Picture }
+import outlines { ChainMeasures, Contrast, Outlines, Picture }
 import ./pgm
 import ./svg { in_pixels }
 
+data Options { is_measuring: Bool = false, faintest: Contrast? = none, file: Path? = none }
+
 fn main() -> u8 {
-  args = Env.args()
-  is_measuring = args.first() is some(first) and first == "--measure"
-  match args[Int(is_measuring)..] {
-    [] => show(
-      Picture(List.filled_by(160 * 100, i => sample(i % 160, i / 160)), 160, 100),
-      is_measuring,
-    )
-    [file] => show(pgm.parse(io.read("{file}")).picture(), is_measuring)
-    else => return io.report(2, "usage: demo [--measure] [PICTURE.pgm] > OUTLINES.svg")
+  options = parse_options(Env.args()) else return io.report(
+    2,
+    "usage: demo [--measure] [--faintest N] [PICTURE.pgm] > OUTLINES.svg (N is from 1 to 255)",
+  )
+
+  if options.file is some(file) {
+    show(pgm.parse(io.read(file)).picture(), options)
+  } else {
+    show(Picture(List.filled_by(160 * 100, i => sample(i % 160, i / 160)), 160, 100), options)
   }
 
   0
 }
 
-fn show(picture: Picture, is_measuring: Bool) {
-  if is_measuring {
-    measured = outlines.measure(picture, bridge_gaps: true)
+// Each option may be given once, before the file's name.
+fn parse_options(args: [Setting]) -> Options? {
+  var options = Options {}, at = 0
+  while args.get(at) is some(arg) {
+    at += 1
+    if arg == "--measure" and not options.is_measuring {
+      options.is_measuring = true
+    } else if arg == "--faintest" {
+      if options.faintest is not none { return none }
+      options.faintest = try Contrast.of(try args.get(at)?.to_int())
+      at += 1
+    } else if at == args.size {
+      options.file = "{arg}"
+    } else {
+      return none
+    }
+  }
+
+  options
+}
+
+fn show(picture: Picture, options: Options) {
+  if options.is_measuring {
+    measured = outlines.measure(picture, bridge_gaps: true, faintest: options.faintest)
     Console.print(svg.draw_measured(measured, picture.width, picture.height))
     report(measured.outlines)
     for i, chain in measured.measures { report_measures(i + 1, chain) }
   } else {
-    found = outlines.find(picture, bridge_gaps: true)
+    found = outlines.find(picture, bridge_gaps: true, faintest: options.faintest)
     Console.print(svg.draw(found, picture.width, picture.height))
     report(found)
   }

@@ -1,4 +1,5 @@
 import server/scenarios { CommandResult, run_command, write_file }
+import ../tests/scenes
 
 test "the sample has three loops, and three chains between two junctions" {
   pixels = List.filled_by(160 * 100, i => sample(i % 160, i / 160))
@@ -103,5 +104,55 @@ test "--measure works on the sample too, but not after a file's name" with scena
     expect run.stdout.contains("<circle cx='89.65' cy='57.12'")
     expect run.stdout.count("d='M89.65,57.12 ") == 3
     expect run_command("square.pgm --measure").exit_code == 2
+  })
+}
+
+// Runs the demo on a machine whose file discs.pgm has a disc of contrast 200, and one of 40.
+fn with_discs(scene: fn()) {
+  scenarios.run(main, autostart: false, () => {
+    write_file("discs.pgm", concat(["P5 200 100 255\n", scenes.bold_and_faint_discs().pixels]))
+    scene()
+  })
+}
+
+test "with --faintest, a faint disc is found beside a bold one" with scenarios {
+  with_discs(() => {
+    expect run_command("discs.pgm").stderr.starts_with("1 chains (1 closed)")
+    run = run_command("--faintest 40 discs.pgm")
+    expect run.exit_code == 0 and run.stdout.count("seagreen") == 2
+    expect run.stderr == "2 chains (2 closed), 0 junctions\nthresholds: weak 640, strong 1280\n"
+  })
+}
+
+test "--faintest goes on either side of --measure, and works on the sample too" with scenarios {
+  with_discs(() => {
+    before = run_command("--faintest 40 --measure discs.pgm")
+    after = run_command("--measure --faintest 40 discs.pgm")
+    expect before.exit_code == 0 and after.exit_code == 0
+    expect before.stdout == after.stdout and before.stderr == after.stderr
+    expect before.stderr.count("\nchain ") == 2 and before.stderr.count(": closed, ") == 2
+    expect run_command("--faintest 255").stderr.starts_with("0 chains")
+  })
+}
+
+test "--faintest needs one whole number from 1 to 255, before any file's name" with scenarios {
+  with_discs(() => {
+    for line in [
+      "--faintest",
+      "--faintest 4.5",
+      "--faintest 4.5 discs.pgm",
+      "--faintest discs.pgm",
+      "--faintest --measure",
+      "--measure --faintest",
+      "--faintest 0",
+      "--faintest -3",
+      "--faintest 256",
+      "--faintest 99999999999999999999",
+      "--faintest 40 --faintest 50",
+      "discs.pgm --faintest 40",
+    ] {
+      run = run_command(line)
+      expect run.exit_code == 2 and run.stdout == "" and run.stderr.starts_with("usage: demo ")
+    }
   })
 }
