@@ -57,6 +57,7 @@ pub fn find(picture: Picture, bridge_gaps: Bool = false, faintest: Contrast? = n
   // Nor is the steepest gentle shading even weak in a picture that has other things too.
   claim if model.is_shaded(picture) { result.thresholds.weak > 176 }
   claim 0 < result.thresholds.weak < result.thresholds.strong
+  claim if faintest is some(step) { result.thresholds.go_by(step) }
 
   band_size = bands.size_for(picture.width, picture.height)
   find_in_bands(picture, bridge_gaps, faintest, band_size, _ => {})
@@ -78,6 +79,7 @@ pub fn measure(
   claim result.measures.size == result.outlines.chains.size
   claim every i, chain in result.outlines.chains { result.measures[i].suit(picture, chain) }
   claim measures.agree_on_pixels(result.outlines.chains, result.measures)
+  claim if faintest is some(step) { result.outlines.thresholds.go_by(step) }
 
   var bridges = Set<Point>()
   band_size = bands.size_for(picture.width, picture.height)
@@ -96,6 +98,7 @@ fn find_in_bands(
   claim if model.is_gentle(picture) { result.chains.is_empty() and result.junctions.is_empty() }
   claim if model.is_shaded(picture) { result.thresholds.weak > 176 }
   claim 0 < result.thresholds.weak < result.thresholds.strong
+  claim if faintest is some(step) { result.thresholds.go_by(step) }
 
   proof model.gentle_is_flat_or_shaded(picture)
   survey = Survey(picture, band_size, faintest)

@@ -55,6 +55,7 @@ spec fn is_ceiling(picture: Picture, left: Int, top: Int, ceiling: Int) -> Bool 
 pub fn Survey.new(picture: Picture, band_size: Int, faintest: Contrast? = none) -> Survey {
   claim result.is_of(picture)
   claim 0 < result.thresholds.weak < result.thresholds.strong
+  claim if faintest is some(step) { result.thresholds.go_by(step) }
 
   // Shading is noticed wherever it is, and then the steepest that's gentle isn't even weak.
   claim if model.is_shaded(picture) { result.thresholds.weak > 176 }

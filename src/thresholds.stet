@@ -64,11 +64,40 @@ const weak_per_level = 16
 
 // Returns the thresholds for the faintest step that's wanted, unless shading or noise needs higher.
 pub fn for_faintest(faintest: Contrast, noise_margin: Int, is_shaded: Bool) -> Thresholds {
+  claim 0 < result.weak < result.strong
+  claim if noise_margin <= 896 { result.go_by(faintest) }
+
+  // No number lets in shading or noise.
+  claim if is_shaded { result.weak > max_gentle_strength }
+  claim result.strong >= noise_margin + (if is_shaded { max_gentle_strength } else { 0 })
+
+  // At 37 to 43 for each level, two thirds of the step is never strong, and a quarter isn't even
+  // weak. Without noise the whole step is strong, unless it's as faint as shading.
+  claim 3 * result.strong > 2 * 43 * faintest and 4 * result.weak > 43 * faintest
+  claim if noise_margin <= 0 and faintest >= (if is_shaded { 8 } else { 2 }) {
+    result.strong <= 37 * faintest
+  }
+
   least = least_thresholds(max(min_margin, noise_margin), is_shaded)
   Thresholds {
     weak: max(weak_per_level * faintest, least.weak),
     strong: max(strong_per_level * faintest, least.strong),
   }
+}
+
+// Whether these are the thresholds that a number asks for, or are raised no higher than noise of
+// deviation 10 needs. So from 39 up, the picture makes no difference.
+pub spec fn Thresholds.go_by(self, faintest: Int) -> Bool {
+  16 * faintest <= @weak <= max(16 * faintest, 624)
+    and 32 * faintest <= @strong <= max(32 * faintest, 1072)
+}
+
+// A larger number never gives lower thresholds, with any margin that `grain.camera_margin` gives.
+pub proof fn larger_is_never_lower(small: Contrast, large: Contrast, margin: Int, is_shaded: Bool) {
+  require small <= large, margin <= 896
+  claim for_faintest(small, margin, is_shaded).weak <= for_faintest(large, margin, is_shaded).weak
+  claim for_faintest(small, margin, is_shaded).strong
+    <= for_faintest(large, margin, is_shaded).strong
 }
 
 // Uneven light is level in some places and steep in others, so the background that's measured
