@@ -57,6 +57,7 @@
 - The picture's border isn't an edge, so a shape that it cuts gives an open chain.
 - A clean step between two pixels is marked on the left or upper one, unless that's in the picture's
   first column or row. Then it's marked on the other.
+- Where an edge runs along the border, within 3 pixels of it, its chain may be broken or forked.
 - A step in a picture that's under three pixels wide or high may be missed.
 - The blur is fixed. It rounds corners, and can merge or lose details under three pixels across. An
   edge that's spread over many pixels may be marked off its middle, or more than once.

@@ -1,8 +1,8 @@
 # outlines
 
 A Stet package that finds the edges in a grayscale picture, and returns them as connected,
-one-pixel-wide chains. It chooses its own thresholds, and works in whole numbers. If you ask, it
-also measures the outlines to a fraction of a pixel.
+one-pixel-wide chains. It chooses its own thresholds, unless you say how faint an edge you want, and
+works in whole numbers. If you ask, it also measures the outlines to a fraction of a pixel.
 
 Add it to a program with `stet add PATH_TO_THIS_FOLDER local/outlines`.
 
@@ -27,10 +27,48 @@ fn main() {
 |-|-|
 | `Picture(pixels, width, height)` | Borrows one byte for each pixel. Fails with a `PictureError` if the sizes don't fit. |
 | `Picture.with_stride(pixels, width, height, stride)` | The same, for padded rows or a part of a larger picture. |
-| `find(picture)` | Returns the `chains`, the `junctions` where they meet, and the `thresholds` that it chose. |
+| `find(picture)` | Returns the `chains`, the `junctions` where they meet, and the `thresholds` that it used. |
 | `find(picture, bridge_gaps: true)` | Also fills one-pixel gaps. **Use this if junctions matter to you,** since a faint edge often stops just short of a bolder one. |
+| `find(picture, faintest: 40)` | Looks for steps of 40 gray levels or more, however bold the other edges are. |
 | `Chain` | Its `points` in order, and the marks `is_closed`, `starts_at_junction` and `ends_at_junction`. A closed chain has its first point again as its last. |
-| `measure(picture)` | Returns the same `outlines` as `find`, and `measures` for each chain. It takes `bridge_gaps` too. |
+| `measure(picture)` | Returns the same `outlines` as `find`, and `measures` for each chain. It takes `bridge_gaps` and `faintest` too. |
+
+## Saying how faint an edge you want
+`faintest` is the faintest step that you want, in gray levels. In a clean picture, a sharp, straight
+edge of that many levels or more is outlined, at any angle, if it's at least 8 pixels from any other.
+Such an edge of two thirds of the number, or less, is left out. An outline that fades is followed
+down to about two fifths of the number.
+
+**The numbers from 1 to 255 are accepted.** That's the type `Contrast`. Any other is a mistake in the
+calling program, which doesn't build if the compiler can tell, and otherwise panics at the call. So
+check a number from outside first:
+
+```
+faintest = outlines.Contrast.of(number) else fail BadSetting {}
+found = outlines.find(picture, faintest: faintest)
+```
+
+Don't leave out the `else`, since `faintest: none` is the same as giving no number.
+
+**To choose one,** take the difference in level between your faintest part and its ground, where the
+light is worst.
+
+- Anything that you don't want should be two thirds of that or less. The cut falls near four fifths.
+- Go lower for a soft edge or a thin line, which the blur weakens. A line that's one pixel wide counts
+  for half of its contrast.
+- Stay above the noise. Blurred or compressed noise isn't fully allowed for, so raise the number
+  until an empty frame has no chains.
+
+The strong threshold is 32 times the number, and the weak one 16 times. **They're still raised to
+clear shading and camera noise,** and `thresholds` has the ones that were really used. From 39 up,
+they're never raised.
+
+- **With any shading, a number under 8 acts as 8 does.** The partly covered pixels of a faint,
+  slanted edge count as shading. A step of one level is never an edge.
+- **Noise counts if the picture is grainy,** as described below, and only up to a deviation of about
+  10. That can hide a step of up to about 27 levels, and heavier noise needs a number that clears it.
+  Clean dots and hairlines seldom count, however bold, but soft texture 2 pixels fine or less may.
+- An edge that stays within 2 pixels of the border, such as one that clips a corner, may be missed.
 
 ## Measures
 ```
@@ -79,6 +117,8 @@ costs a chain at most one unit, or one part in 100,000 of its length. Other figu
 - **In the outermost four rows and columns,** the border skews both places and directions.
 
 ## Uneven light and faint edges
+This section and the next describe the thresholds that the package chooses when it has no number.
+
 Shading is *gentle* if no two pixels that share a side differ by more than one gray level. It's never
 an edge, because of one rule: **if a picture has any shading, both thresholds are raised above the
 steepest that gentle shading can be, with a margin for its noise.** It counts as having shading if
@@ -124,9 +164,13 @@ It draws closed chains in green, open ones in blue and junctions in red.
     tmp/demo > tmp/sample.svg             # its own sample
     tmp/demo photo.pgm > tmp/photo.svg    # your binary, 8-bit PGM file
     tmp/demo --measure photo.pgm > tmp/photo.svg
+    tmp/demo --faintest 40 photo.pgm > tmp/photo.svg
 
 With `--measure` it draws the chains through their places, and ends its report with a line for each,
 in pixels: `chain 1: closed, length 59.91, area 250.53, center (15.50, 15.50), brighter inside`.
+
+`--faintest N` goes before the file's name, on either side of `--measure`. Unless N is a whole number
+from 1 to 255, the demo gives its usage message and exits with 2.
 
 A file whose white level is 1 is a black and white mask, in which any byte above 0 is white. Other
 files' gray levels aren't stretched. A comment that directly follows the white level is refused.
@@ -141,7 +185,8 @@ same on any number of cores. `STET_CORES=1` keeps a program to one.
    area, the bands that have specks are read again, to measure those.
 2. **The thresholds.** The strong one is Otsu's split of the strengths, raised if need be to clear
    the picture's background and noise. The weak one is halfway down to the background. Both are then
-   raised to clear gentle shading, as above. If no pixel is strong, that's the end.
+   raised to clear gentle shading, as above. A number from the caller replaces the split and the
+   background. If no pixel is strong, that's the end.
 3. **The crests.** Only the cells that could hold an edge go through all three SIMD passes: the blur,
    the gradient, and one that keeps the gradient's crests, as a bit for each pixel.
 4. The crests are thinned, weak ones that reach no strong one are dropped, and the rest are linked.
@@ -161,7 +206,8 @@ AVX-512, including the time to free the result. Bridging adds up to a tenth on p
 
 With only AVX2 it takes about half as long again. A picture that's just a few pixels wide or high
 is much slower for its size, since most of each tile is wasted. One that has both a flat area and
-specks takes up to about a quarter longer than it otherwise would.
+specks takes up to about a quarter longer than it otherwise would. With `faintest`, any picture
+that has specks is read once more for them, which adds about 1 ms to the large frames on 4 cores.
 
 Besides its result, a call needs one or two bits for each pixel, and at least 8 bytes for each row.
 Each core also needs about 100 KB, a few bits for each pixel of the band that it's working on, and
@@ -180,11 +226,14 @@ small parts and print take about 20 and 40 ms. Its result has 32 more bytes for 
 The rules are numbered as in NOTES.md. A pixel's *strength* in a claim is the formula in
 src/model.stet. The proofs are about the tuned code, and cover the calls that return.
 
-**Proved of `find`, for every picture:**
+**Proved of `find`, for every picture, with any number or none:**
 - A flat picture has no edges (rule 2), and nor has a picture that's all gentle shading (rule 8), at
   any size or stride, with or without bridging.
 - The weak threshold is above 0 and below the strong one. If there's shading anywhere, it's above
   176, the highest strength in any picture that's all gentle shading.
+- With a number, the weak and strong thresholds are at least 16 and 32 times it, and are never raised
+  past 624 and 1072. So from 39 up, nothing in the picture changes them (part of rule 19). That's
+  proved of `measure` too.
 
 None of that says that any edge is found. That's only tested.
 
@@ -209,7 +258,8 @@ so keep these rules together, is only tested.
 |-|-|-|
 | Pictures | One is accepted exactly when its sizes are from 0 to 2^31 - 1 and fit its pixels, and it has the pixels and sizes that you gave. | |
 | Blur and gradient | They equal the formulas, whatever bytes lie between the rows. By those, brightening changes no gradient (part of rule 3). | The crest pass's use of them is only tested. |
-| Thresholds | The search for shading is exact. Given the measured background and noise margin, the weak threshold is above the background, and the strong one clears that, and any gentle shading, by the margin. | Measuring the background, the noise and Otsu's split is only tested. So is that the thresholds are never too high, even in a picture with no shading. |
+| Thresholds | The search for shading is exact. With no number, and given the measured background and noise margin, the weak threshold is above the background, and the strong one clears that, and any gentle shading, by the margin. | Measuring the background, the noise and Otsu's split is only tested. So is that the thresholds are never too high, even in a picture with no shading. |
+| Thresholds from a number (rules 19 to 21) | Given the measured noise margin, the strong one clears any gentle shading by that, and a larger number never gives lower ones. If a step has a strength of 37 to 43 for each level, two thirds of the number is never strong, and a quarter never weak. With no noise the whole number is strong, from 8 up, or 2 with no shading. | That sharp steps have those strengths is only tested. So is measuring the noise, that it's the same for any number, and that clean pictures have none. |
 | Flat areas (rule 11) | Their rule never asks for a margin above 896, which is that of a deviation of 10, and asks for none if no flat block was counted. | Counting the blocks and the specks is only tested. So is that it ever asks for enough, and that it leaves clean pictures alone. |
 | Skipping | No pixel is stronger than its cell's ceiling. The survey only ends a call if no pixel is strong, and the rows that it says to skip have none that's even weak. | That the second trip visits all the other rows is only tested. |
 | Thinning (rule 5) | The pass that goes pixel by pixel only removes an elbow that has an open side, and whose neighbors hold together without it. Any elbow that it's given and that remains one is a junction. | Thinning within a strip, and choosing which elbows wait for the next band, are only tested. So is that this local test keeps whole outlines and loops. |
@@ -217,14 +267,15 @@ so keep these rules together, is only tested.
 | Bridging | It never removes a pixel. A gap is only accepted if it touches two pixels or more, and isn't an elbow. | A band's guess about the bridges above it is only tested. |
 | Linking (rules 6 and 7) | A walk reads a pixel's true neighbors. The tests for nodes, tops and free ends, 64 pixels at a time, are right for the neighbors that they're given. | The chains themselves are only tested. |
 
-**Only tested:** rules 1, 3 to 7 and 9 to 11 as a whole, and rule 8 in a picture that also has a
-part or noise. Each stage is compared with the plain integer version in tests/plain.stet, of which
-nothing is proved. Discs, squares, bars and checks at any angle, and other known shapes are compared
-with their true outlines. The scripts try the optimized build:
+**Only tested:** rules 1, 3 to 7, 9 to 11 and 19 to 22 as a whole, and rule 8 in a picture that also
+has a part or noise. Each stage is compared with the plain integer version in tests/plain.stet, of
+which nothing is proved. Discs, squares, bars and checks at any angle, and other known shapes are
+compared with their true outlines. The scripts try the optimized build:
 
 | Script | What it compares |
 |-|-|
 | test/full-size.sh | The outlines and measures of up to 12 megapixels with the plain version, packed and with padded rows, with and without AVX-512. |
+| test/faintest.sh | The same with a number for the faintest step, on the processor's widest vectors. |
 | test/seams.sh | The shortcuts at the seams of strips and bands with the plain version, in 120,000 cases. |
 | test/any-cores.sh | 1, 2, 3 and 7 cores with all of them. It can't use more than the machine has. |
 

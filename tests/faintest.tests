@@ -135,3 +135,8 @@ test "bold, clean marks don't hide a faint step, though they fill most of the pi
   step = Chain { points: List.filled_by(40, y => Point { x: 187, y: i32(y) }) }
   expect chains_in(scene, contrast).has(step)
 }
+
+test "a line that's one pixel wide counts for half of its contrast" {
+  line = Scene(32, 32, (x, _) => if x == 16 { 100 } else { 0 })
+  expect chains_in(line, 50).size == 2 and chains_in(line, 75).is_empty()
+}
