@@ -223,49 +223,53 @@ small parts and print take about 20 and 40 ms. Its result has 32 more bytes for 
     stet build bench/measuring.stet -o tmp/measuring && tmp/measuring    # with and without measures
 
 ## What's proved, and what's tested
-The rules are numbered as in NOTES.md. A pixel's *strength* in a claim is the formula in
-src/model.stet. The proofs are about the tuned code, and cover the calls that return.
+The rules are numbered as in NOTES.md. The proofs are about the tuned code, and cover the calls that
+return. Strengths and thresholds are on one scale, on which a clean step has 40 for each gray level.
 
-**Proved of `find`, for every picture, with any number or none:**
-- A flat picture has no edges (rule 2), and nor has a picture that's all gentle shading (rule 8), at
-  any size or stride, with or without bridging.
+**No proof says that an edge is found, or that noise isn't outlined.** Those are only tested, and
+REVIEWS.md has pictures that break rules 9, 10 and 11.
+
+**Proved of `find`, for every picture, with or without `faintest` and bridging:**
+- A flat picture has no edges (rule 2), and nor has one that's all gentle shading (rule 8).
 - The weak threshold is above 0 and below the strong one. If there's shading anywhere, it's above
-  176, the highest strength in any picture that's all gentle shading.
-- With a number, the weak and strong thresholds are at least 16 and 32 times it, and are never raised
-  past 624 and 1072. So from 39 up, nothing in the picture changes them (part of rule 19). That's
-  proved of `measure` too.
+  176, the highest strength in a picture that's all gentle shading.
+- With `faintest`, the weak and strong thresholds are 16 and 32 times the number, unless the picture
+  raises them. It never raises them past 624 and 1072, so from 39 up it can't change them (part of
+  rule 19). That's proved of `measure` too.
 
-None of that says that any edge is found. That's only tested.
+Those are the thresholds in the result. That the chains really go by them is only tested.
 
 **Proved of `measure`, for every picture:**
 - Every point of every chain has measures, and a chain has an `inside` exactly if it's closed.
-- A place is within a pixel of its point, and never beyond the outermost centers. A point that's
-  marked as a bridge is at its center (rule 13). That the right ones are marked is only tested.
+- A place is within a pixel of its point, across and down, and never beyond the centers of the
+  outermost pixels. A point that's marked as a bridge is at its pixel's center (rule 13).
 - A pixel has the same measures wherever it appears (rule 14).
-- Strengths, directions and the other points' places equal the formulas in src/model.stet, by which
-  brightening changes none of them (part of rule 15). A direction is 0 both ways only if the strength
-  is (rule 17).
+- Strengths, directions and places, apart from a bridge's place, equal the formulas in src/model.stet.
+  Brightening changes none of those formulas' answers (part of rule 15).
+- A direction is 0 both ways only if the strength is (rule 17).
 - An area is never negative, and a center is within the box around the places (part of rule 18).
 
-That the outlines are those of `find` (rule 12) is only tested, though the same code finds them. So
-are how accurate the measures are (rule 16), and the lengths, areas, centers and brighter sides
-themselves. All are compared with the plain version in tests/plain_measures.stet, and with known shapes.
+The rest is only tested: that the outlines are those of `find` (rule 12), which points are marked as
+bridges, how accurate the measures are (rule 16), and the lengths, areas, centers and brighter sides.
+They're compared with the plain version in tests/plain_measures.stet, and with known shapes.
 
-**Proved of one stage at a time.** That the stages after the survey are given the right pixels, and
-so keep these rules together, is only tested.
+**Proved of one stage at a time.** The stages are those in "How it works". That each one after the
+survey is given the right pixels, and so that they keep these rules together, is only tested. The
+*noise margin* is how much the strong threshold has to allow for noise. The proofs take it as
+measured, and measuring it is only tested.
 
-| Stage | What's proved | Where that stops |
+| Stage | What's proved | What's only tested |
 |-|-|-|
-| Pictures | One is accepted exactly when its sizes are from 0 to 2^31 - 1 and fit its pixels, and it has the pixels and sizes that you gave. | |
-| Blur and gradient | They equal the formulas, whatever bytes lie between the rows. By those, brightening changes no gradient (part of rule 3). | The crest pass's use of them is only tested. |
-| Thresholds | The search for shading is exact. With no number, and given the measured background and noise margin, the weak threshold is above the background, and the strong one clears that, and any gentle shading, by the margin. | Measuring the background, the noise and Otsu's split is only tested. So is that the thresholds are never too high, even in a picture with no shading. |
-| Thresholds from a number (rules 19 to 21) | Given the measured noise margin, the strong one clears any gentle shading by that, and a larger number never gives lower ones. If a step has a strength of 37 to 43 for each level, two thirds of the number is never strong, and a quarter never weak. With no noise the whole number is strong, from 8 up, or 2 with no shading. | That sharp steps have those strengths is only tested. So is measuring the noise, that it's the same for any number, and that clean pictures have none. |
-| Flat areas (rule 11) | Their rule never asks for a margin above 896, which is that of a deviation of 10, and asks for none if no flat block was counted. | Counting the blocks and the specks is only tested. So is that it ever asks for enough, and that it leaves clean pictures alone. |
-| Skipping | No pixel is stronger than its cell's ceiling. The survey only ends a call if no pixel is strong, and the rows that it says to skip have none that's even weak. | That the second trip visits all the other rows is only tested. |
-| Thinning (rule 5) | The pass that goes pixel by pixel only removes an elbow that has an open side, and whose neighbors hold together without it. Any elbow that it's given and that remains one is a junction. | Thinning within a strip, and choosing which elbows wait for the next band, are only tested. So is that this local test keeps whole outlines and loops. |
-| Hysteresis (rule 1) | Of the weak pixels that it's given, it drops exactly those that connect to no other kind. A band only drops whole groups of them that reach neither its first nor its last row, and only settles those that reach a pixel which is neither weak nor waiting to be thinned. | Listing the weak pixels, and joining the bands, are only tested. |
-| Bridging | It never removes a pixel. A gap is only accepted if it touches two pixels or more, and isn't an elbow. | A band's guess about the bridges above it is only tested. |
-| Linking (rules 6 and 7) | A walk reads a pixel's true neighbors. The tests for nodes, tops and free ends, 64 pixels at a time, are right for the neighbors that they're given. | The chains themselves are only tested. |
+| Pictures | One is accepted exactly when its sizes are from 0 to 2^31 - 1 and fit its pixels. It has the pixels and sizes that you gave. | |
+| Blur and gradient | They equal the formulas in src/model.stet, whatever bytes lie between the rows. Brightening changes no gradient (part of rule 3). | Finding the crests from them. |
+| Thresholds with no number | Shading is noticed exactly when there is some. The weak threshold is above the measured background. The strong one clears that, and any gentle shading, by the noise margin. | Measuring the background and Otsu's split. That the thresholds aren't too high. |
+| Thresholds from a number (rules 19 to 21) | The strong one clears any gentle shading by the noise margin. For the same margin, a larger number never gives lower ones. A sharp step of two thirds of the number is never strong, and one of a quarter is never even weak. With no noise, a step of the whole number is strong, for numbers from 8 up, or from 2 with no shading. | That a sharp step has a strength of 37 to 43 for each level, which those proofs assume. That the noise margin is the same for any number, and is 0 in a clean picture. |
+| Flat areas (part of rule 11) | Allowing for a flat area never asks for a noise margin above 896, which suits a deviation of 10. It asks for none if no flat block was counted. **With no number, the usual measure of noise still applies, and has no such limit.** | Counting the flat blocks and the specks. That it asks for enough, and leaves clean pictures alone. |
+| Skipping calm areas | The survey only ends a call early if no pixel is strong. The rows that it says to skip have no pixel that's even weak. | That all the other rows are searched. |
+| Thinning (rule 5) | The last pass only removes an *elbow*, which is a pixel with one neighbor beside it and another above or below. It only does so if the elbow has an open side, and its neighbors hold together without it. Any that it tries, and that's still an elbow afterward, is a junction. | The vector pass before it, and choosing which elbows to try. That whole outlines and loops survive. |
+| Dropping weak pixels (rule 1) | Of the weak pixels that it's given, it drops exactly those that connect to no other kind. A band drops none that reach its first or last row, and only keeps for good those that reach a pixel which is neither weak nor waiting to be thinned. | Listing the weak pixels and the elbows, and joining the bands. |
+| Bridging | It never removes a pixel. A gap is only filled if it touches two pixels or more, and isn't an elbow. | That the bands together fill the same gaps as one pass would. |
+| Linking (rules 6 and 7) | A walk along an outline reads each pixel's true neighbors. Given those, the tests for where a chain may start or stop are right. | The chains themselves. |
 
 **Only tested:** rules 1, 3 to 7, 9 to 11 and 19 to 22 as a whole, and rule 8 in a picture that also
 has a part or noise. Each stage is compared with the plain integer version in tests/plain.stet, of
