@@ -72,3 +72,86 @@ clipping. Rules are numbered as in NOTES.md.
   demo took at most 4 s, for 12 million chains.
 - The demo, with odd file names, a link, a pipe, files that are empty, cut short or doubled, sizes of 0
   and too large, and bad options.
+
+## 2027-01-07, at e84ee4b
+A second look at the same code, where the review above didn't look. Six more bugs, with the same
+conventions. *Drawn* is as in the ticket, with 16 by 16 samples.
+
+### Bugs, worst first
+1. **A clean, bold triangle with a sharp corner often has no closed outline,** and so no area or center.
+   - Input: 100 by 100, with a ground of 40, and a triangle of 200 drawn with its corners at (20, 20),
+     (80, 15) and (80, 45). The first is 27 degrees.
+   - Right: one closed chain. It's a solid part of 900 square pixels, well clear of the border.
+     NOTES.md says that the blur rounds corners and can lose small details, but neither page says that
+     a corner can cost a part its loop.
+   - Got: one open chain, from (22, 19) to (22, 22). It's open with bridging too.
+   - Of 200 triangles 50 pixels long, at random angles, 63 had no closed chain with a tip of 30 degrees,
+     and 19 had none even with bridging. At 20 degrees it was 91 and 22, at 45 it was 12 and 1, and at
+     60 it was 2 and 2. `faintest: 20` changed none of those counts.
+2. **Two clean hairlines that cross overrule `faintest`.**
+   - Input: 128 by 64, with a ground of 100, and 120 where x >= 101. Two lines of 150, one pixel wide,
+     are drawn where |(x - 32) cos a + (y - 32) sin a| < 0.5 and x < 63.5, for a of 20 and 40 degrees.
+     Give `faintest: 20`.
+   - Right: a chain along the step, by rule 19. The picture has no noise, and the step is sharp,
+     straight and over 35 pixels from the lines.
+   - Got: no chain there, and thresholds of 624 and 1072. With just the first line they're 320 and 640,
+     and the step is found.
+   - It was lost for 33 of 270 pairs of lines, 5 to 30 degrees apart. README.md says that clean
+     hairlines "seldom count", and warns of a dense tangle, but the ticket and rule 19 have no such
+     exception. The step was found when I extended this picture to 640 by 480.
+3. **Bars hide a part that has over half of their contrast.**
+   - Input: 400 by 100. Where x < 320, upright bars 4 pixels wide, of 30 and 230 in turn, as in a bar
+     code. Elsewhere a ground of 30, with a disc of 150 within 25 of (360, 50).
+   - Right: a closed chain around the disc, which has 60% of the bars' contrast. NOTES.md says that
+     bold edges can hide a shape that has "under about a third". The bars aren't taken for noise, since
+     each is outlined.
+   - Got: the bars' 80 chains and no other, with a strong threshold of 5123. With bars only where
+     x < 120, which is 30% of the picture, a disc of 130 is still lost, at half of their contrast.
+4. **A black cross on white has no outline in a small picture.**
+   - Input: 20 by 20, with 0 where x = y or x + y = 19, and 255 elsewhere.
+   - Right: chains along the cross. By rule 11, a bold part on a flat ground is never taken for noise.
+     It covers a tenth of the picture, and `faintest: 100` outlines it.
+   - Got: no chains, with a strong threshold of 6220. It's the same at 12, 16 and 22 pixels square.
+5. **A flat margin 2 pixels wide turns the noise into outlines, in a picture that's 66 wide.** This one
+   is slight, since it needs that width, or 67 with a margin of 3.
+   - Input: 66 by 480, with a level of 128, and noise of deviation 5 where x < 64.
+   - Right: no chains, by rule 10. There are none at a width of 68.
+   - Got: 62 to 88 chains in each of 10 seeds. If the margin is black, `faintest: 10` gives 23 to 38,
+     where its edge is the only right one.
+6. **Noise is outlined in a picture that's 3 pixels high or wide.** This one is slight too.
+   - Input: 2000 by 3, with a level of 128, and noise of deviation 5 where x < 800.
+   - Right: no chains. Rule 10 only excuses noise that's under 3 pixels across.
+   - Got: 30 to 48 chains in each of 10 seeds. With 4 rows there are none.
+   - Likewise, 3 by 1000 with noise of deviation 8 all over gives 151 to 178 chains with `faintest: 10`,
+     and at most 3 with no number. With 4 columns there are none.
+
+### Named gaps that could hurt a user, for the owner to decide
+- **Noise that grows with the light, as a real sensor's does, is outlined.** In 640 by 480, take light
+  m = max(10, 200 - 0.9 r), where r is the distance from the middle, and noise whose deviation is the
+  square root of m / 10, so 1 to 4.5. That empty frame gives 99 to 142 chains, and 17 to 53 with
+  `faintest: 10`. README.md takes the noise to be alike everywhere, but doesn't say what that costs.
+- **Sparse hatching can hide everything.** In 320 by 240, take white with black wherever x + y or x - y
+  is a multiple of 16, which is an eighth of the pixels. Put a disc of 128 within 40 of the middle.
+  There are no chains at all. That's rule 11's "bold texture", but a user would call it a line drawing.
+- **Bridging often misses the junctions that `faintest` brings in.** Draw a T in which a step from 30 to
+  70 runs into an area of 230. With `faintest: 40` and bridging, there's no junction at 48 of 72 angles.
+  README.md says to bridge if junctions matter.
+- **Gentle shading moves the cut for `faintest`, both ways.** In 64 by 32, take 150 - x, plus 15 where
+  x >= 32: 15 finds nothing. Take 50 + x, plus 16 there: 24 outlines it. README.md only mentions
+  slopes for calls with no number, and doesn't say whether a shaded picture is "clean".
+- **An enlarged frame is full of chains.** Noise of deviation 3 in 320 by 240, with each row and column
+  doubled, gives about 800, and about 300 with `faintest: 10`. With 20 it gives none.
+
+### What was tried, and held
+- README.md's figures for places on soft edges, on thin bars, beside another edge, at right angles and
+  in noise. Squares, pentagons and hexagons at every whole degree were each one loop. So were bold discs
+  and squares with numbers as low as 2.
+- 1500 faint edges 8 pixels from a bold one, at any angle, for both halves of rule 19.
+- 600 views into larger pictures, against packed copies. A disc 9 million pixels across or down had the
+  same length and area as one near the corner, and the right center.
+- 200 calls at once, from tasks and from a parallel loop, against the same calls one at a time.
+- 6000 repeating patterns, for slow thinning, bridging or linking. The slowest six took time in
+  proportion to their size, and at most 0.3 s at 2400 by 2400.
+- The demo's report of 30,000 chains through a stalled pipe, which lost no line, and a full disk.
+
+I couldn't try rule 4 on ARM, since the toolchain here can't build for it.
