@@ -75,6 +75,22 @@ pub fn drawn(
   )
 }
 
+// Draws a polygon in a picture that's 100 by 100.
+pub fn polygon(ground: Int, shade: Int, corners: [(F64, F64)]) -> Scene {
+  drawn(100, ground, shade, (x, y) => {
+    var nearest = F64.infinity(), is_inside = false, from = corners[corners.size - 1]
+    for to in corners {
+      (across, down, u, v) = (to.0 - from.0, to.1 - from.1, x - from.0, y - from.1)
+      along = ((u * across + v * down) / (across * across + down * down)).clamp(0.0, 1.0)
+      nearest = min(nearest, (u - along * across).powi(2) + (v - along * down).powi(2))
+      if (from.1 > y) != (to.1 > y) and u < across * v / down { is_inside = not is_inside }
+      from = to
+    }
+
+    if is_inside { -nearest.sqrt() } else { nearest.sqrt() }
+  })
+}
+
 // Two discs on a ground of 30, whose contrasts are 200 and 40.
 pub fn bold_and_faint_discs() -> Scene {
   photo(200, 100, 0, 0, (x, y) => {

@@ -1,0 +1,23 @@
+// Solid parts with sharp corners.
+
+import outlines
+import ./scenes { Scene }
+
+// Whether, with bridging, a closed chain has this area to within 3%.
+fn has_loop_of(scene: Scene, area: F64) -> Bool {
+  outlines.measure(scene.picture(), bridge_gaps: true).measures.any(chain => {
+    chain.inside is some(inside) and (F64(inside.area) / 256.0 - area).abs() <= 0.03 * area
+  })
+}
+
+test "a triangle with a corner of 27 degrees is measured" {
+  expect has_loop_of(scenes.polygon(40, 200, [(20.0, 20.0), (80.0, 15.0), (80.0, 45.0)]), 900.0)
+}
+
+test "so is one with a tip of 30 degrees or more, however it's turned" {
+  (tip, angle) = (F64(each(30, 45, 60)).to_radians(), F64(each(0..360)).to_radians())
+  (x, y) = (50.0 - 25.0 * angle.cos(), 50.0 - 25.0 * angle.sin())
+  ends =
+    [angle - tip / 2.0, angle + tip / 2.0].map(way => (x + 50.0 * way.cos(), y + 50.0 * way.sin()))
+  expect has_loop_of(scenes.polygon(40, 200, [(x, y), ends[0], ends[1]]), 1250.0 * tip.sin())
+}
