@@ -1,6 +1,7 @@
 // Solid parts with sharp corners.
 
 import outlines
+import ./parts
 import ./scenes { Scene }
 
 // Whether, with bridging, a closed chain has this area to within 3%.
@@ -20,4 +21,10 @@ test "so is one with a tip of 30 degrees or more, however it's turned" {
   ends =
     [angle - tip / 2.0, angle + tip / 2.0].map(way => (x + 50.0 * way.cos(), y + 50.0 * way.sin()))
   expect has_loop_of(scenes.polygon(40, 200, [(x, y), ends[0], ends[1]]), 1250.0 * tip.sin())
+}
+
+// A hair does harm too, since a loop with a junction at two corners is no longer one chain.
+test "so is any solid part whose corners are all 30 degrees or more" (seed: u32) {
+  part = parts.any_part(each(parts.Shape.all), seed)
+  expect has_loop_of(part.scene, part.area)
 }
