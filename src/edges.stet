@@ -4,14 +4,17 @@ import parallel
 import ./bands { Band }
 import ./bitmap { Bitmap, Place }
 import ./crests { Finder }
+import ./gauge { Gauge }
 import ./hysteresis
 import ./pictures { Picture }
 import ./strips { Strip }
 import ./survey { Survey }
 import ./thinning { Elbow, Thinner }
 import ./tiles { Tile, cell_width, pitch, tile_width }
+import ./trimming
 
-// Returns the crests that are left after thinning, and are strong or connect to a strong one.
+// Returns the crests that are left after thinning and trimming, and are strong or connect to a
+// strong one.
 pub fn find(picture: Picture, survey: Survey, band_size: Int) -> Bitmap {
   rows = bands.of_size(band_size, picture.height)
   var edges = Bitmap(picture.width, picture.height)
@@ -25,6 +28,11 @@ pub fn find(picture: Picture, survey: Survey, band_size: Int) -> Bitmap {
   // Thinning comes first, or it could remove the only strong pixel of an outline that was kept.
   thinning.thin(edit edges, parts.flat_map(part => part.elbows))
   hysteresis.drop_unconnected(edit edges, parts.flat_map(part => part.weak))
+  trimming.trim_hairs(edit edges, rows, point => {
+    var meter = Gauge(picture)
+    meter.measure(point, false).strength >= survey.thresholds.strong
+  })
+
   edges
 }
 

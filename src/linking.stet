@@ -77,7 +77,7 @@ simd fn trace(edges: Bitmap, turns: Turns, band: Band) -> Traced {
 
 // Returns the pixels that don't have exactly two links. A side and the diagonal after it are never
 // both linked, so each quarter of the way around has one link at most.
-inline fn nodes(window: Window) -> u64 {
+pub inline fn nodes(window: Window) -> u64 {
   claim every k in 0..64 {
     has_bit(result, k)
       == (has_bit(window.here, k) and neighbors.links_of(window.around(k)).count_ones() != 2)

@@ -36,7 +36,12 @@ fn Shape.corners(self, tip: F64) -> List<(F64, F64)> {
     :flat_triangle => [(-36.0, -20.0), (36.0, -20.0), (0.0, 36.0 * tip.tan() - 20.0)]
     :diamond => [(-40.0, 0.0), (0.0, 40.0 * spread), (40.0, 0.0), (0.0, -40.0 * spread)]
     :star => List.filled_by(10, i => {
-      reach = if i % 2 == 0 { 42.0 } else { 42.0 * (tip / 2.0).sin() / (tip / 2.0 + tau / 10.0).sin() }
+      reach = if i % 2 == 0 {
+        42.0
+      } else {
+        42.0 * (tip / 2.0).sin() / (tip / 2.0 + tau / 10.0).sin()
+      }
+
       (reach * (F64(i) * tau / 10.0).cos(), reach * (F64(i) * tau / 10.0).sin())
     })
     :notched_square => [

@@ -20,7 +20,7 @@ pub fn find(picture: Grid, bridge_gaps: Bool = false, faintest: Int? = none) -> 
     if strength < weak { strength = 0 }
   }
 
-  kept = keep_connected(thin(crests), strong)
+  kept = trim(keep_connected(thin(crests), strong), strong)
   edges = if bridge_gaps { bridge(kept) } else { kept }
   Outlines { chains: chains(edges), junctions: junctions(edges), weak, strong }
 }
@@ -280,7 +280,7 @@ pub fn thin(crests: Grid) -> Grid {
   edges
 }
 
-fn is_elbow(edges: Grid, x: Int, y: Int) -> Bool {
+pub fn is_elbow(edges: Grid, x: Int, y: Int) -> Bool {
   (edges.has(x - 1, y) or edges.has(x + 1, y)) and (edges.has(x, y - 1) or edges.has(x, y + 1))
 }
 
@@ -308,6 +308,44 @@ pub fn connected_to(grid: Grid, seeds: [Pixel]) -> Grid {
 pub fn keep_connected(edges: Grid, strong: Int) -> Grid {
   connected_to(edges, edges.pixels().filter(((x, y)) => edges.at(x, y) >= strong))
 }
+
+// Removes the hairs from each junction that has two other branches, of which one starts strong.
+pub fn trim(kept: Grid, strong: Int) -> Grid {
+  var edges = copy kept
+  for junction in junctions(kept) {
+    var going = List<Pixel>(), others = List<Pixel>()
+    for first in links(kept, junction) {
+      if hair(kept, junction, first) is some(pixels) {
+        going.extend(pixels)
+      } else {
+        others.push(first)
+      }
+    }
+
+    if others.size < 2 or others.all(((x, y)) => kept.at(x, y) < strong) { continue }
+    if others.size == 2 and touch(others[0], others[1]) {
+      if others.any(((x, y)) => is_elbow(kept, x, y)) { continue }
+      going.push(junction)
+    }
+
+    for (x, y) in going { edges.set(x, y, 0) }
+  }
+
+  edges
+}
+
+// A hair has up to two pixels. It has a free end, or lies between two junctions that touch and
+// aren't elbows.
+fn hair(edges: Grid, junction: Pixel, first: Pixel) -> List<Pixel>? {
+  var walked = Set<(Pixel, Pixel)>()
+  branch = walk(edges, junction, first, edit walked)
+  last = branch.points[branch.points.size - 1]
+  pixels = copy branch.points[1..branch.points.size - Int(branch.ends_at_junction)]
+  is_curled = touch(junction, last) and not [junction, last].any(((x, y)) => is_elbow(edges, x, y))
+  if pixels.size is 1..=2 and (is_curled or not branch.ends_at_junction) { pixels } else { none }
+}
+
+fn touch(a: Pixel, b: Pixel) -> Bool { max((a.0 - b.0).abs(), (a.1 - b.1).abs()) == 1 }
 
 // Gives each free end the first pixel ahead of it that cleanly joins it to an outline, as a 1.
 pub fn bridge(kept: Grid) -> Grid {

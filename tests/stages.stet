@@ -7,6 +7,7 @@ import ../src/pictures { Picture }
 import ../src/strips { Strip, strip_pitch }
 import ../src/thinning { Elbow, Thinner }
 import ../src/tiles
+import ../src/trimming
 import ./plain { Grid }
 import ./sketches
 
@@ -45,6 +46,13 @@ pub fn thinned(sketch: Grid, indent: Int, band_size: Int) -> Grid {
   Grid(sketch.width, sketch.height, (x, y) => {
     if kept.has(kept.row_start(y) + indent + x) { sketch.at(x, y) } else { 0 }
   })
+}
+
+pub fn trimmed(sketch: Grid, strong: Int, band_size: Int) -> Grid {
+  var edges = sketches.bitmap_of(sketch)
+  rows = bands.of_size(band_size, sketch.height)
+  trimming.trim_hairs(edit edges, rows, point => sketch.at(point.x, point.y) >= strong)
+  sketches.keep_only(sketch, edges)
 }
 
 // Returns the sketch with a 1 for each bridge.
