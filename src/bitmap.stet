@@ -71,6 +71,11 @@ pub inline fn Bitmap.step(self, from: Place, direction: Direction) -> Place {
   from + @place(neighbors.step(Point { x: 0, y: 0 }, direction))
 }
 
+// Whether two pixels touch, or are the same.
+pub inline fn Bitmap.are_close(self, a: Place, b: Place) -> Bool {
+  (a - b).abs() <= 1 or ((a - b).abs() - @stride()).abs() <= 1
+}
+
 // Whether a pixel is in the set. Unlike `has`, it takes any place at all.
 pub spec fn Bitmap.holds(self, place: Int) -> Bool {
   opaque

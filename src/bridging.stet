@@ -1,5 +1,6 @@
 // Where a faint edge runs into a bolder one, the bold one's flank can hide the last pixel of its
-// crest. Bridging fills such gaps, for callers who ask for it.
+// crest. At a sharp corner, the crests of the two sides can stop up to two pixels apart. Bridging
+// fills such gaps, for callers who ask for it.
 //
 // The free ends are tried in reading order, and one bridge can change what a later end does. So a
 // band guesses the bridges just above it, and is done again if that guess turns out to be wrong.
@@ -11,21 +12,22 @@ import ./neighbors { Direction, Neighbors }
 import ./pictures { Picture, Point }
 
 // An end's bridge depends on the pixels this far from it.
-const reach = 3
+const reach = 4
 
 // How many rows above a band have ends whose bridges are within reach of the band's own ends.
-const seam_rows = reach + 1
+const seam_rows = reach + 2
 
 // A guess starts this many rows above its band, which nearly always makes it right.
 const lead_rows = 2 * seam_rows
 
+// A bridge of two pixels is listed once for each.
 data Bridge { end: Place, gap: Place }
 
 // `ends` has the band's pixels that are free ends or could become so. `bridges` starts above it.
 type Guess { ends: List<Place>, bridges: List<Bridge> }
 
-// Extends each free end by one pixel, if that joins it to an outline, and tells `on_bridge` of each
-// pixel that it adds.
+// Joins each free end to another by one or two pixels, or else to any outline by one, if it can. It
+// tells `on_bridge` of each pixel that it adds.
 pub fn bridge_gaps(edit edges: Bitmap, picture: Picture, bands: [Band], on_bridge: fn(Point)) {
   // Whatever the guesses were, no pixel of an outline is lost.
   claim edges.has_all_of(old edges)
@@ -88,8 +90,18 @@ simd fn bridge_ends(edit edges: Bitmap, picture: Picture, ends: [Place]) -> List
     around = edges.around(end)
     if around.count_ones() != 1 { continue }
 
+    // Joining two ends comes first, since it makes no junction, which would split a loop.
+    ways = ways_ahead(around)
+    if way_to_other_end(edges, picture, end, ways) is some((first, last)) {
+      edges.add(first)
+      edges.add(last)
+      bridges.push(Bridge { end, gap: first })
+      if last != first { bridges.push(Bridge { end, gap: last }) }
+      continue
+    }
+
     point = edges.point(end)
-    for direction in ways_ahead(around) {
+    for direction in ways {
       gap = edges.step(end, direction)
       if picture.has(neighbors.step(point, direction)) and try_bridge(edit edges, gap) {
         bridges.push(Bridge { end, gap })
@@ -99,6 +111,45 @@ simd fn bridge_ends(edit edges: Bitmap, picture: Picture, ends: [Place]) -> List
   }
 
   bridges
+}
+
+// Returns the first and last pixels of the shortest way from a free end to another. It has one or
+// two, and they touch no other pixel of an outline.
+inline fn way_to_other_end(
+  edges: Bitmap,
+  picture: Picture,
+  end: Place,
+  ways: [Direction; 3],
+) -> (Place, Place)? {
+  point = edges.point(end)
+  var found: (Place, Place)? = none
+  for way in ways {
+    (first, first_point) = (edges.step(end, way), neighbors.step(point, way))
+    if not picture.has(first_point) { continue }
+
+    others = edges.around(first) & ~(1 << neighbors.opposite(way))
+    if is_other_end(edges, end, first, others) { return (first, first) }
+    if others != 0 or found is not none { continue }
+
+    for onward in 0..9 {
+      last = edges.step(first, onward)
+      if last != end
+          and picture.has(neighbors.step(first_point, onward))
+          and is_other_end(edges, end, last, edges.around(last)) {
+        found = (first, last)
+        break
+      }
+    }
+  }
+
+  found
+}
+
+// Whether `touched`, around `gap`, is just one pixel, and that's a free end that's clear of `end`.
+inline fn is_other_end(edges: Bitmap, end: Place, gap: Place, touched: Neighbors) -> Bool {
+  if touched.count_ones() != 1 { return false }
+  other = edges.step(gap, touched.trailing_zeros())
+  edges.around(other).count_ones() == 1 and not edges.are_close(other, end)
 }
 
 // Returns the ways to go on from a free end that has this one neighbor.

@@ -8,8 +8,19 @@ test "a stem is joined to the bar that it points at" {
   expect bridged(parse(["999", "...", ".9.", ".9."])) == parse(["999", ".1.", ".9.", ".9."])
 }
 
-test "a gap of one pixel is bridged once, and a wider one isn't" {
-  expect bridged(parse(["99.99..99", "........."])) == parse(["99199..99", "........."])
+test "a gap of one or two pixels between free ends is bridged once, and a wider one isn't" {
+  expect bridged(parse(["99.99..99...99", ".............."]))
+    == parse(["991991199...99", ".............."])
+}
+
+test "a gap of two pixels isn't bridged to the side of an outline" {
+  stem = parse(["9999999", ".......", ".......", "...9...", "...9..."])
+  expect bridged(stem) == stem
+}
+
+test "two free ends are joined to each other, sooner than one to the other's side" {
+  expect bridged(parse(["999...", "...9..", "......", "99999."]))
+    == parse(["999...", "...91.", ".....1", "99999."])
 }
 
 test "a bridge turns aside if going straight on would make an elbow" {
@@ -17,7 +28,7 @@ test "a bridge turns aside if going straight on would make an elbow" {
 }
 
 test "bridging matches the plain version" (seed: u32) {
-  sketch = plain.thin(sketches.any_sketch(seed))
+  sketch = each(plain.thin(sketches.any_sketch(seed)), sketches.any_dashes(seed))
   expect bridged(sketch) == plain.bridge(sketch)
 }
 

@@ -80,8 +80,7 @@ fn end_of_hair(edges: Bitmap, junction: Place, first: Place) -> Place? {
 
 // Whether `other` is a junction that touches this one, and both are sure to stay.
 fn are_twins(edges: Bitmap, junction: Place, other: Place) -> Bool {
-  (here, there) = (edges.point(junction), edges.point(other))
-  max((here.x - there.x).abs(), (here.y - there.y).abs()) == 1
+  edges.are_close(junction, other)
     and neighbors.is_junction(neighbors.links(edges.around(other)))
     and not is_elbow(edges, junction)
     and not is_elbow(edges, other)

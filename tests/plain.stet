@@ -40,10 +40,10 @@ pub fn Grid.at(self, x: Int, y: Int) -> Int {
   @values[y.clamp(0, @height - 1) * @width + x.clamp(0, @width - 1)]
 }
 
+fn Grid.is_inside(self, pixel: Pixel) -> Bool { 0 <= pixel.0 < @width and 0 <= pixel.1 < @height }
+
 // Whether a pixel is inside the grid, and isn't 0.
-pub fn Grid.has(self, x: Int, y: Int) -> Bool {
-  0 <= x < @width and 0 <= y < @height and @at(x, y) != 0
-}
+pub fn Grid.has(self, x: Int, y: Int) -> Bool { @is_inside((x, y)) and @at(x, y) != 0 }
 
 pub fn Grid.set(edit self, x: Int, y: Int, value: Int) { @values[y * @width + x] = value }
 
@@ -347,16 +347,24 @@ fn hair(edges: Grid, junction: Pixel, first: Pixel) -> List<Pixel>? {
 
 fn touch(a: Pixel, b: Pixel) -> Bool { max((a.0 - b.0).abs(), (a.1 - b.1).abs()) == 1 }
 
-// Gives each free end the first pixel ahead of it that cleanly joins it to an outline, as a 1.
+// Joins each free end to another, if one or two pixels will do. If not, gives it the first pixel
+// ahead of it that cleanly joins it to an outline. Each bridge is a 1.
 pub fn bridge(kept: Grid) -> Grid {
   var edges = copy kept
   for (x, y) in kept.pixels() {
     [(behind_x, behind_y)] = edges.neighbors(x, y) else continue
     (i, j) = (2 * x - behind_x, 2 * y - behind_y)
-    for (u, v) in [(i, j), (i, j - 1), (i - 1, j), (i + 1, j), (i, j + 1)] {
-      is_inside = 0 <= u < edges.width and 0 <= v < edges.height
+    ahead = [(i, j), (i, j - 1), (i - 1, j), (i + 1, j), (i, j + 1)].filter(
+      pixel => touch(pixel, (x, y)) and edges.is_inside(pixel)
+    )
+    if ways_to_ends(edges, (x, y), ahead).min_by(way => way.size) is some(way) {
+      for (u, v) in way { edges.set(u, v, 1) }
+      continue
+    }
+
+    for (u, v) in ahead {
       touched = edges.neighbors(u, v)
-      if not is_inside or not touched.has((x, y)) or touched.size == 1 { continue }
+      if touched.size == 1 { continue }
 
       edges.set(u, v, 1)
       is_thick = touched.any(((a, b)) => is_elbow(edges, a, b) and links(edges, (a, b)).size < 3)
@@ -366,6 +374,27 @@ pub fn bridge(kept: Grid) -> Grid {
   }
 
   edges
+}
+
+// Lists the ways of one or two pixels from a free end to another that it doesn't touch. Each starts
+// with one of `ahead`, and touches no pixel but the end that it's next to.
+fn ways_to_ends(edges: Grid, end: Pixel, ahead: [Pixel]) -> List<List<Pixel>> {
+  var ways = List<List<Pixel>>()
+  for (x, y) in ahead {
+    others = edges.neighbors(x, y).filter(pixel => pixel != end)
+    if is_far_end(edges, end, others) { ways.push([(x, y)]) }
+    for (u, v) in List.filled_by(9, i => (x + i % 3 - 1, y + i / 3 - 1)) {
+      is_free = others.is_empty() and edges.is_inside((u, v)) and not edges.has(u, v)
+      if is_free and is_far_end(edges, end, edges.neighbors(u, v)) { ways.push([(x, y), (u, v)]) }
+    }
+  }
+
+  ways
+}
+
+fn is_far_end(edges: Grid, end: Pixel, touched: [Pixel]) -> Bool {
+  [other] = touched else return false
+  other != end and not touch(other, end) and edges.neighbors(other.0, other.1).size == 1
 }
 
 pub data Chain {

@@ -32,7 +32,9 @@ test "a weak pixel is kept only when it connects to a strong one" (seed: u32) {
 }
 
 // With the test above, this says that every crest reaches a strong one without crossing a bridge.
-test "bridging only adds single pixels between outlines that were kept without it" (seed: u32) {
+test "bridging only adds pixels at the free ends of outlines that were kept without it" (
+  seed: u32,
+) {
   scene = scenes.any_scene(seed)
   kept = drawn(scene, outlines.find(scene.picture()))
   bridged = drawn(scene, outlines.find(scene.picture(), bridge_gaps: true))

@@ -13,7 +13,8 @@ import ./stages
 
 fn main() {
   parallel.each_index(50_000, seed => check_thinning(seed))
-  parallel.each_index(50_000, seed => check_bridging(seed))
+  parallel.each_index(50_000, seed => check_bridging(sketches.any_dotted_lines(seed), seed))
+  parallel.each_index(50_000, seed => check_bridging(sketches.any_dashes(seed), seed))
   parallel.each_index(20_000, seed => check_edges(seed))
 }
 
@@ -29,8 +30,7 @@ fn check_thinning(seed: Int) {
   }
 }
 
-fn check_bridging(seed: Int) {
-  sketch = sketches.any_dotted_lines(seed)
+fn check_bridging(sketch: Grid, seed: Int) {
   expected = plain.bridge(sketch)
   for band_size in [1, 2 + seed % 11] {
     if stages.bridged(sketch, band_size) != expected {

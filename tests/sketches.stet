@@ -51,6 +51,18 @@ pub fn any_dotted_lines(seed: Int) -> Grid {
   plain.thin(sketch)
 }
 
+// Short dashes at any angle, whose ends compete for the same gaps.
+pub fn any_dashes(seed: Int) -> Grid {
+  var rng = random.new(seed), sketch = Grid(8, 40, (_, _) => 0)
+  for _ in 0..10 + rng.below(20) {
+    (x, y, across, down) = (1 + rng.below(6), rng.below(39), rng.below(3) - 1, rng.below(2))
+    sketch.set(x, y, 9)
+    sketch.set(x + across, y + down, 9)
+  }
+
+  plain.thin(sketch)
+}
+
 // Bands of any size, from single rows to the whole picture.
 pub fn any_bands(height: Int, seed: Int) -> List<Band> {
   var rng = random.new(seed + 1)
