@@ -4,7 +4,6 @@ import parallel
 import ./bands { Band }
 import ./bitmap { Bitmap, Place }
 import ./crests { Finder }
-import ./gauge { Gauge }
 import ./hysteresis
 import ./pictures { Picture }
 import ./strips { Strip }
@@ -28,11 +27,7 @@ pub fn find(picture: Picture, survey: Survey, band_size: Int) -> Bitmap {
   // Thinning comes first, or it could remove the only strong pixel of an outline that was kept.
   thinning.thin(edit edges, parts.flat_map(part => part.elbows))
   hysteresis.drop_unconnected(edit edges, parts.flat_map(part => part.weak))
-  trimming.trim_hairs(edit edges, rows, point => {
-    var meter = Gauge(picture)
-    meter.measure(point, false).strength >= survey.thresholds.strong
-  })
-
+  trimming.trim_hairs(edit edges, rows, point => survey.is_strong(picture, point))
   edges
 }
 

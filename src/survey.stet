@@ -10,7 +10,7 @@ import ./gradient { Slope, Slopes, Sobel }
 import ./grain
 import ./model
 import ./noise
-import ./pictures { Picture }
+import ./pictures { Picture, Point }
 import ./thresholds { Contrast, Thresholds, bin_count, bin_size }
 import ./tiles { Level, Patch, Tile, cell_width, lane_numbers, lanes, pitch }
 
@@ -201,6 +201,25 @@ simd fn peak_of_cell(picture: Picture, left: Int, top: Int) -> Int {
   }
 
   peak
+}
+
+// Measures one pixel again, for a stage that comes after the strengths have been dropped.
+pub simd fn Survey.is_strong(self, picture: Picture, point: Point) -> Bool {
+  require picture.has(point)
+  claim result == (model.strength(picture, point.x, point.y) >= @thresholds.strong)
+
+  (x, y) = (Int(point.x), Int(point.y))
+  var tile = Tile(3)
+  tile.smooth(picture, x, Band { top: y - 1, bottom: y + 2 })
+  spec whole = tiles.patch_of(picture, x, y - 1, y + 2)
+
+  levels = tile.levels()[tiles.level_margin - 1..]
+  proof tiles.slice_has_rest(whole, tile.levels(), tiles.level_margin - 1, 0, levels)
+  var sobel = Sobel(levels)
+  row = levels[2 * pitch..]
+  proof tiles.slice_has_rest(whole.skip(tiles.level_margin - 1, 0), levels, 0, 2, row)
+  slopes = sobel.next(row)
+  gradient.length(slopes.long(0), slopes.short(0)) >= @thresholds.strong
 }
 
 // Narrows `rows` to those that could have a weak or strong pixel in one column of cells.
