@@ -31,12 +31,16 @@ pub fn Scene.with_noise(self, sigma: Int, seed: Int) -> Scene {
 // What a camera makes of some light. The noise is added before the level is rounded and clipped, so
 // light that's far outside the range of a byte comes out perfectly flat.
 pub fn photo(width: Int, height: Int, sigma: Int, seed: Int, light: fn(Int, Int) -> F64) -> Scene {
+  uneven_photo(width, height, seed, (x, y) => (light(x, y), F64(sigma)))
+}
+
+// The same, given each pixel's light and the deviation of its noise.
+pub fn uneven_photo(width: Int, height: Int, seed: Int, at: fn(Int, Int) -> (F64, F64)) -> Scene {
   var rng = random.new(seed)
-  Scene(
-    width,
-    height,
-    (x, y) => (light(x, y) + rng.normal() * F64(sigma)).round().to_int_clamped(0, 255),
-  )
+  Scene(width, height, (x, y) => {
+    (light, sigma) = at(x, y)
+    (light + rng.normal() * sigma).round().to_int_clamped(0, 255)
+  })
 }
 
 // Returns the share of a pixel that a shape covers, by 16 by 16 samples. `outside` gives a spot's

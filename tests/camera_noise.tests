@@ -1,0 +1,43 @@
+// Noise as real sensors make it. It can by rare chance look like an edge, so the seeds are fixed.
+
+import outlines { Chain, Contrast }
+import ./scenes { Scene }
+
+fn chains_in(scene: Scene) -> List<Chain> {
+  outlines.find(scene.picture(), each(false, true), each(none, some(Contrast(10)))).chains
+}
+
+fn distance(x: Int, y: Int, cx: Int, cy: Int) -> F64 { F64(x - cx).hypot(F64(y - cy)) }
+
+// Whether a chain is closed, and all within two pixels of a disc's rim.
+fn is_around(chain: Chain, cx: Int, cy: Int, radius: Int) -> Bool {
+  chain.is_closed
+    and chain.points.all(point => (distance(point.x, point.y, cx, cy) - F64(radius)).abs() <= 2.0)
+}
+
+fn lamp_frame(has_disc: Bool) -> Scene {
+  scenes.uneven_photo(640, 480, 1, (x, y) => {
+    is_part = has_disc and distance(x, y, 80, 80) <= 40.0
+    light = if is_part { 50.0 } else { max(10.0, 200.0 - 0.9 * distance(x, y, 320, 240)) }
+    (light, (light / 10.0).sqrt())
+  })
+}
+
+test "noise that grows with the light has no outlines" {
+  expect chains_in(lamp_frame(has_disc: false)).size == 0
+}
+
+test "a part in the dark is all that's found in such a frame" {
+  chains = chains_in(lamp_frame(has_disc: true))
+  expect chains.size == 1 and is_around(chains[0], 80, 80, 40)
+}
+
+test "a faint disc is found in slight noise, and heavy noise has no outlines" {
+  bridge_gaps = each(false, true)
+  faint = Scene(320, 240, (_, _) => 100).with_disc(160, 120, 50, 16).with_noise(3, 1)
+  expect outlines.find(faint.picture(), bridge_gaps).chains
+    .any(chain => is_around(chain, 160, 120, 50))
+
+  heavy = Scene(320, 240, (_, _) => 128).with_noise(20, 1)
+  expect outlines.find(heavy.picture(), bridge_gaps).chains.size == 0
+}
