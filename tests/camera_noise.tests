@@ -41,3 +41,13 @@ test "a faint disc is found in slight noise, and heavy noise has no outlines" {
   heavy = Scene(320, 240, (_, _) => 128).with_noise(20, 1)
   expect outlines.find(heavy.picture(), bridge_gaps).chains.size == 0
 }
+
+test "a frame that's mostly blacked out or burnt out has no outlines, though none of it is flat" {
+  kind = each(0..3)
+  frame = scenes.photo(640, 480, 8, 1, (x, y) => {
+    r = distance(x, y, 320, 240)
+    [max(-4.0, 100.0 - 0.6 * r), min(259.0, 155.0 + 0.6 * r), 262.0 - r * r / 11000.0][kind]
+  })
+
+  expect chains_in(frame).size == 0
+}
