@@ -51,3 +51,22 @@ test "a frame that's mostly blacked out or burnt out has no outlines, though non
 
   expect chains_in(frame).size == 0
 }
+
+// The rest try frames of all those kinds.
+
+test "no empty frame has outlines, however its noise is clipped or varies" {
+  expect chains_in(scenes.any_empty_frame(each(0..150))).size == 0
+}
+
+// Noise of deviation 10 asks for 1072, which is a step of 27 levels.
+test "allowing for that hides no more than noise of deviation 10 would" (seed: u32) {
+  frame = scenes.any_empty_frame(seed)
+  expect outlines.find(frame.picture(), faintest: 1).thresholds.strong <= 1072
+
+  // With no number, the threshold has to clear the frame's own background too.
+  sign = if frame.at(100, 75) < 128 { 1 } else { -1 }
+  found = outlines.find(frame.with_disc(100, 75, 30, 60 * sign).picture())
+  expect found.chains.sum(
+    chain => chain.points.count(point => (distance(point.x, point.y, 100, 75) - 30.0).abs() <= 2.0)
+  ) >= 150
+}
