@@ -1,8 +1,12 @@
-// A flat area says nothing about the noise of the rest, yet it drags the median roughness down to
-// nothing. So a picture that has one is judged by its faint specks too, and by how high they are
-// rather than how many. Flat areas and edges make none, and clipping leaves them nearly as high.
+// The median roughness only speaks for a picture whose noise is alike all over. A flat area drags
+// it down to nothing, and so does a dark or clipped one that has less noise than the rest. So a
+// picture is judged by its faint specks too, and by how high they are rather than how many. Flat
+// areas and edges make none, and clipping leaves them nearly as high.
+//
+// They're tallied in square areas. The noisiest of those counts in any picture. All of them
+// together count if it has a flat area, since what noise is left may then be too sparse to fill
+// any.
 
-import parallel
 import ./bands { Band }
 import ./noise
 import ./pictures { Picture }
@@ -26,8 +30,100 @@ const margin_per_height = 160
 const blocks_per_sign = 24
 const min_signs = 4
 
+// An area has 512 pixels on odd rows. Noise makes specks of 200 of them, and signs of 100.
+const area_size = 32
+const min_area_specks = 32
+const min_area_signs = 8
+
+// The highest of many areas' means is too high by chance, so this asks for less than
+// `margin_per_height` does. Even noise then gets at most a fifth more than its roughness asks for.
+const area_margin_per_height = 144
+const area_margin_offset = 112
+
+// What the specks say of a band, or of a whole picture.
+pub type Grain {
+  flat_blocks: Int = 0,
+  specks: Specks = Specks {},
+  // The margin that the noisiest area asks for.
+  area_margin: Int where it <= max_margin = 0,
+}
+
+// Clean dots and hairlines make specks too, so only some of them are signs of noise.
+data Specks { count: Int = 0, total_height: Int = 0, signs: Int = 0 }
+
+// Looks at the blocks and the areas that start in a band.
+pub fn Grain.new(picture: Picture, band: Band) -> Grain {
+  var grain = Grain { flat_blocks: flat_blocks(picture, band) }
+  for top in band.top.round_up(area_size)..band.bottom by area_size {
+    for left in 0..picture.width - 3 by lanes {
+      for specks in faint_specks(picture, left, top) {
+        grain.add(Grain { specks, area_margin: area_margin(specks) })
+      }
+    }
+  }
+
+  grain
+}
+
+pub fn Grain.sum(parts: [Grain]) -> Grain {
+  var grain = Grain {}
+  for part in parts { grain.add(part) }
+  grain
+}
+
+fn Grain.add(edit self, other: Grain) {
+  @flat_blocks += other.flat_blocks
+  @specks.count += other.specks.count
+  @specks.total_height += other.specks.total_height
+  @specks.signs += other.specks.signs
+  @area_margin = max(@area_margin, other.area_margin)
+}
+
+// Returns the margin that the picture's grain asks for, on top of what its roughness does.
+pub fn Grain.margin(self, picture: Picture) -> Int {
+  claim result <= 896
+
+  max(@area_margin, @flat_margin(picture))
+}
+
+// Returns the margin for just the noise that a camera could have made. Bold, clean marks are rough
+// too, so `rough_margin` only counts as far as the faint specks bear it out.
+pub fn Grain.camera_margin(self, picture: Picture, rough_margin: Int) -> Int {
+  claim result <= 896
+
+  max(@margin(picture), min(@speck_margin(picture), rough_margin))
+}
+
+// Returns 0 unless the picture has a flat area and the rest is grainy.
+fn Grain.flat_margin(self, picture: Picture) -> Int {
+  claim result <= 896
+  claim if @flat_blocks == 0 { result == 0 }
+
+  is_flat = @flat_blocks > 0 and @flat_blocks * blocks_per_flat_block >= block_count(picture)
+  if is_flat { @speck_margin(picture) } else { 0 }
+}
+
+fn block_count(picture: Picture) -> Int { (picture.width / 4) * (picture.height / 4) }
+
+// Returns the margin that all the faint specks ask for, or 0 unless what isn't flat is grainy.
+fn Grain.speck_margin(self, picture: Picture) -> Int {
+  claim result <= 896
+
+  if @specks.signs < max(min_signs, (block_count(picture) - @flat_blocks) / blocks_per_sign) {
+    return 0
+  }
+
+  min(max_margin, margin_per_height * @specks.total_height / @specks.count - margin_per_height / 2)
+}
+
+// Returns the margin that one area's faint specks ask for, or 0 unless it's grainy.
+fn area_margin(specks: Specks) -> Int {
+  if specks.count < min_area_specks or specks.signs < min_area_signs { return 0 }
+  min(max_margin, area_margin_per_height * specks.total_height / specks.count - area_margin_offset)
+}
+
 // Counts the 4 by 4 blocks that start in the band and are all one level.
-pub simd fn flat_blocks(picture: Picture, band: Band) -> Int {
+simd fn flat_blocks(picture: Picture, band: Band) -> Int {
   require 0 <= band.top <= picture.height, band.bottom <= band.top + bands.max_size
   claim never panics
 
@@ -58,86 +154,94 @@ inline fn row_flat_blocks(a: [u8], b: [u8], c: [u8], d: [u8]) -> Int {
   count
 }
 
-// Returns the margin that the picture's grain asks for, or 0 unless it has a flat area and the rest
-// is grainy. `rows` has the bands in which there are any specks.
-pub fn margin(picture: Picture, rows: [Band], flat_count: Int) -> Int {
-  claim result <= 896
-  claim if flat_count == 0 { result == 0 }
+// The widest vector holds a row of two areas.
+const lanes = 2 * area_size
 
-  if has_flat_area(picture, flat_count) { speck_margin(picture, rows, flat_count) } else { 0 }
-}
-
-// Returns the margin for just the noise that a camera could have made. Bold, clean marks are rough
-// too, so `rough_margin` only counts as far as the faint specks bear it out.
-pub fn camera_margin(picture: Picture, rows: [Band], flat_count: Int, rough_margin: Int) -> Int {
-  claim result <= 896
-
-  by_specks = speck_margin(picture, rows, flat_count)
-  if has_flat_area(picture, flat_count) { by_specks } else { min(by_specks, rough_margin) }
-}
-
-fn block_count(picture: Picture) -> Int { (picture.width / 4) * (picture.height / 4) }
-
-fn has_flat_area(picture: Picture, flat_count: Int) -> Bool {
-  flat_count > 0 and flat_count * blocks_per_flat_block >= block_count(picture)
-}
-
-// Returns the margin that the faint specks ask for, or 0 unless what isn't flat is grainy.
-fn speck_margin(picture: Picture, rows: [Band], flat_count: Int) -> Int {
-  claim result <= 896
-
-  parts = parallel.map(rows, band => faint_specks(picture, band))
-  signs = parts.sum(part => part.signs)
-  if signs < max(min_signs, (block_count(picture) - flat_count) / blocks_per_sign) { return 0 }
-
-  (count, total_height) = (parts.sum(part => part.count), parts.sum(part => part.total_height))
-  min(max_margin, margin_per_height * total_height / count - margin_per_height / 2)
-}
-
-// Clean dots and hairlines make specks too, so only some of them are signs of noise.
-data Specks { count: Int = 0, total_height: Int = 0, signs: Int = 0 }
-
-// Tallies the specks of up to `max_height` on the band's odd rows.
-simd fn faint_specks(picture: Picture, band: Band) -> Specks {
-  require 0 <= band.top <= picture.height, band.bottom <= band.top + bands.max_size
+// Tallies the specks of up to `max_height` on the odd rows of two areas that lie side by side. The
+// picture's first column and its last two have none, so `left` counts from the second.
+simd fn faint_specks(picture: Picture, left: Int, top: Int) -> [Specks; 2] {
+  require 0 <= left < picture.width - 3, 0 <= top < picture.height
   claim never panics
 
-  var specks = Specks {}
-  for y in band.top.round_down(2) + 1..min(band.bottom, picture.height - 1) by 2 {
-    (above, below) = (picture.nearest_row(y - 1), picture.nearest_row(y + 1))
-    found = row_specks(above, picture.nearest_row(y), below)
-    specks.count += found.count
-    specks.total_height += found.total_height
-    specks.signs += found.signs
+  // A short last run is tallied as the end of a whole one, if the row has room for that.
+  size = picture.width - 3
+  start = max(0, min(left, size - lanes))
+  columns = if size >= lanes {
+    tally_columns(picture, start, lanes, top)
+  } else {
+    tally_columns(picture, start, size, top)
   }
 
-  specks
+  [columns.area_at(left - start), columns.area_at(left - start + area_size)]
 }
 
-inline fn row_specks(above: [u8], row: [u8], below: [u8]) -> Specks {
-  require above.size == row.size, below.size == row.size, row.size < 1 << 31
-  claim 0 <= result.count <= row.size and 0 <= result.signs <= row.size
-  claim 0 <= result.total_height <= 255 * row.size
+// A tally for each of a run of columns, and then zeros, so that an area may be cut short.
+type Columns {
+  counts: [u8; 2 * lanes] = [0; 2 * lanes],
+  heights: [u16; 2 * lanes] = [0; 2 * lanes],
+  signs: [u8; 2 * lanes] = [0; 2 * lanes],
+}
 
-  var count = 0, total_height = 0, signs = 0
-  for x in 1..row.size - 2 {
-    (here, next) = (faint_height(above, row, below, x), faint_height(above, row, below, x + 1))
+inline fn tally_columns(picture: Picture, start: Int, size: Int, top: Int) -> Columns {
+  require 0 <= start,
+    0 <= size <= lanes,
+    start + size + 3 <= picture.width,
+    0 <= top < picture.height
 
-    // Noise puts a bright speck beside a dark one, with other levels around them. In a drawing of
-    // two levels, each would stand out by the whole gap between them.
-    gap = max(row[x], row[x + 1]) - min(row[x], row[x + 1])
-    is_pair = min(here, next) > 0 and here + next <= gap
+  var counts = [u8(0); lanes], heights = [u16(0); lanes], signs = [u8(0); lanes]
+  var above = picture.nearest_row(top)[start..][..size + 3]
+  for i in 0..min(area_size, picture.height - 1 - top) / 2 {
+    invariant every k in 0..lanes {
+      counts[k] <= i and signs[k] <= i and heights[k] <= max_height * i
+    }
 
-    // Where it's nearly all clipped, it leaves lone pixels that are a level off an even ground.
-    (darkest, brightest) = noise.side_range(above, row, below, x)
-    is_lone = here == 1 and darkest == brightest
+    y = top + 2 * i + 1
+    row = picture.nearest_row(y)[start..][..size + 3]
+    below = picture.nearest_row(y + 1)[start..][..size + 3]
+    for k in 0..size {
+      height = faint_height(above, row, below, k + 1)
+      counts[k] += u8(height > 0)
+      heights[k] += height
+      signs[k] += u8(is_sign(above, row, below, k + 1))
+    }
 
-    count += u8(here > 0)
-    total_height += here
-    signs += u8(is_pair or is_lone)
+    above = below
+  }
+
+  var columns = Columns {}
+  for k in 0..lanes {
+    (columns.counts[k], columns.heights[k], columns.signs[k]) = (counts[k], heights[k], signs[k])
+  }
+
+  columns
+}
+
+inline fn Columns.area_at(self, first: Int) -> Specks {
+  require 0 <= first <= lanes + area_size
+
+  var count: u32 = 0, total_height: u32 = 0, signs: u32 = 0
+  for k in 0..area_size {
+    count += @counts[first + k]
+    total_height += @heights[first + k]
+    signs += @signs[first + k]
   }
 
   Specks { count, total_height, signs }
+}
+
+inline fn is_sign(above: [u8], row: [u8], below: [u8], x: Int) -> Bool {
+  (here, next) = (faint_height(above, row, below, x), faint_height(above, row, below, x + 1))
+
+  // Noise puts a bright speck beside a dark one, with other levels around them. In a drawing of two
+  // levels, each would stand out by the whole gap between them.
+  gap = max(row[x], row[x + 1]) - min(row[x], row[x + 1])
+  is_pair = min(here, next) > 0 and here + next <= gap
+
+  // Where it's nearly all clipped, it leaves lone pixels that are a level off an even ground.
+  (darkest, brightest) = noise.side_range(above, row, below, x)
+  is_lone = here == 1 and darkest == brightest
+
+  is_pair or is_lone
 }
 
 inline fn faint_height(above: [u8], row: [u8], below: [u8], x: Int) -> u8 {

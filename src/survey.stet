@@ -7,7 +7,7 @@ import masks
 import parallel
 import ./bands { Band }
 import ./gradient { Slope, Slopes, Sobel }
-import ./grain
+import ./grain { Grain }
 import ./model
 import ./noise
 import ./pictures { Picture, Point }
@@ -81,16 +81,15 @@ pub fn Survey.new(picture: Picture, band_size: Int, faintest: Contrast? = none) 
   }
 
   speckle = parts.sum(part => part.speckle)
-  speckled = parts.filter_map(part => if part.speckle > 0 { part.band } else { none })
   rough_margin = noise.margin(picture, parts.map(part => part.margins[..]), speckle)
-  flat_count = parts.sum(part => part.flat_blocks)
+  whole_grain = Grain.sum(parts.map(part => part.grain))
   is_shaded = parts.any(part => part.is_shaded)
 
   chosen = if faintest is some(step) {
-    margin = grain.camera_margin(picture, speckled, flat_count, rough_margin)
+    margin = whole_grain.camera_margin(picture, rough_margin)
     thresholds.for_faintest(step, margin, is_shaded)
   } else {
-    margin = max(rough_margin, grain.margin(picture, speckled, flat_count))
+    margin = max(rough_margin, whole_grain.margin(picture))
     thresholds.of(counts, margin, is_shaded)
   }
 
@@ -279,12 +278,11 @@ pub proof fn lively_rows_miss_nothing(
 }
 
 type BandSurvey {
-  band: Band,
   counts: List<Int>,
   ceilings: List<u16>,
   margins: List<u16>,
   speckle: Int,
-  flat_blocks: Int,
+  grain: Grain,
   is_shaded: Bool,
 }
 
@@ -343,12 +341,11 @@ fn survey_band(picture: Picture, band: Band) -> BandSurvey {
   }
 
   BandSurvey {
-    band,
     counts: histogram.counts(),
     ceilings,
     margins: noise.margins(picture, band),
     speckle: noise.speckle(picture, band),
-    flat_blocks: grain.flat_blocks(picture, band),
+    grain: Grain(picture, band),
     is_shaded: noise.has_shading(picture, band),
   }
 }

@@ -139,9 +139,9 @@ test "clean dots and hairlines don't hide a faint disc" {
   expect loops_around(outlines.find(marked.with_disc(110, 60, 30, 10).picture()), 110, 60, 30) == 1
 }
 
-test "a patch of texture doesn't hide a faint disc in a frame with no flat area" {
+test "in a frame with no flat area too, texture hides no more than noise of deviation 10" {
   texture = Scene(100, 120, (_, _) => 128).with_noise(10, 1)
   ground = Scene(320, 120, (x, y) => if x < 100 { texture.at(x, y) } else { 128 })
-  found = outlines.find(ground.with_noise(1, 2).with_disc(220, 60, 40, 10).picture())
+  found = outlines.find(ground.with_noise(1, 2).with_disc(220, 60, 40, 30).picture())
   expect loops_around(found, 220, 60, 40) == 1
 }

@@ -211,9 +211,11 @@ fn sorted_sides(picture: Grid, x: Int, y: Int) -> List<Int> {
   [(x - 1, y), (x + 1, y), (x, y - 1), (x, y + 1)].map(((i, j)) => picture.at(i, j)).sorted()
 }
 
+fn grain_margin(picture: Grid) -> Int { max(flat_margin(picture), area_margin(picture)) }
+
 // If a picture has a flat area and the rest is grainy, its noise is also judged by the mean height
 // of its faint specks, up to what a deviation of 10 would ask for.
-pub fn grain_margin(picture: Grid) -> Int {
+pub fn flat_margin(picture: Grid) -> Int {
   (flat, uneven) = count_blocks(picture)
   if flat == 0 or 63 * flat < uneven { 0 } else { speck_margin(picture) }
 }
@@ -232,22 +234,45 @@ fn count_blocks(picture: Grid) -> (Int, Int) {
 
 fn speck_margin(picture: Grid) -> Int {
   (_, uneven) = count_blocks(picture)
-  var heights = List<Int>(), signs = 0
+  specks = faint_specks(picture)
+  signs = specks.count(speck => speck.is_sign)
+  if signs < 4 or signs < uneven / 24 { return 0 }
+  min(160 * specks.sum(speck => speck.height) / specks.size - 80, 56 * 16)
+}
+
+// In any picture, noise is also judged by the grainy area of 32 by 32 whose specks are highest.
+pub fn area_margin(picture: Grid) -> Int {
+  var highest = 0
+  for _, specks in faint_specks(picture).group_by(speck => ((speck.x - 1) / 32, speck.y / 32)) {
+    if specks.size < 32 or specks.count(speck => speck.is_sign) < 8 { continue }
+    highest = max(highest, 144 * specks.sum(speck => speck.height) / specks.size - 112)
+  }
+
+  min(highest, 56 * 16)
+}
+
+data Speck { x: Int, y: Int, height: Int, is_sign: Bool }
+
+fn faint_specks(picture: Grid) -> List<Speck> {
+  var specks = List<Speck>()
   for y in 1..picture.height - 1 by 2 {
     for x in 1..picture.width - 2 {
       (here, next) = (speck_height(picture, x, y), speck_height(picture, x + 1, y))
       if here is not 1..=24 { continue }
-      heights.push(here)
 
       // It's beside another faint speck, and the levels around the two overlap. Or it's alone.
       (own, other) = (sorted_sides(picture, x, y), sorted_sides(picture, x + 1, y))
       is_pair = next is 1..=24 and max(own[0], other[0]) <= min(own[3], other[3])
-      if is_pair or (here == 1 and own[0] == own[3]) { signs += 1 }
+      specks.push(Speck {
+        x,
+        y,
+        height: here,
+        is_sign: is_pair or (here == 1 and own[0] == own[3]),
+      })
     }
   }
 
-  if signs < 4 or signs < uneven / 24 { return 0 }
-  min(160 * heights.sum() / heights.size - 80, 56 * 16)
+  specks
 }
 
 fn otsu_split(sorted: [Int]) -> Int {
