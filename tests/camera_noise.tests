@@ -52,6 +52,16 @@ test "a frame that's mostly blacked out or burnt out has no outlines, though non
   expect chains_in(frame).size == 0
 }
 
+test "a dark frame has no outlines after digital gain" {
+  frame = if each(2, 4) == 2 {
+    scenes.photo(640, 480, 2, 1, (_, _) => -2.0).times(2)
+  } else {
+    scenes.photo(640, 480, 2, 1, (x, y) => 1.0 - distance(x, y, 320, 240).powi(2) / 8000.0).times(4)
+  }
+
+  expect chains_in(frame).size == 0
+}
+
 // The rest try frames of all those kinds.
 
 test "no empty frame has outlines, however its noise is clipped or varies" {

@@ -109,6 +109,9 @@ pub fn Scene.with_even_noise(self, limit: Int, seed: Int) -> Scene {
   Scene(@width, @height, (x, y) => @at(x, y) + rng.below(2 * limit + 1) - limit)
 }
 
+// Multiplies every level, as digital gain does.
+pub fn Scene.times(self, gain: Int) -> Scene { Scene(@width, @height, (x, y) => gain * @at(x, y)) }
+
 // Adds `contrast` to the pixels within `radius` of a center.
 pub fn Scene.with_disc(self, cx: Int, cy: Int, radius: Int, contrast: Int) -> Scene {
   Scene(@width, @height, (x, y) => {
