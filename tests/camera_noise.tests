@@ -64,13 +64,13 @@ test "a dark frame has no outlines after digital gain" {
 
 // The rest try frames of all those kinds.
 
-test "no empty frame has outlines, however its noise is clipped or varies" {
-  expect chains_in(scenes.any_empty_frame(each(0..150))).size == 0
+test "no empty frame has outlines, however its noise is clipped, varies or is rounded" {
+  expect chains_in(scenes.any_empty_frame(each(0..150), each(1..=4))).size == 0
 }
 
 // Noise of deviation 10 asks for 1072, which is a step of 27 levels.
 test "allowing for that hides no more than noise of deviation 10 would" (seed: u32) {
-  frame = scenes.any_empty_frame(seed)
+  frame = scenes.any_empty_frame(seed, each(1..=4))
   expect outlines.find(frame.picture(), faintest: 1).thresholds.strong <= 1072
 
   // With no number, the threshold has to clear the frame's own background too.

@@ -267,27 +267,21 @@ fn any_of_size(width: Int, height: Int, seed: Int, edit rng: random.Rng) -> Scen
   }
 }
 
-// An empty frame of 200 by 150 with a lamp somewhere. The light changes by up to a level for each
-// pixel, and levels off anywhere from well out of range to well within it. The noise has a
-// deviation of up to 8 at the lamp, and is either alike everywhere or grows with the light. Half of
-// the frames are negatives, which burn out where the rest black out.
-pub fn any_empty_frame(seed: Int) -> Scene {
+// An empty frame of 200 by 150 with a lamp somewhere, from a sensor whose levels are `step` apart.
+// The light changes by up to a level for each pixel, and levels off anywhere from well out of range
+// to well within it. The noise has a deviation of up to 8 at the lamp, and is either alike everywhere
+// or grows with the light. Half of the frames are negatives, which burn out where the rest black out.
+pub fn any_empty_frame(seed: Int, step: Int) -> Scene {
   var rng = random.new(seed + 3)
   (cx, cy, slope) = (rng.below(200), rng.below(150), rng.float())
   (floor, sigma) = (F64(rng.below(60) - 35), min(8.0, 1.0 + 10.0 * rng.float()))
-  (peak, grows, is_negative) =
-    (floor + 150.0 * slope * rng.float(), rng.chance(0.5), rng.chance(0.5))
+  peak = floor + 150.0 * slope * rng.float()
+  (grows, is_negative) = (rng.chance(0.5), rng.chance(0.5))
   frame = uneven_photo(200, 150, seed, (x, y) => {
     light = max(floor, peak - slope * F64(x - cx).hypot(F64(y - cy)))
-    (
-      light,
-      if grows {
-        sigma * ((light - floor + 8.0) / (peak - floor + 8.0)).sqrt()
-      } else {
-        sigma
-      },
-    )
-  })
+    share = if grows { (light - floor + 8.0) / (peak - floor + 8.0) } else { 1.0 }
+    (light / F64(step), sigma * share.sqrt() / F64(step))
+  }).times(step)
 
   Scene(200, 150, (x, y) => if is_negative { 255 - frame.at(x, y) } else { frame.at(x, y) })
 }
