@@ -21,6 +21,9 @@ const blocks_per_flat_block = 64
 // A speck that stands out by more than this is a mark, and not camera noise.
 const max_height = 24
 
+// After digital gain, or from a sensor with few bits, levels may be this far apart.
+const max_level_step = 4
+
 // Noise of deviation s has specks whose mean height is 0.66 s, plus half a level from rounding. So
 // this gives a sixth more margin than its roughness would, which makes up for any clipping.
 const margin_per_height = 160
@@ -49,7 +52,10 @@ pub type Grain {
 }
 
 // Clean dots and hairlines make specks too, so only some of them are signs of noise.
-data Specks { count: Int = 0, total_height: Int = 0, signs: Int = 0 }
+data Specks { count: Int = 0, total_height: Int = 0, tallest: Int = 0, signs: Int = 0 }
+
+// Specks that are all one height are clean marks, or noise that's too slight to need a margin.
+fn Specks.vary(self) -> Bool { @total_height < @count * @tallest }
 
 // Looks at the blocks and the areas that start in a band.
 pub fn Grain.new(picture: Picture, band: Band) -> Grain {
@@ -75,9 +81,14 @@ fn Grain.add(edit self, other: Grain) {
   @flat_blocks += other.flat_blocks
   @specks.count += other.specks.count
   @specks.total_height += other.specks.total_height
+  @specks.tallest = max(@specks.tallest, other.specks.tallest)
   @specks.signs += other.specks.signs
   @area_margin = max(@area_margin, other.area_margin)
 }
+
+// Whether there's any sign of noise. Then there may be shading too, though the levels are so far
+// apart that it has no steps of one.
+pub fn Grain.has_signs(self) -> Bool { @specks.signs > 0 }
 
 // Returns the margin that the picture's grain asks for, on top of what its roughness does.
 pub fn Grain.margin(self, picture: Picture) -> Int {
@@ -109,16 +120,17 @@ fn block_count(picture: Picture) -> Int { (picture.width / 4) * (picture.height 
 fn Grain.speck_margin(self, picture: Picture) -> Int {
   claim result <= 896
 
-  if @specks.signs < max(min_signs, (block_count(picture) - @flat_blocks) / blocks_per_sign) {
-    return 0
-  }
-
+  needed = max(min_signs, (block_count(picture) - @flat_blocks) / blocks_per_sign)
+  if @specks.signs < needed or not @specks.vary() { return 0 }
   min(max_margin, margin_per_height * @specks.total_height / @specks.count - margin_per_height / 2)
 }
 
 // Returns the margin that one area's faint specks ask for, or 0 unless it's grainy.
 fn area_margin(specks: Specks) -> Int {
-  if specks.count < min_area_specks or specks.signs < min_area_signs { return 0 }
+  if specks.count < min_area_specks or specks.signs < min_area_signs or not specks.vary() {
+    return 0
+  }
+
   min(max_margin, area_margin_per_height * specks.total_height / specks.count - area_margin_offset)
 }
 
@@ -179,6 +191,7 @@ simd fn faint_specks(picture: Picture, left: Int, top: Int) -> [Specks; 2] {
 type Columns {
   counts: [u8; 2 * lanes] = [0; 2 * lanes],
   heights: [u16; 2 * lanes] = [0; 2 * lanes],
+  tallest: [u8; 2 * lanes] = [0; 2 * lanes],
   signs: [u8; 2 * lanes] = [0; 2 * lanes],
 }
 
@@ -188,7 +201,8 @@ inline fn tally_columns(picture: Picture, start: Int, size: Int, top: Int) -> Co
     start + size + 3 <= picture.width,
     0 <= top < picture.height
 
-  var counts = [u8(0); lanes], heights = [u16(0); lanes], signs = [u8(0); lanes]
+  var counts = [u8(0); lanes], heights = [u16(0); lanes]
+  var tallest = [u8(0); lanes], signs = [u8(0); lanes]
   var above = picture.nearest_row(top)[start..][..size + 3]
   for i in 0..min(area_size, picture.height - 1 - top) / 2 {
     invariant every k in 0..lanes {
@@ -202,6 +216,7 @@ inline fn tally_columns(picture: Picture, start: Int, size: Int, top: Int) -> Co
       height = faint_height(above, row, below, k + 1)
       counts[k] += u8(height > 0)
       heights[k] += height
+      tallest[k] = max(tallest[k], height)
       signs[k] += u8(is_sign(above, row, below, k + 1))
     }
 
@@ -210,7 +225,8 @@ inline fn tally_columns(picture: Picture, start: Int, size: Int, top: Int) -> Co
 
   var columns = Columns {}
   for k in 0..lanes {
-    (columns.counts[k], columns.heights[k], columns.signs[k]) = (counts[k], heights[k], signs[k])
+    (columns.counts[k], columns.heights[k]) = (counts[k], heights[k])
+    (columns.tallest[k], columns.signs[k]) = (tallest[k], signs[k])
   }
 
   columns
@@ -219,14 +235,15 @@ inline fn tally_columns(picture: Picture, start: Int, size: Int, top: Int) -> Co
 inline fn Columns.area_at(self, first: Int) -> Specks {
   require 0 <= first <= lanes + area_size
 
-  var count: u32 = 0, total_height: u32 = 0, signs: u32 = 0
+  var count: u32 = 0, total_height: u32 = 0, tallest: u8 = 0, signs: u32 = 0
   for k in 0..area_size {
     count += @counts[first + k]
     total_height += @heights[first + k]
+    tallest = max(tallest, @tallest[first + k])
     signs += @signs[first + k]
   }
 
-  Specks { count, total_height, signs }
+  Specks { count, total_height, tallest, signs }
 }
 
 inline fn is_sign(above: [u8], row: [u8], below: [u8], x: Int) -> Bool {
@@ -237,9 +254,9 @@ inline fn is_sign(above: [u8], row: [u8], below: [u8], x: Int) -> Bool {
   gap = max(row[x], row[x + 1]) - min(row[x], row[x + 1])
   is_pair = min(here, next) > 0 and here + next <= gap
 
-  // Where it's nearly all clipped, it leaves lone pixels that are a level off an even ground.
+  // Where it's nearly all clipped, it leaves lone pixels that are a step off an even ground.
   (darkest, brightest) = noise.side_range(above, row, below, x)
-  is_lone = here == 1 and darkest == brightest
+  is_lone = 0 < here <= max_level_step and darkest == brightest
 
   is_pair or is_lone
 }

@@ -83,7 +83,7 @@ pub fn Survey.new(picture: Picture, band_size: Int, faintest: Contrast? = none) 
   speckle = parts.sum(part => part.speckle)
   rough_margin = noise.margin(picture, parts.map(part => part.margins[..]), speckle)
   whole_grain = Grain.sum(parts.map(part => part.grain))
-  is_shaded = parts.any(part => part.is_shaded)
+  is_shaded = parts.any(part => part.is_shaded) or whole_grain.has_signs()
 
   chosen = if faintest is some(step) {
     margin = whole_grain.camera_margin(picture, rough_margin)

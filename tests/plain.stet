@@ -155,7 +155,10 @@ fn thresholds_for(picture: Grid, faintest: Int) -> (Int, Int) {
 }
 
 fn above_shading(picture: Grid, weak: Int, strong: Int, noise: Int) -> (Int, Int) {
-  if not has_shading(picture) { return (weak, strong) }
+  // Noise in coarse levels leaves no steps of one, however the picture is shaded.
+  if not has_shading(picture) and not faint_specks(picture).any(speck => speck.is_sign) {
+    return (weak, strong)
+  }
 
   // The steepest gentle shading rises by one level with each column and with each row.
   steepest = measure(smooth(Grid(9, 9, (x, y) => x + y))).at(4, 4)
@@ -236,7 +239,7 @@ fn speck_margin(picture: Grid) -> Int {
   (_, uneven) = count_blocks(picture)
   specks = faint_specks(picture)
   signs = specks.count(speck => speck.is_sign)
-  if signs < 4 or signs < uneven / 24 { return 0 }
+  if signs < 4 or signs < uneven / 24 or are_alike(specks) { return 0 }
   min(160 * specks.sum(speck => speck.height) / specks.size - 80, 56 * 16)
 }
 
@@ -244,7 +247,10 @@ fn speck_margin(picture: Grid) -> Int {
 pub fn area_margin(picture: Grid) -> Int {
   var highest = 0
   for _, specks in faint_specks(picture).group_by(speck => ((speck.x - 1) / 32, speck.y / 32)) {
-    if specks.size < 32 or specks.count(speck => speck.is_sign) < 8 { continue }
+    if specks.size < 32 or specks.count(speck => speck.is_sign) < 8 or are_alike(specks) {
+      continue
+    }
+
     highest = max(highest, 144 * specks.sum(speck => speck.height) / specks.size - 112)
   }
 
@@ -252,6 +258,8 @@ pub fn area_margin(picture: Grid) -> Int {
 }
 
 data Speck { x: Int, y: Int, height: Int, is_sign: Bool }
+
+fn are_alike(specks: [Speck]) -> Bool { specks.all(speck => speck.height == specks[0].height) }
 
 fn faint_specks(picture: Grid) -> List<Speck> {
   var specks = List<Speck>()
@@ -267,7 +275,7 @@ fn faint_specks(picture: Grid) -> List<Speck> {
         x,
         y,
         height: here,
-        is_sign: is_pair or (here == 1 and own[0] == own[3]),
+        is_sign: is_pair or (here <= 4 and own[0] == own[3]),
       })
     }
   }

@@ -208,14 +208,15 @@ pub fn pattern(
 }
 
 // A slope of light that's cut off by a flat area, at black, white or gray, with a disc somewhere.
+// Its levels are sometimes coarse.
 pub fn any_partly_flat(width: Int, height: Int, seed: Int) -> Scene {
   var rng = random.new(seed + 1)
   (cx, cy, slope) = (rng.below(width), rng.below(height), rng.float())
   (peak, sigma) = (F64(rng.below(60) - 10), 1 + rng.below(14))
   spot = photo(width, height, sigma, seed, (x, y) => peak - slope * F64(x - cx).hypot(F64(y - cy)))
 
-  (ground, sign) = (rng.below(256), 2 * rng.below(2) - 1)
-  Scene(width, height, (x, y) => ground + sign * spot.at(x, y))
+  (ground, gain) = (rng.below(256), [-4, -1, -1, 1, 1, 2][rng.below(6)])
+  Scene(width, height, (x, y) => ground + gain * spot.at(x, y))
     .with_disc(rng.below(width), rng.below(height), rng.below(12), rng.below(81) - 40)
 }
 
@@ -269,8 +270,9 @@ fn any_of_size(width: Int, height: Int, seed: Int, edit rng: random.Rng) -> Scen
 
 // An empty frame of 200 by 150 with a lamp somewhere, from a sensor whose levels are `step` apart.
 // The light changes by up to a level for each pixel, and levels off anywhere from well out of range
-// to well within it. The noise has a deviation of up to 8 at the lamp, and is either alike everywhere
-// or grows with the light. Half of the frames are negatives, which burn out where the rest black out.
+// to well within it. The noise has a deviation of up to 8 at the lamp, and is either alike
+// everywhere or grows with the light. Half of the frames are negatives, which burn out where the
+// rest black out.
 pub fn any_empty_frame(seed: Int, step: Int) -> Scene {
   var rng = random.new(seed + 3)
   (cx, cy, slope) = (rng.below(200), rng.below(150), rng.float())

@@ -93,6 +93,13 @@ test "a clean step of 8 levels is found in a tiny picture, and across a corner" 
     == [[(1, 0), (0, 1)]]
 }
 
+test "a lone pixel that's up to 4 levels off counts as shading, as it may be a coarse sensor's" {
+  offset = each(-5, -4, 2, 4, 5)
+  step =
+    Scene(20, 9, (x, y) => if (x, y) == (3, 3) { 100 + offset } else if x < 10 { 100 } else { 107 })
+  expect outlines.find(step.picture()).chains.size == Int(offset.abs() > 4)
+}
+
 test "the faintest upright step that's found is 2 levels, or 8 if there's shading anywhere" {
   (contrast, is_shaded) = (each(1..=9), each(false, true))
   step =
