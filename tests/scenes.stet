@@ -220,6 +220,29 @@ pub fn any_partly_flat(width: Int, height: Int, seed: Int) -> Scene {
     .with_disc(rng.below(width), rng.below(height), rng.below(12), rng.below(81) - 40)
 }
 
+// Lays bold texture over up to `percent` of a scene. It's in strips of any width and
+// slant, or in scattered squares of any size from one pixel, and never where `is_clear` says.
+pub fn Scene.with_any_texture(self, percent: Int, seed: Int, is_clear: fn(Int, Int) -> Bool) -> Scene {
+  var rng = random.new(seed + 4)
+  (across, down) = [(1, 0), (0, 1), (1, 1), (3, 1), (0, 0)][rng.below(5)]
+  (period, shift, kind) = (3 + rng.below(1 + rng.below(70)), rng.below(70), rng.below(3))
+  side = 1 + period / 8
+  squares = Grid(@width.ceil_div(side), @height.ceil_div(side), (_, _) => rng.below(100))
+
+  var room = @width * @height * percent / 100
+  Scene(@width, @height, (x, y) => {
+    is_textured = if (across, down) == (0, 0) {
+      squares.at(x / side, y / side) < percent
+    } else {
+      (across * x + down * y + shift) % period * 100 < period * percent
+    }
+
+    if not is_textured or is_clear(x, y) or room == 0 { return @at(x, y) }
+    room -= 1
+    [(x + y) % 2 * 255, 255 * rng.below(2), rng.below(256)][kind]
+  })
+}
+
 // A faintest step to ask for. It's often small enough for shading or noise to overrule it.
 pub fn any_contrast(seed: Int) -> Contrast {
   var rng = random.new(seed + 2)

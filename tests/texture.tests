@@ -1,6 +1,7 @@
 // Bold texture over two fifths of a picture or less, beside a bold part.
 
 import outlines
+import random
 import ./scenes { Scene }
 
 // Whether a closed chain is all within two pixels of a disc's rim.
@@ -24,4 +25,36 @@ test "a strip of dither doesn't hide a black disc, wherever it starts" {
 test "nor do several narrow strips hide a gray one" {
   ground = Scene(640, 480, (x, y) => if x < 448 and 16 <= x % 64 < 32 { dither(x, y) } else { 255 })
   expect has_loop_around(ground.with_disc(540, 240, 60, -128), 540, 240, 60)
+}
+
+test "no texture over two fifths of a picture hides a bold part on a flat ground" (seed: u32) {
+  var rng = random.new(seed)
+  (radius, cx, cy) = (8 + rng.below(30), 50 + rng.below(100), 50 + rng.below(30))
+  (ground, contrast) = each((255, -255), (20, 200))
+  part = Scene(200, 130, (_, _) => ground).with_disc(cx, cy, radius, contrast)
+  textured = part.with_any_texture(
+    each(20, 40),
+    seed,
+    (x, y) => F64(x - cx).hypot(F64(y - cy)) < F64(radius + 10),
+  )
+  expect has_loop_around(textured, cx, cy, radius)
+}
+
+test "nor do wide strips hide one on a camera's ground, with its shading and noise" {
+  (first, sigma) = (each(0, 21, 42), each(1, 4))
+  lit = scenes.lit_table(320, 240, 500).with_disc(270, 120, 30, -160).with_noise(sigma, first)
+  ground = Scene(320, 240, (x, y) => if x < 220 and (x + first) % 64 < 32 {
+    dither(x, y)
+  } else {
+    lit.at(x, y)
+  })
+
+  expect has_loop_around(ground, 270, 120, 30)
+}
+
+test "heavy noise over most of a picture is still noise, beside a flat area" {
+  (sigma, rows, ground) = (each(20, 40), each(150, 220), each(0, 128, 255))
+  noisy = Scene(320, 240, (_, _) => 128).with_noise(sigma, 1)
+  frame = Scene(320, 240, (x, y) => if y < rows { noisy.at(x, y) } else { ground })
+  expect outlines.find(frame.picture()).thresholds.strong > 80 * sigma
 }
