@@ -12,7 +12,7 @@ import ./noise
 import ./pictures { Picture }
 
 // The margin for noise of deviation 10. Texture can pass for grain, so this limits what it hides.
-const max_margin = 896
+pub const max_margin = 896
 
 // A picture has a flat area if one in this many of its 4 by 4 blocks is all one level. Noise whose
 // deviation is as low as half a level leaves only one in 300.
@@ -45,7 +45,7 @@ const area_margin_offset = 112
 
 // What the specks say of a band, or of a whole picture.
 pub type Grain {
-  flat_blocks: Int = 0,
+  pub readonly flat_blocks: Int = 0,
   specks: Specks = Specks {},
   // The margin that the noisiest area asks for.
   area_margin: Int where it <= max_margin = 0,

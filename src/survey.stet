@@ -8,6 +8,7 @@ import parallel
 import ./bands { Band }
 import ./gradient { Slope, Slopes, Sobel }
 import ./grain { Grain }
+import ./ground
 import ./model
 import ./noise
 import ./pictures { Picture, Point }
@@ -89,7 +90,11 @@ pub fn Survey.new(picture: Picture, band_size: Int, faintest: Contrast? = none) 
     margin = whole_grain.camera_margin(picture, rough_margin)
     thresholds.for_faintest(step, margin, is_shaded)
   } else {
-    margin = max(rough_margin, whole_grain.margin(picture))
+    // Roughness only counts for more than a camera's noise if it's in half of the picture.
+    is_texture = rough_margin > grain.max_margin
+      and ground.fills_most(picture, rows, whole_grain.flat_blocks > 0)
+    margin =
+      max(if is_texture { grain.max_margin } else { rough_margin }, whole_grain.margin(picture))
     thresholds.of(counts, margin, is_shaded)
   }
 

@@ -38,6 +38,12 @@ test "the thresholds match the plain version" (seed: u32) {
   expect thresholds_of(scene) == Thresholds { weak, strong }
 }
 
+test "they match where there's bold texture too" (seed: u32, percent: u8) {
+  scene = scenes.any_scene(seed).with_any_texture(percent % 100, seed, (_, _) => false)
+  (weak, strong) = plain.choose_thresholds(scene.grid(), plain.measure(plain.smooth(scene.grid())))
+  expect thresholds_of(scene) == Thresholds { weak, strong }
+}
+
 test "they also match where the specks set the margin, and where there's no room for any" {
   (width, height) = each((70, 40), (70, 41), (2, 40), (70, 2), (3, 40), (70, 3))
   scene = scenes.pattern(width, height, 40, 4.0, true, 40).with_noise(each(1, 2), 1)

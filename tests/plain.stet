@@ -138,7 +138,8 @@ pub fn choose_thresholds(picture: Grid, strengths: Grid) -> (Int, Int) {
 
   samples.sort()
   background = if samples.is_empty() { 0 } else { samples[samples.size / 4] }
-  noise = max(noise_margin(picture), grain_margin(picture))
+  var noise = max(noise_margin(picture), grain_margin(picture))
+  if noise > 56 * 16 and is_mostly_plain(picture) { noise = 56 * 16 }
   strong = max(otsu_split(samples), background + max(64, noise))
   above_shading(picture, (background + strong) / 2, strong, noise)
 }
@@ -193,6 +194,25 @@ fn noise_margin(picture: Grid) -> Int {
   usual = if margins.is_empty() { 0 } else { margins.sorted()[(margins.size - 1) / 2] }
   specks = speck_heights(picture)
   if specks.is_empty() { usual } else { min(usual, 56 * 24 * specks.sum() / specks.size) }
+}
+
+// Whether over half of the pixels are in calm blocks of 8 by 4, or at one level that fills such a
+// block.
+pub fn is_mostly_plain(picture: Grid) -> Bool {
+  var others = copy picture, grounds = Set<Int>()
+  for top in 0..=picture.height - 4 by 4 {
+    for left in 0..=picture.width - 8 by 8 {
+      levels = Grid(8, 4, (i, j) => picture.at(left + i, top + j)).values.sorted()
+      if levels[0] == levels[31] { grounds.add(levels[0]) }
+      if levels[31] - levels[0] > 24 { continue }
+      for i in 0..32 { others.set(left + i % 8, top + i / 8, -1) }
+    }
+  }
+
+  grounds.add(-1)
+  grounds.any(
+    ground => 2 * others.values.count(level => level == -1 or level == ground) > picture.values.size
+  )
 }
 
 // Lists how far each inner pixel of the odd rows is above or below all that share a side with it.

@@ -222,7 +222,12 @@ pub fn any_partly_flat(width: Int, height: Int, seed: Int) -> Scene {
 
 // Lays bold texture over up to `percent` of a scene. It's in strips of any width and
 // slant, or in scattered squares of any size from one pixel, and never where `is_clear` says.
-pub fn Scene.with_any_texture(self, percent: Int, seed: Int, is_clear: fn(Int, Int) -> Bool) -> Scene {
+pub fn Scene.with_any_texture(
+  self,
+  percent: Int,
+  seed: Int,
+  is_clear: fn(Int, Int) -> Bool,
+) -> Scene {
   var rng = random.new(seed + 4)
   (across, down) = [(1, 0), (0, 1), (1, 1), (3, 1), (0, 0)][rng.below(5)]
   (period, shift, kind) = (3 + rng.below(1 + rng.below(70)), rng.below(70), rng.below(3))
