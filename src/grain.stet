@@ -86,6 +86,9 @@ fn Grain.add(edit self, other: Grain) {
   @area_margin = max(@area_margin, other.area_margin)
 }
 
+// Returns how far the faint specks stand out in all.
+pub fn Grain.speckle(self) -> Int { @specks.total_height }
+
 // Whether there's any sign of noise. Then there may be shading too, though the levels are so far
 // apart that it has no steps of one.
 pub fn Grain.has_signs(self) -> Bool { @specks.signs > 0 }

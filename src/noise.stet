@@ -1,6 +1,7 @@
 // Measures a picture's noise, and looks for shading, from the differences between its pixels.
 
 import masks
+import parallel
 import ./bands { Band }
 import ./pictures { Picture }
 import ./tiles { lane_numbers }
@@ -103,7 +104,7 @@ inline fn twist(a: u16, b: u16, c: u16, d: u16) -> u16 {
 
 // A speck is a pixel that's brighter or darker than all four that share a side with it. Returns the
 // sum of how far they stand out, on the band's odd rows.
-pub simd fn speckle(picture: Picture, band: Band) -> Int {
+simd fn speckle(picture: Picture, band: Band) -> Int {
   require 0 <= band.top <= picture.height, band.bottom <= band.top + bands.max_size
   claim never panics
 
@@ -141,16 +142,23 @@ pub inline fn side_range(above: [u8], row: [u8], below: [u8], x: Int) -> (u8, u8
   (darkest, brightest)
 }
 
-// Returns the margin for a whole picture, given its bands' margins and the sum of their speckle. It
-// takes the median run, so that a few edges or a patch of texture don't pass for noise.
-pub fn margin(picture: Picture, parts: [[u16]], total_speckle: Int) -> Int {
+// Returns the margin for a whole picture, given its bands and their margins. It takes the median
+// run, so that a few edges or a patch of texture don't pass for noise. `known_speckle` is any part
+// of the picture's speckle that has been summed already.
+pub fn margin(picture: Picture, rows: [Band], parts: [[u16]], known_speckle: Int) -> Int {
   usual = median(parts)
 
   // Such a picture has no room for a speck, however noisy it is.
   if picture.width < 3 or picture.height < 3 { return usual }
 
+  // In a camera frame that part is plenty, which saves reading the picture again.
+  if most_margin(picture, known_speckle) >= usual { return usual }
+  min(usual, most_margin(picture, parallel.map(rows, band => speckle(picture, band)).sum()))
+}
+
+fn most_margin(picture: Picture, total_speckle: Int) -> Int {
   pixel_count = (picture.width - 2) * ((picture.height - 1) / 2)
-  min(usual, margin_per_roughness * max_roughness_per_speckle * total_speckle / pixel_count)
+  margin_per_roughness * max_roughness_per_speckle * total_speckle / pixel_count
 }
 
 // Finds the median a bit at a time, from the highest, since vectors count faster than they sort.

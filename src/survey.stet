@@ -81,9 +81,9 @@ pub fn Survey.new(picture: Picture, band_size: Int, faintest: Contrast? = none) 
     if picture.is_shaded_row(y) { parts[y / band_size.round_up(cell_height)].is_shaded }
   }
 
-  speckle = parts.sum(part => part.speckle)
-  rough_margin = noise.margin(picture, parts.map(part => part.margins[..]), speckle)
   whole_grain = Grain.sum(parts.map(part => part.grain))
+  margins = parts.map(part => part.margins[..])
+  rough_margin = noise.margin(picture, rows, margins, whole_grain.speckle())
   is_shaded = parts.any(part => part.is_shaded) or whole_grain.has_signs()
 
   chosen = if faintest is some(step) {
@@ -286,7 +286,6 @@ type BandSurvey {
   counts: List<Int>,
   ceilings: List<u16>,
   margins: List<u16>,
-  speckle: Int,
   grain: Grain,
   is_shaded: Bool,
 }
@@ -349,7 +348,6 @@ fn survey_band(picture: Picture, band: Band) -> BandSurvey {
     counts: histogram.counts(),
     ceilings,
     margins: noise.margins(picture, band),
-    speckle: noise.speckle(picture, band),
     grain: Grain(picture, band),
     is_shaded: noise.has_shading(picture, band),
   }
