@@ -215,12 +215,14 @@ inline fn tally_columns(picture: Picture, start: Int, size: Int, top: Int) -> Co
     y = top + 2 * i + 1
     row = picture.nearest_row(y)[start..][..size + 3]
     below = picture.nearest_row(y + 1)[start..][..size + 3]
+
+    // As one loop, this is a third slower.
+    for k in 0..size { signs[k] += u8(is_sign(above, row, below, k + 1)) }
     for k in 0..size {
       height = faint_height(above, row, below, k + 1)
       counts[k] += u8(height > 0)
       heights[k] += height
       tallest[k] = max(tallest[k], height)
-      signs[k] += u8(is_sign(above, row, below, k + 1))
     }
 
     above = below
