@@ -80,3 +80,14 @@ test "allowing for that hides no more than noise of deviation 10 would" (seed: u
     chain => chain.points.count(point => (distance(point.x, point.y, 100, 75) - 30.0).abs() <= 2.0)
   ) >= 150
 }
+
+test "a noisy area of 48 by 48 counts wherever it is, and doesn't hide a step of 28 levels" {
+  (left, top, sigma) = (each(1, 9, 17, 25), each(0, 8, 16, 24), each(4.0, 8.0))
+  frame = scenes.uneven_photo(160, 100, left + top, (x, y) => {
+    is_noisy = 0 <= x - left < 48 and 0 <= y - top < 48
+    (if x < 130 { 100.0 } else { 128.0 }, if is_noisy { sigma } else { 1.0 })
+  })
+
+  [step] = chains_in(frame) else panic("it has one chain")
+  expect step.points.size >= 100 and step.points.all(point => point.x is 129..=130)
+}

@@ -1,6 +1,7 @@
 // Solid parts with sharp corners.
 
 import outlines
+import ./compare
 import ./parts
 import ./scenes { Scene }
 
@@ -27,4 +28,15 @@ test "so is one with a tip of 30 degrees or more, however it's turned" {
 test "so is any solid part whose corners are all 30 degrees or more" (seed: u32) {
   part = parts.any_part(each(parts.Shape.all), seed)
   expect has_loop_of(part.scene, part.area)
+}
+
+test "the points that bridging adds at its corners are marked, and no others" (seed: u32) {
+  scene = parts.any_part(:star, seed).scene
+  crests =
+    Set.of(outlines.find(scene.picture()).chains.flat_map(chain => compare.pixels(chain.points)))
+  bridged = outlines.measure(scene.picture(), bridge_gaps: true)
+  for i, chain in bridged.outlines.chains {
+    expect bridged.measures[i].points.map(point => point.is_bridge)
+      == compare.pixels(chain.points).map(pixel => not crests.has(pixel))
+  }
 }

@@ -6,6 +6,7 @@ import outlines { Contrast }
 import parallel
 import ./compare
 import ./frames { Subject }
+import ./parts
 import ./plain
 import ./plain_measures
 import ./scenes { Scene }
@@ -19,6 +20,19 @@ fn main() {
 
   // A caller may have a parallel loop of its own.
   parallel.each_index(40, i => check("large scene {100 + i}", scenes.any_large_scene(100 + i)))
+
+  // Sharp corners, uneven or coarse noise, and texture.
+  parallel.each_index(200, seed => {
+    check("part {seed}", parts.any_part(parts.Shape.all[seed % 5], seed).scene)
+    check(
+      "empty frame {seed}",
+      scenes.any_empty_frame(seed, 1 + seed % 4).with_disc(90, 70, 30, 40),
+    )
+    check(
+      "texture {seed}",
+      scenes.any_scene(seed).with_any_texture(seed % 100, seed, (_, _) => false),
+    )
+  })
 
   // Every way in which the last tile, cell, word or band can be cut short, with edges right up to
   // it.
@@ -41,6 +55,8 @@ fn main() {
   spotlight =
     scenes.photo(2001, 1500, 6, 1, (x, y) => 100.0 - 0.2 * F64(x - 900).hypot(F64(y - 700)))
   check("a spotlight", spotlight.with_disc(900, 700, 90, 30))
+  textured = scenes.discs(1280, 960, 90, 1).with_any_texture(40, 1, (x, _) => x < 100)
+  check("a large texture", textured)
   check("slanted checks", scenes.pattern(700, 500, 40, 5.0, true, 160).with_noise(2, 1))
   check("dense tiles", scenes.tiles(700, 500, 4, 3, 1))
   check("a wide strip", scenes.tiles(100_003, 3, 7, 2, 1))
