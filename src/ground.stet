@@ -38,8 +38,16 @@ type Tally {
 
 // Looks at the blocks that start in a band. One that the border cuts short is never calm.
 simd fn tally(picture: Picture, band: Band, may_be_flat: Bool) -> Tally {
+  require 0 <= band.top <= band.bottom <= picture.height, band.bottom <= band.top + bands.max_size
+  claim never panics
+
   var found = Tally {}
   for top in band.top.round_up(block_height)..band.bottom by block_height {
+    // No count can overflow, since a row has under 2^31 pixels.
+    spec above = (top - band.top) << 32
+
+    invariant every count in found.others { count <= above }
+
     height = min(block_height, picture.height - top)
     rows = [
       picture.nearest_row(top),
@@ -48,6 +56,8 @@ simd fn tally(picture: Picture, band: Band, may_be_flat: Bool) -> Tally {
       picture.nearest_row(top + 3),
     ]
     for left in 0..picture.width by block_width {
+      invariant every count in found.others { count <= above + block_height * left }
+
       width = min(block_width, picture.width - left)
       if width == block_width and height == block_height {
         (darkest, brightest) = level_range(rows, left)
@@ -59,8 +69,18 @@ simd fn tally(picture: Picture, band: Band, may_be_flat: Bool) -> Tally {
       }
 
       if not may_be_flat { continue }
-      for row in rows[..height] {
-        for level in row[left..][..width] { found.others[level] += 1 }
+      for j in 0..height {
+        invariant every count in found.others {
+          count <= above + block_height * left + block_width * j
+        }
+
+        for i in 0..width {
+          invariant every count in found.others {
+            count <= above + block_height * left + block_width * j + i
+          }
+
+          found.others[rows[j][left + i]] += 1
+        }
       }
     }
   }
