@@ -39,7 +39,7 @@ const min_area_specks = 32
 const min_area_signs = 8
 
 // The highest of many areas' means is too high by chance, so this asks for less than
-// `margin_per_height` does. Even noise then gets at most a fifth more than its roughness asks for.
+// `margin_per_height` does. Even noise then gets up to a fifth more than by its roughness.
 const area_margin_per_height = 144
 const area_margin_offset = 112
 
@@ -93,7 +93,7 @@ pub fn Grain.speckle(self) -> Int { @specks.total_height }
 // apart that it has no steps of one.
 pub fn Grain.has_signs(self) -> Bool { @specks.signs > 0 }
 
-// Returns the margin that the picture's grain asks for, on top of what its roughness does.
+// Returns the margin that the picture's grain asks for, however low its median roughness is.
 pub fn Grain.margin(self, picture: Picture) -> Int {
   claim result <= 896
 

@@ -9,8 +9,8 @@ import ./pictures { Picture }
 const block_width = 8
 const block_height = 4
 
-// A block is calm if its levels are no further apart than this. Most are in noise of deviation 5,
-// and hardly any in noise of deviation 10.
+// A block is calm if its levels are no further apart than this. Noise of deviation 5 leaves most
+// blocks calm, and noise of deviation 10 hardly any.
 const max_calm_range = 24
 
 // Whether over half of the pixels are plain. They are if they're in a calm block, or have the
@@ -43,11 +43,6 @@ simd fn tally(picture: Picture, band: Band, may_be_flat: Bool) -> Tally {
 
   var found = Tally {}
   for top in band.top.round_up(block_height)..band.bottom by block_height {
-    // No count can overflow, since a row has under 2^31 pixels.
-    spec above = (top - band.top) << 32
-
-    invariant every count in found.others { count <= above }
-
     height = min(block_height, picture.height - top)
     rows = [
       picture.nearest_row(top),
@@ -56,8 +51,6 @@ simd fn tally(picture: Picture, band: Band, may_be_flat: Bool) -> Tally {
       picture.nearest_row(top + 3),
     ]
     for left in 0..picture.width by block_width {
-      invariant every count in found.others { count <= above + block_height * left }
-
       width = min(block_width, picture.width - left)
       if width == block_width and height == block_height {
         (darkest, brightest) = level_range(rows, left)
@@ -70,13 +63,10 @@ simd fn tally(picture: Picture, band: Band, may_be_flat: Bool) -> Tally {
 
       if not may_be_flat { continue }
       for j in 0..height {
-        invariant every count in found.others {
-          count <= above + block_height * left + block_width * j
-        }
-
         for i in 0..width {
+          // No count can overflow, since a row has under 2^31 pixels.
           invariant every count in found.others {
-            count <= above + block_height * left + block_width * j + i
+            count <= ((top - band.top) << 32) + block_height * left + block_width * j + i
           }
 
           found.others[rows[j][left + i]] += 1

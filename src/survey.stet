@@ -221,7 +221,6 @@ pub simd fn Survey.is_strong(self, picture: Picture, point: Point) -> Bool {
   proof tiles.slice_has_rest(whole, tile.levels(), tiles.level_margin - 1, 0, levels)
   var sobel = Sobel(levels)
   row = levels[2 * pitch..]
-  proof tiles.slice_has_rest(whole.skip(tiles.level_margin - 1, 0), levels, 0, 2, row)
   slopes = sobel.next(row)
   gradient.length(slopes.long(0), slopes.short(0)) >= @thresholds.strong
 }
