@@ -27,7 +27,7 @@ pub fn find(picture: Picture, survey: Survey, band_size: Int) -> Bitmap {
   // Thinning comes first, or it could remove the only strong pixel of an outline that was kept.
   thinning.thin(edit edges, parts.flat_map(part => part.elbows))
   hysteresis.drop_unconnected(edit edges, parts.flat_map(part => part.weak))
-  trimming.trim_hairs(edit edges, rows, point => survey.is_strong(picture, point))
+  trimming.trim_hairs(edit edges, picture, rows, point => survey.is_strong(picture, point))
   edges
 }
 

@@ -22,6 +22,11 @@ test "a hair that curls back is trimmed" {
     == parse(["....", ".9..", "9.9.", "9..9", "9..9", "9..9"])
 }
 
+test "a branch that stops just short of another outline isn't a hair" {
+  sketch = parse(["9999999", ".......", "...9...", "...9...", "9999999"])
+  expect trimmed(sketch) == sketch
+}
+
 test "a hair stays if it's all that holds a weak outline, and so does a forked end" {
   sketch = parse(each(["...9...", "1111111"], ["9......", ".999999", "9......"]))
   expect trimmed(sketch) == sketch

@@ -387,15 +387,19 @@ pub fn trim(kept: Grid, strong: Int) -> Grid {
   edges
 }
 
-// A hair has up to two pixels. It has a free end, or lies between two junctions that touch and
-// aren't elbows.
+// A hair has up to two pixels. It has a free end that leads nowhere, or lies between two junctions
+// that touch and aren't elbows.
 fn hair(edges: Grid, junction: Pixel, first: Pixel) -> List<Pixel>? {
   var walked = Set<(Pixel, Pixel)>()
   branch = walk(edges, junction, first, edit walked)
   last = branch.points[branch.points.size - 1]
   pixels = copy branch.points[1..branch.points.size - Int(branch.ends_at_junction)]
   is_curled = touch(junction, last) and not [junction, last].any(((x, y)) => is_elbow(edges, x, y))
-  if pixels.size is 1..=2 and (is_curled or not branch.ends_at_junction) { pixels } else { none }
+  leads_on = List
+    .filled_by(25, i => (last.0 + i % 5 - 2, last.1 + i / 5 - 2))
+    .any(((x, y)) => edges.has(x, y) and max((x - junction.0).abs(), (y - junction.1).abs()) > 3)
+  is_hair = if branch.ends_at_junction { is_curled } else { not leads_on }
+  if pixels.size is 1..=2 and is_hair { pixels } else { none }
 }
 
 fn touch(a: Pixel, b: Pixel) -> Bool { max((a.0 - b.0).abs(), (a.1 - b.1).abs()) == 1 }

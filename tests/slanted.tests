@@ -54,6 +54,11 @@ test "clean bars and checks are outlined at any angle" (
   expect_outlined(pattern, pattern)
 }
 
+test "fine checks keep the stubs of their sides, which could pass for hairs" {
+  pattern = scenes.pattern(40, 40, 188, 4.0 + 75.0 / 64.0, true, 8)
+  expect_outlined(pattern, pattern)
+}
+
 // Noise can by rare chance hide an edge, so the seeds are fixed.
 test "so are bold ones with a camera's noise" {
   (degrees, side) = (15 * each(0..6), each(4.0, 5.0, 6.0))

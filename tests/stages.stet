@@ -51,7 +51,9 @@ pub fn thinned(sketch: Grid, indent: Int, band_size: Int) -> Grid {
 pub fn trimmed(sketch: Grid, strong: Int, band_size: Int) -> Grid {
   var edges = sketches.bitmap_of(sketch)
   rows = bands.of_size(band_size, sketch.height)
-  trimming.trim_hairs(edit edges, rows, point => sketch.at(point.x, point.y) >= strong)
+  pixels = List.filled(sketch.values.size, u8(0))
+  picture = Picture(pixels, sketch.width, sketch.height)
+  trimming.trim_hairs(edit edges, picture, rows, point => sketch.at(point.x, point.y) >= strong)
   sketches.keep_only(sketch, edges)
 }
 
