@@ -1,11 +1,7 @@
 # Notes
 
 ## Open questions
-- Should a number under 8 outrank rule 8? I took it that it shouldn't. So in a picture with any
-  shading it acts as 8 does, and a slanted edge of 7 levels or less may be missed, since its partly
-  covered pixels count as shading.
-- Should a small number outrank rule 10? I took it that it shouldn't. So camera noise still raises
-  the thresholds above what the number asks for, as far as a deviation of 10 would.
+None.
 
 ## Rules that must always hold
 1. A weak edge pixel is kept only when it connects to a strong one.
@@ -18,14 +14,17 @@
 8. Gentle shading is never an edge, whatever its shape and the picture's size, and whether or not
    gaps are bridged. It's gentle if no two pixels that share a side differ by more than one level.
 9. A clean step of 8 gray levels or more, alone on an even ground, is found, in a picture of at
-   least 3 by 3. That's if I give no number for the faintest step. With one, see rule 19.
-10. Burning out or blacking out most of a frame doesn't turn the camera noise in the rest into
-    outlines. A perfectly flat area, of any gray level, says nothing about the noise of the rest.
-    That's for a deviation of up to 8, even where nine tenths of the picture is flat. Noise that's
-    only a sliver, under 3 pixels across or about 300 pixels in all, may be outlined.
-11. A bold part on a flat ground is never taken for noise. Allowing for a flat area hides no more
-    than noise of a deviation of about 10 would, however bold any texture is. But bold texture that
-    fills over half of a picture may count as noise.
+   least 3 by 3. A slanted one of just 8 levels needs 4 by 4, and one that cuts under 2 pixels deep
+   off a corner is excused. That's if I give no number for the faintest step. With one, see rule 19.
+10. Camera noise of a deviation up to 8 isn't outlined, even where it's clipped, stronger where the
+    light is, or in levels up to four apart. A perfectly flat area, of any gray level, says nothing
+    about the noise of the rest, even where nine tenths of the picture is flat. Noise may be outlined
+    if it's stronger than the rest over less than about 48 by 48 pixels. On a flat ground, that's
+    only if it's under 3 pixels across or about 300 in all. A picture under 4 wide or high is excused.
+11. Allowing for rule 10 hides no more than noise of a deviation of about 10 would. Texture over two
+    fifths of a picture or less never makes a bold part on a flat ground pass for noise, however bold
+    it is and wherever it lies. A ground is flat if it has a patch of 11 by 7 pixels at one level.
+    Bold texture that fills over half of a picture, or leaves no such patch, may count as noise.
 12. Measuring never changes the outlines, and costs nothing unless I ask for it.
 13. A place is never more than one pixel from its point, across or down, and never beyond the
     centers of the picture's outermost pixels. A point that only bridges a gap is marked, and its
@@ -45,27 +44,38 @@
 19. If I give the faintest step that I want, the thresholds go by that number, and not by how bold
     the picture's other edges are. In a clean picture, a sharp, straight edge of that many levels or
     more is outlined, at any angle, if it's at least 8 pixels from any other. Such an edge of two
-    thirds of the number, or less, is left out. Rules 8 and 10 come first, whatever the number.
+    thirds of the number, or less, is left out. That's on even ground, since shading adds to a step
+    or takes from it. Rules 23 and 24 come first.
 20. With a number, an outline that fades is followed some way further, but not where it's down to a
     quarter of the number.
 21. For the same picture, a larger number never gives lower thresholds. The result gives the ones
     that were really used.
 22. Rules 4, 12 and 15 hold with a number too. If I give none, the option changes no answer and costs
     no time.
+23. Rule 8 outranks a small number. In a picture with any shading, a number under 8 acts as 8 does.
+    So a slanted edge of 7 levels or less may be missed, since its partly covered pixels count as
+    shading.
+24. Rule 10 outranks a small number. Camera noise raises the thresholds above what the number asks
+    for, as far as a deviation of 10 would. So does what passes for it in a clean picture: soft,
+    fine texture, or soft hairlines that cross.
+25. With bridging, a clean, bold, solid part has a closed chain around it, however it's turned, if
+    its corners are all 30 degrees or more. That's for 160 levels or more, and about 50 pixels long.
 
 ## Other rules that a user would notice
 - The picture's border isn't an edge, so a shape that it cuts gives an open chain.
 - A clean step between two pixels is marked on the left or upper one, unless that's in the picture's
   first column or row. Then it's marked on the other.
-- Where an edge runs along the border, within 3 pixels of it, its chain may be broken or forked.
+- Where an edge runs along the border, within 3 pixels of it, or leaves by a corner, its chain may
+  be broken or forked.
 - A step in a picture that's under three pixels wide or high may be missed.
 - The blur is fixed. It rounds corners, and can merge or lose details under three pixels across. An
   edge that's spread over many pixels may be marked off its middle, or more than once.
 - The thresholds are for the whole picture, so bold edges can hide a shape that has under about
-  a third of their contrast, unless the caller gives the faintest step that's wanted.
-- Noise is judged from neighboring pixels, so noise that's been blurred or compressed counts for less.
-  It can't be judged at all in a picture that's one pixel wide or high, and only roughly in one
-  that's under about 8 by 8.
+  a third of their contrast, or three fifths if they're bars 2 to 6 pixels wide. They don't if the
+  caller gives the faintest step that's wanted.
+- Noise is judged from neighboring pixels, so noise that's been blurred or compressed counts for
+  less. It can't be judged at all in a picture that's one pixel wide or high, and only roughly in
+  one that's under about 8 by 8.
 - Noise is told from slanted edges by its specks, which are pixels that are brighter or darker than
   all four at their sides. A picture that's been enlarged by repeating its rows or columns has none,
   so its noise isn't allowed for.
@@ -76,4 +86,8 @@
 - A loop through one junction is a closed chain. A loop through several is several open chains.
 - Where a faint edge runs into a bolder one, its crest often stops a pixel short, which leaves a free
   end instead of a junction. That gap is bridged only if the caller asks.
+- A branch of one or two pixels is trimmed off an outline that's strong there, with or without
+  bridging, unless it stops just short of another. So is one that curls back around a pixel or so.
+- A free end is bridged to another free end if it can be, across up to two pixels. If not, it's
+  bridged to the side of an outline, across one.
 - A bridge only joins outlines that were already kept, so it never saves a weak one.

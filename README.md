@@ -28,16 +28,30 @@ fn main() {
 | `Picture(pixels, width, height)` | Borrows one byte for each pixel. Fails with a `PictureError` if the sizes don't fit. |
 | `Picture.with_stride(pixels, width, height, stride)` | The same, for padded rows or a part of a larger picture. |
 | `find(picture)` | Returns the `chains`, the `junctions` where they meet, and the `thresholds` that it used. |
-| `find(picture, bridge_gaps: true)` | Also fills one-pixel gaps. **Use this if junctions matter to you,** since a faint edge often stops just short of a bolder one. |
+| `find(picture, bridge_gaps: true)` | Also fills small gaps. **Use this if closed chains or junctions matter to you,** since a sharp corner often has a gap, and a faint edge often stops just short of a bolder one. |
 | `find(picture, faintest: 40)` | Looks for steps of 40 gray levels or more, however bold the other edges are. |
 | `Chain` | Its `points` in order, and the marks `is_closed`, `starts_at_junction` and `ends_at_junction`. A closed chain has its first point again as its last. |
 | `measure(picture)` | Returns the same `outlines` as `find`, and `measures` for each chain. It takes `bridge_gaps` and `faintest` too. |
+
+## Corners and gaps
+With bridging, a clean, solid part has one closed chain around it, however it's turned, if its corners
+are all 30 degrees or more. That's been tried on parts about 50 pixels long, with a contrast of 160
+levels or more. At 27 degrees, about one in 2000 has none.
+
+- **Without bridging, such a part can stay open,** and then has no area or center. That happens at
+  about one corner in five at 30 degrees, and less often at blunter ones.
+- A bridge joins two free ends across one or two pixels, or a free end to the side of an outline
+  across one. An edge with a quarter of the contrast of one that it runs into usually stops too far
+  short for that.
+- Hairs of one or two pixels are trimmed off strong outlines, with or without bridging, so that they
+  don't split a loop into several chains.
 
 ## Saying how faint an edge you want
 `faintest` is the faintest step that you want, in gray levels. In a clean picture, a sharp, straight
 edge of that many levels or more is outlined, at any angle, if it's at least 8 pixels from any other.
 Such an edge of two thirds of the number, or less, is left out. An outline that fades is followed
-down to about two fifths of the number.
+down to about two fifths of the number. That's on even ground. Gentle shading adds up to 4 or 5
+levels to a step, or takes as many off.
 
 **The numbers from 1 to 255 are accepted.** That's the type `Contrast`. Any other is a mistake in the
 calling program, which doesn't build if the compiler can tell, and otherwise panics at the call. So
@@ -67,7 +81,8 @@ they're never raised.
   slanted edge count as shading. A step of one level is never an edge.
 - **Noise counts if the picture is grainy,** as described below, and only up to a deviation of about
   10. That can hide a step of up to about 27 levels, and heavier noise needs a number that clears it.
-  Clean dots and hairlines seldom count, however bold, but soft texture 2 pixels fine or less may.
+  Clean dots and hairlines seldom count, however bold. Soft texture 2 pixels fine or less may, and so
+  may just two soft hairlines that cross at a shallow angle, in a picture that has little else.
 - An edge that stays within 2 pixels of the border, such as one that clips a corner, may be missed.
 
 ## Measures
@@ -117,45 +132,66 @@ costs a chain at most one unit, or one part in 100,000 of its length. Other figu
 - **In the outermost four rows and columns,** the border skews both places and directions.
 
 ## Uneven light and faint edges
-This section and the next describe the thresholds that the package chooses when it has no number.
+This section and the next two describe the thresholds that the package chooses when it has no number.
+The rule for camera noise holds with a number too.
 
 Shading is *gentle* if no two pixels that share a side differ by more than one gray level. It's never
 an edge, because of one rule: **if a picture has any shading, both thresholds are raised above the
 steepest that gentle shading can be, with a margin for its noise.** It counts as having shading if
-two such pixels anywhere differ by exactly one level, as they do in nearly any camera frame.
+two such pixels anywhere differ by exactly one level, as they do in nearly any camera frame. A sign
+of noise counts too, such as a lone pixel that's up to 4 levels off an even ground, since coarse
+levels have no steps of one.
 
-- **The limit is one level per pixel,** across and down at once. Steeper shading may give chains.
+- **The limit is one level per pixel,** across and down at once. Steeper shading may give chains. So
+  may the steps that coarse levels make of shading, if there's no noise at all.
 - **A clean step on level ground needs 8 gray levels** if the picture has shading anywhere, and just
   2 if it has none. A slope that runs against a step takes up to 4 or 5 levels off it.
 - A soft edge has to climb by a little over 2 levels per pixel somewhere. Noise asks for more
   contrast: a step needs about 12 levels in noise whose deviation is 3.
-- A very soft edge may give several chains. A disc whose rim is an even ramp 8 pixels wide is one
-  loop, but at 12 pixels it's about 100 chains.
+- A very soft edge may give several chains. A disc whose rim is an even ramp up to 6 pixels wide is
+  one loop, and at 7 it nearly always is. At 8 about half are broken, and at 12 it's about 100 chains.
+  A disc that's out of focus is a loop if the blur's deviation is up to 4 pixels, but often not at 6.
 - Slight noise, such as 2 levels either way, adds no chains. The margin is five deviations, so
   Gaussian noise can still leave a few specks in millions of pixels of the steepest shading.
 - Where shading is near its limit, a part of under about 24 levels may get a gap or a short hair.
 
-## Burnt-out and blacked-out frames
-A perfectly flat area, of any gray level, says nothing about the noise of the rest. So there's one
-more rule: **if a picture has a flat area and the rest is grainy, the thresholds also clear the noise
-that its specks show, up to a deviation of about 10.** A *speck* is a pixel that's brighter or darker
-than all four at its sides, and only those that stand out by up to 24 levels count. This allows for
-camera noise of a deviation up to 8, even where nine tenths of the frame is flat.
+## Camera noise
+Noise may be clipped, stronger where the light is, or in levels up to four apart, as after digital
+gain. So there's one more rule: **the thresholds clear the noise of the picture's noisiest area, up to
+a deviation of about 10.** This allows for camera noise of a deviation up to 8.
 
-- **There's a flat area** if at least one in 64 of the picture's 4 by 4 blocks is all one level. With
-  fewer, the rule does nothing, even if much of the noise is clipped.
-- **The rest is grainy** if bright and dark specks often lie side by side, or lone pixels are often
-  one level off an even ground. Clean shapes, dots and hairlines seldom do either.
-- **Fine texture on a flat ground may pass for noise,** and so may a dense tangle of soft hairlines.
-  It can then hide a step of up to about 27 levels, anywhere in the picture. The rule never hides
-  more.
+The picture is divided into areas of 32 by 32 pixels, and each is judged by the mean height of its
+specks. A *speck* is a pixel that's brighter or darker than all four at its sides, and only those that
+stand out by up to 24 levels count. An area counts if it's *grainy*: at least one pixel in 16 is a
+speck, they aren't all one height, and there are several *signs of noise*. A sign is a bright speck
+beside a dark one, or a lone pixel that's up to 4 levels off an even ground. Clean shapes, dots and
+hairlines seldom make any.
+
+- **The noisiest area has to be about 48 by 48 pixels to count,** or 64 by 64 to be sure of counting
+  in full. A smaller patch that's much noisier than the rest may be outlined.
+- **It can hide a step of up to about 27 levels, anywhere in the picture,** however calm it is there.
+  That's about 3 levels for each level of its deviation, plus 4, and more if the levels are coarse.
+  The rule never hides more than a deviation of 10 would.
+- **Fine texture may pass for that area,** and so may a dense tangle of soft hairlines. A faint
+  hairline makes the noise around it seem a little stronger.
+- **If the picture has a flat area, less noise is enough,** since all its specks then count together.
+  That's if at least one in 64 of its 4 by 4 blocks is all one level. The noise has to cover about 300
+  pixels, in a strip at least 3 across, in a picture that's at least 4 wide and high.
+- A stray chain is still possible: in about one frame in 500, at 640 by 480 and a deviation of 8.
+
+## Heavy noise and bold texture
+Noise above a deviation of 10 is only allowed for if it fills over half of the picture. So **texture
+over two fifths of a picture or less never makes a bold part on a flat ground pass for noise,**
+wherever it lies, and even if it's scattered in single pixels.
+
+- **The ground has to be flat somewhere,** in a patch of 11 by 7 pixels. Hatching that leaves no such
+  patch, or a thin cross in a picture under 20 by 20, may count as noise and leave no chains at all.
+- On a ground that has shading, or noise of a deviation up to about 4, the same holds so long as the
+  texture leaves over half of the picture's 8 by 4 blocks untouched.
 - **Bold texture that fills over half of a picture may count as noise** in full, flat ground or not,
   and then get no outline.
-- **Noise that's only a sliver may be outlined.** It has to cover about 300 pixels, in a strip at
-  least 3 across.
-- The noise is taken to be alike wherever the picture isn't flat. The margin is about a sixth more
-  than in a frame with no flat area, and a stray chain is as rare: about one frame in a hundred at
-  640 by 480 and a deviation of 8.
+- Texture can still hide a step of up to about 27 levels, as noise does. If it has outlines of its own,
+  they can hide a part with up to three fifths of their contrast, unless you give `faintest`.
 
 ## Demo
 It draws closed chains in green, open ones in blue and junctions in red.
@@ -181,41 +217,41 @@ which all the cores share, and each band into tiles that fit the fastest cache. 
 same on any number of cores. `STET_CORES=1` keeps a program to one.
 
 1. **The survey** blurs each tile (5 by 5) and takes its Sobel gradient, with SIMD. It counts the
-   strengths, measures the noise, and notes which small cells could hold an edge. If it finds a flat
-   area, the bands that have specks are read again, to measure those.
+   strengths, measures the noise, and notes which small cells could hold an edge. If the picture
+   seems very noisy, it's read again to count its plain ground.
 2. **The thresholds.** The strong one is Otsu's split of the strengths, raised if need be to clear
    the picture's background and noise. The weak one is halfway down to the background. Both are then
    raised to clear gentle shading, as above. A number from the caller replaces the split and the
    background. If no pixel is strong, that's the end.
 3. **The crests.** Only the cells that could hold an edge go through all three SIMD passes: the blur,
    the gradient, and one that keeps the gradient's crests, as a bit for each pixel.
-4. The crests are thinned, weak ones that reach no strong one are dropped, and the rest are linked.
+4. The crests are thinned, weak ones that reach no strong one are dropped, hairs are trimmed, and
+   the rest are linked.
 5. **The measures,** if they're asked for. The cores share the chains, and blur the pixels along each
    again. A parabola through three of the gradients across a point gives its place.
 
 ## Speed and memory
-These are milliseconds for a camera frame with uneven light and noise, on a recent Xeon with
+These are milliseconds for a camera frame with uneven light and noise, on a recent EPYC with
 AVX-512, including the time to free the result. Bridging adds up to a tenth on print.
 
 | Frame | 640 by 480, 4 cores | 4000 by 3000, 4 cores | 4000 by 3000, 1 core |
 |-|-|-|-|
-| An empty table | 0.1 | 1.3 | 4 |
-| A few large parts | 0.2 | 2 | 6 |
-| Thousands of small parts | 0.5 | 6 | 17 |
-| Dense print | 0.5 | 9 | 25 |
+| An empty table | 0.1 | 0.9 | 3 |
+| A few large parts | 0.1 | 1.5 | 4 |
+| Thousands of small parts | 0.3 | 3.5 | 11 |
+| Dense print | 0.3 | 5.5 | 18 |
 
 With only AVX2 it takes about half as long again. A picture that's just a few pixels wide or high
-is much slower for its size, since most of each tile is wasted. One that has both a flat area and
-specks takes up to about a quarter longer than it otherwise would. With `faintest`, any picture
-that has specks is read once more for them, which adds about 1 ms to the large frames on 4 cores.
+is much slower for its size, since most of each tile is wasted. One with heavy noise or bold
+texture takes up to about half as long again.
 
 Besides its result, a call needs one or two bits for each pixel, and at least 8 bytes for each row.
 Each core also needs about 100 KB, a few bits for each pixel of the band that it's working on, and
 up to about 64 bytes for each point of the longest chain that it follows. Weak pixels that a band
 can't settle by itself are listed too, so a picture that's full of faint edges needs more.
 
-Measuring adds about 100 ns of one core's time for each point, so on 4 cores the large frames of
-small parts and print take about 20 and 40 ms. Its result has 32 more bytes for each point and about
+Measuring adds about 70 ns of one core's time for each point, so on 4 cores the large frames of
+small parts and print take about 11 and 22 ms. Its result has 32 more bytes for each point and about
 64 for each chain, and it keeps a set of the bridges while it works. `find` pays for none of that.
 
     stet build bench/camera.stet -o tmp/camera && tmp/camera    # the frames above
@@ -226,8 +262,8 @@ small parts and print take about 20 and 40 ms. Its result has 32 more bytes for 
 The rules are numbered as in NOTES.md. The proofs are about the tuned code, and cover the calls that
 return. Strengths and thresholds are on one scale, on which a clean step has 40 for each gray level.
 
-**No proof says that an edge is found, or that noise isn't outlined.** Those are only tested, and
-REVIEWS.md has pictures that break rules 9, 10 and 11.
+**No proof says that an edge is found, or that noise isn't outlined.** Those are only tested.
+REVIEWS.md has pictures on which the limits above were found.
 
 **Proved of `find`, for every picture, with or without `faintest` and bridging:**
 - A flat picture has no edges (rule 2), and nor has one that's all gentle shading (rule 8).
@@ -262,19 +298,20 @@ measured, and measuring it is only tested.
 |-|-|-|
 | Pictures | One is accepted exactly when its sizes are from 0 to 2^31 - 1 and fit its pixels. It has the pixels and sizes that you gave. | |
 | Blur and gradient | They equal the formulas in src/model.stet, whatever bytes lie between the rows. Brightening changes no gradient (part of rule 3). | Finding the crests from them. |
-| Thresholds with no number | Shading is noticed exactly when there is some. The weak threshold is above the measured background. The strong one clears that, and any gentle shading, by the noise margin. | Measuring the background and Otsu's split. That the thresholds aren't too high. |
+| Thresholds with no number | A step of one level is noticed exactly when there is one. The weak threshold is above the measured background. The strong one clears that, and any gentle shading, by the noise margin. | Measuring the background and Otsu's split. Taking signs of noise for shading. That the thresholds aren't too high. |
 | Thresholds from a number (rules 19 to 21) | The strong one clears any gentle shading by the noise margin. For the same margin, a larger number never gives lower ones. A sharp step of two thirds of the number is never strong, and one of a quarter is never even weak. With no noise, a step of the whole number is strong, for numbers from 8 up, or from 2 with no shading. | That a sharp step has a strength of 37 to 43 for each level, which those proofs assume. That the noise margin is the same for any number, and is 0 in a clean picture. |
-| Flat areas (part of rule 11) | Allowing for a flat area never asks for a noise margin above 896, which suits a deviation of 10. It asks for none if no flat block was counted. **With no number, the usual measure of noise still applies, and has no such limit.** | Counting the flat blocks and the specks. That it asks for enough, and leaves clean pictures alone. |
+| Camera noise (part of rule 11) | Allowing for the noisiest area, or for a flat one, never asks for a noise margin above 896, which suits a deviation of 10. A flat area asks for none if no flat block was counted. **With no number, the usual measure of noise still applies, and has no such limit.** | Counting the flat blocks and the specks. That it asks for enough, and leaves clean pictures alone. That the usual measure is held to 896 where most of the picture is plain ground. |
 | Skipping calm areas | The survey only ends a call early if no pixel is strong. The rows that it says to skip have no pixel that's even weak. | That all the other rows are searched. |
 | Thinning (rule 5) | The last pass only removes an *elbow*, which is a pixel with one neighbor beside it and another above or below. It only does so if the elbow has an open side, and its neighbors hold together without it. Any that it tries, and that's still an elbow afterward, is a junction. | The vector pass before it, and choosing which elbows to try. That whole outlines and loops survive. |
 | Dropping weak pixels (rule 1) | Of the weak pixels that it's given, it drops exactly those that connect to no other kind. A band drops none that reach its first or last row, and only keeps for good those that reach a pixel which is neither weak nor waiting to be thinned. | Listing the weak pixels and the elbows, and joining the bands. |
-| Bridging | It never removes a pixel. A gap is only filled if it touches two pixels or more, and isn't an elbow. | That the bands together fill the same gaps as one pass would. |
+| Trimming | The test for a strong pixel agrees with the formulas in src/model.stet. | Which pixels go. That each outline stays thin, in one piece and with a strong pixel. |
+| Bridging | It never removes a pixel. A gap at the side of an outline is only filled if it touches two pixels or more, and isn't an elbow. | Joining two free ends. That the bands together fill the same gaps as one pass would. |
 | Linking (rules 6 and 7) | A walk along an outline reads each pixel's true neighbors. Given those, the tests for where a chain may start or stop are right. | The chains themselves. |
 
-**Only tested:** rules 1, 3 to 7, 9 to 11 and 19 to 22 as a whole, and rule 8 in a picture that also
+**Only tested:** rules 1, 3 to 7, 9 to 11 and 19 to 25 as a whole, and rule 8 in a picture that also
 has a part or noise. Each stage is compared with the plain integer version in tests/plain.stet, of
-which nothing is proved. Discs, squares, bars and checks at any angle, and other known shapes are
-compared with their true outlines. The scripts try the optimized build:
+which nothing is proved. Discs, squares, stars, bars and checks at any angle, and other known shapes
+are compared with their true outlines. The scripts try the optimized build:
 
 | Script | What it compares |
 |-|-|
@@ -286,8 +323,9 @@ compared with their true outlines. The scripts try the optimized build:
 test/importer.sh checks that the example above runs, and passes `stet prove`, in a program of its own.
 
 **Checked at run time:** the indexes and sums that the compiler couldn't prove safe. One that failed
-would stop the caller's program. Only six functions read your pixels: the blur, the three that
-measure a band's noise, and the searches for shading and flat blocks. They're proved never to panic
-on any accepted picture, given rows and columns that are checked on every call. That the rest of
-`find` and `measure` ends without a panic is only tested. That includes every width and every height up to 530, and
-in slow/longest_sides.stet, which is run by hand, 2^31 - 1 columns and 2^28 rows.
+would stop the caller's program. Only seven functions read your pixels: the blur, the three that
+measure a band's noise, and the searches for shading, flat blocks and plain ground. They're proved
+never to panic on any accepted picture, given rows and columns that are checked on every call. That
+the rest of `find` and `measure` ends without a panic is only tested. That includes every width and
+every height up to 530, and in slow/longest_sides.stet, which is run by hand, 2^31 - 1 columns and
+2^28 rows.

@@ -43,8 +43,9 @@ pub data Outlines {
 
 // Finds a picture's outlines, choosing the thresholds from its own statistics.
 //
-// Every point is a crest, so an edge may stop just short of a bolder one that it runs into. With
-// `bridge_gaps`, a free end is extended by one pixel wherever that joins it to an outline.
+// Every point is a crest, so an edge may stop just short of a bolder one that it runs into, or
+// leave a sharp corner open. With `bridge_gaps`, a free end is joined to another by up to two
+// pixels, or else to any outline by one.
 //
 // With `faintest`, the thresholds go by that instead. A sharp step of that many gray levels is
 // outlined, and one of two thirds as many isn't. They're still raised to clear shading and noise.
