@@ -266,27 +266,27 @@ return. Strengths and thresholds are on one scale, on which a clean step has 40 
 REVIEWS.md has pictures on which the limits above were found.
 
 **Proved of `find`, for every picture, with or without `faintest` and bridging:**
-- A flat picture has no edges (rule 2), and nor has one that's all gentle shading (rule 8).
+- A flat picture has no edges, and nor has one that's all gentle shading (part of rule 2).
 - The weak threshold is above 0 and below the strong one. If there's shading anywhere, it's above
   176, the highest strength in a picture that's all gentle shading.
 - With `faintest`, the weak and strong thresholds are 16 and 32 times the number, unless the picture
   raises them. It never raises them past 624 and 1072, so from 39 up it can't change them (part of
-  rule 19). That's proved of `measure` too.
+  rule 15). That's proved of `measure` too.
 
 Those are the thresholds in the result. That the chains really go by them is only tested.
 
 **Proved of `measure`, for every picture:**
 - Every point of every chain has measures, and a chain has an `inside` exactly if it's closed.
 - A place is within a pixel of its point, across and down, and never beyond the centers of the
-  outermost pixels. A point that's marked as a bridge is at its pixel's center (rule 13).
-- A pixel has the same measures wherever it appears (rule 14).
+  outermost pixels. A point that's marked as a bridge is at its pixel's center (rule 12).
+- A pixel has the same measures wherever it appears (rule 11).
 - Strengths, directions and places, apart from a bridge's place, equal the formulas in src/model.stet.
-  Brightening changes none of those formulas' answers (part of rule 15).
-- A direction is 0 both ways only if the strength is (rule 17).
-- An area is never negative, and a center is within the box around the places (part of rule 18).
+  Brightening changes none of those formulas' answers (part of rule 3).
+- A direction is 0 both ways only if the strength is (rule 11).
+- An area is never negative, and a center is within the box around the places (part of rule 14).
 
-The rest is only tested: that the outlines are those of `find` (rule 12), which points are marked as
-bridges, how accurate the measures are (rule 16), and the lengths, areas, centers and brighter sides.
+The rest is only tested: that the outlines are those of `find` (rule 10), which points are marked as
+bridges, how accurate the measures are (rule 13), and the lengths, areas, centers and brighter sides.
 They're compared with the plain version in tests/plain_measures.stet, and with known shapes.
 
 **Proved of one stage at a time.** The stages are those in "How it works". That each one after the
@@ -299,16 +299,16 @@ measured, and measuring it is only tested.
 | Pictures | One is accepted exactly when its sizes are from 0 to 2^31 - 1 and fit its pixels. It has the pixels and sizes that you gave. | |
 | Blur and gradient | They equal the formulas in src/model.stet, whatever bytes lie between the rows. Brightening changes no gradient (part of rule 3). | Finding the crests from them. |
 | Thresholds with no number | A step of one level is noticed exactly when there is one. The weak threshold is above the measured background. The strong one clears that, and any gentle shading, by the noise margin. | Measuring the background and Otsu's split. Taking signs of noise for shading. That the thresholds aren't too high. |
-| Thresholds from a number (rules 19 to 21) | The strong one clears any gentle shading by the noise margin. For the same margin, a larger number never gives lower ones. A sharp step of two thirds of the number is never strong, and one of a quarter is never even weak. With no noise, a step of the whole number is strong, for numbers from 8 up, or from 2 with no shading. | That a sharp step has a strength of 37 to 43 for each level, which those proofs assume. That the noise margin is the same for any number, and is 0 in a clean picture. |
-| Camera noise (part of rule 11) | Allowing for the noisiest area, or for a flat one, never asks for a noise margin above 896, which suits a deviation of 10. A flat area asks for none if no flat block was counted. **With no number, the usual measure of noise still applies, and has no such limit.** | Counting the flat blocks and the specks. That it asks for enough, and leaves clean pictures alone. That the usual measure is held to 896 where most of the picture is plain ground. |
+| Thresholds from a number (rules 15 and 16) | The strong one clears any gentle shading by the noise margin. For the same margin, a larger number never gives lower ones. A sharp step of two thirds of the number is never strong, and one of a quarter is never even weak. With no noise, a step of the whole number is strong, for numbers from 8 up, or from 2 with no shading. | That a sharp step has a strength of 37 to 43 for each level, which those proofs assume. That the noise margin is the same for any number, and is 0 in a clean picture. |
+| Camera noise (part of rule 8) | Allowing for the noisiest area, or for a flat one, never asks for a noise margin above 896, which suits a deviation of 10. A flat area asks for none if no flat block was counted. **With no number, the usual measure of noise still applies, and has no such limit.** | Counting the flat blocks and the specks. That it asks for enough, and leaves clean pictures alone. That the usual measure is held to 896 where most of the picture is plain ground. |
 | Skipping calm areas | The survey only ends a call early if no pixel is strong. The rows that it says to skip have no pixel that's even weak. | That all the other rows are searched. |
-| Thinning (rule 5) | The last pass only removes an *elbow*, which is a pixel with one neighbor beside it and another above or below. It only does so if the elbow has an open side, and its neighbors hold together without it. Any that it tries, and that's still an elbow afterward, is a junction. | The vector pass before it, and choosing which elbows to try. That whole outlines and loops survive. |
+| Thinning (rule 4) | The last pass only removes an *elbow*, which is a pixel with one neighbor beside it and another above or below. It only does so if the elbow has an open side, and its neighbors hold together without it. Any that it tries, and that's still an elbow afterward, is a junction. | The vector pass before it, and choosing which elbows to try. That whole outlines and loops survive. |
 | Dropping weak pixels (rule 1) | Of the weak pixels that it's given, it drops exactly those that connect to no other kind. A band drops none that reach its first or last row, and only keeps for good those that reach a pixel which is neither weak nor waiting to be thinned. | Listing the weak pixels and the elbows, and joining the bands. |
 | Trimming | The test for a strong pixel agrees with the formulas in src/model.stet. | Which pixels go. That each outline stays thin, in one piece and with a strong pixel. |
 | Bridging | It never removes a pixel. A gap at the side of an outline is only filled if it touches two pixels or more, and isn't an elbow. | Joining two free ends. That the bands together fill the same gaps as one pass would. |
-| Linking (rules 6 and 7) | A walk along an outline reads each pixel's true neighbors. Given those, the tests for where a chain may start or stop are right. | The chains themselves. |
+| Linking (rules 5 and 6) | A walk along an outline reads each pixel's true neighbors. Given those, the tests for where a chain may start or stop are right. | The chains themselves. |
 
-**Only tested:** rules 1, 3 to 7, 9 to 11 and 19 to 25 as a whole, and rule 8 in a picture that also
+**Only tested:** rules 1, 3 to 9, 15 and 16 as a whole, and rule 2 in a picture that also
 has a part or noise. Each stage is compared with the plain integer version in tests/plain.stet, of
 which nothing is proved. Discs, squares, stars, bars and checks at any angle, and other known shapes
 are compared with their true outlines. The scripts try the optimized build:
