@@ -263,7 +263,6 @@ The rules are numbered as in NOTES.md. The proofs are about the tuned code, and 
 return. Strengths and thresholds are on one scale, on which a clean step has 40 for each gray level.
 
 **No proof says that an edge is found, or that noise isn't outlined.** Those are only tested.
-REVIEWS.md has pictures on which the limits above were found.
 
 **Proved of `find`, for every picture, with or without `faintest` and bridging:**
 - A flat picture has no edges, and nor has one that's all gentle shading (part of rule 2).
