@@ -1,18 +1,11 @@
 // Noise as real sensors make it. It can by rare chance look like an edge, so the seeds are fixed.
 
 import outlines { Chain, Contrast }
-import ./scenes { Scene }
+import ./rims { is_around }
+import ./scenes { Scene, distance }
 
 fn chains_in(scene: Scene) -> List<Chain> {
   outlines.find(scene.picture(), each(false, true), each(none, some(Contrast(10)))).chains
-}
-
-fn distance(x: Int, y: Int, cx: Int, cy: Int) -> F64 { F64(x - cx).hypot(F64(y - cy)) }
-
-// Whether a chain is closed, and all within two pixels of a disc's rim.
-fn is_around(chain: Chain, cx: Int, cy: Int, radius: Int) -> Bool {
-  chain.is_closed
-    and chain.points.all(point => (distance(point.x, point.y, cx, cy) - F64(radius)).abs() <= 2.0)
 }
 
 fn lamp_frame(has_disc: Bool) -> Scene {
@@ -29,14 +22,14 @@ test "noise that grows with the light has no outlines" {
 
 test "a part in the dark is all that's found in such a frame" {
   chains = chains_in(lamp_frame(has_disc: true))
-  expect chains.size == 1 and is_around(chains[0], 80, 80, 40)
+  expect chains.size == 1 and is_around(chains[0], 80, 80, 40, tolerance: 2.0)
 }
 
 test "a faint disc is found in slight noise, and heavy noise has no outlines" {
   bridge_gaps = each(false, true)
   faint = Scene(320, 240, (_, _) => 100).with_disc(160, 120, 50, 16).with_noise(3, 1)
   expect outlines.find(faint.picture(), bridge_gaps).chains
-    .any(chain => is_around(chain, 160, 120, 50))
+    .any(chain => is_around(chain, 160, 120, 50, tolerance: 2.0))
 
   heavy = Scene(320, 240, (_, _) => 128).with_noise(20, 1)
   expect outlines.find(heavy.picture(), bridge_gaps).chains.size == 0
@@ -77,7 +70,7 @@ test "allowing for that hides no more than noise of deviation 10 would" (seed: u
   sign = if frame.at(100, 75) < 128 { 1 } else { -1 }
   found = outlines.find(frame.with_disc(100, 75, 30, 60 * sign).picture())
   expect found.chains.sum(
-    chain => chain.points.count(point => (distance(point.x, point.y, 100, 75) - 30.0).abs() <= 2.0)
+    chain => chain.points.count(point => rims.is_near(point, 100, 75, 30, tolerance: 2.0))
   ) >= 150
 }
 

@@ -3,6 +3,7 @@
 
 import outlines { Chain, Contrast, Point }
 import random
+import ./rims { is_around }
 import ./scenes { Scene }
 
 fn chains_in(scene: Scene, faintest: Contrast?) -> List<Chain> {
@@ -13,23 +14,17 @@ fn disc_share(x: Int, y: Int, cx: Int, cy: Int, radius: Int) -> F64 {
   scenes.coverage(x, y, (u, v) => (u - F64(cx)).hypot(v - F64(cy)) - F64(radius))
 }
 
-// Whether a chain is closed, and all within a pixel and a half of a disc's rim.
-fn is_around(chain: Chain, cx: Int, cy: Int, radius: Int) -> Bool {
-  chain.is_closed
-    and chain.points.all(
-      point => (F64(point.x - cx).hypot(F64(point.y - cy)) - F64(radius)).abs() < 1.5
-    )
-}
-
 test "a faint disc beside a bold one is found only if it's asked for" {
   scene = scenes.bold_and_faint_discs()
   for faintest in [none, some(Contrast(60))] {
     chains = chains_in(scene, faintest)
-    expect chains.size == 1 and is_around(chains[0], 50, 50, 30)
+    expect chains.size == 1 and is_around(chains[0], 50, 50, 30, tolerance: 1.5)
   }
 
   chains = chains_in(scene, 40)
-  expect chains.size == 2 and is_around(chains[0], 50, 50, 30) and is_around(chains[1], 150, 50, 30)
+  expect chains.size == 2
+    and is_around(chains[0], 50, 50, 30, tolerance: 1.5)
+    and is_around(chains[1], 150, 50, 30, tolerance: 1.5)
 }
 
 test "the faint disc is measured, and the bold one's measures don't change" {
@@ -57,7 +52,7 @@ test "the last of six discs under fading light is found if it's asked for" {
   chains = chains_in(scene, faintest)
   expect chains.size == count
   for i in 0..count {
-    expect chains.any(chain => is_around(chain, 80 * i + 40, 40, 25))
+    expect chains.any(chain => is_around(chain, 80 * i + 40, 40, 25, tolerance: 1.5))
   }
 }
 
@@ -87,7 +82,7 @@ test "blurred noise has hundreds of chains, and none with 50" {
 test "a disc of 60 is all that's found in blurred noise, with 50" {
   chains =
     chains_in(with_blurred_noise((x, y) => 128.0 + 60.0 * disc_share(x, y, 160, 120, 50)), 50)
-  expect chains.size == 1 and is_around(chains[0], 160, 120, 50)
+  expect chains.size == 1 and is_around(chains[0], 160, 120, 50, tolerance: 1.5)
 }
 
 test "a fading step is followed past the number, but not down to a quarter of it" {

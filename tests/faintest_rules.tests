@@ -5,7 +5,7 @@ import random
 import ./compare
 import ./plain
 import ./plain_measures
-import ./scenes { Scene }
+import ./scenes { Scene, distance }
 
 // Draws a straight edge at any angle, and 8 pixels on, another that climbs the rest of the way to
 // white. Counts the points that are found within 2 pixels of the first.
@@ -64,8 +64,7 @@ test "a part is all that's found on the steepest gentle shading, with 1" {
 
 test "camera noise has no outlines with 1, whether or not most of the frame is flat" {
   (sigma, (peak, slope)) = (each(1, 4, 8), each((128.0, 0.0), (60.0, -0.7), (195.0, 0.7)))
-  frame =
-    scenes.photo(320, 240, sigma, 1, (x, y) => peak + slope * F64(x - 160).hypot(F64(y - 120)))
+  frame = scenes.photo(320, 240, sigma, 1, (x, y) => peak + slope * distance(x, y, 160, 120))
   found = outlines.find(frame.picture(), faintest: 1)
   expect found.chains.is_empty() and found.thresholds.strong > 176 + 80 * sigma
 }

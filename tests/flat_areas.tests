@@ -3,23 +3,14 @@
 
 import outlines { Outlines, Thresholds }
 import random
-import ./scenes { Scene }
+import ./rims { loops_around }
+import ./scenes { Scene, distance }
 
 fn found_in(scene: Scene) -> Outlines {
   outlines.find(scene.picture(), bridge_gaps: each(false, true))
 }
 
-fn distance(x: Int, y: Int, cx: Int, cy: Int) -> F64 { F64(x - cx).hypot(F64(y - cy)) }
-
 fn backlight(x: Int, y: Int) -> F64 { 300.0 - distance(x, y, 320, 240).powi(2) / 1250.0 }
-
-// Counts the loops that are all within two pixels of a disc's rim.
-fn loops_around(found: Outlines, cx: Int, cy: Int, radius: Int) -> Int {
-  found.chains.count(chain => {
-    chain.is_closed
-      and chain.points.all(point => (distance(point.x, point.y, cx, cy) - F64(radius)).abs() <= 2.0)
-  })
-}
 
 test "an empty backlight that's burnt out in the middle has no outlines" {
   expect found_in(scenes.photo(640, 480, each(4, 6), 1, backlight)).chains.size == 0
@@ -33,7 +24,7 @@ test "a faint part is all that's found on it, however bright the frame is" {
   darker = Scene(640, 480, (x, y) => frame.at(x, y) - 100)
   bridge_gaps = each(false, true)
   found = outlines.find(frame.picture(), bridge_gaps)
-  expect found.chains.size == 1 and loops_around(found, 320, 240, 40) == 1
+  expect found.chains.size == 1 and loops_around(found.chains, 320, 240, 40, tolerance: 2.0) == 1
   expect outlines.find(darker.picture(), bridge_gaps) == found
 }
 
@@ -51,12 +42,13 @@ test "noise in a tenth of a flat gray picture has no outlines" {
 test "a bold disc is found beside a patch of black and white texture" {
   var rng = random.new(1)
   ground = Scene(320, 240, (x, y) => if x < 128 and y < 100 { 255 * rng.below(2) } else { 255 })
-  expect loops_around(found_in(ground.with_disc(240, 160, 30, -255)), 240, 160, 30) == 1
+  found = found_in(ground.with_disc(240, 160, 30, -255))
+  expect loops_around(found.chains, 240, 160, 30, tolerance: 2.0) == 1
 }
 
 test "a faint disc on a clean ground is one loop" {
   found = found_in(Scene(320, 240, (_, _) => 100).with_disc(160, 120, 30, 8))
-  expect found.chains.size == 1 and loops_around(found, 160, 120, 30) == 1
+  expect found.chains.size == 1 and loops_around(found.chains, 160, 120, 30, tolerance: 2.0) == 1
   expect found.thresholds == Thresholds { weak: 62, strong: 124 }
 }
 
@@ -112,7 +104,7 @@ test "a part that stands out from the noise is all that's found, in the noise or
   ground = Scene(320, 240, (x, y) => if x < 80 { noisy.at(x, y) } else { 128 })
   contrast = sign * each(8 + 3 * sigma, 90)
   found = outlines.find(ground.with_disc(cx, 120, 25, contrast).picture())
-  expect found.chains.size == 1 and loops_around(found, cx, 120, 25) == 1
+  expect found.chains.size == 1 and loops_around(found.chains, cx, 120, 25, tolerance: 2.0) == 1
 }
 
 // Bolder texture has outlines of its own, which hide a faint part as any bold shape does.
@@ -120,7 +112,7 @@ test "texture on a flat ground hides no more than noise of deviation 10" {
   texture = Scene(60, 60, (_, _) => 128).with_even_noise(each(2, 10, 20, 40, 80), 1)
   ground = Scene(320, 240, (x, y) => if x < 60 and y < 60 { texture.at(x, y) } else { 128 })
   found = outlines.find(ground.with_disc(200, 140, 60, 30).picture())
-  expect loops_around(found, 200, 140, 60) == 1
+  expect loops_around(found.chains, 200, 140, 60, tolerance: 2.0) == 1
 }
 
 test "clean dots and hairlines don't hide a faint disc" {
@@ -136,12 +128,13 @@ test "clean dots and hairlines don't hide a faint disc" {
     100 + (if x < 60 { (cover * F64(contrast)).round().to_int_clamped(0, 255) } else { 0 })
   })
 
-  expect loops_around(outlines.find(marked.with_disc(110, 60, 30, 10).picture()), 110, 60, 30) == 1
+  found = outlines.find(marked.with_disc(110, 60, 30, 10).picture())
+  expect loops_around(found.chains, 110, 60, 30, tolerance: 2.0) == 1
 }
 
 test "in a frame with no flat area too, texture hides no more than noise of deviation 10" {
   texture = Scene(100, 120, (_, _) => 128).with_noise(10, 1)
   ground = Scene(320, 120, (x, y) => if x < 100 { texture.at(x, y) } else { 128 })
   found = outlines.find(ground.with_noise(1, 2).with_disc(220, 60, 40, 30).picture())
-  expect loops_around(found, 220, 60, 40) == 1
+  expect loops_around(found.chains, 220, 60, 40, tolerance: 2.0) == 1
 }

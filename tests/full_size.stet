@@ -9,7 +9,7 @@ import ./frames { Subject }
 import ./parts
 import ./plain
 import ./plain_measures
-import ./scenes { Scene }
+import ./scenes { Scene, distance }
 import ./views
 
 fn main() {
@@ -52,8 +52,7 @@ fn main() {
   check("12 megapixels", scenes.discs(4001, 3000, 60, 1).with_noise(4, 1))
   for subject in Subject.all { check(subject.name, frames.frame(subject, 1280, 960, 1)) }
   check("uneven light", scenes.any_shading(1500, 1000, 1).with_disc(700, 500, 90, 30))
-  spotlight =
-    scenes.photo(2001, 1500, 6, 1, (x, y) => 100.0 - 0.2 * F64(x - 900).hypot(F64(y - 700)))
+  spotlight = scenes.photo(2001, 1500, 6, 1, (x, y) => 100.0 - 0.2 * distance(x, y, 900, 700))
   check("a spotlight", spotlight.with_disc(900, 700, 90, 30))
   textured = scenes.discs(1280, 960, 90, 1).with_any_texture(40, 1, (x, _) => x < 100)
   check("a large texture", textured)

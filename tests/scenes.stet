@@ -18,6 +18,8 @@ pub fn Scene.at(self, x: Int, y: Int) -> Int { @pixels[y * @width + x] }
 pub fn Scene.picture(self) -> Picture { Picture(@pixels, @width, @height) }
 pub fn Scene.grid(self) -> Grid { Grid(@width, @height, (x, y) => @at(x, y)) }
 
+pub fn distance(x: Int, y: Int, cx: Int, cy: Int) -> F64 { F64(x - cx).hypot(F64(y - cy)) }
+
 // Adds Gaussian noise whose standard deviation is `sigma` gray levels.
 pub fn Scene.with_noise(self, sigma: Int, seed: Int) -> Scene {
   var rng = random.new(seed)
@@ -213,7 +215,7 @@ pub fn any_partly_flat(width: Int, height: Int, seed: Int) -> Scene {
   var rng = random.new(seed + 1)
   (cx, cy, slope) = (rng.below(width), rng.below(height), rng.float())
   (peak, sigma) = (F64(rng.below(60) - 10), 1 + rng.below(14))
-  spot = photo(width, height, sigma, seed, (x, y) => peak - slope * F64(x - cx).hypot(F64(y - cy)))
+  spot = photo(width, height, sigma, seed, (x, y) => peak - slope * distance(x, y, cx, cy))
 
   (ground, gain) = (rng.below(256), [-4, -1, -1, 1, 1, 2][rng.below(6)])
   Scene(width, height, (x, y) => ground + gain * spot.at(x, y))
@@ -308,7 +310,7 @@ pub fn any_empty_frame(seed: Int, step: Int) -> Scene {
   peak = floor + 150.0 * slope * rng.float()
   (grows, is_negative) = (rng.chance(0.5), rng.chance(0.5))
   frame = uneven_photo(200, 150, seed, (x, y) => {
-    light = max(floor, peak - slope * F64(x - cx).hypot(F64(y - cy)))
+    light = max(floor, peak - slope * distance(x, y, cx, cy))
     share = if grows { (light - floor + 8.0) / (peak - floor + 8.0) } else { 1.0 }
     (light / F64(step), sigma * share.sqrt() / F64(step))
   }).times(step)

@@ -3,6 +3,7 @@
 
 import outlines { Chain, Point }
 import ./compare
+import ./rims { is_around }
 import ./scenes { Scene }
 
 fn expect_nothing(scene: Scene) {
@@ -10,15 +11,11 @@ fn expect_nothing(scene: Scene) {
   expect found.chains.size == 0 and found.junctions.size == 0
 }
 
-// Expects one loop and nothing else, within a pixel of the disc's rim.
-fn expect_disc(scene: Scene, cx: Int, cy: Int, radius: Int) {
+// Returns a scene's chain, and expects it to have no other, and no junction.
+fn only_chain(scene: Scene) -> Chain {
   found = outlines.find(scene.picture(), bridge_gaps: each(false, true))
-  expect found.chains.size == 1 and found.chains[0].is_closed and found.junctions.is_empty()
-  for point in found.chains[0].points {
-    expect (radius - 1).pow(2)
-      <= (point.x - cx).pow(2) + (point.y - cy).pow(2)
-      <= (radius + 1).pow(2)
-  }
+  expect found.chains.size == 1 and found.junctions.is_empty()
+  found.chains[0]
 }
 
 test "an empty table under uneven light has no outlines" {
@@ -38,12 +35,13 @@ test "a pyramid of light on an even ground has no outlines" {
 }
 
 test "a faint part is all that's found on the table" {
-  expect_disc(scenes.lit_table(640, 480, 1000).with_disc(100, 100, 20, -12), 100, 100, 20)
+  scene = scenes.lit_table(640, 480, 1000).with_disc(100, 100, 20, -12)
+  expect is_around(only_chain(scene), 100, 100, 20, tolerance: 1.0)
 }
 
 test "a bolder part is all that's found on the table, with a little noise" {
   scene = scenes.lit_table(640, 480, 1000).with_disc(100, 100, 20, -30).with_even_noise(2, 1)
-  expect_disc(scene, 100, 100, 20)
+  expect is_around(only_chain(scene), 100, 100, 20, tolerance: 1.0)
 }
 
 test "a clean step of 8 levels is found" {
@@ -62,14 +60,16 @@ test "a part is all that's found on gentle shading of any shape" {
   seed = each(0..36)
   (radius, contrast) = (6 + seed % 7, (24 + seed / 2) * (if seed % 2 == 0 { 1 } else { -1 }))
   part = scenes.any_shading(140, 100, seed).with_disc(50, 40, radius, contrast)
-  expect_disc(part.with_even_noise(seed % 3, seed), 50, 40, radius)
+  scene = part.with_even_noise(seed % 3, seed)
+  expect is_around(only_chain(scene), 50, 40, radius, tolerance: 1.0)
 }
 
 // Just outside a part, the fading flank of its edge adds to the shading's slope.
 test "a part is all that's found on the steepest gentle shading, however bold it is" {
   slope = Scene(120, 120, (x, y) => (x + y + 10).clamp(90, 170))
   radius = each(9, 12)
-  expect_disc(slope.with_disc(60, 60, radius, each(-1, 1) * 2 * each(9..=24)), 60, 60, radius)
+  scene = slope.with_disc(60, 60, radius, each(-1, 1) * 2 * each(9..=24))
+  expect is_around(only_chain(scene), 60, 60, radius, tolerance: 1.0)
 }
 
 test "a step of 8 levels is found at any angle, though its soft border has steps of one" {

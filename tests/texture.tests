@@ -1,17 +1,12 @@
 // Bold texture over two fifths of a picture or less, beside a bold part.
 
-import outlines
+import outlines { Chain }
 import random
-import ./scenes { Scene }
+import ./rims { loops_around }
+import ./scenes { Scene, distance }
 
-// Whether a closed chain is all within two pixels of a disc's rim.
-fn has_loop_around(scene: Scene, cx: Int, cy: Int, radius: Int) -> Bool {
-  outlines.find(scene.picture(), bridge_gaps: each(false, true)).chains.any(chain => {
-    chain.is_closed
-      and chain.points.all(
-        point => (F64(point.x - cx).hypot(F64(point.y - cy)) - F64(radius)).abs() <= 2.0
-      )
-  })
+fn chains_in(scene: Scene) -> List<Chain> {
+  outlines.find(scene.picture(), bridge_gaps: each(false, true)).chains
 }
 
 fn dither(x: Int, y: Int) -> Int { (x + y) % 2 * 255 }
@@ -19,12 +14,14 @@ fn dither(x: Int, y: Int) -> Int { (x + y) % 2 * 255 }
 test "a strip of dither doesn't hide a black disc, wherever it starts" {
   first = each(0..64)
   ground = Scene(320, 240, (x, y) => if first <= x < first + 124 { dither(x, y) } else { 255 })
-  expect has_loop_around(ground.with_disc(240, 120, 40, -255), 240, 120, 40)
+  chains = chains_in(ground.with_disc(240, 120, 40, -255))
+  expect loops_around(chains, 240, 120, 40, tolerance: 2.0) > 0
 }
 
 test "nor do several narrow strips hide a gray one" {
   ground = Scene(640, 480, (x, y) => if x < 448 and 16 <= x % 64 < 32 { dither(x, y) } else { 255 })
-  expect has_loop_around(ground.with_disc(540, 240, 60, -128), 540, 240, 60)
+  chains = chains_in(ground.with_disc(540, 240, 60, -128))
+  expect loops_around(chains, 540, 240, 60, tolerance: 2.0) > 0
 }
 
 test "no texture over two fifths of a picture hides a bold part on a flat ground" (seed: u32) {
@@ -32,12 +29,9 @@ test "no texture over two fifths of a picture hides a bold part on a flat ground
   (radius, cx, cy) = (8 + rng.below(30), 50 + rng.below(100), 50 + rng.below(30))
   (ground, contrast) = each((255, -255), (20, 200))
   part = Scene(200, 130, (_, _) => ground).with_disc(cx, cy, radius, contrast)
-  textured = part.with_any_texture(
-    each(20, 40),
-    seed,
-    (x, y) => F64(x - cx).hypot(F64(y - cy)) < F64(radius + 10),
-  )
-  expect has_loop_around(textured, cx, cy, radius)
+  textured =
+    part.with_any_texture(each(20, 40), seed, (x, y) => distance(x, y, cx, cy) < F64(radius + 10))
+  expect loops_around(chains_in(textured), cx, cy, radius, tolerance: 2.0) > 0
 }
 
 test "nor do wide strips hide one on a camera's ground, with its shading and noise" {
@@ -49,7 +43,7 @@ test "nor do wide strips hide one on a camera's ground, with its shading and noi
     lit.at(x, y)
   })
 
-  expect has_loop_around(ground, 270, 120, 30)
+  expect loops_around(chains_in(ground), 270, 120, 30, tolerance: 2.0) > 0
 }
 
 test "heavy noise over most of a picture is still noise, beside a flat area" {
