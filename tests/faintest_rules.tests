@@ -105,8 +105,7 @@ test "so do those of empty and tiny pictures" {
 
 test "with a number, brightening every pixel equally changes nothing" (seed: u32, lift: u8) {
   (scene, faintest) = (scenes.any_scene(seed), scenes.any_contrast(seed))
-  dark = Scene(scene.width, scene.height, (x, y) => scene.at(x, y) * (255 - lift) / 255)
-  bright = Scene(scene.width, scene.height, (x, y) => dark.at(x, y) + lift)
+  (dark, bright) = scene.dark_and_bright(lift)
   expect outlines.measure(bright.picture(), true, faintest)
     == outlines.measure(dark.picture(), true, faintest)
 }

@@ -39,8 +39,7 @@ test "a pixel has the same measures everywhere, and a place that's near it in th
 
 test "brightening every pixel equally changes no measure" (seed: u32, lift: u8, bridge_gaps: Bool) {
   scene = scenes.any_scene(seed)
-  dark = Scene(scene.width, scene.height, (x, y) => scene.at(x, y) * (255 - lift) / 255)
-  bright = Scene(scene.width, scene.height, (x, y) => dark.at(x, y) + lift)
+  (dark, bright) = scene.dark_and_bright(lift)
   expect outlines.measure(bright.picture(), bridge_gaps)
     == outlines.measure(dark.picture(), bridge_gaps)
 }

@@ -99,8 +99,7 @@ test "a step just inside the left or upper border is marked on the pixels after 
 
 test "brightening every pixel equally changes nothing" (seed: u32, lift: u8, bridge_gaps: Bool) {
   scene = scenes.any_scene(seed)
-  dark = Scene(scene.width, scene.height, (x, y) => scene.at(x, y) * (255 - lift) / 255)
-  bright = Scene(scene.width, scene.height, (x, y) => dark.at(x, y) + lift)
+  (dark, bright) = scene.dark_and_bright(lift)
   expect outlines.find(bright.picture(), bridge_gaps) == outlines.find(dark.picture(), bridge_gaps)
 }
 

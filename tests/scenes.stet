@@ -114,6 +114,13 @@ pub fn Scene.with_even_noise(self, limit: Int, seed: Int) -> Scene {
 // Multiplies every level, as digital gain does.
 pub fn Scene.times(self, gain: Int) -> Scene { Scene(@width, @height, (x, y) => gain * @at(x, y)) }
 
+// Returns a copy that's dimmed enough to be brightened by `lift` without clipping, and another that
+// has then been brightened.
+pub fn Scene.dark_and_bright(self, lift: u8) -> (Scene, Scene) {
+  dark = Scene(@width, @height, (x, y) => @at(x, y) * (255 - lift) / 255)
+  (dark, Scene(@width, @height, (x, y) => dark.at(x, y) + lift))
+}
+
 // Adds `contrast` to the pixels within `radius` of a center.
 pub fn Scene.with_disc(self, cx: Int, cy: Int, radius: Int, contrast: Int) -> Scene {
   Scene(@width, @height, (x, y) => {
