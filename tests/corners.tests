@@ -1,6 +1,6 @@
 // Solid parts with sharp corners.
 
-import outlines
+import outlines { Point }
 import ./compare
 import ./parts
 import ./scenes { Scene }
@@ -12,8 +12,33 @@ fn has_loop_of(scene: Scene, area: F64) -> Bool {
   })
 }
 
+fn sharp_triangle() -> Scene {
+  scenes.polygon(40, 200, [(20.0, 20.0), (80.0, 15.0), (80.0, 45.0)])
+}
+
 test "a triangle with a corner of 27 degrees is measured" {
-  expect has_loop_of(scenes.polygon(40, 200, [(20.0, 20.0), (80.0, 15.0), (80.0, 45.0)]), 900.0)
+  expect has_loop_of(sharp_triangle(), 900.0)
+}
+
+test "without bridging, a triangle stays open at a corner of 27 degrees" {
+  measured = outlines.measure(sharp_triangle().picture())
+  [chain] = measured.outlines.chains else panic("there should be one chain")
+  expect not chain.is_closed and measured.measures[0].inside is none
+  expect chain.points[0] == Point { x: 22, y: 19 } and chain.points.last() == Point { x: 22, y: 22 }
+  expect measured.outlines.junctions.is_empty()
+}
+
+test "a bridge of two pixels closes a triangle's corner of 27 degrees" {
+  measured = outlines.measure(sharp_triangle().picture(), bridge_gaps: true)
+  [chain] = measured.outlines.chains else panic("there should be one chain")
+  expect chain.is_closed and measured.outlines.junctions.is_empty()
+
+  var bridges = List<Point>()
+  for k, point in chain.points {
+    if measured.measures[0].points[k].is_bridge { bridges.push(point) }
+  }
+
+  expect compare.pixels(bridges).sorted() == [(21, 20), (21, 21)]
 }
 
 test "so is one with a tip of 30 degrees or more, however it's turned" {

@@ -1,7 +1,7 @@
 // Pictures in which the caller says how faint an edge is wanted. Noise can by rare chance look like
 // an edge, so the tests that add it have fixed seeds.
 
-import outlines { Chain, Contrast, Point }
+import outlines { Chain, Contrast, Measured, Place, Point, Thresholds }
 import random
 import ./rims { is_around }
 import ./scenes { Scene }
@@ -134,4 +134,48 @@ test "bold, clean marks don't hide a faint step, though they fill most of the pi
 test "a line that's one pixel wide counts for half of its contrast" {
   line = Scene(32, 32, (x, _) => if x == 16 { 100 } else { 0 })
   expect chains_in(line, 50).size == 2 and chains_in(line, 75).is_empty()
+}
+
+// Lists the centers of the closed chains.
+fn centers(measured: Measured) -> List<Place> {
+  measured.measures.filter_map(chain => chain.inside?.center)
+}
+
+test "dither over most of a picture hides a bold disc, unless it's asked for" {
+  ground = Scene(320, 240, (x, y) => if x < 192 { (x + y) % 2 * 255 } else { 200 })
+  (scene, bridge_gaps) = (ground.with_disc(256, 120, 40, -180), each(false, true))
+  unasked = outlines.find(scene.picture(), bridge_gaps)
+  expect unasked.chains.is_empty() and unasked.junctions.is_empty()
+
+  asked = outlines.measure(scene.picture(), bridge_gaps, faintest: 100)
+  expect asked.outlines.thresholds == Thresholds { weak: 1600, strong: 3200 }
+  expect rims.loops_around(asked.outlines.chains, 256, 120, 40, tolerance: 1.5) == 1
+  expect centers(asked).has(Place { x: 65_536, y: 30_720 }) and asked.outlines.junctions.is_empty()
+}
+
+test "narrow bars hide a disc with three fifths of their contrast, unless it's asked for" {
+  bars = Scene(400, 100, (x, _) => if x < 320 and x / 4 % 2 == 1 { 230 } else { 30 })
+  (scene, bridge_gaps) = (bars.with_disc(360, 50, 25, 120), each(false, true))
+  unasked = outlines.find(scene.picture(), bridge_gaps)
+  expect unasked.chains.size == 80 and unasked.junctions.is_empty()
+  expect unasked.chains.all(
+    chain => not chain.is_closed and chain.points.all(point => point.x < 320)
+  )
+
+  asked = outlines.measure(scene.picture(), bridge_gaps, faintest: 100)
+  expect asked.outlines.chains.size == 81 and asked.outlines.junctions.is_empty()
+  expect is_around(asked.outlines.chains[80], 360, 50, 25, tolerance: 1.5)
+  expect centers(asked) == [Place { x: 92_160, y: 12_800 }]
+}
+
+test "a step of just the number is lost where shading runs against it" {
+  slope = each(0, 1)
+  step = Scene(64, 32, (x, _) => (if x < 32 { 150 } else { 165 }) - slope * x)
+  found = outlines.find(step.picture(), bridge_gaps: each(false, true), faintest: 15)
+  expect found.thresholds == Thresholds { weak: 240, strong: 480 } and found.junctions.is_empty()
+  if slope == 0 {
+    expect found.chains == [Chain { points: List.filled_by(32, y => Point { x: 31, y: i32(y) }) }]
+  } else {
+    expect found.chains.is_empty()
+  }
 }

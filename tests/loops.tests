@@ -1,6 +1,6 @@
 // The measures of closed chains, around shapes whose true sizes are known.
 
-import outlines { ChainMeasures, Inside }
+import outlines { ChainMeasures, Inside, Place, Point }
 import ./scenes { Scene }
 
 fn from_center(x: F64, y: F64) -> F64 { (x - 48.3).hypot(y - 47.6) }
@@ -45,4 +45,43 @@ test "even a speck or a hairline has the right brighter side" {
     Scene(24, 24, (x, y) => if 8 <= x < 8 + width and 8 <= y < 8 + height { shade } else { ground })
   [rim] = outlines.measure(speck.picture()).measures else panic("there should be one chain")
   expect inside_of(rim).is_brighter == (shade > ground)
+}
+
+test "a part that the border cuts is open and has no inside, and comes before a whole one" {
+  scene = Scene(64, 48, (x, y) => {
+    if (x is 8..=19 and y is 8..=19) or (x is 40..=55 and y is 30..=47) { 200 } else { 40 }
+  })
+
+  measured = outlines.measure(scene.picture(), bridge_gaps: each(false, true))
+  [cut, whole] = measured.outlines.chains else panic("there should be two chains")
+  expect measured.outlines.junctions.is_empty()
+
+  expect not cut.is_closed and cut.points.size == 48 and measured.measures[0].inside is none
+  expect cut.points[0] == Point { x: 39, y: 47 } and cut.points[47] == Point { x: 55, y: 47 }
+
+  expect whole.is_closed and whole.points.size == 41
+  expect whole.points[..2] == [Point { x: 10, y: 7 }, Point { x: 11, y: 7 }]
+  expect inside_of(measured.measures[1])
+    == Inside { area: 35_464, center: Place { x: 3456, y: 3456 }, is_brighter: true }
+}
+
+test "nested squares come from the outside in, and an area includes any holes" {
+  scene = Scene(64, 64, (x, y) => {
+    if x is 24..=39 and y is 24..=39 { return 200 }
+    if x is 16..=47 and y is 16..=47 { return 40 }
+    if x is 8..=55 and y is 8..=55 { 200 } else { 40 }
+  })
+
+  measured = outlines.measure(scene.picture(), bridge_gaps: each(false, true))
+  chains = measured.outlines.chains
+  expect chains.all(chain => chain.is_closed) and measured.outlines.junctions.is_empty()
+  expect chains.map(chain => chain.points[0])
+    == [Point { x: 10, y: 7 }, Point { x: 18, y: 15 }, Point { x: 26, y: 23 }]
+
+  center = Place { x: 8064, y: 8064 }
+  expect measured.measures.map(inside_of) == [
+    Inside { area: 588_424, center, is_brighter: true },
+    Inside { area: 260_744, center, is_brighter: false },
+    Inside { area: 64_136, center, is_brighter: true },
+  ]
 }
