@@ -8,7 +8,6 @@
 // any.
 
 import ./bands { Band }
-import ./noise
 import ./pictures { Picture }
 
 // The margin for noise of deviation 10. Texture can pass for grain, so this limits what it hides.
@@ -260,13 +259,53 @@ inline fn is_sign(above: [u8], row: [u8], below: [u8], x: Int) -> Bool {
   is_pair = min(here, next) > 0 and here + next <= gap
 
   // Where it's nearly all clipped, it leaves lone pixels that are a step off an even ground.
-  (darkest, brightest) = noise.side_range(above, row, below, x)
+  (darkest, brightest) = side_range(above, row, below, x)
   is_lone = 0 < here <= max_level_step and darkest == brightest
 
   is_pair or is_lone
 }
 
 inline fn faint_height(above: [u8], row: [u8], below: [u8], x: Int) -> u8 {
-  height = noise.speck_height(above, row, below, x)
+  height = speck_height(above, row, below, x)
   if height <= max_height { height } else { 0 }
+}
+
+// A speck is a pixel that's brighter or darker than all four that share a side with it. Returns the
+// sum of how far they stand out, on the band's odd rows.
+pub simd fn speckle(picture: Picture, band: Band) -> Int {
+  require 0 <= band.top <= picture.height, band.bottom <= band.top + bands.max_size
+  claim never panics
+
+  if picture.width < 3 { return 0 }
+  var total = 0
+  for y in band.top.round_down(2) + 1..min(band.bottom, picture.height - 1) by 2 {
+    (above, below) = (picture.nearest_row(y - 1), picture.nearest_row(y + 1))
+    total += row_speckle(above, picture.nearest_row(y), below)
+  }
+
+  total
+}
+
+inline fn row_speckle(above: [u8], row: [u8], below: [u8]) -> Int {
+  require above.size == row.size, below.size == row.size, row.size < 1 << 31
+  claim 0 <= result <= 255 * row.size
+
+  var total = 0
+  for x in 1..row.size - 1 { total += speck_height(above, row, below, x) }
+  total
+}
+
+// Returns how far a pixel stands out, or 0 if it isn't a speck.
+inline fn speck_height(above: [u8], row: [u8], below: [u8], x: Int) -> u8 {
+  (darkest, brightest) = side_range(above, row, below, x)
+
+  // At most one of these is above 0.
+  row[x].saturating_sub(brightest) | darkest.saturating_sub(row[x])
+}
+
+// Returns the darkest and the brightest of the four pixels that share a side with one.
+inline fn side_range(above: [u8], row: [u8], below: [u8], x: Int) -> (u8, u8) {
+  darkest = min(min(row[x - 1], row[x + 1]), min(above[x], below[x]))
+  brightest = max(max(row[x - 1], row[x + 1]), max(above[x], below[x]))
+  (darkest, brightest)
 }

@@ -65,3 +65,9 @@ test "nor do clean discs, bars or checks" (seed: u32, size: u8, degrees: u8, con
   side = 2.0 + F64(size) / 64.0
   expect margin_of(half_flat(scenes.pattern(40, 20, degrees, side, seed % 2 == 0, contrast))) == 0
 }
+
+test "the speckle is that of the plain version, however the picture is divided" (seed: u32) {
+  scene = scenes.any_scene(seed)
+  expect bands.of_size(each(1, 3, 96), scene.height).sum(band => speckle(scene.picture(), band))
+    == plain.speck_heights(scene.grid()).sum()
+}

@@ -10,8 +10,9 @@ import ./gradient { Slope, Slopes, Sobel }
 import ./grain { Grain }
 import ./ground
 import ./model
-import ./noise
 import ./pictures { Picture, Point }
+import ./roughness
+import ./shading
 import ./thresholds { Contrast, Thresholds, bin_count, bin_size }
 import ./tiles { Level, Patch, Tile, cell_width, lane_numbers, lanes, pitch }
 
@@ -83,7 +84,7 @@ pub fn Survey.new(picture: Picture, band_size: Int, faintest: Contrast? = none) 
 
   whole_grain = Grain.sum(parts.map(part => part.grain))
   margins = parts.map(part => part.margins[..])
-  rough_margin = noise.margin(picture, rows, margins, whole_grain.speckle())
+  rough_margin = roughness.margin(picture, rows, margins, whole_grain.speckle())
   is_shaded = parts.any(part => part.is_shaded) or whole_grain.has_signs()
 
   chosen = if faintest is some(step) {
@@ -346,9 +347,9 @@ fn survey_band(picture: Picture, band: Band) -> BandSurvey {
   BandSurvey {
     counts: histogram.counts(),
     ceilings,
-    margins: noise.margins(picture, band),
+    margins: roughness.margins(picture, band),
     grain: Grain(picture, band),
-    is_shaded: noise.has_shading(picture, band),
+    is_shaded: shading.has_step_of_one(picture, band),
   }
 }
 

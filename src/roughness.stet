@@ -1,8 +1,9 @@
-// Measures a picture's noise, and looks for shading, from the differences between its pixels.
+// Measures a picture's roughness, from the differences between its pixels.
 
 import masks
 import parallel
 import ./bands { Band }
+import ./grain
 import ./pictures { Picture }
 import ./tiles { lane_numbers }
 
@@ -102,46 +103,6 @@ inline fn twist(a: u16, b: u16, c: u16, d: u16) -> u16 {
   ((i16(a) - i16(c)) - (i16(b) - i16(d))).abs()
 }
 
-// A speck is a pixel that's brighter or darker than all four that share a side with it. Returns the
-// sum of how far they stand out, on the band's odd rows.
-simd fn speckle(picture: Picture, band: Band) -> Int {
-  require 0 <= band.top <= picture.height, band.bottom <= band.top + bands.max_size
-  claim never panics
-
-  if picture.width < 3 { return 0 }
-  var total = 0
-  for y in band.top.round_down(2) + 1..min(band.bottom, picture.height - 1) by 2 {
-    (above, below) = (picture.nearest_row(y - 1), picture.nearest_row(y + 1))
-    total += row_speckle(above, picture.nearest_row(y), below)
-  }
-
-  total
-}
-
-inline fn row_speckle(above: [u8], row: [u8], below: [u8]) -> Int {
-  require above.size == row.size, below.size == row.size, row.size < 1 << 31
-  claim 0 <= result <= 255 * row.size
-
-  var total = 0
-  for x in 1..row.size - 1 { total += speck_height(above, row, below, x) }
-  total
-}
-
-// Returns how far a pixel stands out, or 0 if it isn't a speck.
-pub inline fn speck_height(above: [u8], row: [u8], below: [u8], x: Int) -> u8 {
-  (darkest, brightest) = side_range(above, row, below, x)
-
-  // At most one of these is above 0.
-  row[x].saturating_sub(brightest) | darkest.saturating_sub(row[x])
-}
-
-// Returns the darkest and the brightest of the four pixels that share a side with one.
-pub inline fn side_range(above: [u8], row: [u8], below: [u8], x: Int) -> (u8, u8) {
-  darkest = min(min(row[x - 1], row[x + 1]), min(above[x], below[x]))
-  brightest = max(max(row[x - 1], row[x + 1]), max(above[x], below[x]))
-  (darkest, brightest)
-}
-
 // Returns the margin for a whole picture, given its bands and their margins. It takes the median
 // run, so that a few edges or a patch of texture don't pass for noise. `known_speckle` is any part
 // of the picture's speckle that has been summed already.
@@ -153,7 +114,7 @@ pub fn margin(picture: Picture, rows: [Band], parts: [[u16]], known_speckle: Int
 
   // In a camera frame that part is plenty, which saves reading the picture again.
   if most_margin(picture, known_speckle) >= usual { return usual }
-  min(usual, most_margin(picture, parallel.map(rows, band => speckle(picture, band)).sum()))
+  min(usual, most_margin(picture, parallel.map(rows, band => grain.speckle(picture, band)).sum()))
 }
 
 fn most_margin(picture: Picture, total_speckle: Int) -> Int {
@@ -186,31 +147,4 @@ inline fn count_below(values: [u16], limit: u16) -> Int {
   }
 
   count
-}
-
-// Whether any pixel of the band differs by exactly one gray level from the one to its right or the
-// one below. That's so in all gentle shading that isn't flat, and never in a clean step of 2 or
-// more on an even ground.
-pub simd fn has_shading(picture: Picture, band: Band) -> Bool {
-  claim never panics
-  claim result == any y in band.top..band.bottom { picture.is_shaded_row(y) }
-
-  if picture.is_empty() { return false }
-  for y in band.top..band.bottom {
-    row = picture.nearest_row(y)
-    if has_step_of_one(row[..row.size - 1], row[1..]) { return true }
-    if has_step_of_one(row, picture.nearest_row(y + 1)) { return true }
-  }
-
-  false
-}
-
-inline fn has_step_of_one(from: [u8], to: [u8]) -> Bool {
-  require from.size == to.size
-  claim result == any x in 0..from.size { (Int(from[x]) - to[x]).abs() == 1 }
-
-  // The loop doesn't stop early, so that it can use vectors.
-  var found: u8 = 0
-  for x in 0..from.size { found |= u8(max(from[x], to[x]) - min(from[x], to[x]) == 1) }
-  found != 0
 }
