@@ -1,17 +1,9 @@
-// The median roughness only speaks for a picture whose noise is alike all over. A flat area drags
-// it down to nothing, and so does a dark or clipped one that has less noise than the rest. So a
-// picture is judged by its faint specks too, and by how high they are rather than how many. Flat
-// areas and edges make none, and clipping leaves them nearly as high.
-//
-// They're tallied in square areas. The noisiest of those counts in any picture. All of them
-// together count if it has a flat area, since what noise is left may then be too sparse to fill
-// any.
+// Measures a picture's grain, for noise.stet to choose a margin from. A *speck* is a pixel that's
+// brighter or darker than all four that share a side with it. The faint ones are tallied in square
+// areas, and the flat blocks are counted.
 
 import ./bands { Band }
 import ./pictures { Picture }
-
-// The margin for noise of deviation 10. Texture can pass for grain, so this limits what it hides.
-pub const max_margin = 896
 
 // A picture has a flat area if one in this many of its 4 by 4 blocks is all one level. Noise whose
 // deviation is as low as half a level leaves only one in 300.
@@ -23,38 +15,42 @@ const max_height = 24
 // After digital gain, or from a sensor with few bits, levels may be this far apart.
 const max_level_step = 4
 
-// Noise of deviation s has specks whose mean height is 0.66 s, plus half a level from rounding. So
-// this gives a sixth more margin than its roughness would, which makes up for any clipping.
-const margin_per_height = 160
-
 // The rest is grainy if it has a sign of noise in this many blocks, and at least a few in all.
 // Noise has one in 10 or more however it's clipped, and a tangle of soft hairlines one in 60.
 const blocks_per_sign = 24
 const min_signs = 4
 
-// An area has 512 pixels on odd rows. Noise makes specks of 200 of them, and signs of 100.
+// An area has 512 pixels on odd rows. Noise makes specks of 200 of them, and signs of 100, so it's
+// grainy if it has this many.
 const area_size = 32
 const min_area_specks = 32
 const min_area_signs = 8
 
-// The highest of many areas' means is too high by chance, so this asks for less than
-// `margin_per_height` does. Even noise then gets up to a fifth more than by its roughness.
-const area_margin_per_height = 144
-const area_margin_offset = 112
-
 // What the specks say of a band, or of a whole picture.
 pub type Grain {
   pub readonly flat_blocks: Int = 0,
-  specks: Specks = Specks {},
-  // The margin that the noisiest area asks for.
-  area_margin: Int where it <= max_margin = 0,
+  // All its faint specks.
+  pub readonly specks: Specks = Specks {},
+  // Those of the grainy area in which they're highest, on average.
+  pub readonly noisiest_area: Specks? = none,
 }
 
 // Clean dots and hairlines make specks too, so only some of them are signs of noise.
-data Specks { count: Int = 0, total_height: Int = 0, tallest: Int = 0, signs: Int = 0 }
+pub data Specks { count: Int = 0, total_height: Int = 0, tallest: Int = 0, signs: Int = 0 }
+
+// It multiplies before it divides, so that only the result is rounded.
+pub fn Specks.mean_height_times(self, factor: Int) -> Int { factor * @total_height / @count }
+
+fn Specks.are_higher_than(self, other: Specks) -> Bool {
+  @total_height * other.count > other.total_height * @count
+}
 
 // Specks that are all one height are clean marks, or noise that's too slight to need a margin.
 fn Specks.vary(self) -> Bool { @total_height < @count * @tallest }
+
+fn is_grainy_area(specks: Specks) -> Bool {
+  specks.count >= min_area_specks and specks.signs >= min_area_signs and specks.vary()
+}
 
 // Looks at the blocks and the areas that start in a band.
 pub fn Grain.new(picture: Picture, band: Band) -> Grain {
@@ -62,7 +58,10 @@ pub fn Grain.new(picture: Picture, band: Band) -> Grain {
   for top in band.top.round_up(area_size)..band.bottom by area_size {
     for left in 0..picture.width - 3 by lanes {
       for specks in faint_specks(picture, left, top) {
-        grain.add(Grain { specks, area_margin: area_margin(specks) })
+        grain.add(Grain {
+          specks,
+          noisiest_area: if is_grainy_area(specks) { specks } else { none },
+        })
       }
     }
   }
@@ -82,59 +81,23 @@ fn Grain.add(edit self, other: Grain) {
   @specks.total_height += other.specks.total_height
   @specks.tallest = max(@specks.tallest, other.specks.tallest)
   @specks.signs += other.specks.signs
-  @area_margin = max(@area_margin, other.area_margin)
+
+  area = other.noisiest_area else return
+  if @noisiest_area is some(own) and not area.are_higher_than(own) { return }
+  @noisiest_area = area
 }
 
-// Returns how far the faint specks stand out in all.
-pub fn Grain.speckle(self) -> Int { @specks.total_height }
-
-// Whether there's any sign of noise. Then there may be shading too, though the levels are so far
-// apart that it has no steps of one.
-pub fn Grain.has_signs(self) -> Bool { @specks.signs > 0 }
-
-// Returns the margin that the picture's grain asks for, however low its median roughness is.
-pub fn Grain.margin(self, picture: Picture) -> Int {
-  claim result <= 896
-
-  max(@area_margin, @flat_margin(picture))
+pub fn Grain.has_flat_area(self, picture: Picture) -> Bool {
+  @flat_blocks > 0 and @flat_blocks * blocks_per_flat_block >= block_count(picture)
 }
 
-// Returns the margin for just the noise that a camera could have made. Bold, clean marks are rough
-// too, so `rough_margin` only counts as far as the faint specks bear it out.
-pub fn Grain.camera_margin(self, picture: Picture, rough_margin: Int) -> Int {
-  claim result <= 896
-
-  max(@margin(picture), min(@speck_margin(picture), rough_margin))
-}
-
-// Returns 0 unless the picture has a flat area and the rest is grainy.
-fn Grain.flat_margin(self, picture: Picture) -> Int {
-  claim result <= 896
-  claim if @flat_blocks == 0 { result == 0 }
-
-  is_flat = @flat_blocks > 0 and @flat_blocks * blocks_per_flat_block >= block_count(picture)
-  if is_flat { @speck_margin(picture) } else { 0 }
+// Whether the rest of the picture is grainy, apart from its flat blocks.
+pub fn Grain.is_grainy(self, picture: Picture) -> Bool {
+  needed = max(min_signs, (block_count(picture) - @flat_blocks) / blocks_per_sign)
+  @specks.signs >= needed and @specks.vary()
 }
 
 fn block_count(picture: Picture) -> Int { (picture.width / 4) * (picture.height / 4) }
-
-// Returns the margin that all the faint specks ask for, or 0 unless what isn't flat is grainy.
-fn Grain.speck_margin(self, picture: Picture) -> Int {
-  claim result <= 896
-
-  needed = max(min_signs, (block_count(picture) - @flat_blocks) / blocks_per_sign)
-  if @specks.signs < needed or not @specks.vary() { return 0 }
-  min(max_margin, margin_per_height * @specks.total_height / @specks.count - margin_per_height / 2)
-}
-
-// Returns the margin that one area's faint specks ask for, or 0 unless it's grainy.
-fn area_margin(specks: Specks) -> Int {
-  if specks.count < min_area_specks or specks.signs < min_area_signs or not specks.vary() {
-    return 0
-  }
-
-  min(max_margin, area_margin_per_height * specks.total_height / specks.count - area_margin_offset)
-}
 
 // Counts the 4 by 4 blocks that start in the band and are all one level.
 simd fn flat_blocks(picture: Picture, band: Band) -> Int {
@@ -270,8 +233,7 @@ inline fn faint_height(above: [u8], row: [u8], below: [u8], x: Int) -> u8 {
   if height <= max_height { height } else { 0 }
 }
 
-// A speck is a pixel that's brighter or darker than all four that share a side with it. Returns the
-// sum of how far they stand out, on the band's odd rows.
+// Returns the sum of how far the specks stand out, faint or not, on the band's odd rows.
 pub simd fn speckle(picture: Picture, band: Band) -> Int {
   require 0 <= band.top <= picture.height, band.bottom <= band.top + bands.max_size
   claim never panics

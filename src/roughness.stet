@@ -1,26 +1,21 @@
-// Measures a picture's roughness, from the differences between its pixels.
+// Measures how rough a picture is, which is the mean twist of its 2 by 2 squares. noise.stet
+// decides how much of that is noise.
 
 import masks
-import parallel
 import ./bands { Band }
-import ./grain
 import ./pictures { Picture }
 import ./tiles { lane_numbers }
 
-// White noise of deviation s has a mean roughness of 1.6 s, and gives each slope a deviation of
-// 17.4 s. So this puts the margin at a little over five deviations.
-const margin_per_roughness = 56
+// Roughness has this many units to a gray level, so that it can serve as a margin as it is. White
+// noise of deviation s has a roughness of 1.6 s levels, and gives each slope a deviation of 17.4 s.
+// So in these units its roughness is a little over five of those deviations.
+pub const units_per_level = 56
 
-// Slanted edges are rough too, and a picture may be full of them. But they make no specks, so only
-// this much roughness counts as noise for each level of speckle. White noise has 6, and noise of
-// two levels has 12, or 24 if it covers just half of the picture.
-const max_roughness_per_speckle = 24
-
-// Noise is measured in runs of up to this many pixels.
+// It's measured in runs of up to this many pixels.
 const run_size = 64
 
-// Returns the margin that each run asks for, on the band's even rows.
-pub simd fn margins(picture: Picture, band: Band) -> List<u16> {
+// Returns each run's roughness, on the band's even rows.
+pub simd fn of_runs(picture: Picture, band: Band) -> List<u16> {
   require 0 <= band.top <= picture.height
   claim never panics
 
@@ -35,25 +30,25 @@ pub simd fn margins(picture: Picture, band: Band) -> List<u16> {
     (upper, lower) = (picture.nearest_row(y), picture.nearest_row(y + 1))
     edit row = found.chunk((y - top) / 2, per_row)
     for i in 0..whole {
-      row[i] = u16(margin_per_roughness * roughness(upper, lower, i * run_size, 0) / run_size)
+      row[i] = u16(units_per_level * total_twist(upper, lower, i * run_size, 0) / run_size)
     }
 
     // A short last run is measured as the end of a whole one, if the row has room for that.
     if rest == 0 { continue }
     total = if whole > 0 {
-      roughness(upper, lower, size - run_size, u16(run_size - rest))
+      total_twist(upper, lower, size - run_size, u16(run_size - rest))
     } else {
-      short_roughness(upper, lower)
+      short_total_twist(upper, lower)
     }
 
-    row[whole] = u16(margin_per_roughness * total / rest)
+    row[whole] = u16(units_per_level * total / rest)
   }
 
   found
 }
 
 // Sums the twists of a run's 2 by 2 squares, apart from the first `skipped`.
-inline fn roughness(upper: [u8], lower: [u8], start: Int, skipped: u16) -> Int {
+inline fn total_twist(upper: [u8], lower: [u8], start: Int, skipped: u16) -> Int {
   claim 0 <= result <= 510 * max(run_size - skipped, 0)
 
   (a, b) = (upper[start..][..run_size + 1], lower[start..][..run_size + 1])
@@ -83,7 +78,7 @@ inline fn roughness(upper: [u8], lower: [u8], start: Int, skipped: u16) -> Int {
   total
 }
 
-inline fn short_roughness(upper: [u8], lower: [u8]) -> Int {
+inline fn short_total_twist(upper: [u8], lower: [u8]) -> Int {
   claim 0 <= result <= 510 * max(upper.size - 1, 0)
 
   var total = 0
@@ -103,27 +98,9 @@ inline fn twist(a: u16, b: u16, c: u16, d: u16) -> u16 {
   ((i16(a) - i16(c)) - (i16(b) - i16(d))).abs()
 }
 
-// Returns the margin for a whole picture, given its bands and their margins. It takes the median
-// run, so that a few edges or a patch of texture don't pass for noise. `known_speckle` is any part
-// of the picture's speckle that has been summed already.
-pub fn margin(picture: Picture, rows: [Band], parts: [[u16]], known_speckle: Int) -> Int {
-  usual = median(parts)
-
-  // Such a picture has no room for a speck, however noisy it is.
-  if picture.width < 3 or picture.height < 3 { return usual }
-
-  // In a camera frame that part is plenty, which saves reading the picture again.
-  if most_margin(picture, known_speckle) >= usual { return usual }
-  min(usual, most_margin(picture, parallel.map(rows, band => grain.speckle(picture, band)).sum()))
-}
-
-fn most_margin(picture: Picture, total_speckle: Int) -> Int {
-  pixel_count = (picture.width - 2) * ((picture.height - 1) / 2)
-  margin_per_roughness * max_roughness_per_speckle * total_speckle / pixel_count
-}
-
-// Finds the median a bit at a time, from the highest, since vectors count faster than they sort.
-simd fn median(parts: [[u16]]) -> Int {
+// Returns the roughness of the median run, so that a few edges or a patch of texture don't pass for
+// noise. It's found a bit at a time, from the highest, since vectors count faster than they sort.
+pub simd fn median(parts: [[u16]]) -> Int {
   count = parts.sum(part => part.size)
   if count == 0 { return 0 }
 

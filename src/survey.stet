@@ -8,8 +8,8 @@ import parallel
 import ./bands { Band }
 import ./gradient { Slope, Slopes, Sobel }
 import ./grain { Grain }
-import ./ground
 import ./model
+import ./noise { Readings }
 import ./pictures { Picture, Point }
 import ./roughness
 import ./shading
@@ -79,27 +79,22 @@ pub fn Survey.new(picture: Picture, band_size: Int, faintest: Contrast? = none) 
   }
 
   prove every y in 0..height {
-    if picture.is_shaded_row(y) { parts[y / band_size.round_up(cell_height)].is_shaded }
+    if picture.is_shaded_row(y) { parts[y / band_size.round_up(cell_height)].has_step_of_one }
   }
 
-  whole_grain = Grain.sum(parts.map(part => part.grain))
-  margins = parts.map(part => part.margins[..])
-  rough_margin = roughness.margin(picture, rows, margins, whole_grain.speckle())
-  is_shaded = parts.any(part => part.is_shaded) or whole_grain.has_signs()
-
-  chosen = if faintest is some(step) {
-    margin = whole_grain.camera_margin(picture, rough_margin)
-    thresholds.for_faintest(step, margin, is_shaded)
-  } else {
-    // Roughness only counts for more than a camera's noise if it's in half of the picture.
-    is_texture = rough_margin > grain.max_margin
-      and ground.fills_most(picture, rows, whole_grain.flat_blocks > 0)
-    margin =
-      max(if is_texture { grain.max_margin } else { rough_margin }, whole_grain.margin(picture))
-    thresholds.of(counts, margin, is_shaded)
+  readings = Readings {
+    picture,
+    bands: rows,
+    median_roughness: roughness.median(parts.map(part => part.roughness[..])),
+    grain: Grain.sum(parts.map(part => part.grain)),
+    has_step_of_one: parts.any(part => part.has_step_of_one),
   }
 
-  Survey { thresholds: chosen, ceilings, cells_per_row: picture.width.ceil_div(cell_width) }
+  Survey {
+    thresholds: thresholds.for_picture(counts, readings, faintest),
+    ceilings,
+    cells_per_row: picture.width.ceil_div(cell_width),
+  }
 }
 
 // Whether any pixel could be strong. Noise lifts a few ceilings that high though no pixel is, so
@@ -285,14 +280,14 @@ pub proof fn lively_rows_miss_nothing(
 type BandSurvey {
   counts: List<Int>,
   ceilings: List<u16>,
-  margins: List<u16>,
+  roughness: List<u16>,
   grain: Grain,
-  is_shaded: Bool,
+  has_step_of_one: Bool,
 }
 
 fn survey_band(picture: Picture, band: Band) -> BandSurvey {
   require band.top <= band.bottom
-  claim result.is_shaded == any y in band.top..band.bottom { picture.is_shaded_row(y) }
+  claim result.has_step_of_one == any y in band.top..band.bottom { picture.is_shaded_row(y) }
   claim if has_whole_cells(picture, band) {
     first = cells_across(picture) * band.top.ceil_div(cell_height)
     first + result.ceilings.size == cells_across(picture) * band.bottom.ceil_div(cell_height)
@@ -347,9 +342,9 @@ fn survey_band(picture: Picture, band: Band) -> BandSurvey {
   BandSurvey {
     counts: histogram.counts(),
     ceilings,
-    margins: roughness.margins(picture, band),
+    roughness: roughness.of_runs(picture, band),
     grain: Grain(picture, band),
-    is_shaded: shading.has_step_of_one(picture, band),
+    has_step_of_one: shading.has_step_of_one(picture, band),
   }
 }
 

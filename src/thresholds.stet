@@ -6,6 +6,7 @@
 // A caller may give the faintest step that's wanted, which replaces the background and the split.
 
 import ./gradient { max_gentle_strength }
+import ./noise { Readings }
 
 // A crest is strong if its strength is at least `strong`, and otherwise weak if it's at least
 // `weak`. A clean step of one gray level has a strength of 40.
@@ -26,9 +27,22 @@ const min_shading_margin = 112
 pub const bin_size = 16
 pub const bin_count = gradient.max_strength / bin_size + 1
 
-// `counts` has the number of strengths in each bin, and `noise_margin` is how far a strong crest
-// has to stand above the background to clear the noise.
-pub fn of(counts: [Int], noise_margin: Int, is_shaded: Bool) -> Thresholds {
+// `counts` has the number of strengths in each bin.
+pub fn for_picture(counts: [Int], readings: Readings, faintest: Contrast?) -> Thresholds {
+  claim 0 < result.weak < result.strong
+  claim if faintest is some(step) { result.go_by(step) }
+  claim if readings.has_step_of_one { result.weak > max_gentle_strength }
+
+  is_shaded = noise.counts_as_shaded(readings)
+  if faintest is some(step) {
+    for_faintest(step, noise.camera_margin(readings), is_shaded)
+  } else {
+    of(counts, noise.margin(readings), is_shaded)
+  }
+}
+
+// `noise_margin` is how far a strong crest has to stand above the background to clear the noise.
+fn of(counts: [Int], noise_margin: Int, is_shaded: Bool) -> Thresholds {
   claim 0 < result.weak < result.strong
   claim if is_shaded { result.weak > max_gentle_strength }
   claim result.strong >= noise_margin + (if is_shaded { max_gentle_strength } else { 0 })
@@ -63,7 +77,7 @@ const strong_per_level = 32
 const weak_per_level = 16
 
 // Returns the thresholds for the faintest step that's wanted, unless shading or noise needs higher.
-pub fn for_faintest(faintest: Contrast, noise_margin: Int, is_shaded: Bool) -> Thresholds {
+fn for_faintest(faintest: Contrast, noise_margin: Int, is_shaded: Bool) -> Thresholds {
   claim 0 < result.weak < result.strong
   claim if noise_margin <= 896 { result.go_by(faintest) }
 
@@ -87,12 +101,17 @@ pub fn for_faintest(faintest: Contrast, noise_margin: Int, is_shaded: Bool) -> T
 
 // Whether these are the thresholds that a number asks for, or are raised no higher than noise of
 // deviation 10 needs. So from 39 up, the picture makes no difference.
+//
+// That noise has a margin of 896, and gentle shading a strength of up to 176. So the strong
+// threshold goes up to 176 + 896 = 1072, and the weak one to 176 + 896 / 2 = 624, which is 16
+// times 39. These are README.md's numbers, spelled out so that a slip in any of the constants fails
+// the proof.
 pub spec fn Thresholds.go_by(self, faintest: Int) -> Bool {
   16 * faintest <= @weak <= max(16 * faintest, 624)
     and 32 * faintest <= @strong <= max(32 * faintest, 1072)
 }
 
-// A larger number never gives lower thresholds, with any margin that `grain.camera_margin` gives.
+// A larger number never gives lower thresholds, with any margin that `noise.camera_margin` gives.
 pub proof fn larger_is_never_lower(small: Contrast, large: Contrast, margin: Int, is_shaded: Bool) {
   require small <= large, margin <= 896
   claim for_faintest(small, margin, is_shaded).weak <= for_faintest(large, margin, is_shaded).weak
