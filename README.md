@@ -218,7 +218,7 @@ same on any number of cores. `STET_CORES=1` keeps a program to one.
 
 1. **The survey** blurs each tile (5 by 5) and takes its Sobel gradient, with SIMD. It counts the
    strengths, measures the noise, and notes which small cells could hold an edge. If the picture
-   seems very noisy, it's read again to count its plain ground.
+   seems very noisy, it's read again to count its ground.
 2. **The thresholds.** The strong one is Otsu's split of the strengths, raised if need be to clear
    the picture's background and noise. The weak one is halfway down to the background. Both are then
    raised to clear gentle shading, as above. A number from the caller replaces the split and the
@@ -299,7 +299,7 @@ measured, and measuring it is only tested.
 | Blur and gradient | They equal the formulas in src/model.stet, whatever bytes lie between the rows. Brightening changes no gradient (part of rule 3). | Finding the crests from them. |
 | Thresholds with no number | A step of one level is noticed exactly when there is one. The weak threshold is above the measured background. The strong one clears that, and any gentle shading, by the noise margin. | Measuring the background and Otsu's split. Taking signs of noise for shading. That the thresholds aren't too high. |
 | Thresholds from a number (rules 15 and 16) | The strong one clears any gentle shading by the noise margin. For the same margin, a larger number never gives lower ones. A sharp step of two thirds of the number is never strong, and one of a quarter is never even weak. With no noise, a step of the whole number is strong, for numbers from 8 up, or from 2 with no shading. | That a sharp step has a strength of 37 to 43 for each level, which those proofs assume. That the noise margin is the same for any number, and is 0 in a clean picture. |
-| Camera noise (part of rule 8) | Allowing for the noisiest area, or for a flat one, never asks for a noise margin above 896, which suits a deviation of 10. A flat area asks for none if no flat block was counted. **With no number, the usual measure of noise still applies, and has no such limit.** | Counting the flat blocks and the specks. That it asks for enough, and leaves clean pictures alone. That the usual measure is held to 896 where most of the picture is plain ground. |
+| Camera noise (part of rule 8) | Allowing for the noisiest area, or for a flat one, never asks for a noise margin above 896, which suits a deviation of 10. A flat area asks for none if no flat block was counted. **With no number, the usual measure of noise still applies, and has no such limit.** | Counting the flat blocks and the specks. That it asks for enough, and leaves clean pictures alone. That the usual measure is held to 896 where most of the picture is ground. |
 | Skipping calm areas | The survey only ends a call early if no pixel is strong. The rows that it says to skip have no pixel that's even weak. | That all the other rows are searched. |
 | Thinning (rule 4) | The last pass only removes an *elbow*, which is a pixel with one neighbor beside it and another above or below. It only does so if the elbow has an open side, and its neighbors hold together without it. Any that it tries, and that's still an elbow afterward, is a junction. | The vector pass before it, and choosing which elbows to try. That whole outlines and loops survive. |
 | Dropping weak pixels (rule 1) | Of the weak pixels that it's given, it drops exactly those that connect to no other kind. A band drops none that reach its first or last row, and only keeps for good those that reach a pixel which is neither weak nor waiting to be thinned. | Listing the weak pixels and the elbows, and joining the bands. |
@@ -323,7 +323,7 @@ test/importer.sh checks that the example above runs, and passes `stet prove`, in
 
 **Checked at run time:** the indexes and sums that the compiler couldn't prove safe. One that failed
 would stop the caller's program. Only seven functions read your pixels: the blur, the three that
-measure a band's noise, and the searches for shading, flat blocks and plain ground. They're proved
+measure a band's noise, and the searches for shading, flat blocks and ground. They're proved
 never to panic on any accepted picture, given rows and columns that are checked on every call. That
 the rest of `find` and `measure` ends without a panic is only tested. That includes every width and
 every height up to 530, and in slow/longest_sides.stet, which is run by hand, 2^31 - 1 columns and

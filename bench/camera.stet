@@ -32,8 +32,10 @@ fn main() {
 
   medians = times.map(each => each.sorted()[each.size / 2].micros())
   for i, (subject, scene) in run {
-    (plain, bridged) = (medians[2 * i], medians[2 * i + 1])
-    Log.line("{scene.width} by {scene.height}, {subject}: {plain} us, or {bridged} with bridging")
+    (unbridged, bridged) = (medians[2 * i], medians[2 * i + 1])
+    Log.line(
+      "{scene.width} by {scene.height}, {subject}: {unbridged} us, or {bridged} with bridging"
+    )
   }
 
   Log.line("a round takes {medians.sum()} us")

@@ -1,5 +1,5 @@
 // Roughness is measured in runs, and a little bold texture makes a whole run rough. So thin strips
-// of it can make most runs rough, though most pixels are plain ground. This counts those pixels.
+// of it can make most runs rough, though most pixels are ground. This counts those pixels.
 
 import parallel
 import ./bands { Band }
@@ -9,11 +9,11 @@ import ./pictures { Picture }
 const block_width = 8
 const block_height = 4
 
-// A block is calm if its levels are no further apart than this. Noise of deviation 5 leaves most
-// blocks calm, and noise of deviation 10 hardly any.
-const max_calm_range = 24
+// A block is quiet if its levels are no further apart than this. Noise of deviation 5 leaves most
+// blocks quiet, and noise of deviation 10 hardly any.
+const max_quiet_range = 24
 
-// Whether over half of the pixels are plain. They are if they're in a calm block, or have the
+// Whether over half of the pixels are ground. They are if they're in a quiet block, or have the
 // ground's level, however closely texture surrounds them. The ground's level is one that fills a
 // block. `rows` has all the picture's bands, and `may_be_flat` saves time where no block can be
 // filled.
@@ -26,17 +26,17 @@ pub fn fills_most(picture: Picture, rows: [Band], may_be_flat: Bool) -> Bool {
     }
   }
 
-  parts.sum(part => part.calm) + most_of_a_level > picture.width * picture.height / 2
+  parts.sum(part => part.quiet) + most_of_a_level > picture.width * picture.height / 2
 }
 
 type Tally {
-  // The number of pixels in calm blocks, and of the other pixels at each level.
-  calm: Int = 0,
+  // The number of pixels in quiet blocks, and of the other pixels at each level.
+  quiet: Int = 0,
   others: [Int; 256] = [0; 256],
   fills_block: [Bool; 256] = [false; 256],
 }
 
-// Looks at the blocks that start in a band. One that the border cuts short is never calm.
+// Looks at the blocks that start in a band. One that the border cuts short is never quiet.
 simd fn tally(picture: Picture, band: Band, may_be_flat: Bool) -> Tally {
   require 0 <= band.top <= band.bottom <= picture.height, band.bottom <= band.top + bands.max_size
   claim never panics
@@ -55,8 +55,8 @@ simd fn tally(picture: Picture, band: Band, may_be_flat: Bool) -> Tally {
       if width == block_width and height == block_height {
         (darkest, brightest) = level_range(rows, left)
         if darkest == brightest { found.fills_block[darkest] = true }
-        if brightest - darkest <= max_calm_range {
-          found.calm += block_width * block_height
+        if brightest - darkest <= max_quiet_range {
+          found.quiet += block_width * block_height
           continue
         }
       }

@@ -1,7 +1,7 @@
 import ../tests/plain
 import ../tests/scenes { Scene }
 
-fn is_mostly_plain(scene: Scene) -> Bool {
+fn is_mostly_ground(scene: Scene) -> Bool {
   fills_most(scene.picture(), bands.of_size(each(1, 3, 96), scene.height), may_be_flat: true)
 }
 
@@ -12,10 +12,10 @@ test "the ground has to fill over half, wherever the texture is" {
     if is_ground { 128 } else { y % 2 * 255 }
   })
 
-  expect is_mostly_plain(scene) == (columns == 61)
+  expect is_mostly_ground(scene) == (columns == 61)
 }
 
 test "the answer is that of the plain version" (seed: u32, percent: u8) {
   scene = scenes.any_scene(seed).with_any_texture(percent % 100, seed, (_, _) => false)
-  expect is_mostly_plain(scene) == plain.is_mostly_plain(scene.grid())
+  expect is_mostly_ground(scene) == plain.is_mostly_ground(scene.grid())
 }

@@ -449,9 +449,9 @@ simd fn survey_column(
     ceilings[top / cell_height * cells_per_row] = ceiling
     proof one_more_is_written(old ceilings, before, ceilings, cells_per_row, patch, top)
     histogram.highest = max(histogram.highest, ceiling / bin_size)
-    if ceiling / bin_size < calm_bins {
+    if ceiling / bin_size < low_bins {
       samples[pair_count * lanes..].fill(no_bin)
-      histogram.add_calm(samples, pair_count * Int(width).ceil_div(2))
+      histogram.add_low(samples, pair_count * Int(width).ceil_div(2))
     } else {
       histogram.add_each(samples[..pair_count * lanes])
     }
@@ -469,7 +469,7 @@ const cell_samples = lanes * cell_height / 2
 const tally_count = 4
 
 // A cell whose samples are all under this bin is counted a bin at a time, with vectors.
-const calm_bins = 48
+const low_bins = 48
 
 // No sample is above the bin `highest`.
 type Histogram { tallies: List<[Int; tally_count]>, highest: Bin }
@@ -489,14 +489,14 @@ inline fn Histogram.add_each(edit self, samples: [Bin]) {
   }
 }
 
-// Counts a cell's `count` samples, which are all under `calm_bins`.
-inline fn Histogram.add_calm(edit self, samples: [Bin; cell_samples], count: Int) {
-  edit tallies = @tallies[..calm_bins]
+// Counts a cell's `count` samples, which are all under `low_bins`.
+inline fn Histogram.add_low(edit self, samples: [Bin; cell_samples], count: Int) {
+  edit tallies = @tallies[..low_bins]
   var bytes = [u8(0); cell_samples]
   for k in 0..cell_samples { bytes[k] = u8(min(samples[k], 255)) }
 
   var counted = 0
-  for bin in 0..calm_bins {
+  for bin in 0..low_bins {
     var found = 0
     for at in 0..cell_samples by 64 {
       found += masks.bitmask_x64(k => bytes[at + k] == u8(bin)).count_ones()

@@ -1,5 +1,5 @@
 // Chooses the thresholds from three statistics: how noisy the picture is, how strong the gradient
-// of its background is, and where its strengths split into a calm group and a sharp one.
+// of its background is, and where its strengths split into a low group and a high one.
 // If the picture has shading, they're raised to clear the steepest that's gentle.
 // All of this comes from differences between pixels, so overall brightness can't affect them.
 //
@@ -56,7 +56,7 @@ fn choose(background: Size, margin: Size, split: Size, is_shaded: Bool) -> Thres
   // Neither the background nor its noise counts as strong, and the background isn't even weak.
   claim background < result.weak < result.strong and result.strong >= background + margin
 
-  // The same goes for gentle shading, however calm the rest of the picture is.
+  // The same goes for gentle shading, however even the rest of the picture is.
   claim if is_shaded {
     result.weak > max_gentle_strength and result.strong >= max_gentle_strength + margin
   }

@@ -139,7 +139,7 @@ pub fn choose_thresholds(picture: Grid, strengths: Grid) -> (Int, Int) {
   samples.sort()
   background = if samples.is_empty() { 0 } else { samples[samples.size / 4] }
   var noise = max(noise_margin(picture), grain_margin(picture))
-  if noise > 56 * 16 and is_mostly_plain(picture) { noise = 56 * 16 }
+  if noise > 56 * 16 and is_mostly_ground(picture) { noise = 56 * 16 }
   strong = max(otsu_split(samples), background + max(64, noise))
   above_shading(picture, (background + strong) / 2, strong, noise)
 }
@@ -196,9 +196,9 @@ fn noise_margin(picture: Grid) -> Int {
   if specks.is_empty() { usual } else { min(usual, 56 * 24 * specks.sum() / specks.size) }
 }
 
-// Whether over half of the pixels are in calm blocks of 8 by 4, or at one level that fills such a
+// Whether over half of the pixels are in quiet blocks of 8 by 4, or at one level that fills such a
 // block.
-pub fn is_mostly_plain(picture: Grid) -> Bool {
+pub fn is_mostly_ground(picture: Grid) -> Bool {
   var others = copy picture, grounds = Set<Int>()
   for top in 0..=picture.height - 4 by 4 {
     for left in 0..=picture.width - 8 by 8 {
