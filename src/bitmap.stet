@@ -2,7 +2,7 @@
 
 import masks
 import ./bands { Band }
-import ./neighbors { Direction, Neighbors, ThreeBits }
+import ./neighbors { Way, Neighbors, ThreeBits }
 import ./pictures { Point, Side }
 
 // A pixel's position as one number, `y * stride + x`, so that places are in reading order.
@@ -65,10 +65,10 @@ pub inline fn Bitmap.point(self, place: Place) -> Point {
 }
 
 // Returns the place of a pixel's neighbor.
-pub inline fn Bitmap.step(self, from: Place, direction: Direction) -> Place {
-  claim result == neighbor(@stride(), from, direction)
+pub inline fn Bitmap.step(self, from: Place, way: Way) -> Place {
+  claim result == neighbor(@stride(), from, way)
 
-  from + @place(neighbors.step(Point { x: 0, y: 0 }, direction))
+  from + @place(neighbors.step(Point { x: 0, y: 0 }, way))
 }
 
 // Whether two pixels touch, or are the same.
@@ -108,7 +108,7 @@ pub spec fn neighbor(stride: Int, place: Int, way: Int) -> Int {
   place + (if way < 3 { -stride } else if way < 6 { 0 } else { stride }) + way % 3 - 1
 }
 
-// The eight directions lead to the pixels that touch this one, and to no others.
+// The eight ways lead to the pixels that touch this one, and to no others.
 proof fn ways_reach_all(stride: Int, place: Int) {
   require stride >= 64
   claim every way in 0..9 {
@@ -258,7 +258,7 @@ pub spec fn Bitmap.neighborhood(self, place: Int) -> Neighbors {
     | @bit_for(place, 8)
 }
 
-spec fn Bitmap.bit_for(self, place: Int, way: Direction) -> Neighbors {
+spec fn Bitmap.bit_for(self, place: Int, way: Way) -> Neighbors {
   if @holds(neighbor(@stride(), place, way)) { 1 << way } else { 0 }
 }
 

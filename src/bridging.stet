@@ -8,7 +8,7 @@
 import parallel
 import ./bands { Band }
 import ./bitmap { Bitmap, Place, Window }
-import ./neighbors { Direction, Neighbors }
+import ./neighbors { Way, Neighbors }
 import ./pictures { Picture, Point }
 
 // An end's bridge depends on the pixels this far from it.
@@ -92,7 +92,7 @@ simd fn bridge_ends(edit edges: Bitmap, picture: Picture, ends: [Place]) -> List
 
     // Joining two ends comes first, since it makes no junction, which would split a loop.
     ways = ways_ahead(around)
-    if way_to_other_end(edges, picture, end, ways) is some((first, last)) {
+    if path_to_other_end(edges, picture, end, ways) is some((first, last)) {
       edges.add(first)
       edges.add(last)
       bridges.push(Bridge { end, gap: first })
@@ -101,9 +101,9 @@ simd fn bridge_ends(edit edges: Bitmap, picture: Picture, ends: [Place]) -> List
     }
 
     point = edges.point(end)
-    for direction in ways {
-      gap = edges.step(end, direction)
-      if picture.has(neighbors.step(point, direction)) and try_bridge(edit edges, gap) {
+    for way in ways {
+      gap = edges.step(end, way)
+      if picture.has(neighbors.step(point, way)) and try_bridge(edit edges, gap) {
         bridges.push(Bridge { end, gap })
         break
       }
@@ -113,13 +113,13 @@ simd fn bridge_ends(edit edges: Bitmap, picture: Picture, ends: [Place]) -> List
   bridges
 }
 
-// Returns the first and last pixels of the shortest way from a free end to another. It has one or
+// Returns the first and last pixels of the shortest path from a free end to another. It has one or
 // two, and they touch no other pixel of an outline.
-inline fn way_to_other_end(
+inline fn path_to_other_end(
   edges: Bitmap,
   picture: Picture,
   end: Place,
-  ways: [Direction; 3],
+  ways: [Way; 3],
 ) -> (Place, Place)? {
   point = edges.point(end)
   var found: (Place, Place)? = none
@@ -153,7 +153,7 @@ inline fn is_other_end(edges: Bitmap, end: Place, gap: Place, touched: Neighbors
 }
 
 // Returns the ways to go on from a free end that has this one neighbor.
-inline fn ways_ahead(around: Neighbors) -> [Direction; 3] {
+inline fn ways_ahead(around: Neighbors) -> [Way; 3] {
   proved require around.count_ones() == 1 and not neighbors.includes(around, 4)
   claim every way in result { way != 4 and not neighbors.includes(around, way) }
 
@@ -161,7 +161,7 @@ inline fn ways_ahead(around: Neighbors) -> [Direction; 3] {
 }
 
 // For each heading, the way straight on, and then the two that are next to it. 4 isn't a heading.
-const ahead: [[Direction; 3]; 9] = [
+const ahead: [[Way; 3]; 9] = [
   [0, 1, 3],
   [1, 0, 2],
   [2, 1, 5],
@@ -192,8 +192,8 @@ inline fn try_bridge(edit edges: Bitmap, gap: Place) -> Bool {
 
   edges.add(gap)
   var is_thin = true
-  neighbors.each_direction(touched, direction => {
-    around = edges.around(edges.step(gap, direction))
+  neighbors.each_way(touched, way => {
+    around = edges.around(edges.step(gap, way))
     if neighbors.is_elbow(around) and not neighbors.is_junction(neighbors.links(around)) {
       is_thin = false
     }

@@ -6,7 +6,7 @@
 import parallel
 import ./bands { Band }
 import ./bitmap { Bitmap, Place, Window }
-import ./neighbors { Direction, Neighbors, is_junction }
+import ./neighbors { Way, Neighbors, is_junction }
 import ./pictures { Point }
 import ./walking { Trail, Turns }
 
@@ -131,8 +131,8 @@ inline fn Tracer.trace_node(edit self, node: Place) {
   if is_junction(links) { @traced.junctions.push(point) }
   @walked.add(node)
 
-  neighbors.each_direction(links, direction => {
-    second = @edges.step(node, direction)
+  neighbors.each_way(links, way => {
+    second = @edges.step(node, way)
     if @is_in_band(second) and @walked.has(second) { return }
 
     (before_last, last) = @trail.walk_to_node(@edges, @turns, node, second)
@@ -169,6 +169,6 @@ inline fn Tracer.mark_tops(edit self) {
 
 // Returns the link that goes clockwise from a loop's first pixel in reading order. That pixel's
 // links can only lead east or down.
-fn clockwise(links: Neighbors) -> Direction {
+fn clockwise(links: Neighbors) -> Way {
   if (links & neighbors.east) != 0 { links.trailing_zeros() } else { links.bit_width() - 1 }
 }

@@ -7,9 +7,9 @@ import ./pictures { Point }
 //     0 1 2
 //     3 . 5
 //     6 7 8
-pub type Direction = Int where 0 <= it <= 8
+pub type Way = Int where 0 <= it <= 8
 
-// A set of neighbors, with a bit for each direction.
+// A set of neighbors, with a bit for each way.
 pub type Neighbors = Int where 0 <= it < 512
 
 pub const north_west = 1 << 0
@@ -32,11 +32,11 @@ const quarters = [
 const column_steps: [i32; 9] = [-1, 0, 1, -1, 0, 1, -1, 0, 1]
 const row_steps: [i32; 9] = [-1, -1, -1, 0, 0, 0, 1, 1, 1]
 
-pub inline fn step(from: Point, direction: Direction) -> Point {
-  Point { x: from.x + column_steps[direction], y: from.y + row_steps[direction] }
+pub inline fn step(from: Point, way: Way) -> Point {
+  Point { x: from.x + column_steps[way], y: from.y + row_steps[way] }
 }
 
-pub fn opposite(direction: Direction) -> Direction { 8 - direction }
+pub fn opposite(way: Way) -> Way { 8 - way }
 
 pub spec fn includes(set: Neighbors, way: Int) -> Bool { 0 <= way < 9 and ((set >> way) & 1) == 1 }
 
@@ -56,20 +56,20 @@ pub proof fn same_ways_are_equal(a: Neighbors, b: Neighbors) {
   claim if every way in 0..9 { includes(a, way) == includes(b, way) } { a == b }
 }
 
-// Removes the first direction in reading order from a set that has some, and returns it.
-pub inline fn take_first(edit set: Neighbors) -> Direction {
+// Removes the first way in reading order from a set that has some, and returns it.
+pub inline fn take_first(edit set: Neighbors) -> Way {
   claim includes(old set, result)
   claim every way in 0..9 {
     includes(set, way) == (includes(old set, way) and way != result)
   }
 
-  first = Direction(u32(set).trailing_zeros())
+  first = Way(u32(set).trailing_zeros())
   set &= set - 1
   first
 }
 
-// Visits the directions in a set, in reading order.
-pub inline fn each_direction(set: Neighbors, visit: fn(Direction)) {
+// Visits the ways in a set, in reading order.
+pub inline fn each_way(set: Neighbors, visit: fn(Way)) {
   var rest: Neighbors = set
   while rest != 0 { visit(take_first(edit rest)) }
 }
@@ -99,7 +99,7 @@ pub fn is_redundant(around: Neighbors) -> Bool {
 const sides = north | west | east | south
 
 // Whether the first of a set of neighbors reaches the rest, without the pixel in their middle. The
-// longest way round takes five steps.
+// longest path around takes five steps.
 spec fn is_one_piece(around: Neighbors) -> Bool {
   set = around & 0b111_101_111
   first = set & ~(set - 1)

@@ -38,8 +38,8 @@ simd fn hairs_in(
 
     hairs.clear()
     others.clear()
-    neighbors.each_direction(links, direction => {
-      first = edges.step(node, direction)
+    neighbors.each_way(links, way => {
+      first = edges.step(node, way)
       if end_of_hair(edges, picture, node, first) is some(last) {
         hairs.extend([first, last])
       } else {

@@ -15,7 +15,7 @@ const no_turn = 3
 
 const turn_points = List.filled_by(512, around => {
   var sum = Point { x: 0, y: 0 }
-  neighbors.each_direction(neighbors.links(around), way => { sum = neighbors.step(sum, way) })
+  neighbors.each_way(neighbors.links(around), way => { sum = neighbors.step(sum, way) })
   if neighbors.is_node(neighbors.links(around)) { Point { x: no_turn, y: 0 } } else { sum }
 })
 
