@@ -2,18 +2,18 @@
 
 import masks
 import ./bands { Band }
-import ./neighbors { Way, Neighbors, ThreeBits }
+import ./neighbors { Neighbors, ThreeBits, Way }
 import ./pictures { Point, Side }
 
-// A pixel's position as one number, `y * stride + x`, so that places are in reading order.
-pub type Place = Int
+// A pixel's position as one number, `y * stride + x`, so that indexes are in reading order.
+pub type Index = Int
 
 // It holds a band of a picture's rows. Each row ends with at least one empty bit, and there's an
 // empty row above and below, so reading a pixel's neighbors has no special cases.
 pub type Bitmap {
   pub bytes: List<u8>,
   pub readonly width: Side,
-  // The number of bytes in a row. It's a power of two, so that a place's column is its low bits.
+  // The number of bytes in a row. It's a power of two, so that an index's column is its low bits.
   pub readonly row_size: Int where 8 <= it <= 1 << 28,
   // Where the picture's first row would be in `bytes`.
   pub readonly origin: Int where -(1 << 59) <= it <= 1 << 29,
@@ -28,7 +28,7 @@ pub fn Bitmap.new(width: Side, height: Side) -> Bitmap {
   Bitmap.for_band(width, Band { top: 0, bottom: height })
 }
 
-// Returns an empty set for one band. A place means the same pixel in all of a picture's sets.
+// Returns an empty set for one band. An index means the same pixel in all of a picture's sets.
 pub fn Bitmap.for_band(width: Side, band: Band) -> Bitmap {
   row_size = max(8, 1 << (width / 8).bit_width())
 
@@ -39,7 +39,7 @@ pub fn Bitmap.for_band(width: Side, band: Band) -> Bitmap {
 
 // Returns an empty set for the same rows.
 pub fn Bitmap.blank_copy(self) -> Bitmap {
-  claim result.row_size == @row_size and every place: Place { not result.holds(place) }
+  claim result.row_size == @row_size and every index: Index { not result.holds(index) }
 
   Bitmap { ..self, bytes: List.filled(@bytes.size, u8(0)) }
 }
@@ -57,37 +57,37 @@ pub inline fn Bitmap.rows(self, band: Band) -> edit [u8] {
 }
 
 pub inline fn Bitmap.stride(self) -> Int { 8 * @row_size }
-pub inline fn Bitmap.row_start(self, y: Int) -> Place { y * @stride() }
-pub inline fn Bitmap.place(self, point: Point) -> Place { @row_start(point.y) + point.x }
+pub inline fn Bitmap.row_start(self, y: Int) -> Index { y * @stride() }
+pub inline fn Bitmap.index_of(self, point: Point) -> Index { @row_start(point.y) + point.x }
 
-pub inline fn Bitmap.point(self, place: Place) -> Point {
-  Point { x: i32(place & (@stride() - 1)), y: i32(place >> (@stride() - 1).bit_width()) }
+pub inline fn Bitmap.point(self, index: Index) -> Point {
+  Point { x: i32(index & (@stride() - 1)), y: i32(index >> (@stride() - 1).bit_width()) }
 }
 
-// Returns the place of a pixel's neighbor.
-pub inline fn Bitmap.step(self, from: Place, way: Way) -> Place {
+// Returns the index of a pixel's neighbor.
+pub inline fn Bitmap.step(self, from: Index, way: Way) -> Index {
   claim result == neighbor(@stride(), from, way)
 
-  from + @place(neighbors.step(Point { x: 0, y: 0 }, way))
+  from + @index_of(neighbors.step(Point { x: 0, y: 0 }, way))
 }
 
 // Whether two pixels touch, or are the same.
-pub inline fn Bitmap.are_close(self, a: Place, b: Place) -> Bool {
+pub inline fn Bitmap.are_close(self, a: Index, b: Index) -> Bool {
   (a - b).abs() <= 1 or ((a - b).abs() - @stride()).abs() <= 1
 }
 
-// Whether a pixel is in the set. Unlike `has`, it takes any place at all.
-pub spec fn Bitmap.holds(self, place: Int) -> Bool {
+// Whether a pixel is in the set. Unlike `has`, it takes any index at all.
+pub spec fn Bitmap.holds(self, index: Int) -> Bool {
   opaque
 
-  claim if result { Int.min_value() <= place <= Int.max_value() }
+  claim if result { Int.min_value() <= index <= Int.max_value() }
 
-  at = @origin + (place >> 3)
-  0 <= at < @bytes.size and ((@bytes[at] >> (place & 7)) & 1) == 1
+  at = @origin + (index >> 3)
+  0 <= at < @bytes.size and ((@bytes[at] >> (index & 7)) & 1) == 1
 }
 
 pub spec fn Bitmap.has_all_of(self, other: Bitmap) -> Bool {
-  every place: Place { @holds(place) or not other.holds(place) }
+  every index: Index { @holds(index) or not other.holds(index) }
 }
 
 // Whether two pixels share a side or a corner, in rows that are `stride` apart.
@@ -102,74 +102,74 @@ pub proof fn touch_is_mutual(stride: Int, a: Int, b: Int) {
   claim touch(stride, a, b) == touch(stride, b, a)
 }
 
-pub spec fn neighbor(stride: Int, place: Int, way: Int) -> Int {
+pub spec fn neighbor(stride: Int, index: Int, way: Int) -> Int {
   opaque
 
-  place + (if way < 3 { -stride } else if way < 6 { 0 } else { stride }) + way % 3 - 1
+  index + (if way < 3 { -stride } else if way < 6 { 0 } else { stride }) + way % 3 - 1
 }
 
 // The eight ways lead to the pixels that touch this one, and to no others.
-proof fn ways_reach_all(stride: Int, place: Int) {
+proof fn ways_reach_all(stride: Int, index: Int) {
   require stride >= 64
   claim every way in 0..9 {
-    way == 4 or touch(stride, place, neighbor(stride, place, way))
+    way == 4 or touch(stride, index, neighbor(stride, index, way))
   }
 
-  claim every other: Place {
-    if touch(stride, place, other) {
-      any way in 0..9 { way != 4 and other == neighbor(stride, place, way) }
+  claim every other: Index {
+    if touch(stride, index, other) {
+      any way in 0..9 { way != 4 and other == neighbor(stride, index, way) }
     }
   }
 }
 
 // Whether no pixel of the set touches this one.
-pub spec fn Bitmap.is_clear_around(self, place: Int) -> Bool {
-  every other: Place { not (@holds(other) and touch(@stride(), place, other)) }
+pub spec fn Bitmap.is_clear_around(self, index: Int) -> Bool {
+  every other: Index { not (@holds(other) and touch(@stride(), index, other)) }
 }
 
-pub inline fn Bitmap.has(self, place: Place) -> Bool {
-  claim result == @holds(place)
+pub inline fn Bitmap.has(self, index: Index) -> Bool {
+  claim result == @holds(index)
 
-  (@bytes.load_le16(@offset(place)) & bit(place)) != 0
+  (@bytes.load_le16(@offset(index)) & bit(index)) != 0
 }
 
-// Returns those of `places` that are in the set.
-pub inline fn Bitmap.members_of(self, places: [Place]) -> List<Place> {
-  claim every place: Place { result.has(place) == (places.has(place) and @holds(place)) }
+// Returns those of `indexes` that are in the set.
+pub inline fn Bitmap.members_of(self, indexes: [Index]) -> List<Index> {
+  claim every index: Index { result.has(index) == (indexes.has(index) and @holds(index)) }
 
-  places.filter(place => @has(place))
+  indexes.filter(index => @has(index))
 }
 
-pub inline fn Bitmap.add(edit self, place: Place) {
-  claim every other: Place { @holds(other) == (other == place or (old self).holds(other)) }
+pub inline fn Bitmap.add(edit self, index: Index) {
+  claim every other: Index { @holds(other) == (other == index or (old self).holds(other)) }
 
-  at = @offset(place)
-  @bytes.store_le16(at, @bytes.load_le16(at) | bit(place))
+  at = @offset(index)
+  @bytes.store_le16(at, @bytes.load_le16(at) | bit(index))
 }
 
-pub inline fn Bitmap.remove(edit self, place: Place) {
-  claim every other: Place {
-    @holds(other) == (other != place and (old self).holds(other))
+pub inline fn Bitmap.remove(edit self, index: Index) {
+  claim every other: Index {
+    @holds(other) == (other != index and (old self).holds(other))
   }
 
-  at = @offset(place)
-  @bytes.store_le16(at, @bytes.load_le16(at) & ~bit(place))
+  at = @offset(index)
+  @bytes.store_le16(at, @bytes.load_le16(at) & ~bit(index))
 }
 
-pub inline fn Bitmap.add_all(edit self, places: [Place]) {
-  claim every other: Place {
-    @holds(other) == (places.has(other) or (old self).holds(other))
+pub inline fn Bitmap.add_all(edit self, indexes: [Index]) {
+  claim every other: Index {
+    @holds(other) == (indexes.has(other) or (old self).holds(other))
   }
 
-  for place in places { @add(place) }
+  for index in indexes { @add(index) }
 }
 
-pub inline fn Bitmap.remove_all(edit self, places: [Place]) {
-  claim every other: Place {
-    @holds(other) == (not places.has(other) and (old self).holds(other))
+pub inline fn Bitmap.remove_all(edit self, indexes: [Index]) {
+  claim every other: Index {
+    @holds(other) == (not indexes.has(other) and (old self).holds(other))
   }
 
-  for place in places { @remove(place) }
+  for index in indexes { @remove(index) }
 }
 
 // Adds a word's pixels to each row of a band, from column `left` on. They have to fit in the 8
@@ -185,26 +185,26 @@ pub inline fn Bitmap.add_column(edit self, left: Int, band: Band, pixels_in: fn(
 }
 
 // Whether some pixels were moved from the set to the end of the list, and nothing else changed.
-pub spec fn are_moved(before: Bitmap, after: Bitmap, listed: [Place], found: [Place]) -> Bool {
-  listed.is_prefix_of(found) and every place: Place {
-    (before.holds(place) or not after.holds(place))
-      and found.has(place)
-        == (listed.has(place) or (before.holds(place) and not after.holds(place)))
+pub spec fn are_moved(before: Bitmap, after: Bitmap, listed: [Index], found: [Index]) -> Bool {
+  listed.is_prefix_of(found) and every index: Index {
+    (before.holds(index) or not after.holds(index))
+      and found.has(index)
+        == (listed.has(index) or (before.holds(index) and not after.holds(index)))
   }
 }
 
 // Whether each of `found`, from number `first` on, touches an earlier one.
-pub spec fn spreads(stride: Int, found: [Place], first: Int) -> Bool {
-  every i, place in found {
-    i < first or any j in 0..i { touch(stride, found[j], place) }
+pub spec fn spreads(stride: Int, found: [Index], first: Int) -> Bool {
+  every i, index in found {
+    i < first or any j in 0..i { touch(stride, found[j], index) }
   }
 }
 
 // Removes the pixels that connect to those in `found`, and adds them to it.
-pub inline fn Bitmap.remove_connected(edit self, edit found: List<Place>) {
+pub inline fn Bitmap.remove_connected(edit self, edit found: List<Index>) {
   claim are_moved(old self, self, old found, found)
   claim spreads(@stride(), found, old found.size)
-  claim every place in found { @is_clear_around(place) }
+  claim every index in found { @is_clear_around(index) }
 
   var done = 0
   while done < found.size {
@@ -217,16 +217,16 @@ pub inline fn Bitmap.remove_connected(edit self, edit found: List<Place>) {
 }
 
 // Removes the pixels that touch this one, and adds them to `found`.
-pub inline fn Bitmap.remove_neighbors(edit self, place: Place, edit found: List<Place>) {
+pub inline fn Bitmap.remove_neighbors(edit self, index: Index, edit found: List<Index>) {
   claim are_moved(old self, self, old found, found)
-  claim every i in old found.size..found.size { touch(@stride(), place, found[i]) }
-  claim @is_clear_around(place)
+  claim every i in old found.size..found.size { touch(@stride(), index, found[i]) }
+  claim @is_clear_around(index)
 
-  proof ways_reach_all(@stride(), place)
-  var rest: Neighbors = @around(place)
+  proof ways_reach_all(@stride(), index)
+  var rest: Neighbors = @around(index)
   while rest != 0 {
     invariant every way in 0..9 {
-      other = neighbor(@stride(), place, way)
+      other = neighbor(@stride(), index, way)
       if neighbors.includes(rest, way) {
         way != 4 and (old self).holds(other)
       } else {
@@ -234,47 +234,47 @@ pub inline fn Bitmap.remove_neighbors(edit self, place: Place, edit found: List<
       }
     }
 
-    next = @step(place, neighbors.take_first(edit rest))
+    next = @step(index, neighbors.take_first(edit rest))
     @remove(next)
     found.push(next)
   }
 }
 
-// What `around` returns, for any place at all.
-pub spec fn Bitmap.neighborhood(self, place: Int) -> Neighbors {
+// What `around` returns, for any index at all.
+pub spec fn Bitmap.neighborhood(self, index: Int) -> Neighbors {
   opaque
 
   claim every way in 0..9 {
-    neighbors.includes(result, way) == (way != 4 and @holds(neighbor(@stride(), place, way)))
+    neighbors.includes(result, way) == (way != 4 and @holds(neighbor(@stride(), index, way)))
   }
 
-  @bit_for(place, 0)
-    | @bit_for(place, 1)
-    | @bit_for(place, 2)
-    | @bit_for(place, 3)
-    | @bit_for(place, 5)
-    | @bit_for(place, 6)
-    | @bit_for(place, 7)
-    | @bit_for(place, 8)
+  @bit_for(index, 0)
+    | @bit_for(index, 1)
+    | @bit_for(index, 2)
+    | @bit_for(index, 3)
+    | @bit_for(index, 5)
+    | @bit_for(index, 6)
+    | @bit_for(index, 7)
+    | @bit_for(index, 8)
 }
 
-spec fn Bitmap.bit_for(self, place: Int, way: Way) -> Neighbors {
-  if @holds(neighbor(@stride(), place, way)) { 1 << way } else { 0 }
+spec fn Bitmap.bit_for(self, index: Int, way: Way) -> Neighbors {
+  if @holds(neighbor(@stride(), index, way)) { 1 << way } else { 0 }
 }
 
 // Returns those of a pixel's neighbors that are in the set.
-pub inline fn Bitmap.around(self, place: Place) -> Neighbors {
+pub inline fn Bitmap.around(self, index: Index) -> Neighbors {
   claim every way in 0..9 {
-    neighbors.includes(result, way) == (way != 4 and @holds(neighbor(@stride(), place, way)))
+    neighbors.includes(result, way) == (way != 4 and @holds(neighbor(@stride(), index, way)))
   }
 
-  claim (result == 0) == @is_clear_around(place) by { ways_reach_all(@stride(), place) }
-  claim result == @neighborhood(place) by {
-    neighbors.same_ways_are_equal(result, @neighborhood(place))
+  claim (result == 0) == @is_clear_around(index) by { ways_reach_all(@stride(), index) }
+  claim result == @neighborhood(index) by {
+    neighbors.same_ways_are_equal(result, @neighborhood(index))
   }
 
-  at = @offset(place)
-  shift = (place - 1) & 7
+  at = @offset(index)
+  shift = (index - 1) & 7
   above = @three_at(at - @row_size, shift)
   beside = @three_at(at, shift)
   below = @three_at(at + @row_size, shift)
@@ -294,9 +294,9 @@ inline fn Bitmap.three_at(self, at: Int, shift: ThreeBits) -> ThreeBits {
 
 // Returns where the 16 bits start that hold a pixel and its left and right neighbors. Every access
 // takes just those 16, so that the processor can pass a recent store straight to a load.
-inline fn Bitmap.offset(self, place: Place) -> Int { ((place - 1) >> 3) + @origin }
+inline fn Bitmap.offset(self, index: Index) -> Int { ((index - 1) >> 3) + @origin }
 
-inline fn bit(place: Place) -> u16 { u16(2) << ((place - 1) & 7) }
+inline fn bit(index: Index) -> u16 { u16(2) << ((index - 1) & 7) }
 
 // A word of pixels. Each other field has, in the same bits, those pixels' neighbors on one side.
 pub data Window {
@@ -323,10 +323,10 @@ pub spec fn Window.around(self, k: Int) -> Neighbors {
     | (if has_bit(@south_east, k) { neighbors.south_east } else { 0 })
 }
 
-// Returns what `f` makes of each word's window, for the block that starts at a word's first place.
+// Returns what `f` makes of each word's window, for the block that starts at a word's first index.
 pub inline fn Bitmap.map_block(
   self,
-  start: Place,
+  start: Index,
   f: fn(Int, Window) -> u64,
 ) -> [u64; block_words] {
   at = (start >> 3) + @origin - 8
@@ -361,8 +361,8 @@ inline fn word_and_sides(row: [u8], k: Int) -> (u64, u64, u64) {
   ((word <<% 1) | (before >> 63), word, (word >> 1) | (after <<% 63))
 }
 
-// Returns the block that starts at a word's first place.
-pub inline fn Bitmap.block(self, start: Place) -> [u64; block_words] {
+// Returns the block that starts at a word's first index.
+pub inline fn Bitmap.block(self, start: Index) -> [u64; block_words] {
   bytes = @bytes[(start >> 3) + @origin..][..block_bytes]
   var words = [u64(0); block_words]
   for k in 0..block_words { words[k] = bytes.load_le64(8 * k) }
@@ -373,13 +373,13 @@ pub inline fn Bitmap.block(self, start: Place) -> [u64; block_words] {
 const batch_words = 64
 
 // Visits, in reading order, the pixels of a band whose bits `choose` sets. That's given the first
-// place of each block. `state` is for both of them to use.
+// index of each block. `state` is for both of them to use.
 pub inline fn Bitmap.search<State>(
   self,
   band: Band,
   edit state: State,
-  choose: fn(State, Place) -> [u64; block_words],
-  visit: fn(edit State, Place),
+  choose: fn(State, Index) -> [u64; block_words],
+  visit: fn(edit State, Index),
 ) {
   end = @row_start(band.bottom)
   var words = [u64(0); batch_words]
@@ -396,13 +396,13 @@ pub inline fn Bitmap.search<State>(
 }
 
 // Lists the pixels that `search` would visit.
-pub inline fn Bitmap.places(
+pub inline fn Bitmap.indexes(
   self,
   band: Band,
-  choose: fn(Place) -> [u64; block_words],
-) -> List<Place> {
-  var found = List<Place>()
-  @search(band, edit found, (_, start) => choose(start), (edit list, place) => list.push(place))
+  choose: fn(Index) -> [u64; block_words],
+) -> List<Index> {
+  var found = List<Index>()
+  @search(band, edit found, (_, start) => choose(start), (edit list, index) => list.push(index))
   found
 }
 

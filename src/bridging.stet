@@ -7,8 +7,8 @@
 
 import parallel
 import ./bands { Band }
-import ./bitmap { Bitmap, Place, Window }
-import ./neighbors { Way, Neighbors }
+import ./bitmap { Bitmap, Index, Window }
+import ./neighbors { Neighbors, Way }
 import ./pictures { Picture, Point }
 
 // An end's bridge depends on the pixels this far from it.
@@ -21,10 +21,10 @@ const seam_rows = reach + 2
 const lead_rows = 2 * seam_rows
 
 // A bridge of two pixels is listed once for each.
-data Bridge { end: Place, gap: Place }
+data Bridge { end: Index, gap: Index }
 
 // `ends` has the band's pixels that are free ends or could become so. `bridges` starts above it.
-type Guess { ends: List<Place>, bridges: List<Bridge> }
+type Guess { ends: List<Index>, bridges: List<Bridge> }
 
 // Joins each free end to another by one or two pixels, or else to any outline by one, if it can. It
 // tells `on_bridge` of each pixel that it adds.
@@ -51,13 +51,13 @@ pub fn bridge_gaps(edit edges: Bitmap, picture: Picture, bands: [Band], on_bridg
 }
 
 // Returns the bridges whose ends are at or after `first`.
-fn from_ends_after(bridges: [Bridge], first: Place) -> [Bridge] {
+fn from_ends_after(bridges: [Bridge], first: Index) -> [Bridge] {
   bridges[bridges.partition_point(bridge => bridge.end < first)..]
 }
 
 simd fn guess_band(edges: Bitmap, picture: Picture, band: Band) -> Guess {
   searched = Band { top: max(band.top - lead_rows, 0), bottom: band.bottom }
-  var ends = edges.places(searched, start => edges.map_block(start, (_, window) => loose(window)))
+  var ends = edges.indexes(searched, start => edges.map_block(start, (_, window) => loose(window)))
   if ends.is_empty() { return Guess { ends, bridges: [] } }
 
   var nearby = edges.copy_of(searched.widened(reach, picture.height))
@@ -82,7 +82,7 @@ inline fn loose(window: Window) -> u64 {
 inline fn one_and_two(a: u64, b: u64, c: u64) -> (u64, u64) { (a | b | c, (a & b) | (c & (a | b))) }
 
 // Bridges those of `ends` that are free when their turn comes.
-simd fn bridge_ends(edit edges: Bitmap, picture: Picture, ends: [Place]) -> List<Bridge> {
+simd fn bridge_ends(edit edges: Bitmap, picture: Picture, ends: [Index]) -> List<Bridge> {
   claim edges.has_all_of(old edges)
 
   var bridges = List<Bridge>()
@@ -118,11 +118,11 @@ simd fn bridge_ends(edit edges: Bitmap, picture: Picture, ends: [Place]) -> List
 inline fn path_to_other_end(
   edges: Bitmap,
   picture: Picture,
-  end: Place,
+  end: Index,
   ways: [Way; 3],
-) -> (Place, Place)? {
+) -> (Index, Index)? {
   point = edges.point(end)
-  var found: (Place, Place)? = none
+  var found: (Index, Index)? = none
   for way in ways {
     (first, first_point) = (edges.step(end, way), neighbors.step(point, way))
     if not picture.has(first_point) { continue }
@@ -146,7 +146,7 @@ inline fn path_to_other_end(
 }
 
 // Whether `touched`, around `gap`, is just one pixel, and that's a free end that's clear of `end`.
-inline fn is_other_end(edges: Bitmap, end: Place, gap: Place, touched: Neighbors) -> Bool {
+inline fn is_other_end(edges: Bitmap, end: Index, gap: Index, touched: Neighbors) -> Bool {
   if touched.count_ones() != 1 { return false }
   other = edges.step(gap, touched.trailing_zeros())
   edges.around(other).count_ones() == 1 and not edges.are_close(other, end)
@@ -174,11 +174,11 @@ const ahead: [[Way; 3]; 9] = [
 ]
 
 // Adds `gap` if it touches more than the free end, and leaves the outline one pixel wide.
-inline fn try_bridge(edit edges: Bitmap, gap: Place) -> Bool {
+inline fn try_bridge(edit edges: Bitmap, gap: Index) -> Bool {
   spec touching = (old edges).neighborhood(gap)
 
-  claim every place: Place {
-    place == gap or edges.holds(place) == (old edges).holds(place)
+  claim every index: Index {
+    index == gap or edges.holds(index) == (old edges).holds(index)
   }
 
   claim if result {

@@ -2,7 +2,7 @@
 
 import parallel
 import ./bands { Band }
-import ./bitmap { Bitmap, Place }
+import ./bitmap { Bitmap, Index }
 import ./crests { Finder }
 import ./hysteresis
 import ./pictures { Picture }
@@ -32,7 +32,7 @@ pub fn find(picture: Picture, survey: Survey, band_size: Int) -> Bitmap {
 }
 
 // The pixels of a band that may yet be removed.
-type Undecided { elbows: List<Elbow> = [], weak: List<Place> = [] }
+type Undecided { elbows: List<Elbow> = [], weak: List<Index> = [] }
 
 // Writes a band's crests to `out`, which is its rows of a bitmap.
 fn find_in_band(picture: Picture, survey: Survey, band: Band, edit out: [u8]) -> Undecided {
@@ -55,7 +55,7 @@ fn find_in_band(picture: Picture, survey: Survey, band: Band, edit out: [u8]) ->
   }
 
   elbows = thinning.thin_band(edit edges, band, take undecided.elbows)
-  weak = hysteresis.drop_in_band(edit edges, band, undecided.weak, elbows.map(elbow => elbow.place))
+  weak = hysteresis.drop_in_band(edit edges, band, undecided.weak, elbows.map(elbow => elbow.index))
   out.copy_from(edges.rows(band))
   Undecided { elbows, weak }
 }
@@ -74,7 +74,7 @@ simd fn add_strip(strip: Strip, edit edges: Bitmap, edit undecided: Undecided) {
   thinning.list_elbows(strip, edges, edit undecided.elbows)
   strip.each_own(
     i => strip.crests.row(i) & ~strip.strong.row(i),
-    (i, bit) => { undecided.weak.push(edges.place(strip.point(i, bit))) },
+    (i, bit) => { undecided.weak.push(edges.index_of(strip.point(i, bit))) },
   )
 
   strip.add_to(edit edges)

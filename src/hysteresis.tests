@@ -4,7 +4,7 @@ import ../tests/sketches { parse }
 // Only a 9 is strong.
 fn kept(sketch: Grid) -> Grid {
   var edges = sketches.bitmap_of(sketch)
-  var doubtful = List<Place>()
+  var doubtful = List<Index>()
   for band in bands.of_size(each(1, 4, 100), sketch.height) {
     weak = sketch.pixels()
       .filter(((x, y)) => band.top <= y < band.bottom and sketch.at(x, y) < 9)

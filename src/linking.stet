@@ -5,8 +5,8 @@
 
 import parallel
 import ./bands { Band }
-import ./bitmap { Bitmap, Place, Window }
-import ./neighbors { Way, Neighbors, is_junction }
+import ./bitmap { Bitmap, Index, Window }
+import ./neighbors { Neighbors, Way, is_junction }
 import ./pictures { Point }
 import ./walking { Trail, Turns }
 
@@ -111,21 +111,21 @@ inline fn tops(window: Window) -> u64 {
 type Tracer {
   edges: read Bitmap,
   turns: read Turns,
-  // The band's first place, and the one after its last.
-  first: Place,
-  end: Place,
+  // The band's first index, and the one after its last.
+  first: Index,
+  end: Index,
   // The band's pixels that needn't be started from. This only saves time.
   walked: Bitmap,
   trail: Trail = Trail(),
   traced: Traced = Traced {},
 }
 
-inline fn Tracer.links(self, place: Place) -> Neighbors { neighbors.links(@edges.around(place)) }
+inline fn Tracer.links(self, index: Index) -> Neighbors { neighbors.links(@edges.around(index)) }
 
-inline fn Tracer.is_in_band(self, place: Place) -> Bool { @first <= place < @end }
+inline fn Tracer.is_in_band(self, index: Index) -> Bool { @first <= index < @end }
 
 // Adds the chains that start at a node. A chain starts from whichever of its ends is first.
-inline fn Tracer.trace_node(edit self, node: Place) {
+inline fn Tracer.trace_node(edit self, node: Index) {
   (links, point) = (@links(node), @edges.point(node))
   if links == 0 { @traced.from_nodes.push(Chain { points: [point] }) }
   if is_junction(links) { @traced.junctions.push(point) }
@@ -149,7 +149,7 @@ inline fn Tracer.trace_node(edit self, node: Place) {
 }
 
 // Adds the loop that starts at a top, unless it's on a chain that starts somewhere earlier.
-inline fn Tracer.trace_loop(edit self, top: Place) {
+inline fn Tracer.trace_loop(edit self, top: Index) {
   links = @links(top)
   forward = clockwise(links)
   backward = (links ^ (1 << forward)).trailing_zeros()

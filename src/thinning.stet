@@ -8,13 +8,13 @@
 
 import masks
 import ./bands { Band }
-import ./bitmap { Bitmap, Place, block_words }
+import ./bitmap { Bitmap, Index, block_words }
 import ./gradient { Strength }
 import ./neighbors
 import ./strips { Plane, Row, Strip, strip_pitch }
 import ./tiles { lanes }
 
-pub data Elbow { place: Place, strength: Strength }
+pub data Elbow { index: Index, strength: Strength }
 
 // Each round removes an elbow from every staircase. The few that need more are left for later.
 const max_rounds = 4
@@ -114,13 +114,13 @@ inline fn Thinner.ready(self, i: Row) -> u64 {
   here & @free.row(i) & ~waiting
 }
 
-// Adds a strip's own elbows to `elbows`, with their places in `edges`.
+// Adds a strip's own elbows to `elbows`, with their indexes in `edges`.
 pub simd fn list_elbows(strip: Strip, edges: Bitmap, edit elbows: List<Elbow>) {
   strip.each_own(
     i => elbows_in(strip, i),
     (i, bit) => {
       elbows.push(Elbow {
-        place: edges.place(strip.point(i, bit)),
+        index: edges.index_of(strip.point(i, bit)),
         strength: strip.strengths[i * strip_pitch + bit],
       })
     },
@@ -137,19 +137,19 @@ inline fn elbows_in(strip: Strip, i: Row) -> u64 {
 pub simd fn thin_band(edit edges: Bitmap, band: Band, take elbows: List<Elbow>) -> List<Elbow> {
   if elbows.is_empty() { return elbows }
 
-  var inner = edges.blank_copy(), pending = List<Place>()
+  var inner = edges.blank_copy(), pending = List<Index>()
   (inner_start, inner_end) = (edges.row_start(band.top + 1), edges.row_start(band.bottom - 1))
   for elbow in elbows {
-    if inner_start <= elbow.place < inner_end {
-      inner.add(elbow.place)
+    if inner_start <= elbow.index < inner_end {
+      inner.add(elbow.index)
     } else {
-      pending.push(elbow.place)
+      pending.push(elbow.index)
     }
   }
 
   inner.remove_connected(edit pending)
-  waiting = elbows.filter(elbow => not inner.has(elbow.place))
-  elbows.retain(elbow => inner.has(elbow.place))
+  waiting = elbows.filter(elbow => not inner.has(elbow.index))
+  elbows.retain(elbow => inner.has(elbow.index))
   thin(edit edges, elbows)
   waiting
 }
@@ -157,35 +157,35 @@ pub simd fn thin_band(edit edges: Bitmap, band: Band, take elbows: List<Elbow>) 
 // Removes the redundant ones of `elbows` from `edges`.
 pub simd fn thin(edit edges: Bitmap, take elbows: List<Elbow>) {
   // A pixel only goes if it's redundant at that moment, so no outline is broken or opened.
-  claim before Bitmap.remove(from, place) { neighbors.is_redundant(from.neighborhood(place)) }
+  claim before Bitmap.remove(from, index) { neighbors.is_redundant(from.neighborhood(index)) }
   claim (old edges).has_all_of(edges)
 
   // Any that's still an elbow afterward is a junction.
   claim every elbow in old elbows {
-    is_gone(edges, elbow.place) or is_junction(edges, elbow.place)
+    is_gone(edges, elbow.index) or is_junction(edges, elbow.index)
   }
 
-  elbows.retain(elbow => is_elbow(edges, elbow.place))
-  prove every elbow in old elbows { elbows.has(elbow) or is_gone(edges, elbow.place) }
-  elbows.sort_by_int(elbow => elbow.place)
+  elbows.retain(elbow => is_elbow(edges, elbow.index))
+  prove every elbow in old elbows { elbows.has(elbow) or is_gone(edges, elbow.index) }
+  elbows.sort_by_int(elbow => elbow.index)
   elbows.sort_by_int(elbow => elbow.strength)
 
   // One that goes can make another redundant that was needed, so they're tried until none goes.
   loop {
     invariant (old edges).has_all_of(edges)
-    invariant every elbow in old elbows { elbows.has(elbow) or is_gone(edges, elbow.place) }
+    invariant every elbow in old elbows { elbows.has(elbow) or is_gone(edges, elbow.index) }
 
     var needed = List<Elbow>()
     spec before = edges
     for i, elbow in elbows {
       invariant before.has_all_of(edges)
-      invariant every tried in elbows[..i] { needed.has(tried) or is_gone(edges, tried.place) }
+      invariant every tried in elbows[..i] { needed.has(tried) or is_gone(edges, tried.index) }
       invariant needed.size <= i
-      invariant needed.size < i or every tried in needed { is_junction(edges, tried.place) }
+      invariant needed.size < i or every tried in needed { is_junction(edges, tried.index) }
 
-      if neighbors.is_redundant(edges.around(elbow.place)) {
-        edges.remove(elbow.place)
-      } else if is_elbow(edges, elbow.place) {
+      if neighbors.is_redundant(edges.around(elbow.index)) {
+        edges.remove(elbow.index)
+      } else if is_elbow(edges, elbow.index) {
         needed.push(elbow)
       }
     }
@@ -195,21 +195,21 @@ pub simd fn thin(edit edges: Bitmap, take elbows: List<Elbow>) {
   }
 }
 
-inline fn is_elbow(edges: Bitmap, place: Place) -> Bool {
-  claim result == neighbors.is_elbow(edges.neighborhood(place))
-  claim result or is_gone(edges, place)
+inline fn is_elbow(edges: Bitmap, index: Index) -> Bool {
+  claim result == neighbors.is_elbow(edges.neighborhood(index))
+  claim result or is_gone(edges, index)
 
-  around = edges.around(place)
+  around = edges.around(index)
   neighbors.is_elbow(around)
 }
 
 // Whether a pixel has been removed, or is no longer an elbow.
-spec fn is_gone(edges: Bitmap, place: Int) -> Bool {
-  has_beside = edges.holds(place - 1) or edges.holds(place + 1)
-  has_above_or_below = edges.holds(place - edges.stride()) or edges.holds(place + edges.stride())
-  not (edges.holds(place) and has_beside and has_above_or_below)
+spec fn is_gone(edges: Bitmap, index: Int) -> Bool {
+  has_beside = edges.holds(index - 1) or edges.holds(index + 1)
+  has_above_or_below = edges.holds(index - edges.stride()) or edges.holds(index + edges.stride())
+  not (edges.holds(index) and has_beside and has_above_or_below)
 }
 
-spec fn is_junction(edges: Bitmap, place: Int) -> Bool {
-  neighbors.is_junction(neighbors.links(edges.neighborhood(place)))
+spec fn is_junction(edges: Bitmap, index: Int) -> Bool {
+  neighbors.is_junction(neighbors.links(edges.neighborhood(index)))
 }

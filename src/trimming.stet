@@ -5,7 +5,7 @@
 
 import parallel
 import ./bands { Band }
-import ./bitmap { Bitmap, Place }
+import ./bitmap { Bitmap, Index }
 import ./linking
 import ./neighbors
 import ./pictures { Picture, Point }
@@ -29,9 +29,9 @@ simd fn hairs_in(
   picture: Picture,
   band: Band,
   is_strong: fn(Point) -> Bool,
-) -> List<Place> {
-  nodes = edges.places(band, start => edges.map_block(start, (_, window) => linking.nodes(window)))
-  var going = List<Place>(), hairs = List<Place>(), others = List<Place>()
+) -> List<Index> {
+  nodes = edges.indexes(band, start => edges.map_block(start, (_, window) => linking.nodes(window)))
+  var going = List<Index>(), hairs = List<Index>(), others = List<Index>()
   for node in nodes {
     links = neighbors.links(edges.around(node))
     if not neighbors.is_junction(links) { continue }
@@ -66,7 +66,7 @@ simd fn hairs_in(
 // Returns the last pixel of the branch that starts with `first`, if that's a hair. A hair has one
 // or two pixels, and then ends in the open, or curls back to a second junction that touches its
 // own.
-inline fn end_of_hair(edges: Bitmap, picture: Picture, junction: Place, first: Place) -> Place? {
+inline fn end_of_hair(edges: Bitmap, picture: Picture, junction: Index, first: Index) -> Index? {
   var before = junction, last = first
   for _ in 0..2 {
     links = neighbors.links(edges.around(last))
@@ -87,7 +87,7 @@ inline fn end_of_hair(edges: Bitmap, picture: Picture, junction: Place, first: P
 
 // Whether there's an outline within two pixels of a branch's end, and four from its junction. Then
 // the branch is a real edge that stops just short, as in fine checks.
-inline fn leads_on(edges: Bitmap, picture: Picture, junction: Place, end: Place) -> Bool {
+inline fn leads_on(edges: Bitmap, picture: Picture, junction: Index, end: Index) -> Bool {
   (from, to) = (edges.point(junction), edges.point(end))
   for y in max(Int(to.y) - 2, 0)..min(Int(to.y) + 3, picture.height) {
     for x in max(Int(to.x) - 2, 0)..min(Int(to.x) + 3, picture.width) {
@@ -100,11 +100,11 @@ inline fn leads_on(edges: Bitmap, picture: Picture, junction: Place, end: Place)
 }
 
 // Whether `other` is a junction that touches this one, and both are sure to stay.
-inline fn are_twins(edges: Bitmap, junction: Place, other: Place) -> Bool {
+inline fn are_twins(edges: Bitmap, junction: Index, other: Index) -> Bool {
   edges.are_close(junction, other)
     and neighbors.is_junction(neighbors.links(edges.around(other)))
     and not is_elbow(edges, junction)
     and not is_elbow(edges, other)
 }
 
-inline fn is_elbow(edges: Bitmap, place: Place) -> Bool { neighbors.is_elbow(edges.around(place)) }
+inline fn is_elbow(edges: Bitmap, index: Index) -> Bool { neighbors.is_elbow(edges.around(index)) }

@@ -1,6 +1,6 @@
 // Follows an outline from pixel to pixel. Each step waits for the last, so they are kept short.
 
-import ./bitmap { Bitmap, Place }
+import ./bitmap { Bitmap, Index }
 import ./neighbors { Neighbors }
 import ./pictures { Point }
 
@@ -21,12 +21,12 @@ const turn_points = List.filled_by(512, around => {
 
 pub simd fn Turns.new(edges: Bitmap) -> Turns {
   var sums = [Turn(0); 512]
-  for around in 0..512 { sums[around] = edges.place(turn_points[around]) }
+  for around in 0..512 { sums[around] = edges.index_of(turn_points[around]) }
   Turns { sums }
 }
 
-// A whole picture's bitmap, as three lists in which a pixel's rows have the same index. They start
-// a byte early, so that the 32 bits at a pixel's index include the one to its left.
+// A whole picture's bitmap, as three lists in which a pixel's rows have the same offset. They start
+// a byte early, so that the 32 bits at a pixel's offset include the one to its left.
 type Rows { above: [u8], beside: [u8], below: [u8] }
 
 inline fn rows_of(edges: Bitmap) -> Rows {
@@ -39,19 +39,19 @@ inline fn rows_of(edges: Bitmap) -> Rows {
 }
 
 // This is `Bitmap.around`, arranged so that as little as possible has to wait for the loads.
-inline fn Rows.around(self, place: Place) -> Neighbors {
-  (at, shift) = (place >> 3, place & 7)
+inline fn Rows.around(self, index: Index) -> Neighbors {
+  (at, shift) = (index >> 3, index & 7)
   Int((@above.load_le32(at) >> (shift + 7)) & 0b000_000_111)
     | Int((@beside.load_le32(at) >> (shift + 4)) & 0b000_101_000)
     | Int((@below.load_le32(at) >> (shift + 1)) & 0b111_000_000)
 }
 
-pub proof fn a_walk_sees_the_true_neighbors(edges: Bitmap, place: Place) {
+pub proof fn a_walk_sees_the_true_neighbors(edges: Bitmap, index: Index) {
   claim if rows_of(edges) returns rows {
-    if rows.around(place) returns around {
+    if rows.around(index) returns around {
       every way in 0..9 {
         neighbors.includes(around, way)
-          == (way != 4 and edges.holds(bitmap.neighbor(edges.stride(), place, way)))
+          == (way != 4 and edges.holds(bitmap.neighbor(edges.stride(), index, way)))
       }
     }
   }
@@ -65,7 +65,7 @@ inline fn is_top(around: Neighbors) -> Bool { (around & 0b000_001_111) == 0 }
 pub type Trail {
   points: List<Point> = List.filled(256, Point { x: 0, y: 0 }),
   // The tops that it passed through are the first `top_count` of these.
-  top_places: List<Place> = List.filled(256, 0),
+  top_indexes: List<Index> = List.filled(256, 0),
   top_count: Int = 0,
   // How many points it has at the start of `points`, and how many more at the end.
   front: Int = 0,
@@ -74,7 +74,7 @@ pub type Trail {
 
 pub fn Trail.new() -> Trail { Trail {} }
 
-pub inline fn Trail.tops(self) -> [Place] { @top_places[..@top_count] }
+pub inline fn Trail.tops(self) -> [Index] { @top_indexes[..@top_count] }
 
 // Returns the trail's points in order.
 pub inline fn Trail.copy_points(self) -> List<Point> {
@@ -85,18 +85,18 @@ pub inline fn Trail.copy_points(self) -> List<Point> {
   points
 }
 
-// Walks from `node` by way of `second`, as far as the next node. Returns the last two places.
+// Walks from `node` by way of `second`, as far as the next node. Returns the last two indexes.
 pub simd fn Trail.walk_to_node(
   edit self,
   edges: Bitmap,
   turns: Turns,
   node: Size,
   second: Size,
-) -> (Place, Place) {
+) -> (Index, Index) {
   rows = rows_of(edges)
   loop {
     edit points = @points[..]
-    edit tops = @top_places[..points.size]
+    edit tops = @top_indexes[..points.size]
     var before: Int = node, here: Int = second, top_count = 0
     points[0] = edges.point(node)
     for i in 1..points.size {
@@ -117,7 +117,7 @@ pub simd fn Trail.walk_to_node(
 }
 
 // Walks both ways from `top`, and returns whether they meet, which leaves the loop in the trail.
-// They stop early at a node, or at a place before `top`. Each step has to wait for the one before,
+// They stop early at a node, or at an index before `top`. Each step has to wait for the one before,
 // so two walks take little more time than one.
 pub simd fn Trail.walk_around(
   edit self,
@@ -130,7 +130,7 @@ pub simd fn Trail.walk_around(
   rows = rows_of(edges)
   loop {
     edit points = @points[..]
-    edit tops = @top_places[..points.size]
+    edit tops = @top_indexes[..points.size]
     var ahead: Int = first_ahead, before_ahead: Int = top
     var behind: Int = first_behind, before_behind: Int = top
     var top_count = 0
@@ -170,5 +170,5 @@ inline fn Trail.stop(edit self, top_count: Int) -> Bool {
 // A walk that runs out of room starts again, but the next long one will fit.
 fn Trail.grow(edit self) {
   @points = List.filled(4 * @points.size, Point { x: 0, y: 0 })
-  @top_places = List.filled(@points.size, 0)
+  @top_indexes = List.filled(@points.size, 0)
 }

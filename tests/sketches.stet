@@ -78,6 +78,6 @@ pub fn bitmap_of(sketch: Grid) -> Bitmap {
 // Returns the sketch with only the crests that are in `edges`.
 pub fn keep_only(sketch: Grid, edges: Bitmap) -> Grid {
   Grid(sketch.width, sketch.height, (x, y) => {
-    if edges.has(edges.place(Point { x: i32(x), y: i32(y) })) { sketch.at(x, y) } else { 0 }
+    if edges.has(edges.index_of(Point { x: i32(x), y: i32(y) })) { sketch.at(x, y) } else { 0 }
   })
 }

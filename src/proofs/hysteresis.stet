@@ -7,38 +7,38 @@ spec fn are_set_aside(
   waited: Bitmap,
   edges: Bitmap,
   waiting: Bitmap,
-  places: [Place],
+  indexes: [Index],
 ) -> Bool {
-  every place: Place {
-    edges.holds(place) == (had.holds(place) and not places.has(place))
-      and waiting.holds(place) == (waited.holds(place) or (had.holds(place) and places.has(place)))
+  every index: Index {
+    edges.holds(index) == (had.holds(index) and not indexes.has(index))
+      and waiting.holds(index) == (waited.holds(index) or (had.holds(index) and indexes.has(index)))
   }
 }
 
 // Whether some pixels that waited are back, and none that still waits touches them.
 spec fn are_put_back(had: Bitmap, waited: Bitmap, edges: Bitmap, waiting: Bitmap) -> Bool {
-  every place: Place {
-    if waiting.holds(place) == waited.holds(place) {
-      edges.holds(place) == had.holds(place)
+  every index: Index {
+    if waiting.holds(index) == waited.holds(index) {
+      edges.holds(index) == had.holds(index)
     } else {
-      waited.holds(place) and edges.holds(place) and waiting.is_clear_around(place)
+      waited.holds(index) and edges.holds(index) and waiting.is_clear_around(index)
     }
   }
 }
 
 // A flood that starts on an island stays on it.
-proof fn flood_stays_on(edges: Bitmap, island: [Place], found: [Place], first: Int) {
+proof fn flood_stays_on(edges: Bitmap, island: [Index], found: [Index], first: Int) {
   require is_island(edges, island), bitmap.spreads(edges.stride(), found, first)
-  require every i, place in found {
-    if i < first { island.has(place) } else { edges.holds(place) or island.has(place) }
+  require every i, index in found {
+    if i < first { island.has(index) } else { edges.holds(index) or island.has(index) }
   }
 
-  claim every place in found { island.has(place) }
+  claim every index in found { island.has(index) }
 }
 
 // One that starts elsewhere never reaches it.
-proof fn flood_stays_off(edges: Bitmap, island: [Place], found: [Place], first: Int) {
+proof fn flood_stays_off(edges: Bitmap, island: [Index], found: [Index], first: Int) {
   require is_island(edges, island), bitmap.spreads(edges.stride(), found, first)
-  require every i, place in found { edges.holds(place) and (i >= first or not island.has(place)) }
-  claim every place in found { not island.has(place) }
+  require every i, index in found { edges.holds(index) and (i >= first or not island.has(index)) }
+  claim every index in found { not island.has(index) }
 }

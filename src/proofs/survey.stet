@@ -116,13 +116,13 @@ proof fn one_more_is_written(
   patch: Patch,
   top: Int,
 ) {
-  spec place = top / cell_height * step
+  spec written = top / cell_height * step
 
   require top >= 0, top % cell_height == 0, are_written(start, before, step, patch, top)
-  require 0 <= place < after.size,
+  require 0 <= written < after.size,
     after.size == before.size,
-    is_ceiling_in(patch, top, after[place])
-  require every at, ceiling in after { at == place or ceiling == before[at] }
+    is_ceiling_in(patch, top, after[written])
+  require every at, ceiling in after { at == written or ceiling == before[at] }
 
   claim are_written(start, after, step, patch, top + cell_height)
 }
