@@ -108,10 +108,10 @@ fn find_in_bands(
     return Outlines { chains: [], junctions: [], thresholds: chosen }
   }
 
-  rows = bands.of_size(band_size, picture.height)
+  all_bands = bands.of_size(band_size, picture.height)
   var found = edges.find(picture, survey, band_size)
-  if bridge_gaps { bridging.bridge_gaps(edit found, picture, rows, on_bridge) }
+  if bridge_gaps { bridging.bridge_gaps(edit found, all_bands, on_bridge) }
 
-  (chains, junctions) = linking.link(found, rows)
+  (chains, junctions) = linking.link(found, all_bands)
   Outlines { chains, junctions, thresholds: chosen }
 }

@@ -13,6 +13,7 @@ pub type Index = Int
 pub type Bitmap {
   pub bytes: List<u8>,
   pub readonly width: Side,
+  pub readonly band: Band,
   // The number of bytes in a row. It's a power of two, so that an index's column is its low bits.
   pub readonly row_size: Int where 8 <= it <= 1 << 28,
   // Where the picture's first row would be in `bytes`.
@@ -34,7 +35,8 @@ pub fn Bitmap.for_band(width: Side, band: Band) -> Bitmap {
 
   // A block may run past the last row, and reads a word beyond each of its ends.
   size = 8 + row_size * (band.bottom - band.top + 2) + block_bytes + 8
-  Bitmap { bytes: List.filled(size, u8(0)), width, row_size, origin: 8 + row_size * (1 - band.top) }
+  origin = 8 + row_size * (1 - band.top)
+  Bitmap { bytes: List.filled(size, u8(0)), width, band, row_size, origin }
 }
 
 // Returns an empty set for the same rows.
@@ -62,6 +64,11 @@ pub inline fn Bitmap.index_of(self, point: Point) -> Index { @row_start(point.y)
 
 pub inline fn Bitmap.point(self, index: Index) -> Point {
   Point { x: i32(index & (@stride() - 1)), y: i32(index >> (@stride() - 1).bit_width()) }
+}
+
+// Whether an index is that of a pixel in the band, and not of the empty bits around it.
+pub inline fn Bitmap.is_inside(self, index: Index) -> Bool {
+  @row_start(@band.top) <= index < @row_start(@band.bottom) and (index & (@stride() - 1)) < @width
 }
 
 // Returns the index of a pixel's neighbor.

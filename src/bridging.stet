@@ -9,7 +9,7 @@ import parallel
 import ./bands { Band }
 import ./bitmap { Bitmap, Index, Window }
 import ./neighbors { Neighbors, Way }
-import ./pictures { Picture, Point }
+import ./pictures { Point }
 
 // An end's bridge depends on the pixels this far from it.
 const reach = 4
@@ -28,11 +28,11 @@ type Guess { ends: List<Index>, bridges: List<Bridge> }
 
 // Joins each free end to another by one or two pixels, or else to any outline by one, if it can. It
 // tells `on_bridge` of each pixel that it adds.
-pub fn bridge_gaps(edit edges: Bitmap, picture: Picture, bands: [Band], on_bridge: fn(Point)) {
+pub fn bridge_gaps(edit edges: Bitmap, bands: [Band], on_bridge: fn(Point)) {
   // Whatever the guesses were, no pixel of an outline is lost.
   claim edges.has_all_of(old edges)
 
-  guesses = parallel.map(bands, band => guess_band(edges, picture, band))
+  guesses = parallel.map(bands, band => guess_band(edges, band))
 
   var built = List<Bridge>()
   for i, guess in guesses {
@@ -43,7 +43,7 @@ pub fn bridge_gaps(edit edges: Bitmap, picture: Picture, bands: [Band], on_bridg
       edges.add_all(own.map(bridge => bridge.gap))
       built.extend(own)
     } else {
-      built.append(bridge_ends(edit edges, picture, guess.ends))
+      built.append(bridge_ends(edit edges, guess.ends))
     }
   }
 
@@ -55,13 +55,13 @@ fn from_ends_after(bridges: [Bridge], first: Index) -> [Bridge] {
   bridges[bridges.partition_point(bridge => bridge.end < first)..]
 }
 
-simd fn guess_band(edges: Bitmap, picture: Picture, band: Band) -> Guess {
+simd fn guess_band(edges: Bitmap, band: Band) -> Guess {
   searched = Band { top: max(band.top - lead_rows, 0), bottom: band.bottom }
   var ends = edges.indexes(searched, start => edges.map_block(start, (_, window) => loose(window)))
   if ends.is_empty() { return Guess { ends, bridges: [] } }
 
-  var nearby = edges.copy_of(searched.widened(reach, picture.height))
-  bridges = bridge_ends(edit nearby, picture, ends)
+  var nearby = edges.copy_of(searched.widened(reach, edges.band.bottom))
+  bridges = bridge_ends(edit nearby, ends)
   ends.retain(end => end >= edges.row_start(band.top))
   Guess { ends, bridges }
 }
@@ -82,7 +82,7 @@ inline fn loose(window: Window) -> u64 {
 inline fn one_and_two(a: u64, b: u64, c: u64) -> (u64, u64) { (a | b | c, (a & b) | (c & (a | b))) }
 
 // Bridges those of `ends` that are free when their turn comes.
-simd fn bridge_ends(edit edges: Bitmap, picture: Picture, ends: [Index]) -> List<Bridge> {
+simd fn bridge_ends(edit edges: Bitmap, ends: [Index]) -> List<Bridge> {
   claim edges.has_all_of(old edges)
 
   var bridges = List<Bridge>()
@@ -92,7 +92,7 @@ simd fn bridge_ends(edit edges: Bitmap, picture: Picture, ends: [Index]) -> List
 
     // Joining two ends comes first, since it makes no junction, which would split a loop.
     ways = ways_ahead(around)
-    if path_to_other_end(edges, picture, end, ways) is some((first, last)) {
+    if path_to_other_end(edges, end, ways) is some((first, last)) {
       edges.add(first)
       edges.add(last)
       bridges.push(Bridge { end, gap: first })
@@ -100,10 +100,9 @@ simd fn bridge_ends(edit edges: Bitmap, picture: Picture, ends: [Index]) -> List
       continue
     }
 
-    point = edges.point(end)
     for way in ways {
       gap = edges.step(end, way)
-      if picture.has(neighbors.step(point, way)) and try_bridge(edit edges, gap) {
+      if edges.is_inside(gap) and try_bridge(edit edges, gap) {
         bridges.push(Bridge { end, gap })
         break
       }
@@ -115,17 +114,11 @@ simd fn bridge_ends(edit edges: Bitmap, picture: Picture, ends: [Index]) -> List
 
 // Returns the first and last pixels of the shortest path from a free end to another. It has one or
 // two, and they touch no other pixel of an outline.
-inline fn path_to_other_end(
-  edges: Bitmap,
-  picture: Picture,
-  end: Index,
-  ways: [Way; 3],
-) -> (Index, Index)? {
-  point = edges.point(end)
+inline fn path_to_other_end(edges: Bitmap, end: Index, ways: [Way; 3]) -> (Index, Index)? {
   var found: (Index, Index)? = none
   for way in ways {
-    (first, first_point) = (edges.step(end, way), neighbors.step(point, way))
-    if not picture.has(first_point) { continue }
+    first = edges.step(end, way)
+    if not edges.is_inside(first) { continue }
 
     others = edges.around(first) & ~(1 << neighbors.opposite(way))
     if is_other_end(edges, end, first, others) { return (first, first) }
@@ -134,7 +127,7 @@ inline fn path_to_other_end(
     for onward in 0..9 {
       last = edges.step(first, onward)
       if last != end
-          and picture.has(neighbors.step(first_point, onward))
+          and edges.is_inside(last)
           and is_other_end(edges, end, last, edges.around(last)) {
         found = (first, last)
         break

@@ -44,14 +44,14 @@ pub simd fn Finder.fill(
   // The picture's columns are the bits from `start` up to `end`, and may go far beyond the word.
   start = first_own_bit - strip.left
   end = start + picture.width
-  rows = Band { top: strip.top, bottom: strip.top + strip.row_count }
+  band = Band { top: strip.top, bottom: strip.top + strip.row_count }
   edit strengths = strip.strengths[..strip.row_count * strip_pitch + lanes]
   tiles.repeat_sides(edit strengths, strip_pitch, start, end)
-  tiles.repeat_ends(edit strengths, strip_pitch, rows, picture.height)
+  tiles.repeat_ends(edit strengths, strip_pitch, band, picture.height)
 
   @compare(edit strip, u16(chosen.weak), u16(chosen.strong))
   for y in [0, picture.height - 1] {
-    if rows.top <= y < rows.bottom { @narrow_row(y - rows.top) }
+    if band.top <= y < band.bottom { @narrow_row(y - band.top) }
   }
 
   inside = bits_from(start) & ~bits_from(end)

@@ -4,8 +4,8 @@ import ../tests/scenes { Scene }
 
 fn fill_strip(edit finder: Finder, edit strip: Strip, scene: Scene, weak: Int) {
   var tile = Tile(strips.max_rows + 2)
-  rows = Band { top: strip.top - 1, bottom: strip.top + strip.row_count + 1 }
-  tile.smooth(scene.picture(), strip.left.round_down(tile_width), rows)
+  band = Band { top: strip.top - 1, bottom: strip.top + strip.row_count + 1 }
+  tile.smooth(scene.picture(), strip.left.round_down(tile_width), band)
   levels = tile.levels()[strip.left % tile_width..]
   finder.fill(edit strip, levels, scene.picture(), Thresholds { weak, strong: weak + 1 })
 }

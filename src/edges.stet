@@ -15,19 +15,20 @@ import ./trimming
 // Returns the crests that are left after thinning and trimming, and are strong or connect to a
 // strong one.
 pub fn find(picture: Picture, survey: Survey, band_size: Int) -> Bitmap {
-  rows = bands.of_size(band_size, picture.height)
+  all_bands = bands.of_size(band_size, picture.height)
   var edges = Bitmap(picture.width, picture.height)
-  bounds = List.filled_by(rows.size + 1, i => min(i * band_size, picture.height) * edges.row_size)
+  bounds =
+    List.filled_by(all_bands.size + 1, i => min(i * band_size, picture.height) * edges.row_size)
   parts = parallel.map_parts(
     edit edges.rows(Band { top: 0, bottom: picture.height }),
     bounds,
-    (i, edit bytes) => find_in_band(picture, survey, rows[i], edit bytes),
+    (i, edit bytes) => find_in_band(picture, survey, all_bands[i], edit bytes),
   )
 
   // Thinning comes first, or it could remove the only strong pixel of an outline that was kept.
   thinning.thin(edit edges, parts.flat_map(part => part.elbows))
   hysteresis.drop_unconnected(edit edges, parts.flat_map(part => part.weak))
-  trimming.trim_hairs(edit edges, picture, rows, point => survey.is_strong(picture, point))
+  trimming.trim_hairs(edit edges, all_bands, point => survey.is_strong(picture, point))
   edges
 }
 
@@ -41,8 +42,8 @@ fn find_in_band(picture: Picture, survey: Survey, band: Band, edit out: [u8]) ->
   var finder = Finder(), thinner = Thinner(), strip = Strip {}
 
   for left in 0..picture.width by tile_width {
-    lively = [0, 1].map(half => survey.lively_rows(left / cell_width + half, band))
-    smoothed = rows_to_smooth(lively[0], lively[1], picture.height) else continue
+    lively = [0, 1].map(half => survey.lively_band(left / cell_width + half, band))
+    smoothed = band_to_smooth(lively[0], lively[1], picture.height) else continue
     tile.smooth(picture, left, smoothed)
 
     for half in 0..2 {
@@ -62,12 +63,12 @@ fn find_in_band(picture: Picture, survey: Survey, band: Band, edit out: [u8]) ->
 
 // Returns the levels that a tile's two strips need. The crests and the gradient each look a row
 // beyond the strips' margins.
-fn rows_to_smooth(first: Band?, second: Band?, height: Int) -> Band? {
+fn band_to_smooth(first: Band?, second: Band?, height: Int) -> Band? {
   a = try (first else second)
   b = second else a
   both = Band { top: min(a.top, b.top), bottom: max(a.bottom, b.bottom) }
-  rows = both.widened(strips.margin, height)
-  Band { top: rows.top - 2, bottom: rows.bottom + 2 }
+  band = both.widened(strips.margin, height)
+  Band { top: band.top - 2, bottom: band.bottom + 2 }
 }
 
 simd fn add_strip(strip: Strip, edit edges: Bitmap, edit undecided: Undecided) {

@@ -57,17 +57,17 @@ const reach = 3
 const tile_rows = 25
 
 // It keeps a tile of blurred levels, and only moves that when a point is too close to its border.
-pub type Gauge { pub readonly picture: Picture, tile: Tile, left: Int, rows: Band }
+pub type Gauge { pub readonly picture: Picture, tile: Tile, left: Int, band: Band }
   // The tile is never stale.
   claim @left >= 0 and @tile.row_count() == tile_rows
-  claim @tile.has(tiles.patch_of(@picture, @left, @rows.top, @rows.bottom))
+  claim @tile.has(tiles.patch_of(@picture, @left, @band.top, @band.bottom))
 
 pub fn Gauge.new(picture: Picture) -> Gauge {
-  Gauge { picture, tile: Tile(tile_rows), left: 0, rows: Band { top: 0, bottom: 0 } }
+  Gauge { picture, tile: Tile(tile_rows), left: 0, band: Band { top: 0, bottom: 0 } }
 }
 
 fn Gauge.covers(self, point: Point) -> Bool {
-  @left <= point.x < @left + tile_width and @rows.top + reach <= point.y < @rows.bottom - reach
+  @left <= point.x < @left + tile_width and @band.top + reach <= point.y < @band.bottom - reach
 }
 
 fn Gauge.center_on(edit self, point: Point) {
@@ -75,12 +75,12 @@ fn Gauge.center_on(edit self, point: Point) {
   claim @covers(point)
 
   @left = max(point.x - tile_width / 2, 0)
-  @rows = Band {
+  @band = Band {
     top: max(Int(point.y) - tile_rows / 2, -reach),
     bottom: min(Int(point.y) + tile_rows / 2 + 1, @picture.height + reach),
   }
 
-  @tile.smooth(@picture, @left, @rows)
+  @tile.smooth(@picture, @left, @band)
 }
 
 pub fn Gauge.measure(edit self, point: Point, is_bridge: Bool) -> PointMeasures {
@@ -98,12 +98,12 @@ fn Gauge.gradient(self, x: Int, y: Int) -> Direction {
   spec i = nearest(x, @picture.width)
   spec j = nearest(y, @picture.height)
 
-  claim if @left - 2 <= i < @left + tile_width + 2 and @rows.top < j < @rows.bottom - 1 {
+  claim if @left - 2 <= i < @left + tile_width + 2 and @band.top < j < @band.bottom - 1 {
     result.is_gradient_at(@picture, i, j)
   }
 
   column = x.clamp(0, @picture.width - 1) - (@left - level_margin)
-  row = y.clamp(0, @picture.height - 1) - @rows.top
+  row = y.clamp(0, @picture.height - 1) - @band.top
   levels = @tile.levels()[(row - 1) * pitch + column - 1..][..2 * pitch + 3]
   falling = i32(levels[2 * pitch + 2]) - levels[0]
   rising = i32(levels[2]) - levels[2 * pitch]

@@ -15,10 +15,9 @@ const max_quiet_range = 24
 
 // Whether over half of the pixels are ground. They are if they're in a quiet block, or have the
 // ground's level, however closely texture surrounds them. The ground's level is one that fills a
-// block. `rows` has all the picture's bands, and `may_be_flat` saves time where no block can be
-// filled.
-pub fn fills_most(picture: Picture, rows: [Band], may_be_flat: Bool) -> Bool {
-  parts = parallel.map(rows, band => tally(picture, band, may_be_flat))
+// block. `may_be_flat` saves time where no block can be filled.
+pub fn fills_most(picture: Picture, all_bands: [Band], may_be_flat: Bool) -> Bool {
+  parts = parallel.map(all_bands, band => tally(picture, band, may_be_flat))
   var most_of_a_level = 0
   for level in 0..256 {
     if parts.any(part => part.fills_block[level]) {

@@ -61,12 +61,12 @@ pub fn Picture.with_stride(pixels: [u8], width: Int, height: Int, stride: Int) -
       and (height == 0 or (height - 1) * stride + width <= pixels.size))
   claim if succeeds { result.is_view_of(pixels, width, height, stride) }
 
-  columns = Side.of(width) else fail :invalid_width(width)
-  rows = Side.of(height) else fail :invalid_height(height)
+  across = Side.of(width) else fail :invalid_width(width)
+  down = Side.of(height) else fail :invalid_height(height)
   step = Side.of(stride) else fail :invalid_stride(stride)
-  if step < columns { fail :invalid_stride(stride) }
-  if rows > 0 and pixels.size < (rows - 1) * step + columns { fail :too_few_pixels }
-  Picture { pixels, width: columns, height: rows, stride: step }
+  if step < across { fail :invalid_stride(stride) }
+  if down > 0 and pixels.size < (down - 1) * step + across { fail :too_few_pixels }
+  Picture { pixels, width: across, height: down, stride: step }
 }
 
 spec fn Picture.is_view_of(self, pixels: [u8], width: Int, height: Int, stride: Int) -> Bool {

@@ -59,8 +59,8 @@ pub const own_bits: u64 = ((1 << cell_width) - 1) << first_own_bit
 
 // Moves the strip to other pixels of a picture. The caller then fills it in.
 pub inline fn Strip.move_to(edit self, left: Int, own: Band, height: Int) {
-  rows = own.widened(margin, height)
-  (@left, @own, @top, @row_count) = (left, own, rows.top - 1, rows.bottom - rows.top + 2)
+  band = own.widened(margin, height)
+  (@left, @own, @top, @row_count) = (left, own, band.top - 1, band.bottom - band.top + 2)
 }
 
 pub inline fn Strip.point(self, i: Row, bit: Int) -> Point {

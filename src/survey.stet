@@ -63,17 +63,17 @@ pub fn Survey.new(picture: Picture, band_size: Int, faintest: Contrast? = none) 
   claim if model.is_shaded(picture) { result.thresholds.weak > 176 }
 
   height = if picture.is_empty() { 0 } else { picture.height }
-  rows = bands.of_size(band_size.round_up(cell_height), height)
-  parts = parallel.map(rows, band => survey_band(picture, band))
+  all_bands = bands.of_size(band_size.round_up(cell_height), height)
+  parts = parallel.map(all_bands, band => survey_band(picture, band))
 
   var counts = List.filled(parts.map(part => part.counts.size).max() else 0, 0)
   var ceilings = List<u16>()
   for i, part in parts {
     invariant ceilings.size
       == cells_across(picture)
-        * (if i < rows.size { rows[i].top } else { height }).ceil_div(cell_height)
+        * (if i < all_bands.size { all_bands[i].top } else { height }).ceil_div(cell_height)
 
-    prove has_whole_cells(picture, rows[i])
+    prove has_whole_cells(picture, all_bands[i])
     for bin, count in part.counts { counts[bin] += count }
     ceilings.extend(part.ceilings)
   }
@@ -84,7 +84,7 @@ pub fn Survey.new(picture: Picture, band_size: Int, faintest: Contrast? = none) 
 
   readings = Readings {
     picture,
-    bands: rows,
+    bands: all_bands,
     median_roughness: roughness.median(parts.map(part => part.roughness[..])),
     grain: Grain.sum(parts.map(part => part.grain)),
     has_step_of_one: parts.any(part => part.has_step_of_one),
@@ -221,24 +221,24 @@ pub simd fn Survey.is_strong(self, picture: Picture, point: Point) -> Bool {
   gradient.length(slopes.long(0), slopes.short(0)) >= @thresholds.strong
 }
 
-// Narrows `rows` to those that could have a weak or strong pixel in one column of cells.
-pub fn Survey.lively_rows(self, column: Int, rows: Band) -> Band? {
-  claim if result is some(kept) and 0 <= rows.top < rows.bottom {
-    rows.top <= kept.top < kept.bottom <= rows.bottom
+// Narrows a band to the rows that could have a weak or strong pixel in one column of cells.
+pub fn Survey.lively_band(self, column: Int, band: Band) -> Band? {
+  claim if result is some(kept) and 0 <= band.top < band.bottom {
+    band.top <= kept.top < kept.bottom <= band.bottom
   }
 
   // Each row that's left out is in a cell whose ceiling isn't even weak.
-  claim if 0 <= column < @cells_per_row and rows.top >= 0 {
-    every y in rows.top..rows.bottom {
+  claim if 0 <= column < @cells_per_row and band.top >= 0 {
+    every y in band.top..band.bottom {
       @is_calm(column, y / cell_height) or (result is some(kept) and kept.top <= y < kept.bottom)
     }
   }
 
   if column >= @cells_per_row { return none }
   var first: Int? = none, last = 0
-  for row in rows.top / cell_height..rows.bottom.ceil_div(cell_height) {
-    invariant if first is some(start) { rows.top / cell_height <= start <= last < row }
-    invariant every earlier in rows.top / cell_height..row {
+  for row in band.top / cell_height..band.bottom.ceil_div(cell_height) {
+    invariant if first is some(start) { band.top / cell_height <= start <= last < row }
+    invariant every earlier in band.top / cell_height..row {
       @is_calm(column, earlier) or (first is some(start) and start <= earlier <= last)
     }
 
@@ -247,8 +247,8 @@ pub fn Survey.lively_rows(self, column: Int, rows: Band) -> Band? {
   }
 
   Band {
-    top: max(rows.top, (try first) * cell_height),
-    bottom: min(rows.bottom, (last + 1) * cell_height),
+    top: max(band.top, (try first) * cell_height),
+    bottom: min(band.bottom, (last + 1) * cell_height),
   }
 }
 
@@ -259,18 +259,18 @@ pub spec fn Survey.is_calm(self, column: Int, row: Int) -> Bool {
 }
 
 // The second trip never skips a pixel that's weak or strong.
-pub proof fn lively_rows_miss_nothing(
+pub proof fn lively_band_misses_nothing(
   survey: Survey,
   picture: Picture,
-  rows: Band,
+  band: Band,
   x: Size,
   y: Size,
 ) {
   require survey.is_of(picture),
     x < picture.width,
-    0 <= rows.top <= y < rows.bottom <= picture.height
+    0 <= band.top <= y < band.bottom <= picture.height
   require model.strength(picture, x, y) >= survey.thresholds.weak
-  claim if survey.lively_rows(x / cell_width, rows) returns lively {
+  claim if survey.lively_band(x / cell_width, band) returns lively {
     lively is some(kept) and kept.top <= y < kept.bottom
   }
 

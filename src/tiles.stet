@@ -59,8 +59,8 @@ pub inline fn Tile.levels(self) -> [Level] { @buffer[lead_rows * pitch..] }
 pub spec data Patch { picture: Picture, left: Int, top: Int, right: Int, bottom: Int }
 
 // The same patch, less its first columns and rows.
-pub spec fn Patch.skip(self, columns: Int, rows: Int) -> Patch {
-  Patch { ..self, left: @left + columns, top: @top + rows }
+pub spec fn Patch.skip(self, across: Int, down: Int) -> Patch {
+  Patch { ..self, left: @left + across, top: @top + down }
 }
 
 // Whether these are the model's levels for the patch, in rows that are `pitch` apart. Columns that
@@ -75,17 +75,11 @@ pub spec fn Patch.is_in(self, levels: [Level]) -> Bool {
 }
 
 // A slice that starts further into a patch's levels has the rest of the patch.
-pub proof fn slice_has_rest(
-  patch: Patch,
-  levels: [Level],
-  columns: Int,
-  rows: Int,
-  slice: [Level],
-) {
-  require patch.is_in(levels), patch.right - patch.left <= pitch, columns >= 0, rows >= 0
-  require slice.is_empty() or rows * pitch + columns + slice.size <= levels.size
-  require every at, level in slice { level == levels[rows * pitch + columns + at] }
-  claim patch.skip(columns, rows).is_in(slice)
+pub proof fn slice_has_rest(patch: Patch, levels: [Level], across: Int, down: Int, slice: [Level]) {
+  require patch.is_in(levels), patch.right - patch.left <= pitch, across >= 0, down >= 0
+  require slice.is_empty() or down * pitch + across + slice.size <= levels.size
+  require every at, level in slice { level == levels[down * pitch + across + at] }
+  claim patch.skip(across, down).is_in(slice)
 }
 
 pub spec fn Tile.has(self, patch: Patch) -> Bool {
@@ -97,24 +91,24 @@ pub spec fn patch_of(picture: Picture, left: Int, top: Int, bottom: Int) -> Patc
   Patch { picture, left: left - level_margin, top, right: left + tile_width + level_margin, bottom }
 }
 
-// Smooths `rows` of the tile whose first column is `left`. The levels just outside the picture are
+// Smooths a band of the tile whose first column is `left`. The levels just outside the picture are
 // copies of those on its border.
-pub fn Tile.smooth(edit self, picture: Picture, left: Int, rows: Band) {
+pub fn Tile.smooth(edit self, picture: Picture, left: Int, band: Band) {
   require 0 <= left < picture.width, picture.height > 0
-  require -overlap <= rows.top < picture.height
-  require max(rows.top, 0) < rows.bottom <= picture.height + overlap
-  require rows.bottom <= rows.top + @row_count()
+  require -overlap <= band.top < picture.height
+  require max(band.top, 0) < band.bottom <= picture.height + overlap
+  require band.bottom <= band.top + @row_count()
   claim never panics
   claim terminates
   claim @row_count() == (old self).row_count()
-  claim @has(patch_of(picture, left, rows.top, rows.bottom))
+  claim @has(patch_of(picture, left, band.top, band.bottom))
 
-  edit buffer = @buffer[..(lead_rows + rows.bottom - rows.top) * pitch + lanes]
-  blur_pixels(picture, left - overlap, rows.top - 2, edit buffer)
+  edit buffer = @buffer[..(lead_rows + band.bottom - band.top) * pitch + lanes]
+  blur_pixels(picture, left - overlap, band.top - 2, edit buffer)
 
   edit levels = buffer[lead_rows * pitch..]
   repeat_sides(edit levels, pitch, level_margin - left, level_margin - left + picture.width)
-  repeat_ends(edit levels, pitch, rows, picture.height)
+  repeat_ends(edit levels, pitch, band, picture.height)
 }
 
 // Copies the picture's first and last columns one lane outward, if they're in these rows. The
@@ -159,24 +153,24 @@ pub inline fn repeat_sides<T: Plain>(edit values: [T], row_size: Int, start: Int
   }
 }
 
-// Fills those of `rows` that are above or below the picture with copies of its nearest row.
-pub inline fn repeat_ends<T: Plain>(edit values: [T], row_size: Int, rows: Band, height: Int) {
+// Fills those of a band's rows that are above or below the picture with copies of its nearest row.
+pub inline fn repeat_ends<T: Plain>(edit values: [T], row_size: Int, band: Band, height: Int) {
   claim if row_size == pitch
-      and rows.top < height
-      and rows.bottom > 0
+      and band.top < height
+      and band.bottom > 0
       and height > 0
-      and (rows.bottom - rows.top) * pitch <= values.size {
-    every at in 0..(rows.bottom - rows.top) * pitch {
-      y = rows.top + at / pitch
+      and (band.bottom - band.top) * pitch <= values.size {
+    every at in 0..(band.bottom - band.top) * pitch {
+      y = band.top + at / pitch
       identical(values[at], (old values)[at + (pictures.nearest(y, height) - y) * pitch])
     }
   }
 
-  for i in 0..-rows.top {
-    values.copy_items(-rows.top * row_size, i * row_size, row_size)
+  for i in 0..-band.top {
+    values.copy_items(-band.top * row_size, i * row_size, row_size)
   }
 
-  for i in height - rows.top..rows.bottom - rows.top {
+  for i in height - band.top..band.bottom - band.top {
     values.copy_items((i - 1) * row_size, i * row_size, row_size)
   }
 }

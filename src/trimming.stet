@@ -8,28 +8,18 @@ import ./bands { Band }
 import ./bitmap { Bitmap, Index }
 import ./linking
 import ./neighbors
-import ./pictures { Picture, Point }
+import ./pictures { Point }
 
 // Removes the hairs from outlines that are one pixel wide. They stay so, and each stays in one
 // piece and keeps a strong pixel.
-pub fn trim_hairs(
-  edit edges: Bitmap,
-  picture: Picture,
-  bands: [Band],
-  is_strong: fn(Point) -> Bool,
-) {
-  for going in parallel.map(bands, band => hairs_in(edges, picture, band, is_strong)) {
+pub fn trim_hairs(edit edges: Bitmap, bands: [Band], is_strong: fn(Point) -> Bool) {
+  for going in parallel.map(bands, band => hairs_in(edges, band, is_strong)) {
     edges.remove_all(going)
   }
 }
 
 // Lists the pixels that go from the band's junctions. Some are listed twice.
-simd fn hairs_in(
-  edges: Bitmap,
-  picture: Picture,
-  band: Band,
-  is_strong: fn(Point) -> Bool,
-) -> List<Index> {
+simd fn hairs_in(edges: Bitmap, band: Band, is_strong: fn(Point) -> Bool) -> List<Index> {
   nodes = edges.indexes(band, start => edges.map_block(start, (_, window) => linking.nodes(window)))
   var going = List<Index>(), hairs = List<Index>(), others = List<Index>()
   for node in nodes {
@@ -40,7 +30,7 @@ simd fn hairs_in(
     others.clear()
     neighbors.each_way(links, way => {
       first = edges.step(node, way)
-      if end_of_hair(edges, picture, node, first) is some(last) {
+      if end_of_hair(edges, node, first) is some(last) {
         hairs.extend([first, last])
       } else {
         others.push(first)
@@ -66,12 +56,12 @@ simd fn hairs_in(
 // Returns the last pixel of the branch that starts with `first`, if that's a hair. A hair has one
 // or two pixels, and then ends in the open, or curls back to a second junction that touches its
 // own.
-inline fn end_of_hair(edges: Bitmap, picture: Picture, junction: Index, first: Index) -> Index? {
+inline fn end_of_hair(edges: Bitmap, junction: Index, first: Index) -> Index? {
   var before = junction, last = first
   for _ in 0..2 {
     links = neighbors.links(edges.around(last))
     if links.count_ones() == 1 {
-      return if last != first and leads_on(edges, picture, junction, last) { none } else { last }
+      return if last != first and leads_on(edges, junction, last) { none } else { last }
     }
 
     if neighbors.is_junction(links) { return none }
@@ -87,10 +77,10 @@ inline fn end_of_hair(edges: Bitmap, picture: Picture, junction: Index, first: I
 
 // Whether there's an outline within two pixels of a branch's end, and four from its junction. Then
 // the branch is a real edge that stops just short, as in fine checks.
-inline fn leads_on(edges: Bitmap, picture: Picture, junction: Index, end: Index) -> Bool {
+inline fn leads_on(edges: Bitmap, junction: Index, end: Index) -> Bool {
   (from, to) = (edges.point(junction), edges.point(end))
-  for y in max(Int(to.y) - 2, 0)..min(Int(to.y) + 3, picture.height) {
-    for x in max(Int(to.x) - 2, 0)..min(Int(to.x) + 3, picture.width) {
+  for y in max(Int(to.y) - 2, edges.band.top)..min(Int(to.y) + 3, edges.band.bottom) {
+    for x in max(Int(to.x) - 2, 0)..min(Int(to.x) + 3, edges.width) {
       is_far = max((x - from.x).abs(), (y - from.y).abs()) == 4
       if is_far and edges.has(edges.row_start(y) + x) { return true }
     }

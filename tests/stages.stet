@@ -3,7 +3,6 @@
 import ../src/bands { Band }
 import ../src/bitmap { Bitmap }
 import ../src/bridging
-import ../src/pictures { Picture }
 import ../src/strips { Strip, strip_pitch }
 import ../src/thinning { Elbow, Thinner }
 import ../src/tiles
@@ -50,21 +49,17 @@ pub fn thinned(sketch: Grid, indent: Int, band_size: Int) -> Grid {
 
 pub fn trimmed(sketch: Grid, strong: Int, band_size: Int) -> Grid {
   var edges = sketches.bitmap_of(sketch)
-  rows = bands.of_size(band_size, sketch.height)
-  pixels = List.filled(sketch.values.size, u8(0))
-  picture = Picture(pixels, sketch.width, sketch.height)
-  trimming.trim_hairs(edit edges, picture, rows, point => sketch.at(point.x, point.y) >= strong)
+  all_bands = bands.of_size(band_size, sketch.height)
+  trimming.trim_hairs(edit edges, all_bands, point => sketch.at(point.x, point.y) >= strong)
   sketches.keep_only(sketch, edges)
 }
 
 // Returns the sketch with a 1 for each bridge.
 pub fn bridged(sketch: Grid, band_size: Int) -> Grid {
-  pixels = List.filled(sketch.values.size, u8(0))
-  picture = Picture(pixels, sketch.width, sketch.height)
   var edges = sketches.bitmap_of(sketch)
   var reported = copy sketch
-  rows = bands.of_size(band_size, sketch.height)
-  bridging.bridge_gaps(edit edges, picture, rows, point => reported.set(point.x, point.y, 1))
+  all_bands = bands.of_size(band_size, sketch.height)
+  bridging.bridge_gaps(edit edges, all_bands, point => reported.set(point.x, point.y, 1))
 
   filled = Grid(sketch.width, sketch.height, (x, y) => max(sketch.at(x, y), 1))
   if sketches.keep_only(filled, edges) != reported {

@@ -47,8 +47,8 @@ test "nor do wide strips hide one on a camera's ground, with its shading and noi
 }
 
 test "heavy noise over most of a picture is still noise, beside a flat area" {
-  (sigma, rows, ground) = (each(20, 40), each(150, 220), each(0, 128, 255))
+  (sigma, depth, ground) = (each(20, 40), each(150, 220), each(0, 128, 255))
   noisy = Scene(320, 240, (_, _) => 128).with_noise(sigma, 1)
-  frame = Scene(320, 240, (x, y) => if y < rows { noisy.at(x, y) } else { ground })
+  frame = Scene(320, 240, (x, y) => if y < depth { noisy.at(x, y) } else { ground })
   expect outlines.find(frame.picture()).thresholds.strong > 80 * sigma
 }
