@@ -92,24 +92,46 @@ simd fn bridge_ends(edit edges: Bitmap, ends: [Index]) -> List<Bridge> {
 
     // Joining two ends comes first, since it makes no junction, which would split a loop.
     ways = ways_ahead(around)
-    if path_to_other_end(edges, end, ways) is some((first, last)) {
-      edges.add(first)
-      edges.add(last)
+    if bridge_to_end(edit edges, end, ways) is some((first, last)) {
       bridges.push(Bridge { end, gap: first })
       if last != first { bridges.push(Bridge { end, gap: last }) }
-      continue
-    }
-
-    for way in ways {
-      gap = edges.step(end, way)
-      if edges.is_inside(gap) and try_bridge(edit edges, gap) {
-        bridges.push(Bridge { end, gap })
-        break
-      }
+    } else if bridge_to_side(edit edges, end, ways) is some(gap) {
+      bridges.push(Bridge { end, gap })
     }
   }
 
   bridges
+}
+
+// Returns the ways to go on from a free end that has this one neighbor.
+inline fn ways_ahead(around: Neighbors) -> [Way; 3] {
+  proved require around.count_ones() == 1 and not neighbors.includes(around, 4)
+  claim every way in result { way != 4 and not neighbors.includes(around, way) }
+
+  ahead[neighbors.opposite(around.trailing_zeros())]
+}
+
+// For each heading, the way straight on, and then the two that are next to it. 4 isn't a heading.
+const ahead: [[Way; 3]; 9] = [
+  [0, 1, 3],
+  [1, 0, 2],
+  [2, 1, 5],
+  [3, 0, 6],
+  [4, 4, 4],
+  [5, 2, 8],
+  [6, 3, 7],
+  [7, 6, 8],
+  [8, 5, 7],
+]
+
+// Joins a free end to another, if it can. Returns the first and last pixels that it added.
+inline fn bridge_to_end(edit edges: Bitmap, end: Index, ways: [Way; 3]) -> (Index, Index)? {
+  claim edges.has_all_of(old edges)
+
+  (first, last) = try path_to_other_end(edges, end, ways)
+  edges.add(first)
+  edges.add(last)
+  (first, last)
 }
 
 // Returns the first and last pixels of the shortest path from a free end to another. It has one or
@@ -145,26 +167,17 @@ inline fn is_other_end(edges: Bitmap, end: Index, gap: Index, touched: Neighbors
   edges.around(other).count_ones() == 1 and not edges.are_close(other, end)
 }
 
-// Returns the ways to go on from a free end that has this one neighbor.
-inline fn ways_ahead(around: Neighbors) -> [Way; 3] {
-  proved require around.count_ones() == 1 and not neighbors.includes(around, 4)
-  claim every way in result { way != 4 and not neighbors.includes(around, way) }
+// Joins a free end to the side of an outline, if it can. Returns the one pixel that it added.
+inline fn bridge_to_side(edit edges: Bitmap, end: Index, ways: [Way; 3]) -> Index? {
+  claim edges.has_all_of(old edges)
 
-  ahead[neighbors.opposite(around.trailing_zeros())]
+  for way in ways {
+    gap = edges.step(end, way)
+    if edges.is_inside(gap) and try_bridge(edit edges, gap) { return gap }
+  }
+
+  none
 }
-
-// For each heading, the way straight on, and then the two that are next to it. 4 isn't a heading.
-const ahead: [[Way; 3]; 9] = [
-  [0, 1, 3],
-  [1, 0, 2],
-  [2, 1, 5],
-  [3, 0, 6],
-  [4, 4, 4],
-  [5, 2, 8],
-  [6, 3, 7],
-  [7, 6, 8],
-  [8, 5, 7],
-]
 
 // Adds `gap` if it touches more than the free end, and leaves the outline one pixel wide.
 inline fn try_bridge(edit edges: Bitmap, gap: Index) -> Bool {
