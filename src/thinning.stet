@@ -195,7 +195,7 @@ pub simd fn thin(edit edges: Bitmap, take elbows: List<Elbow>) {
   }
 }
 
-inline fn is_elbow(edges: Bitmap, index: Index) -> Bool {
+pub inline fn is_elbow(edges: Bitmap, index: Index) -> Bool {
   claim result == neighbors.is_elbow(edges.neighborhood(index))
   claim result or is_gone(edges, index)
 
