@@ -73,7 +73,7 @@ test "the sides of a thin bar push each other apart" {
 test "a soft edge is placed less well" {
   (width, miss) = each((1.0, 0.07), (2.0, 0.07), (4.0, 0.07), (6.0, 0.35))
   degrees = 9 * each(0..10)
-  ramp = scenes.photo(48, 48, 0, 0, (x, y) => {
+  ramp = scenes.clean_photo(48, 48, (x, y) => {
     40.0 + 50.0 * (0.5 + turned(F64(x), F64(y), degrees).0 / width).clamp(0.0, 1.0)
   })
 

@@ -62,7 +62,7 @@ fn with_blurred_noise(light: fn(Int, Int) -> F64) -> Scene {
   var rng = random.new(1)
   noise = List.filled_by(322 * 242, _ => 8.0 * rng.normal())
   weights = [0.25, 0.5, 0.25]
-  scenes.photo(320, 240, 0, 0, (x, y) => {
+  scenes.clean_photo(320, 240, (x, y) => {
     var level = light(x, y)
     for j in 0..3 {
       for i in 0..3 {

@@ -13,7 +13,7 @@ fn points_along_edge(contrast: Int, faintest: Contrast, seed: Int) -> Int {
   var rng = random.new(seed)
   (angle, shift) = ((360.0 * rng.float()).to_radians(), rng.float())
   (cos, sin) = (angle.cos(), angle.sin())
-  scene = scenes.photo(32, 32, 0, 0, (x, y) => {
+  scene = scenes.clean_photo(32, 32, (x, y) => {
     first = scenes.coverage(x, y, (u, v) => shift - (u - 15.0) * cos - (v - 15.0) * sin)
     second = scenes.coverage(x, y, (u, v) => shift + 8.0 - (u - 15.0) * cos - (v - 15.0) * sin)
     F64(contrast) * first + F64(255 - contrast) * second

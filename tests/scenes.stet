@@ -30,6 +30,11 @@ pub fn Scene.with_noise(self, sigma: Int, seed: Int) -> Scene {
   )
 }
 
+// Rounds each pixel's light to a level, with no noise.
+pub fn clean_photo(width: Int, height: Int, light: fn(Int, Int) -> F64) -> Scene {
+  Scene(width, height, (x, y) => light(x, y).round().to_int_clamped(0, 255))
+}
+
 // What a camera makes of some light. The noise is added before the level is rounded and clipped, so
 // light that's far outside the range of a byte comes out perfectly flat.
 pub fn photo(width: Int, height: Int, sigma: Int, seed: Int, light: fn(Int, Int) -> F64) -> Scene {
@@ -99,7 +104,7 @@ pub fn polygon(ground: Int, shade: Int, corners: [(F64, F64)]) -> Scene {
 
 // Two discs on a ground of 30, whose contrasts are 200 and 40.
 pub fn bold_and_faint_discs() -> Scene {
-  photo(200, 100, 0, 0, (x, y) => {
+  clean_photo(200, 100, (x, y) => {
     (cx, contrast) = if x < 100 { (50.0, 200.0) } else { (150.0, 40.0) }
     30.0 + contrast * coverage(x, y, (u, v) => (u - cx).hypot(v - 50.0) - 30.0)
   })
