@@ -1,10 +1,11 @@
 import ./tests/compare
+import ./tests/generators
 import ./tests/plain
 import ./tests/scenes { Scene }
 
 test "the chains match the plain version however the picture is divided" (seed: u32, size: u8) {
-  (scene, bridge_gaps) = (scenes.any_scene(seed), seed % 2 == 0)
-  faintest = each(none, some(scenes.any_contrast(seed)))
+  (scene, bridge_gaps) = (generators.any_scene(seed), seed % 2 == 0)
+  faintest = each(none, some(generators.any_contrast(seed)))
   found = find_in_bands(scene.picture(), bridge_gaps, faintest, 1 + size % 20, _ => {})
   expect compare.plain_outlines(found) == plain.find(scene.grid(), bridge_gaps, faintest)
 }

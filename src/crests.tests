@@ -1,4 +1,5 @@
 import ./tiles { Tile, cell_width, tile_width }
+import ../tests/generators
 import ../tests/plain { Grid }
 import ../tests/scenes { Scene }
 
@@ -80,7 +81,7 @@ test "a crest is kept at the weak threshold, and not below it" {
 }
 
 test "strengths and crests match the plain version" (seed: u32) {
-  scene = scenes.any_scene(seed)
+  scene = generators.any_scene(seed)
   smoothed = plain.smooth(scene.grid())
   expected = plain.measure(smoothed)
   expect measured(scene, 1) == (expected, plain.keep_crests(smoothed, expected))
@@ -91,7 +92,7 @@ test "strengths and crests match the plain version" (seed: u32) {
 test "a strip has the crests two pixels around its own, and none from an earlier strip" (
   seed: u32,
 ) {
-  scene = scenes.any_scene(seed)
+  scene = generators.any_scene(seed)
   smoothed = plain.smooth(scene.grid())
   expected = plain.keep_crests(smoothed, plain.measure(smoothed))
   var finder = Finder(), strip = Strip {}

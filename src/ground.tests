@@ -1,3 +1,4 @@
+import ../tests/generators
 import ../tests/plain
 import ../tests/scenes { Scene }
 
@@ -16,6 +17,7 @@ test "the ground has to fill over half, wherever the texture is" {
 }
 
 test "the answer is that of the plain version" (seed: u32, percent: u8) {
-  scene = scenes.any_scene(seed).with_any_texture(percent % 100, seed, (_, _) => false)
+  scene =
+    generators.any_texture_over(generators.any_scene(seed), percent % 100, seed, (_, _) => false)
   expect is_mostly_ground(scene) == plain.is_mostly_ground(scene.grid())
 }

@@ -1,4 +1,5 @@
 import ../tests/frames
+import ../tests/generators
 import ../tests/plain
 import ../tests/scenes { Scene }
 
@@ -32,7 +33,7 @@ test "the margin is that of the plain version, however the picture is divided" (
   height: u8,
   seed: u32,
 ) {
-  scene = scenes.any_partly_flat(1 + width / 2, 1 + height / 3, seed)
+  scene = generators.any_partly_flat(1 + width / 2, 1 + height / 3, seed)
   readings = grain_of(scene, each(1, 3, 96))
   expect by_flat_area(readings) == plain.flat_margin(scene.grid())
   expect by_noisiest_area(readings) == plain.area_margin(scene.grid())

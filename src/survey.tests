@@ -1,8 +1,9 @@
+import ../tests/generators
 import ../tests/plain
 import ../tests/scenes { Scene }
 
 test "no pixel is stronger than its cell's ceiling" (seed: u32) {
-  scene = scenes.any_scene(seed)
+  scene = generators.any_scene(seed)
   survey = Survey(scene.picture(), each(16, 96))
   strengths = plain.measure(plain.smooth(scene.grid()))
   for (x, y) in strengths.pixels() {
@@ -12,7 +13,7 @@ test "no pixel is stronger than its cell's ceiling" (seed: u32) {
 }
 
 test "a cell's exact peak is that of the plain version" (seed: u32) {
-  scene = scenes.any_scene(seed)
+  scene = generators.any_scene(seed)
   strengths = plain.measure(plain.smooth(scene.grid()))
   for top in 0..scene.height by cell_height {
     for left in 0..scene.width by cell_width {

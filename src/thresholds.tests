@@ -1,4 +1,5 @@
 import ./survey { Survey }
+import ../tests/generators
 import ../tests/plain
 import ../tests/scenes { Scene }
 
@@ -33,13 +34,14 @@ test otsu_split {
 }
 
 test "the thresholds match the plain version" (seed: u32) {
-  scene = scenes.any_scene(seed)
+  scene = generators.any_scene(seed)
   (weak, strong) = plain.choose_thresholds(scene.grid(), plain.measure(plain.smooth(scene.grid())))
   expect thresholds_of(scene) == Thresholds { weak, strong }
 }
 
 test "they match where there's bold texture too" (seed: u32, percent: u8) {
-  scene = scenes.any_scene(seed).with_any_texture(percent % 100, seed, (_, _) => false)
+  scene =
+    generators.any_texture_over(generators.any_scene(seed), percent % 100, seed, (_, _) => false)
   (weak, strong) = plain.choose_thresholds(scene.grid(), plain.measure(plain.smooth(scene.grid())))
   expect thresholds_of(scene) == Thresholds { weak, strong }
 }

@@ -1,3 +1,4 @@
+import ../tests/generators
 import ../tests/plain
 import ../tests/scenes { Scene }
 
@@ -28,7 +29,7 @@ test "white stays white, right up to the border" {
 }
 
 test "smoothing matches the plain version" (seed: u32) {
-  scene = scenes.any_scene(seed)
+  scene = generators.any_scene(seed)
   expected = plain.smooth(scene.grid())
   for y in -1..=scene.height {
     expect smoothed_row(scene, y, 1 + seed % 2)

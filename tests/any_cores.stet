@@ -4,24 +4,29 @@
 import outlines
 import parallel
 import ./frames { Subject }
+import ./generators
 import ./scenes { Scene }
 
 fn main() {
-  for seed in 0..40 { Console.print(described(scenes.any_large_scene(seed))) }
+  for seed in 0..40 { Console.print(described(generators.any_large_scene(seed))) }
   for subject in Subject.all {
     Console.print(described(frames.frame(subject, 1280, 960, 1)))
   }
 
   Console.print(described(scenes.tiles(1, 100_003, 7, 2, 1)))
   for seed in 0..20 {
-    Console.print(described(scenes.any_empty_frame(seed, 1 + seed % 4).with_disc(90, 70, 30, 40)))
     Console.print(
-      described(scenes.any_large_scene(seed).with_any_texture(40, seed, (x, _) => x < 20))
+      described(generators.any_empty_frame(seed, 1 + seed % 4).with_disc(90, 70, 30, 40))
+    )
+    Console.print(
+      described(
+        generators.any_texture_over(generators.any_large_scene(seed), 40, seed, (x, _) => x < 20)
+      )
     )
   }
 
   // A caller may have a parallel loop of its own.
-  for line in parallel.filled_by(20, i => described(scenes.any_large_scene(100 + i))) {
+  for line in parallel.filled_by(20, i => described(generators.any_large_scene(100 + i))) {
     Console.print(line)
   }
 }

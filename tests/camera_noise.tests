@@ -1,6 +1,7 @@
 // Noise as real sensors make it. It can by rare chance look like an edge, so the seeds are fixed.
 
 import outlines { Chain, Contrast }
+import ./generators
 import ./rims { is_around }
 import ./scenes { Scene, distance }
 
@@ -58,12 +59,12 @@ test "a dark frame has no outlines after digital gain" {
 // The rest try frames of all those kinds.
 
 test "no empty frame has outlines, however its noise is clipped, varies or is rounded" {
-  expect chains_in(scenes.any_empty_frame(each(0..150), each(1..=4))).size == 0
+  expect chains_in(generators.any_empty_frame(each(0..150), each(1..=4))).size == 0
 }
 
 // Noise of deviation 10 asks for 1072, which is a step of 27 levels.
 test "allowing for that hides no more than noise of deviation 10 would" (seed: u32) {
-  frame = scenes.any_empty_frame(seed, each(1..=4))
+  frame = generators.any_empty_frame(seed, each(1..=4))
   expect outlines.find(frame.picture(), faintest: 1).thresholds.strong <= 1072
 
   // With no number, the threshold has to clear the frame's own background too.

@@ -3,6 +3,7 @@
 import outlines { Contrast, Thresholds }
 import random
 import ./compare
+import ./generators
 import ./plain
 import ./plain_measures
 import ./scenes { Scene, distance }
@@ -52,7 +53,7 @@ test "a number under 8 is obeyed, unless there's shading anywhere" {
 }
 
 test "gentle shading is never an edge, however small the number" (seed: u32, bridge_gaps: Bool) {
-  shading = scenes.any_shading(1 + seed % 101, 1 + seed % 67, seed)
+  shading = generators.any_shading(1 + seed % 101, 1 + seed % 67, seed)
   expect outlines.find(shading.picture(), bridge_gaps, Contrast(each(1, 5))).chains.is_empty()
 }
 
@@ -70,7 +71,7 @@ test "camera noise has no outlines with 1, whether or not most of the frame is f
 }
 
 test "a larger number never gives lower thresholds" (seed: u32, other: Contrast) {
-  (scene, faintest) = (scenes.any_scene(seed), scenes.any_contrast(seed))
+  (scene, faintest) = (generators.any_scene(seed), generators.any_contrast(seed))
   lower = outlines.find(scene.picture(), faintest: min(faintest, other)).thresholds
   higher = outlines.find(scene.picture(), faintest: max(faintest, other)).thresholds
   expect lower.weak <= higher.weak and lower.strong <= higher.strong
@@ -86,7 +87,7 @@ test "with a number, the outlines and measures match the plain version" (
   seed: u32,
   bridge_gaps: Bool,
 ) {
-  (scene, faintest) = (scenes.any_scene(seed), scenes.any_contrast(seed))
+  (scene, faintest) = (generators.any_scene(seed), generators.any_contrast(seed))
   grid = scene.grid()
   (expected, unbridged) =
     (plain.find(grid, bridge_gaps, faintest), plain.find(grid, false, faintest))
@@ -104,7 +105,7 @@ test "so do those of empty and tiny pictures" {
 }
 
 test "with a number, brightening every pixel equally changes nothing" (seed: u32, lift: u8) {
-  (scene, faintest) = (scenes.any_scene(seed), scenes.any_contrast(seed))
+  (scene, faintest) = (generators.any_scene(seed), generators.any_contrast(seed))
   (dark, bright) = scene.dark_and_bright(lift)
   expect outlines.measure(bright.picture(), true, faintest)
     == outlines.measure(dark.picture(), true, faintest)

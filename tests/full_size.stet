@@ -6,6 +6,7 @@ import outlines { Contrast }
 import parallel
 import ./compare
 import ./frames { Subject }
+import ./generators
 import ./parts
 import ./plain
 import ./plain_measures
@@ -15,22 +16,24 @@ import ./views
 fn main() {
   if Env.args() is [option] and option == "--faintest" { return check_with_numbers() }
 
-  for seed in 0..2000 { check("scene {seed}", scenes.any_scene(seed)) }
-  for seed in 0..100 { check("large scene {seed}", scenes.any_large_scene(seed)) }
+  for seed in 0..2000 { check("scene {seed}", generators.any_scene(seed)) }
+  for seed in 0..100 {
+    check("large scene {seed}", generators.any_large_scene(seed))
+  }
 
   // A caller may have a parallel loop of its own.
-  parallel.each_index(40, i => check("large scene {100 + i}", scenes.any_large_scene(100 + i)))
+  parallel.each_index(40, i => check("large scene {100 + i}", generators.any_large_scene(100 + i)))
 
   // Sharp corners, uneven or coarse noise, and texture.
   parallel.each_index(200, seed => {
     check("part {seed}", parts.any_part(parts.Shape.all[seed % 5], seed).scene)
     check(
       "empty frame {seed}",
-      scenes.any_empty_frame(seed, 1 + seed % 4).with_disc(90, 70, 30, 40),
+      generators.any_empty_frame(seed, 1 + seed % 4).with_disc(90, 70, 30, 40),
     )
     check(
       "texture {seed}",
-      scenes.any_scene(seed).with_any_texture(seed % 100, seed, (_, _) => false),
+      generators.any_texture_over(generators.any_scene(seed), seed % 100, seed, (_, _) => false),
     )
   })
 
@@ -51,10 +54,10 @@ fn main() {
 
   check("12 megapixels", scenes.discs(4001, 3000, 60, 1).with_noise(4, 1))
   for subject in Subject.all { check(subject.name, frames.frame(subject, 1280, 960, 1)) }
-  check("uneven light", scenes.any_shading(1500, 1000, 1).with_disc(700, 500, 90, 30))
+  check("uneven light", generators.any_shading(1500, 1000, 1).with_disc(700, 500, 90, 30))
   spotlight = scenes.photo(2001, 1500, 6, 1, (x, y) => 100.0 - 0.2 * distance(x, y, 900, 700))
   check("a spotlight", spotlight.with_disc(900, 700, 90, 30))
-  textured = scenes.discs(1280, 960, 90, 1).with_any_texture(40, 1, (x, _) => x < 100)
+  textured = generators.any_texture_over(scenes.discs(1280, 960, 90, 1), 40, 1, (x, _) => x < 100)
   check("a large texture", textured)
   check("slanted checks", scenes.pattern(700, 500, 40, 5.0, true, 160).with_noise(2, 1))
   check("dense tiles", scenes.tiles(700, 500, 4, 3, 1))
@@ -76,8 +79,8 @@ fn main() {
 
 fn check_with_numbers() {
   parallel.each_index(2100, seed => {
-    scene = if seed < 100 { scenes.any_large_scene(seed) } else { scenes.any_scene(seed) }
-    check("scene {seed}", scene, scenes.any_contrast(seed))
+    scene = if seed < 100 { generators.any_large_scene(seed) } else { generators.any_scene(seed) }
+    check("scene {seed}", scene, generators.any_contrast(seed))
   })
 
   check("12 megapixels", scenes.discs(4001, 3000, 60, 1).with_noise(4, 1), 10)

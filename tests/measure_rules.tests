@@ -2,13 +2,14 @@
 
 import outlines { Point, PointMeasures }
 import ./compare
+import ./generators
 import ./plain
 import ./plain_measures
 import ./scenes { Scene }
 import ./views
 
 test "measuring never changes the outlines" (seed: u32, bridge_gaps: Bool) {
-  scene = scenes.any_scene(seed)
+  scene = generators.any_scene(seed)
   measured = outlines.measure(scene.picture(), bridge_gaps)
   expect measured.outlines == outlines.find(scene.picture(), bridge_gaps)
   expect measured.measures.map(chain => chain.points.size)
@@ -21,7 +22,7 @@ test "a pixel has the same measures everywhere, and a place that's near it in th
   seed: u32,
   bridge_gaps: Bool,
 ) {
-  scene = scenes.any_scene(seed)
+  scene = generators.any_scene(seed)
   measured = outlines.measure(scene.picture(), bridge_gaps)
   var seen = Map<Point, PointMeasures>()
   for i, chain in measured.outlines.chains {
@@ -38,7 +39,7 @@ test "a pixel has the same measures everywhere, and a place that's near it in th
 }
 
 test "brightening every pixel equally changes no measure" (seed: u32, lift: u8, bridge_gaps: Bool) {
-  scene = scenes.any_scene(seed)
+  scene = generators.any_scene(seed)
   (dark, bright) = scene.dark_and_bright(lift)
   expect outlines.measure(bright.picture(), bridge_gaps)
     == outlines.measure(dark.picture(), bridge_gaps)
@@ -51,7 +52,7 @@ fn check_against_plain(scene: Scene, bridge_gaps: Bool) {
 }
 
 test "the measures match the plain version" (seed: u32, bridge_gaps: Bool) {
-  check_against_plain(scenes.any_scene(seed), bridge_gaps)
+  check_against_plain(generators.any_scene(seed), bridge_gaps)
 }
 
 test "the measures of empty and tiny pictures match the plain version" {
@@ -59,7 +60,7 @@ test "the measures of empty and tiny pictures match the plain version" {
 }
 
 test "a part of a larger picture has the measures of a copy of it" (seed: u32, bridge_gaps: Bool) {
-  scene = scenes.any_scene(seed)
+  scene = generators.any_scene(seed)
   view = views.any_view(scene, seed)
   expect outlines.measure(view.picture(), bridge_gaps)
     == outlines.measure(scene.picture(), bridge_gaps)

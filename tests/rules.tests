@@ -3,6 +3,7 @@
 import outlines { Outlines, Picture }
 import ./compare
 import ./frames
+import ./generators
 import ./plain { Grid, Pixel }
 import ./scenes { Scene }
 import ./views
@@ -21,7 +22,7 @@ fn drawn(scene: Scene, found: Outlines) -> Grid {
 }
 
 test "a weak pixel is kept only when it connects to a strong one" (seed: u32) {
-  scene = scenes.any_scene(seed)
+  scene = generators.any_scene(seed)
   found = outlines.find(scene.picture())
   edges = drawn(scene, found)
   strengths = plain.measure(plain.smooth(scene.grid()))
@@ -35,7 +36,7 @@ test "a weak pixel is kept only when it connects to a strong one" (seed: u32) {
 test "bridging only adds pixels at the free ends of outlines that were kept without it" (
   seed: u32,
 ) {
-  scene = scenes.any_scene(seed)
+  scene = generators.any_scene(seed)
   kept = drawn(scene, outlines.find(scene.picture()))
   bridged = drawn(scene, outlines.find(scene.picture(), bridge_gaps: true))
   expect kept.pixels().all(((x, y)) => bridged.has(x, y))
@@ -63,7 +64,7 @@ test "a flat picture has no edges" (width: u8, height: u8, shade: u8, bridge_gap
 }
 
 test "gentle shading is never an edge" (width: u8, height: u8, seed: u32, bridge_gaps: Bool) {
-  shading = scenes.any_shading(1 + width / 2, 1 + height / 2, seed)
+  shading = generators.any_shading(1 + width / 2, 1 + height / 2, seed)
   found = outlines.find(shading.picture(), bridge_gaps)
   expect found.chains.is_empty() and found.junctions.is_empty()
 
@@ -98,13 +99,13 @@ test "a step just inside the left or upper border is marked on the pixels after 
 }
 
 test "brightening every pixel equally changes nothing" (seed: u32, lift: u8, bridge_gaps: Bool) {
-  scene = scenes.any_scene(seed)
+  scene = generators.any_scene(seed)
   (dark, bright) = scene.dark_and_bright(lift)
   expect outlines.find(bright.picture(), bridge_gaps) == outlines.find(dark.picture(), bridge_gaps)
 }
 
 test "the chains match the plain version" (seed: u32, bridge_gaps: Bool) {
-  scene = scenes.any_scene(seed)
+  scene = generators.any_scene(seed)
   expect compare.plain_outlines(outlines.find(scene.picture(), bridge_gaps))
     == plain.find(scene.grid(), bridge_gaps)
 }
@@ -127,7 +128,7 @@ test "a picture with no pixels takes no time, however long its other side is" {
 }
 
 test "an outline is one pixel wide, apart from its junctions" (seed: u32, bridge_gaps: Bool) {
-  scene = scenes.any_scene(seed)
+  scene = generators.any_scene(seed)
   found = outlines.find(scene.picture(), bridge_gaps)
   edges = drawn(scene, found)
   elbows = edges.pixels().filter(((x, y)) => {
@@ -141,7 +142,7 @@ test "each step of a chain is to a touching pixel, and none is lost or repeated"
   seed: u32,
   bridge_gaps: Bool,
 ) {
-  scene = scenes.any_scene(seed)
+  scene = generators.any_scene(seed)
   found = outlines.find(scene.picture(), bridge_gaps)
   var steps = List<(Pixel, Pixel)>()
   for chain in found.chains {
@@ -160,7 +161,7 @@ test "chains meet only at marked junctions, and loops are marked closed" (
   seed: u32,
   bridge_gaps: Bool,
 ) {
-  scene = scenes.any_scene(seed)
+  scene = generators.any_scene(seed)
   found = outlines.find(scene.picture(), bridge_gaps)
   var visits = Map<outlines.Point, Int>()
   for chain in found.chains {
@@ -178,7 +179,7 @@ test "chains meet only at marked junctions, and loops are marked closed" (
 }
 
 test "the bytes between rows are ignored" (seed: u32, padding: u8) {
-  scene = scenes.any_scene(seed)
+  scene = generators.any_scene(seed)
   padded = Scene(scene.width + padding, scene.height, (x, y) => if x < scene.width {
     scene.at(x, y)
   } else {
@@ -190,7 +191,7 @@ test "the bytes between rows are ignored" (seed: u32, padding: u8) {
 }
 
 test "a part of a larger picture has the outlines of a copy of it" (seed: u32, bridge_gaps: Bool) {
-  scene = if seed % 8 == 0 { scenes.any_large_scene(seed) } else { scenes.any_scene(seed) }
+  scene = if seed % 8 == 0 { generators.any_large_scene(seed) } else { generators.any_scene(seed) }
   view = views.any_view(scene, seed)
   expect outlines.find(view.picture(), bridge_gaps) == outlines.find(scene.picture(), bridge_gaps)
 }

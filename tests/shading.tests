@@ -3,6 +3,7 @@
 
 import outlines { Chain, Point }
 import ./compare
+import ./generators
 import ./rims { is_around }
 import ./scenes { Scene }
 
@@ -53,13 +54,13 @@ test "a clean step of 8 levels is found" {
 // Noise can by rare chance look like an edge, so the tests that add it have fixed seeds.
 test "slight noise doesn't turn gentle shading of any shape into edges" {
   seed = each(0..30)
-  expect_nothing(scenes.any_shading(90, 70, seed).with_even_noise(each(1, 2), seed))
+  expect_nothing(generators.any_shading(90, 70, seed).with_even_noise(each(1, 2), seed))
 }
 
 test "a part is all that's found on gentle shading of any shape" {
   seed = each(0..36)
   (radius, contrast) = (6 + seed % 7, (24 + seed / 2) * (if seed % 2 == 0 { 1 } else { -1 }))
-  part = scenes.any_shading(140, 100, seed).with_disc(50, 40, radius, contrast)
+  part = generators.any_shading(140, 100, seed).with_disc(50, 40, radius, contrast)
   scene = part.with_even_noise(seed % 3, seed)
   expect is_around(only_chain(scene), 50, 40, radius, tolerance: 1.0)
 }

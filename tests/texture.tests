@@ -2,6 +2,7 @@
 
 import outlines { Chain }
 import random
+import ./generators
 import ./rims { loops_around }
 import ./scenes { Scene, distance }
 
@@ -29,8 +30,12 @@ test "no texture over two fifths of a picture hides a bold part on a flat ground
   (radius, cx, cy) = (8 + rng.below(30), 50 + rng.below(100), 50 + rng.below(30))
   (ground, contrast) = each((255, -255), (20, 200))
   part = Scene(200, 130, (_, _) => ground).with_disc(cx, cy, radius, contrast)
-  textured =
-    part.with_any_texture(each(20, 40), seed, (x, y) => distance(x, y, cx, cy) < F64(radius + 10))
+  textured = generators.any_texture_over(
+    part,
+    each(20, 40),
+    seed,
+    (x, y) => distance(x, y, cx, cy) < F64(radius + 10),
+  )
   expect loops_around(chains_in(textured), cx, cy, radius, tolerance: 2.0) > 0
 }
 
