@@ -2,6 +2,7 @@
 
 import outlines
 import extra/timing
+import ../tests/samples
 import ../tests/scenes { Scene }
 
 fn main() {
@@ -10,9 +11,9 @@ fn main() {
     cases = [
       ("flat", input(flat)),
       ("noise", input(flat.with_noise(8, 1))),
-      ("large discs", input(scenes.discs(width, height, 200, 1).with_noise(4, 1))),
-      ("small discs", input(scenes.discs(width, height, 20, 1).with_noise(4, 1))),
-      ("tiles", input(scenes.tiles(width, height, 6, 2, 1))),
+      ("large discs", input(samples.discs(width, height, 200, 1).with_noise(4, 1))),
+      ("small discs", input(samples.discs(width, height, 20, 1).with_noise(4, 1))),
+      ("tiles", input(samples.tiles(width, height, 6, 2, 1))),
     ]
 
     report = timing.run(timing.Options { rounds: 15 }, (edit bench) => {

@@ -1,5 +1,5 @@
-import server/scenarios { CommandResult, run_command, write_file }
-import ../tests/scenes
+import server/scenarios { run_command, write_file }
+import ../tests/samples
 
 test "the sample has three loops, and three chains between two junctions" {
   pixels = List.filled_by(160 * 100, i => sample(i % 160, i / 160))
@@ -110,7 +110,7 @@ test "--measure works on the sample too, but not after a file's name" with scena
 // Runs the demo on a machine whose file discs.pgm has a disc of contrast 200, and one of 40.
 fn with_discs(scene: fn()) {
   scenarios.run(main, autostart: false, () => {
-    write_file("discs.pgm", concat(["P5 200 100 255\n", scenes.bold_and_faint_discs().pixels]))
+    write_file("discs.pgm", concat(["P5 200 100 255\n", samples.bold_and_faint_discs().pixels]))
     scene()
   })
 }

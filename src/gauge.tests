@@ -2,7 +2,7 @@ import random
 import ../tests/compare
 import ../tests/plain
 import ../tests/plain_measures
-import ../tests/scenes
+import ../tests/samples
 
 test peak {
   [0, 5, 10, 5, 0]   => 0
@@ -16,7 +16,7 @@ test peak {
 
 // Chains seldom pass through a pixel that's flat, or far from any crest.
 test "any pixel at all is measured as in the plain version" (seed: u32, width: u8, height: u8) {
-  scene = scenes.tiles(1 + width % 12, 1 + height % 12, 1 + seed % 8, 2 + seed % 5, seed)
+  scene = samples.tiles(1 + width % 12, 1 + height % 12, 1 + seed % 8, 2 + seed % 5, seed)
   smoothed = plain.smooth(scene.grid())
   strengths = plain.measure(smoothed)
   var gauge = Gauge(scene.picture())
@@ -29,7 +29,7 @@ test "any pixel at all is measured as in the plain version" (seed: u32, width: u
 }
 
 test "a pixel's measures don't depend on where the tile was before" (seed: u32) {
-  scene = scenes.tiles(150, 40, 3, 256, seed)
+  scene = samples.tiles(150, 40, 3, 256, seed)
   var gauge = Gauge(scene.picture()), rng = random.new(seed)
   for _ in 0..200 {
     point = Point { x: i32(rng.below(150)), y: i32(rng.below(40)) }

@@ -1,6 +1,7 @@
 import ../tests/frames
 import ../tests/generators
 import ../tests/plain
+import ../tests/samples
 import ../tests/scenes { Scene }
 
 // Measures just a scene's grain.
@@ -65,13 +66,13 @@ test "noise that fills one area counts, wherever that is" {
 }
 
 test "no drawing in two levels asks for a margin, however fine" (seed: u32, size: u8, rise: u8) {
-  (drawing, contrast) = (scenes.tiles(40, 20, 1 + size % 3, 2, seed), each(2 + rise % 24, 127))
+  (drawing, contrast) = (samples.tiles(40, 20, 1 + size % 3, 2, seed), each(2 + rise % 24, 127))
   expect margin_of(half_flat(Scene(40, 20, (x, y) => 128 + drawing.at(x, y) / 255 * contrast))) == 0
 }
 
 test "nor do clean discs, bars or checks" (seed: u32, size: u8, degrees: u8, contrast: u8) {
-  expect margin_of(scenes.discs(80, 60, 3 + size / 8, seed)) == 0
+  expect margin_of(samples.discs(80, 60, 3 + size / 8, seed)) == 0
 
   side = 2.0 + F64(size) / 64.0
-  expect margin_of(half_flat(scenes.pattern(40, 20, degrees, side, seed % 2 == 0, contrast))) == 0
+  expect margin_of(half_flat(samples.pattern(40, 20, degrees, side, seed % 2 == 0, contrast))) == 0
 }

@@ -1,6 +1,7 @@
 import ./survey { Survey }
 import ../tests/generators
 import ../tests/plain
+import ../tests/samples
 import ../tests/scenes { Scene }
 
 fn thresholds_of(scene: Scene) -> Thresholds { Survey(scene.picture(), each(16, 96)).thresholds }
@@ -48,7 +49,7 @@ test "they match where there's bold texture too" (seed: u32, percent: u8) {
 
 test "they also match where the specks set the margin, and where there's no room for any" {
   (width, height) = each((70, 40), (70, 41), (2, 40), (70, 2), (3, 40), (70, 3))
-  scene = scenes.pattern(width, height, 40, 4.0, true, 40).with_noise(each(1, 2), 1)
+  scene = samples.pattern(width, height, 40, 4.0, true, 40).with_noise(each(1, 2), 1)
   (weak, strong) = plain.choose_thresholds(scene.grid(), plain.measure(plain.smooth(scene.grid())))
   expect thresholds_of(scene) == Thresholds { weak, strong }
 }

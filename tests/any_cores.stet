@@ -5,6 +5,7 @@ import outlines
 import parallel
 import ./frames { Subject }
 import ./generators
+import ./samples
 import ./scenes { Scene }
 
 fn main() {
@@ -13,7 +14,7 @@ fn main() {
     Console.print(described(frames.frame(subject, 1280, 960, 1)))
   }
 
-  Console.print(described(scenes.tiles(1, 100_003, 7, 2, 1)))
+  Console.print(described(samples.tiles(1, 100_003, 7, 2, 1)))
   for seed in 0..20 {
     Console.print(
       described(generators.any_empty_frame(seed, 1 + seed % 4).with_disc(90, 70, 30, 40))

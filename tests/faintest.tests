@@ -4,6 +4,7 @@
 import outlines { Chain, Contrast, Measured, Place, Point, Thresholds }
 import random
 import ./rims { is_around }
+import ./samples
 import ./scenes { Scene }
 
 fn chains_in(scene: Scene, faintest: Contrast?) -> List<Chain> {
@@ -15,7 +16,7 @@ fn disc_share(x: Int, y: Int, cx: Int, cy: Int, radius: Int) -> F64 {
 }
 
 test "a faint disc beside a bold one is found only if it's asked for" {
-  scene = scenes.bold_and_faint_discs()
+  scene = samples.bold_and_faint_discs()
   for faintest in [none, some(Contrast(60))] {
     chains = chains_in(scene, faintest)
     expect chains.size == 1 and is_around(chains[0], 50, 50, 30, tolerance: 1.5)
@@ -28,7 +29,7 @@ test "a faint disc beside a bold one is found only if it's asked for" {
 }
 
 test "the faint disc is measured, and the bold one's measures don't change" {
-  scene = scenes.bold_and_faint_discs()
+  scene = samples.bold_and_faint_discs()
   [bold, faint] = outlines.measure(scene.picture(), faintest: 40).measures else panic("it has two")
   inside = faint.inside else panic("it's closed")
   expect inside.is_brighter

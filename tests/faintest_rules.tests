@@ -6,6 +6,7 @@ import ./compare
 import ./generators
 import ./plain
 import ./plain_measures
+import ./samples
 import ./scenes { Scene, distance }
 
 // Draws a straight edge at any angle, and 8 pixels on, another that climbs the rest of the way to
@@ -99,7 +100,7 @@ test "with a number, the outlines and measures match the plain version" (
 }
 
 test "so do those of empty and tiny pictures" {
-  (scene, faintest) = (scenes.tiles(each(0..7), each(0..7), 2, 2, 5), Contrast(each(1, 255)))
+  (scene, faintest) = (samples.tiles(each(0..7), each(0..7), 2, 2, 5), Contrast(each(1, 255)))
   expect compare.plain_outlines(outlines.find(scene.picture(), false, faintest))
     == plain.find(scene.grid(), false, faintest)
 }

@@ -10,6 +10,7 @@ import ./generators
 import ./parts
 import ./plain
 import ./plain_measures
+import ./samples
 import ./scenes { Scene, distance }
 import ./views
 
@@ -41,8 +42,8 @@ fn main() {
   // it.
   parallel.each_index(530, i => {
     for other in [1, 2, 3, 17] {
-      check("{i + 1} by {other}", scenes.tiles(i + 1, other, 3, 3, i))
-      check("{other} by {i + 1}", scenes.tiles(other, i + 1, 3, 3, i))
+      check("{i + 1} by {other}", samples.tiles(i + 1, other, 3, 3, i))
+      check("{other} by {i + 1}", samples.tiles(other, i + 1, 3, 3, i))
     }
   })
 
@@ -52,17 +53,17 @@ fn main() {
     check("slanted bars of {side}", Scene(130, 100, (x, y) => (x + y) / side % 2 * 255))
   }
 
-  check("12 megapixels", scenes.discs(4001, 3000, 60, 1).with_noise(4, 1))
+  check("12 megapixels", samples.discs(4001, 3000, 60, 1).with_noise(4, 1))
   for subject in Subject.all { check(subject.name, frames.frame(subject, 1280, 960, 1)) }
   check("uneven light", generators.any_shading(1500, 1000, 1).with_disc(700, 500, 90, 30))
   spotlight = scenes.photo(2001, 1500, 6, 1, (x, y) => 100.0 - 0.2 * distance(x, y, 900, 700))
   check("a spotlight", spotlight.with_disc(900, 700, 90, 30))
-  textured = generators.any_texture_over(scenes.discs(1280, 960, 90, 1), 40, 1, (x, _) => x < 100)
+  textured = generators.any_texture_over(samples.discs(1280, 960, 90, 1), 40, 1, (x, _) => x < 100)
   check("a large texture", textured)
-  check("slanted checks", scenes.pattern(700, 500, 40, 5.0, true, 160).with_noise(2, 1))
-  check("dense tiles", scenes.tiles(700, 500, 4, 3, 1))
-  check("a wide strip", scenes.tiles(100_003, 3, 7, 2, 1))
-  check("a tall strip", scenes.tiles(1, 100_003, 7, 2, 1))
+  check("slanted checks", samples.pattern(700, 500, 40, 5.0, true, 160).with_noise(2, 1))
+  check("dense tiles", samples.tiles(700, 500, 4, 3, 1))
+  check("a wide strip", samples.tiles(100_003, 3, 7, 2, 1))
+  check("a tall strip", samples.tiles(1, 100_003, 7, 2, 1))
 
   // One short strong stretch holds a very long weak edge.
   fading = Scene(20, 70_000, (x, y) => {
@@ -83,7 +84,7 @@ fn check_with_numbers() {
     check("scene {seed}", scene, generators.any_contrast(seed))
   })
 
-  check("12 megapixels", scenes.discs(4001, 3000, 60, 1).with_noise(4, 1), 10)
+  check("12 megapixels", samples.discs(4001, 3000, 60, 1).with_noise(4, 1), 10)
   check("dense print", frames.frame(:dense_print, 1280, 960, 1), 40)
 }
 

@@ -3,6 +3,7 @@
 import random
 import ../src/thresholds { Contrast }
 import ./plain { Grid }
+import ./samples
 import ./scenes { Scene, distance }
 
 // Gentle shading of any shape: bowls, ripples, or level patches with the steepest slopes between
@@ -10,9 +11,9 @@ import ./scenes { Scene, distance }
 pub fn any_shading(width: Int, height: Int, seed: Int) -> Scene {
   var rng = random.new(seed)
   light = match rng.below(4) {
-    0 => scenes.lit_table(width, height, 10 + rng.below(200))
-    1 => scenes.discs(width, height, 4 + rng.below(30), seed)
-    2 => scenes.tiles(width, height, 1 + rng.below(40), 2 + rng.below(8), seed)
+    0 => samples.lit_table(width, height, 10 + rng.below(200))
+    1 => samples.discs(width, height, 4 + rng.below(30), seed)
+    2 => samples.tiles(width, height, 1 + rng.below(40), 2 + rng.below(8), seed)
     else => Scene(width, height, (_, _) => 128).with_noise(1 + rng.below(50), seed)
   }
 
@@ -96,16 +97,16 @@ pub fn any_large_scene(seed: Int) -> Scene {
   if rng.chance(0.7) { return any_of_size(width, height, seed, edit rng) }
 
   // Long outlines, with calm cells between them.
-  scenes.discs(width, height, 40 + rng.below(200), seed).with_noise(rng.below(8), seed)
+  samples.discs(width, height, 40 + rng.below(200), seed).with_noise(rng.below(8), seed)
 }
 
 fn any_of_size(width: Int, height: Int, seed: Int, edit rng: random.Rng) -> Scene {
   match rng.below(8) {
-    0 => scenes.discs(width, height, 9, seed)
-    1 => scenes.discs(width, height, 12, seed).with_noise(1 + rng.below(12), seed)
-    2 => scenes.tiles(width, height, 1 + rng.below(8), 2, seed)
-    3 => scenes.tiles(width, height, 1 + rng.below(8), 3 + rng.below(6), seed)
-    4 => scenes.tiles(width, height, 1 + rng.below(4), 256, seed)
+    0 => samples.discs(width, height, 9, seed)
+    1 => samples.discs(width, height, 12, seed).with_noise(1 + rng.below(12), seed)
+    2 => samples.tiles(width, height, 1 + rng.below(8), 2, seed)
+    3 => samples.tiles(width, height, 1 + rng.below(8), 3 + rng.below(6), seed)
+    4 => samples.tiles(width, height, 1 + rng.below(4), 256, seed)
     5 => scenes
       .Scene(width, height, (_, _) => 128)
       .with_disc(rng.below(width), rng.below(height), rng.below(12), rng.below(21) - 10)

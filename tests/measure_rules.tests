@@ -5,6 +5,7 @@ import ./compare
 import ./generators
 import ./plain
 import ./plain_measures
+import ./samples
 import ./scenes { Scene }
 import ./views
 
@@ -56,7 +57,7 @@ test "the measures match the plain version" (seed: u32, bridge_gaps: Bool) {
 }
 
 test "the measures of empty and tiny pictures match the plain version" {
-  check_against_plain(scenes.tiles(each(0..7), each(0..7), 2, 2, 5), each(false, true))
+  check_against_plain(samples.tiles(each(0..7), each(0..7), 2, 2, 5), each(false, true))
 }
 
 test "a part of a larger picture has the measures of a copy of it" (seed: u32, bridge_gaps: Bool) {

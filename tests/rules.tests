@@ -5,6 +5,7 @@ import ./compare
 import ./frames
 import ./generators
 import ./plain { Grid, Pixel }
+import ./samples
 import ./scenes { Scene }
 import ./views
 
@@ -118,7 +119,7 @@ test "camera frames match the plain version" {
 }
 
 test "empty and tiny pictures match the plain version" {
-  scene = scenes.tiles(each(0..7), each(0..7), 2, 2, 5)
+  scene = samples.tiles(each(0..7), each(0..7), 2, 2, 5)
   expect compare.plain_outlines(outlines.find(scene.picture())) == plain.find(scene.grid())
 }
 

@@ -7,7 +7,7 @@ import ../src/edges
 import ../src/survey { Survey }
 import ../src/tiles { cell_width }
 import ./plain { Grid }
-import ./scenes
+import ./samples
 import ./sketches
 import ./stages
 
@@ -42,7 +42,7 @@ fn check_bridging(sketch: Grid, seed: Int) {
 // Thinning and hysteresis together, since a band has to know which strong pixels may yet be
 // thinned.
 fn check_edges(seed: Int) {
-  scene = scenes.tiles(70, 24, 1 + seed % 4, 256, seed)
+  scene = samples.tiles(70, 24, 1 + seed % 4, 256, seed)
   survey = Survey(scene.picture(), 96)
   expected = Set.of(plain.find(scene.grid()).chains.flat_map(chain => chain.points))
   everywhere = Grid(scene.width, scene.height, (_, _) => 1)

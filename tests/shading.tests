@@ -5,6 +5,7 @@ import outlines { Chain, Point }
 import ./compare
 import ./generators
 import ./rims { is_around }
+import ./samples
 import ./scenes { Scene }
 
 fn expect_nothing(scene: Scene) {
@@ -20,15 +21,15 @@ fn only_chain(scene: Scene) -> Chain {
 }
 
 test "an empty table under uneven light has no outlines" {
-  expect_nothing(scenes.lit_table(640, 480, 1000))
+  expect_nothing(samples.lit_table(640, 480, 1000))
 }
 
 test "nor has it with a little noise" {
-  expect_nothing(scenes.lit_table(640, 480, 1000).with_even_noise(2, 1))
+  expect_nothing(samples.lit_table(640, 480, 1000).with_even_noise(2, 1))
 }
 
 test "nor has a smaller one, with milder light and a trace of noise" {
-  expect_nothing(scenes.lit_table(320, 240, 500).with_even_noise(1, 1))
+  expect_nothing(samples.lit_table(320, 240, 500).with_even_noise(1, 1))
 }
 
 test "a pyramid of light on an even ground has no outlines" {
@@ -36,12 +37,12 @@ test "a pyramid of light on an even ground has no outlines" {
 }
 
 test "a faint part is all that's found on the table" {
-  scene = scenes.lit_table(640, 480, 1000).with_disc(100, 100, 20, -12)
+  scene = samples.lit_table(640, 480, 1000).with_disc(100, 100, 20, -12)
   expect is_around(only_chain(scene), 100, 100, 20, tolerance: 1.0)
 }
 
 test "a bolder part is all that's found on the table, with a little noise" {
-  scene = scenes.lit_table(640, 480, 1000).with_disc(100, 100, 20, -30).with_even_noise(2, 1)
+  scene = samples.lit_table(640, 480, 1000).with_disc(100, 100, 20, -30).with_even_noise(2, 1)
   expect is_around(only_chain(scene), 100, 100, 20, tolerance: 1.0)
 }
 

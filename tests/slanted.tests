@@ -2,6 +2,7 @@
 
 import outlines
 import ./compare
+import ./samples
 import ./scenes { Scene }
 
 // Expects an outline near each change in `clean`, away from the border. The blur rounds corners, so
@@ -50,19 +51,19 @@ test "clean bars and checks are outlined at any angle" (
   is_checked: Bool,
 ) {
   side = 4.0 + F64(size) / 64.0
-  pattern = scenes.pattern(40, 40, degrees, side, is_checked, max(Int(rise), 8))
+  pattern = samples.pattern(40, 40, degrees, side, is_checked, max(Int(rise), 8))
   expect_outlined(pattern, pattern)
 }
 
 test "fine checks keep the stubs of their sides, which could pass for hairs" {
-  pattern = scenes.pattern(40, 40, 188, 4.0 + 75.0 / 64.0, true, 8)
+  pattern = samples.pattern(40, 40, 188, 4.0 + 75.0 / 64.0, true, 8)
   expect_outlined(pattern, pattern)
 }
 
 // Noise can by rare chance hide an edge, so the seeds are fixed.
 test "so are bold ones with a camera's noise" {
   (degrees, side) = (15 * each(0..6), each(4.0, 5.0, 6.0))
-  pattern = scenes.pattern(40, 40, degrees, side, each(false, true), 160)
+  pattern = samples.pattern(40, 40, degrees, side, each(false, true), 160)
   expect_outlined(pattern, pattern.with_noise(2, degrees))
 }
 
@@ -71,7 +72,7 @@ test "noise of any kind is still noise" {
   seed = each(0..4)
   gray = Scene(130, 70, (_, _) => 128)
   (slight, even) = (gray.with_noise(1, seed), gray.with_even_noise(1, seed))
-  two_levels = scenes.tiles(130, 70, 1, 2, seed)
+  two_levels = samples.tiles(130, 70, 1, 2, seed)
   noisy = match each(0..6) {
     0 => Scene(130, 70, (x, y) => 128 + 4 * (slight.at(x, y) - 128))
     1 => Scene(130, 70, (x, y) => 128 + 8 * (even.at(x, y) - 128))

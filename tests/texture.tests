@@ -4,6 +4,7 @@ import outlines { Chain }
 import random
 import ./generators
 import ./rims { loops_around }
+import ./samples
 import ./scenes { Scene, distance }
 
 fn chains_in(scene: Scene) -> List<Chain> {
@@ -41,7 +42,7 @@ test "no texture over two fifths of a picture hides a bold part on a flat ground
 
 test "nor do wide strips hide one on a camera's ground, with its shading and noise" {
   (first, sigma) = (each(0, 21, 42), each(1, 4))
-  lit = scenes.lit_table(320, 240, 500).with_disc(270, 120, 30, -160).with_noise(sigma, first)
+  lit = samples.lit_table(320, 240, 500).with_disc(270, 120, 30, -160).with_noise(sigma, first)
   ground = Scene(320, 240, (x, y) => if x < 220 and (x + first) % 64 < 32 {
     dither(x, y)
   } else {
