@@ -5,6 +5,7 @@ import ../src/thresholds { Contrast }
 import ./plain { Grid }
 import ./samples
 import ./scenes { Scene, distance }
+import ./seeds
 
 // Gentle shading of any shape: bowls, ripples, or level patches with the steepest slopes between
 // them. It stays between 64 and 191, which leaves room for a part and for noise.
@@ -29,7 +30,7 @@ pub fn any_shading(width: Int, height: Int, seed: Int) -> Scene {
 // A slope of light that's cut off by a flat area, at black, white or gray, with a disc somewhere.
 // Its levels are sometimes coarse.
 pub fn any_partly_flat(width: Int, height: Int, seed: Int) -> Scene {
-  var rng = random.new(seed + 1)
+  var rng = seeds.rng_for(:partly_flat, seed)
   (cx, cy, slope) = (rng.below(width), rng.below(height), rng.float())
   (peak, sigma) = (F64(rng.below(60) - 10), 1 + rng.below(14))
   spot = scenes.photo(width, height, sigma, seed, (x, y) => peak - slope * distance(x, y, cx, cy))
@@ -48,7 +49,7 @@ pub fn any_texture_over(
   seed: Int,
   is_clear: fn(Int, Int) -> Bool,
 ) -> Scene {
-  var rng = random.new(seed + 4)
+  var rng = seeds.rng_for(:texture, seed)
   (across, down) = [(1, 0), (0, 1), (1, 1), (3, 1), (0, 0)][rng.below(5)]
   (period, shift, kind) = (3 + rng.below(1 + rng.below(70)), rng.below(70), rng.below(3))
   side = 1 + period / 8
@@ -70,7 +71,7 @@ pub fn any_texture_over(
 
 // A faintest step to ask for. It's often small enough for shading or noise to overrule it.
 pub fn any_contrast(seed: Int) -> Contrast {
-  var rng = random.new(seed + 2)
+  var rng = seeds.rng_for(:contrast, seed)
   limit = [10, 40, 255][rng.below(3)]
   1 + rng.below(limit)
 }
@@ -123,7 +124,7 @@ fn any_of_size(width: Int, height: Int, seed: Int, edit rng: random.Rng) -> Scen
 // everywhere or grows with the light. Half of the frames are negatives, which burn out where the
 // rest black out.
 pub fn any_empty_frame(seed: Int, step: Int) -> Scene {
-  var rng = random.new(seed + 3)
+  var rng = seeds.rng_for(:empty_frame, seed)
   (cx, cy, slope) = (rng.below(200), rng.below(150), rng.float())
   (floor, sigma) = (F64(rng.below(60) - 35), min(8.0, 1.0 + 10.0 * rng.float()))
   peak = floor + 150.0 * slope * rng.float()

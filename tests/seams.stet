@@ -2,12 +2,12 @@
 // show in only one of many thousands of cases, which takes a built program to get through.
 
 import parallel
-import random
 import ../src/edges
 import ../src/survey { Survey }
 import ../src/tiles { cell_width }
 import ./plain { Grid }
 import ./samples
+import ./seeds
 import ./sketches
 import ./stages
 
@@ -21,7 +21,7 @@ fn main() {
 fn check_thinning(seed: Int) {
   sketch = if seed % 2 == 0 { sketches.any_sketch(seed) } else { sketches.any_staircases(seed) }
   expected = plain.thin(sketch)
-  var rng = random.new(seed + 1)
+  var rng = seeds.rng_for(:layout, seed)
   for band_size in [1 + rng.below(8), 96] {
     indent = cell_width - rng.below(sketch.width)
     if stages.thinned(sketch, indent, band_size) != expected {

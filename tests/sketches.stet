@@ -5,6 +5,7 @@ import ../src/bands { Band }
 import ../src/bitmap { Bitmap }
 import ../src/pictures { Point }
 import ./plain { Grid }
+import ./seeds
 
 // Reads rows in which a digit is a crest's strength, and a dot is no crest.
 pub fn parse(rows: [Str]) -> Grid {
@@ -65,7 +66,7 @@ pub fn any_dashes(seed: Int) -> Grid {
 
 // Bands of any size, from single rows to the whole picture.
 pub fn any_bands(height: Int, seed: Int) -> List<Band> {
-  var rng = random.new(seed + 1)
+  var rng = seeds.rng_for(:layout, seed)
   bands.of_size(1 + rng.below(1 + rng.below(2 * height + 1)), height)
 }
 

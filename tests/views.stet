@@ -3,6 +3,7 @@
 import random
 import ../src/pictures { Picture }
 import ./scenes { Scene }
+import ./seeds
 
 pub type View { bytes: List<u8>, start: Int, width: Int, height: Int, stride: Int }
 
@@ -13,7 +14,7 @@ pub fn View.picture(self) -> Picture {
 // The blur reads past a row's ends wherever there are bytes, and takes another path where there are
 // none. So the rows may be less or more than a tile apart, and the last often has no padding.
 pub fn any_view(scene: Scene, seed: Int) -> View {
-  var rng = random.new(seed + 1)
+  var rng = seeds.rng_for(:layout, seed)
   (start, stride) = (rng.below(70), scene.width + any_gap(edit rng))
   after = if rng.chance(0.5) { 0 } else { any_gap(edit rng) }
   size = start + (scene.height - 1) * stride + scene.width + after
