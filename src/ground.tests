@@ -16,7 +16,10 @@ test "the ground has to fill over half, wherever the texture is" {
   expect is_mostly_ground(scene) == (columns == 61)
 }
 
-test "the answer is that of the plain version" (seed: u32, percent: u8) {
+test "whether the ground fills most of a picture matches the plain version" (
+  seed: u32,
+  percent: u8,
+) {
   scene =
     generators.any_texture_over(generators.any_scene(seed), percent % 100, seed, (_, _) => false)
   expect is_mostly_ground(scene) == plain.is_mostly_ground(scene.grid())

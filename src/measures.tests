@@ -27,7 +27,7 @@ test "rounding doesn't add up along a chain" (across: u16, down: u16, count: u16
   expect (F64(length_of(points)) - exact).abs() <= max(1.0, exact / 100_000.0)
 }
 
-test "nor does it along a great many of the shortest slanted lines" {
+test "rounding doesn't add up along a great many of the shortest slanted lines" {
   expect length_of(through(List.filled_by(200_001, i => (i, i)))) == 282_843
 }
 

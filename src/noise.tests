@@ -29,7 +29,7 @@ fn half_flat(scene: Scene) -> Scene {
   })
 }
 
-test "the margin is that of the plain version, however the picture is divided" (
+test "the grain's margins match the plain version, however the picture is divided" (
   width: u8,
   height: u8,
   seed: u32,
@@ -70,7 +70,12 @@ test "no drawing in two levels asks for a margin, however fine" (seed: u32, size
   expect margin_of(half_flat(Scene(40, 20, (x, y) => 128 + drawing.at(x, y) / 255 * contrast))) == 0
 }
 
-test "nor do clean discs, bars or checks" (seed: u32, size: u8, degrees: u8, contrast: u8) {
+test "clean discs, bars and checks ask for no margin" (
+  seed: u32,
+  size: u8,
+  degrees: u8,
+  contrast: u8,
+) {
   expect margin_of(samples.discs(80, 60, 3 + size / 8, seed)) == 0
 
   side = 2.0 + F64(size) / 64.0

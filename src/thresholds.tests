@@ -40,14 +40,14 @@ test "the thresholds match the plain version" (seed: u32) {
   expect thresholds_of(scene) == Thresholds { weak, strong }
 }
 
-test "they match where there's bold texture too" (seed: u32, percent: u8) {
+test "the thresholds match the plain version where there's bold texture" (seed: u32, percent: u8) {
   scene =
     generators.any_texture_over(generators.any_scene(seed), percent % 100, seed, (_, _) => false)
   (weak, strong) = plain.choose_thresholds(scene.grid(), plain.measure(plain.smooth(scene.grid())))
   expect thresholds_of(scene) == Thresholds { weak, strong }
 }
 
-test "they also match where the specks set the margin, and where there's no room for any" {
+test "the thresholds match the plain version where specks set the margin, or have no room" {
   (width, height) = each((70, 40), (70, 41), (2, 40), (70, 2), (3, 40), (70, 3))
   scene = samples.pattern(width, height, 40, 4.0, true, 40).with_noise(each(1, 2), 1)
   (weak, strong) = plain.choose_thresholds(scene.grid(), plain.measure(plain.smooth(scene.grid())))

@@ -70,7 +70,7 @@ test "the sides of a thin bar push each other apart" {
   expect spots(bar, degrees).all(((along, _)) => -0.05 < along.abs() - width / 2.0 < push)
 }
 
-test "a soft edge is placed less well" {
+test "a soft edge is placed less well, the wider it is" {
   (width, miss) = each((1.0, 0.07), (2.0, 0.07), (4.0, 0.07), (6.0, 0.35))
   degrees = 9 * each(0..10)
   ramp = scenes.clean_photo(48, 48, (x, y) => {

@@ -21,7 +21,7 @@ test "noise that grows with the light has no outlines" {
   expect chains_in(lamp_frame(has_disc: false)).size == 0
 }
 
-test "a part in the dark is all that's found in such a frame" {
+test "a part in the dark is all that's found where noise grows with the light" {
   chains = chains_in(lamp_frame(has_disc: true))
   expect chains.size == 1 and is_around(chains[0], 80, 80, 40, tolerance: 2.0)
 }
@@ -63,7 +63,7 @@ test "no empty frame has outlines, however its noise is clipped, varies or is ro
 }
 
 // Noise of deviation 10 asks for 1072, which is a step of 27 levels.
-test "allowing for that hides no more than noise of deviation 10 would" (seed: u32) {
+test "allowing for any empty frame's noise hides no more than a deviation of 10 would" (seed: u32) {
   frame = generators.any_empty_frame(seed, each(1..=4))
   expect outlines.find(frame.picture(), faintest: 1).thresholds.strong <= 1072
 

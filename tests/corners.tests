@@ -41,7 +41,7 @@ test "a bridge of two pixels closes a triangle's corner of 27 degrees" {
   expect compare.pixels(bridges).sorted() == [(21, 20), (21, 21)]
 }
 
-test "so is one with a tip of 30 degrees or more, however it's turned" {
+test "a triangle with a tip of 30 degrees or more is measured, however it's turned" {
   (tip, angle) = (F64(each(30, 45, 60)).to_radians(), F64(each(0..360)).to_radians())
   (x, y) = (50.0 - 25.0 * angle.cos(), 50.0 - 25.0 * angle.sin())
   ends =
@@ -50,12 +50,12 @@ test "so is one with a tip of 30 degrees or more, however it's turned" {
 }
 
 // A hair does harm too, since a loop with a junction at two corners is no longer one chain.
-test "so is any solid part whose corners are all 30 degrees or more" (seed: u32) {
+test "any solid part whose corners are all 30 degrees or more is measured" (seed: u32) {
   part = parts.any_part(each(parts.Shape.all), seed)
   expect has_loop_of(part.scene, part.area)
 }
 
-test "the points that bridging adds at its corners are marked, and no others" (seed: u32) {
+test "the points that bridging adds at a star's corners are marked, and no others" (seed: u32) {
   scene = parts.any_part(:star, seed).scene
   crests =
     Set.of(outlines.find(scene.picture()).chains.flat_map(chain => compare.pixels(chain.points)))

@@ -28,7 +28,7 @@ test "a faint disc beside a bold one is found only if it's asked for" {
     and is_around(chains[1], 150, 50, 30, tolerance: 1.5)
 }
 
-test "the faint disc is measured, and the bold one's measures don't change" {
+test "asking for a faint disc measures it, and doesn't change a bold one's measures" {
   scene = samples.bold_and_faint_discs()
   [bold, faint] = outlines.measure(scene.picture(), faintest: 40).measures else panic("it has two")
   inside = faint.inside else panic("it's closed")

@@ -58,13 +58,13 @@ test "gentle shading is never an edge, however small the number" (seed: u32, bri
   expect outlines.find(shading.picture(), bridge_gaps, Contrast(each(1, 5))).chains.is_empty()
 }
 
-test "a part is all that's found on the steepest gentle shading, with 1" {
+test "with a number of 1, a part is all that's found on the steepest gentle shading" {
   slope = Scene(120, 120, (x, y) => (x + y + 10).clamp(90, 170))
   part = slope.with_disc(60, 60, each(9, 12), each(-1, 1) * 6 * each(3..=8))
   expect outlines.find(part.picture(), faintest: 1).chains.map(chain => chain.is_closed) == [true]
 }
 
-test "camera noise has no outlines with 1, whether or not most of the frame is flat" {
+test "with a number of 1, camera noise has no outlines, whether or not most of the frame is flat" {
   (sigma, (peak, slope)) = (each(1, 4, 8), each((128.0, 0.0), (60.0, -0.7), (195.0, 0.7)))
   frame = scenes.photo(320, 240, sigma, 1, (x, y) => peak + slope * distance(x, y, 160, 120))
   found = outlines.find(frame.picture(), faintest: 1)
@@ -78,7 +78,7 @@ test "a larger number never gives lower thresholds" (seed: u32, other: Contrast)
   expect lower.weak <= higher.weak and lower.strong <= higher.strong
 }
 
-test "the heaviest noise doesn't overrule 39" {
+test "the heaviest noise doesn't overrule a number of 39" {
   noisy = Scene(64, 64, (_, _) => 128).with_noise(each(10, 20, 60), 1)
   expect outlines.find(noisy.picture(), faintest: 39).thresholds
     == Thresholds { weak: 624, strong: 1248 }
@@ -99,7 +99,7 @@ test "with a number, the outlines and measures match the plain version" (
     == plain_measures.of(grid, expected.chains, unbridged.chains)
 }
 
-test "so do those of empty and tiny pictures" {
+test "with a number, empty and tiny pictures match the plain version" {
   (scene, faintest) = (samples.tiles(each(0..7), each(0..7), 2, 2, 5), Contrast(each(1, 255)))
   expect compare.plain_outlines(outlines.find(scene.picture(), false, faintest))
     == plain.find(scene.grid(), false, faintest)

@@ -16,7 +16,7 @@ test "an empty backlight that's burnt out in the middle has no outlines" {
   expect found_in(scenes.photo(640, 480, each(4, 6), 1, backlight)).chains.size == 0
 }
 
-test "a faint part is all that's found on it, however bright the frame is" {
+test "a faint part is all that's found on a burnt-out backlight, however bright the frame is" {
   frame = scenes.photo(640, 480, 4, 1, (x, y) => {
     if distance(x, y, 320, 240) <= 40.0 { 225.0 } else { backlight(x, y) }
   })
@@ -87,7 +87,7 @@ test "noise has no outlines, wherever the flat area is and however large" {
 
 // The light comes within the range of a byte by at most `depth`. Where that's little, even the
 // noise that's left is mostly clipped.
-test "nor has it however far a frame is burnt out or blacked out" {
+test "noise has no outlines, however far a frame is burnt out or blacked out" {
   (depth, spread, sigma) = (each(-4, 4, 15, 40), each(400.0, 1000.0), each(4, 8))
   is_burnt = each(false, true)
   frame = scenes.photo(320, 240, sigma, depth + 4, (x, y) => {
@@ -132,7 +132,7 @@ test "clean dots and hairlines don't hide a faint disc" {
   expect loops_around(found.chains, 110, 60, 30, tolerance: 2.0) == 1
 }
 
-test "in a frame with no flat area too, texture hides no more than noise of deviation 10" {
+test "texture in a frame with no flat area hides no more than noise of deviation 10" {
   texture = Scene(100, 120, (_, _) => 128).with_noise(10, 1)
   ground = Scene(320, 120, (x, y) => if x < 100 { texture.at(x, y) } else { 128 })
   found = outlines.find(ground.with_noise(1, 2).with_disc(220, 60, 40, 30).picture())

@@ -79,7 +79,7 @@ test "a straight edge is placed within a twentieth of a pixel at every whole deg
 }
 
 // The drawing's own samples are furthest off where an edge is close to upright or diagonal.
-test "so is any straight edge of 50 levels or more, wherever it passes" (seed: u32) {
+test "any straight edge of 50 levels or more is placed within a twentieth of a pixel" (seed: u32) {
   var rng = random.new(seed)
   for _ in 0..10 {
     contrast = 50 + rng.below(if rng.chance(0.5) { 3 } else { 206 })

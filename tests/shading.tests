@@ -24,11 +24,11 @@ test "an empty table under uneven light has no outlines" {
   expect_nothing(samples.lit_table(640, 480, 1000))
 }
 
-test "nor has it with a little noise" {
+test "an empty table under uneven light has no outlines with a little noise" {
   expect_nothing(samples.lit_table(640, 480, 1000).with_even_noise(2, 1))
 }
 
-test "nor has a smaller one, with milder light and a trace of noise" {
+test "a small empty table has no outlines, with mild light and a trace of noise" {
   expect_nothing(samples.lit_table(320, 240, 500).with_even_noise(1, 1))
 }
 
@@ -36,12 +36,12 @@ test "a pyramid of light on an even ground has no outlines" {
   expect_nothing(Scene(300, 300, (x, y) => max(100, 180 - (x - 150).abs() - (y - 150).abs())))
 }
 
-test "a faint part is all that's found on the table" {
+test "a faint part is all that's found on a table under uneven light" {
   scene = samples.lit_table(640, 480, 1000).with_disc(100, 100, 20, -12)
   expect is_around(only_chain(scene), 100, 100, 20, tolerance: 1.0)
 }
 
-test "a bolder part is all that's found on the table, with a little noise" {
+test "a part is all that's found on a table under uneven light, with a little noise" {
   scene = samples.lit_table(640, 480, 1000).with_disc(100, 100, 20, -30).with_even_noise(2, 1)
   expect is_around(only_chain(scene), 100, 100, 20, tolerance: 1.0)
 }

@@ -61,7 +61,7 @@ test "fine checks keep the stubs of their sides, which could pass for hairs" {
 }
 
 // Noise can by rare chance hide an edge, so the seeds are fixed.
-test "so are bold ones with a camera's noise" {
+test "bold bars and checks are outlined at any angle, with a camera's noise" {
   (degrees, side) = (15 * each(0..6), each(4.0, 5.0, 6.0))
   pattern = samples.pattern(40, 40, degrees, side, each(false, true), 160)
   expect_outlined(pattern, pattern.with_noise(2, degrees))

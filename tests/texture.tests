@@ -20,7 +20,7 @@ test "a strip of dither doesn't hide a black disc, wherever it starts" {
   expect loops_around(chains, 240, 120, 40, tolerance: 2.0) > 0
 }
 
-test "nor do several narrow strips hide a gray one" {
+test "several narrow strips of dither don't hide a gray disc" {
   ground = Scene(640, 480, (x, y) => if x < 448 and 16 <= x % 64 < 32 { dither(x, y) } else { 255 })
   chains = chains_in(ground.with_disc(540, 240, 60, -128))
   expect loops_around(chains, 540, 240, 60, tolerance: 2.0) > 0
@@ -40,7 +40,7 @@ test "no texture over two fifths of a picture hides a bold part on a flat ground
   expect loops_around(chains_in(textured), cx, cy, radius, tolerance: 2.0) > 0
 }
 
-test "nor do wide strips hide one on a camera's ground, with its shading and noise" {
+test "wide strips of dither don't hide a bold disc on a camera's ground, with shading and noise" {
   (first, sigma) = (each(0, 21, 42), each(1, 4))
   lit = samples.lit_table(320, 240, 500).with_disc(270, 120, 30, -160).with_noise(sigma, first)
   ground = Scene(320, 240, (x, y) => if x < 220 and (x + first) % 64 < 32 {
