@@ -1,28 +1,18 @@
 // Noise as real sensors make it. It can by rare chance look like an edge, so the seeds are fixed.
 
-import outlines { Chain, Contrast }
+import outlines
 import ./generators
+import ./options { find_every_way }
 import ./rims { is_around }
+import ./samples
 import ./scenes { Scene, distance }
 
-fn chains_in(scene: Scene) -> List<Chain> {
-  outlines.find(scene.picture(), each(false, true), each(none, some(Contrast(10)))).chains
-}
-
-fn lamp_frame(has_disc: Bool) -> Scene {
-  scenes.uneven_photo(640, 480, 1, (x, y) => {
-    is_part = has_disc and distance(x, y, 80, 80) <= 40.0
-    light = if is_part { 50.0 } else { max(10.0, 200.0 - 0.9 * distance(x, y, 320, 240)) }
-    (light, (light / 10.0).sqrt())
-  })
-}
-
 test "noise that grows with the light has no outlines" {
-  expect chains_in(lamp_frame(has_disc: false)).size == 0
+  expect find_every_way(samples.lamp_frame(has_disc: false)).chains.size == 0
 }
 
 test "a part in the dark is all that's found where noise grows with the light" {
-  chains = chains_in(lamp_frame(has_disc: true))
+  chains = find_every_way(samples.lamp_frame(has_disc: true)).chains
   expect chains.size == 1 and is_around(chains[0], 80, 80, 40, tolerance: 2.0)
 }
 
@@ -43,7 +33,7 @@ test "a frame that's mostly blacked out or burnt out has no outlines, though non
     [max(-4.0, 100.0 - 0.6 * r), min(259.0, 155.0 + 0.6 * r), 262.0 - r * r / 11000.0][kind]
   })
 
-  expect chains_in(frame).size == 0
+  expect find_every_way(frame).chains.size == 0
 }
 
 test "a dark frame has no outlines after digital gain" {
@@ -53,13 +43,13 @@ test "a dark frame has no outlines after digital gain" {
     scenes.photo(640, 480, 2, 1, (x, y) => 1.0 - distance(x, y, 320, 240).powi(2) / 8000.0).times(4)
   }
 
-  expect chains_in(frame).size == 0
+  expect find_every_way(frame).chains.size == 0
 }
 
 // The rest try frames of all those kinds.
 
 test "no empty frame has outlines, however its noise is clipped, varies or is rounded" {
-  expect chains_in(generators.any_empty_frame(each(0..150), each(1..=4))).size == 0
+  expect find_every_way(generators.any_empty_frame(each(0..150), each(1..=4))).chains.size == 0
 }
 
 // Noise of deviation 10 asks for 1072, which is a step of 27 levels.
@@ -82,6 +72,6 @@ test "a noisy area of 48 by 48 counts wherever it is, and doesn't hide a step of
     (if x < 130 { 100.0 } else { 128.0 }, if is_noisy { sigma } else { 1.0 })
   })
 
-  [step] = chains_in(frame) else panic("it has one chain")
+  [step] = find_every_way(frame).chains else panic("it has one chain")
   expect step.points.size >= 100 and step.points.all(point => point.x is 129..=130)
 }

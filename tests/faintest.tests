@@ -143,7 +143,7 @@ fn centers(measured: Measured) -> List<Place> {
 }
 
 test "dither over most of a picture hides a bold disc, unless it's asked for" {
-  ground = Scene(320, 240, (x, y) => if x < 192 { (x + y) % 2 * 255 } else { 200 })
+  ground = Scene(320, 240, (x, y) => if x < 192 { samples.dither(x, y) } else { 200 })
   (scene, bridge_gaps) = (ground.with_disc(256, 120, 40, -180), each(false, true))
   unasked = outlines.find(scene.picture(), bridge_gaps)
   expect unasked.chains.is_empty() and unasked.junctions.is_empty()

@@ -2,7 +2,7 @@
 
 import random
 import ./plain { Grid }
-import ./scenes { Scene }
+import ./scenes { Scene, distance }
 
 // Two discs on a ground of 30, whose contrasts are 200 and 40.
 pub fn bold_and_faint_discs() -> Scene {
@@ -60,3 +60,18 @@ pub fn pattern(
     (255 - contrast) / 2 + (along + Int(is_checked) * across) % 2 * contrast
   })
 }
+
+// A frame of 640 by 480 whose noise grows with the light. Its disc is in a dark corner.
+pub fn lamp_frame(has_disc: Bool) -> Scene {
+  scenes.uneven_photo(640, 480, 1, (x, y) => {
+    is_part = has_disc and distance(x, y, 80, 80) <= 40.0
+    light = if is_part { 50.0 } else { max(10.0, 200.0 - 0.9 * distance(x, y, 320, 240)) }
+    (light, (light / 10.0).sqrt())
+  })
+}
+
+// The light of a frame of 640 by 480 that's burnt out in the middle.
+pub fn backlight(x: Int, y: Int) -> F64 { 300.0 - distance(x, y, 320, 240).powi(2) / 1250.0 }
+
+// The level of a pixel in the finest black and white checks.
+pub fn dither(x: Int, y: Int) -> Int { (x + y) % 2 * 255 }

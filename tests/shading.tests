@@ -4,18 +4,19 @@
 import outlines { Chain, Point }
 import ./compare
 import ./generators
+import ./options { find_bridged_or_not }
 import ./rims { is_around }
 import ./samples
 import ./scenes { Scene }
 
 fn expect_nothing(scene: Scene) {
-  found = outlines.find(scene.picture(), bridge_gaps: each(false, true))
+  found = find_bridged_or_not(scene)
   expect found.chains.size == 0 and found.junctions.size == 0
 }
 
 // Returns a scene's chain, and expects it to have no other, and no junction.
 fn only_chain(scene: Scene) -> Chain {
-  found = outlines.find(scene.picture(), bridge_gaps: each(false, true))
+  found = find_bridged_or_not(scene)
   expect found.chains.size == 1 and found.junctions.is_empty()
   found.chains[0]
 }
@@ -48,7 +49,7 @@ test "a part is all that's found on a table under uneven light, with a little no
 
 test "a clean step of 8 levels is found" {
   step = Scene(20, 9, (x, _) => if x < 10 { 100 } else { 108 })
-  expect outlines.find(step.picture(), bridge_gaps: each(false, true)).chains
+  expect find_bridged_or_not(step).chains
     == [Chain { points: List.filled_by(9, y => Point { x: 9, y: i32(y) }) }]
 }
 

@@ -1,28 +1,23 @@
 // Bold texture over two fifths of a picture or less, beside a bold part.
 
-import outlines { Chain }
+import outlines
 import random
 import ./generators
+import ./options { find_bridged_or_not }
 import ./rims { loops_around }
-import ./samples
+import ./samples { dither }
 import ./scenes { Scene, distance }
-
-fn chains_in(scene: Scene) -> List<Chain> {
-  outlines.find(scene.picture(), bridge_gaps: each(false, true)).chains
-}
-
-fn dither(x: Int, y: Int) -> Int { (x + y) % 2 * 255 }
 
 test "a strip of dither doesn't hide a black disc, wherever it starts" {
   first = each(0..64)
   ground = Scene(320, 240, (x, y) => if first <= x < first + 124 { dither(x, y) } else { 255 })
-  chains = chains_in(ground.with_disc(240, 120, 40, -255))
+  chains = find_bridged_or_not(ground.with_disc(240, 120, 40, -255)).chains
   expect loops_around(chains, 240, 120, 40, tolerance: 2.0) > 0
 }
 
 test "several narrow strips of dither don't hide a gray disc" {
   ground = Scene(640, 480, (x, y) => if x < 448 and 16 <= x % 64 < 32 { dither(x, y) } else { 255 })
-  chains = chains_in(ground.with_disc(540, 240, 60, -128))
+  chains = find_bridged_or_not(ground.with_disc(540, 240, 60, -128)).chains
   expect loops_around(chains, 540, 240, 60, tolerance: 2.0) > 0
 }
 
@@ -37,7 +32,7 @@ test "no texture over two fifths of a picture hides a bold part on a flat ground
     seed,
     (x, y) => distance(x, y, cx, cy) < F64(radius + 10),
   )
-  expect loops_around(chains_in(textured), cx, cy, radius, tolerance: 2.0) > 0
+  expect loops_around(find_bridged_or_not(textured).chains, cx, cy, radius, tolerance: 2.0) > 0
 }
 
 test "wide strips of dither don't hide a bold disc on a camera's ground, with shading and noise" {
@@ -49,7 +44,7 @@ test "wide strips of dither don't hide a bold disc on a camera's ground, with sh
     lit.at(x, y)
   })
 
-  expect loops_around(chains_in(ground), 270, 120, 30, tolerance: 2.0) > 0
+  expect loops_around(find_bridged_or_not(ground).chains, 270, 120, 30, tolerance: 2.0) > 0
 }
 
 test "heavy noise over most of a picture is still noise, beside a flat area" {
