@@ -41,29 +41,6 @@ test "an edge of two thirds of the number is left out" (faintest: Contrast, seed
   expect points_along_edge(2 * faintest / 3, faintest, seed) == 0
 }
 
-test "a number under 8 is obeyed, unless there's shading anywhere" {
-  (faintest, contrast, is_shaded) = (Contrast(each(1..=8)), each(1..=9), each(false, true))
-  step =
-    Scene(20, 9, (x, _) => if x < 10 { 100 } else { 100 + contrast + Int(is_shaded and x > 16) })
-  count = outlines.find(step.picture(), faintest: faintest).chains.size
-  if is_shaded or contrast == 1 {
-    expect count == Int(contrast >= 8)
-  } else if contrast >= faintest or 3 * contrast <= 2 * faintest {
-    expect count == Int(contrast >= faintest)
-  }
-}
-
-test "gentle shading is never an edge, however small the number" (seed: u32, bridge_gaps: Bool) {
-  shading = generators.any_shading(1 + seed % 101, 1 + seed % 67, seed)
-  expect outlines.find(shading.picture(), bridge_gaps, Contrast(each(1, 5))).chains.is_empty()
-}
-
-test "with a number of 1, a part is all that's found on the steepest gentle shading" {
-  slope = Scene(120, 120, (x, y) => (x + y + 10).clamp(90, 170))
-  part = slope.with_disc(60, 60, each(9, 12), each(-1, 1) * 6 * each(3..=8))
-  expect outlines.find(part.picture(), faintest: 1).chains.map(chain => chain.is_closed) == [true]
-}
-
 test "with a number of 1, camera noise has no outlines, whether or not most of the frame is flat" {
   (sigma, (peak, slope)) = (each(1, 4, 8), each((128.0, 0.0), (60.0, -0.7), (195.0, 0.7)))
   frame = scenes.photo(320, 240, sigma, 1, (x, y) => peak + slope * distance(x, y, 160, 120))

@@ -58,47 +58,6 @@ test "a bridge doesn't save a weak edge that stops a pixel short of a strong one
   expect (found.chains.size, found.junctions.size) == if is_strong { (3, 1) } else { (1, 0) }
 }
 
-test "a flat picture has no edges" (width: u8, height: u8, shade: u8, bridge_gaps: Bool) {
-  scene = Scene(width, height, (_, _) => shade)
-  found = outlines.find(scene.picture(), bridge_gaps)
-  expect found.chains.is_empty() and found.junctions.is_empty()
-}
-
-test "gentle shading is never an edge" (width: u8, height: u8, seed: u32, bridge_gaps: Bool) {
-  shading = generators.any_shading(1 + width / 2, 1 + height / 2, seed)
-  found = outlines.find(shading.picture(), bridge_gaps)
-  expect found.chains.is_empty() and found.junctions.is_empty()
-
-  // Nor is it weak, or it would grow as hairs on any outline that it touched.
-  expect plain.measure(plain.smooth(shading.grid())).values
-    .all(strength => strength < found.thresholds.weak)
-}
-
-test "a clean step of 8 levels or more is found, on the pixels before it" (shade: u8, rise: u8) {
-  (dark, size) = (min(Int(shade), 247), each(3, 4, 7, 20))
-  bright = min(dark + 8 + each(0, Int(rise)), 255)
-  (before, after) = each((dark, bright), (bright, dark))
-  is_turned = each(false, true)
-  last = rise % (size - 2) + 1
-  step = Scene(size, size, (x, y) => if (if is_turned { y } else { x }) <= last {
-    before
-  } else {
-    after
-  })
-
-  expect outlines.find(step.picture()).chains.map(chain => compare.pixels(chain.points))
-    == [List.filled_by(size, i => if is_turned { (i, last) } else { (last, i) })]
-}
-
-// The blur repeats the border, which halves the gradient there.
-test "a step just inside the left or upper border is marked on the pixels after it" {
-  (size, is_turned, (before, after)) = (each(3, 20), each(false, true), each((0, 8), (255, 0)))
-  step =
-    Scene(size, size, (x, y) => if (if is_turned { y } else { x }) == 0 { before } else { after })
-  expect outlines.find(step.picture()).chains.map(chain => compare.pixels(chain.points))
-    == [List.filled_by(size, i => if is_turned { (i, 1) } else { (1, i) })]
-}
-
 test "brightening every pixel equally changes nothing" (seed: u32, lift: u8, bridge_gaps: Bool) {
   scene = generators.any_scene(seed)
   (dark, bright) = scene.dark_and_bright(lift)

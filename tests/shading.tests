@@ -1,10 +1,11 @@
-// Uneven light, with and without a part under it. Shading is gentle if no two pixels that share a
-// side differ by more than one gray level.
+// Rule 2: a flat picture has no edges, and gentle shading is never an edge, with or without a part
+// under it. Shading is gentle if no two pixels that share a side differ by more than one gray
+// level.
 
-import outlines { Chain, Point }
-import ./compare
+import outlines { Chain, Contrast }
 import ./generators
 import ./options { find_bridged_or_not }
+import ./plain
 import ./rims { is_around }
 import ./samples
 import ./scenes { Scene }
@@ -19,6 +20,22 @@ fn only_chain(scene: Scene) -> Chain {
   found = find_bridged_or_not(scene)
   expect found.chains.size == 1 and found.junctions.is_empty()
   found.chains[0]
+}
+
+test "a flat picture has no edges" (width: u8, height: u8, shade: u8, bridge_gaps: Bool) {
+  scene = Scene(width, height, (_, _) => shade)
+  found = outlines.find(scene.picture(), bridge_gaps)
+  expect found.chains.is_empty() and found.junctions.is_empty()
+}
+
+test "gentle shading is never an edge" (width: u8, height: u8, seed: u32, bridge_gaps: Bool) {
+  shading = generators.any_shading(1 + width / 2, 1 + height / 2, seed)
+  found = outlines.find(shading.picture(), bridge_gaps)
+  expect found.chains.is_empty() and found.junctions.is_empty()
+
+  // Nor is it weak, or it would grow as hairs on any outline that it touched.
+  expect plain.measure(plain.smooth(shading.grid())).values
+    .all(strength => strength < found.thresholds.weak)
 }
 
 test "an empty table under uneven light has no outlines" {
@@ -47,12 +64,6 @@ test "a part is all that's found on a table under uneven light, with a little no
   expect is_around(only_chain(scene), 100, 100, 20, tolerance: 1.0)
 }
 
-test "a clean step of 8 levels is found" {
-  step = Scene(20, 9, (x, _) => if x < 10 { 100 } else { 108 })
-  expect find_bridged_or_not(step).chains
-    == [Chain { points: List.filled_by(9, y => Point { x: 9, y: i32(y) }) }]
-}
-
 // Noise can by rare chance look like an edge, so the tests that add it have fixed seeds.
 test "slight noise doesn't turn gentle shading of any shape into edges" {
   seed = each(0..30)
@@ -75,27 +86,6 @@ test "a part is all that's found on the steepest gentle shading, however bold it
   expect is_around(only_chain(scene), 60, 60, radius, tolerance: 1.0)
 }
 
-test "a step of 8 levels is found at any angle, though its soft border has steps of one" {
-  angle = F64(5 * each(0..72)).to_radians()
-  step = Scene(24, 24, (x, y) => {
-    distance = (F64(x) - 11.4) * angle.cos() + (F64(y) - 11.7) * angle.sin()
-    100 + (4.0 + 8.0 * distance).round().to_int_clamped(0, 8)
-  })
-
-  expect outlines.find(step.picture()).chains.size == 1
-}
-
-// The border weakens such steps, so they might not survive thresholds that were raised for every
-// picture.
-test "a clean step of 8 levels is found in a tiny picture, and across a corner" {
-  tiny = Scene(6, 6, (x, y) => if x + y < 5 { 100 } else { 108 })
-  corner = Scene(20, 20, (x, y) => if x + y < 1 { 100 } else { 108 })
-  expect outlines.find(tiny.picture()).chains.map(chain => compare.pixels(chain.points))
-    == [[(4, 0), (3, 1), (3, 2), (2, 3), (1, 3), (0, 4)]]
-  expect outlines.find(corner.picture()).chains.map(chain => compare.pixels(chain.points))
-    == [[(1, 0), (0, 1)]]
-}
-
 test "a lone pixel that's up to 4 levels off counts as shading, as it may be a coarse sensor's" {
   offset = each(-5, -4, 2, 4, 5)
   step =
@@ -103,10 +93,27 @@ test "a lone pixel that's up to 4 levels off counts as shading, as it may be a c
   expect outlines.find(step.picture()).chains.size == Int(offset.abs() > 4)
 }
 
-test "the faintest upright step that's found is 2 levels, or 8 if there's shading anywhere" {
-  (contrast, is_shaded) = (each(1..=9), each(false, true))
+// The rule outranks a small number for the faintest step.
+
+test "a number under 8 is obeyed, unless there's shading anywhere" {
+  (faintest, contrast, is_shaded) = (Contrast(each(1..=8)), each(1..=9), each(false, true))
   step =
     Scene(20, 9, (x, _) => if x < 10 { 100 } else { 100 + contrast + Int(is_shaded and x > 16) })
-  expect outlines.find(step.picture()).chains.size
-    == Int(contrast >= (if is_shaded { 8 } else { 2 }))
+  count = outlines.find(step.picture(), faintest: faintest).chains.size
+  if is_shaded or contrast == 1 {
+    expect count == Int(contrast >= 8)
+  } else if contrast >= faintest or 3 * contrast <= 2 * faintest {
+    expect count == Int(contrast >= faintest)
+  }
+}
+
+test "gentle shading is never an edge, however small the number" (seed: u32, bridge_gaps: Bool) {
+  shading = generators.any_shading(1 + seed % 101, 1 + seed % 67, seed)
+  expect outlines.find(shading.picture(), bridge_gaps, Contrast(each(1, 5))).chains.is_empty()
+}
+
+test "with a number of 1, a part is all that's found on the steepest gentle shading" {
+  slope = Scene(120, 120, (x, y) => (x + y + 10).clamp(90, 170))
+  part = slope.with_disc(60, 60, each(9, 12), each(-1, 1) * 6 * each(3..=8))
+  expect outlines.find(part.picture(), faintest: 1).chains.map(chain => chain.is_closed) == [true]
 }

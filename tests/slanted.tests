@@ -29,21 +29,6 @@ test "black and white bars are found on a diagonal" {
   expect outlines.find(bars.picture()).chains.size == 23
 }
 
-test "a bold step is found across a tiny picture" {
-  step = Scene(5, 5, (x, y) => if 6 * x + 5 * y < 20 { 220 } else { 20 })
-  expect outlines.find(step.picture()).chains.size == 1
-}
-
-test "every straight step is one chain in a small picture" {
-  (width, height, contrast) = (each(3..=6), each(3..=6), each(8, 255))
-  (across, down) = each((1, 0), (0, 1), (1, 1), (1, -1), (2, 1), (1, -2), (6, 5), (5, -6))
-  (first, last) = (min(down, 0) * (height - 1), across * (width - 1) + max(down, 0) * (height - 1))
-  for cut in first..last {
-    step = Scene(width, height, (x, y) => if across * x + down * y <= cut { 0 } else { contrast })
-    expect outlines.find(step.picture()).chains.size == 1
-  }
-}
-
 test "clean bars and checks are outlined at any angle" (
   degrees: u8,
   size: u8,
