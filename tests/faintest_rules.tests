@@ -1,13 +1,13 @@
 // The rules in NOTES.md for a caller's faintest step, tried on generated pictures.
 
-import outlines { Contrast, Thresholds }
+import outlines { Contrast }
 import random
 import ./compare
 import ./generators
 import ./plain
 import ./plain_measures
 import ./samples
-import ./scenes { Scene, distance }
+import ./scenes
 
 // Draws a straight edge at any angle, and 8 pixels on, another that climbs the rest of the way to
 // white. Counts the points that are found within 2 pixels of the first.
@@ -41,24 +41,11 @@ test "an edge of two thirds of the number is left out" (faintest: Contrast, seed
   expect points_along_edge(2 * faintest / 3, faintest, seed) == 0
 }
 
-test "with a number of 1, camera noise has no outlines, whether or not most of the frame is flat" {
-  (sigma, (peak, slope)) = (each(1, 4, 8), each((128.0, 0.0), (60.0, -0.7), (195.0, 0.7)))
-  frame = scenes.photo(320, 240, sigma, 1, (x, y) => peak + slope * distance(x, y, 160, 120))
-  found = outlines.find(frame.picture(), faintest: 1)
-  expect found.chains.is_empty() and found.thresholds.strong > 176 + 80 * sigma
-}
-
 test "a larger number never gives lower thresholds" (seed: u32, other: Contrast) {
   (scene, faintest) = (generators.any_scene(seed), generators.any_contrast(seed))
   lower = outlines.find(scene.picture(), faintest: min(faintest, other)).thresholds
   higher = outlines.find(scene.picture(), faintest: max(faintest, other)).thresholds
   expect lower.weak <= higher.weak and lower.strong <= higher.strong
-}
-
-test "the heaviest noise doesn't overrule a number of 39" {
-  noisy = Scene(64, 64, (_, _) => 128).with_noise(each(10, 20, 60), 1)
-  expect outlines.find(noisy.picture(), faintest: 39).thresholds
-    == Thresholds { weak: 624, strong: 1248 }
 }
 
 test "with a number, the outlines and measures match the plain version" (

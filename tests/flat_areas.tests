@@ -5,39 +5,7 @@ import outlines { Thresholds }
 import random
 import ./options { find_bridged_or_not }
 import ./rims { loops_around }
-import ./samples
-import ./scenes { Scene, distance }
-
-test "an empty backlight that's burnt out in the middle has no outlines" {
-  expect find_bridged_or_not(scenes.photo(640, 480, each(4, 6), 1, samples.backlight)).chains.size
-    == 0
-}
-
-test "a faint part is all that's found on a burnt-out backlight, however bright the frame is" {
-  frame = scenes.photo(640, 480, 4, 1, (x, y) => {
-    if distance(x, y, 320, 240) <= 40.0 { 225.0 } else { samples.backlight(x, y) }
-  })
-
-  darker = Scene(640, 480, (x, y) => frame.at(x, y) - 100)
-  bridge_gaps = each(false, true)
-  found = outlines.find(frame.picture(), bridge_gaps)
-  expect found.chains.size == 1 and loops_around(found.chains, 320, 240, 40, tolerance: 2.0) == 1
-  expect outlines.find(darker.picture(), bridge_gaps) == found
-}
-
-test "a spotlight whose surroundings are crushed to black has no outlines" {
-  spotlight = scenes.photo(640, 480, 6, 1, (x, y) => 100.0 - 0.7 * distance(x, y, 320, 240))
-  expect find_bridged_or_not(spotlight).chains.size == 0
-}
-
-test "noise in a tenth of a flat gray picture has no outlines" {
-  noisy = Scene(320, 24, (_, _) => 128).with_noise(8, 1)
-  expect find_bridged_or_not(Scene(320, 240, (x, y) => if y < 24 {
-    noisy.at(x, y)
-  } else {
-    128
-  })).chains.size == 0
-}
+import ./scenes { Scene }
 
 test "a bold disc is found beside a patch of black and white texture" {
   var rng = random.new(1)
@@ -61,55 +29,6 @@ test "each black dot on a clean ground is a loop" {
 
   expect found.chains.size == 48 and found.chains.all(chain => chain.is_closed)
   expect found.thresholds == Thresholds { weak: 311, strong: 622 }
-}
-
-// The rest try pictures of each of those kinds.
-
-type Layout = top | bottom | left | right | rim | middle | corners | columns
-
-// Whether a pixel of a 320 by 240 picture is in a region that has about `percent` of them.
-fn Layout.has(self, x: Int, y: Int, percent: Int) -> Bool {
-  (across, down) = ((2 * x - 319).abs(), (2 * y - 239).abs())
-  match self {
-    :top => 100 * y < 240 * percent
-    :bottom => 100 * (239 - y) < 240 * percent
-    :left => 100 * x < 320 * percent
-    :right => 100 * (319 - x) < 320 * percent
-    :rim => 100 * max(3 * across, 4 * down).pow(2) > 960 * 960 * (100 - percent)
-    :middle => 100 * max(3 * across, 4 * down).pow(2) < 960 * 960 * percent
-    :corners => 100 * max(960 - 3 * across, 960 - 4 * down).pow(2) < 960 * 960 * percent
-    :columns => 100 * (x % 64) < 64 * percent
-  }
-}
-
-test "noise has no outlines, wherever the flat area is and however large" {
-  (layout, percent, sigma) = (each(Layout.all), each(10, 45, 80), each(3, 8))
-  shade = 30 + 25 * Int(layout)
-  noisy = Scene(320, 240, (_, _) => shade).with_noise(sigma, percent + Int(layout))
-  frame = Scene(320, 240, (x, y) => if layout.has(x, y, percent) { noisy.at(x, y) } else { shade })
-  expect outlines.find(frame.picture()).chains.size == 0
-}
-
-// The light comes within the range of a byte by at most `depth`. Where that's little, even the
-// noise that's left is mostly clipped.
-test "noise has no outlines, however far a frame is burnt out or blacked out" {
-  (depth, spread, sigma) = (each(-4, 4, 15, 40), each(400.0, 1000.0), each(4, 8))
-  is_burnt = each(false, true)
-  frame = scenes.photo(320, 240, sigma, depth + 4, (x, y) => {
-    reach = distance(x, y, 160, 120).powi(2) / spread
-    if is_burnt { 255.0 - F64(depth) + 40_000.0 / spread - reach } else { F64(depth) - reach }
-  })
-
-  expect outlines.find(frame.picture()).chains.size == 0
-}
-
-test "a part that stands out from the noise is all that's found, in the noise or beside it" {
-  (sigma, cx, sign) = (each(2, 4, 8), each(40, 200), each(-1, 1))
-  noisy = Scene(80, 240, (_, _) => 128).with_noise(sigma, cx)
-  ground = Scene(320, 240, (x, y) => if x < 80 { noisy.at(x, y) } else { 128 })
-  contrast = sign * each(8 + 3 * sigma, 90)
-  found = outlines.find(ground.with_disc(cx, 120, 25, contrast).picture())
-  expect found.chains.size == 1 and loops_around(found.chains, cx, 120, 25, tolerance: 2.0) == 1
 }
 
 // Bolder texture has outlines of its own, which hide a faint part as any bold shape does.

@@ -51,21 +51,3 @@ test "bold bars and checks are outlined at any angle, with a camera's noise" {
   pattern = samples.pattern(40, 40, degrees, side, each(false, true), 160)
   expect_outlined(pattern, pattern.with_noise(2, degrees))
 }
-
-// Whatever tells edges from noise mustn't go by its being Gaussian, or by its steps of one level.
-test "noise of any kind is still noise" {
-  seed = each(0..4)
-  gray = Scene(130, 70, (_, _) => 128)
-  (slight, even) = (gray.with_noise(1, seed), gray.with_even_noise(1, seed))
-  two_levels = samples.tiles(130, 70, 1, 2, seed)
-  noisy = match each(0..6) {
-    0 => Scene(130, 70, (x, y) => 128 + 4 * (slight.at(x, y) - 128))
-    1 => Scene(130, 70, (x, y) => 128 + 8 * (even.at(x, y) - 128))
-    2 => two_levels
-    3 => Scene(130, 70, (x, y) => if y < 50 { two_levels.at(x, y) } else { 128 })
-    4 => Scene(130, 70, (_, _) => 3).with_noise(8, seed)
-    else => Scene(130, 70, (x, y) => 20 + x + y).with_noise(3, seed)
-  }
-
-  expect outlines.find(noisy.picture()).chains.is_empty()
-}

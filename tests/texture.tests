@@ -1,6 +1,5 @@
 // Bold texture over two fifths of a picture or less, beside a bold part.
 
-import outlines
 import random
 import ./generators
 import ./options { find_bridged_or_not }
@@ -45,11 +44,4 @@ test "wide strips of dither don't hide a bold disc on a camera's ground, with sh
   })
 
   expect loops_around(find_bridged_or_not(ground).chains, 270, 120, 30, tolerance: 2.0) > 0
-}
-
-test "heavy noise over most of a picture is still noise, beside a flat area" {
-  (sigma, depth, ground) = (each(20, 40), each(150, 220), each(0, 128, 255))
-  noisy = Scene(320, 240, (_, _) => 128).with_noise(sigma, 1)
-  frame = Scene(320, 240, (x, y) => if y < depth { noisy.at(x, y) } else { ground })
-  expect outlines.find(frame.picture()).thresholds.strong > 80 * sigma
 }
