@@ -1,4 +1,4 @@
-// Solid parts with sharp corners.
+// Rule 9: with bridging, a solid part with sharp corners has a closed chain around it.
 
 import outlines { Point }
 import ./compare

@@ -1,4 +1,4 @@
-// The rules in NOTES.md, tried on generated pictures through the package's public names.
+// Rules 1 and 3 to 6 of NOTES.md, tried on generated pictures through the package's public names.
 
 import outlines { Outlines, Picture }
 import ./compare
