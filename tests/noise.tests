@@ -64,8 +64,8 @@ test "no empty frame has outlines, however its noise is clipped, varies or is ro
 // Noise beside a flat area, as when a backlight is burnt out.
 
 test "an empty backlight that's burnt out in the middle has no outlines" {
-  expect find_bridged_or_not(scenes.photo(640, 480, each(4, 6), 1, samples.backlight)).chains.size
-    == 0
+  frame = scenes.photo(640, 480, each(4, 6), 1, samples.backlight)
+  expect find_bridged_or_not(frame).chains.size == 0
 }
 
 test "a spotlight whose surroundings are crushed to black has no outlines" {
@@ -75,11 +75,8 @@ test "a spotlight whose surroundings are crushed to black has no outlines" {
 
 test "noise in a tenth of a flat gray picture has no outlines" {
   noisy = Scene(320, 24, (_, _) => 128).with_noise(8, 1)
-  expect find_bridged_or_not(Scene(320, 240, (x, y) => if y < 24 {
-    noisy.at(x, y)
-  } else {
-    128
-  })).chains.size == 0
+  frame = Scene(320, 240, (x, y) => if y < 24 { noisy.at(x, y) } else { 128 })
+  expect find_bridged_or_not(frame).chains.size == 0
 }
 
 type Layout = top | bottom | left | right | rim | middle | corners | columns

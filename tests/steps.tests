@@ -3,7 +3,7 @@
 import outlines { Chain, Point }
 import ./compare
 import ./options { find_bridged_or_not }
-import ./scenes { Scene, distance }
+import ./scenes { Scene }
 
 test "a clean step of 8 levels is found" {
   step = Scene(20, 9, (x, _) => if x < 10 { 100 } else { 108 })

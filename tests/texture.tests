@@ -83,12 +83,8 @@ test "a faint disc on a clean ground is one loop" {
 }
 
 test "each black dot on a clean ground is a loop" {
-  found = find_bridged_or_not(Scene(320, 240, (x, y) => if x % 40 == 20 and y % 40 == 21 {
-    0
-  } else {
-    255
-  }))
-
+  dots = Scene(320, 240, (x, y) => if x % 40 == 20 and y % 40 == 21 { 0 } else { 255 })
+  found = find_bridged_or_not(dots)
   expect found.chains.size == 48 and found.chains.all(chain => chain.is_closed)
   expect found.thresholds == Thresholds { weak: 311, strong: 622 }
 }
