@@ -1,50 +1,88 @@
 # outlines
 
-A Stet package that finds the edges in a grayscale picture, and returns them as connected,
-one-pixel-wide chains. It chooses its own thresholds, unless you say how faint an edge you want, and
-works in whole numbers. If you ask, it also measures the outlines to a fraction of a pixel.
+This Stet package is for programs that measure or trace the parts in a grayscale picture. It finds
+the picture's edges, and returns them as connected chains of pixels, one pixel wide. It can also
+measure each chain's length, area and center to a fraction of a pixel. It chooses its own thresholds,
+unless you say how faint an edge you want, and it works in whole numbers.
 
-Add it to a program with `stet add PATH_TO_THIS_FOLDER local/outlines`.
+## Outlining and measuring a part
+Add the package to your program with `stet add PATH_TO_THIS_FOLDER local/outlines`. Then make a
+`Picture` of your pixels, and pass it to `measure`. This program draws a washer and measures it.
 
 ```stet
 import local/outlines
 
 fn main() {
-  // A bright square on a dark ground, 32 by 32, row by row.
-  pixels = List.filled_by(32 * 32, i => {
-    if 8 <= i % 32 < 24 and 8 <= i / 32 < 24 { u8(200) } else { u8(40) }
+  // A bright washer on a dark ground, 100 by 80, with a byte for each pixel, row by row.
+  pixels = List.filled_by(100 * 80, i => {
+    from_center = F64(i % 100 - 50).hypot(F64(i / 100 - 40))
+    if 12.0 < from_center < 30.0 { u8(200) } else { u8(40) }
   })
 
-  found = outlines.find(outlines.Picture(pixels, 32, 32))
-  for chain in found.chains {
-    start = chain.points[0]
-    Console.print("{chain.points.size} points from {start.x},{start.y}, closed: {chain.is_closed}")
+  measured = outlines.measure(outlines.Picture(pixels, 100, 80), bridge_gaps: true)
+  for chain in measured.measures {
+    // Only a closed chain has an inside.
+    inside = chain.inside else continue
+    Console.print(if inside.is_brighter { "a part" } else { "a hole" })
+    Console.print("  center: {in_pixels(inside.center.x)}, {in_pixels(inside.center.y)}")
+    Console.print("  area: {in_pixels(inside.area)}, length: {in_pixels(chain.length)}")
   }
 }
+
+fn in_pixels(units: Int) -> Text { (F64(units) / F64(outlines.units_per_pixel)).to_fixed(1) }
 ```
 
+It prints:
+
+```text
+a part
+  center: 50.0, 40.0
+  area: 2802.7, length: 188.0
+a hole
+  center: 50.0, 40.0
+  area: 434.9, length: 74.0
+```
+
+The washer has two chains, one around its rim and one around its hole. A chain's area includes any
+holes, so the metal's is the first less the second. Keep `bridge_gaps: true` if closed chains or
+junctions matter to you, since it fills the small gaps that an outline can have.
+
+## How far you can rely on it
+Some rules are proved for every picture. A flat picture has no edges, and nor has one with only gentle
+shading. Every point has measures, its place is within a pixel of it, and no area is negative.
+
+No proof says that an edge is found, that noise isn't outlined or that a measure is accurate. Those
+are only tested, against shapes whose true outlines are known and against a plain version of the
+package. So are the chains themselves, and that a call never panics. [Limits](#limits) says which
+pictures are hard, and [the last section](#whats-proved-and-whats-tested) says just what's proved.
+
+## The calls and their results
 | Name | What it is |
 |-|-|
 | `Picture(pixels, width, height)` | Borrows one byte for each pixel. Fails with a `PictureError` if the sizes don't fit. |
 | `Picture.with_stride(pixels, width, height, stride)` | The same, for padded rows or a part of a larger picture. |
 | `find(picture)` | Returns the `chains`, the `junctions` where they meet, and the `thresholds` that it used. |
-| `find(picture, bridge_gaps: true)` | Also fills small gaps. **Use this if closed chains or junctions matter to you,** since a sharp corner often has a gap, and a faint edge often stops just short of a bolder one. |
+| `find(picture, bridge_gaps: true)` | Also fills [small gaps](#corners-and-gaps). |
 | `find(picture, faintest: 40)` | Looks for steps of 40 gray levels or more, however bold the other edges are. |
 | `Chain` | Its `points` in order, and the marks `is_closed`, `starts_at_junction` and `ends_at_junction`. A closed chain has its first point again as its last. |
 | `measure(picture)` | Returns the same `outlines` as `find`, and `measures` for each chain. It takes `bridge_gaps` and `faintest` too. |
 
-## Corners and gaps
-With bridging, a clean, solid part has one closed chain around it, however it's turned, if its corners
-are all 30 degrees or more. That's been tried on parts about 50 pixels long, with a contrast of 160
-levels or more. At 27 degrees, about one in 2000 has none.
+`measures[i].points[k]` is for `outlines.chains[i].points[k]`. Places and lengths are in 256ths of a
+pixel, and areas in 256ths of a square pixel. The center of pixel (x, y) is the place (256 x, 256 y).
 
-- **Without bridging, such a part can stay open,** and then has no area or center. That happens at
-  about one corner in five at 30 degrees, and less often at blunter ones.
-- A bridge joins two free ends across one or two pixels, or a free end to the side of an outline
-  across one. An edge with a quarter of the contrast of one that it runs into usually stops too far
-  short for that.
-- Hairs of one or two pixels are trimmed off strong outlines, with or without bridging, so that they
-  don't split a loop into several chains.
+| Of | Name | What it is |
+|-|-|-|
+| A point | `place` | Where the edge passes it. That's within a pixel across and down, and never beyond the centers of the outermost pixels. |
+| | `strength` | On the same scale as the thresholds. A clean step has 40 for each gray level. |
+| | `direction` | A step `across` and a step `down`, from the dark side to the bright one. |
+| | `is_bridge` | It only bridges a gap, so leave it out of a fit. Its place is its pixel's center. |
+| A chain | `length` | Along straight lines from place to place. |
+| | `inside` | None unless it's closed. Then it has the `area` and `center` of the polygon through the places, and `is_brighter`, which is false if it's darker inside than just outside. |
+
+**A loop that's tangled, thin or mixed is settled by its net sum.** Parts of the polygon that run
+opposite ways count against each other, and so do stretches that are brighter and darker inside, by
+how steep they are. If that leaves no center within the box around the places, the center is the
+middle of that box. If it leaves neither side brighter, the inside counts as darker.
 
 ## Saying how faint an edge you want
 `faintest` is the faintest step that you want, in gray levels. In a clean picture, a sharp, straight
@@ -85,34 +123,8 @@ they're never raised.
   may just two soft hairlines that cross at a shallow angle, in a picture that has little else.
 - An edge that stays within 2 pixels of the border, such as one that clips a corner, may be missed.
 
-## Measures
-```
-measured = outlines.measure(picture, bridge_gaps: true)
-for chain in measured.measures {
-  if chain.inside is some(inside) and not inside.is_brighter {
-    Console.print("a dark part of {inside.area / outlines.units_per_pixel} square pixels")
-  }
-}
-```
-
-`measures[i].points[k]` is for `outlines.chains[i].points[k]`. Places and lengths are in 256ths of a
-pixel, and areas in 256ths of a square pixel. The center of pixel (x, y) is the place (256 x, 256 y).
-
-| Of | Name | What it is |
-|-|-|-|
-| A point | `place` | Where the edge passes it. That's within a pixel across and down, and never beyond the centers of the outermost pixels. |
-| | `strength` | On the same scale as the thresholds. A clean step has 40 for each gray level. |
-| | `direction` | A step `across` and a step `down`, from the dark side to the bright one. |
-| | `is_bridge` | It only bridges a gap, so leave it out of a fit. Its place is its pixel's center. |
-| A chain | `length` | Along straight lines from place to place. |
-| | `inside` | None unless it's closed. Then it has the `area` and `center` of the polygon through the places, and `is_brighter`, which is false if it's darker inside than just outside. |
-
-**A loop that's tangled, thin or mixed is settled by its net sum.** Parts of the polygon that run
-opposite ways count against each other, and so do stretches that are brighter and darker inside, by
-how steep they are. If that leaves no center within the box around the places, the center is the
-middle of that box. If it leaves neither side brighter, the inside counts as darker.
-
-### How accurate they are
+## Limits
+### How accurate the measures are
 On a clean, straight edge of 50 levels or more, at any angle, a place is within 0.05 of a pixel and a
 direction within 2 degrees. A clean step between two columns or rows is exactly halfway. Rounding
 costs a chain at most one unit, or one part in 100,000 of its length. Other figures, in pixels:
@@ -131,7 +143,20 @@ costs a chain at most one unit, or one part in 100,000 of its length. Other figu
   they can be off by more than a pixel.
 - **In the outermost four rows and columns,** the border skews both places and directions.
 
-## Uneven light and faint edges
+### Corners and gaps
+With bridging, a clean, solid part has one closed chain around it, however it's turned, if its corners
+are all 30 degrees or more. That's been tried on parts about 50 pixels long, with a contrast of 160
+levels or more. At 27 degrees, about one in 2000 has none.
+
+- **Without bridging, such a part can stay open,** and then has no area or center. That happens at
+  about one corner in five at 30 degrees, and less often at blunter ones.
+- A bridge joins two free ends across one or two pixels, or a free end to the side of an outline
+  across one. An edge with a quarter of the contrast of one that it runs into usually stops too far
+  short for that.
+- Hairs of one or two pixels are trimmed off strong outlines, with or without bridging, so that they
+  don't split a loop into several chains.
+
+### Uneven light and faint edges
 This section and the next two describe the thresholds that the package chooses when it has no number.
 The rule for camera noise holds with a number too.
 
@@ -155,7 +180,7 @@ levels have no steps of one.
   Gaussian noise can still leave a few specks in millions of pixels of the steepest shading.
 - Where shading is near its limit, a part of under about 24 levels may get a gap or a short hair.
 
-## Camera noise
+### Camera noise
 Noise may be clipped, stronger where the light is, or in levels up to four apart, as after digital
 gain. So there's one more rule: **the thresholds clear the noise of the picture's noisiest area, up to
 a deviation of about 10.** This allows for camera noise of a deviation up to 8.
@@ -179,7 +204,7 @@ hairlines seldom make any.
   pixels, in a strip at least 3 across, in a picture that's at least 4 wide and high.
 - A stray chain is still possible: in about one frame in 500, at 640 by 480 and a deviation of 8.
 
-## Heavy noise and bold texture
+### Heavy noise and bold texture
 Noise above a deviation of 10 is only allowed for if it fills over half of the picture. So **texture
 over two fifths of a picture or less never makes a bold part on a flat ground pass for noise,**
 wherever it lies, and even if it's scattered in single pixels.
@@ -319,7 +344,8 @@ are compared with their true outlines. The scripts try the optimized build:
 | test/seams.sh | The shortcuts at the seams of strips and bands with the plain version, in 120,000 cases. |
 | test/any-cores.sh | 1, 2, 3 and 7 cores with all of them. It can't use more than the machine has. |
 
-test/importer.sh checks that the example above runs, and passes `stet prove`, in a program of its own.
+test/importer.sh checks that the example at the top passes `stet prove` in a program of its own, and
+prints what's shown.
 
 **Checked at run time:** the indexes and sums that the compiler couldn't prove safe. One that failed
 would stop the caller's program. Only seven functions read your pixels: the blur, the three that

@@ -1,6 +1,7 @@
 #!/bin/sh
-# Tries the README's example in a program of its own. Such a program has to prove each of the
-# package's `proved require` lines again, which can fail even though they're proved here.
+# Tries the README's example in a program of its own, and compares what it prints with the output
+# that the README shows. Such a program has to prove each of the package's `proved require` lines
+# again, which can fail even though they're proved here.
 set -e
 
 package=$PWD
@@ -13,4 +14,5 @@ rm -f src/*.tests
 sed -n '/^```stet/,/^```$/p' "$package/README.md" | grep -v '```' > src/main.stet
 stet add "$package" local/outlines
 stet prove
-stet run src/main.stet | grep -x '57 points from 10,7, closed: true'
+stet run src/main.stet > "$folder/printed"
+sed -n '/^```text/,/^```$/p' "$package/README.md" | grep -v '```' | diff - "$folder/printed"
