@@ -48,8 +48,9 @@ holes, so the metal's is the first less the second. Keep `bridge_gaps: true` if 
 junctions matter to you, since it fills the small gaps that an outline can have.
 
 ## How far you can rely on it
-Some rules are proved for every picture. A flat picture has no edges, and nor has one with only gentle
-shading. Every point has measures, its place is within a pixel of it, and no area is negative.
+Some rules are proved for every picture. `find` gives no chains if the picture is flat, or has only
+gentle shading. `measure` measures every point, never puts its place more than a pixel away, across
+or down, and never gives a negative area.
 
 No proof says that an edge is found, that noise isn't outlined or that a measure is accurate. Those
 are only tested, against shapes whose true outlines are known and against a plain version of the
@@ -63,7 +64,7 @@ pictures are hard, and [the last section](#whats-proved-and-whats-tested) says j
 | `Picture.with_stride(pixels, width, height, stride)` | The same, for padded rows or a part of a larger picture. |
 | `find(picture)` | Returns the `chains`, the `junctions` where they meet, and the `thresholds` that it used. |
 | `find(picture, bridge_gaps: true)` | Also fills [small gaps](#corners-and-gaps). |
-| `find(picture, faintest: 40)` | Looks for steps of 40 gray levels or more, however bold the other edges are. |
+| `find(picture, faintest: 40)` | Looks for steps of [40 gray levels or more](#saying-how-faint-an-edge-you-want), however bold the other edges are. |
 | `Chain` | Its `points` in order, and the marks `is_closed`, `starts_at_junction` and `ends_at_junction`. A closed chain has its first point again as its last. |
 | `measure(picture)` | Returns the same `outlines` as `find`, and `measures` for each chain. It takes `bridge_gaps` and `faintest` too. |
 
@@ -72,10 +73,10 @@ pixel, and areas in 256ths of a square pixel. The center of pixel (x, y) is the 
 
 | Of | Name | What it is |
 |-|-|-|
-| A point | `place` | Where the edge passes it. That's within a pixel across and down, and never beyond the centers of the outermost pixels. |
+| A point | `place` | Where the edge really passes it. |
 | | `strength` | On the same scale as the thresholds. A clean step has 40 for each gray level. |
 | | `direction` | A step `across` and a step `down`, from the dark side to the bright one. |
-| | `is_bridge` | It only bridges a gap, so leave it out of a fit. Its place is its pixel's center. |
+| | `is_bridge` | It only bridges a gap, so no edge was found there. Leave it out of a fit. |
 | A chain | `length` | Along straight lines from place to place. |
 | | `inside` | None unless it's closed. Then it has the `area` and `center` of the polygon through the places, and `is_brighter`, which is false if it's darker inside than just outside. |
 
@@ -85,11 +86,11 @@ how steep they are. If that leaves no center within the box around the places, t
 middle of that box. If it leaves neither side brighter, the inside counts as darker.
 
 ## Saying how faint an edge you want
-`faintest` is the faintest step that you want, in gray levels. In a clean picture, a sharp, straight
-edge of that many levels or more is outlined, at any angle, if it's at least 8 pixels from any other.
-Such an edge of two thirds of the number, or less, is left out. An outline that fades is followed
-down to about two fifths of the number. That's on even ground. Gentle shading adds up to 4 or 5
-levels to a step, or takes as many off.
+`faintest` is the faintest step that you want, in gray levels. In a clean picture with an even
+ground, a sharp, straight edge of that many levels or more is outlined, at any angle, if it's at least
+8 pixels from any other. Such an edge of two thirds of the number, or less, is left out, and the cut
+falls near four fifths. An outline that fades is followed down to about two fifths of the number. An
+edge that stays within 2 pixels of the border, such as one that clips a corner, may be missed.
 
 **The numbers from 1 to 255 are accepted.** That's the type `Contrast`. Any other is a mistake in the
 calling program, which doesn't build if the compiler can tell, and otherwise panics at the call. So
@@ -105,23 +106,14 @@ Don't leave out the `else`, since `faintest: none` is the same as giving no numb
 **To choose one,** take the difference in level between your faintest part and its ground, where the
 light is worst.
 
-- Anything that you don't want should be two thirds of that or less. The cut falls near four fifths.
 - Go lower for a soft edge or a thin line, which the blur weakens. A line that's one pixel wide counts
   for half of its contrast.
 - Stay above the noise. Blurred or compressed noise isn't fully allowed for, so raise the number
   until an empty frame has no chains.
 
 The strong threshold is 32 times the number, and the weak one 16 times. **They're still raised to
-clear shading and camera noise,** and `thresholds` has the ones that were really used. From 39 up,
-they're never raised.
-
-- **With any shading, a number under 8 acts as 8 does.** The partly covered pixels of a faint,
-  slanted edge count as shading. A step of one level is never an edge.
-- **Noise counts if the picture is grainy,** as described below, and only up to a deviation of about
-  10. That can hide a step of up to about 27 levels, and heavier noise needs a number that clears it.
-  Clean dots and hairlines seldom count, however bold. Soft texture 2 pixels fine or less may, and so
-  may just two soft hairlines that cross at a shallow angle, in a picture that has little else.
-- An edge that stays within 2 pixels of the border, such as one that clips a corner, may be missed.
+clear shading and camera noise,** as the limits below describe, and `thresholds` has the ones that were
+really used. From 39 up, they're never raised.
 
 ## Limits
 ### How accurate the measures are
@@ -150,73 +142,82 @@ levels or more. At 27 degrees, about one in 2000 has none.
 
 - **Without bridging, such a part can stay open,** and then has no area or center. That happens at
   about one corner in five at 30 degrees, and less often at blunter ones.
-- A bridge joins two free ends across one or two pixels, or a free end to the side of an outline
-  across one. An edge with a quarter of the contrast of one that it runs into usually stops too far
-  short for that.
+- A faint edge that runs into a bolder one often stops just short, which leaves a free end instead of
+  a junction.
+- A bridge joins a free end to another across one or two pixels if it can, or else to the side of an
+  outline across one. An edge with a quarter of the contrast of one that it runs into usually stops
+  too far short for that.
 - Hairs of one or two pixels are trimmed off strong outlines, with or without bridging, so that they
   don't split a loop into several chains.
 
-### Uneven light and faint edges
-This section and the next two describe the thresholds that the package chooses when it has no number.
-The rule for camera noise holds with a number too.
-
+### Uneven light
 Shading is *gentle* if no two pixels that share a side differ by more than one gray level. It's never
 an edge, because of one rule: **if a picture has any shading, both thresholds are raised above the
 steepest that gentle shading can be, with a margin for its noise.** It counts as having shading if
-two such pixels anywhere differ by exactly one level, as they do in nearly any camera frame. A sign
-of noise counts too, such as a lone pixel that's up to 4 levels off an even ground, since coarse
-levels have no steps of one.
+two such pixels anywhere differ by exactly one level, as they do in nearly any camera frame, or in the
+partly covered pixels of a faint, slanted edge. A [sign of noise](#camera-noise) counts too, since
+coarse levels have no steps of one.
 
 - **The limit is one level per pixel,** across and down at once. Steeper shading may give chains. So
   may the steps that coarse levels make of shading, if there's no noise at all.
 - **A clean step on level ground needs 8 gray levels** if the picture has shading anywhere, and just
-  2 if it has none. A slope that runs against a step takes up to 4 or 5 levels off it.
-- A soft edge has to climb by a little over 2 levels per pixel somewhere. Noise asks for more
-  contrast: a step needs about 12 levels in noise whose deviation is 3.
-- A very soft edge may give several chains. A disc whose rim is an even ramp up to 6 pixels wide is
-  one loop, and at 7 it nearly always is. At 8 about half are broken, and at 12 it's about 100 chains.
-  A disc that's out of focus is a loop if the blur's deviation is up to 4 pixels, but often not at 6.
+  2 if it has none. A smaller `faintest` can't lower that, so with any shading, one under 8 acts as 8
+  does. A step of one level is never an edge.
+- Gentle shading adds up to 4 or 5 levels to a step, or takes as many off if it runs against it.
 - Slight noise, such as 2 levels either way, adds no chains. The margin is five deviations, so
   Gaussian noise can still leave a few specks in millions of pixels of the steepest shading.
 - Where shading is near its limit, a part of under about 24 levels may get a gap or a short hair.
 
+### Faint and soft edges
+These limits are for the thresholds that the package chooses when you don't give `faintest`.
+
+- **The thresholds are for the whole picture,** so bold edges can hide a shape that has under about a
+  third of their contrast. Texture that has outlines of its own, such as bars 2 to 6 pixels wide, can
+  hide one with up to three fifths.
+- A soft edge has to climb by a little over 2 levels per pixel somewhere.
+- A very soft edge may give several chains. A disc whose rim is an even ramp up to 6 pixels wide is
+  one loop, and at 7 it nearly always is. At 8 about half are broken, and at 12 it's about 100 chains.
+  A disc that's out of focus is a loop if the blur's deviation is up to 4 pixels, but often not at 6.
+
 ### Camera noise
 Noise may be clipped, stronger where the light is, or in levels up to four apart, as after digital
-gain. So there's one more rule: **the thresholds clear the noise of the picture's noisiest area, up to
-a deviation of about 10.** This allows for camera noise of a deviation up to 8.
+gain. So there's one more rule, with or without `faintest`: **the thresholds clear the noise of the
+picture's noisiest area, up to a deviation of about 10.** This allows for camera noise of a deviation
+up to 8.
 
 The picture is divided into areas of 32 by 32 pixels, and each is judged by the mean height of its
 specks. A *speck* is a pixel that's brighter or darker than all four at its sides, and only those that
 stand out by up to 24 levels count. An area counts if it's *grainy*: at least one pixel in 16 is a
 speck, they aren't all one height, and there are several *signs of noise*. A sign is a bright speck
 beside a dark one, or a lone pixel that's up to 4 levels off an even ground. Clean shapes, dots and
-hairlines seldom make any.
+hairlines seldom make any, however bold they are.
 
 - **The noisiest area has to be about 48 by 48 pixels to count,** or 64 by 64 to be sure of counting
   in full. A smaller patch that's much noisier than the rest may be outlined.
-- **It can hide a step of up to about 27 levels, anywhere in the picture,** however calm it is there.
-  That's about 3 levels for each level of its deviation, plus 4, and more if the levels are coarse.
-  The rule never hides more than a deviation of 10 would.
-- **Fine texture may pass for that area,** and so may a dense tangle of soft hairlines. A faint
-  hairline makes the noise around it seem a little stronger.
+- **It can hide a step of up to about 27 levels, anywhere in the picture,** however little noise there
+  is at the step. That's about 3 levels for each level of its deviation, plus 4, and more if the levels
+  are coarse. A step needs about 12 levels in noise whose deviation is 3.
+- **Texture may pass for that area, and hide as much.** Soft texture can if it's 2 pixels fine or less,
+  and so can a dense tangle of soft hairlines. With `faintest`, just two that cross at a shallow angle
+  may count, in a picture that has little else. A faint hairline makes the noise around it seem a
+  little stronger.
 - **If the picture has a flat area, less noise is enough,** since all its specks then count together.
   That's if at least one in 64 of its 4 by 4 blocks is all one level. The noise has to cover about 300
   pixels, in a strip at least 3 across, in a picture that's at least 4 wide and high.
 - A stray chain is still possible: in about one frame in 500, at 640 by 480 and a deviation of 8.
 
 ### Heavy noise and bold texture
-Noise above a deviation of 10 is only allowed for if it fills over half of the picture. So **texture
-over two fifths of a picture or less never makes a bold part on a flat ground pass for noise,**
-wherever it lies, and even if it's scattered in single pixels.
+With `faintest`, heavier noise than that isn't allowed for, so it needs a number that clears it. With
+no number it is, but only if it fills over half of the picture. So **texture over two fifths of a
+picture or less never makes a bold part on a flat ground pass for noise,** wherever it lies, and even
+if it's scattered in single pixels.
 
 - **The ground has to be flat somewhere,** in a patch of 11 by 7 pixels. Hatching that leaves no such
   patch, or a thin cross in a picture under 20 by 20, may count as noise and leave no chains at all.
 - On a ground that has shading, or noise of a deviation up to about 4, the same holds so long as the
   texture leaves over half of the picture's 8 by 4 blocks untouched.
-- **Bold texture that fills over half of a picture may count as noise** in full, flat ground or not,
-  and then get no outline.
-- Texture can still hide a step of up to about 27 levels, as noise does. If it has outlines of its own,
-  they can hide a part with up to three fifths of their contrast, unless you give `faintest`.
+- **Bold texture that fills over half of a picture may count as noise** in full, flat ground or not.
+  Then it may get no outline, and nor may a bold part beside it.
 
 ## Demo
 It draws closed chains in green, open ones in blue and junctions in red.
@@ -247,7 +248,7 @@ same on any number of cores. `STET_CORES=1` keeps a program to one.
 2. **The thresholds.** The strong one is Otsu's split of the strengths, raised if need be to clear
    the picture's background and noise. The weak one is halfway down to the background. Both are then
    raised to clear gentle shading, as above. A number from the caller replaces the split and the
-   background. If no pixel is strong, that's the end.
+   background. The rule for noise is in src/noise.stet. If no pixel is strong, that's the end.
 3. **The crests.** Only the cells that could hold an edge go through all three SIMD passes: the blur,
    the gradient, and one that keeps the gradient's crests, as a bit for each pixel.
 4. The crests are thinned, weak ones that reach no strong one are dropped, hairs are trimmed, and
@@ -285,17 +286,15 @@ small parts and print take about 11 and 22 ms. Its result has 32 more bytes for 
 
 ## What's proved, and what's tested
 The rules are numbered as in NOTES.md. The proofs are about the tuned code, and cover the calls that
-return. Strengths and thresholds are on one scale, on which a clean step has 40 for each gray level.
-
-**No proof says that an edge is found, or that noise isn't outlined.** Those are only tested.
+return.
 
 **Proved of `find`, for every picture, with or without `faintest` and bridging:**
 - A flat picture has no edges, and nor has one that's all gentle shading (part of rule 2).
 - The weak threshold is above 0 and below the strong one. If there's shading anywhere, it's above
   176, the highest strength in a picture that's all gentle shading.
-- With `faintest`, the weak and strong thresholds are 16 and 32 times the number, unless the picture
-  raises them. It never raises them past 624 and 1072, so from 39 up it can't change them (part of
-  rule 15). That's proved of `measure` too.
+- With `faintest`, the weak and strong thresholds are the multiples of the number that are given
+  above, unless the picture raises them. It never raises them past 624 and 1072 (part of rule 15).
+  That's proved of `measure` too.
 
 Those are the thresholds in the result. That the chains really go by them is only tested.
 
@@ -341,7 +340,7 @@ are compared with their true outlines. The scripts try the optimized build:
 |-|-|
 | test/full-size.sh | The outlines and measures of up to 12 megapixels with the plain version, packed and with padded rows, with and without AVX-512. |
 | test/faintest.sh | The same with a number for the faintest step, on the processor's widest vectors. |
-| test/seams.sh | The shortcuts at the seams of strips and bands with the plain version, in 120,000 cases. |
+| test/seams.sh | The shortcuts at the seams of strips and bands with the plain version, in 170,000 cases. |
 | test/any-cores.sh | 1, 2, 3 and 7 cores with all of them. It can't use more than the machine has. |
 
 test/importer.sh checks that the example at the top passes `stet prove` in a program of its own, and
