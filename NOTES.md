@@ -66,27 +66,17 @@
   first column or row. Then it's marked on the other.
 - Where an edge runs along the border, within 3 pixels of it, or leaves by a corner, its chain may
   be broken or forked.
-- A step in a picture that's under three pixels wide or high may be missed.
-- The blur is fixed. It rounds corners, and can merge or lose details under three pixels across. An
-  edge that's spread over many pixels may be marked off its middle, or more than once.
-- The thresholds are for the whole picture, so bold edges can hide a shape that has under about
-  a third of their contrast, or three fifths if they're bars 2 to 6 pixels wide. They don't if the
-  caller gives the faintest step that's wanted.
-- Noise is judged from neighboring pixels, so noise that's been blurred or compressed counts for
-  less. It can't be judged at all in a picture that's one pixel wide or high, and only roughly in
-  one that's under about 8 by 8.
-- Noise is told from slanted edges by its specks, which are pixels that are brighter or darker than
-  all four at their sides. A picture that's been enlarged by repeating its rows or columns has none,
-  so its noise isn't allowed for.
+- The blur is fixed, and can merge or lose details under three pixels across.
+- Noise is judged from neighboring pixels, so it counts for less if it's been blurred or compressed,
+  even with no number. It can't be judged at all in a picture that's one pixel wide or high, and only
+  roughly in one that's under about 8 by 8.
+- A picture that's been enlarged by repeating its rows or columns has no specks, so its noise isn't
+  allowed for.
 - A crossing may give several junctions close together, even a 2 by 2 block of them.
 - A lone pixel is an open chain of one point. A picture with no pixels has no chains.
 - Chains with an end or a junction come first, in the reading order of their first points. Loops
   with no junction follow, and each runs clockwise from the leftmost pixel of its top row.
 - A loop through one junction is a closed chain. A loop through several is several open chains.
-- Where a faint edge runs into a bolder one, its crest often stops a pixel short, which leaves a free
-  end instead of a junction. That gap is bridged only if the caller asks.
-- A branch of one or two pixels is trimmed off an outline that's strong there, with or without
-  bridging, unless it stops just short of another. So is one that curls back around a pixel or so.
-- A free end is bridged to another free end if it can be, across up to two pixels. If not, it's
-  bridged to the side of an outline, across one.
+- A short branch that curls back around a pixel or so is trimmed as a hair. One that stops just short
+  of another outline isn't.
 - A bridge only joins outlines that were already kept, so it never saves a weak one.
