@@ -127,6 +127,7 @@ const ahead: [[Way; 3]; 9] = [
 // Joins a free end to another, if it can. Returns the first and last pixels that it added.
 inline fn bridge_to_end(edit edges: Bitmap, end: Index, ways: [Way; 3]) -> (Index, Index)? {
   claim edges.has_all_of(old edges)
+  claim if result is none { (old edges).has_all_of(edges) }
 
   (first, last) = try path_to_other_end(edges, end, ways)
   edges.add(first)
@@ -169,6 +170,8 @@ inline fn is_other_end(edges: Bitmap, end: Index, gap: Index, touched: Neighbors
 
 // Joins a free end to the side of an outline, if it can. Returns the one pixel that it added.
 inline fn bridge_to_side(edit edges: Bitmap, end: Index, ways: [Way; 3]) -> Index? {
+  // A gap that's tried may be emptied again, so it has to start empty.
+  proved require every way in ways { not edges.holds(bitmap.neighbor(edges.stride(), end, way)) }
   claim edges.has_all_of(old edges)
 
   for way in ways {
