@@ -20,9 +20,10 @@ const max_level_step = 4
 const blocks_per_sign = 24
 const min_signs = 4
 
-// An area has 512 pixels on odd rows. Noise makes specks of 200 of them, and signs of 100, so it's
-// grainy if it has this many.
 const area_size = 32
+
+// What a grainy area needs. It has 512 pixels on odd rows, and noise makes specks of 200 of them,
+// and signs of 100.
 const min_area_specks = 32
 const min_area_signs = 8
 
