@@ -338,7 +338,8 @@ are compared with their true outlines. The scripts try the optimized build:
 
 | Script | What it compares |
 |-|-|
-| test/full-size.sh | The outlines and measures of up to 12 megapixels with the plain version, packed and with padded rows, with and without AVX-512. |
+| test/full-size.sh | The outlines and measures of up to 12 megapixels with the plain version, packed and with padded rows. |
+| test/full-size-narrow.sh | The same without AVX-512. |
 | test/faintest.sh | The same with a number for the faintest step, on the processor's widest vectors. |
 | test/seams.sh | The shortcuts at the seams of strips and bands with the plain version, in 170,000 cases. |
 | test/any-cores.sh | 1, 2, 3 and 7 cores with all of them. It can't use more than the machine has. |
